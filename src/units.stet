@@ -1,0 +1,30 @@
+// The units that the keeper works in.
+import time
+
+// A length, exact to the millimetre.
+pub type Metres = Decimal(3)
+
+// A height above chart datum. The range is far beyond any real tide, and keeps sums small.
+pub type Level = Metres where -100 <= it <= 100
+
+// Plans are made in whole minutes, which are counted from the start of 1970 in UTC.
+pub type Minute = Int
+
+// Returns the minute that `moment` falls in.
+pub fn minute_of(moment: Moment) -> Minute { moment.seconds().floor_div(60) }
+
+pub fn moment_of(minute: Minute) -> Moment { Moment.epoch() + 1m * minute }
+
+// Returns the time of day in UTC, as in 14:05.
+pub fn clock_time(minute: Minute) -> Text {
+  time_of_day = time.time_of_day(moment_of(minute))
+  "{time_of_day.hour.zero_pad(2)}:{time_of_day.minute.zero_pad(2)}"
+}
+
+// The minutes from `start` up to, but not including, `end`.
+pub data Span { start: Minute, end: Minute }
+
+pub fn Span.text(self) -> Text { "{clock_time(@start)}-{clock_time(@end)}" }
+
+expect minute_of(moment_of(90) + 59s) == 90
+expect Span { start: 65, end: 24 * 60 + 1 }.text() == "01:05-00:01"
