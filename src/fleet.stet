@@ -1,0 +1,97 @@
+// What the barges have reported, and what follows for their loads, their drafts and the channel.
+import json { Json }
+import ./site { Barge, Length, Site, Tonnes }
+import ./units { Metres, Minute, Span }
+
+pub type Direction = outbound | inbound
+
+// The stages of a barge's round, with the crossing that it needs advice for, or is making.
+pub table Phase | awaits: Direction? | makes: Direction? {
+  queued        | none               | none  // inside the bar and empty
+  loading       | :outbound          | none
+  loaded        | :outbound          | none
+  outbound      | none               | :outbound
+  at_sea        | none               | none
+  outside       | :inbound           | none  // back at the bar and empty
+  inbound       | none               | :inbound
+}
+
+// What a barge answers. `acknowledged` is the last notice that its skipper has confirmed.
+pub data Report is Json {
+  time: Moment,
+  state: Phase,
+  load_t: Tonnes,
+  draft_m: Length,
+  acknowledged: Int? = none,
+}
+
+// A barge's latest report, and when it was first reported in that phase.
+pub data Sighting { report: Report, since: Minute }
+
+pub data DatedInFuture {}
+
+pub type Fleet { pub readonly sightings: Map<Text, Sighting> = Map() }
+
+pub fn Fleet.new() -> Fleet { Fleet {} }
+
+// Keeps a report, unless a later one is known. Returns the acknowledgement in it, if that's new.
+pub fn Fleet.record(edit self, name: Str, report: Report, now: Moment) -> Int? {
+  if site.is_in_future(report.time, now) { fail DatedInFuture {} }
+
+  var since = units.minute_of(report.time), acknowledged = report.acknowledged
+  if @sightings.get(name) is some(known) {
+    if site.supersedes(known.report.time, report.time, now) { return none }
+    if known.report.state == report.state { since = min(since, known.since) }
+    if known.report.acknowledged == acknowledged { acknowledged = none }
+  }
+
+  @sightings[name] = Sighting { report, since }
+  acknowledged
+}
+
+// Returns the barge's sighting if it's recent enough to plan by.
+pub fn Fleet.fresh_sighting(self, name: Str, harbour: Site, now: Moment) -> Sighting? {
+  sighting = try @sightings.get(name)
+  if harbour.is_fresh(sighting.report.time, now) { sighting } else { none }
+}
+
+// Returns the load at `moment`, supposing that a barge that was loading has gone on at the
+// dredger's full rate.
+pub fn Report.load_at(self, moment: Moment, barge: Barge, harbour: Site) -> Int {
+  claim result >= @load_t
+
+  if @state != :loading or moment <= @time or @load_t >= barge.capacity_t { return @load_t }
+  added = ((moment - @time).seconds() * harbour.loading_t_per_hour).ceil_div(3600)
+  min(@load_t + added, barge.capacity_t)
+}
+
+// Returns the draft that the barge will have once it holds `tonnes`. Wet mud and a list make a
+// barge sit deeper than its load explains, so this goes by the load or by the measured draft,
+// whichever gives more.
+pub fn Report.draft_with(self, tonnes: Int, barge: Barge) -> Metres {
+  require tonnes >= @load_t
+  claim result >= @draft_m
+  claim (result - barge.empty_draft_m).units * barge.capacity_t
+    >= (barge.full_draft_m - barge.empty_draft_m).units * tonnes
+
+  max(barge.empty_draft_m + barge.sinkage(tonnes), @draft_m + barge.sinkage(tonnes - @load_t))
+}
+
+// Returns the most tonnes at which the barge's draft stays below `draft`.
+pub fn Report.tonnes_below(self, draft: Metres, barge: Barge) -> Int {
+  min(
+    barge.tonnes_within(draft - barge.empty_draft_m),
+    @load_t + barge.tonnes_within(draft - @draft_m),
+  )
+}
+
+// Returns the time for which a barge that's in the channel keeps others out. Until it's reported
+// clear, however late that is, it's given one more passage each time that one runs out.
+pub fn Sighting.time_in_channel(self, barge: Barge, now: Minute) -> Span? {
+  claim (result is none) == (@report.state.makes is none)
+  claim if result is some(span) { span.start <= now < span.end }
+
+  if @report.state.makes is none { return none }
+  passages = max(now - @since, 0) / barge.passage_min + 1
+  Span { start: min(@since, now), end: @since + passages * barge.passage_min }
+}
