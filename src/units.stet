@@ -24,6 +24,8 @@ pub fn clock_time(minute: Minute) -> Text {
 // The minutes from `start` up to, but not including, `end`.
 pub data Span { start: Minute, end: Minute }
 
+pub fn Span.overlaps(self, other: Span) -> Bool { @start < other.end and other.start < @end }
+
 pub fn Span.text(self) -> Text { "{clock_time(@start)}-{clock_time(@end)}" }
 
 expect minute_of(moment_of(90) + 59s) == 90

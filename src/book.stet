@@ -1,0 +1,158 @@
+// The book of notices: what each skipper was last told, and who has the channel when. Its fields
+// can only be changed here, so its claims hold whatever the planner asks for.
+import json { Json }
+import ./fleet { Direction }
+import ./units { Minute, Span }
+
+// The barge sets off from `start` on and before `leave_by`, with at most `load_t` aboard, and has
+// the channel to itself until `end`.
+pub data Crossing {
+  direction: Direction,
+  start: Minute,
+  leave_by: Minute,
+  end: Minute,
+  load_t: Int,
+}
+
+pub fn Crossing.span(self) -> Span { Span { start: @start, end: @end } }
+
+// Each of these books the channel, but only `leave_now` lets a barge enter it.
+pub type Action = keep_loading | wait | leave_now
+
+pub data Advice { action: Action, crossing: Crossing }
+
+pub table Reason  | text: Str {
+  window_closed   | "its window has closed"
+  channel_blocked | "another barge is in the channel"
+  missed          | "the time to set off has passed"
+  barge_moved     | "the barge is no longer waiting for that crossing"
+  restarted       | "the keeper was restarted"
+}
+
+pub data Withdrawal { number: Int, reason: Reason }
+pub type Content = advice(Advice) | no_window | withdrawal(Withdrawal)
+pub data Notice { number: Int, content: Content, is_acknowledged: Bool = false }
+
+pub fn Notice.advice(self) -> Advice? {
+  if @content is :advice(advice) { advice } else { none }
+}
+
+// A barge was told to leave. It may be under way before it hears of a withdrawal, so this time
+// stays its own whatever becomes of the advice.
+pub data Clearance { barge: Text, span: Span }
+
+pub type Book {
+  // The latest notice to each barge, which replaces all earlier ones.
+  pub readonly notices: Map<Text, Notice> = Map(),
+  pub readonly clearances: List<Clearance> = [],
+  pub readonly next_number: Int = 1,
+}
+  // No two barges are booked in the channel at once.
+  // allow(slow-guard): there's one notice for each barge.
+  claim every a, first in @notices {
+    every b, second in @notices {
+      if a != b and first.content is :advice(one) and second.content is :advice(other) {
+        one.crossing.end <= other.crossing.start or other.crossing.end <= one.crossing.start
+      }
+    }
+  }
+  // Nor is one booked while another may be there on advice that was since withdrawn.
+  // allow(slow-guard): a clearance is only kept for the length of a passage.
+  claim every barge, notice in @notices {
+    every held in @clearances {
+      if held.barge != barge and notice.content is :advice(advice) {
+        advice.crossing.end <= held.span.start or held.span.end <= advice.crossing.start
+      }
+    }
+  }
+  claim every _, notice in @notices { notice.number < @next_number }
+  claim every method { revives_nothing(old self, self) }
+
+pub Book is Json { is_saved = true }
+
+// Each notice either stood before, saying the same, or has a number that had never been used.
+pub spec fn revives_nothing(before: Book, after: Book) -> Bool {
+  after.next_number >= before.next_number and every barge, notice in after.notices {
+    notice.number >= before.next_number
+      or (before.notices.get(barge) is some(earlier)
+        and earlier.number == notice.number
+        and earlier.content == notice.content)
+  }
+}
+
+pub fn Book.new() -> Book { Book {} }
+
+pub fn Book.advice_for(self, barge: Str) -> Advice? { (try @notices.get(barge)).advice() }
+
+pub fn Book.is_awaiting_skipper(self, barge: Str) -> Bool {
+  @notices.get(barge) is some(notice) and not notice.is_acknowledged
+}
+
+// Returns whether no other barge has any of this time.
+pub fn Book.is_free(self, barge: Str, span: Span) -> Bool {
+  @clearances.all(held => held.barge == barge or not held.span.overlaps(span))
+    and @notices.all((other, notice) => {
+      other == barge
+        or not (notice.content is :advice(advice) and advice.crossing.span().overlaps(span))
+    })
+}
+
+pub fn Book.advise(edit self, barge: Str, advice: Advice) {
+  require @is_free(barge, advice.crossing.span())
+  require advice.action != :leave_now or not @is_awaiting_skipper(barge)
+  claim if advice.action == :leave_now {
+    @clearances.has(Clearance { barge, span: advice.crossing.span() })
+  }
+
+  if advice.action == :leave_now {
+    @clearances.push(Clearance { barge, span: advice.crossing.span() })
+  }
+
+  @notices[barge] = Notice { number: @next_number, content: :advice(advice) }
+  @next_number += 1
+}
+
+pub fn Book.advise_no_window(edit self, barge: Str) {
+  @notices[barge] = Notice { number: @next_number, content: :no_window }
+  @next_number += 1
+}
+
+// Withdraws whatever the barge was last advised, by a notice that has to be acknowledged in turn.
+pub fn Book.withdraw(edit self, barge: Str, reason: Reason) {
+  claim @advice_for(barge) is none
+
+  notice = @notices.get(barge) else return
+  if notice.content is :withdrawal(_) { return }
+  withdrawal = Withdrawal { number: notice.number, reason }
+  @notices[barge] = Notice { number: @next_number, content: :withdrawal(withdrawal) }
+  @next_number += 1
+}
+
+// Forgets a notice that the barge has acted on.
+pub fn Book.close(edit self, barge: Str) { @notices.swap_remove(barge) }
+
+pub fn Book.drop_past_clearances(edit self, now: Minute) {
+  claim every held in old @clearances { held.span.end <= now or @clearances.has(held) }
+
+  @clearances.retain(held => held.span.end > now)
+}
+
+pub type Receipt = accepted | repeated | not_current
+
+pub fn Book.acknowledge(edit self, barge: Str, number: Int) -> Receipt {
+  // An acknowledgement never changes what anyone is advised, and one of anything but the barge's
+  // latest notice changes nothing at all.
+  claim every name: Text { @advice_for(name) == (old self).advice_for(name) }
+  claim (result == :not_current) == ((old @notices).get(barge)?.number != number)
+  claim if result == :not_current {
+    identical(self, old self)
+  } else {
+    not @is_awaiting_skipper(barge)
+  }
+
+  edit notice = @notices.get(barge) else return :not_current
+  if notice.number != number { return :not_current }
+  if notice.is_acknowledged { return :repeated }
+  notice.is_acknowledged = true
+  :accepted
+}

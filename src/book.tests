@@ -1,0 +1,65 @@
+fn advice_at(action: Action, start: Minute) -> Advice {
+  crossing = Crossing {
+    direction: :outbound,
+    start,
+    leave_by: start + 5,
+    end: start + 25,
+    load_t: 900,
+  }
+
+  Advice { action, crossing }
+}
+
+test "a booking keeps other barges out, up to the minute that it ends" {
+  var book = Book.new()
+  book.advise("Alder", advice_at(:wait, 100))
+  expect not book.is_free("Birch", Span { start: 124, end: 150 })
+  expect not book.is_free("Birch", Span { start: 105, end: 110 })
+  expect book.is_free("Birch", Span { start: 125, end: 150 })
+  expect book.is_free("Birch", Span { start: 75, end: 100 })
+  expect book.is_free("Alder", Span { start: 105, end: 130 })
+}
+
+test "a withdrawal frees the channel, unless the barge had been told to leave" {
+  var book = Book.new()
+  book.advise("Alder", advice_at(:leave_now, 100))
+  book.advise("Birch", advice_at(:wait, 125))
+  for barge in ["Alder", "Birch"] { book.withdraw(barge, :window_closed) }
+  expect book.is_free("Cedar", Span { start: 125, end: 150 })
+
+  book.drop_past_clearances(124)
+  expect not book.is_free("Cedar", Span { start: 124, end: 150 })
+  book.drop_past_clearances(125)
+  expect book.clearances.is_empty()
+}
+
+test "acknowledging withdrawn advice doesn't revive it" {
+  var book = Book.new()
+  book.advise("Alder", advice_at(:leave_now, 100))
+  book.withdraw("Alder", :window_closed)
+  expect book.acknowledge("Alder", 1) == :not_current
+  expect book.advice_for("Alder") is none and book.is_awaiting_skipper("Alder")
+
+  expect book.acknowledge("Alder", 2) == :accepted
+  expect book.acknowledge("Alder", 2) == :repeated
+  expect book.advice_for("Alder") is none and not book.is_awaiting_skipper("Alder")
+}
+
+test "one skipper can't acknowledge another's notice" {
+  var book = Book.new()
+  book.advise("Alder", advice_at(:wait, 100))
+  book.advise_no_window("Birch")
+  expect book.acknowledge("Birch", 1) == :not_current
+  expect book.acknowledge("Cedar", 1) == :not_current
+  expect book.is_awaiting_skipper("Alder") and book.is_awaiting_skipper("Birch")
+}
+
+test "a saved book that breaks the rules can't be read" {
+  var book = Book.new()
+  book.advise("Alder", advice_at(:wait, 100))
+  book.advise("Birch", advice_at(:wait, 125))
+  saved = json.encode(book)
+  expect json.try_decode<Book>(saved) == book
+  expect json.try_decode<Book>(saved.replace(`"start":125`, `"start":124`)) is none
+  expect json.try_decode<Book>(saved.replace(`"next_number":3`, `"next_number":2`)) is none
+}
