@@ -1,0 +1,113 @@
+// Chooses when one barge should cross, and with how much aboard.
+import ./book { Crossing }
+import ./fleet { Direction, Report }
+import ./site { Barge, Site }
+import ./tide { Water }
+import ./units { Metres, Minute, Span }
+
+// How far ahead the keeper looks, in minutes.
+pub const horizon = 24 * 60
+
+// A barge that needs a crossing, and all that bears on it apart from other traffic.
+pub data Departure {
+  harbour: read Site,
+  water: Water,
+  barge: read Barge,
+  report: Report,
+  direction: Direction,
+  now: Moment,
+}
+
+pub fn Departure.aboard(self) -> Int { @load_at(@now) }
+
+fn Departure.load_at(self, moment: Moment) -> Int { @report.load_at(moment, @barge, @harbour) }
+
+// Returns the most that the barge can have aboard by `start`.
+pub fn Departure.loadable_by(self, start: Minute) -> Int {
+  @load_at(max(@now, units.moment_of(start)))
+}
+
+pub fn Departure.crossing_at(self, start: Minute, load_t: Int) -> Crossing {
+  leave_by = start + @harbour.leeway_min
+  Crossing { direction: @direction, start, leave_by, end: leave_by + @barge.passage_min, load_t }
+}
+
+// Returns the depth that the water has to exceed, with `load_t` aboard or more if there already is.
+pub fn Departure.depth_needed(self, load_t: Int) -> Metres {
+  @report.draft_with(max(load_t, @aboard()), @barge) + @harbour.margin_m
+}
+
+// The rule for a crossing: however late the barge sets off, it has water all the way.
+pub fn Departure.has_water_for(self, crossing: Crossing) -> Bool {
+  claim if result { crossing.end >= crossing.leave_by + @barge.passage_min }
+  claim if result {
+    @water.is_deeper_than(@depth_needed(crossing.load_t), crossing.span())
+  }
+
+  // Whatever the sums on loads say, the hull as it was last measured doesn't touch.
+  claim if result {
+    @water.is_deeper_than(@report.draft_m + @harbour.margin_m, crossing.span())
+  }
+
+  crossing.end >= crossing.leave_by + @barge.passage_min
+    and @water.exceeds(@depth_needed(crossing.load_t), crossing.span())
+}
+
+// Returns how well a crossing uses the barge, as loads or tonnes for each minute of its round. This
+// is what weighs leaving part-loaded on the ebb against filling up and waiting for the next tide.
+pub fn Departure.worth(self, crossing: Crossing) -> F64 {
+  until_start = max(crossing.start - units.minute_of(@now), 0)
+  round = F64(until_start + 2 * @barge.passage_min + @barge.at_sea_min)
+  if @report.state != :loading { return 1.0 / round }
+
+  loading_so_far = 60.0 * F64(@aboard()) / F64(@harbour.loading_t_per_hour)
+  F64(crossing.load_t) / (loading_so_far + round)
+}
+
+// The reserve is given up only for a gain like that of catching a tide.
+const gain_worth_the_reserve = 1.25
+
+// Returns the crossing that uses the barge best, or none if there's none within the horizon.
+pub fn Departure.best_crossing(self, is_free: pure fn(Span) -> Bool) -> Crossing? {
+  claim if result is some(crossing) { @has_water_for(crossing) and is_free(crossing.span()) }
+
+  roomy = @search(@harbour.reserve_m, max(@barge.capacity_t, @aboard()), is_free)
+  tight = @search(0, @aboard(), is_free) else return roomy
+  if roomy is some(usual) and @worth(tight) < @worth(usual) * gain_worth_the_reserve {
+    usual
+  } else {
+    tight
+  }
+}
+
+// Tries each minute in turn, with as much aboard as the dredger, the water and `max_load` allow.
+fn Departure.search(
+  self,
+  reserve: Metres,
+  max_load: Int,
+  is_free: pure fn(Span) -> Bool,
+) -> Crossing? {
+  claim if result is some(crossing) { @has_water_for(crossing) and is_free(crossing.span()) }
+
+  is_loading = @report.state == :loading
+  if is_loading and max_load == 0 { return none }
+
+  first = units.minute_of(@now)
+  var best: Crossing? = none
+  for start in first..first + horizon {
+    span = @crossing_at(start, 0).span()
+    depth = @water.least_depth(span) else continue
+    floatable = @report.tonnes_below(depth - @harbour.margin_m - reserve, @barge)
+    load = min(min(floatable, @loadable_by(start)), max_load)
+    if load < @aboard() or (is_loading and load == 0) { continue }
+
+    crossing = @crossing_at(start, load)
+    if not (@has_water_for(crossing) and is_free(span)) { continue }
+    if not (best is some(earlier) and @worth(earlier) >= @worth(crossing)) { best = crossing }
+
+    // A later start could carry no more.
+    if not is_loading or load == max_load { break }
+  }
+
+  best
+}
