@@ -2,6 +2,7 @@
 // can only be changed here, so its claims hold whatever the planner asks for.
 import json { Json }
 import ./fleet { Direction }
+import ./site { Tonnes }
 import ./units { Minute, Span }
 
 // The barge sets off from `start` on and before `leave_by`, with at most `load_t` aboard, and has
@@ -11,7 +12,7 @@ pub data Crossing {
   start: Minute,
   leave_by: Minute,
   end: Minute,
-  load_t: Int,
+  load_t: Tonnes,
 }
 
 pub fn Crossing.span(self) -> Span { Span { start: @start, end: @end } }
@@ -98,8 +99,10 @@ pub fn Book.is_free(self, barge: Str, span: Span) -> Bool {
 }
 
 pub fn Book.advise(edit self, barge: Str, advice: Advice) {
-  require @is_free(barge, advice.crossing.span())
-  require advice.action != :leave_now or not @is_awaiting_skipper(barge)
+  proved require @is_free(barge, advice.crossing.span())
+
+  // No barge is told to leave while its skipper has a notice to acknowledge.
+  proved require advice.action != :leave_now or not @is_awaiting_skipper(barge)
   claim if advice.action == :leave_now {
     @clearances.has(Clearance { barge, span: advice.crossing.span() })
   }

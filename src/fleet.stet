@@ -5,15 +5,16 @@ import ./units { Metres, Minute, Span }
 
 pub type Direction = outbound | inbound
 
-// The stages of a barge's round, with the crossing that it needs advice for, or is making.
-pub table Phase | awaits: Direction? | makes: Direction? {
-  queued        | none               | none  // inside the bar and empty
-  loading       | :outbound          | none
-  loaded        | :outbound          | none
-  outbound      | none               | :outbound
-  at_sea        | none               | none
-  outside       | :inbound           | none  // back at the bar and empty
-  inbound       | none               | :inbound
+// The stages of a barge's round. `next` is the first crossing that it has yet to begin, and
+// `awaits` is that one if the barge needs advice for it.
+pub table Phase | next: Direction | awaits: Direction? | makes: Direction? {
+  queued        | :outbound       | none               | none  // inside the bar and empty
+  loading       | :outbound       | :outbound          | none
+  loaded        | :outbound       | :outbound          | none
+  outbound      | :inbound        | none               | :outbound
+  at_sea        | :inbound        | none               | none
+  outside       | :inbound        | :inbound           | none  // back at the bar and empty
+  inbound       | :outbound       | none               | :inbound
 }
 
 // What a barge answers. `acknowledged` is the last notice that its skipper has confirmed.
@@ -26,7 +27,7 @@ pub data Report is Json {
 }
 
 // A barge's latest report, and when it was first reported in that phase.
-pub data Sighting { report: Report, since: Minute }
+pub data Sighting { report: Report, since: Moment }
 
 pub data DatedInFuture {}
 
@@ -38,7 +39,7 @@ pub fn Fleet.new() -> Fleet { Fleet {} }
 pub fn Fleet.record(edit self, name: Str, report: Report, now: Moment) -> Int? {
   if site.is_in_future(report.time, now) { fail DatedInFuture {} }
 
-  var since = units.minute_of(report.time), acknowledged = report.acknowledged
+  var since = report.time, acknowledged = report.acknowledged
   if @sightings.get(name) is some(known) {
     if site.supersedes(known.report.time, report.time, now) { return none }
     if known.report.state == report.state { since = min(since, known.since) }
@@ -57,7 +58,7 @@ pub fn Fleet.fresh_sighting(self, name: Str, harbour: Site, now: Moment) -> Sigh
 
 // Returns the load at `moment`, supposing that a barge that was loading has gone on at the
 // dredger's full rate.
-pub fn Report.load_at(self, moment: Moment, barge: Barge, harbour: Site) -> Int {
+pub fn Report.load_at(self, moment: Moment, barge: Barge, harbour: Site) -> Tonnes {
   claim result >= @load_t
 
   if @state != :loading or moment <= @time or @load_t >= barge.capacity_t { return @load_t }
@@ -68,7 +69,7 @@ pub fn Report.load_at(self, moment: Moment, barge: Barge, harbour: Site) -> Int 
 // Returns the draft that the barge will have once it holds `tonnes`. Wet mud and a list make a
 // barge sit deeper than its load explains, so this goes by the load or by the measured draft,
 // whichever gives more.
-pub fn Report.draft_with(self, tonnes: Int, barge: Barge) -> Metres {
+pub fn Report.draft_with(self, tonnes: Tonnes, barge: Barge) -> Metres {
   require tonnes >= @load_t
   claim result >= @draft_m
   claim (result - barge.empty_draft_m).units * barge.capacity_t
@@ -87,11 +88,12 @@ pub fn Report.tonnes_below(self, draft: Metres, barge: Barge) -> Int {
 
 // Returns the time for which a barge that's in the channel keeps others out. Until it's reported
 // clear, however late that is, it's given one more passage each time that one runs out.
-pub fn Sighting.time_in_channel(self, barge: Barge, now: Minute) -> Span? {
+pub fn Sighting.time_in_channel(self, barge: Barge, now: Moment) -> Span? {
   claim (result is none) == (@report.state.makes is none)
-  claim if result is some(span) { span.start <= now < span.end }
+  claim if result is some(span) { span.start <= units.minute_of(now) < span.end }
 
   if @report.state.makes is none { return none }
-  passages = max(now - @since, 0) / barge.passage_min + 1
-  Span { start: min(@since, now), end: @since + passages * barge.passage_min }
+  start = units.minute_of(min(@since, now))
+  passages = (units.minute_of(now) - start) / barge.passage_min + 1
+  Span { start, end: start + passages * barge.passage_min }
 }

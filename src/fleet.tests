@@ -12,7 +12,8 @@ test "a barge's phase is timed from the first report of it" {
     _ = fleet.hear(report)
   }
 
-  expect fleet.sightings["Alder"] == Sighting { report: report_at(95, :outbound), since: 90 }
+  expect fleet.sightings["Alder"]
+    == Sighting { report: report_at(95, :outbound), since: units.moment_of(90) }
 }
 
 test "a report that's out of order or from the future changes nothing" {
@@ -47,7 +48,7 @@ test "the draft is the deeper of what's measured and what the load explains" {
 
 test "an overdue barge keeps the channel for another passage" {
   barge = samples.barge("Alder")
-  crossing = Sighting { report: report_at(90, :outbound), since: 90 }
-  expect crossing.time_in_channel(barge, 109) == Span { start: 90, end: 110 }
-  expect crossing.time_in_channel(barge, 110) == Span { start: 90, end: 130 }
+  crossing = Sighting { report: report_at(90, :outbound), since: units.moment_of(90) }
+  expect crossing.time_in_channel(barge, units.moment_of(109)) == Span { start: 90, end: 110 }
+  expect crossing.time_in_channel(barge, units.moment_of(110)) == Span { start: 90, end: 130 }
 }

@@ -1,7 +1,7 @@
 // Chooses when one barge should cross, and with how much aboard.
 import ./book { Crossing }
 import ./fleet { Direction, Report }
-import ./site { Barge, Site }
+import ./site { Barge, Site, Tonnes }
 import ./tide { Water }
 import ./units { Metres, Minute, Span }
 
@@ -18,31 +18,33 @@ pub data Departure {
   now: Moment,
 }
 
-pub fn Departure.aboard(self) -> Int { @load_at(@now) }
+pub fn Departure.aboard(self) -> Tonnes { @load_at(@now) }
 
-fn Departure.load_at(self, moment: Moment) -> Int { @report.load_at(moment, @barge, @harbour) }
+fn Departure.load_at(self, moment: Moment) -> Tonnes { @report.load_at(moment, @barge, @harbour) }
 
 // Returns the most that the barge can have aboard by `start`.
-pub fn Departure.loadable_by(self, start: Minute) -> Int {
+fn Departure.loadable_by(self, start: Minute) -> Tonnes {
   @load_at(max(@now, units.moment_of(start)))
 }
 
-pub fn Departure.crossing_at(self, start: Minute, load_t: Int) -> Crossing {
+pub fn Departure.crossing_at(self, start: Minute, load_t: Tonnes) -> Crossing {
   leave_by = start + @harbour.leeway_min
   Crossing { direction: @direction, start, leave_by, end: leave_by + @barge.passage_min, load_t }
 }
 
 // Returns the depth that the water has to exceed, with `load_t` aboard or more if there already is.
-pub fn Departure.depth_needed(self, load_t: Int) -> Metres {
+pub fn Departure.depth_needed(self, load_t: Tonnes) -> Metres {
   @report.draft_with(max(load_t, @aboard()), @barge) + @harbour.margin_m
 }
 
 // The rule for a crossing: however late the barge sets off, it has water all the way.
+pub spec fn Departure.keeps_margin(self, crossing: Crossing) -> Bool {
+  crossing.end >= crossing.leave_by + @barge.passage_min
+    and @water.is_deeper_than(@depth_needed(crossing.load_t), crossing.span())
+}
+
 pub fn Departure.has_water_for(self, crossing: Crossing) -> Bool {
-  claim if result { crossing.end >= crossing.leave_by + @barge.passage_min }
-  claim if result {
-    @water.is_deeper_than(@depth_needed(crossing.load_t), crossing.span())
-  }
+  claim result == @keeps_margin(crossing)
 
   // Whatever the sums on loads say, the hull as it was last measured doesn't touch.
   claim if result {
@@ -69,7 +71,7 @@ const gain_worth_the_reserve = 1.25
 
 // Returns the crossing that uses the barge best, or none if there's none within the horizon.
 pub fn Departure.best_crossing(self, is_free: pure fn(Span) -> Bool) -> Crossing? {
-  claim if result is some(crossing) { @has_water_for(crossing) and is_free(crossing.span()) }
+  claim if result is some(crossing) { @keeps_margin(crossing) and is_free(crossing.span()) }
 
   roomy = @search(@harbour.reserve_m, max(@barge.capacity_t, @aboard()), is_free)
   tight = @search(0, @aboard(), is_free) else return roomy
@@ -84,10 +86,10 @@ pub fn Departure.best_crossing(self, is_free: pure fn(Span) -> Bool) -> Crossing
 fn Departure.search(
   self,
   reserve: Metres,
-  max_load: Int,
+  max_load: Tonnes,
   is_free: pure fn(Span) -> Bool,
 ) -> Crossing? {
-  claim if result is some(crossing) { @has_water_for(crossing) and is_free(crossing.span()) }
+  claim if result is some(crossing) { @keeps_margin(crossing) and is_free(crossing.span()) }
 
   is_loading = @report.state == :loading
   if is_loading and max_load == 0 { return none }

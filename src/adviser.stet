@@ -1,0 +1,175 @@
+// Brings the book into line with the situation. It withdraws the advice that no longer holds, and
+// then gives or revises advice for each barge that needs a crossing.
+import ./book { Action, Advice, Book, Crossing, Reason }
+import ./planner { Departure }
+import ./situation { Situation }
+import ./units { Span }
+
+pub fn revise(edit notes: Book, facts: Situation) {
+  // Every crossing that's advised, whether just now or earlier, is safe by the latest news.
+  claim holds_only_safe_advice(notes, facts)
+
+  // While a gauge is stale, the only new notices are withdrawals.
+  claim if not facts.has_fresh_gauges() { adds_no_advice(old notes, notes) }
+
+  notes.drop_past_clearances(facts.minute())
+  withdraw_outdated(edit notes, facts)
+  if not facts.has_fresh_gauges() { return }
+
+  for barge in facts.harbour.barges {
+    invariant holds_only_safe_advice(notes, facts)
+
+    if facts.has_fresh_report(barge.name) { advise(edit notes, barge.name, facts) }
+  }
+}
+
+pub spec fn holds_only_safe_advice(notes: Book, facts: Situation) -> Bool {
+  every name, notice in notes.notices {
+    if notice.content is :advice(advice) { is_safe(name, advice.crossing, facts) }
+  }
+}
+
+// The barge has water for the crossing, and won't meet one that's in the channel already.
+spec fn is_safe(name: Str, crossing: Crossing, facts: Situation) -> Bool {
+  facts.departure_of(name) is some(departure)
+    and departure.keeps_margin(crossing)
+    and not facts.is_blocked(name, crossing.span())
+}
+
+pub spec fn adds_no_advice(before: Book, after: Book) -> Bool {
+  every name, notice in after.notices {
+    notice.content is :withdrawal(_) or before.notices.get(name) == notice
+  }
+}
+
+// ## Withdrawing
+
+fn withdraw_outdated(edit notes: Book, facts: Situation) {
+  claim holds_only_safe_advice(notes, facts) and adds_no_advice(old notes, notes)
+
+  names = notes.notices.keys()
+  for at, name in names {
+    invariant adds_no_advice(old notes, notes)
+    invariant every other, notice in notes.notices {
+      if notice.content is :advice(advice) {
+        names[at..].has(other) or is_safe(other, advice.crossing, facts)
+      }
+    }
+
+    review(edit notes, name, facts)
+  }
+}
+
+fn review(edit notes: Book, name: Str, facts: Situation) {
+  advice = notes.advice_for(name) else {
+    if facts.departure_of(name) is none { notes.withdraw(name, :barge_moved) }
+    return
+  }
+
+  if has_set_off(name, advice, facts) {
+    notes.close(name)
+  } else if objection(name, advice.crossing, facts) is some(reason) {
+    notes.withdraw(name, reason)
+  }
+}
+
+// A slow report may first show the barge on the other side.
+fn has_set_off(name: Str, advice: Advice, facts: Situation) -> Bool {
+  advice.action == :leave_now
+    and facts.fleet.sightings.get(name) is some(sighting)
+    and sighting.report.state.next != advice.crossing.direction
+}
+
+// Returns why a crossing can no longer be advised, if it can't.
+fn objection(name: Str, crossing: Crossing, facts: Situation) -> Reason? {
+  claim if result is none { is_safe(name, crossing, facts) }
+
+  departure = facts.departure_of(name) else return :barge_moved
+  if departure.direction != crossing.direction { return :barge_moved }
+  if not departure.has_water_for(crossing) { return :window_closed }
+  if facts.is_blocked(name, crossing.span()) { return :channel_blocked }
+  if facts.minute() >= crossing.leave_by { return :missed }
+  none
+}
+
+// ## Advising
+
+// A booking that still holds is only changed for this much gain, since each change has to be
+// acknowledged.
+const gain_worth_a_change = 1.03
+
+fn advise(edit notes: Book, name: Str, facts: Situation) {
+  claim if holds_only_safe_advice(old notes, facts) { holds_only_safe_advice(notes, facts) }
+
+  departure = facts.departure_of(name) else return
+  standing = notes.advice_for(name)
+  if standing?.action == :leave_now or has_missed_in_silence(notes, name) { return }
+
+  crossing = choose_crossing(notes, name, departure, facts) else {
+    if notes.notices.get(name)?.content != :no_window { notes.advise_no_window(name) }
+    return
+  }
+
+  may_leave = crossing.start <= facts.minute() and not notes.is_awaiting_skipper(name)
+  advice = if may_leave {
+    Advice {
+      action: :leave_now,
+      crossing: with_full_leeway(crossing, notes, name, departure, facts),
+    }
+  } else {
+    Advice { action: action_until(crossing, departure), crossing }
+  }
+
+  if standing != advice { notes.advise(name, advice) }
+}
+
+// A skipper who missed a departure and hasn't answered since would only tie up the channel again.
+fn has_missed_in_silence(notes: Book, name: Str) -> Bool {
+  notes.notices.get(name) is some(notice)
+    and notice.content is :withdrawal(withdrawal)
+    and withdrawal.reason == :missed
+    and not notice.is_acknowledged
+}
+
+fn is_free(span: Span, notes: Book, name: Str, facts: Situation) -> Bool {
+  notes.is_free(name, span) and not facts.is_blocked(name, span)
+}
+
+// Returns the barge's booking, unless it has none or there's a clearly better one.
+fn choose_crossing(notes: Book, name: Str, departure: Departure, facts: Situation) -> Crossing? {
+  best = departure.best_crossing(span => is_free(span, notes, name, facts))
+  booked = notes.advice_for(name)?.crossing else return best
+
+  // Slow loading is only held against a booking once it's due, or a stopped dredger would bring a
+  // change every few minutes.
+  is_due = booked.start <= facts.minute()
+  expected = if is_due { Crossing { ..booked, load_t: departure.aboard() } } else { booked }
+  if best is some(other)
+      and departure.worth(other) > departure.worth(expected) * gain_worth_a_change {
+    other
+  } else {
+    booked
+  }
+}
+
+fn action_until(crossing: Crossing, departure: Departure) -> Action {
+  has_room = departure.report.state == :loading and departure.report.load_t < crossing.load_t
+  if has_room { :keep_loading } else { :wait }
+}
+
+// Moves a booking that has already begun up to now, if water and traffic allow, so that the skipper
+// isn't left with seconds to set off in.
+fn with_full_leeway(
+  crossing: Crossing,
+  notes: Book,
+  name: Str,
+  departure: Departure,
+  facts: Situation,
+) -> Crossing {
+  moved = departure.crossing_at(facts.minute(), max(crossing.load_t, departure.aboard()))
+  if departure.has_water_for(moved) and is_free(moved.span(), notes, name, facts) {
+    moved
+  } else {
+    crossing
+  }
+}

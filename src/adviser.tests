@@ -1,0 +1,178 @@
+import ./book { Content }
+import ./fleet { Fleet, Phase, Report }
+import ./gauges { Gauges, Reading }
+import ./samples
+import ./site { Site }
+import ./tide { Table }
+import ./units { Metres, Minute }
+
+// A harbour whose table says that the tide stands at 3 m, enough for a full barge by 0.5 m.
+type Desk {
+  harbour: Site = samples.harbour(),
+  tides: Table = samples.flat_tide(3),
+  gauges: Gauges = Gauges.new(),
+  fleet: Fleet = Fleet.new(),
+  notes: Book = Book.new(),
+  minute: Minute = 0,
+}
+
+fn Desk.now(self) -> Moment { units.moment_of(@minute) }
+
+fn Desk.think(edit self) {
+  facts = Situation {
+    harbour: @harbour,
+    tides: @tides,
+    gauges: @gauges,
+    fleet: @fleet,
+    now: @now(),
+  }
+
+  revise(edit @notes, facts)
+}
+
+fn Desk.measure(edit self, level: Metres) {
+  for name in ["bar", "quay"] {
+    @gauges.record(name, Reading { time: @now(), level_m: level }, @harbour, @tides, @now())
+  }
+
+  @think()
+}
+
+fn Desk.sight(edit self, name: Str, state: Phase, load_t: Int) {
+  report = Report { time: @now(), state, load_t, draft_m: 1 + samples.barge(name).sinkage(load_t) }
+  _ = @fleet.record(name, report, @now())
+  @think()
+}
+
+fn Desk.confirm(edit self, name: Str) {
+  expect @notes.acknowledge(name, @notes.notices[name].number) == :accepted
+  @think()
+}
+
+fn Desk.says(self, name: Str) -> Text {
+  match (@notes.notices.get(name) else return "nothing").content {
+    :advice(advice) => "{advice.action} {advice.crossing.load_t} t at {advice.crossing.start}"
+    :no_window => "no window"
+    :withdrawal(withdrawal) => "withdrawn: {withdrawal.reason}"
+  }
+}
+
+// Alder has begun to load, and its skipper has confirmed the advice to fill up.
+fn loading() -> Desk {
+  var desk = Desk {}
+  desk.measure(3)
+  desk.sight("Alder", :loading, 0)
+  expect desk.says("Alder") == "keep_loading 1000 t at 60"
+  desk.confirm("Alder")
+  desk
+}
+
+test "a barge is told to load, and then to leave, and its advice ends once it's under way" {
+  var desk = loading()
+  desk.minute = 60
+  desk.sight("Alder", :loading, 1000)
+  desk.measure(3)
+  expect desk.says("Alder") == "leave_now 1000 t at 60"
+  desk.sight("Alder", :outbound, 1000)
+  expect desk.says("Alder") == "nothing"
+}
+
+test "the loading limit follows the measured tide down and up, but not every ripple" {
+  var desk = loading()
+  desk.measure(2)
+  expect desk.says("Alder") == "keep_loading 724 t at 44"
+  number = desk.notes.next_number
+  for level in [Metres.units(1960), Metres.units(2040)] { desk.measure(level) }
+  expect desk.notes.next_number == number
+  desk.measure(2.3)
+  expect desk.says("Alder") == "keep_loading 874 t at 53"
+}
+
+test "a barge that has reached its limit is told to wait for its turn" {
+  var desk = loading()
+  desk.sight("Birch", :outside, 0)
+  desk.sight("Alder", :loading, 1000)
+  expect desk.says("Birch") == "leave_now 0 t at 0" and desk.says("Alder") == "wait 1000 t at 25"
+}
+
+test "a stopped dredger puts a departure off when it's due, and no sooner" {
+  var desk = loading()
+  for (minute, advice) in [(59, "keep_loading 1000 t at 60"), (60, "keep_loading 1000 t at 90")] {
+    desk.minute = minute
+    desk.sight("Alder", :loading, 500)
+    desk.measure(3)
+    expect desk.says("Alder") == advice
+  }
+}
+
+test "advice to leave is withdrawn when the window closes" {
+  var desk = Desk {}
+  desk.measure(3)
+  desk.sight("Alder", :loaded, 1000)
+  expect desk.says("Alder") == "leave_now 1000 t at 0"
+  desk.measure(2.5)
+  expect desk.says("Alder") == "no window"
+
+  // The skipper may not have heard, so the channel stays Alder's.
+  desk.sight("Birch", :outside, 0)
+  expect desk.says("Birch") == "wait 0 t at 25"
+}
+
+test "stale gauges stop new advice, but not withdrawals" {
+  var desk = loading()
+  desk.minute = 11
+  desk.sight("Birch", :outside, 0)
+  expect desk.says("Birch") == "nothing" and desk.says("Alder") == "keep_loading 1000 t at 60"
+  desk.minute = 60
+  desk.sight("Alder", :loaded, 1000)
+  expect desk.says("Alder") == "keep_loading 1000 t at 60"
+  desk.minute = 65
+  desk.think()
+  expect desk.says("Alder") == "withdrawn: missed"
+}
+
+test "a barge whose report is stale gets no new advice" {
+  var desk = loading()
+  desk.minute = 60
+  desk.measure(3)
+  expect desk.says("Alder") == "keep_loading 1000 t at 60"
+}
+
+test "a barge isn't told to leave until its skipper has acknowledged" {
+  var desk = loading()
+  desk.measure(2)
+  desk.minute = 46
+  desk.sight("Alder", :loaded, 724)
+  desk.measure(2)
+  expect desk.says("Alder") == "wait 724 t at 44"
+  desk.confirm("Alder")
+  expect desk.says("Alder") == "leave_now 724 t at 46"
+}
+
+test "a skipper who misses a departure has to answer before getting another" {
+  var desk = Desk {}
+  desk.measure(3)
+  desk.sight("Alder", :loaded, 1000)
+  desk.minute = 5
+  desk.think()
+  expect desk.says("Alder") == "withdrawn: missed"
+  desk.confirm("Alder")
+  expect desk.says("Alder") == "leave_now 1000 t at 5"
+}
+
+test "a barge that enters the channel unadvised displaces those that were booked" {
+  var desk = loading()
+  desk.sight("Birch", :loaded, 1000)
+  desk.sight("Cedar", :inbound, 0)
+  expect desk.says("Birch") == "wait 1000 t at 20"
+  desk.sight("Alder", :outbound, 10)
+  expect desk.says("Alder") == "withdrawn: barge_moved"
+}
+
+test "advice to leave is withdrawn aloud from a barge that goes back to the queue" {
+  var desk = Desk {}
+  desk.measure(3)
+  desk.sight("Alder", :loaded, 1000)
+  desk.sight("Alder", :queued, 0)
+  expect desk.says("Alder") == "withdrawn: barge_moved"
+}

@@ -1,0 +1,50 @@
+// Everything that the keeper knows at one moment, apart from what it has advised.
+import ./fleet { Fleet }
+import ./gauges { Gauges }
+import ./planner { Departure }
+import ./site { Barge, Site }
+import ./tide { Table, Water }
+import ./units { Minute, Span }
+
+pub data Situation {
+  harbour: read Site,
+  tides: read Table,
+  gauges: read Gauges,
+  fleet: read Fleet,
+  now: Moment,
+}
+
+pub fn Situation.minute(self) -> Minute { units.minute_of(@now) }
+
+// Until a gauge has been read, this is the table as supplied. No advice is given on that.
+pub fn Situation.water(self) -> Water {
+  claim every _, residual in @gauges.latest { result.correction <= residual.height }
+
+  Water { table: @tides, bar_depth: @harbour.bar_depth_m, correction: @gauges.correction() else 0 }
+}
+
+pub fn Situation.has_fresh_gauges(self) -> Bool { @gauges.are_all_fresh(@harbour, @now) }
+
+pub fn Situation.has_fresh_report(self, name: Str) -> Bool {
+  @fleet.fresh_sighting(name, @harbour, @now) is not none
+}
+
+// Returns none unless the barge is one of the site's, and was last reported needing a crossing.
+pub fn Situation.departure_of(self, name: Str) -> Departure? {
+  barge = try @harbour.barges.first_where(each => each.name == name)
+  report = (try @fleet.sightings.get(name)).report
+  direction = try report.state.awaits
+  Departure { harbour: @harbour, water: @water(), barge, report, direction, now: @now }
+}
+
+// Returns whether another barge is in the channel, with or without advice, and may be during
+// `span`.
+pub fn Situation.is_blocked(self, name: Str, span: Span) -> Bool {
+  @harbour.barges.any(other => {
+    other.name != name and @time_in_channel(other) is some(taken) and taken.overlaps(span)
+  })
+}
+
+fn Situation.time_in_channel(self, barge: Barge) -> Span? {
+  (try @fleet.sightings.get(barge.name)).time_in_channel(barge, @now)
+}
