@@ -1,11 +1,13 @@
 // Brings the book into line with the situation. It withdraws the advice that no longer holds, and
 // then gives or revises advice for each barge that needs a crossing.
-import ./book { Action, Advice, Book, Crossing, Reason }
+import ./book { Action, Advice, Book, Crossing, Notice, Reason }
 import ./planner { Departure }
 import ./situation { Situation }
 import ./units { Span }
 
-pub fn revise(edit notes: Book, facts: Situation) {
+// Returns the notices that it issued, with their barges. A withdrawal is among them even if new
+// advice follows it at once.
+pub fn revise(edit notes: Book, facts: Situation) -> List<(Text, Notice)> {
   // Every crossing that's advised, whether just now or earlier, is safe by the latest news.
   claim holds_only_safe_advice(notes, facts)
 
@@ -13,14 +15,19 @@ pub fn revise(edit notes: Book, facts: Situation) {
   claim if not facts.has_fresh_gauges() { adds_no_advice(old notes, notes) }
 
   notes.drop_past_clearances(facts.minute())
+  first_withdrawal = notes.next_number
   withdraw_outdated(edit notes, facts)
-  if not facts.has_fresh_gauges() { return }
+  withdrawals = notes.notices_from(first_withdrawal)
+  if not facts.has_fresh_gauges() { return withdrawals }
 
+  first_advice = notes.next_number
   for barge in facts.harbour.barges {
     invariant holds_only_safe_advice(notes, facts)
 
     if facts.has_fresh_report(barge.name) { advise(edit notes, barge.name, facts) }
   }
+
+  withdrawals + notes.notices_from(first_advice)
 }
 
 pub spec fn holds_only_safe_advice(notes: Book, facts: Situation) -> Bool {

@@ -27,7 +27,7 @@ fn Desk.think(edit self) {
     now: @now(),
   }
 
-  revise(edit @notes, facts)
+  _ = revise(edit @notes, facts)
 }
 
 fn Desk.measure(edit self, level: Metres) {

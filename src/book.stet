@@ -85,6 +85,17 @@ pub fn Book.new() -> Book { Book {} }
 
 pub fn Book.advice_for(self, barge: Str) -> Advice? { (try @notices.get(barge)).advice() }
 
+// Returns the standing notices from that number on, with their barges, in the order of issue.
+pub fn Book.notices_from(self, number: Int) -> List<(Text, Notice)> {
+  recent = @notices.filter_map((barge, notice) => if notice.number >= number {
+    (copy barge, notice)
+  } else {
+    none
+  })
+
+  recent.sorted_by(((_, notice)) => notice.number)
+}
+
 pub fn Book.is_awaiting_skipper(self, barge: Str) -> Bool {
   @notices.get(barge) is some(notice) and not notice.is_acknowledged
 }

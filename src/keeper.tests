@@ -1,0 +1,85 @@
+import ./fleet { Phase }
+import ./samples
+import ./units { Metres, Minute }
+
+// Returns what's printed for these events, which all happen at that minute.
+fn Keeper.hear(edit self, minute: Minute, events: [Event]) -> List<Text> {
+  for event in events { @handle(event, units.moment_of(minute)) }
+  @think(units.moment_of(minute))
+  @take_lines()
+}
+
+fn tide_at(minute: Minute, level: Metres) -> List<Event> {
+  reading = Reading { time: units.moment_of(minute), level_m: level }
+  [:reading("bar", reading), :reading("quay", reading)]
+}
+
+fn report(
+  name: Str,
+  minute: Minute,
+  state: Phase,
+  load_t: Int,
+  acknowledged: Int? = none,
+) -> Event {
+  draft_m = 1 + samples.barge(name).sinkage(load_t)
+  :report(name, Report { time: units.moment_of(minute), state, load_t, draft_m, acknowledged })
+}
+
+// Alder is loading on advice #1, which is to fill up. The others are queued.
+fn started() -> Keeper {
+  var keeper = Keeper.new(samples.harbour(), samples.flat_tide(3))
+  reports: List<Event> = [
+    report("Alder", 0, :loading, 0),
+    report("Birch", 0, :queued, 0),
+    report("Cedar", 0, :queued, 0),
+  ]
+  expect keeper.hear(0, tide_at(0, 3) + reports)
+    == ["Alder #1 KEEP LOADING up to 1000 t, and expect to cross outbound at 01:00."]
+  keeper
+}
+
+test "a skipper hears of the withdrawal, and then of the advice that takes its place" {
+  var keeper = started()
+  expect keeper.hear(1, tide_at(1, 2)) == [
+    "Alder #2 WITHDRAWN: #1, as its window has closed. Don't load or set off on it.",
+    "Alder #3 KEEP LOADING up to 724 t, and expect to cross outbound at 00:44.",
+  ]
+}
+
+test "each barge is told its own turn in the channel" {
+  var keeper = started()
+  expect keeper.hear(1, [report("Birch", 1, :loaded, 900), report("Cedar", 1, :outside, 0)]) == [
+    "Birch #2 LEAVE NOW outbound with at most 900 t: set off before 00:06, and be across by 00:26.",
+    "Cedar #3 WAIT, and expect to cross inbound at 00:26.",
+  ]
+}
+
+test "a notice is repeated until a report or the operator acknowledges it" {
+  var keeper = started()
+  expect keeper.hear(1, []).is_empty()
+  expect keeper.hear(2, []) == [
+    "UNACKNOWLEDGED: Alder #1 KEEP LOADING up to 1000 t, and expect to cross outbound at 01:00.",
+  ]
+  expect keeper.hear(3, []).is_empty()
+  answer = each(report("Alder", 3, :loading, 50, 1), Event.command("ack Alder #1"))
+  expect keeper.hear(3, [answer]) == ["Alder acknowledged #1."]
+  expect keeper.hear(9, []).is_empty()
+}
+
+test "a skipper who acknowledges withdrawn advice is told what stands" {
+  var keeper = started()
+  _ = keeper.hear(1, tide_at(1, 0.4))
+  expect keeper.hear(1, [:command("ack Alder 1")]) == [
+    "Alder can't acknowledge #1, which doesn't stand. The standing notice is #3 WAIT, and load no "
+      + "more: there's no crossing to be had in the next 24 hours.",
+  ]
+}
+
+test "a mistyped command is answered, and changes nothing" {
+  var keeper = started()
+  expect keeper.hear(0, [:command(" ")]).is_empty()
+  expect keeper.hear(0, [:command("ack Elm 1")]) == ["There's no barge named Elm."]
+  expect keeper.hear(0, [:command(each("ack Alder", "ack Alder one", "go"))])[0]
+    .starts_with("That isn't a command.")
+  expect keeper.notes.is_awaiting_skipper("Alder")
+}

@@ -1,0 +1,40 @@
+// The words in which skippers are told things.
+import ./book { Advice, Notice, Receipt }
+import ./units { clock_time }
+
+pub fn notice_line(barge: Str, notice: Notice) -> Text {
+  "{barge} #{notice.number} {content(notice)}"
+}
+
+fn content(notice: Notice) -> Text {
+  match notice.content {
+    :advice(advice) => instruction(advice)
+    :no_window => "WAIT, and load no more: there's no crossing to be had in the next 24 hours."
+    :withdrawal(withdrawal) =>
+      "WITHDRAWN: #{withdrawal.number}, as {withdrawal.reason.text}. Don't load or set off on it."
+  }
+}
+
+fn instruction(advice: Advice) -> Text {
+  crossing = advice.crossing
+  booking = "to cross {crossing.direction} at {clock_time(crossing.start)}"
+  limit = if crossing.direction == :outbound { " with at most {crossing.load_t} t" } else { "" }
+  match advice.action {
+    :keep_loading => "KEEP LOADING up to {crossing.load_t} t, and expect {booking}."
+    :wait => "WAIT, and expect {booking}{limit}."
+    :leave_now => "LEAVE NOW {crossing.direction}{limit}: set off before "
+      + "{clock_time(crossing.leave_by)}, and be across by {clock_time(crossing.end)}."
+  }
+}
+
+// `latest` is the barge's standing notice, if it has one.
+pub fn receipt_line(barge: Str, number: Int, receipt: Receipt, latest: Notice?) -> Text {
+  match receipt {
+    :accepted => "{barge} acknowledged #{number}."
+    :repeated => "{barge} had already acknowledged #{number}."
+    :not_current => {
+      standing = if latest is some(notice) { "#{notice.number} {content(notice)}" } else { "none." }
+      "{barge} can't acknowledge #{number}, which doesn't stand. The standing notice is {standing}"
+    }
+  }
+}
