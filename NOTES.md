@@ -3,7 +3,7 @@
 ## Open questions about the spec
 - **Does one stale gauge stop new advice, or only all of them?** One does, since the silent gauge may be the one that would have read low. To work on without a broken gauge, take it out of the site file.
 - **What becomes of standing advice while a gauge is stale?** It stands, is still checked against the last readings, and can still be withdrawn. But "leave now" is new advice, so a barge that was waiting isn't sent across.
-- **What follows if a skipper doesn't acknowledge?** The change takes effect anyway, and is repeated. That barge isn't told to leave until its skipper has acknowledged.
+- **What follows if a skipper doesn't acknowledge?** The change takes effect anyway, and is repeated. That barge isn't told to leave until its skipper has acknowledged. Setting off when told to leave counts as acknowledging that.
 - **How does advice reach a skipper?** The spec names no way, so it's printed, for someone or something to pass on.
 
 ## What must always hold

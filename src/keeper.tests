@@ -83,3 +83,12 @@ test "a mistyped command is answered, and changes nothing" {
     .starts_with("That isn't a command.")
   expect keeper.notes.is_awaiting_skipper("Alder")
 }
+
+test "setting off counts as acknowledging the advice to leave" {
+  var keeper = started()
+  _ = keeper.hear(1, [report("Birch", 1, :loaded, 900)])
+  expect keeper.hear(2, [report("Birch", 2, :outside, 0), :command("ack Alder 1")]) == [
+    "Alder acknowledged #1.",
+    "Birch #3 LEAVE NOW inbound: set off before 00:07, and be across by 00:27.",
+  ]
+}

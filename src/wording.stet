@@ -33,7 +33,8 @@ pub fn receipt_line(barge: Str, number: Int, receipt: Receipt, latest: Notice?) 
     :accepted => "{barge} acknowledged #{number}."
     :repeated => "{barge} had already acknowledged #{number}."
     :not_current => {
-      standing = if latest is some(notice) { "#{notice.number} {content(notice)}" } else { "none." }
+      notice = latest else return "{barge} has no standing notice, so #{number} is ignored."
+      standing = "#{notice.number} {content(notice)}"
       "{barge} can't acknowledge #{number}, which doesn't stand. The standing notice is {standing}"
     }
   }
