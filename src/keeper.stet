@@ -7,11 +7,22 @@ import ./gauges { Gauges, Reading }
 import ./site { Site }
 import ./situation { Situation }
 import ./tide { Table }
+import ./warnings
 import ./wording
+
+pub type Source = gauge(Text) | barge(Text)
+
+fn Source.label(self) -> Text {
+  match self {
+    :gauge(name) => "gauge {name}"
+    :barge(name) => "barge {name}"
+  }
+}
 
 pub type Event =
   | reading(gauge: Text, Reading)
   | report(barge: Text, Report)
+  | no_answer(Source, reason: Text)
   | command(Text)  // a line that the operator typed
 
 pub type Keeper {
@@ -22,6 +33,9 @@ pub type Keeper {
   pub readonly notes: Book = Book.new(),
   // When each barge's notice was last printed.
   told_at: Map<Text, Moment> = Map(),
+  // Why each source's last answer was of no use, if it wasn't.
+  troubles: Map<Source, Text> = Map(),
+  warned_of: List<Text> = [],
   lines: List<Text> = [],
 }
 
@@ -30,19 +44,29 @@ pub fn Keeper.new(take harbour: Site, take tides: Table) -> Keeper { Keeper { ha
 // Takes in one event. What follows from it is left to `think`, which can do so for many at once.
 pub fn Keeper.handle(edit self, event: Event, now: Moment) {
   match event {
-    :reading(name, reading) => @gauges.record(name, reading, @harbour, @tides, now) catch fault {
-      @lines.push("WARNING: gauge {name}: {fault.message}.")
-    }
+    :reading(name, reading) => @record_reading(name, reading, now)
     :report(name, report) => @record_report(name, report, now)
+    :no_answer(source, reason) => @troubles[source] = reason
     :command(line) => @obey(line)
   }
 }
 
-fn Keeper.record_report(edit self, name: Str, report: Report, now: Moment) {
-  acknowledged = @fleet.record(name, report, now) catch _ {
-    return @lines.push("WARNING: barge {name}: its report is dated in the future.")
+fn Keeper.record_reading(edit self, name: Str, reading: Reading, now: Moment) {
+  @gauges.record(name, reading, @harbour, @tides, now) catch fault {
+    @troubles[:gauge(name)] = fault.message
+    return
   }
 
+  @troubles.swap_remove(:gauge(name))
+}
+
+fn Keeper.record_report(edit self, name: Str, report: Report, now: Moment) {
+  acknowledged = @fleet.record(name, report, now) catch _ {
+    @troubles[:barge(name)] = "its report is dated in the future"
+    return
+  }
+
+  @troubles.swap_remove(:barge(name))
   if acknowledged is some(number) { @acknowledge(name, number) }
 }
 
@@ -68,6 +92,11 @@ pub fn Keeper.think(edit self, now: Moment) {
   facts = Situation { harbour: @harbour, tides: @tides, gauges: @gauges, fleet: @fleet, now }
   for (name, notice) in adviser.revise(edit @notes, facts) { @tell(name, notice, now) }
   @remind(now)
+  @warn(now)
+}
+
+fn Keeper.situation(self, now: Moment) -> Situation {
+  Situation { harbour: @harbour, tides: @tides, gauges: @gauges, fleet: @fleet, now }
 }
 
 fn Keeper.tell(edit self, name: Str, notice: Notice, now: Moment) {
@@ -84,6 +113,21 @@ fn Keeper.remind(edit self, now: Moment) {
     @lines.push("UNACKNOWLEDGED: {wording.notice_line(barge.name, notice)}")
     @told_at[barge.name] = now
   }
+}
+
+// Prints each warning when it begins, and when it ends.
+fn Keeper.warn(edit self, now: Moment) {
+  current = @troubles.map((source, reason) => "{source.label()}: {reason}")
+    + warnings.current(@situation(now), @notes)
+  for warning in @warned_of {
+    if not current.has(warning) { @lines.push("CLEARED: {warning}.") }
+  }
+
+  for warning in current {
+    if not @warned_of.has(warning) { @lines.push("WARNING: {warning}.") }
+  }
+
+  @warned_of = current
 }
 
 // Returns what there is to print since the last call.

@@ -92,3 +92,49 @@ test "setting off counts as acknowledging the advice to leave" {
     "Birch #3 LEAVE NOW inbound: set off before 00:07, and be across by 00:27.",
   ]
 }
+
+// Returns just the warnings that begin or end at these events.
+fn Keeper.warnings_after(edit self, minute: Minute, events: [Event]) -> List<Text> {
+  @hear(minute, events).filter(line => line.starts_with("WARNING") or line.starts_with("CLEARED"))
+}
+
+test "a source's trouble is printed once, and so is its end" {
+  var keeper = started()
+  silence = Event.no_answer(:barge("Birch"), "timed out")
+  expect keeper.warnings_after(1, [silence]) == ["WARNING: barge Birch: timed out."]
+  expect keeper.warnings_after(2, [silence]).is_empty()
+  expect keeper.warnings_after(3, [report("Birch", 3, :queued, 0), tide_at(3, 9)[0]]) == [
+    "CLEARED: barge Birch: timed out.",
+    "WARNING: gauge bar: its reading is too far above the table to believe.",
+  ]
+}
+
+test "stale gauges and silent barges are named" {
+  var keeper = started()
+  news: List<Event> = [
+    tide_at(11, 3)[0],
+    report("Alder", 11, :loading, 180),
+    report("Birch", 11, :queued, 0),
+  ]
+  expect keeper.warnings_after(11, news) == [
+    "WARNING: gauge quay is stale, so nobody gets new advice.",
+    "WARNING: barge Cedar has no recent report, so it gets no new advice.",
+  ]
+}
+
+test "a barge in the channel is watched, though its advice has ended" {
+  var keeper = started()
+  _ = keeper.hear(1, [report("Birch", 1, :loaded, 1000)])
+  expect keeper.warnings_after(2, [report("Birch", 2, :outbound, 1000)]).is_empty()
+  expect keeper.warnings_after(3, tide_at(3, 2.5) + [report("Cedar", 3, :inbound, 0)]) == [
+    "WARNING: barge Birch is in the channel, and may have less than its margin.",
+    "WARNING: barge Cedar is in the channel, and is overdue or wasn't told to leave.",
+  ]
+}
+
+test "the end of the tide table is announced a day ahead" {
+  var keeper = started()
+  warning = "WARNING: the tide table ends at 1970-01-04T23:59:00Z."
+  expect not keeper.warnings_after(3 * 24 * 60 - 1, []).has(warning)
+  expect keeper.warnings_after(3 * 24 * 60, []).has(warning)
+}

@@ -21,6 +21,9 @@ pub fn clock_time(minute: Minute) -> Text {
   "{time_of_day.hour.zero_pad(2)}:{time_of_day.minute.zero_pad(2)}"
 }
 
+// Returns the date and the time in UTC, to the second.
+pub fn timestamp(moment: Moment) -> Text { "{time.Timestamp.of(moment.round_down(1s))}" }
+
 // The minutes from `start` up to, but not including, `end`.
 pub data Span { start: Minute, end: Minute }
 
@@ -29,4 +32,5 @@ pub fn Span.overlaps(self, other: Span) -> Bool { @start < other.end and other.s
 pub fn Span.text(self) -> Text { "{clock_time(@start)}-{clock_time(@end)}" }
 
 expect minute_of(moment_of(90) + 59s) == 90
+expect timestamp(moment_of(90) + 1.5s) == "1970-01-01T01:30:01Z"
 expect Span { start: 65, end: 24 * 60 + 1 }.text() == "01:05-00:01"

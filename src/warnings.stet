@@ -1,0 +1,44 @@
+// What the operator should know about, apart from the advice. A warning's words stay the same for
+// as long as it lasts, which is how the keeper tells a new one from one that it has printed.
+import ./book { Book }
+import ./planner
+import ./site { Barge }
+import ./situation { Situation }
+import ./units { Span }
+
+pub fn current(facts: Situation, notes: Book) -> List<Text> {
+  var warnings = List<Text>()
+  for gauge in facts.harbour.gauges {
+    if facts.gauges.is_stale(gauge.name, facts.harbour, facts.now) {
+      warnings.push("gauge {gauge.name} is stale, so nobody gets new advice")
+    }
+  }
+
+  for barge in facts.harbour.barges { warnings.append(about_barge(barge, facts, notes)) }
+
+  if facts.tides.last() < facts.minute() + planner.horizon {
+    warnings.push("the tide table ends at {units.timestamp(units.moment_of(facts.tides.last()))}")
+  }
+
+  warnings
+}
+
+fn about_barge(barge: Barge, facts: Situation, notes: Book) -> List<Text> {
+  var warnings = List<Text>()
+  if not facts.has_fresh_report(barge.name) {
+    warnings.push("barge {barge.name} has no recent report, so it gets no new advice")
+  }
+
+  sighting = facts.fleet.sightings.get(barge.name) else return warnings
+  passage = sighting.time_in_channel(barge, facts.now) else return warnings
+  if not notes.clearances.any(held => held.barge == barge.name) {
+    warnings.push("barge {barge.name} is in the channel, and is overdue or wasn't told to leave")
+  }
+
+  rest = Span { start: facts.minute(), end: passage.end }
+  if not facts.water().exceeds(sighting.report.draft_m + facts.harbour.margin_m, rest) {
+    warnings.push("barge {barge.name} is in the channel, and may have less than its margin")
+  }
+
+  warnings
+}
