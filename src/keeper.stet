@@ -12,7 +12,7 @@ import ./wording
 
 pub type Source = gauge(Text) | barge(Text)
 
-fn Source.label(self) -> Text {
+pub fn Source.label(self) -> Text {
   match self {
     :gauge(name) => "gauge {name}"
     :barge(name) => "barge {name}"

@@ -1,0 +1,58 @@
+// The running keeper. Each source has a task of its own, so that a slow one holds up no other. They
+// all feed one queue, and the one task that owns the Keeper empties it.
+import io
+import printf
+import queue
+import tasks
+import ./keeper { Event, Keeper }
+import ./sources { Feed }
+import ./units
+
+const queue_size = 1024
+
+// Keeps watch until the task is canceled.
+pub fn run(take state: Keeper, feeds: [Feed], poll_interval: Duration) {
+  // Every source is tried before any advice is given, in case a barge is in the channel already.
+  first_news = tasks.map(feeds, feed => feed.poll())
+
+  queue.Queue<Event>.new(queue_size).with_handle(
+    inbox => tasks.cancel_when(
+      () => {
+        var events = first_news
+        while not tasks.is_canceled() {
+          step(edit state, events)
+          news = tasks.limit_waits(time_to_next_minute(), () => queue.pop_many(inbox, queue_size))
+          events = if news is :ok(some_events) { some_events } else { [] }
+        }
+      },
+      () => {
+        _ = tasks.all(
+          () => sources.read_commands(event => queue.put(inbox, event)),
+          () => tasks.each_index(feeds.size, i => {
+            while tasks.sleep(poll_interval) is :woke and queue.put(inbox, feeds[i].poll()) {}
+          }),
+        )
+      },
+    )
+  )
+}
+
+// Advice falls due and lapses on the minute, whether or not there's news.
+fn time_to_next_minute() -> Duration {
+  now = Clock.now()
+  now.round_down(1m) + 1m - now
+}
+
+fn step(edit state: Keeper, events: [Event]) {
+  now = Clock.now()
+  for event in events { state.handle(event, now) }
+  state.think(now)
+  print(state.take_lines(), now)
+}
+
+// A line may quote what a source sent, so it's made safe for a terminal.
+pub fn print(lines: [Text], now: Moment) {
+  if lines.is_empty() { return }
+  stamp = units.timestamp(now)
+  io.write_stdout(lines.map(line => "{stamp} {printf.replace_control_chars(line)}\n").join(""))
+}
