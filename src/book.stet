@@ -69,7 +69,7 @@ pub type Book {
   claim every _, notice in @notices { notice.number < @next_number }
   claim every method { revives_nothing(old self, self) }
 
-pub Book is Json { is_saved = true }
+pub Book is Json
 
 // Each notice either stood before, saying the same, or has a number that had never been used.
 pub spec fn revives_nothing(before: Book, after: Book) -> Bool {
@@ -140,6 +140,20 @@ pub fn Book.withdraw(edit self, barge: Str, reason: Reason) {
   withdrawal = Withdrawal { number: notice.number, reason }
   @notices[barge] = Notice { number: @next_number, content: :withdrawal(withdrawal) }
   @next_number += 1
+}
+
+pub fn Book.withdraw_all(edit self, reason: Reason) {
+  claim every _, notice in @notices { notice.content is :withdrawal(_) }
+
+  barges = @notices.keys()
+  for at, barge in barges {
+    invariant revives_nothing(old self, self)
+    invariant every other, notice in @notices {
+      barges[at..].has(other) or notice.content is :withdrawal(_)
+    }
+
+    @withdraw(barge, reason)
+  }
 }
 
 // Forgets a notice that the barge has acted on.

@@ -33,6 +33,8 @@ pub data DatedInFuture {}
 
 pub type Fleet { pub readonly sightings: Map<Text, Sighting> = Map() }
 
+pub Fleet is Json
+
 pub fn Fleet.new() -> Fleet { Fleet {} }
 
 // Keeps a report, unless a later one is known. Returns the acknowledgement in it, if that's new.

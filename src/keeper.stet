@@ -1,5 +1,6 @@
 // The keeper's whole state. It's told what has happened and what time it is, and gathers the lines
 // to print. It uses no ports.
+import json { Json }
 import ./adviser
 import ./book { Book, Notice }
 import ./fleet { Fleet, Report }
@@ -25,12 +26,19 @@ pub type Event =
   | no_answer(Source, reason: Text)
   | command(Text)  // a line that the operator typed
 
+// What has to outlast a restart: the numbers that have been used, and who may be in the channel.
+pub data Record { notes: Book, fleet: Fleet }
+
+pub Record is Json { is_saved = true }
+
+pub fn Record.new() -> Record { Record { notes: Book.new(), fleet: Fleet.new() } }
+
 pub type Keeper {
   harbour: Site,
   tides: Table,
   gauges: Gauges = Gauges.new(),
-  fleet: Fleet = Fleet.new(),
-  pub readonly notes: Book = Book.new(),
+  fleet: Fleet,
+  notes: Book,
   // When each barge's notice was last printed.
   told_at: Map<Text, Moment> = Map(),
   // Why each source's last answer was of no use, if it wasn't.
@@ -39,7 +47,18 @@ pub type Keeper {
   lines: List<Text> = [],
 }
 
-pub fn Keeper.new(take harbour: Site, take tides: Table) -> Keeper { Keeper { harbour, tides } }
+// Nobody was watching the tide since the record was saved, so any advice in it is withdrawn.
+pub fn Keeper.start(take harbour: Site, take tides: Table, record: Record, now: Moment) -> Keeper {
+  var notes = copy record.notes
+  notes.withdraw_all(:restarted)
+  withdrawals = notes.notices_from(record.notes.next_number)
+
+  var keeper = Keeper { harbour, tides, fleet: record.fleet, notes }
+  for (name, notice) in withdrawals { keeper.tell(name, notice, now) }
+  keeper
+}
+
+pub fn Keeper.record(self) -> Record { Record { notes: @notes, fleet: @fleet } }
 
 // Takes in one event. What follows from it is left to `think`, which can do so for many at once.
 pub fn Keeper.handle(edit self, event: Event, now: Moment) {

@@ -27,7 +27,7 @@ fn report(
 
 // Alder is loading on advice #1, which is to fill up. The others are queued.
 fn started() -> Keeper {
-  var keeper = Keeper.new(samples.harbour(), samples.flat_tide(3))
+  var keeper = Keeper.start(samples.harbour(), samples.flat_tide(3), Record.new(), Moment.epoch())
   reports: List<Event> = [
     report("Alder", 0, :loading, 0),
     report("Birch", 0, :queued, 0),
@@ -41,7 +41,7 @@ fn started() -> Keeper {
 test "a skipper hears of the withdrawal, and then of the advice that takes its place" {
   var keeper = started()
   expect keeper.hear(1, tide_at(1, 2)) == [
-    "Alder #2 WITHDRAWN: #1, as its window has closed. Don't load or set off on it.",
+    "Alder #2 WITHDRAWN: #1, as its window has closed. Don't load or set off.",
     "Alder #3 KEEP LOADING up to 724 t, and expect to cross outbound at 00:44.",
   ]
 }

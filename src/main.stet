@@ -1,4 +1,4 @@
-// keeper --site FILE --tides FILE
+// keeper --site FILE --tides FILE --state FOLDER
 //
 // Keeps a dredger supplied with barges, by advising their skippers when to load and when to cross.
 import cli
@@ -8,22 +8,26 @@ import io
 import settings
 import sockets
 import tasks
-import ./keeper { Keeper }
+import ./folder { Folder }
 import ./site { Site }
 import ./sources { Feed }
 import ./tide { Table }
 import ./watch
+import ./wording
 
 // Advises barges when to load and when to cross the bar. While it runs, it takes the command
 // "ack BARGE NUMBER" on standard input.
 data Options {
   site: cli.File,   // the bar, the dredger, the gauges and the barges, as JSON
   tides: cli.File,  // the tide table, as CSV
+  state: cli.File,  // where to keep the record of notices
 }
 
-Options is cli.Cli { site as "--site FILE", tides as "--tides FILE" }
+Options is cli.Cli {
+  site as "--site FILE", tides as "--tides FILE", state as "--state FOLDER"
+}
 
-data Setup { harbour: Site, tides: Table, feeds: List<Feed> }
+type Setup { harbour: Site, tides: Table, feeds: List<Feed>, store: Folder }
 
 fn set_up(options: Options) -> Setup {
   harbour = settings.load(() => settings.read_json<Site>(cli.given<Options>().site.path()))
@@ -31,26 +35,30 @@ fn set_up(options: Options) -> Setup {
     fail error.other("{options.tides}: {e}")
   }
 
-  Setup { feeds: sources.feeds_of(harbour), harbour, tides }
+  feeds = sources.feeds_of(harbour)
+  Setup { harbour, tides, feeds, store: Folder.open(options.state.path()) }
 }
 
-fn serve(take setup: Setup) -> u8 {
-  Setup { harbour, tides, feeds } = take setup
-  poll_interval = harbour.poll_s
+fn serve(edit setup: Setup) -> u8 {
+  var exit_code: u8 = 0
 
   // The keeper reports a failed poll itself, and only once.
   with Http = client.new_pool(quiet: true) {
-    watch.run(Keeper.new(harbour, tides), feeds, poll_interval) catch e {
-      if not tasks.is_canceled() { return io.report(1, "keeper: {e}") }
+    watch.run(setup.harbour, setup.tides, setup.feeds, edit setup.store) catch e {
+      if not tasks.is_canceled() { exit_code = io.report(1, "keeper: {e}") }
     }
   }
 
-  0
+  as_cleanup(() => watch.print([wording.stopped], Clock.now())) catch e {
+    return io.report(1, "keeper: can't say that all advice is withdrawn: {e}")
+  }
+
+  exit_code
 }
 
 fn main() -> u8 {
   options = cli.read<Options>("keeper") catch e { return cli.report(e) }
-  setup = set_up(options) catch e { return io.report(2, "keeper: {e}") }
-  (exit_code, _) = sockets.until_signal([:int, :term, :hup], 5s, () => serve(setup))
+  var setup = set_up(options) catch e { return io.report(2, "keeper: {e}") }
+  (exit_code, _) = sockets.until_signal([:int, :term, :hup], 5s, () => serve(edit setup))
   exit_code
 }

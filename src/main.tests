@@ -2,8 +2,8 @@
 // Each begins on 2027-03-01 at 09:00 UTC.
 import json
 import server/scenarios {
-  FakeResponse, HostProcess, PeerRequest, Peers, becomes_true, peer_address, run_command, set_peer,
-  start_command, wait, write_file,
+  FakeResponse, HostProcess, PeerRequest, Peers, becomes_true, peer_address, power_loss,
+  run_command, set_disk_fault, set_peer, start_command, wait, write_file,
 }
 
 with scenarios
@@ -55,7 +55,7 @@ fn tides_csv() -> Text {
   "time,height_m\n" + List.filled_by(72, hour => "{midnight + 1h * hour},3\n").join("")
 }
 
-const arguments = "--site site.json --tides tides.csv"
+const arguments = "--site site.json --tides tides.csv --state state"
 
 fn in_harbour(scene: fn()) {
   (site_file, tides_file) = (site_json(), tides_csv())
@@ -80,6 +80,7 @@ test "it polls every source, and gives each barge its turn" {
 
     process.signal(:term)
     expect process.wait_for_exit(1s) == 0 and process.stderr() == ""
+    expect has_said(process, "STOPPED: all advice is withdrawn")
   })
 }
 
@@ -182,5 +183,75 @@ test "a tide table with a mistake in it is refused" {
     run = run_command(arguments)
     expect run.exit_code == 2 and run.stderr.contains("tides.csv")
     expect run.stderr.contains("1 to 60 minutes after the row above")
+  })
+}
+
+test "a restart withdraws the advice, and still keeps the channel for a barge that was told to leave" {
+  in_harbour(() => {
+    first = start_command(arguments)
+    expect soon_says(first, "Alder #1 LEAVE NOW")
+    power_loss()
+
+    set_peer("alder", :down)
+    wait(3m)
+    second = start_command(arguments)
+    expect soon_says(second, "Alder #3 WITHDRAWN: #1, as the keeper was restarted.")
+    expect has_said(second, "Birch #5 WAIT, and expect to cross inbound at 09:25.")
+
+    second.type_text("ack Alder 1\n")
+    expect soon_says(second, "Alder can't acknowledge #1", 1s)
+  })
+}
+
+// Returns the numbers of the notices that were printed, leaving out reminders.
+fn notice_numbers(process: HostProcess) -> List<Int> {
+  process.stdout().lines().filter_map(line => line.words().get(2)?.strip_prefix("#")?.to_int())
+}
+
+test "whatever fails, no number is used twice, and no second barge is sent into the channel" {
+  in_harbour(() => {
+    first = simulate(() => {
+      process = start_command(arguments)
+      wait(35s)
+      process.signal(:kill)
+      process
+    })
+
+    Peers.answers["alder"] = `"state":"queued","load_t":0,"draft_m":1`
+    second = start_command(arguments)
+    wait(5s)
+    second.signal(:term)
+    expect second.wait_for_exit(5s) == 0
+
+    numbers = notice_numbers(first) + notice_numbers(second)
+    expect numbers.is_sorted() and Set.of(numbers).size == numbers.size
+    output = first.stdout() + second.stdout()
+    expect not (output.contains("LEAVE NOW outbound") and output.contains("LEAVE NOW inbound"))
+  })
+}
+
+test "a keeper that can't save gives no advice, and says that it has stopped" {
+  in_harbour(() => {
+    process = start_command(arguments)
+    expect soon_says(process, "Birch #2 WAIT")
+    set_disk_fault(:full)
+    Peers.answers["bar"] = `"level_m":2.5`
+    expect process.wait_for_exit(1m) == 1
+    expect notice_numbers(process) == [1, 2]
+      and has_said(process, "STOPPED: all advice is withdrawn")
+  })
+}
+
+test "a second keeper, or one with a damaged record, refuses to start" {
+  in_harbour(() => {
+    first = start_command(arguments)
+    expect soon_says(first, "Alder #1")
+    beside = run_command(arguments)
+    expect beside.exit_code == 2 and beside.stderr.contains("another keeper is using")
+
+    first.signal(:kill)
+    write_file("state/record.json", "\{")
+    after = run_command(arguments)
+    expect after.exit_code == 2 and after.stderr.contains("is damaged")
   })
 }

@@ -3,9 +3,18 @@
 import math
 import ./fleet { Phase, Report }
 import ./gauges { Reading }
-import ./keeper { Keeper }
+import ./keeper { Keeper, Record }
 import ./samples
+import ./tide { Table }
 import ./units { Metres, Minute }
+
+fn start_keeper(
+  tides: Table,
+  record: Record = Record.new(),
+  now: Moment = Moment.epoch(),
+) -> Keeper {
+  Keeper.start(samples.harbour(), tides, record, now)
+}
 
 data Weather {
   surge: F64,                       // the most that the tide departs from the table, over a day
@@ -47,7 +56,7 @@ fn Boat.hear(edit self, line: Str, minute: Minute, weather: Weather) {
 
 type Trial {
   weather: Weather,
-  subject: Keeper = Keeper.new(samples.harbour(), samples.daily_tide()),
+  subject: Keeper = start_keeper(samples.daily_tide()),
   boats: List<Boat> = [Boat { name: "Alder" }, Boat { name: "Birch" }, Boat { name: "Cedar" }],
   delivered: F64 = 0.0,
   notices: Int = 0,
@@ -154,6 +163,7 @@ type Step =
   | sight(Name, Phase, load_tens: u8)
   | acknowledge(Name, notices_ago: u8)
   | pass(minutes: u8)
+  | restart
 
 fn Name.text(self) -> Str {
   match self {
@@ -213,7 +223,7 @@ fn Listener.check(edit self, line: Str, minute: Minute) {
 }
 
 test "whatever happens, what's printed keeps the rules" (steps: List<Step>) {
-  var subject = Keeper.new(samples.harbour(), samples.flat_tide(3))
+  var subject = start_keeper(samples.flat_tide(3))
   var listener = Listener {}, minute = 0
   opening: List<Step> = [:measure(true, 150), :measure(false, 150), :sight(:alder, :loaded, 90)]
   for step in opening + steps {
@@ -238,6 +248,7 @@ test "whatever happens, what's printed keeps the rules" (steps: List<Step>) {
         subject.handle(:command("ack {name.text()} {number}"), now)
       }
       :pass(_) => {}
+      :restart => subject = start_keeper(samples.flat_tide(3), subject.record(), now)
     }
 
     subject.think(now)

@@ -4,36 +4,43 @@ import io
 import printf
 import queue
 import tasks
+import ./folder { Folder }
 import ./keeper { Event, Keeper }
+import ./site { Site }
 import ./sources { Feed }
+import ./tide { Table }
 import ./units
 
 const queue_size = 1024
 
-// Keeps watch until the task is canceled.
-pub fn run(take state: Keeper, feeds: [Feed], poll_interval: Duration) {
+// Keeps watch until the task is canceled, or the record or the output can't be written.
+pub fn run(harbour: Site, tides: Table, feeds: [Feed], edit store: Folder) {
+  var state = Keeper.start(harbour, tides, store.record, Clock.now())
+
   // Every source is tried before any advice is given, in case a barge is in the channel already.
   first_news = tasks.map(feeds, feed => feed.poll())
 
-  queue.Queue<Event>.new(queue_size).with_handle(
-    inbox => tasks.cancel_when(
+  queue.Queue<Event>.new(queue_size).with_handle(inbox => {
+    tasks.cancel_when(
       () => {
         var events = first_news
         while not tasks.is_canceled() {
-          step(edit state, events)
+          step(edit state, events, edit store)
           news = tasks.limit_waits(time_to_next_minute(), () => queue.pop_many(inbox, queue_size))
-          events = if news is :ok(some_events) { some_events } else { [] }
+          events = if news is :ok(arrived) { arrived } else { [] }
         }
       },
-      () => {
-        _ = tasks.all(
-          () => sources.read_commands(event => queue.put(inbox, event)),
-          () => tasks.each_index(feeds.size, i => {
-            while tasks.sleep(poll_interval) is :woke and queue.put(inbox, feeds[i].poll()) {}
-          }),
-        )
-      },
+      () => listen(feeds, harbour.poll_s, event => queue.put(inbox, event)),
     )
+  })
+}
+
+fn listen(feeds: [Feed], poll_interval: Duration, send: concurrent fn(take Event) -> Bool) {
+  _ = tasks.all(
+    () => sources.read_commands(send),
+    () => tasks.each_index(feeds.size, i => {
+      while tasks.sleep(poll_interval) is :woke and send(feeds[i].poll()) {}
+    }),
   )
 }
 
@@ -43,10 +50,14 @@ fn time_to_next_minute() -> Duration {
   now.round_down(1m) + 1m - now
 }
 
-fn step(edit state: Keeper, events: [Event]) {
+fn step(edit state: Keeper, events: [Event], edit store: Folder) {
+  // A notice is on disk before anyone sees it, so a restart can't forget it or reuse its number.
+  claim before print(_, _) { Folder.save returned _ }
+
   now = Clock.now()
   for event in events { state.handle(event, now) }
   state.think(now)
+  store.save(state.record())
   print(state.take_lines(), now)
 }
 

@@ -2,6 +2,8 @@
 import ./book { Advice, Notice, Receipt }
 import ./units { clock_time }
 
+pub const stopped = "STOPPED: all advice is withdrawn, as nobody is watching the tide."
+
 pub fn notice_line(barge: Str, notice: Notice) -> Text {
   "{barge} #{notice.number} {content(notice)}"
 }
@@ -11,7 +13,7 @@ fn content(notice: Notice) -> Text {
     :advice(advice) => instruction(advice)
     :no_window => "WAIT, and load no more: there's no crossing to be had in the next 24 hours."
     :withdrawal(withdrawal) =>
-      "WITHDRAWN: #{withdrawal.number}, as {withdrawal.reason.text}. Don't load or set off on it."
+      "WITHDRAWN: #{withdrawal.number}, as {withdrawal.reason.text}. Don't load or set off."
   }
 }
 

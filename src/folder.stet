@@ -1,0 +1,28 @@
+// The folder in which the keeper keeps its record. Only one keeper can use it at a time.
+import error
+import io
+import json
+import ./keeper { Record }
+
+pub type Folder { path: Path, _lock: io.Lock, pub readonly record: Record }
+
+pub fn Folder.open(path: Path) -> Folder {
+  io.make_folders(path)
+  lock = io.lock("{path}/lock", 0s) catch io.Error { reason: :busy, .. } {
+    fail error.other("another keeper is using {path.display()}")
+  }
+
+  Folder { path, _lock: lock, record: load("{path}/record.json") }
+}
+
+// A damaged record isn't taken for an empty one, which would use notice numbers a second time.
+fn load(file: Path) -> Record {
+  saved = io.read(file) catch io.Error { reason: :missing, .. } { return Record.new() }
+  json.decode<Record>(saved) catch e { fail error.other("{file.display()} is damaged: {e}") }
+}
+
+pub fn Folder.save(edit self, take record: Record) {
+  if record == @record { return }
+  io.save("{@path}/record.json", json.encode(record))
+  @record = record
+}
