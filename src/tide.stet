@@ -86,16 +86,6 @@ pub fn Water.exceeds(self, needed: Metres, span: Span) -> Bool {
 // Returns the longest stretches of `period` that stay deeper than `needed`, leaving out those that
 // are shorter than `min_minutes`.
 pub fn Water.windows(self, needed: Metres, period: Span, min_minutes: Int) -> List<Span> {
-  var windows = List<Span>()
-  for minute in period.start..period.end {
-    step = Span { start: minute, end: minute + 1 }
-    if not @exceeds(needed, step) { continue }
-    if edit windows.last() is some(window) and window.end == minute {
-      window.end = step.end
-    } else {
-      windows.push(step)
-    }
-  }
-
+  windows = period.stretches_where(start => @exceeds(needed, Span { start, end: start + 1 }))
   windows.filter(window => window.end - window.start >= min_minutes)
 }

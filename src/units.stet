@@ -27,6 +27,32 @@ pub fn timestamp(moment: Moment) -> Text { "{time.Timestamp.of(moment.round_down
 // The minutes from `start` up to, but not including, `end`.
 pub data Span { start: Minute, end: Minute }
 
+pub fn Span.has(self, minute: Minute) -> Bool { @start <= minute < @end }
+
+// Returns the longest stretches of this span whose minutes all pass a test.
+pub fn Span.stretches_where(self, passes: pure fn(Minute) -> Bool) -> List<Span> {
+  claim every minute in @start..@end {
+    result.any(stretch => stretch.has(minute)) == passes(minute)
+  }
+
+  var stretches = List<Span>(), from = @start
+  for minute in @start..@end {
+    invariant @start <= from <= minute
+    invariant every stretch in stretches { stretch.end <= from }
+    invariant every earlier in from..minute { passes(earlier) }
+    invariant every earlier in @start..from {
+      stretches.any(stretch => stretch.has(earlier)) == passes(earlier)
+    }
+
+    if passes(minute) { continue }
+    if from < minute { stretches.push(Span { start: from, end: minute }) }
+    from = minute + 1
+  }
+
+  if from < @end { stretches.push(Span { start: from, end: @end }) }
+  stretches
+}
+
 pub fn Span.overlaps(self, other: Span) -> Bool { @start < other.end and other.start < @end }
 
 pub fn Span.text(self) -> Text { "{clock_time(@start)}-{clock_time(@end)}" }

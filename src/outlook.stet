@@ -1,0 +1,124 @@
+// The rolling plan. It plays the next 24 hours forward from the standing advice, with the adviser's
+// own planner, to see when the dredger will have a barge. Nothing in it is advice.
+import ./book { Book, Crossing }
+import ./fleet { Direction, Phase, Report }
+import ./planner { Departure }
+import ./site { Barge }
+import ./situation { Situation }
+import ./units { Minute, Span }
+
+pub data Loading { barge: Text, span: Span, up_to_t: Int }
+pub data Passage { barge: Text, crossing: Crossing, is_booked: Bool }
+
+pub data Outlook {
+  period: Span,
+  loadings: List<Loading>,
+  passages: List<Passage>,
+  gaps: List<Span>,  // when the dredger has no barge
+}
+
+pub fn forecast(facts: Situation, notes: Book) -> Outlook {
+  // A minute is in a gap exactly when the plan has no barge loading in it.
+  claim every minute in result.period.start..result.period.end {
+    result.gaps.any(gap => gap.has(minute))
+      == not result.loadings.any(each => each.span.has(minute))
+  }
+
+  period = Span { start: facts.minute(), end: facts.minute() + planner.horizon }
+  var play = Play { facts, notes, berth_free_at: period.start }
+  for barge in facts.harbour.barges { play.begin(barge) }
+  play.run_until(period.end)
+
+  loadings = play.loadings.filter(loading => loading.span.start < period.end)
+  passages = play.passages.filter(passage => passage.crossing.start < period.end)
+  gaps = period.stretches_where(minute => not loadings.any(each => each.span.has(minute)))
+  Outlook { period, loadings, passages, gaps }
+}
+
+// An empty barge reaches the bar from the sea, or the dredger from the bar.
+data Arrival { barge: Barge, place: Place, minute: Minute }
+type Place = bar | dredger
+
+type Play {
+  facts: Situation,
+  notes: read Book,
+  berth_free_at: Minute,
+  arrivals: List<Arrival> = [],
+  loadings: List<Loading> = [],
+  passages: List<Passage> = [],
+}
+
+// Takes a barge from where it was last reported to its next arrival. One that has gone silent isn't
+// counted on.
+fn Play.begin(edit self, barge: Barge) {
+  sighting = @facts.fleet.fresh_sighting(barge.name, @facts.harbour, @facts.now) else return
+  now = @facts.minute()
+  since = units.minute_of(sighting.since)
+  across = max(since + barge.passage_min, now)
+  match sighting.report.state {
+    :queued => @arrivals.push(Arrival { barge, place: :dredger, minute: now })
+    :outbound => @cross(barge, :outbound, across)
+    :inbound => @cross(barge, :inbound, across)
+    :at_sea =>
+      @arrivals.push(Arrival { barge, place: :bar, minute: max(since + barge.at_sea_min, now) })
+    :loading | :loaded | :outside =>
+      @depart(barge, sighting.report, @facts.now, @notes.advice_for(barge.name)?.crossing)
+  }
+}
+
+fn Play.run_until(edit self, end: Minute) {
+  while @arrivals.find_min_by(arrival => arrival.minute) is some(first) {
+    Arrival { barge, place, minute } = @arrivals.remove(first)
+    (state, ready): (Phase, Minute) = match place {
+      :bar => (:outside, minute)
+      :dredger => (:loading, max(minute, @berth_free_at))
+    }
+
+    if ready >= end { continue }
+
+    time = units.moment_of(ready)
+    @depart(barge, Report { time, state, load_t: 0, draft_m: barge.empty_draft_m }, time, none)
+  }
+}
+
+// Adds a barge's loading, if any, and its crossing. A barge with no window drops out of the plan.
+fn Play.depart(edit self, barge: Barge, report: Report, now: Moment, booked: Crossing?) {
+  harbour = @facts.harbour
+  departure = Departure {
+    harbour,
+    water: @facts.water(),
+    barge,
+    report,
+    direction: report.state.next,
+    now,
+  }
+
+  crossing = booked else departure.best_crossing(span => @is_free(barge.name, span)) else return
+
+  if report.state == :loading {
+    start = units.minute_of(now)
+    minutes = ((crossing.load_t - departure.aboard()) * 60).ceil_div(harbour.loading_t_per_hour)
+    span = Span { start, end: min(start + minutes, crossing.start) }
+    if span.start < span.end {
+      @loadings.push(Loading { barge: barge.name, span, up_to_t: crossing.load_t })
+      @berth_free_at = max(@berth_free_at, span.end)
+    }
+  }
+
+  @passages.push(Passage { barge: barge.name, crossing, is_booked: booked is not none })
+  @cross(barge, crossing.direction, crossing.end)
+}
+
+// Adds the arrival that follows a crossing which ends at `across`.
+fn Play.cross(edit self, barge: Barge, direction: Direction, across: Minute) {
+  @arrivals.push(match direction {
+    :outbound => Arrival { barge, place: :bar, minute: across + barge.at_sea_min }
+    :inbound => Arrival { barge, place: :dredger, minute: across }
+  })
+}
+
+fn Play.is_free(self, name: Str, span: Span) -> Bool {
+  not @passages.any(passage => passage.crossing.span().overlaps(span))
+    and @notes.is_free(name, span)
+    and not @facts.is_blocked(name, span)
+}
