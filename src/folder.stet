@@ -1,10 +1,11 @@
-// The folder in which the keeper keeps its record. Only one keeper can use it at a time.
+// The folder in which the keeper keeps its record and its board. Only one keeper can use it at a
+// time.
 import error
 import io
 import json
 import ./keeper { Record }
 
-pub type Folder { path: Path, _lock: io.Lock, pub readonly record: Record }
+pub type Folder { path: Path, _lock: io.Lock, pub readonly record: Record, board: Text = "" }
 
 pub fn Folder.open(path: Path) -> Folder {
   io.make_folders(path)
@@ -25,4 +26,11 @@ pub fn Folder.save(edit self, take record: Record) {
   if record == @record { return }
   io.save("{@path}/record.json", json.encode(record))
   @record = record
+}
+
+// The board is made afresh each minute, so it needn't outlast a power cut.
+pub fn Folder.post_board(edit self, take board: Text) {
+  if board == @board { return }
+  io.save("{@path}/board.txt", board, durable: false)
+  @board = board
 }

@@ -2,9 +2,11 @@
 // to print. It uses no ports.
 import json { Json }
 import ./adviser
+import ./board { Shortage }
 import ./book { Book, Notice }
 import ./fleet { Fleet, Report }
 import ./gauges { Gauges, Reading }
+import ./outlook
 import ./site { Site }
 import ./situation { Situation }
 import ./tide { Table }
@@ -44,6 +46,8 @@ pub type Keeper {
   // Why each source's last answer was of no use, if it wasn't.
   troubles: Map<Source, Text> = Map(),
   warned_of: List<Text> = [],
+  announced_shortage: Shortage? = none,
+  is_plan_wanted: Bool = false,
   lines: List<Text> = [],
 }
 
@@ -92,9 +96,10 @@ fn Keeper.record_report(edit self, name: Str, report: Report, now: Moment) {
 fn Keeper.obey(edit self, line: Str) {
   match line.words().list() {
     [] => {}
+    ["plan"] => @is_plan_wanted = true
     ["ack", name, digits] if digits.trim_prefix("#").to_int() is some(number) =>
       @acknowledge(name, number)
-    else => @lines.push("That isn't a command. Type: ack BARGE NUMBER")
+    else => @lines.push("That isn't a command. Type \"ack BARGE NUMBER\" or \"plan\".")
   }
 }
 
@@ -147,6 +152,23 @@ fn Keeper.warn(edit self, now: Moment) {
   }
 
   @warned_of = current
+}
+
+// Rolls the plan forward, and returns the board that shows it.
+pub fn Keeper.replan(edit self, now: Moment) -> Text {
+  plan = outlook.forecast(@situation(now), @notes)
+  shortage = board.next_shortage(plan)
+  if not board.is_old_news(@announced_shortage, shortage, plan.period.start) {
+    @lines.push(board.shortage_line(shortage))
+    @announced_shortage = shortage
+  }
+
+  text = board.render(@situation(now), @notes, plan, @warned_of)
+  if replace(edit @is_plan_wanted, false) {
+    for line in text.lines() { @lines.push(line) }
+  }
+
+  text
 }
 
 // Returns what there is to print since the last call.

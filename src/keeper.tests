@@ -93,6 +93,63 @@ test "setting off counts as acknowledging the advice to leave" {
   ]
 }
 
+test "the board shows the tide, each barge's windows, the notices and the plan" {
+  var keeper = Keeper.start(samples.harbour(), samples.daily_tide(), Record.new(), Moment.epoch())
+  _ = keeper.hear(
+    0,
+    tide_at(0, 3.8) + [report("Alder", 0, :loading, 500), report("Birch", 0, :outside, 0)],
+  )
+  _ = keeper.hear(0, [:command("ack Alder 1")])
+  expect keeper.replan(Moment.epoch()).lines().first_items(20).join("\n") == """
+    Plan at 1970-01-01T00:00:00Z, with times in UTC
+    The tide is running 0.200 m below the table.
+    WARNING: barge Cedar has no recent report, so it gets no new advice.
+
+    Barge  State     Load    Draft  Windows as it is                   Windows when full
+    Alder  loading  500 t  2.000 m  00:00-03:17 08:43-15:17 20:43-...  00:00-02:18 09:42-14:18 21:42-...
+    Birch  outside    0 t  1.000 m  00:00-04:21 07:39-16:21 19:39-...  00:00-02:18 09:42-14:18 21:42-...
+    Cedar  unknown
+
+    Alder #1 KEEP LOADING up to 1000 t, and expect to cross outbound at 00:30. (acknowledged)
+    Birch #2 LEAVE NOW inbound: set off before 00:05, and be across by 00:25. (UNACKNOWLEDGED)
+
+    00:00-00:30  Alder loads up to 1000 t
+    00:00-00:25  Birch crosses inbound (booked)
+    00:30-01:30  Birch loads up to 1000 t
+    00:30-00:55  Alder crosses outbound (booked)
+    01:30-02:20  NO BARGE AT THE DREDGER
+    01:30-01:55  Birch crosses outbound
+    01:55-02:20  Alder crosses inbound
+    02:20-02:50  Alder loads up to 494 t
+    """
+}
+
+test "a shortage is announced once, and again when it has moved by a quarter of an hour" {
+  var keeper = started()
+  var announced = List<Text>()
+
+  // Cedar is too deep to cross, so it's up to Birch to take over from Alder.
+  for (minute, birch) in [
+    (0, Phase.queued),
+    (1, Phase.at_sea),
+    (2, Phase.at_sea),
+    (3, Phase.queued),
+  ] {
+    _ = keeper.hear(minute, [
+      report("Birch", minute, birch, 0),
+      report("Cedar", minute, :loaded, 1300),
+    ])
+    _ = keeper.replan(units.moment_of(minute))
+    announced.append(keeper.take_lines())
+  }
+
+  expect announced == [
+    "PLAN: the dredger will be without a barge from 02:00 until 02:50.",
+    "PLAN: the dredger will be without a barge from 01:00 until 01:50.",
+    "PLAN: the dredger will be without a barge from 02:00 until 02:50.",
+  ]
+}
+
 // Returns just the warnings that begin or end at these events.
 fn Keeper.warnings_after(edit self, minute: Minute, events: [Event]) -> List<Text> {
   @hear(minute, events).filter(line => line.starts_with("WARNING") or line.starts_with("CLEARED"))

@@ -13,14 +13,13 @@ import ./site { Site }
 import ./sources { Feed }
 import ./tide { Table }
 import ./watch
-import ./wording
 
-// Advises barges when to load and when to cross the bar. While it runs, it takes the command
-// "ack BARGE NUMBER" on standard input.
+// Advises barges when to load and when to cross the bar. While it runs, it takes the commands
+// "ack BARGE NUMBER" and "plan" on standard input.
 data Options {
   site: cli.File,   // the bar, the dredger, the gauges and the barges, as JSON
   tides: cli.File,  // the tide table, as CSV
-  state: cli.File,  // where to keep the record of notices
+  state: cli.File,  // where to keep the record of notices, and board.txt
 }
 
 Options is cli.Cli {
@@ -49,8 +48,8 @@ fn serve(edit setup: Setup) -> u8 {
     }
   }
 
-  as_cleanup(() => watch.print([wording.stopped], Clock.now())) catch e {
-    return io.report(1, "keeper: can't say that all advice is withdrawn: {e}")
+  as_cleanup(() => watch.sign_off(edit setup.store)) catch e {
+    return io.report(1, "keeper: the board is out of date: {e}")
   }
 
   exit_code

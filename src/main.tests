@@ -2,7 +2,7 @@
 // Each begins on 2027-03-01 at 09:00 UTC.
 import json
 import server/scenarios {
-  FakeResponse, HostProcess, PeerRequest, Peers, becomes_true, peer_address, power_loss,
+  FakeResponse, HostProcess, PeerRequest, Peers, becomes_true, peer_address, power_loss, read_file,
   run_command, set_disk_fault, set_peer, start_command, wait, write_file,
 }
 
@@ -253,5 +253,24 @@ test "a second keeper, or one with a damaged record, refuses to start" {
     write_file("state/record.json", "\{")
     after = run_command(arguments)
     expect after.exit_code == 2 and after.stderr.contains("is damaged")
+  })
+}
+
+test "the plan is kept in a file, printed on request, and taken down at a stop" {
+  in_harbour(() => {
+    process = start_command(arguments)
+    expect soon_says(process, "PLAN: the dredger will be without a barge from 09:00 until 09:50.")
+    expect read_file("state/board.txt")?.contains("09:00-09:50  NO BARGE AT THE DREDGER") == true
+
+    wait(2m)
+    process.type_text("plan\n")
+    expect soon_says(process, "09:02-09:50  NO BARGE AT THE DREDGER", 1s)
+    expect process.stdout().count("PLAN:") == 1
+
+    process.signal(:int)
+    expect process.wait_for_exit(1s) == 0
+    expect read_file("state/board.txt") is some(text)
+      and text.lines().size == 1
+      and text.contains("STOPPED")
   })
 }

@@ -10,6 +10,7 @@ import ./site { Site }
 import ./sources { Feed }
 import ./tide { Table }
 import ./units
+import ./wording
 
 const queue_size = 1024
 
@@ -59,10 +60,21 @@ fn step(edit state: Keeper, events: [Event], edit store: Folder) {
   state.think(now)
   store.save(state.record())
   print(state.take_lines(), now)
+
+  // The plan takes longer and is less urgent, so the notices don't wait for it.
+  store.post_board(state.replan(now))
+  print(state.take_lines(), now)
+}
+
+// Tells whoever reads the output or the board that none of the advice holds any longer.
+pub fn sign_off(edit store: Folder) {
+  now = Clock.now()
+  print([wording.stopped], now) catch e { Log.line("keeper: can't print that it has stopped: {e}") }
+  store.post_board("{units.timestamp(now)} {wording.stopped}\n")
 }
 
 // A line may quote what a source sent, so it's made safe for a terminal.
-pub fn print(lines: [Text], now: Moment) {
+fn print(lines: [Text], now: Moment) {
   if lines.is_empty() { return }
   stamp = units.timestamp(now)
   io.write_stdout(lines.map(line => "{stamp} {printf.replace_control_chars(line)}\n").join(""))
