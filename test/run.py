@@ -1,0 +1,91 @@
+#!/usr/bin/env python3
+# Runs the built keeper against the demo's harbour, with real sockets, pipes, signals and time.
+import os
+import pathlib
+import queue
+import re
+import signal
+import subprocess
+import sys
+import threading
+import time
+
+sys.dont_write_bytecode = True
+sys.path.insert(0, str(pathlib.Path(__file__).resolve().parent.parent / "demo"))
+from harbour import Harbour
+
+
+class Keeper:
+    def __init__(self, folder):
+        files = ["--site", "site.json", "--tides", "tides.csv", "--state", "state"]
+        self.process = subprocess.Popen(
+            [os.environ["PROGRAM"], *files],
+            cwd=folder,
+            stdin=subprocess.PIPE,
+            stdout=subprocess.PIPE,
+            text=True,
+        )
+        self.lines = queue.Queue()
+        threading.Thread(target=self.read, daemon=True).start()
+
+    def __enter__(self):
+        return self
+
+    def __exit__(self, *_):
+        self.process.kill()
+        self.process.wait()
+
+    def read(self):
+        for line in self.process.stdout:
+            print(line, end="")
+            self.lines.put(line)
+
+    def type(self, command):
+        print(command, file=self.process.stdin, flush=True)
+
+    def wait_for(self, pattern):
+        deadline = time.monotonic() + 30
+        while True:
+            found = re.search(pattern, self.lines.get(timeout=max(deadline - time.monotonic(), 0)))
+            if found:
+                return found
+
+
+def test_a_falling_tide(harbour):
+    folder = pathlib.Path("small")
+    harbour.write_files(folder)
+    with Keeper(folder) as keeper:
+        keeper.wait_for("Alder #1 KEEP LOADING up to")
+        keeper.wait_for("Birch #2 (LEAVE NOW|WAIT)")
+        keeper.type("ack Alder 1")
+        keeper.wait_for("Alder acknowledged #1")
+
+        harbour.surge = -1.0
+        keeper.wait_for(r"Alder #\d+ WITHDRAWN: #1, as its window has closed")
+        number, limit = keeper.wait_for(r"Alder #(\d+) KEEP LOADING up to (\d+) t").groups()
+        assert 600 < int(limit) < 900, limit
+        keeper.type("ack Alder 1")
+        keeper.wait_for("Alder can't acknowledge #1")
+        keeper.type("plan")
+        keeper.wait_for("NO BARGE AT THE DREDGER")
+
+    # That one was killed.
+    with Keeper(folder) as keeper:
+        keeper.wait_for(rf"WITHDRAWN: #{number}, as the keeper was restarted")
+        keeper.process.send_signal(signal.SIGTERM)
+        keeper.wait_for("STOPPED")
+        assert keeper.process.wait(timeout=10) == 0
+
+
+def test_a_large_site(harbour):
+    folder = pathlib.Path("large")
+    harbour.barges = {f"B{n}": ("loaded", 1000) if n % 2 else ("outside", 0) for n in range(100)}
+    harbour.write_files(folder, table_days=3650)
+    with Keeper(folder) as keeper:
+        keeper.wait_for(r"B99 #100 ")
+        keeper.type("ack B99 100")
+        keeper.wait_for("B99 acknowledged #100")
+
+
+test_a_falling_tide(Harbour(int(os.environ["PORT"])))
+test_a_large_site(Harbour(int(os.environ["PORT"]) + 1))
