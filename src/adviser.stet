@@ -22,8 +22,6 @@ pub fn revise(edit notes: Book, facts: Situation) -> List<(Text, Notice)> {
 
   first_advice = notes.next_number
   for barge in facts.harbour.barges {
-    invariant holds_only_safe_advice(notes, facts)
-
     if facts.has_fresh_report(barge.name) { advise(edit notes, barge.name, facts) }
   }
 

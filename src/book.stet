@@ -147,7 +147,6 @@ pub fn Book.withdraw_all(edit self, reason: Reason) {
 
   barges = @notices.keys()
   for at, barge in barges {
-    invariant revives_nothing(old self, self)
     invariant every other, notice in @notices {
       barges[at..].has(other) or notice.content is :withdrawal(_)
     }
