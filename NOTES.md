@@ -5,6 +5,7 @@
 - **What becomes of standing advice while a gauge is stale?** It stands, is still checked against the last readings, and can still be withdrawn. But "leave now" is new advice, so a barge that was waiting isn't sent across.
 - **What follows if a skipper doesn't acknowledge?** The change takes effect anyway, and is repeated. That barge isn't told to leave until its skipper has acknowledged. Setting off when told to leave counts as acknowledging that.
 - **How does advice reach a skipper?** The spec names no way, so it's printed, for someone or something to pass on.
+- **How is the table corrected?** By adding the lowest of the gauges' latest differences from it, unchanged for the next 24 hours. A surge that grows during a passage has only the margin to cover it.
 
 ## What must always hold
 1. No barge is advised to cross unless the predicted depth exceeds its draft plus the margin for the whole passage. Advice that stops meeting that is withdrawn.
@@ -13,3 +14,21 @@
 4. Withdrawn advice never comes back, whatever is acknowledged, and even after a restart.
 5. No barge is told to leave while its skipper has a change to acknowledge.
 6. The plan shows every stretch in which it has no barge loading at the dredger.
+
+## Other rules
+- A barge is loaded, and sent, so as to carry the most tonnes for each minute of its round. On the ebb that can mean leaving part-loaded.
+- The channel goes to whoever books it first, in either direction, and among barges that ask together, in the site file's order. A booking lasts the leeway plus the passage, and all of it counts as time on the bar.
+- A booking that still holds is changed only for a gain of over 3%. Slow loading counts against it only once it's due.
+- The reserve is given up if there's no crossing with it, or for a gain of 25%, such as catching a tide.
+- A barge that reports `loading` is taken to have gone on loading at the full rate since that report.
+- Advice lapses when the leeway runs out. That skipper gets no more until the withdrawal is acknowledged.
+- A barge that was told to leave keeps its time in the channel, even if the advice is withdrawn.
+- A barge that's reported in the channel keeps others out until it's reported clear, one passage at a time, whether or not it was advised. One that has never reported is taken to be clear of it.
+- A barge that's under way has no advice to withdraw. If its water falls short, there's a warning.
+- A barge whose report is stale gets no new advice, and is left out of the plan.
+- A gauge that has never been read is stale. A reading or a report is refused if it's dated over a minute ahead, and ignored if a later one is known.
+- `acknowledged` in a report counts only when it changes, so a notice can't be acknowledged before it's issued.
+- Nothing is predicted beyond the tide table, and its end is warned of a day ahead. A new table or site file takes a restart.
+- A stop or a restart withdraws all advice. The keeper won't start on a damaged record, or beside another that uses the same state folder.
+- The plan supposes that one barge follows another at the dredger with no delay, and that advice will be given and taken on time, even while a gauge is stale.
+- The next gap of 15 minutes or more is announced, and again when it moves by that much. The board shows every gap.
