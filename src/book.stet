@@ -68,6 +68,10 @@ pub type Book {
   }
   claim every _, notice in @notices { notice.number < @next_number }
   claim every method { revives_nothing(old self, self) }
+  // Only the passing of time ends a clearance.
+  claim every method except [drop_past_clearances] {
+    every held in old @clearances { @clearances.has(held) }
+  }
 
 pub Book is Json
 

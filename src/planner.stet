@@ -34,6 +34,10 @@ pub fn Departure.crossing_at(self, start: Minute, load_t: Tonnes) -> Crossing {
 
 // Returns the depth that the water has to exceed, with `load_t` aboard or more if there already is.
 pub fn Departure.depth_needed(self, load_t: Tonnes) -> Metres {
+  // A barge that's loaded right up to its limit still has its whole margin.
+  claim (result - @harbour.margin_m - @barge.empty_draft_m).units * @barge.capacity_t
+    >= (@barge.full_draft_m - @barge.empty_draft_m).units * load_t
+
   @report.draft_with(max(load_t, @aboard()), @barge) + @harbour.margin_m
 }
 
