@@ -31,4 +31,5 @@
 - Nothing is predicted beyond the tide table, and its end is warned of a day ahead. A new table or site file takes a restart.
 - A stop or a restart withdraws all advice. The keeper won't start on a damaged record, or beside another that uses the same state folder.
 - The plan supposes that one barge follows another at the dredger with no delay, and that advice will be given and taken on time, even while a gauge is stale.
+- If several barges report `loading`, each is advised as if it had the dredger to itself, which errs on the deep side. The plan fills them one at a time, in the order of their bookings, and shows a later crossing for one that can't be filled in time.
 - The next gap of 15 minutes or more is announced, and again when it moves by that much. The board shows every gap.

@@ -24,15 +24,30 @@ pub fn forecast(facts: Situation, notes: Book) -> Outlook {
       == not result.loadings.any(each => each.span.has(minute))
   }
 
+  // The dredger loads one barge at a time.
+  claim take_turns(result.loadings)
+
   period = Span { start: facts.minute(), end: facts.minute() + planner.horizon }
   var play = Play { facts, notes, berth_free_at: period.start }
-  for barge in facts.harbour.barges { play.begin(barge) }
+  for barge in in_booked_order(facts.harbour.barges, notes) { play.begin(barge) }
   play.run_until(period.end)
 
   loadings = play.loadings.filter(loading => loading.span.start < period.end)
   passages = play.passages.filter(passage => passage.crossing.start < period.end)
   gaps = period.stretches_where(minute => not loadings.any(each => each.span.has(minute)))
   Outlook { period, loadings, passages, gaps }
+}
+
+pub spec fn take_turns(loadings: [Loading]) -> Bool {
+  every i, loading in loadings {
+    every earlier in 0..i { loadings[earlier].span.end <= loading.span.start }
+  }
+}
+
+// At a changeover two barges may report loading, and the one that's due to leave first is filled
+// first.
+fn in_booked_order(barges: [Barge], notes: Book) -> List<Barge> {
+  barges.sorted_by(barge => notes.advice_for(barge.name)?.crossing.start else Int.max_value())
 }
 
 // An empty barge reaches the bar from the sea, or the dredger from the bar.
@@ -47,6 +62,8 @@ type Play {
   loadings: List<Loading> = [],
   passages: List<Passage> = [],
 }
+  claim take_turns(@loadings)
+  claim every loading in @loadings { loading.span.end <= @berth_free_at }
 
 // Takes a barge from where it was last reported to its next arrival. One that has gone silent isn't
 // counted on.
@@ -55,15 +72,30 @@ fn Play.begin(edit self, barge: Barge) {
   now = @facts.minute()
   since = units.minute_of(sighting.since)
   across = max(since + barge.passage_min, now)
+  booked = @notes.advice_for(barge.name)?.crossing
   match sighting.report.state {
     :queued => @arrivals.push(Arrival { barge, place: :dredger, minute: now })
     :outbound => @cross(barge, :outbound, across)
     :inbound => @cross(barge, :inbound, across)
     :at_sea =>
       @arrivals.push(Arrival { barge, place: :bar, minute: max(since + barge.at_sea_min, now) })
-    :loading | :loaded | :outside =>
-      @depart(barge, sighting.report, @facts.now, @notes.advice_for(barge.name)?.crossing)
+    :loading => @finish_loading(barge, sighting.report, booked)
+    :loaded | :outside => @depart(barge, sighting.report, @facts.now, booked)
   }
+}
+
+// A barge with room left gets no mud while another has the dredger. If it then can't be filled in
+// time for its booking, the adviser will think again when that's due, and so the plan does now.
+fn Play.finish_loading(edit self, barge: Barge, report: Report, booked: Crossing?) {
+  limit = booked?.load_t else barge.capacity_t
+  if @berth_free_at <= @facts.minute() or report.load_t >= limit {
+    return @depart(barge, report, @facts.now, booked)
+  }
+
+  resumed = Report { ..report, time: units.moment_of(@berth_free_at) }
+  is_in_time = booked is some(crossing)
+    and resumed.load_at(units.moment_of(crossing.start), barge, @facts.harbour) >= limit
+  @depart(barge, resumed, resumed.time, if is_in_time { booked } else { none })
 }
 
 fn Play.run_until(edit self, end: Minute) {
@@ -96,12 +128,12 @@ fn Play.depart(edit self, barge: Barge, report: Report, now: Moment, booked: Cro
   crossing = booked else departure.best_crossing(span => @is_free(barge.name, span)) else return
 
   if report.state == :loading {
-    start = units.minute_of(now)
+    start = max(units.minute_of(now), @berth_free_at)
     minutes = ((crossing.load_t - departure.aboard()) * 60).ceil_div(harbour.loading_t_per_hour)
     span = Span { start, end: min(start + minutes, crossing.start) }
     if span.start < span.end {
       @loadings.push(Loading { barge: barge.name, span, up_to_t: crossing.load_t })
-      @berth_free_at = max(@berth_free_at, span.end)
+      @berth_free_at = span.end
     }
   }
 

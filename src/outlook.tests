@@ -65,16 +65,49 @@ test "with no barge to count on, or no water, the whole day is a gap" {
   expect plan(samples.flat_tide(0), whole_fleet).gaps == day
 }
 
-test "the plan never has two barges in the channel, or at the dredger" (
-  second: Phase,
-  third: Phase,
-  load_t: u8,
+fn Outlook.first_loadings(self) -> Text {
+  @loadings.first_items(2).map(loading => "{loading.barge} {loading.span.text()}").join(", ")
+}
+
+// Returns when the barge first crosses, and whether that's its booking.
+fn Outlook.first_crossing(self, name: Str) -> (Minute, Bool)? {
+  passage = try @passages.first_where(each => each.barge == name)
+  (passage.crossing.start, passage.is_booked)
+}
+
+test "two barges that both report loading take turns at the dredger" {
+  outlook = plan(samples.flat_tide(4), [("Alder", :loading, 100), ("Birch", :loading, 100)])
+  expect outlook.first_loadings() == "Alder 00:00-00:54, Birch 00:54-01:48"
+  expect outlook.gaps[0].text() == "01:48-02:44"
+
+  // Birch is booked for 01:19, when it will be only half full.
+  expect outlook.first_crossing("Birch") == (108, false)
+}
+
+test "at a changeover, the barge that's due to leave first is filled first" {
+  outlook = plan(samples.flat_tide(4), [("Alder", :loading, 0), ("Birch", :loading, 900)])
+  expect outlook.first_loadings() == "Birch 00:00-00:06, Alder 00:06-01:06"
+}
+
+test "a barge that waits for the dredger keeps its booking if it can be filled in time" {
+  var tides = samples.flat_tide(4)
+  for minute in 0..200 { tides.heights[minute] = 0 }
+  outlook = plan(tides, [("Alder", :loading, 100), ("Birch", :loading, each(100, 1000))])
+  expect outlook.first_crossing("Birch") == (225, true)
+}
+
+type Load = Int where 0 <= it <= 1100
+
+test "the plan never has two barges in the channel or at the dredger, or outruns the dredger" (
+  second: Phase?,
+  third: Phase?,
+  loads: [Load; 3],
   surge_cm: i8,
 ) {
   barges: [(Str, Phase, Int); 3] = [
-    ("Alder", :loading, Int(load_t)),
-    ("Birch", if second == :loading { :queued } else { second }, 0),
-    ("Cedar", if third == :loading { :queued } else { third }, 0),
+    ("Alder", :loading, loads[0]),
+    ("Birch", second else :loading, loads[1]),
+    ("Cedar", third else :loading, loads[2]),
   ]
   outlook = plan(samples.daily_tide(), barges, Metres.units(Int(surge_cm) * 7))
   for spans in [
@@ -82,5 +115,14 @@ test "the plan never has two barges in the channel, or at the dredger" (
     outlook.loadings.map(each => each.span),
   ] {
     for i, span in spans { expect not spans[..i].any(earlier => earlier.overlaps(span)) }
+  }
+
+  // A barge leaves with no more than it had, and what the dredger has had the time to add.
+  for (name, state, load_t) in barges {
+    if state != :loading { continue }
+    crossing = outlook.passages.first_where(each => each.barge == name)?.crossing else continue
+    turns = outlook.loadings.filter(each => each.barge == name and each.span.end <= crossing.start)
+    minutes = turns.sum(turn => turn.span.end - turn.span.start)
+    expect crossing.load_t <= load_t + (minutes * 1000).ceil_div(60)
   }
 }
