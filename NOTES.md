@@ -4,12 +4,13 @@
 - **Does one stale gauge stop new advice, or only all of them?** One does, since the silent gauge may be the one that would have read low. To work on without a broken gauge, take it out of the site file.
 - **What becomes of standing advice while a gauge is stale?** It stands, is still checked against the last readings, and can still be withdrawn. But "leave now" is new advice, so a barge that was waiting isn't sent across.
 - **What follows if a skipper doesn't acknowledge?** The change takes effect anyway, and is repeated. That barge isn't told to leave until its skipper has acknowledged. Setting off when told to leave counts as acknowledging that.
+- **What if a barge is told to leave, and then stops answering?** It may be aground in the channel, so nobody else is sent until it reports, however long that takes, and a warning names it. If its radio has failed, take it out of the site file and restart. Should the operator be able to declare it clear instead?
 - **How does advice reach a skipper?** The spec names no way, so it's printed, for someone or something to pass on.
 - **How is the table corrected?** By adding the lowest of the gauges' latest differences from it, unchanged for the next 24 hours. A surge that grows during a passage has only the margin to cover it.
 
 ## What must always hold
 1. No barge is advised to cross unless the predicted depth exceeds its draft plus the margin for the whole passage. Advice that stops meeting that is withdrawn.
-2. No two barges are advised to be in the channel at once.
+2. No two barges are advised to be in the channel at once. None is told to leave while another is reported there, or was told to leave and isn't accounted for.
 3. While a gauge is stale, nobody gets new advice.
 4. Withdrawn advice never comes back, whatever is acknowledged, and even after a restart.
 5. No barge is told to leave while its skipper has a change to acknowledge.
@@ -22,7 +23,7 @@
 - The reserve is given up if there's no crossing with it, or for a gain of 25%, such as catching a tide.
 - A barge that reports `loading` is taken to have gone on loading at the full rate since that report.
 - Advice lapses when the leeway runs out. That skipper gets no more until the withdrawal is acknowledged.
-- A barge that was told to leave keeps its time in the channel, even if the advice is withdrawn.
+- A barge that was told to leave keeps its time in the channel, even if the advice is withdrawn or was never acknowledged. It gets as long again each time that runs out, until a report accounts for it: one that shows it has set off, or is dated at least a minute after its time to set off ran out.
 - A barge that's reported in the channel keeps others out until it's reported clear, one passage at a time, whether or not it was advised. One that has never reported is taken to be clear of it.
 - A barge that's under way has no advice to withdraw. If its water falls short, there's a warning.
 - A barge whose report is stale gets no new advice, and is left out of the plan.

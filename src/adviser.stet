@@ -14,7 +14,7 @@ pub fn revise(edit notes: Book, facts: Situation) -> List<(Text, Notice)> {
   // While a gauge is stale, the only new notices are withdrawals.
   claim if not facts.has_fresh_gauges() { adds_no_advice(old notes, notes) }
 
-  notes.drop_past_clearances(facts.minute())
+  notes.drop_past_clearances(facts.minute(), held => facts.accounts_for(held))
   first_withdrawal = notes.next_number
   withdraw_outdated(edit notes, facts)
   withdrawals = notes.notices_from(first_withdrawal)
@@ -75,6 +75,8 @@ fn review(edit notes: Book, name: Str, facts: Situation) {
     notes.close(name)
   } else if objection(name, advice.crossing, facts) is some(reason) {
     notes.withdraw(name, reason)
+  } else if notes.is_held(name, advice.crossing.span(), facts.minute()) {
+    notes.withdraw(name, :channel_blocked)
   }
 }
 
@@ -136,8 +138,11 @@ fn has_missed_in_silence(notes: Book, name: Str) -> Bool {
     and not notice.is_acknowledged
 }
 
-fn is_free(span: Span, notes: Book, name: Str, facts: Situation) -> Bool {
-  notes.is_free(name, span) and not facts.is_blocked(name, span)
+// Returns whether no other barge is booked in the channel during `span`, or may be there anyway.
+pub fn is_free(span: Span, notes: Book, name: Str, facts: Situation) -> Bool {
+  notes.is_free(name, span)
+    and not notes.is_held(name, span, facts.minute())
+    and not facts.is_blocked(name, span)
 }
 
 // Returns the barge's booking, unless it has none or there's a clearly better one.

@@ -1,7 +1,7 @@
 // The book of notices: what each skipper was last told, and who has the channel when. Its fields
 // can only be changed here, so its claims hold whatever the planner asks for.
 import json { Json }
-import ./fleet { Direction }
+import ./fleet { Direction, Report }
 import ./site { Tonnes }
 import ./units { Minute, Span }
 
@@ -39,8 +39,34 @@ pub fn Notice.advice(self) -> Advice? {
 }
 
 // A barge was told to leave. It may be under way before it hears of a withdrawal, so this time
-// stays its own whatever becomes of the advice.
-pub data Clearance { barge: Text, span: Span }
+// stays its own whatever becomes of the advice, and so does more until a report accounts for it.
+pub data Clearance {
+  barge: Text,
+  span: Span,
+  // These two are only missing from a record that an earlier release saved.
+  direction: Direction? = none,
+  leave_by: Minute? = none,
+}
+
+pub fn Clearance.new(barge: Str, crossing: Crossing) -> Clearance {
+  Clearance {
+    barge,
+    span: crossing.span(),
+    direction: crossing.direction,
+    leave_by: crossing.leave_by,
+  }
+}
+
+// Returns whether the barge's report shows that it has set off, or was made too late for it to set
+// off afterwards. Its clock may be a minute fast, so the minute of `leave_by` isn't late enough.
+pub fn Clearance.is_settled_by(self, report: Report) -> Bool {
+  (@direction is some(direction) and report.state.next != direction)
+    or units.minute_of(report.time) > (@leave_by else @span.end)
+}
+
+fn Clearance.time_in_channel(self, now: Minute) -> Span {
+  units.renewed_span(@span.start, max(@span.end - @span.start, 1), now)
+}
 
 pub type Book {
   // The latest notice to each barge, which replaces all earlier ones.
@@ -58,7 +84,7 @@ pub type Book {
     }
   }
   // Nor is one booked while another may be there on advice that was since withdrawn.
-  // allow(slow-guard): a clearance is only kept for the length of a passage.
+  // allow(slow-guard): a clearance is only kept until its barge is accounted for.
   claim every barge, notice in @notices {
     every held in @clearances {
       if held.barge != barge and notice.content is :advice(advice) {
@@ -68,7 +94,7 @@ pub type Book {
   }
   claim every _, notice in @notices { notice.number < @next_number }
   claim every method { revives_nothing(old self, self) }
-  // Only the passing of time ends a clearance.
+  // No notice and no acknowledgement ends a clearance.
   claim every method except [drop_past_clearances] {
     every held in old @clearances { @clearances.has(held) }
   }
@@ -113,18 +139,20 @@ pub fn Book.is_free(self, barge: Str, span: Span) -> Bool {
     })
 }
 
+// Returns whether another barge that was told to leave may be in the channel during `span`, even if
+// it should have been across by now.
+pub fn Book.is_held(self, barge: Str, span: Span, now: Minute) -> Bool {
+  @clearances.any(held => held.barge != barge and held.time_in_channel(now).overlaps(span))
+}
+
 pub fn Book.advise(edit self, barge: Str, advice: Advice) {
   proved require @is_free(barge, advice.crossing.span())
 
   // No barge is told to leave while its skipper has a notice to acknowledge.
   proved require advice.action != :leave_now or not @is_awaiting_skipper(barge)
-  claim if advice.action == :leave_now {
-    @clearances.has(Clearance { barge, span: advice.crossing.span() })
-  }
+  claim if advice.action == :leave_now { @clearances.has(Clearance(barge, advice.crossing)) }
 
-  if advice.action == :leave_now {
-    @clearances.push(Clearance { barge, span: advice.crossing.span() })
-  }
+  if advice.action == :leave_now { @clearances.push(Clearance(barge, advice.crossing)) }
 
   @notices[barge] = Notice { number: @next_number, content: :advice(advice) }
   @next_number += 1
@@ -162,10 +190,16 @@ pub fn Book.withdraw_all(edit self, reason: Reason) {
 // Forgets a notice that the barge has acted on.
 pub fn Book.close(edit self, barge: Str) { @notices.swap_remove(barge) }
 
-pub fn Book.drop_past_clearances(edit self, now: Minute) {
-  claim every held in old @clearances { held.span.end <= now or @clearances.has(held) }
+pub fn Book.drop_past_clearances(
+  edit self,
+  now: Minute,
+  is_accounted_for: pure fn(Clearance) -> Bool,
+) {
+  claim every held in old @clearances {
+    (held.span.end <= now and is_accounted_for(held)) or @clearances.has(held)
+  }
 
-  @clearances.retain(held => held.span.end > now)
+  @clearances.retain(held => held.span.end > now or not is_accounted_for(held))
 }
 
 pub type Receipt = accepted | repeated | not_current

@@ -27,10 +27,30 @@ test "a withdrawal frees the channel, unless the barge had been told to leave" {
   for barge in ["Alder", "Birch"] { book.withdraw(barge, :window_closed) }
   expect book.is_free("Cedar", Span { start: 125, end: 150 })
 
-  book.drop_past_clearances(124)
+  book.drop_past_clearances(124, _ => true)
   expect not book.is_free("Cedar", Span { start: 124, end: 150 })
-  book.drop_past_clearances(125)
+  book.drop_past_clearances(125, _ => true)
   expect book.clearances.is_empty()
+}
+
+test "a barge that isn't accounted for holds the channel, for one booking's time after another" {
+  var book = Book.new()
+  book.advise("Alder", advice_at(:leave_now, 100))
+
+  // The last is a clock set back.
+  (now, free_at) = each((125, 150), (149, 150), (150, 175), (0, 25))
+  book.drop_past_clearances(now, _ => false)
+  expect book.is_held("Birch", Span { start: free_at - 1, end: 999 }, now)
+  expect not book.is_held("Birch", Span { start: free_at, end: 999 }, now)
+  expect not book.is_held("Alder", Span { start: now, end: 999 }, now)
+}
+
+test "a clearance that an earlier release saved is settled by a report from after its end" {
+  saved = `{"clearances":[{"barge":"Alder","span":{"start":100,"end":125}}]}`
+  book = json.decode<Book>(saved)
+  minute = each(110, 125, 126)
+  report = Report { time: units.moment_of(minute), state: :loaded, load_t: 0, draft_m: 1 }
+  expect book.clearances[0].is_settled_by(report) == (minute == 126)
 }
 
 test "acknowledging withdrawn advice doesn't revive it" {

@@ -95,7 +95,5 @@ pub fn Sighting.time_in_channel(self, barge: Barge, now: Moment) -> Span? {
   claim if result is some(span) { span.start <= units.minute_of(now) < span.end }
 
   if @report.state.makes is none { return none }
-  start = units.minute_of(min(@since, now))
-  passages = (units.minute_of(now) - start) / barge.passage_min + 1
-  Span { start, end: start + passages * barge.passage_min }
+  units.renewed_span(units.minute_of(@since), barge.passage_min, units.minute_of(now))
 }

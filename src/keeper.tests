@@ -195,3 +195,71 @@ test "the end of the tide table is announced a day ahead" {
   expect not keeper.warnings_after(3 * 24 * 60 - 1, []).has(warning)
   expect keeper.warnings_after(3 * 24 * 60, []).has(warning)
 }
+
+// ## A barge that goes silent
+
+// Birch has acknowledged that it's to set off before minute 6, and be across by 26. Cedar has
+// acknowledged that it's next, the other way.
+fn with_birch_sent() -> Keeper {
+  var keeper = started()
+  _ = keeper.hear(1, [
+    report("Alder", 1, :queued, 0),
+    report("Birch", 1, :loaded, 900),
+    report("Cedar", 1, :outside, 0),
+  ])
+  expect keeper.hear(1, [:command("ack Birch 3"), :command("ack Cedar 4")])
+    == ["Birch acknowledged #3.", "Cedar acknowledged #4."]
+  keeper
+}
+
+// Returns the first of these minutes in which Cedar, who acknowledges everything, is told to leave.
+fn Keeper.sends_cedar(edit self, from: Minute, until: Minute) -> Minute? {
+  for minute in from..until {
+    var lines = @hear(minute, tide_at(minute, 3) + [report("Cedar", minute, :outside, 0)])
+    lines.append(@hear(minute, [:command("ack Cedar {@notes.notices["Cedar"].number}")]))
+    if lines.any(line => line.starts_with("Cedar") and line.contains("LEAVE NOW")) { return minute }
+  }
+
+  none
+}
+
+test "a barge that's told to leave and goes silent keeps the channel until it's reported clear" {
+  var keeper = with_birch_sent()
+  last_heard = each(1, 5, 6)
+  _ = keeper.hear(last_heard, [report("Birch", last_heard, :loaded, 900)])
+  if each(false, true) {
+    keeper = Keeper.start(keeper.harbour, keeper.tides, keeper.record(), units.moment_of(7))
+  }
+
+  expect keeper.sends_cedar(7, 80) is none
+  lines = keeper.hear(80, [report("Birch", 80, each(Phase.at_sea, Phase.queued), 0)])
+  expect lines[0].ends_with("LEAVE NOW inbound: set off before 01:25, and be across by 01:45.")
+}
+
+test "a barge that was reported across, or to have stayed, holds nobody up by going silent" {
+  var keeper = with_birch_sent()
+  (minute, state) = each((4, Phase.at_sea), (22, Phase.at_sea), (7, Phase.loaded))
+  _ = keeper.hear(minute, [report("Birch", minute, state, 900)])
+  expect keeper.sends_cedar(minute, 80) == 26
+}
+
+test "an old report that's served again doesn't account for a barge" {
+  var keeper = with_birch_sent()
+  _ = keeper.hear(25, [report("Birch", 2, :loaded, 900)])
+  expect keeper.sends_cedar(25, 80) is none
+}
+
+test "a silent barge gives up the channel once it's out of the site file and its time is over" {
+  keeper = with_birch_sent()
+  harbour = Site { ..samples.harbour(), barges: [samples.barge("Cedar")] }
+  var restarted = Keeper.start(harbour, keeper.tides, keeper.record(), units.moment_of(7))
+  expect restarted.sends_cedar(7, 80) == 26
+}
+
+test "the operator is told which silent barge is keeping the channel" {
+  var keeper = with_birch_sent()
+  warning = "barge Birch was told to leave, and isn't known to be clear, so nobody else is sent."
+  expect not keeper.warnings_after(25, []).has("WARNING: {warning}")
+  expect keeper.warnings_after(26, []) == ["WARNING: {warning}"]
+  expect keeper.warnings_after(27, [report("Birch", 27, :at_sea, 0)]).has("CLEARED: {warning}")
+}

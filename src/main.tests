@@ -203,6 +203,27 @@ test "a restart withdraws the advice, and still keeps the channel for a barge th
   })
 }
 
+test "a barge that acknowledges and stops answering keeps the channel, even over a power cut" {
+  in_harbour(() => {
+    first = start_command(arguments)
+    expect soon_says(first, "Birch #2 WAIT, and expect to cross inbound at 09:25.")
+    first.type_text("ack Alder 1\n")
+    expect soon_says(first, "Alder acknowledged #1.", 1s)
+    set_peer("alder", :down)
+    power_loss()
+
+    wait(30m)
+    second = start_command(arguments)
+    expect soon_says(second, "Birch #5 WAIT, and expect to cross inbound at 09:50.")
+    second.type_text("ack Birch 5\n")
+    expect not soon_says(second, "LEAVE NOW")
+
+    Peers.answers["alder"] = `"state":"at_sea","load_t":0,"draft_m":1`
+    set_peer("alder", :ok)
+    expect soon_says(second, "Birch #6 LEAVE NOW inbound")
+  })
+}
+
 // Returns the numbers of the notices that were printed, leaving out reminders.
 fn notice_numbers(process: HostProcess) -> List<Int> {
   process.stdout().lines().filter_map(line => line.words().get(2)?.strip_prefix("#")?.to_int())

@@ -1,5 +1,6 @@
 // The rolling plan. It plays the next 24 hours forward from the standing advice, with the adviser's
 // own planner, to see when the dredger will have a barge. Nothing in it is advice.
+import ./adviser
 import ./book { Book, Crossing }
 import ./fleet { Direction, Phase, Report }
 import ./planner { Departure }
@@ -151,6 +152,5 @@ fn Play.cross(edit self, barge: Barge, direction: Direction, across: Minute) {
 
 fn Play.is_free(self, name: Str, span: Span) -> Bool {
   not @passages.any(passage => passage.crossing.span().overlaps(span))
-    and @notes.is_free(name, span)
-    and not @facts.is_blocked(name, span)
+    and adviser.is_free(span, @notes, name, @facts)
 }

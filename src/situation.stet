@@ -1,4 +1,5 @@
 // Everything that the keeper knows at one moment, apart from what it has advised.
+import ./book { Clearance }
 import ./fleet { Fleet }
 import ./gauges { Gauges }
 import ./planner { Departure }
@@ -47,4 +48,11 @@ pub fn Situation.is_blocked(self, name: Str, span: Span) -> Bool {
 
 fn Situation.time_in_channel(self, barge: Barge) -> Span? {
   (try @fleet.sightings.get(barge.name)).time_in_channel(barge, @now)
+}
+
+// Returns whether a barge that was told to leave can be located by its reports alone. One that has
+// been taken out of the site file will send no more, and isn't waited for.
+pub fn Situation.accounts_for(self, held: Clearance) -> Bool {
+  (@fleet.sightings.get(held.barge) is some(sighting) and held.is_settled_by(sighting.report))
+    or not @harbour.barges.any(barge => barge.name == held.barge)
 }

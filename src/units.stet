@@ -55,6 +55,17 @@ pub fn Span.stretches_where(self, passes: pure fn(Minute) -> Bool) -> List<Span>
 
 pub fn Span.overlaps(self, other: Span) -> Bool { @start < other.end and other.start < @end }
 
+// Returns the time that's kept for something which began at `start` and isn't known to be over. It
+// gets `minutes` more each time that they run out.
+pub fn renewed_span(start: Minute, minutes: Int, now: Minute) -> Span {
+  require minutes > 0
+  claim result.start == min(start, now) and now < result.end <= now + minutes
+  claim if start <= now < start + minutes { result.end == start + minutes }
+
+  from = min(start, now)
+  Span { start: from, end: now + minutes - (now - from) % minutes }
+}
+
 pub fn Span.text(self) -> Text { "{clock_time(@start)}-{clock_time(@end)}" }
 
 expect minute_of(moment_of(90) + 59s) == 90

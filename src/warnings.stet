@@ -29,6 +29,12 @@ fn about_barge(barge: Barge, facts: Situation, notes: Book) -> List<Text> {
     warnings.push("barge {barge.name} has no recent report, so it gets no new advice")
   }
 
+  if notes.clearances.any(held => held.barge == barge.name and not held.span.has(facts.minute())) {
+    warnings.push(
+      "barge {barge.name} was told to leave, and isn't known to be clear, so nobody else is sent"
+    )
+  }
+
   sighting = facts.fleet.sightings.get(barge.name) else return warnings
   passage = sighting.time_in_channel(barge, facts.now) else return warnings
   if not notes.clearances.any(held => held.barge == barge.name) {
