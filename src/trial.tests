@@ -23,8 +23,17 @@ data Weather {
   has_gauge_outages: Bool = false,  // one gauge is down for an hour in every five
 }
 
+// What goes wrong each time that a barge is told to leave.
+data Mishap {
+  late_min: Int = 0,    // it sets off this much later, whatever it's told meanwhile
+  slow_min: Int = 0,    // its passage takes this much longer
+  silent_min: Int = 0,  // it can't be polled for this long from when it sets off
+}
+
 data Boat {
   name: Text,
+  mishap: Mishap = Mishap {},
+  silent_until: Minute = 0,
   state: Phase = :queued,
   since: Minute = 0,
   load: F64 = 0.0,
@@ -41,10 +50,13 @@ fn Boat.enter(edit self, state: Phase, minute: Minute) {
   self = Boat { ..self, state, since: minute, leaves_at: none, limit: 0.0 }
 }
 
+fn Boat.is_dawdling(self) -> Bool { @mishap.late_min > 0 and @leaves_at is not none }
+
 fn Boat.hear(edit self, line: Str, minute: Minute, weather: Weather) {
   rest = line.strip_prefix("{@name} #") else return
   words = rest.words().list()
   @unanswered = (words[0].to_int() else panic("a notice has a number"), minute)
+  if @is_dawdling() { return }
   @limit = if words[1] == "KEEP" {
     words[5].to_float() else panic("a limit is a number")
   } else {
@@ -79,7 +91,10 @@ fn Trial.report(edit self, minute: Minute) {
   if not is_down { @subject.handle(:reading("quay", reading), now) }
 
   for edit boat in @boats {
-    if boat.unanswered is some((number, heard)) and minute >= heard + @weather.answer_min {
+    if minute < boat.silent_until { continue }
+    if boat.unanswered is some((number, heard))
+        and minute >= heard + @weather.answer_min
+        and not boat.is_dawdling() {
       boat.acknowledged = number
     }
 
@@ -106,6 +121,7 @@ fn Trial.work(edit self, minute: Minute) {
   for edit boat in @boats {
     if boat.leaves_at == minute {
       boat.enter(if boat.state == :outside { :inbound } else { :outbound }, minute)
+      boat.silent_until = minute + boat.mishap.silent_min
     }
 
     elapsed = minute + 1 - boat.since
@@ -116,12 +132,12 @@ fn Trial.work(edit self, minute: Minute) {
       }
       :loading if boat.load < boat.limit => boat.load = min(boat.load + 1000.0 / 60.0, boat.limit)
       :loading if boat.load > 0.0 and boat.leaves_at is none => boat.state = :loaded
-      :outbound if elapsed > 20 => {
+      :outbound if elapsed > 20 + boat.mishap.slow_min => {
         @delivered += replace(edit boat.load, 0.0)
         boat.enter(:at_sea, minute)
       }
       :at_sea if elapsed > 60 => boat.enter(:outside, minute)
-      :inbound if elapsed > 20 => boat.enter(:queued, minute)
+      :inbound if elapsed > 20 + boat.mishap.slow_min => boat.enter(:queued, minute)
       else => {}
     }
   }
@@ -136,7 +152,10 @@ fn Trial.run_two_days(edit self) {
     expect crossing.size <= 1
 
     // The surge moves by up to 3 cm in a passage, which no forecast here sees. The margin is 50.
-    for boat in crossing { expect 1.0 + @tide(minute) - boat.draft() > 0.46 }
+    // No water was promised to a barge for the time by which it's late.
+    for boat in crossing.filter(each => minute < each.since - each.mishap.late_min + 20) {
+      expect 1.0 + @tide(minute) - boat.draft() > 0.46
+    }
   }
 }
 
@@ -151,6 +170,19 @@ test "no barge touches or meets another, and the mud keeps moving" {
   trial.run_two_days()
 
   // A full barge can cross for about five hours in twelve, in which three can make five trips.
+  expect trial.delivered > 16_000.0
+}
+
+test "no barge meets one that's late or silent, and the mud keeps moving" {
+  mishap = each(
+    Mishap { late_min: 8 },
+    Mishap { slow_min: 25 },
+    Mishap { silent_min: 45 },
+    Mishap { slow_min: 25, silent_min: 60 },
+  )
+  var trial = Trial { weather: Weather { surge: -0.3, set_off_min: 2 } }
+  trial.boats[1].mishap = mishap
+  trial.run_two_days()
   expect trial.delivered > 16_000.0
 }
 
