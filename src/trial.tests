@@ -5,15 +5,10 @@ import ./fleet { Phase, Report }
 import ./gauges { Reading }
 import ./keeper { Keeper, Record }
 import ./samples
-import ./tide { Table }
 import ./units { Metres, Minute }
 
-fn start_keeper(
-  tides: Table,
-  record: Record = Record.new(),
-  now: Moment = Moment.epoch(),
-) -> Keeper {
-  Keeper.start(samples.harbour(), tides, record, now)
+fn start_keeper() -> Keeper {
+  Keeper.start(samples.harbour(), samples.daily_tide(), Record.new(), Moment.epoch())
 }
 
 data Weather {
@@ -68,7 +63,7 @@ fn Boat.hear(edit self, line: Str, minute: Minute, weather: Weather) {
 
 type Trial {
   weather: Weather,
-  subject: Keeper = start_keeper(samples.daily_tide()),
+  subject: Keeper = start_keeper(),
   boats: List<Boat> = [Boat { name: "Alder" }, Boat { name: "Birch" }, Boat { name: "Cedar" }],
   delivered: F64 = 0.0,
   notices: Int = 0,
@@ -184,106 +179,4 @@ test "no barge meets one that's late or silent, and the mud keeps moving" {
   trial.boats[1].mishap = mishap
   trial.run_two_days()
   expect trial.delivered > 16_000.0
-}
-
-// ## Any events, in any order
-
-type Name = alder | birch | cedar
-
-type Step =
-  | measure(is_bar: Bool, level_cm: u8)
-  | sight(Name, Phase, load_tens: u8)
-  | acknowledge(Name, notices_ago: u8)
-  | pass(minutes: u8)
-  | restart
-
-fn Name.text(self) -> Str {
-  match self {
-    :alder => "Alder"
-    :birch => "Birch"
-    :cedar => "Cedar"
-  }
-}
-
-// What someone who read all that's printed would know.
-type Listener {
-  levels: Map<Bool, (F64, Minute)> = Map(),
-  drafts: Map<Text, F64> = Map(),
-  latest: Map<Text, (Int, Text)> = Map(),  // each barge's last notice and its line
-  unanswered: Set<Text> = Set(),
-  departures: List<(Text, Minute, Minute)> = [],
-  last_number: Int = 0,
-}
-
-// A barge that sets off when it's told to has thereby answered.
-fn Listener.see(edit self, name: Str, state: Phase, load_t: Int) {
-  @drafts[name] = 1.0 + F64(load_t) / 500.0
-  went = if state is :outbound | :at_sea | :outside { "outbound" } else { "inbound" }
-  if @latest.get(name) is some((_, line)) and line.contains("LEAVE NOW {went}") {
-    @unanswered.swap_remove(name)
-  }
-}
-
-fn Listener.check(edit self, line: Str, minute: Minute) {
-  words = line.words().list()
-  name = words[0]
-  if words[1] == "acknowledged" {
-    expect words[2] == "#{@latest[name].0}."
-    @unanswered.swap_remove(name)
-  }
-
-  number = words[1].strip_prefix("#")?.to_int() else return
-  expect number == @last_number + 1
-  if words[2] != "WITHDRAWN:" {
-    expect @levels.size == 2 and @levels.all((_, (_, measured)) => minute - measured <= 10)
-  }
-
-  if words[2] == "LEAVE" {
-    expect not @unanswered.has(name)
-    expect @levels.all((_, (level, _)) => 1.0 + level > @drafts[name] + 0.5)
-    across = words[words.size - 1]
-    length =
-      List.filled_by(26, n => n).first_where(n => "{units.clock_time(minute + n)}." == across)
-    expect length is some(minutes) and minutes > 20
-    expect @departures.all(((other, _, end)) => other == name or end <= minute)
-    @departures.push((name, minute, minute + (length else 0)))
-  }
-
-  @last_number = number
-  @latest[name] = (number, line)
-  @unanswered.add(name)
-}
-
-test "whatever happens, what's printed keeps the rules" (steps: List<Step>) {
-  var subject = start_keeper(samples.flat_tide(3))
-  var listener = Listener {}, minute = 0
-  opening: List<Step> = [:measure(true, 150), :measure(false, 150), :sight(:alder, :loaded, 90)]
-  for step in opening + steps {
-    if step is :pass(minutes) { minute += Int(minutes) % 16 }
-    now = units.moment_of(minute)
-    match step {
-      :measure(is_bar, level_cm) => {
-        level_m = Metres.units(1400 + 10 * Int(level_cm))
-        listener.levels[is_bar] = (1.4 + F64(level_cm) / 100.0, minute)
-        subject.handle(
-          :reading(if is_bar { "bar" } else { "quay" }, Reading { time: now, level_m }),
-          now,
-        )
-      }
-      :sight(name, state, load_tens) => {
-        load_t = Int(load_tens) % 110 * 10
-        listener.see(name.text(), state, load_t)
-        subject.handle(:report(name.text(), Report { time: now, state, load_t, draft_m: 1 }), now)
-      }
-      :acknowledge(name, notices_ago) => {
-        number = (listener.latest.get(name.text())?.0 else 0) - Int(notices_ago) % 3
-        subject.handle(:command("ack {name.text()} {number}"), now)
-      }
-      :pass(_) => {}
-      :restart => subject = start_keeper(samples.flat_tide(3), subject.record(), now)
-    }
-
-    subject.think(now)
-    for line in subject.take_lines() { listener.check(line, minute) }
-  }
 }

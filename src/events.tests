@@ -1,0 +1,125 @@
+// Gives the keeper any events, in any order, while a listener checks what it prints.
+import random
+import ./fleet { Phase, Report }
+import ./gauges { Reading }
+import ./keeper { Keeper, Record }
+import ./listener { Listener }
+import ./samples
+import ./site { Barge, Site }
+import ./units { Metres }
+
+// No two barges are alike here, so that one can't be taken for another unnoticed.
+fn harbour() -> Site {
+  birch = Barge { ..samples.barge("Birch"), capacity_t: 700, full_draft_m: 2.6, passage_min: 35 }
+  cedar = Barge { ..samples.barge("Cedar"), empty_draft_m: 1.4, full_draft_m: 3.3, passage_min: 3 }
+  Site { ..samples.harbour(), bar_depth_m: 0.8, barges: [samples.barge("Alder"), birch, cedar] }
+}
+
+const tides = samples.daily_tide()
+
+table Name | text: Str {
+  alder    | "Alder"
+  birch    | "Birch"
+  cedar    | "Cedar"
+}
+
+type Gauge = bar | quay
+
+type Step =
+  | measure(Gauge, level_cm: u8)
+  | sight(Name, Phase, load_tens: u8, draft: u8)
+  | acknowledge(Name, notices_ago: u8)
+  | poll(silent: Name?)  // every other source answers as it did before
+  | pass(minutes: u8, seconds: u8)
+  | restart
+
+type Run { subject: Keeper, listener: Listener }
+
+fn Run.new(minute: Int) -> Run {
+  var run = Run {
+    subject: Keeper.start(harbour(), tides, Record.new(), units.moment_of(minute)),
+    listener: Listener(harbour(), tides, 60 * minute),
+  }
+
+  run.play(:poll(none))
+  run.play(:sight(:alder, :loaded, 90, 0))
+  run
+}
+
+fn Run.now(self) -> Moment { Moment.from_seconds(@listener.seconds) }
+
+fn Run.measure(edit self, gauge: Gauge, surge_mm: Int) {
+  minute = @listener.minute()
+  level_m = tides.heights[minute] + Metres.units(surge_mm)
+  @listener.measure(gauge.name, surge_mm)
+  @subject.handle(:reading(gauge.name, Reading { time: units.moment_of(minute), level_m }), @now())
+}
+
+fn Run.sight(edit self, name: Name, report: Report) {
+  @listener.see(name.text, report)
+  @subject.handle(:report(name.text, report), @now())
+}
+
+fn Run.play(edit self, step: Step) {
+  time = @now()
+  match step {
+    :measure(gauge, level_cm) => @measure(gauge, 10 * Int(level_cm) - 1600)
+    :sight(name, state, load_tens, draft) => {
+      draft_m = Metres.units(1000 + 10 * Int(draft))
+      @sight(name, Report { time, state, load_t: Int(load_tens) % 110 * 10, draft_m })
+    }
+    :acknowledge(name, notices_ago) => {
+      number = @listener.latest_number(name.text) - Int(notices_ago) % 3
+      @subject.handle(:command("ack {name.text} {number}"), time)
+    }
+    :poll(silent) => {
+      for gauge in Gauge.all { @measure(gauge, @listener.surge(gauge.name)) }
+      for name in Name.all {
+        report = @listener.latest_report(name.text) else continue
+        if name != silent { @sight(name, Report { ..report, time }) }
+      }
+    }
+    :pass(minutes, seconds) => @listener.seconds += Int(minutes) % 16 * 60 + Int(seconds) % 60
+    :restart => @subject = Keeper.start(harbour(), tides, @subject.record(), time)
+  }
+
+  @subject.think(@now())
+  @listener.check(@subject.take_lines())
+}
+
+test "whatever happens, what's printed keeps the rules" (start: u16, steps: List<Step>) {
+  var run = Run(Int(start) % 1440)
+  for step in steps { run.play(step) }
+}
+
+// Most sources answer and most skippers acknowledge, so that bookings last until they're due.
+fn likely_step(edit rng: random.Rng) -> Step {
+  name = Name.all[rng.below(3)]
+  (a, b) = (u8(rng.below(256)), u8(rng.below(256)))
+  match rng.below(100) {
+    0 => :restart
+    1..=6 => :measure(Gauge.all[rng.below(2)], 127 + a / 2)
+    7..=11 => :sight(name, :loading, a, b / 2)
+    12..=15 => :sight(name, :loaded, a, b)
+    16..=19 => :sight(name, :outside, 0, b / 4)
+    20..=24 => :sight(name, Phase.all[rng.below(7)], a, b)
+    25..=27 => :acknowledge(name, a)
+    28..=54 => :acknowledge(name, 0)
+    55..=66 => :poll(:birch)
+    67..=78 => :poll(none)
+    else => :pass(a % 8, b)
+  }
+}
+
+test "what's printed keeps the rules through a whole tide of events" (seed: u64) {
+  set_time_limit(120s)
+  var rng = random.new(seed)
+  var run = Run(rng.below(1440))
+  for _ in 0..500 { run.play(likely_step(edit rng)) }
+}
+
+test "such a run gives the listener plenty to check" {
+  var rng = random.new(1), run = Run(0)
+  for _ in 0..1000 { run.play(likely_step(edit rng)) }
+  expect run.listener.last_number > 100 and run.listener.departures > 10
+}

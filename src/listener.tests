@@ -1,0 +1,235 @@
+// Someone who hears every source and reads all that's printed, and holds the keeper to the rules.
+// The sums are written out here, in millimetres and seconds, and use none of the keeper's own.
+import ./fleet { Report }
+import ./site { Barge, Site }
+import ./tide { Table }
+import ./units { Minute }
+
+// A crossing, as a line of advice gives it.
+data Booking {
+  is_go: Bool,
+  is_outbound: Bool,
+  limit: Int,
+  start: Minute,
+  leave_by: Minute,
+  end: Minute,
+}
+
+data Skipper {
+  barge: Barge,
+  report: Report? = none,
+  number: Int = 0,  // of the latest notice
+  line: Text = "",
+  has_answered: Bool = true,
+  booking: Booking? = none,
+  sent: List<Booking> = [],  // each time it was told to leave, until that's over and accounted for
+}
+
+fn Skipper.is_in_channel(self) -> Bool { @report?.state is some(:outbound | :inbound) }
+
+fn Skipper.has_begun(self, booking: Booking) -> Bool {
+  booking.is_outbound == (@report?.state is some(:outbound | :at_sea | :outside))
+}
+
+fn Skipper.last_report(self) -> Report { @report else panic("{@barge.name} hasn't reported") }
+
+pub type Listener {
+  harbour: Site,
+  tides: Table,
+  skippers: Map<Text, Skipper>,
+  surges: Map<Text, (Int, Minute)> = Map(),  // each gauge's height above the table, and its time
+  pub seconds: Int,
+  pub readonly last_number: Int = 0,
+  pub readonly departures: Int = 0,
+}
+
+pub fn Listener.new(harbour: Site, tides: Table, seconds: Int) -> Listener {
+  skippers = Map.of(harbour.barges, barge => (copy barge.name[..], Skipper { barge }))
+  Listener { harbour, tides, skippers, seconds }
+}
+
+pub fn Listener.minute(self) -> Minute { @seconds / 60 }
+
+pub fn Listener.latest_number(self, name: Str) -> Int { @skippers[name].number }
+
+pub fn Listener.latest_report(self, name: Str) -> Report? { @skippers[name].report }
+
+pub fn Listener.surge(self, gauge: Str) -> Int { @surges.get(gauge)?.0 else 0 }
+
+pub fn Listener.measure(edit self, gauge: Str, surge: Int) { @surges[gauge] = (surge, @minute()) }
+
+pub fn Listener.see(edit self, name: Str, report: Report) { @skippers[name].report = report }
+
+// Checks the lines of one revision, and then all the advice that's left standing.
+pub fn Listener.check(edit self, lines: [Text]) {
+  @follow_departures()
+  for line in lines { @read(line) }
+  for _, skipper in @skippers {
+    if skipper.booking is some(booking) { @check_standing(skipper, booking) }
+  }
+}
+
+fn Listener.follow_departures(edit self) {
+  minute = @minute()
+  for _, edit skipper in @skippers {
+    // A barge that sets off when it's told to has thereby answered.
+    if skipper.booking is some(booking) and booking.is_go and skipper.has_begun(booking) {
+      skipper.booking = none
+      skipper.has_answered = true
+    }
+
+    skipper.sent = skipper.sent.filter(trip => {
+      has_stayed = skipper.last_report().time.seconds() >= 60 * trip.leave_by + 60
+      minute < trip.end or not (skipper.has_begun(trip) or has_stayed)
+    })
+  }
+}
+
+// ## Reading
+
+fn Listener.read(edit self, line: Str) {
+  words = line.words().list()
+  name = words[0]
+  if name == "UNACKNOWLEDGED:" { expect line == "UNACKNOWLEDGED: {@skippers[words[1]].line}" }
+  if words[1] == "acknowledged" {
+    expect words[2] == "#{@skippers[name].number}."
+    @skippers[name].has_answered = true
+  }
+
+  number = words[1].strip_prefix("#")?.to_int() else return
+  expect number == @last_number + 1
+  @last_number = number
+
+  skipper = @skippers[name]
+  booking = @booking_in(line, skipper.barge)
+  if words[2] != "WITHDRAWN:" { @check_new_advice(skipper, booking) }
+  @skippers[name] = Skipper { ..skipper, number, line, has_answered: false, booking }
+  if booking is some(trip) and trip.is_go {
+    @skippers[name].sent.push(trip)
+    @departures += 1
+  }
+}
+
+fn Listener.booking_in(self, line: Str, barge: Barge) -> Booking? {
+  limit = (word_after(line, "up to ") else word_after(line, "at most "))?.to_int() else 0
+  is_outbound = line.contains("outbound")
+  if not line.contains("LEAVE NOW") {
+    start = try @time_after(line, "bound at ")
+    leave_by = start + @harbour.leeway_min
+    return Booking {
+      is_go: false,
+      is_outbound,
+      limit,
+      start,
+      leave_by,
+      end: leave_by + barge.passage_min,
+    }
+  }
+
+  (some(leave_by), some(end)) = (@time_after(line, "before "), @time_after(line, "across by "))
+    else panic("LEAVE NOW gives two times")
+  Booking { is_go: true, is_outbound, limit, start: @minute(), leave_by, end }
+}
+
+fn word_after(line: Str, phrase: Str) -> Text? {
+  (_, rest) = line.cut_text(phrase)
+  try (try rest).words().first()
+}
+
+// A line gives only the time of day, and a booking may have begun as much as the leeway ago.
+fn Listener.time_after(self, line: Str, phrase: Str) -> Minute? {
+  clock = try word_after(line, phrase)
+  of_day = 60 * (try clock[..2].to_int()) + (try clock[3..5].to_int())
+  earliest = @minute() - @harbour.leeway_min
+  earliest + (of_day - earliest).floor_mod(24 * 60)
+}
+
+// ## The rules
+
+fn Listener.check_standing(self, skipper: Skipper, booking: Booking) {
+  expect @minute() < booking.leave_by <= booking.end - skipper.barge.passage_min
+  state = skipper.last_report().state
+  expect if booking.is_outbound { state is :loading | :loaded } else { state == :outside }
+
+  load = max(booking.limit, @load_by(skipper, @seconds))
+  expect @spare_water(skipper, load, booking.start, booking.end) > 0
+  expect not @is_booked(skipper, booking.start, booking.end)
+  if booking.start <= @minute() { expect not @may_meet_another(skipper) }
+}
+
+fn Listener.check_new_advice(self, skipper: Skipper, booking: Booking?) {
+  oldest = @seconds - @harbour.stale_after_s.seconds()
+  expect @surges.size == @harbour.gauges.size
+  expect @surges.all((_, (_, measured)) => 60 * measured >= oldest)
+  expect skipper.last_report().time.seconds() >= oldest
+  if booking?.is_go == true { expect skipper.has_answered }
+
+  // A booking that's kept needn't be the best any longer.
+  if skipper.booking is not none { return }
+  if skipper.last_report().state != :loading {
+    @check_wait(skipper, booking)
+  } else if booking is some(chosen) {
+    @check_limit(skipper, chosen)
+  }
+}
+
+// The limit is all that can be loaded by the booked time and still leave the reserve.
+fn Listener.check_limit(self, skipper: Skipper, booking: Booking) {
+  Booking { limit, start, end, .. } = booking
+  aboard = @load_by(skipper, @seconds)
+  loadable = @load_by(skipper, max(@seconds, 60 * start))
+  expect aboard <= limit <= loadable and limit > 0
+  if limit == aboard { return }
+
+  reserve = @harbour.reserve_m.units
+  expect @spare_water(skipper, limit, start, end) > reserve
+  expect limit == loadable or @spare_water(skipper, limit + 1, start, end) <= reserve
+}
+
+// A barge that's ready isn't kept past a time that has a free channel and the reserve to spare.
+fn Listener.check_wait(self, skipper: Skipper, booking: Booking?) {
+  load = skipper.last_report().load_t
+  if booking?.is_outbound == true { expect booking?.limit == load }
+
+  // Nobody keeps the channel for more than an hour at a time here.
+  first = @minute() + if @may_meet_another(skipper) { 60 } else { 0 }
+  for start in first..(booking?.start else (@minute() + 24 * 60)) {
+    end = start + @harbour.leeway_min + skipper.barge.passage_min
+    expect @spare_water(skipper, load, start, end) <= @harbour.reserve_m.units
+      or @is_booked(skipper, start, end)
+  }
+}
+
+fn Listener.load_by(self, skipper: Skipper, seconds: Int) -> Int {
+  report = skipper.last_report()
+  if report.state != :loading { return report.load_t }
+  added = ((seconds - report.time.seconds()) * @harbour.loading_t_per_hour).ceil_div(3600)
+  max(report.load_t, min(report.load_t + added, skipper.barge.capacity_t))
+}
+
+// Returns the least water that any gauge leaves, beyond the draft and the margin.
+fn Listener.spare_water(self, skipper: Skipper, load: Int, start: Minute, end: Minute) -> Int {
+  (barge, report) = (skipper.barge, skipper.last_report())
+  range = barge.full_draft_m.units - barge.empty_draft_m.units
+  draft = max(
+    barge.empty_draft_m.units + (range * load).ceil_div(barge.capacity_t),
+    report.draft_m.units + (range * (load - report.load_t)).ceil_div(barge.capacity_t),
+  )
+  tide = @tides.heights[start..end + 1].min() else panic("a passage takes time")
+  surge = @surges.map((_, (height, _)) => height).min() else panic("no gauge has been read")
+  @harbour.bar_depth_m.units + tide.units + surge - draft - @harbour.margin_m.units
+}
+
+fn Listener.is_booked(self, skipper: Skipper, start: Minute, end: Minute) -> Bool {
+  @skippers.any((name, other) => {
+    name != skipper.barge.name
+      and (other.sent.any(trip => trip.start < end and start < trip.end)
+        or (other.booking is some(trip) and trip.start < end and start < trip.end))
+  })
+}
+
+fn Listener.may_meet_another(self, skipper: Skipper) -> Bool {
+  @skippers.any((name, other) => {
+    name != skipper.barge.name and (other.is_in_channel() or not other.sent.is_empty())
+  })
+}
