@@ -15,7 +15,11 @@ pub data Crossing {
   load_t: Tonnes,
 }
 
-pub fn Crossing.span(self) -> Span { Span { start: @start, end: @end } }
+pub fn Crossing.span(self) -> Span {
+  claim result.start == @start and result.end == @end
+
+  Span { start: @start, end: @end }
+}
 
 // Each of these books the channel, but only `leave_now` lets a barge enter it.
 pub type Action = keep_loading | wait | leave_now
@@ -113,7 +117,15 @@ pub spec fn revives_nothing(before: Book, after: Book) -> Bool {
 
 pub fn Book.new() -> Book { Book {} }
 
-pub fn Book.advice_for(self, barge: Str) -> Advice? { (try @notices.get(barge)).advice() }
+pub fn Book.advice_for(self, barge: Str) -> Advice? {
+  claim if @notices.get(barge)?.content is some(:advice(advice)) {
+    result == advice
+  } else {
+    result is none
+  }
+
+  (try @notices.get(barge)).advice()
+}
 
 // Returns the standing notices from that number on, with their barges, in the order of issue.
 pub fn Book.notices_from(self, number: Int) -> List<(Text, Notice)> {
@@ -127,6 +139,8 @@ pub fn Book.notices_from(self, number: Int) -> List<(Text, Notice)> {
 }
 
 pub fn Book.is_awaiting_skipper(self, barge: Str) -> Bool {
+  claim result == (@notices.get(barge)?.is_acknowledged == false)
+
   @notices.get(barge) is some(notice) and not notice.is_acknowledged
 }
 

@@ -39,6 +39,22 @@ pub fn Fleet.new() -> Fleet { Fleet {} }
 
 // Keeps a report, unless a later one is known. Returns the acknowledgement in it, if that's new.
 pub fn Fleet.record(edit self, name: Str, report: Report, now: Moment) -> Int? {
+  claim succeeds == (report.time - now <= 1m)
+  claim if succeeds
+      and not ((old @sightings).get(name) is some(was)
+        and report.time < was.report.time
+        and was.report.time - now <= 1m) {
+    @sightings.get(name)?.report == report
+  } else {
+    identical(self, old self)
+  }
+
+  claim every other: Text {
+    other == name or @sightings.get(other) == (old @sightings).get(other)
+  }
+
+  claim if succeeds { result is none or result == report.acknowledged }
+
   if site.is_in_future(report.time, now) { fail DatedInFuture {} }
 
   var since = report.time, acknowledged = report.acknowledged
@@ -61,7 +77,14 @@ pub fn Fleet.fresh_sighting(self, name: Str, harbour: Site, now: Moment) -> Sigh
 // Returns the load at `moment`, supposing that a barge that was loading has gone on at the
 // dredger's full rate.
 pub fn Report.load_at(self, moment: Moment, barge: Barge, harbour: Site) -> Tonnes {
-  claim result >= @load_t
+  claim @load_t <= result <= max(@load_t, barge.capacity_t)
+  claim if @state == :loading and moment > @time {
+    // It's all that the dredger can have added, to the next tonne, unless the barge is full.
+    excess = 3600 * (result - @load_t) - (moment - @time).seconds() * harbour.loading_t_per_hour
+    excess < 3600 and (excess >= 0 or result >= barge.capacity_t)
+  } else {
+    result == @load_t
+  }
 
   if @state != :loading or moment <= @time or @load_t >= barge.capacity_t { return @load_t }
   added = ((moment - @time).seconds() * harbour.loading_t_per_hour).ceil_div(3600)
@@ -74,6 +97,8 @@ pub fn Report.load_at(self, moment: Moment, barge: Barge, harbour: Site) -> Tonn
 pub fn Report.draft_with(self, tonnes: Tonnes, barge: Barge) -> Metres {
   require tonnes >= @load_t
   claim result >= @draft_m
+  claim (result - @draft_m).units * barge.capacity_t
+    >= (barge.full_draft_m - barge.empty_draft_m).units * (tonnes - @load_t)
   claim (result - barge.empty_draft_m).units * barge.capacity_t
     >= (barge.full_draft_m - barge.empty_draft_m).units * tonnes
 
@@ -91,8 +116,12 @@ pub fn Report.tonnes_below(self, draft: Metres, barge: Barge) -> Int {
 // Returns the time for which a barge that's in the channel keeps others out. Until it's reported
 // clear, however late that is, it's given one more passage each time that one runs out.
 pub fn Sighting.time_in_channel(self, barge: Barge, now: Moment) -> Span? {
-  claim (result is none) == (@report.state.makes is none)
+  claim (result is none) == (@report.state is not :outbound | :inbound)
   claim if result is some(span) { span.start <= units.minute_of(now) < span.end }
+  claim if result is some(span) {
+    span.start == min(units.minute_of(@since), units.minute_of(now))
+      and span.start + barge.passage_min <= span.end <= units.minute_of(now) + barge.passage_min
+  }
 
   if @report.state.makes is none { return none }
   units.renewed_span(units.minute_of(@since), barge.passage_min, units.minute_of(now))

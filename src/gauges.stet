@@ -30,6 +30,26 @@ pub fn Gauges.record(
   tides: Table,
   now: Moment,
 ) {
+  claim succeeds
+    == (reading.time - now <= 1m
+      and tides.height_at(reading.time) is some(expected)
+      and reading.level_m - expected <= harbour.max_surge_m)
+  claim if succeeds
+      and not ((old @latest).get(name) is some(was)
+        and reading.time < was.time
+        and was.time - now <= 1m) {
+    @latest.get(name) is some(kept)
+      and kept.time == reading.time
+      and tides.height_at(reading.time) is some(expected)
+      and expected + kept.height == reading.level_m
+  } else {
+    identical(self, old self)
+  }
+
+  claim every other: Text {
+    other == name or @latest.get(other) == (old @latest).get(other)
+  }
+
   if site.is_in_future(reading.time, now) { fail Fault.in_future }
   predicted = tides.height_at(reading.time) else fail Fault.outside_table
   height = reading.level_m - predicted
@@ -45,6 +65,7 @@ pub fn Gauges.correction(self) -> Metres? {
   claim (result is none) == @latest.is_empty()
   claim if result is some(lowest) {
     every _, residual in @latest { lowest <= residual.height }
+      and any _, residual in @latest { lowest == residual.height }
   }
 
   @latest.values().map(residual => residual.height).min()

@@ -19,10 +19,12 @@ pub data Outlook {
 }
 
 pub fn forecast(facts: Situation, notes: Book) -> Outlook {
+  claim result.period.start == facts.minute() and result.period.end == facts.minute() + 24 * 60
+
   // A minute is in a gap exactly when the plan has no barge loading in it.
   claim every minute in result.period.start..result.period.end {
-    result.gaps.any(gap => gap.has(minute))
-      == not result.loadings.any(each => each.span.has(minute))
+    result.gaps.any(gap => gap.start <= minute < gap.end)
+      == not result.loadings.any(each => each.span.start <= minute < each.span.end)
   }
 
   // The dredger loads one barge at a time.

@@ -18,7 +18,11 @@ pub data Departure {
   now: Moment,
 }
 
-pub fn Departure.aboard(self) -> Tonnes { @load_at(@now) }
+pub fn Departure.aboard(self) -> Tonnes {
+  claim result == @report.load_at(@now, @barge, @harbour)
+
+  @load_at(@now)
+}
 
 fn Departure.load_at(self, moment: Moment) -> Tonnes { @report.load_at(moment, @barge, @harbour) }
 
@@ -37,6 +41,9 @@ pub fn Departure.depth_needed(self, load_t: Tonnes) -> Metres {
   // A barge that's loaded right up to its limit still has its whole margin.
   claim (result - @harbour.margin_m - @barge.empty_draft_m).units * @barge.capacity_t
     >= (@barge.full_draft_m - @barge.empty_draft_m).units * load_t
+
+  // So does one that's over its limit already, or that sits deeper than its load explains.
+  claim result >= @report.draft_with(max(load_t, @aboard()), @barge) + @harbour.margin_m
 
   @report.draft_with(max(load_t, @aboard()), @barge) + @harbour.margin_m
 }

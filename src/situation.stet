@@ -15,23 +15,54 @@ pub data Situation {
   now: Moment,
 }
 
-pub fn Situation.minute(self) -> Minute { units.minute_of(@now) }
+pub fn Situation.minute(self) -> Minute {
+  claim 60 * result <= @now.seconds() < 60 * result + 60
+
+  units.minute_of(@now)
+}
 
 // Until a gauge has been read, this is the table as supplied. No advice is given on that.
 pub fn Situation.water(self) -> Water {
   claim every _, residual in @gauges.latest { result.correction <= residual.height }
+  claim result.bar_depth == @harbour.bar_depth_m and identical(result.table, @tides)
 
   Water { table: @tides, bar_depth: @harbour.bar_depth_m, correction: @gauges.correction() else 0 }
 }
 
-pub fn Situation.has_fresh_gauges(self) -> Bool { @gauges.are_all_fresh(@harbour, @now) }
+pub fn Situation.has_fresh_gauges(self) -> Bool {
+  claim result == every gauge in @harbour.gauges {
+    @gauges.latest.get(gauge.name) is some(residual)
+      and -1m <= @now - residual.time <= @harbour.stale_after_s
+  }
+
+  @gauges.are_all_fresh(@harbour, @now)
+}
 
 pub fn Situation.has_fresh_report(self, name: Str) -> Bool {
+  claim result
+    == (@fleet.sightings.get(name) is some(sighting)
+      and -1m <= @now - sighting.report.time <= @harbour.stale_after_s)
+
   @fleet.fresh_sighting(name, @harbour, @now) is not none
 }
 
 // Returns none unless the barge is one of the site's, and was last reported needing a crossing.
 pub fn Situation.departure_of(self, name: Str) -> Departure? {
+  claim (result is not none)
+    == (@harbour.barges.any(each => each.name == name)
+      and @fleet.sightings.get(name)?.report.state is some(:loading | :loaded | :outside))
+
+  // It's that barge, with its own latest report, in this harbour's water, now.
+  claim if result is some(found) {
+    found.barge.name == name
+      and (any each in @harbour.barges { identical(each, found.barge) })
+      and @fleet.sightings.get(name)?.report == found.report
+      and (found.direction == :inbound) == (found.report.state == :outside)
+      and identical(found.harbour, @harbour)
+      and identical(found.water, @water())
+      and found.now == @now
+  }
+
   barge = try @harbour.barges.first_where(each => each.name == name)
   report = (try @fleet.sightings.get(name)).report
   direction = try report.state.awaits
@@ -41,6 +72,14 @@ pub fn Situation.departure_of(self, name: Str) -> Departure? {
 // Returns whether another barge is in the channel, with or without advice, and may be during
 // `span`.
 pub fn Situation.is_blocked(self, name: Str, span: Span) -> Bool {
+  claim result == any other in @harbour.barges {
+    other.name != name
+      and @fleet.sightings.get(other.name) is some(sighting)
+      and sighting.time_in_channel(other, @now) is some(taken)
+      and taken.start < span.end
+      and span.start < taken.end
+  }
+
   @harbour.barges.any(other => {
     other.name != name and @time_in_channel(other) is some(taken) and taken.overlaps(span)
   })

@@ -51,6 +51,19 @@ pub fn Table.last(self) -> Minute { @first + @heights.size - 1 }
 
 // Returns none for a time that the table doesn't cover.
 pub fn Table.height_at(self, moment: Moment) -> Metres? {
+  // On the minute it's that minute's height, and after that it's on the way to the next.
+  claim if result is some(found) {
+    at = units.minute_of(moment) - @first
+    @heights.get(at) is some(from)
+      and if moment.seconds().floor_mod(60) == 0 {
+        found == from
+      } else {
+        @heights.get(at + 1) is some(to) and min(from, to) <= found <= max(from, to)
+      }
+  }
+
+  claim if @first <= units.minute_of(moment) < @first + @heights.size - 1 { result is not none }
+
   minute = units.minute_of(moment)
   seconds = moment.seconds().floor_mod(60)
   height = try @heights.get(minute - @first)

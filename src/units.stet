@@ -11,7 +11,11 @@ pub type Level = Metres where -100 <= it <= 100
 pub type Minute = Int
 
 // Returns the minute that `moment` falls in.
-pub fn minute_of(moment: Moment) -> Minute { moment.seconds().floor_div(60) }
+pub fn minute_of(moment: Moment) -> Minute {
+  claim 60 * result <= moment.seconds() < 60 * result + 60
+
+  moment.seconds().floor_div(60)
+}
 
 pub fn moment_of(minute: Minute) -> Moment { Moment.epoch() + 1m * minute }
 
@@ -53,13 +57,21 @@ pub fn Span.stretches_where(self, passes: pure fn(Minute) -> Bool) -> List<Span>
   stretches
 }
 
-pub fn Span.overlaps(self, other: Span) -> Bool { @start < other.end and other.start < @end }
+pub fn Span.overlaps(self, other: Span) -> Bool {
+  // Unless one is empty, they overlap just when they have a minute in common.
+  claim if @start < @end and other.start < other.end {
+    result == (max(@start, other.start) < min(@end, other.end))
+  }
+
+  @start < other.end and other.start < @end
+}
 
 // Returns the time that's kept for something which began at `start` and isn't known to be over. It
 // gets `minutes` more each time that they run out.
 pub fn renewed_span(start: Minute, minutes: Int, now: Minute) -> Span {
   require minutes > 0
   claim result.start == min(start, now) and now < result.end <= now + minutes
+  claim result.end >= result.start + minutes
   claim if start <= now < start + minutes { result.end == start + minutes }
 
   from = min(start, now)
