@@ -2,6 +2,7 @@
 // then gives or revises advice for each barge that needs a crossing.
 import ./book { Action, Advice, Book, Crossing, Notice, Reason }
 import ./planner { Departure }
+import ./rules { adds_no_advice }
 import ./situation { Situation }
 import ./units { Span }
 
@@ -10,6 +11,14 @@ import ./units { Span }
 pub fn revise(edit notes: Book, facts: Situation) -> List<(Text, Notice)> {
   // Every crossing that's advised, whether just now or earlier, is safe by the latest news.
   claim holds_only_safe_advice(notes, facts)
+  claim rules.keeps_afloat(notes, facts) and rules.keeps_apart(notes, facts) by {
+    safe_advice_does_no_harm(notes, facts)
+  }
+
+  claim rules.forgets_no_barge(old notes, notes, facts)
+  claim rules.clears_each_departure(old notes, notes, facts)
+  claim rules.waits_for_skippers(old notes, notes, facts)
+  claim book.revives_nothing(old notes, notes)
 
   // While a gauge is stale, the only new notices are withdrawals.
   claim if not facts.has_fresh_gauges() { adds_no_advice(old notes, notes) }
@@ -22,6 +31,8 @@ pub fn revise(edit notes: Book, facts: Situation) -> List<(Text, Notice)> {
 
   first_advice = notes.next_number
   for barge in facts.harbour.barges {
+    invariant rules.clears_each_departure(old notes, notes, facts)
+
     if facts.has_fresh_report(barge.name) { advise(edit notes, barge.name, facts) }
   }
 
@@ -30,34 +41,64 @@ pub fn revise(edit notes: Book, facts: Situation) -> List<(Text, Notice)> {
 
 pub spec fn holds_only_safe_advice(notes: Book, facts: Situation) -> Bool {
   every name, notice in notes.notices {
-    if notice.content is :advice(advice) { is_safe(name, advice.crossing, facts) }
+    if notice.content is :advice(advice) { may_stand(name, advice.crossing, notes, facts) }
   }
 }
 
-// The barge has water for the crossing, and won't meet one that's in the channel already.
+spec fn may_stand(name: Str, crossing: Crossing, notes: Book, facts: Situation) -> Bool {
+  is_safe(name, crossing, facts)
+    and (facts.minute() < crossing.start or every held in notes.clearances { held.barge == name })
+}
+
+// The barge still has time to set off, has water for the crossing, and won't meet one that's in the
+// channel already.
 spec fn is_safe(name: Str, crossing: Crossing, facts: Situation) -> Bool {
   facts.departure_of(name) is some(departure)
+    and departure.direction == crossing.direction
+    and facts.minute() < crossing.leave_by < crossing.end
     and departure.keeps_margin(crossing)
     and not facts.is_blocked(name, crossing.span())
 }
 
-pub spec fn adds_no_advice(before: Book, after: Book) -> Bool {
-  every name, notice in after.notices {
-    notice.content is :withdrawal(_) or before.notices.get(name) == notice
+proof fn safe_advice_does_no_harm(notes: Book, facts: Situation) {
+  require holds_only_safe_advice(notes, facts)
+  claim rules.keeps_afloat(notes, facts)
+  claim rules.keeps_apart(notes, facts)
+
+  prove every name, notice in notes.notices {
+    if notice.content is :advice(advice) { rules.can_cross(name, advice.crossing, facts) }
+  } by {
+    if notice.content is :advice(advice) { safe_crossing_floats(name, advice.crossing, facts) }
   }
+}
+
+proof fn safe_crossing_floats(name: Str, crossing: Crossing, facts: Situation) {
+  require is_safe(name, crossing, facts)
+  claim rules.can_cross(name, crossing, facts)
+
+  departure = facts.departure_of(name) else return
+  load = max(crossing.load_t, departure.aboard())
+  needed = departure.depth_needed(crossing.load_t).units - facts.harbour.margin_m.units
+  prove every depth: Int {
+    if depth > needed { rules.floats(departure.barge, departure.report, load, depth) }
+  }
+
+  prove rules.clears_the_bar(departure.barge, departure.report, crossing, facts)
 }
 
 // ## Withdrawing
 
 fn withdraw_outdated(edit notes: Book, facts: Situation) {
   claim holds_only_safe_advice(notes, facts) and adds_no_advice(old notes, notes)
+  claim rules.waits_for_skippers(old notes, notes, facts)
+  claim notes.clearances == old notes.clearances and book.revives_nothing(old notes, notes)
 
   names = notes.notices.keys()
   for at, name in names {
     invariant adds_no_advice(old notes, notes)
     invariant every other, notice in notes.notices {
       if notice.content is :advice(advice) {
-        names[at..].has(other) or is_safe(other, advice.crossing, facts)
+        names[at..].has(other) or may_stand(other, advice.crossing, notes, facts)
       }
     }
 
@@ -107,6 +148,10 @@ const gain_worth_a_change = 1.03
 
 fn advise(edit notes: Book, name: Str, facts: Situation) {
   claim if holds_only_safe_advice(old notes, facts) { holds_only_safe_advice(notes, facts) }
+  claim rules.clears_each_departure(old notes, notes, facts)
+  claim rules.waits_for_skippers(old notes, notes, facts)
+  claim every held in old notes.clearances { notes.clearances.has(held) }
+  claim book.revives_nothing(old notes, notes)
 
   departure = facts.departure_of(name) else return
   standing = notes.advice_for(name)
@@ -145,8 +190,26 @@ pub fn is_free(span: Span, notes: Book, name: Str, facts: Situation) -> Bool {
     and not facts.is_blocked(name, span)
 }
 
+// The crossing could be booked afresh.
+spec fn is_open(
+  crossing: Crossing,
+  notes: Book,
+  name: Str,
+  departure: Departure,
+  facts: Situation,
+) -> Bool {
+  notes.is_free(name, crossing.span())
+    and if identical(facts.departure_of(name), some(departure)) {
+      may_stand(name, crossing, notes, facts)
+    }
+}
+
 // Returns the barge's booking, unless it has none or there's a clearly better one.
 fn choose_crossing(notes: Book, name: Str, departure: Departure, facts: Situation) -> Crossing? {
+  claim if result is some(chosen) {
+    notes.advice_for(name)?.crossing == chosen or is_open(chosen, notes, name, departure, facts)
+  }
+
   best = departure.best_crossing(span => is_free(span, notes, name, facts))
   booked = notes.advice_for(name)?.crossing else return best
 
@@ -176,6 +239,9 @@ fn with_full_leeway(
   departure: Departure,
   facts: Situation,
 ) -> Crossing {
+  claim result == crossing
+    or (result.start == facts.minute() and is_open(result, notes, name, departure, facts))
+
   moved = departure.crossing_at(facts.minute(), max(crossing.load_t, departure.aboard()))
   if departure.has_water_for(moved) and is_free(moved.span(), notes, name, facts) {
     moved

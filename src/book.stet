@@ -156,6 +156,9 @@ pub fn Book.is_free(self, barge: Str, span: Span) -> Bool {
 // Returns whether another barge that was told to leave may be in the channel during `span`, even if
 // it should have been across by now.
 pub fn Book.is_held(self, barge: Str, span: Span, now: Minute) -> Bool {
+  // While another barge has a clearance, nobody has the present minute.
+  claim if span.start <= now < span.end { result == @clearances.any(held => held.barge != barge) }
+
   @clearances.any(held => held.barge != barge and held.time_in_channel(now).overlaps(span))
 }
 

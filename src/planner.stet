@@ -54,6 +54,10 @@ pub spec fn Departure.keeps_margin(self, crossing: Crossing) -> Bool {
     and @water.is_deeper_than(@depth_needed(crossing.load_t), crossing.span())
 }
 
+pub spec fn Departure.lies_ahead(self, crossing: Crossing) -> Bool {
+  crossing.direction == @direction and units.minute_of(@now) <= crossing.start < crossing.leave_by
+}
+
 pub fn Departure.has_water_for(self, crossing: Crossing) -> Bool {
   claim result == @keeps_margin(crossing)
 
@@ -83,6 +87,7 @@ const gain_worth_the_reserve = 1.25
 // Returns the crossing that uses the barge best, or none if there's none within the horizon.
 pub fn Departure.best_crossing(self, is_free: pure fn(Span) -> Bool) -> Crossing? {
   claim if result is some(crossing) { @keeps_margin(crossing) and is_free(crossing.span()) }
+  claim if result is some(crossing) { @lies_ahead(crossing) }
 
   roomy = @search(@harbour.reserve_m, max(@barge.capacity_t, @aboard()), is_free)
   tight = @search(0, @aboard(), is_free) else return roomy
@@ -101,6 +106,7 @@ fn Departure.search(
   is_free: pure fn(Span) -> Bool,
 ) -> Crossing? {
   claim if result is some(crossing) { @keeps_margin(crossing) and is_free(crossing.span()) }
+  claim if result is some(crossing) { @lies_ahead(crossing) }
 
   is_loading = @report.state == :loading
   if is_loading and max_load == 0 { return none }

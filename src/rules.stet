@@ -1,0 +1,133 @@
+// The rules in NOTES.md, for the claims of the adviser and the keeper. They're stated on the site,
+// the table, the readings and the reports themselves, so that a slip in the code that applies a
+// rule can't change the rule too.
+import ./book { Book, Clearance, Crossing, Notice }
+import ./fleet { Direction, Report }
+import ./site { Barge }
+import ./situation { Situation }
+
+// ## Water
+
+// Each barge that has advice is waiting for that crossing, can still set off, and will float.
+pub spec fn keeps_afloat(notes: Book, facts: Situation) -> Bool {
+  every name, notice in notes.notices {
+    if notice.content is :advice(advice) { can_cross(name, advice.crossing, facts) }
+  }
+}
+
+pub spec fn can_cross(name: Str, crossing: Crossing, facts: Situation) -> Bool {
+  facts.now.seconds() < 60 * crossing.leave_by
+    and facts.fleet.sightings.get(name) is some(sighting)
+    and is_waiting_to_go(sighting.report, crossing.direction)
+    and any barge in facts.harbour.barges {
+      barge.name == name and clears_the_bar(barge, sighting.report, crossing, facts)
+    }
+}
+
+spec fn is_waiting_to_go(report: Report, direction: Direction) -> Bool {
+  if direction == :outbound { report.state is :loading | :loaded } else { report.state == :outside }
+}
+
+// By every gauge, at every minute from the earliest start to the latest finish, there's more water
+// than the barge draws plus the margin.
+pub spec fn clears_the_bar(
+  barge: Barge,
+  report: Report,
+  crossing: Crossing,
+  facts: Situation,
+) -> Bool {
+  load = max(crossing.load_t, report.load_at(facts.now, barge, facts.harbour))
+  (first, last) = (crossing.start - facts.tides.first, crossing.end - facts.tides.first)
+  spare = facts.harbour.bar_depth_m.units - facts.harbour.margin_m.units
+  crossing.leave_by + barge.passage_min <= crossing.end
+    and 0 <= first <= last < facts.tides.heights.size
+    and every _, residual in facts.gauges.latest {
+      every i in first..=last {
+        floats(barge, report, load, spare + facts.tides.heights[i].units + residual.height.units)
+      }
+    }
+}
+
+// With that load the barge draws less than `depth_mm`, both by its build and by its measured draft.
+pub spec fn floats(barge: Barge, report: Report, load: Int, depth_mm: Int) -> Bool {
+  range = barge.full_draft_m.units - barge.empty_draft_m.units
+  range * load < (depth_mm - barge.empty_draft_m.units) * barge.capacity_t
+    and range * (load - report.load_t) < (depth_mm - report.draft_m.units) * barge.capacity_t
+}
+
+// ## The channel
+
+// Once a barge's booking has begun, no other is reported in the channel, or holds a clearance.
+pub spec fn keeps_apart(notes: Book, facts: Situation) -> Bool {
+  every name, notice in notes.notices {
+    if notice.content is :advice(advice) and advice.crossing.start <= facts.minute() {
+      (every held in notes.clearances { held.barge == name })
+        and every other in facts.harbour.barges {
+          other.name == name
+            or facts.fleet.sightings.get(other.name)?.report.state is not some(:outbound | :inbound)
+        }
+    }
+  }
+}
+
+// A clearance lasts until its time is over and its barge is accounted for.
+pub spec fn forgets_no_barge(before: Book, after: Book, facts: Situation) -> Bool {
+  every held in before.clearances {
+    after.clearances.has(held)
+      or (held.span.end <= facts.minute() and is_accounted_for(held, facts))
+  }
+}
+
+spec fn is_accounted_for(held: Clearance, facts: Situation) -> Bool {
+  (held.direction is some(direction) and has_set_off(held.barge, direction, facts))
+    or (facts.fleet.sightings.get(held.barge) is some(sighting)
+      and sighting.report.time.seconds() >= 60 * (held.leave_by else held.span.end) + 60)
+    or every barge in facts.harbour.barges { barge.name != held.barge }
+}
+
+spec fn has_set_off(name: Str, direction: Direction, facts: Situation) -> Bool {
+  facts.fleet.sightings.get(name) is some(sighting)
+    and (direction == :outbound) == (sighting.report.state is :outbound | :at_sea | :outside)
+}
+
+// A barge is only told to leave once its booking has begun, and then it holds a clearance.
+pub spec fn clears_each_departure(before: Book, after: Book, facts: Situation) -> Bool {
+  every name, notice in after.notices {
+    if before.notices.get(name) != notice and departure_in(notice) is some(crossing) {
+      crossing.start <= facts.minute() and any held in after.clearances {
+        held.barge == name
+          and held.span == crossing.span()
+          and held.direction == crossing.direction
+          and held.leave_by == crossing.leave_by
+      }
+    }
+  }
+}
+
+spec fn departure_in(notice: Notice) -> Crossing? {
+  if notice.content is :advice(advice) and advice.action == :leave_now {
+    advice.crossing
+  } else {
+    none
+  }
+}
+
+// ## Gauges and acknowledgements
+
+pub spec fn adds_no_advice(before: Book, after: Book) -> Bool {
+  every name, notice in after.notices {
+    notice.content is :withdrawal(_) or before.notices.get(name) == notice
+  }
+}
+
+// A skipper who owed an acknowledgement still owes one, and hasn't been told to leave since.
+// Setting off when told to counts as one.
+pub spec fn waits_for_skippers(before: Book, after: Book, facts: Situation) -> Bool {
+  every name, owed in before.notices {
+    owed.is_acknowledged
+      or (departure_in(owed) is some(crossing) and has_set_off(name, crossing.direction, facts))
+      or (after.notices.get(name) is some(latest)
+        and not latest.is_acknowledged
+        and (latest == owed or departure_in(latest) is none))
+  }
+}
