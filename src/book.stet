@@ -193,6 +193,9 @@ pub fn Book.withdraw(edit self, barge: Str, reason: Reason) {
 
 pub fn Book.withdraw_all(edit self, reason: Reason) {
   claim every _, notice in @notices { notice.content is :withdrawal(_) }
+  claim every name: Text {
+    if (old self).is_awaiting_skipper(name) { @is_awaiting_skipper(name) }
+  }
 
   barges = @notices.keys()
   for at, barge in barges {

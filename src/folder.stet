@@ -23,6 +23,8 @@ fn load(file: Path) -> Record {
 }
 
 pub fn Folder.save(edit self, take record: Record) {
+  claim if succeeds and old record != old @record { io.save returned _ }
+
   if record == @record { return }
   io.save("{@path}/record.json", json.encode(record))
   @record = record

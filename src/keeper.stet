@@ -7,6 +7,7 @@ import ./book { Book, Notice }
 import ./fleet { Fleet, Report }
 import ./gauges { Gauges, Reading }
 import ./outlook
+import ./rules
 import ./site { Site }
 import ./situation { Situation }
 import ./tide { Table }
@@ -50,9 +51,31 @@ pub type Keeper {
   is_plan_wanted: Bool = false,
   lines: List<Text> = [],
 }
+  // No advice stands until every gauge has been read, so a rule about the readings covers them all.
+  claim (every gauge in @harbour.gauges { @gauges.latest.has(gauge.name) })
+    or every _, notice in @notes.notices { notice.content is :withdrawal(_) }
+  claim every method {
+    identical(@harbour, old @harbour) and identical(@tides, old @tides)
+  }
+  claim every method { book.revives_nothing(old @notes, @notes) }
+  // What a revision has left stays as it is until the next, whatever is heard or typed.
+  claim every method except [think] { rules.says_the_same(old @notes, @notes) }
 
 // Nobody was watching the tide since the record was saved, so any advice in it is withdrawn.
 pub fn Keeper.start(take harbour: Site, take tides: Table, record: Record, now: Moment) -> Keeper {
+  claim every _, notice in result.notes.notices { notice.content is :withdrawal(_) }
+  claim book.revives_nothing(record.notes, result.notes)
+
+  // It still knows who may be in the channel, and has yet to read any gauge.
+  claim result.notes.clearances == record.notes.clearances and identical(result.fleet, record.fleet)
+  claim result.gauges.latest.is_empty()
+  claim identical(result.harbour, old harbour) and identical(result.tides, old tides)
+
+  // A restart lets no skipper off an acknowledgement.
+  claim every name: Text {
+    if record.notes.is_awaiting_skipper(name) { result.notes.is_awaiting_skipper(name) }
+  }
+
   var notes = copy record.notes
   notes.withdraw_all(:restarted)
   withdrawals = notes.notices_from(record.notes.next_number)
@@ -62,16 +85,68 @@ pub fn Keeper.start(take harbour: Site, take tides: Table, record: Record, now: 
   keeper
 }
 
-pub fn Keeper.record(self) -> Record { Record { notes: @notes, fleet: @fleet } }
+pub fn Keeper.record(self) -> Record {
+  claim identical(result.notes, @notes) and identical(result.fleet, @fleet)
+
+  Record { notes: @notes, fleet: @fleet }
+}
 
 // Takes in one event. What follows from it is left to `think`, which can do so for many at once.
 pub fn Keeper.handle(edit self, event: Event, now: Moment) {
+  // What's known of a source only changes to what that source has just said.
+  claim every name: Text {
+    @gauges.latest.get(name) == (old @gauges).latest.get(name)
+      or (event is :reading(gauge, reading) and gauge == name and @knows_reading(name, reading))
+  }
+
+  claim every name: Text {
+    @fleet.sightings.get(name) == (old @fleet).sightings.get(name)
+      or (event is :report(barge, report) and barge == name and @knows_report(name, report))
+  }
+
+  // The latest news is taken in, unless it's dated in the future or is too high to believe.
+  claim if event is :reading(name, reading)
+      and is_news(reading.time, (old @gauges).latest.get(name)?.time, now)
+      and @tides.height_at(reading.time) is some(expected)
+      and reading.level_m - expected <= @harbour.max_surge_m {
+    @knows_reading(name, reading)
+  }
+
+  claim if event is :report(name, report)
+      and is_news(report.time, (old @fleet).sightings.get(name)?.report.time, now) {
+    @knows_report(name, report)
+  }
+
+  // Only the operator, or the barge's own report with that number, can acknowledge a notice.
+  claim every name, notice in (old @notes).notices {
+    @notes.notices.get(name) == notice
+      or event is :command(_)
+      or (event is :report(barge, report)
+        and barge == name
+        and report.acknowledged == notice.number)
+  }
+
   match event {
     :reading(name, reading) => @record_reading(name, reading, now)
     :report(name, report) => @record_report(name, report, now)
     :no_answer(source, reason) => @troubles[source] = reason
     :command(line) => @obey(line)
   }
+}
+
+spec fn is_news(made: Moment, known: Moment?, now: Moment) -> Bool {
+  made - now <= 1m and made >= (known else made)
+}
+
+spec fn Keeper.knows_reading(self, name: Str, reading: Reading) -> Bool {
+  @gauges.latest.get(name) is some(residual)
+    and residual.time == reading.time
+    and @tides.height_at(reading.time) is some(expected)
+    and expected.units + residual.height.units == reading.level_m.units
+}
+
+spec fn Keeper.knows_report(self, name: Str, report: Report) -> Bool {
+  @fleet.sightings.get(name)?.report == report
 }
 
 fn Keeper.record_reading(edit self, name: Str, reading: Reading, now: Moment) {
@@ -113,6 +188,14 @@ fn Keeper.is_barge(self, name: Str) -> Bool { @harbour.barges.any(barge => barge
 
 // Revises the advice for all that has happened, and for the time that has passed.
 pub fn Keeper.think(edit self, now: Moment) {
+  claim rules.keeps_afloat(@notes, @situation(now))
+  claim rules.keeps_apart(@notes, @situation(now))
+  claim rules.clears_each_departure(old @notes, @notes, @situation(now))
+  claim rules.forgets_no_barge(old @notes, @notes, @situation(now))
+  claim rules.waits_for_skippers(old @notes, @notes, @situation(now))
+  claim if not @situation(now).has_fresh_gauges() { rules.adds_no_advice(old @notes, @notes) }
+  claim identical(@gauges, old @gauges) and identical(@fleet, old @fleet)
+
   facts = Situation { harbour: @harbour, tides: @tides, gauges: @gauges, fleet: @fleet, now }
   for (name, notice) in adviser.revise(edit @notes, facts) { @tell(name, notice, now) }
   @remind(now)

@@ -120,6 +120,14 @@ pub spec fn adds_no_advice(before: Book, after: Book) -> Bool {
   }
 }
 
+// Nothing has changed but what's acknowledged.
+pub spec fn says_the_same(before: Book, after: Book) -> Bool {
+  after.clearances == before.clearances and every name: Text {
+    after.notices.get(name)?.content == before.notices.get(name)?.content
+      and after.notices.get(name)?.number == before.notices.get(name)?.number
+  }
+}
+
 // A skipper who owed an acknowledgement still owes one, and hasn't been told to leave since.
 // Setting off when told to counts as one.
 pub spec fn waits_for_skippers(before: Book, after: Book, facts: Situation) -> Bool {

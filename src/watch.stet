@@ -55,6 +55,12 @@ fn step(edit state: Keeper, events: [Event], edit store: Folder) {
   // A notice is on disk before anyone sees it, so a restart can't forget it or reuse its number.
   claim before print(_, _) { Folder.save returned _ }
 
+  // What's saved is the keeper's record, once it has thought about every event at the present time.
+  claim before Folder.save(_, saved) { last Keeper.record returned made and identical(made, saved) }
+  claim before Keeper.record(_) { Keeper.think returned _ }
+  claim before Keeper.handle(_, _, _) { not Keeper.think called }
+  claim before Keeper.think(_, moment) { last Clock.now returned present and moment == present }
+
   now = Clock.now()
   for event in events { state.handle(event, now) }
   state.think(now)
