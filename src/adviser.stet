@@ -18,10 +18,16 @@ pub fn revise(edit notes: Book, facts: Situation) -> List<(Text, Notice)> {
   claim rules.forgets_no_barge(old notes, notes, facts)
   claim rules.clears_each_departure(old notes, notes, facts)
   claim rules.waits_for_skippers(old notes, notes, facts)
+  claim rules.drops_nothing_in_silence(old notes, notes, facts)
   claim book.revives_nothing(old notes, notes)
 
   // While a gauge is stale, the only new notices are withdrawals.
   claim if not facts.has_fresh_gauges() { adds_no_advice(old notes, notes) }
+
+  // No notice is issued that the caller doesn't hear of.
+  claim every name, notice in notes.notices {
+    notice.number < old notes.next_number or result.has((name, notice))
+  }
 
   notes.drop_past_clearances(facts.minute(), held => facts.accounts_for(held))
   first_withdrawal = notes.next_number
@@ -32,6 +38,11 @@ pub fn revise(edit notes: Book, facts: Situation) -> List<(Text, Notice)> {
   first_advice = notes.next_number
   for barge in facts.harbour.barges {
     invariant rules.clears_each_departure(old notes, notes, facts)
+    invariant rules.drops_nothing_in_silence(old notes, notes, facts)
+    invariant notes.next_number >= first_advice
+    invariant every name, notice in notes.notices {
+      if first_withdrawal <= notice.number < first_advice { withdrawals.has((name, notice)) }
+    }
 
     if facts.has_fresh_report(barge.name) { advise(edit notes, barge.name, facts) }
   }
@@ -91,6 +102,7 @@ proof fn safe_crossing_floats(name: Str, crossing: Crossing, facts: Situation) {
 fn withdraw_outdated(edit notes: Book, facts: Situation) {
   claim holds_only_safe_advice(notes, facts) and adds_no_advice(old notes, notes)
   claim rules.waits_for_skippers(old notes, notes, facts)
+  claim rules.drops_nothing_in_silence(old notes, notes, facts)
   claim notes.clearances == old notes.clearances and book.revives_nothing(old notes, notes)
 
   names = notes.notices.keys()
@@ -150,6 +162,7 @@ fn advise(edit notes: Book, name: Str, facts: Situation) {
   claim if holds_only_safe_advice(old notes, facts) { holds_only_safe_advice(notes, facts) }
   claim rules.clears_each_departure(old notes, notes, facts)
   claim rules.waits_for_skippers(old notes, notes, facts)
+  claim every other, _ in old notes.notices { notes.notices.has(other) }
   claim every held in old notes.clearances { notes.clearances.has(held) }
   claim book.revives_nothing(old notes, notes)
 

@@ -129,6 +129,8 @@ pub fn Book.advice_for(self, barge: Str) -> Advice? {
 
 // Returns the standing notices from that number on, with their barges, in the order of issue.
 pub fn Book.notices_from(self, number: Int) -> List<(Text, Notice)> {
+  claim every barge, notice in @notices { notice.number < number or result.has((barge, notice)) }
+
   recent = @notices.filter_map((barge, notice) => if notice.number >= number {
     (copy barge, notice)
   } else {
@@ -216,7 +218,7 @@ pub fn Book.drop_past_clearances(
   is_accounted_for: pure fn(Clearance) -> Bool,
 ) {
   claim every held in old @clearances {
-    (held.span.end <= now and is_accounted_for(held)) or @clearances.has(held)
+    @clearances.has(held) == not (held.span.end <= now and is_accounted_for(held))
   }
 
   @clearances.retain(held => held.span.end > now or not is_accounted_for(held))

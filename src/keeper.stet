@@ -65,6 +65,9 @@ pub type Keeper {
 pub fn Keeper.start(take harbour: Site, take tides: Table, record: Record, now: Moment) -> Keeper {
   claim every _, notice in result.notes.notices { notice.content is :withdrawal(_) }
   claim book.revives_nothing(record.notes, result.notes)
+  claim every name, notice in result.notes.notices {
+    notice.number < record.notes.next_number or result.lines.has(wording.notice_line(name, notice))
+  }
 
   // It still knows who may be in the channel, and has yet to read any gauge.
   claim result.notes.clearances == record.notes.clearances and identical(result.fleet, record.fleet)
@@ -81,7 +84,7 @@ pub fn Keeper.start(take harbour: Site, take tides: Table, record: Record, now: 
   withdrawals = notes.notices_from(record.notes.next_number)
 
   var keeper = Keeper { harbour, tides, fleet: record.fleet, notes }
-  for (name, notice) in withdrawals { keeper.tell(name, notice, now) }
+  keeper.tell(withdrawals, now)
   keeper
 }
 
@@ -196,8 +199,15 @@ pub fn Keeper.think(edit self, now: Moment) {
   claim if not @situation(now).has_fresh_gauges() { rules.adds_no_advice(old @notes, @notes) }
   claim identical(@gauges, old @gauges) and identical(@fleet, old @fleet)
 
+  // There's a line to print for each change to what a skipper is told.
+  claim rules.drops_nothing_in_silence(old @notes, @notes, @situation(now))
+  claim every name, notice in @notes.notices {
+    notice.number < old @notes.next_number or @lines.has(wording.notice_line(name, notice))
+  }
+
   facts = Situation { harbour: @harbour, tides: @tides, gauges: @gauges, fleet: @fleet, now }
-  for (name, notice) in adviser.revise(edit @notes, facts) { @tell(name, notice, now) }
+  notices = adviser.revise(edit @notes, facts)
+  @tell(notices, now)
   @remind(now)
   @warn(now)
 }
@@ -206,12 +216,18 @@ fn Keeper.situation(self, now: Moment) -> Situation {
   Situation { harbour: @harbour, tides: @tides, gauges: @gauges, fleet: @fleet, now }
 }
 
-fn Keeper.tell(edit self, name: Str, notice: Notice, now: Moment) {
-  @lines.push(wording.notice_line(name, notice))
-  @told_at[name] = now
+fn Keeper.tell(edit self, notices: [(Text, Notice)], now: Moment) {
+  claim every (name, notice) in notices { @lines.has(wording.notice_line(name, notice)) }
+
+  for (name, notice) in notices {
+    @lines.push(wording.notice_line(name, notice))
+    @told_at[name] = now
+  }
 }
 
 fn Keeper.remind(edit self, now: Moment) {
+  claim every line in old @lines { @lines.has(line) }
+
   for barge in @harbour.barges {
     notice = @notes.notices.get(barge.name) else continue
     was_just_told =
@@ -224,6 +240,8 @@ fn Keeper.remind(edit self, now: Moment) {
 
 // Prints each warning when it begins, and when it ends.
 fn Keeper.warn(edit self, now: Moment) {
+  claim every line in old @lines { @lines.has(line) }
+
   current = @troubles.map((source, reason) => "{source.label()}: {reason}")
     + warnings.current(@situation(now), @notes)
   for warning in @warned_of {

@@ -112,7 +112,7 @@ spec fn departure_in(notice: Notice) -> Crossing? {
   }
 }
 
-// ## Gauges and acknowledgements
+// ## Notices
 
 pub spec fn adds_no_advice(before: Book, after: Book) -> Bool {
   every name, notice in after.notices {
@@ -128,12 +128,23 @@ pub spec fn says_the_same(before: Book, after: Book) -> Bool {
   }
 }
 
+// A notice ends only when another replaces it, or its barge sets off as it was told to.
+pub spec fn drops_nothing_in_silence(before: Book, after: Book, facts: Situation) -> Bool {
+  every name, notice in before.notices {
+    after.notices.has(name) or was_acted_on(name, notice, facts)
+  }
+}
+
+spec fn was_acted_on(name: Str, notice: Notice, facts: Situation) -> Bool {
+  departure_in(notice) is some(crossing) and has_set_off(name, crossing.direction, facts)
+}
+
 // A skipper who owed an acknowledgement still owes one, and hasn't been told to leave since.
 // Setting off when told to counts as one.
 pub spec fn waits_for_skippers(before: Book, after: Book, facts: Situation) -> Bool {
   every name, owed in before.notices {
     owed.is_acknowledged
-      or (departure_in(owed) is some(crossing) and has_set_off(name, crossing.direction, facts))
+      or was_acted_on(name, owed, facts)
       or (after.notices.get(name) is some(latest)
         and not latest.is_acknowledged
         and (latest == owed or departure_in(latest) is none))
