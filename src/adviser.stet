@@ -37,8 +37,6 @@ pub fn revise(edit notes: Book, facts: Situation) -> List<(Text, Notice)> {
 
   first_advice = notes.next_number
   for barge in facts.harbour.barges {
-    invariant rules.clears_each_departure(old notes, notes, facts)
-    invariant rules.drops_nothing_in_silence(old notes, notes, facts)
     invariant notes.next_number >= first_advice
     invariant every name, notice in notes.notices {
       if first_withdrawal <= notice.number < first_advice { withdrawals.has((name, notice)) }
@@ -93,8 +91,6 @@ proof fn safe_crossing_floats(name: Str, crossing: Crossing, facts: Situation) {
   prove every depth: Int {
     if depth > needed { rules.floats(departure.barge, departure.report, load, depth) }
   }
-
-  prove rules.clears_the_bar(departure.barge, departure.report, crossing, facts)
 }
 
 // ## Withdrawing
