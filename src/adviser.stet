@@ -199,7 +199,7 @@ pub fn is_free(span: Span, notes: Book, name: Str, facts: Situation) -> Bool {
     and not facts.is_blocked(name, span)
 }
 
-// The crossing could be booked afresh.
+// The crossing could be booked afresh, given that `departure` is that barge's.
 spec fn is_open(
   crossing: Crossing,
   notes: Book,

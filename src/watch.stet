@@ -55,7 +55,8 @@ fn step(edit state: Keeper, events: [Event], edit store: Folder) {
   // A notice is on disk before anyone sees it, so a restart can't forget it or reuse its number.
   claim before print(_, _) { Folder.save returned _ }
 
-  // What's saved is the keeper's record, once it has thought about every event at the present time.
+  // What's saved is the record after this step's one revision, which follows its events.
+  claim Keeper.think.calls.size <= 1
   claim before Folder.save(_, saved) { last Keeper.record returned made and identical(made, saved) }
   claim before Keeper.record(_) { Keeper.think returned _ }
   claim before Keeper.handle(_, _, _) { not Keeper.think called }
