@@ -9,12 +9,12 @@
 - **How is the table corrected?** By adding the lowest of the gauges' latest differences from it, unchanged for the next 24 hours. A surge that grows during a passage has only the margin to cover it.
 
 ## What must always hold
-1. No barge is advised to cross unless the predicted depth exceeds its draft plus the margin for the whole passage. Advice that stops meeting that is withdrawn.
+1. No barge is advised to cross unless the predicted depth exceeds its draft plus the margin for the whole passage. Advice that stops meeting that, or whose time to set off has passed, is withdrawn.
 2. No two barges are advised to be in the channel at once. None is told to leave while another is reported there, or was told to leave and isn't accounted for.
 3. While a gauge is stale, nobody gets new advice.
 4. Withdrawn advice never comes back, whatever is acknowledged, and even after a restart.
 5. No barge is told to leave while its skipper has a change to acknowledge.
-6. The plan shows every stretch in which it has no barge loading at the dredger.
+6. The plan loads one barge at a time, and shows every stretch in which it has no barge loading at the dredger.
 
 ## Other rules
 - A barge is loaded, and sent, so as to carry the most tonnes for each minute of its round. On the ebb that can mean leaving part-loaded.
@@ -24,6 +24,7 @@
 - A barge that reports `loading` is taken to have gone on loading at the full rate since that report.
 - Advice lapses when the leeway runs out. That skipper gets no more until the withdrawal is acknowledged.
 - A barge that was told to leave keeps its time in the channel, even if the advice is withdrawn or was never acknowledged. It gets as long again each time that runs out, until a report accounts for it: one that shows it has set off, or is dated at least a minute after its time to set off ran out.
+- If the keeper's clock is set back while a barge holds the channel, that barge keeps it until the clock reaches the end of its booking again.
 - A barge that's reported in the channel keeps others out until it's reported clear, one passage at a time, whether or not it was advised. One that has never reported is taken to be clear of it.
 - A barge that's under way has no advice to withdraw. If its water falls short, there's a warning.
 - A barge whose report is stale gets no new advice, and is left out of the plan.
@@ -31,6 +32,6 @@
 - `acknowledged` in a report counts only when it changes, so a notice can't be acknowledged before it's issued.
 - Nothing is predicted beyond the tide table, and its end is warned of a day ahead. A new table or site file takes a restart.
 - A stop or a restart withdraws all advice. The keeper won't start on a damaged record, or beside another that uses the same state folder.
-- The plan supposes that one barge follows another at the dredger with no delay, and that advice will be given and taken on time, even while a gauge is stale.
+- The plan supposes that one barge follows another at the dredger with no delay, and that advice will be given and taken on time, even while a gauge is stale. It also supposes that an overdue or silent barge will have left the channel by the end of the time that it now holds.
 - If several barges report `loading`, each is advised as if it had the dredger to itself, which errs on the deep side. The plan fills them one at a time, in the order of their bookings, and shows a later crossing for one that can't be filled in time.
 - The next gap of 15 minutes or more is announced, and again when it moves by that much. The board shows every gap.

@@ -51,19 +51,35 @@ Lengths are in metres, with up to three decimals, and loads in whole tonnes. Hei
 A barge's `state` goes round `queued`, `loading`, `loaded`, `outbound`, `at_sea`, `outside` and `inbound`. `acknowledged` is optional, and is the last notice that its skipper has confirmed.
 
 ## What's proved
-- After each revision, every advised crossing has more water than the barge's draft plus the margin, at every minute from its earliest start to its latest finish. That goes by the table as corrected by the lowest gauge, and a draft that's no less than the measured one, or than the loading limit implies.
+The keeper revises its advice after each batch of news, and on the minute. Whatever it has heard, this holds after each revision (src/rules.stet, and the claims in src/keeper.stet):
+- Every advised crossing has more water than the barge's draft plus the margin, at every minute from its earliest start to its latest finish. The water is the site's bar depth plus the table, as corrected by each gauge in turn. The draft is no less than the barge's build or its measured draft gives at the loading limit, or at what the dredger can have put aboard by now, if that's more.
+- Advice only stands while there's still time to set off, and the barge was last reported waiting for that crossing.
+- A barge is only told to leave once its booking has begun. No booking that has begun stands while another of the site's barges was last reported in the channel, or another that was told to leave still holds it.
+- A barge that's told to leave holds the channel until its time is over, and it's accounted for. That takes a report that it has set off, a report from at least a minute after its time to set off ran out, or its removal from the site file.
+- If any gauge is stale, the revision issued nothing but withdrawals.
+- No barge was told to leave while its latest notice was unacknowledged. Setting off when told to counts as acknowledging.
+- Every new notice that stands has its line among those to be printed. A notice only ends without one when its barge sets off as it was told to.
+
+This holds at all times:
 - No two barges are booked in the channel at once. Nor is one booked in a time for which another was told to leave, even if that was withdrawn.
-- While any gauge is stale, a revision issues nothing but withdrawals.
-- A notice that has been withdrawn or replaced never stands again, and an acknowledgement never changes anyone's advice.
-- No barge is told to leave while its latest notice is unacknowledged.
-- The plan's gaps are exactly the minutes in which it has no barge loading.
+- A notice that has been withdrawn or replaced never stands again. No acknowledgement, report, reading or command changes anyone's advice, other than through the next revision.
+- The latest reading or report is kept under its own source's name, unless it's dated in the future, or is a reading that's too high or outside the table. A report can only acknowledge its own barge's notice, by number.
+- A start withdraws all the advice in the record, and keeps who holds the channel and who owes an acknowledgement. The record is saved after each revision, before its lines are printed.
+- The plan covers 24 hours, and never has two barges loading at once. Its gaps are exactly the minutes in which it has none.
+
+The proofs stop at what the keeper is told. They don't cover a wrong table or report, a surge that grows during a passage, the water under a barge that's late, or a barge that sets off without advice, or after its time, and doesn't report it. Nor do they show that the keeper never crashes.
 
 ## What's only tested
-- That advice is given at all, and is good: the choice of load and time, and the loadings that the plan foresees.
-- What the proofs start from: reading the table, comparing a gauge with it, matching reports to barges, estimating the load since a report, and how long a barge that's reported in the channel keeps others out.
-- That what's printed is what was decided, and the reminders and warnings.
-- Polling, signals, and the record that carries notices over a kill or a power cut. The record is checked each time it's read.
+- That advice is given at all, and is good: the choice of load and time.
+- That the plan is a fair forecast: which loadings it has, that the dredger can keep up with them, and that its crossings don't overlap.
+- Reading the site file and the table, and which source each URL's answer is put down to. A reading between two minutes is proved to be compared with a height between theirs, but which height is only tested.
+- That a barge whose report is stale gets no new advice.
+- The wording of each line, that lines reach the output, and the reminders and warnings.
+- Polling, passing every event on, revising on the minute, signals, and the file that carries the record over a kill or a power cut.
 
-Among the tests are two-day trials in a simulated harbour, whose skippers do what's printed. The built program is run with 100 barges and a ten-year table.
+Among the tests are two-day trials in a simulated harbour, whose skippers do what's printed, some with a barge that's late, slow or silent. Generated tests play events in any order on a moving tide, and check by their own sums the limit and times in the advice that's printed, and all that's left standing. The built program is run with 100 barges and a ten-year table.
+
+## What's checked as it runs
+The site file, the table and each source's answer are refused if they're malformed or out of range. The record is refused if its bookings overlap, or it would use a standing notice's number again.
 
 NOTES.md has the decisions that were made where the spec is silent.
