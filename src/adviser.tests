@@ -176,3 +176,29 @@ test "advice to leave is withdrawn aloud from a barge that goes back to the queu
   desk.sight("Alder", :queued, 0)
   expect desk.says("Alder") == "withdrawn: barge_moved"
 }
+
+test "a barge that was once reported overfull isn't told to load beyond its capacity" {
+  var desk = Desk {}
+  desk.measure(3)
+  desk.sight("Birch", :outside, 0)
+  for (load, advice) in [
+    (1150, "wait 1150 t at 25"),
+    (1050, "wait 1150 t at 25"),
+    (900, "keep_loading 1000 t at 25"),
+  ] {
+    desk.sight("Alder", :loading, load)
+    expect desk.says("Alder") == advice
+  }
+}
+
+test "a barge that overshot its limit, and has the water, is told to leave with what it has" {
+  var desk = loading()
+  desk.measure(2)
+  expect desk.says("Alder") == "keep_loading 724 t at 44"
+  desk.minute = 45
+  desk.sight("Alder", :loaded, 740)
+  desk.sight("Birch", :outside, 0)
+  desk.measure(2)
+  desk.confirm("Alder")
+  expect desk.says("Alder") == "leave_now 740 t at 44"
+}
