@@ -15,6 +15,7 @@ pub fn revise(edit notes: Book, facts: Situation) -> List<(Text, Notice)> {
     safe_advice_does_no_harm(notes, facts)
   }
 
+  claim rules.sets_workable_limits(old notes, notes, facts)
   claim rules.forgets_no_barge(old notes, notes, facts)
   claim rules.clears_each_departure(old notes, notes, facts)
   claim rules.waits_for_skippers(old notes, notes, facts)
@@ -156,6 +157,7 @@ const gain_worth_a_change = 1.03
 
 fn advise(edit notes: Book, name: Str, facts: Situation) {
   claim if holds_only_safe_advice(old notes, facts) { holds_only_safe_advice(notes, facts) }
+  claim rules.sets_workable_limits(old notes, notes, facts)
   claim rules.clears_each_departure(old notes, notes, facts)
   claim rules.waits_for_skippers(old notes, notes, facts)
   claim every other, _ in old notes.notices { notes.notices.has(other) }

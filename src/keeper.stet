@@ -193,6 +193,7 @@ fn Keeper.is_barge(self, name: Str) -> Bool { @harbour.barges.any(barge => barge
 pub fn Keeper.think(edit self, now: Moment) {
   claim rules.keeps_afloat(@notes, @situation(now))
   claim rules.keeps_apart(@notes, @situation(now))
+  claim rules.sets_workable_limits(old @notes, @notes, @situation(now))
   claim rules.clears_each_departure(old @notes, @notes, @situation(now))
   claim rules.forgets_no_barge(old @notes, @notes, @situation(now))
   claim rules.waits_for_skippers(old @notes, @notes, @situation(now))

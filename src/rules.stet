@@ -1,7 +1,7 @@
 // The rules in NOTES.md, for the claims of the adviser and the keeper. They're stated on the site,
 // the table, the readings and the reports themselves, so that a slip in the code that applies a
 // rule can't change the rule too.
-import ./book { Book, Clearance, Crossing, Notice }
+import ./book { Advice, Book, Clearance, Crossing, Notice }
 import ./fleet { Direction, Report }
 import ./site { Barge }
 import ./situation { Situation }
@@ -53,6 +53,29 @@ pub spec fn floats(barge: Barge, report: Report, load: Int, depth_mm: Int) -> Bo
   range = barge.full_draft_m.units - barge.empty_draft_m.units
   range * load < (depth_mm - barge.empty_draft_m.units) * barge.capacity_t
     and range * (load - report.load_t) < (depth_mm - report.draft_m.units) * barge.capacity_t
+}
+
+// ## Loads
+
+// No barge is told to load beyond its capacity, or to leave with less than it has reported aboard.
+pub spec fn sets_workable_limits(before: Book, after: Book, facts: Situation) -> Bool {
+  every name, notice in after.notices {
+    if before.notices.get(name) != notice and notice.content is :advice(advice) {
+      can_be_obeyed(name, advice, facts)
+    }
+  }
+}
+
+spec fn can_be_obeyed(name: Str, advice: Advice, facts: Situation) -> Bool {
+  limit = advice.crossing.load_t
+  match advice.action {
+    :keep_loading => any barge in facts.harbour.barges {
+      barge.name == name and limit <= barge.capacity_t
+    }
+    :leave_now =>
+      facts.fleet.sightings.get(name) is some(sighting) and sighting.report.load_t <= limit
+    :wait => true
+  }
 }
 
 // ## The channel
