@@ -22,6 +22,7 @@
 - A booking that still holds is changed only for a gain of over 3%. Slow loading counts against it only once it's due.
 - The reserve is given up if there's no crossing with it, or for a gain of 25%, such as catching a tide.
 - A barge that reports `loading` is taken to have gone on loading at the full rate since that report.
+- A barge that has gone over its limit, or even its capacity, is sent with what it has aboard, if there's water for that.
 - Advice lapses when the leeway runs out. That skipper gets no more until the withdrawal is acknowledged.
 - A barge that was told to leave keeps its time in the channel, even if the advice is withdrawn or was never acknowledged. It gets as long again each time that runs out, until a report accounts for it: one that shows it has set off, or is dated at least a minute after its time to set off ran out.
 - If the keeper's clock is set back while a barge holds the channel, that barge keeps it until the clock reaches the end of its booking again.

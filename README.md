@@ -53,6 +53,7 @@ A barge's `state` goes round `queued`, `loading`, `loaded`, `outbound`, `at_sea`
 ## What's proved
 The keeper revises its advice after each batch of news, and on the minute. Whatever it has heard, this holds after each revision (src/rules.stet, and the claims in src/keeper.stet):
 - Every advised crossing has more water than the barge's draft plus the margin, at every minute from its earliest start to its latest finish. The water is the site's bar depth plus the table, as corrected by each gauge in turn. The draft is no less than the barge's build or its measured draft gives at the loading limit, or at what the dredger can have put aboard by now, if that's more.
+- No barge was told to load beyond its capacity, or to leave with a limit below the load that it had reported.
 - Advice only stands while there's still time to set off, and the barge was last reported waiting for that crossing.
 - A barge is only told to leave once its booking has begun. No booking that has begun stands while another of the site's barges was last reported in the channel, or another that was told to leave still holds it.
 - A barge that's told to leave holds the channel until its time is over, and it's accounted for. That takes a report that it has set off, a report from at least a minute after its time to set off ran out, or its removal from the site file.

@@ -175,10 +175,8 @@ fn advise(edit notes: Book, name: Str, facts: Situation) {
 
   may_leave = crossing.start <= facts.minute() and not notes.is_awaiting_skipper(name)
   advice = if may_leave {
-    Advice {
-      action: :leave_now,
-      crossing: with_full_leeway(crossing, notes, name, departure, facts),
-    }
+    laden = departure.with_all_aboard(crossing)
+    Advice { action: :leave_now, crossing: with_full_leeway(laden, notes, name, departure, facts) }
   } else {
     Advice { action: action_until(crossing, departure), crossing }
   }
@@ -215,14 +213,21 @@ spec fn is_open(
     }
 }
 
-// Returns the barge's booking, unless it has none or there's a clearly better one.
+// Returns the barge's booking, unless it has none that suits it or there's a clearly better one.
 fn choose_crossing(notes: Book, name: Str, departure: Departure, facts: Situation) -> Crossing? {
   claim if result is some(chosen) {
     notes.advice_for(name)?.crossing == chosen or is_open(chosen, notes, name, departure, facts)
   }
 
+  claim if result is some(chosen) and departure.can_take_more() {
+    chosen.load_t <= departure.barge.capacity_t
+  }
+
   best = departure.best_crossing(span => is_free(span, notes, name, facts))
   booked = notes.advice_for(name)?.crossing else return best
+
+  // A booking that was made for an overfull barge is no limit to load up to.
+  if departure.can_take_more() and booked.load_t > departure.barge.capacity_t { return best }
 
   // Slow loading is only held against a booking once it's due, or a stopped dredger would bring a
   // change every few minutes.
@@ -237,7 +242,7 @@ fn choose_crossing(notes: Book, name: Str, departure: Departure, facts: Situatio
 }
 
 fn action_until(crossing: Crossing, departure: Departure) -> Action {
-  has_room = departure.report.state == :loading and departure.report.load_t < crossing.load_t
+  has_room = departure.can_take_more() and departure.report.load_t < crossing.load_t
   if has_room { :keep_loading } else { :wait }
 }
 
@@ -252,8 +257,9 @@ fn with_full_leeway(
 ) -> Crossing {
   claim result == crossing
     or (result.start == facts.minute() and is_open(result, notes, name, departure, facts))
+  claim result.load_t == crossing.load_t
 
-  moved = departure.crossing_at(facts.minute(), max(crossing.load_t, departure.aboard()))
+  moved = departure.crossing_at(facts.minute(), crossing.load_t)
   if departure.has_water_for(moved) and is_free(moved.span(), notes, name, facts) {
     moved
   } else {

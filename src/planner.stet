@@ -26,6 +26,10 @@ pub fn Departure.aboard(self) -> Tonnes {
 
 fn Departure.load_at(self, moment: Moment) -> Tonnes { @report.load_at(moment, @barge, @harbour) }
 
+pub fn Departure.can_take_more(self) -> Bool {
+  @report.state == :loading and @report.load_t < @barge.capacity_t
+}
+
 // Returns the most that the barge can have aboard by `start`.
 fn Departure.loadable_by(self, start: Minute) -> Tonnes {
   @load_at(max(@now, units.moment_of(start)))
@@ -34,6 +38,13 @@ fn Departure.loadable_by(self, start: Minute) -> Tonnes {
 pub fn Departure.crossing_at(self, start: Minute, load_t: Tonnes) -> Crossing {
   leave_by = start + @harbour.leeway_min
   Crossing { direction: @direction, start, leave_by, end: leave_by + @barge.passage_min, load_t }
+}
+
+// Raises a crossing's limit to what's aboard, if the barge has gone over it.
+pub fn Departure.with_all_aboard(self, crossing: Crossing) -> Crossing {
+  claim if @keeps_margin(crossing) { @keeps_margin(result) }
+
+  Crossing { ..crossing, load_t: max(crossing.load_t, @aboard()) }
 }
 
 // Returns the depth that the water has to exceed, with `load_t` aboard or more if there already is.
@@ -88,6 +99,7 @@ const gain_worth_the_reserve = 1.25
 pub fn Departure.best_crossing(self, is_free: pure fn(Span) -> Bool) -> Crossing? {
   claim if result is some(crossing) { @keeps_margin(crossing) and is_free(crossing.span()) }
   claim if result is some(crossing) { @lies_ahead(crossing) }
+  claim if result is some(crossing) { crossing.load_t <= max(@barge.capacity_t, @report.load_t) }
 
   roomy = @search(@harbour.reserve_m, max(@barge.capacity_t, @aboard()), is_free)
   tight = @search(0, @aboard(), is_free) else return roomy
@@ -106,7 +118,7 @@ fn Departure.search(
   is_free: pure fn(Span) -> Bool,
 ) -> Crossing? {
   claim if result is some(crossing) { @keeps_margin(crossing) and is_free(crossing.span()) }
-  claim if result is some(crossing) { @lies_ahead(crossing) }
+  claim if result is some(crossing) { @lies_ahead(crossing) and crossing.load_t <= max_load }
 
   is_loading = @report.state == :loading
   if is_loading and max_load == 0 { return none }
