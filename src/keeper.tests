@@ -93,6 +93,19 @@ test "setting off counts as acknowledging the advice to leave" {
   ]
 }
 
+test "advice to leave is withdrawn if the clock is set back to before its window" {
+  tides = samples.daily_tide()
+  var keeper = Keeper.start(samples.harbour(), tides, Record.new(), Moment.epoch())
+  news = tide_at(563, tides.heights[563]) + [report("Alder", 563, :loaded, 1000)]
+
+  // The keeper's clock is nine minutes fast, and the tide is still 10 cm short.
+  expect keeper.hear(572, news)[0].starts_with("Alder #1 LEAVE NOW")
+  expect keeper.hear(563, []).first_items(2) == [
+    "Alder #2 WITHDRAWN: #1, as the keeper's clock was set back. Don't load or set off.",
+    "Alder #3 WAIT, and expect to cross outbound at 09:32 with at most 1000 t.",
+  ]
+}
+
 test "the board shows the tide, each barge's windows, the notices and the plan" {
   var keeper = Keeper.start(samples.harbour(), samples.daily_tide(), Record.new(), Moment.epoch())
   _ = keeper.hear(
