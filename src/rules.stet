@@ -9,9 +9,13 @@ import ./situation { Situation }
 // ## Water
 
 // Each barge that has advice is waiting for that crossing, can still set off, and will float.
+// One that's told to leave may go this minute, so its crossing has to include this minute.
 pub spec fn keeps_afloat(notes: Book, facts: Situation) -> Bool {
   every name, notice in notes.notices {
-    if notice.content is :advice(advice) { can_cross(name, advice.crossing, facts) }
+    if notice.content is :advice(advice) {
+      can_cross(name, advice.crossing, facts)
+        and (advice.action != :leave_now or advice.crossing.start <= facts.minute())
+    }
   }
 }
 
