@@ -25,7 +25,7 @@
 - A barge that has gone over its limit, or even its capacity, is sent with what it has aboard, if there's water for that.
 - Advice lapses when the leeway runs out. That skipper gets no more until the withdrawal is acknowledged.
 - A barge that was told to leave keeps its time in the channel, even if the advice is withdrawn or was never acknowledged. It gets as long again each time that runs out, until a report accounts for it: one that shows it has set off, or is dated at least a minute after its time to set off ran out.
-- If the keeper's clock is set back while a barge holds the channel, that barge keeps it until the clock reaches the end of its booking again.
+- If the keeper's clock is set back to before a booking's start, its "leave now" is withdrawn. A barge that holds the channel keeps it until the clock reaches the end of its booking again.
 - A barge that's reported in the channel keeps others out until it's reported clear, one passage at a time, whether or not it was advised. One that has never reported is taken to be clear of it.
 - A barge that's under way has no advice to withdraw. If its water falls short, there's a warning.
 - A barge whose report is stale gets no new advice, and is left out of the plan.

@@ -51,7 +51,9 @@ pub fn revise(edit notes: Book, facts: Situation) -> List<(Text, Notice)> {
 
 pub spec fn holds_only_safe_advice(notes: Book, facts: Situation) -> Bool {
   every name, notice in notes.notices {
-    if notice.content is :advice(advice) { may_stand(name, advice.crossing, notes, facts) }
+    if notice.content is :advice(advice) {
+      may_stand(name, advice.crossing, notes, facts) and not is_early(advice, facts)
+    }
   }
 }
 
@@ -107,7 +109,8 @@ fn withdraw_outdated(edit notes: Book, facts: Situation) {
     invariant adds_no_advice(old notes, notes)
     invariant every other, notice in notes.notices {
       if notice.content is :advice(advice) {
-        names[at..].has(other) or may_stand(other, advice.crossing, notes, facts)
+        names[at..].has(other)
+          or (may_stand(other, advice.crossing, notes, facts) and not is_early(advice, facts))
       }
     }
 
@@ -123,6 +126,8 @@ fn review(edit notes: Book, name: Str, facts: Situation) {
 
   if has_set_off(name, advice, facts) {
     notes.close(name)
+  } else if is_early(advice, facts) {
+    notes.withdraw(name, :window_closed)
   } else if objection(name, advice.crossing, facts) is some(reason) {
     notes.withdraw(name, reason)
   } else if notes.is_held(name, advice.crossing.span(), facts.minute()) {
@@ -135,6 +140,12 @@ fn has_set_off(name: Str, advice: Advice, facts: Situation) -> Bool {
   advice.action == :leave_now
     and facts.fleet.sightings.get(name) is some(sighting)
     and sighting.report.state.next != advice.crossing.direction
+}
+
+// Returns whether the advice sends a barge out before the time whose water was checked, as it
+// can once the clock has been set back.
+fn is_early(advice: Advice, facts: Situation) -> Bool {
+  advice.action == :leave_now and facts.minute() < advice.crossing.start
 }
 
 // Returns why a crossing can no longer be advised, if it can't.

@@ -101,7 +101,7 @@ test "advice to leave is withdrawn if the clock is set back to before its window
   // The keeper's clock is nine minutes fast, and the tide is still 10 cm short.
   expect keeper.hear(572, news)[0].starts_with("Alder #1 LEAVE NOW")
   expect keeper.hear(563, []).first_items(2) == [
-    "Alder #2 WITHDRAWN: #1, as the keeper's clock was set back. Don't load or set off.",
+    "Alder #2 WITHDRAWN: #1, as its window has closed. Don't load or set off.",
     "Alder #3 WAIT, and expect to cross outbound at 09:32 with at most 1000 t.",
   ]
 }
