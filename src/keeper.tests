@@ -276,3 +276,26 @@ test "the operator is told which silent barge is keeping the channel" {
   expect keeper.warnings_after(26, []) == ["WARNING: {warning}"]
   expect keeper.warnings_after(27, [report("Birch", 27, :at_sea, 0)]).has("CLEARED: {warning}")
 }
+
+// ## A barge whose clock is fast
+
+test "a barge that's in the channel keeps others out, even if its report is dated in the future" {
+  var keeper = started()
+  lines = keeper.hear(1, [report("Alder", 1, :queued, 0), report("Birch", 3, :outbound, 900)])
+  expect lines.has("WARNING: barge Birch: its report is dated in the future.")
+  expect keeper.sends_cedar(1, 30) is none
+
+  // It takes a report that can be believed to free the channel.
+  _ = keeper.hear(30, [report("Birch", 32, :at_sea, 0)])
+  expect keeper.sends_cedar(30, 31) is none
+  _ = keeper.hear(31, [report("Birch", 31, :at_sea, 0)])
+  expect keeper.notes.advice_for("Cedar")?.action == :leave_now
+}
+
+test "a report that's dated in the future acknowledges nothing, and keeps no later news out" {
+  var keeper = with_birch_sent()
+  _ = keeper.hear(6, [])
+  _ = keeper.hear(7, [report("Birch", 9, :outbound, 900, 5)])
+  expect keeper.notes.is_awaiting_skipper("Birch")
+  expect keeper.hear(8, [report("Birch", 8, :outbound, 900, 5)]).has("Birch acknowledged #5.")
+}
