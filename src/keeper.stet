@@ -120,6 +120,13 @@ pub fn Keeper.handle(edit self, event: Event, now: Moment) {
     @knows_report(name, report)
   }
 
+  // A barge that says it's in the channel is taken to be there, however fast its clock is.
+  claim if event is :report(name, report)
+      and report.state is :outbound | :inbound
+      and report.time >= ((old @fleet).sightings.get(name)?.report.time else report.time) {
+    @fleet.sightings.get(name)?.report.state == report.state
+  }
+
   // Only the operator, or the barge's own report with that number, can acknowledge a notice.
   claim every name, notice in (old @notes).notices {
     @notes.notices.get(name) == notice
