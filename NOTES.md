@@ -29,7 +29,7 @@
 - A barge that's reported in the channel keeps others out until it's reported clear, one passage at a time, whether or not it was advised. One that has never reported is taken to be clear of it.
 - A barge that's under way has no advice to withdraw. If its water falls short, there's a warning.
 - A barge whose report is stale gets no new advice, and is left out of the plan.
-- A gauge that has never been read is stale. A reading or a report is refused if it's dated over a minute ahead, and ignored if a later one is known.
+- A gauge that has never been read is stale. A reading or a report is refused if it's dated over a minute ahead, and ignored if a later one is known. But a refused report that puts its barge in the channel is believed, as of the present, and only one that isn't refused can clear it.
 - `acknowledged` in a report counts only when it changes, so a notice can't be acknowledged before it's issued.
 - Nothing is predicted beyond the tide table, and its end is warned of a day ahead. A new table or site file takes a restart.
 - A stop or a restart withdraws all advice. The keeper won't start on a damaged record, or beside another that uses the same state folder.

@@ -64,7 +64,7 @@ The keeper revises its advice after each batch of news, and on the minute. Whate
 This holds at all times:
 - No two barges are booked in the channel at once. Nor is one booked in a time for which another was told to leave, even if that was withdrawn.
 - A notice that has been withdrawn or replaced never stands again. No acknowledgement, report, reading or command changes anyone's advice, other than through the next revision.
-- The latest reading or report is kept under its own source's name, unless it's dated in the future, or is a reading that's too high or outside the table. A report can only acknowledge its own barge's notice, by number.
+- The latest reading or report is kept under its own source's name, unless it's dated in the future, or is a reading that's too high or outside the table. A barge's latest word that it's in the channel is kept even if it's dated in the future. A report can only acknowledge its own barge's notice, by number.
 - A start withdraws all the advice in the record, and keeps who holds the channel and who owes an acknowledgement. The record is saved after each revision, before its lines are printed.
 - The plan covers 24 hours, and never has two barges loading at once. Its gaps are exactly the minutes in which it has none.
 

@@ -57,15 +57,29 @@ pub fn Fleet.record(edit self, name: Str, report: Report, now: Moment) -> Int? {
 
   if site.is_in_future(report.time, now) { fail DatedInFuture {} }
 
-  var since = report.time, acknowledged = report.acknowledged
+  var acknowledged = report.acknowledged
   if @sightings.get(name) is some(known) {
     if site.supersedes(known.report.time, report.time, now) { return none }
-    if known.report.state == report.state { since = min(since, known.since) }
     if known.report.acknowledged == acknowledged { acknowledged = none }
   }
 
-  @sightings[name] = Sighting { report, since }
+  @keep(name, report)
   acknowledged
+}
+
+// Keeps a report whose date can't be believed as if it were made now, and acknowledged nothing new.
+pub fn Fleet.record_undated(edit self, name: Str, report: Report, now: Moment) {
+  acknowledged = @sightings.get(name)?.report.acknowledged
+  @keep(name, Report { ..report, time: now, acknowledged })
+}
+
+fn Fleet.keep(edit self, name: Str, report: Report) {
+  var since = report.time
+  if @sightings.get(name) is some(known) and known.report.state == report.state {
+    since = min(since, known.since)
+  }
+
+  @sightings[name] = Sighting { report, since }
 }
 
 // Returns the barge's sighting if it's recent enough to plan by.

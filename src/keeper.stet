@@ -104,7 +104,9 @@ pub fn Keeper.handle(edit self, event: Event, now: Moment) {
 
   claim every name: Text {
     @fleet.sightings.get(name) == (old @fleet).sightings.get(name)
-      or (event is :report(barge, report) and barge == name and @knows_report(name, report))
+      or (event is :report(barge, report)
+        and barge == name
+        and (@knows_report(name, report) or @has_redated(name, report, now)))
   }
 
   // The latest news is taken in, unless it's dated in the future or is too high to believe.
@@ -159,6 +161,14 @@ spec fn Keeper.knows_report(self, name: Str, report: Report) -> Bool {
   @fleet.sightings.get(name)?.report == report
 }
 
+// The report is from the channel and the future, and has been kept with the present time.
+spec fn Keeper.has_redated(self, name: Str, report: Report, now: Moment) -> Bool {
+  report.state is :outbound | :inbound
+    and report.time - now > 1m
+    and @fleet.sightings.get(name)?.report is some(kept)
+    and kept == Report { ..report, time: now, acknowledged: kept.acknowledged }
+}
+
 fn Keeper.record_reading(edit self, name: Str, reading: Reading, now: Moment) {
   @gauges.record(name, reading, @harbour, @tides, now) catch fault {
     @troubles[:gauge(name)] = fault.message
@@ -171,6 +181,9 @@ fn Keeper.record_reading(edit self, name: Str, reading: Reading, now: Moment) {
 fn Keeper.record_report(edit self, name: Str, report: Report, now: Moment) {
   acknowledged = @fleet.record(name, report, now) catch _ {
     @troubles[:barge(name)] = "its report is dated in the future"
+
+    // To believe that a barge is in the channel errs on the safe side.
+    if report.state.makes is not none { @fleet.record_undated(name, report, now) }
     return
   }
 
