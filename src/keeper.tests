@@ -163,6 +163,15 @@ test "a shortage is announced once, and again when it has moved by a quarter of 
   ]
 }
 
+test "the dredger is without a barge while its only one is overdue in the channel" {
+  var keeper = Keeper.start(samples.harbour(), samples.flat_tide(3), Record.new(), Moment.epoch())
+  for (minute, gap) in [(0, "00:00 until 00:20"), (62, "01:02 until 01:20")] {
+    _ = keeper.hear(minute, tide_at(minute, 3) + [report("Alder", minute, :inbound, 0)])
+    _ = keeper.replan(units.moment_of(minute))
+    expect keeper.take_lines() == ["PLAN: the dredger will be without a barge from {gap}."]
+  }
+}
+
 // Returns just the warnings that begin or end at these events.
 fn Keeper.warnings_after(edit self, minute: Minute, events: [Event]) -> List<Text> {
   @hear(minute, events).filter(line => line.starts_with("WARNING") or line.starts_with("CLEARED"))
