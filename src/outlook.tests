@@ -5,17 +5,25 @@ import ./samples
 import ./tide { Table }
 import ./units { Metres }
 
-// Returns the plan at minute 0, for barges that have just reported these phases and loads.
-fn plan(tides: Table, barges: [(Str, Phase, Int)], surge: Metres = 0) -> Outlook {
-  (harbour, now) = (samples.harbour(), Moment.epoch())
+// Returns the plan at `minute`, for barges that have reported these phases and loads since
+// minute 0.
+fn plan(
+  tides: Table,
+  barges: [(Str, Phase, Int)],
+  surge: Metres = 0,
+  minute: Minute = 0,
+) -> Outlook {
+  (harbour, now) = (samples.harbour(), units.moment_of(minute))
   var gauges = Gauges.new(), fleet = Fleet.new(), notes = Book.new()
   for gauge in harbour.gauges {
-    reading = Reading { time: now, level_m: tides.heights[0] + surge }
+    reading = Reading { time: now, level_m: tides.heights[minute] + surge }
     gauges.record(gauge.name, reading, harbour, tides, now)
   }
 
   for (name, state, load_t) in barges {
-    _ = fleet.record(name, Report { time: now, state, load_t, draft_m: 1 }, now)
+    for time in [Moment.epoch(), now] {
+      _ = fleet.record(name, Report { time, state, load_t, draft_m: 1 }, now)
+    }
   }
 
   facts = Situation { harbour, tides, gauges, fleet, now }
@@ -124,5 +132,34 @@ test "the plan never has two barges in the channel or at the dredger, or outruns
     turns = outlook.loadings.filter(each => each.barge == name and each.span.end <= crossing.start)
     minutes = turns.sum(turn => turn.span.end - turn.span.start)
     expect crossing.load_t <= load_t + (minutes * 1000).ceil_div(60)
+  }
+}
+
+test "the plan never loads a barge before it could be back, however late it is" (
+  states: [Phase; 3],
+  minutes_in_state: u8,
+) {
+  now = Int(minutes_in_state)
+  barges: [(Str, Phase, Int); 3] = [
+    ("Alder", states[0], 0),
+    ("Birch", states[1], 0),
+    ("Cedar", states[2], 0),
+  ]
+  outlook = plan(samples.flat_tide(4), barges, minute: now)
+
+  // A barge in the channel is given one passage of 20 minutes after another.
+  across = (now / 20 + 1) * 20
+  for (name, state, _) in barges {
+    soonest = match state {
+      :queued | :loading => now
+      :inbound => across
+      :outside => now + 20
+      :at_sea => max(now, 60) + 20
+      :outbound => across + 60 + 20
+      :loaded => now + 20 + 60 + 20
+    }
+
+    expect outlook.loadings.first_where(each => each.barge == name) is some(first)
+      and first.span.start >= soonest
   }
 }
