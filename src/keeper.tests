@@ -211,6 +211,13 @@ test "a barge in the channel is watched, though its advice has ended" {
   ]
 }
 
+test "a barge that's short of water is warned of, even if its draft sensor reads low" {
+  var keeper = started()
+  full = Report { time: units.moment_of(1), state: :outbound, load_t: 1000, draft_m: 1 }
+  expect keeper.warnings_after(1, tide_at(1, 2) + [Event.report("Birch", full)])
+    .has("WARNING: barge Birch is in the channel, and may have less than its margin.")
+}
+
 test "the end of the tide table is announced a day ahead" {
   var keeper = started()
   warning = "WARNING: the tide table ends at 1970-01-04T23:59:00Z."
