@@ -21,6 +21,7 @@ data Skipper {
   number: Int = 0,  // of the latest notice
   line: Text = "",
   has_answered: Bool = true,
+  is_warned_of_shallows: Bool = false,
   booking: Booking? = none,
   sent: List<Booking> = [],  // each time it was told to leave, until that's over and accounted for
 }
@@ -60,12 +61,13 @@ pub fn Listener.measure(edit self, gauge: Str, surge: Int) { @surges[gauge] = (s
 
 pub fn Listener.see(edit self, name: Str, report: Report) { @skippers[name].report = report }
 
-// Checks the lines of one revision, and then all the advice that's left standing.
+// Checks the lines of one revision, all the advice that's left standing, and the barges under way.
 pub fn Listener.check(edit self, lines: [Text]) {
   @follow_departures()
   for line in lines { @read(line) }
   for _, skipper in @skippers {
     if skipper.booking is some(booking) { @check_standing(skipper, booking) }
+    if skipper.is_in_channel() { @check_under_way(skipper) }
   }
 }
 
@@ -94,6 +96,10 @@ fn Listener.read(edit self, line: Str) {
   if words[1] == "acknowledged" {
     expect words[2] == "#{@skippers[name].number}."
     @skippers[name].has_answered = true
+  }
+
+  if line.ends_with("may have less than its margin.") {
+    @skippers[words[2]].is_warned_of_shallows = name == "WARNING:"
   }
 
   number = words[1].strip_prefix("#")?.to_int() else return
@@ -155,6 +161,11 @@ fn Listener.check_standing(self, skipper: Skipper, booking: Booking) {
   expect @spare_water(skipper, load, booking.start, booking.end) > 0
   expect not @is_booked(skipper, booking.start, booking.end)
   if booking.start <= @minute() { expect not @may_meet_another(skipper) }
+}
+
+fn Listener.check_under_way(self, skipper: Skipper) {
+  spare = @spare_water(skipper, skipper.last_report().load_t, @minute(), @minute() + 1)
+  expect spare > 0 or skipper.is_warned_of_shallows
 }
 
 fn Listener.check_new_advice(self, skipper: Skipper, booking: Booking?) {
