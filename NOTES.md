@@ -27,7 +27,7 @@
 - A barge that was told to leave keeps its time in the channel, even if the advice is withdrawn or was never acknowledged. It gets as long again each time that runs out, until a report accounts for it: one that shows it has set off, or is dated at least a minute after its time to set off ran out.
 - If the keeper's clock is set back to before a booking's start, its "leave now" is withdrawn. A barge that holds the channel keeps it until the clock reaches the end of its booking again.
 - A barge that's reported in the channel keeps others out until it's reported clear, one passage at a time, whether or not it was advised. One that has never reported is taken to be clear of it.
-- A barge that's under way has no advice to withdraw. If its water falls short, there's a warning.
+- A barge that's under way has no advice to withdraw. If it's reported in the channel and its water falls short, by the readings since the keeper started, there's a warning.
 - A barge whose report is stale gets no new advice, and is left out of the plan.
 - A gauge that has never been read is stale. A reading or a report is refused if it's dated over a minute ahead, and ignored if a later one is known. But a refused report that puts its barge in the channel is believed, as of the present, and only one that isn't refused can clear it.
 - `acknowledged` in a report counts only when it changes, so a notice can't be acknowledged before it's issued.

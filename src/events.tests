@@ -80,7 +80,10 @@ fn Run.play(edit self, step: Step) {
       }
     }
     :pass(minutes, seconds) => @listener.seconds += Int(minutes) % 16 * 60 + Int(seconds) % 60
-    :restart => @subject = Keeper.start(harbour(), tides, @subject.record(), time)
+    :restart => {
+      @subject = Keeper.start(harbour(), tides, @subject.record(), time)
+      @listener.note_restart()
+    }
   }
 
   @subject.think(@now())

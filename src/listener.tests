@@ -39,6 +39,7 @@ pub type Listener {
   tides: Table,
   skippers: Map<Text, Skipper>,
   surges: Map<Text, (Int, Minute)> = Map(),  // each gauge's height above the table, and its time
+  unread_gauges: Set<Text> = Set(),          // since the keeper's last restart
   pub seconds: Int,
   pub readonly last_number: Int = 0,
   pub readonly departures: Int = 0,
@@ -57,7 +58,12 @@ pub fn Listener.latest_report(self, name: Str) -> Report? { @skippers[name].repo
 
 pub fn Listener.surge(self, gauge: Str) -> Int { @surges.get(gauge)?.0 else 0 }
 
-pub fn Listener.measure(edit self, gauge: Str, surge: Int) { @surges[gauge] = (surge, @minute()) }
+pub fn Listener.measure(edit self, gauge: Str, surge: Int) {
+  @surges[gauge] = (surge, @minute())
+  @unread_gauges.swap_remove(gauge)
+}
+
+pub fn Listener.note_restart(edit self) { @unread_gauges = Set.of(@surges.keys()) }
 
 pub fn Listener.see(edit self, name: Str, report: Report) { @skippers[name].report = report }
 
@@ -164,6 +170,9 @@ fn Listener.check_standing(self, skipper: Skipper, booking: Booking) {
 }
 
 fn Listener.check_under_way(self, skipper: Skipper) {
+  // Readings aren't kept over a restart.
+  if not @unread_gauges.is_empty() { return }
+
   spare = @spare_water(skipper, skipper.last_report().load_t, @minute(), @minute() + 1)
   expect spare > 0 or skipper.is_warned_of_shallows
 }

@@ -42,7 +42,8 @@ fn about_barge(barge: Barge, facts: Situation, notes: Book) -> List<Text> {
   }
 
   rest = Span { start: facts.minute(), end: passage.end }
-  if not facts.water().exceeds(sighting.report.draft_m + facts.harbour.margin_m, rest) {
+  draft = sighting.report.draft_with(sighting.report.load_t, barge)
+  if not facts.water().exceeds(draft + facts.harbour.margin_m, rest) {
     warnings.push("barge {barge.name} is in the channel, and may have less than its margin")
   }
 
