@@ -251,6 +251,8 @@ test "whatever fails, no number is used twice, and no second barge is sent into 
   })
 }
 
+fn is_advice_on_board() -> Bool { read_file("state/board.txt")?.contains("#") == true }
+
 test "a keeper that can't save gives no advice, and says that it has stopped" {
   in_harbour(() => {
     process = start_command(arguments)
@@ -260,6 +262,7 @@ test "a keeper that can't save gives no advice, and says that it has stopped" {
     expect process.wait_for_exit(1m) == 1
     expect notice_numbers(process) == [1, 2]
       and has_said(process, "STOPPED: all advice is withdrawn")
+    expect not is_advice_on_board()
   })
 }
 

@@ -25,7 +25,10 @@ class Keeper:
             stdout=subprocess.PIPE,
             text=True,
         )
+        self.board = folder / "state" / "board.txt"
         self.lines = queue.Queue()
+        self.is_reading = threading.Event()
+        self.is_reading.set()
         threading.Thread(target=self.read, daemon=True).start()
 
     def __enter__(self):
@@ -37,8 +40,9 @@ class Keeper:
 
     def read(self):
         for line in self.process.stdout:
-            print(line, end="")
+            print(line[:200].rstrip())
             self.lines.put(line)
+            self.is_reading.wait()
 
     def type(self, command):
         print(command, file=self.process.stdin, flush=True)
@@ -49,6 +53,19 @@ class Keeper:
             found = re.search(pattern, self.lines.get(timeout=max(deadline - time.monotonic(), 0)))
             if found:
                 return found
+
+    def wait_for_board(self, is_right):
+        deadline = time.monotonic() + 30
+        while not (self.board.exists() and is_right(self.board.read_text())):
+            assert time.monotonic() < deadline, self.board.read_text()
+            time.sleep(0.1)
+
+    def jam_output(self):
+        # The reader stops after the first answer. The second quotes the name, and fills the pipe.
+        self.is_reading.clear()
+        self.type("ack Elm 1")
+        self.type(f"ack {'x' * 2_000_000} 1")
+        time.sleep(1)
 
 
 def test_a_falling_tide(harbour):
@@ -77,6 +94,21 @@ def test_a_falling_tide(harbour):
         assert keeper.process.wait(timeout=10) == 0
 
 
+def test_output_that_nobody_reads(harbour):
+    folder = pathlib.Path("unread")
+    harbour.barges = {"Alder": ("loaded", 1000)}
+    harbour.write_files(folder)
+    with Keeper(folder) as keeper:
+        keeper.wait_for_board(lambda board: "LEAVE NOW" in board)
+        keeper.jam_output()
+        harbour.surge = -2.0
+        keeper.wait_for_board(lambda board: "#" not in board)
+
+        keeper.is_reading.set()
+        keeper.wait_for("WITHDRAWN: #1, as its window has closed")
+        keeper.wait_for_board(lambda board: "Alder #3 WAIT" in board)
+
+
 def test_a_large_site(harbour):
     folder = pathlib.Path("large")
     harbour.barges = {f"B{n}": ("loaded", 1000) if n % 2 else ("outside", 0) for n in range(100)}
@@ -89,3 +121,4 @@ def test_a_large_site(harbour):
 
 test_a_falling_tide(Harbour(int(os.environ["PORT"])))
 test_a_large_site(Harbour(int(os.environ["PORT"]) + 1))
+test_output_that_nobody_reads(Harbour(int(os.environ["PORT"]) + 2))
