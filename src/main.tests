@@ -266,6 +266,19 @@ test "a keeper that can't save gives no advice, and says that it has stopped" {
   })
 }
 
+test "however the keeper comes to stop, it leaves no advice on the board" {
+  in_harbour(() => {
+    process = start_command(arguments)
+    expect becomes_true(45s, is_advice_on_board)
+
+    if each(false, true) { set_disk_fault(:full) }
+    if each(false, true) { process.close_output() }
+    wait(each(0s, 3m))
+    if process.exit_code() is none { process.signal(each(:int, :term, :hup)) }
+    expect process.wait_for_exit(5s) is not none and not is_advice_on_board()
+  })
+}
+
 test "a second keeper, or one with a damaged record, refuses to start" {
   in_harbour(() => {
     first = start_command(arguments)

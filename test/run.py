@@ -109,6 +109,17 @@ def test_output_that_nobody_reads(harbour):
         keeper.wait_for_board(lambda board: "Alder #3 WAIT" in board)
 
 
+def test_a_stop_while_nobody_reads(harbour):
+    folder = pathlib.Path("stopped")
+    harbour.write_files(folder)
+    with Keeper(folder) as keeper:
+        keeper.wait_for_board(lambda board: "KEEP LOADING" in board)
+        keeper.jam_output()
+        keeper.process.send_signal(signal.SIGTERM)
+        keeper.process.wait(timeout=30)
+        assert "STOPPED" in keeper.board.read_text()
+
+
 def test_a_large_site(harbour):
     folder = pathlib.Path("large")
     harbour.barges = {f"B{n}": ("loaded", 1000) if n % 2 else ("outside", 0) for n in range(100)}
@@ -122,3 +133,4 @@ def test_a_large_site(harbour):
 test_a_falling_tide(Harbour(int(os.environ["PORT"])))
 test_a_large_site(Harbour(int(os.environ["PORT"]) + 1))
 test_output_that_nobody_reads(Harbour(int(os.environ["PORT"]) + 2))
+test_a_stop_while_nobody_reads(Harbour(int(os.environ["PORT"]) + 3))
