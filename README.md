@@ -20,6 +20,8 @@ It prints lines like these, each after the time. All times are in UTC.
 
 A barge's latest notice replaces all its earlier ones, and only LEAVE NOW lets it cross. Type `ack Alder 4` to acknowledge a notice for a skipper. Type `plan` to see each barge's windows and the plan, which are also kept in board.txt in the state folder. Ctrl-C withdraws all advice and stops the keeper.
 
+If its output isn't read for five seconds, the board says HELD UP in place of any advice, until the keeper can go on. A board that can't be updated is removed. A kill, or a disk that refuses even that, leaves the last board up, so check the time at its top.
+
 It exits with 0 after a signal, 1 if it can't write its state or its output, and 2 if it can't start.
 
 ## What it reads

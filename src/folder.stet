@@ -33,6 +33,14 @@ pub fn Folder.save(edit self, take record: Record) {
 // The board is made afresh each minute, so it needn't outlast a power cut.
 pub fn Folder.post_board(edit self, take board: Text) {
   if board == @board { return }
-  io.save("{@path}/board.txt", board, durable: false)
+
+  file: Path = "{@path}/board.txt"
+  io.save(file, board, durable: false) catch e {
+    // No board is safer than one whose advice may have been withdrawn.
+    io.remove(file, durable: false)
+    @board = ""
+    fail e
+  }
+
   @board = board
 }

@@ -49,7 +49,7 @@ fn serve(edit setup: Setup) -> u8 {
   }
 
   as_cleanup(() => watch.sign_off(edit setup.store)) catch e {
-    return io.report(1, "keeper: the board is out of date: {e}")
+    return io.report(1, "keeper: can't update the board: {e}")
   }
 
   exit_code

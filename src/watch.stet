@@ -14,6 +14,9 @@ import ./wording
 
 const queue_size = 1024
 
+// How long the board stays up while the output isn't being read.
+const patience = 5s
+
 // Keeps watch until the task is canceled, or the record or the output can't be written.
 pub fn run(harbour: Site, tides: Table, feeds: [Feed], edit store: Folder) {
   var state = Keeper.start(harbour, tides, store.record, Clock.now())
@@ -66,18 +69,41 @@ fn step(edit state: Keeper, events: [Event], edit store: Folder) {
   for event in events { state.handle(event, now) }
   state.think(now)
   store.save(state.record())
-  print(state.take_lines(), now)
+  announce(state.take_lines(), now, edit store)
 
   // The plan takes longer and is less urgent, so the notices don't wait for it.
   store.post_board(state.replan(now))
-  print(state.take_lines(), now)
+  announce(state.take_lines(), now, edit store)
+}
+
+// Nothing is revised while the keeper waits to print, so a long wait takes the board down.
+fn announce(lines: [Text], now: Moment, edit store: Folder) {
+  tasks.cancel_when_with(
+    edit store,
+    () => print(lines, now),
+    lent => while tasks.sleep(patience) is :woke {
+      lent.post_board("{units.timestamp(now)} {wording.held_up}\n") catch e {
+        Log.line("keeper: can't update the board: {e}")
+      }
+    },
+  )
 }
 
 // Tells whoever reads the output or the board that none of the advice holds any longer.
 pub fn sign_off(edit store: Folder) {
   now = Clock.now()
+
+  // The board comes first, since the print may never finish.
+  store.post_board("{units.timestamp(now)} {wording.stopped}\n") catch e {
+    print_stopped(now)
+    fail e
+  }
+
+  print_stopped(now)
+}
+
+fn print_stopped(now: Moment) {
   print([wording.stopped], now) catch e { Log.line("keeper: can't print that it has stopped: {e}") }
-  store.post_board("{units.timestamp(now)} {wording.stopped}\n")
 }
 
 // A line may quote what a source sent, so it's made safe for a terminal.

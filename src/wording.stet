@@ -4,6 +4,9 @@ import ./units { clock_time }
 
 pub const stopped = "STOPPED: all advice is withdrawn, as nobody is watching the tide."
 
+pub const held_up =
+  "HELD UP: rely on no advice, as the keeper is waiting for its output to be read."
+
 pub fn notice_line(barge: Str, notice: Notice) -> Text {
   "{barge} #{notice.number} {content(notice)}"
 }
