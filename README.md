@@ -59,7 +59,7 @@ The keeper revises its advice after each batch of news, and on the minute. Whate
 - Advice only stands while there's still time to set off, and the barge was last reported waiting for that crossing.
 - A barge is only told to leave once its booking has begun. No booking that has begun stands while another of the site's barges was last reported in the channel, or another that was told to leave still holds it.
 - A barge that's told to leave holds the channel until its time is over, and it's accounted for. That takes a report that it has set off, a report from at least a minute after its time to set off ran out, or its removal from the site file.
-- If any gauge is stale, the revision issued nothing but withdrawals.
+- If any gauge is stale, the revision issued nothing but withdrawals. Nor did a barge whose report is stale get anything else.
 - No barge was told to leave while its latest notice was unacknowledged. Setting off when told to counts as acknowledging.
 - Every new notice that stands has its line among those to be printed. A notice only ends without one when its barge sets off as it was told to.
 
@@ -76,7 +76,6 @@ The proofs stop at what the keeper is told. They don't cover a wrong table or re
 - That advice is given at all, and is good: the choice of load and time.
 - That the plan is a fair forecast: which loadings it has, that the dredger can keep up with them, and that its crossings don't overlap.
 - Reading the site file and the table, and which source each URL's answer is put down to. A reading between two minutes is proved to be compared with a height between theirs, but which height is only tested.
-- That a barge whose report is stale gets no new advice.
 - The wording of each line, that lines reach the output, and the reminders and warnings.
 - Polling, passing every event on, revising on the minute, signals, and the file that carries the record over a kill or a power cut.
 

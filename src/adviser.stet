@@ -24,10 +24,16 @@ pub fn revise(edit notes: Book, facts: Situation) -> List<(Text, Notice)> {
 
   // While a gauge is stale, the only new notices are withdrawals.
   claim if not facts.has_fresh_gauges() { adds_no_advice(old notes, notes) }
+  claim rules.advises_no_silent_barge(old notes, notes, facts)
 
   // No notice is issued that the caller doesn't hear of.
   claim every name, notice in notes.notices {
     notice.number < old notes.next_number or result.has((name, notice))
+  }
+
+  // Nor does it hear of any advice that doesn't stand.
+  claim every (name, notice) in result {
+    notice.content is :withdrawal(_) or notes.notices.get(name) == notice
   }
 
   notes.drop_past_clearances(facts.minute(), held => facts.accounts_for(held))

@@ -130,6 +130,9 @@ pub fn Book.advice_for(self, barge: Str) -> Advice? {
 // Returns the standing notices from that number on, with their barges, in the order of issue.
 pub fn Book.notices_from(self, number: Int) -> List<(Text, Notice)> {
   claim every barge, notice in @notices { notice.number < number or result.has((barge, notice)) }
+  claim every (barge, notice) in result {
+    notice.number >= number and @notices.get(barge) == notice
+  }
 
   recent = @notices.filter_map((barge, notice) => if notice.number >= number {
     (copy barge, notice)

@@ -218,6 +218,7 @@ pub fn Keeper.think(edit self, now: Moment) {
   claim rules.forgets_no_barge(old @notes, @notes, @situation(now))
   claim rules.waits_for_skippers(old @notes, @notes, @situation(now))
   claim if not @situation(now).has_fresh_gauges() { rules.adds_no_advice(old @notes, @notes) }
+  claim rules.advises_no_silent_barge(old @notes, @notes, @situation(now))
   claim identical(@gauges, old @gauges) and identical(@fleet, old @fleet)
 
   // There's a line to print for each change to what a skipper is told.

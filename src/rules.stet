@@ -147,6 +147,16 @@ pub spec fn adds_no_advice(before: Book, after: Book) -> Bool {
   }
 }
 
+// Apart from withdrawals, a barge only gets a notice while its latest report is recent.
+pub spec fn advises_no_silent_barge(before: Book, after: Book, facts: Situation) -> Bool {
+  every name, notice in after.notices {
+    notice.content is :withdrawal(_)
+      or before.notices.get(name) == notice
+      or (facts.fleet.sightings.get(name) is some(sighting)
+        and facts.now - sighting.report.time <= facts.harbour.stale_after_s)
+  }
+}
+
 // Nothing has changed but what's acknowledged.
 pub spec fn says_the_same(before: Book, after: Book) -> Bool {
   after.clearances == before.clearances and every name: Text {
