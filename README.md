@@ -54,7 +54,7 @@ A barge's `state` goes round `queued`, `loading`, `loaded`, `outbound`, `at_sea`
 
 ## What's proved
 The keeper revises its advice after each batch of news, and on the minute. Whatever it has heard, this holds after each revision (src/rules.stet, and the claims in src/keeper.stet):
-- Every advised crossing has more water than the barge's draft plus the margin, at every minute from its earliest start to its latest finish. The water is the site's bar depth plus the table, as corrected by each gauge in turn. The draft is no less than the barge's build or its measured draft gives at the loading limit, or at what the dredger can have put aboard by now, if that's more.
+- Every advised crossing has more water than the barge's draft plus the margin, at every minute from its earliest start to its latest finish. For a barge that's told to leave, that includes the present minute. The water is the site's bar depth plus the table, as corrected by each gauge in turn. The draft is no less than the barge's build or its measured draft gives at the loading limit, or at what the dredger can have put aboard by now, if that's more.
 - No barge was told to load beyond its capacity, or to leave with a limit below the load that it had reported.
 - Advice only stands while there's still time to set off, and the barge was last reported waiting for that crossing.
 - A barge is only told to leave once its booking has begun. No booking that has begun stands while another of the site's barges was last reported in the channel, or another that was told to leave still holds it.
@@ -70,13 +70,15 @@ This holds at all times:
 - A start withdraws all the advice in the record, and keeps who holds the channel and who owes an acknowledgement. The record is saved after each revision, before its lines are printed.
 - The plan covers 24 hours, and never has two barges loading at once. Its gaps are exactly the minutes in which it has none.
 
-The proofs stop at what the keeper is told. They don't cover a wrong table or report, a surge that grows during a passage, the water under a barge that's late, or a barge that sets off without advice, or after its time, and doesn't report it. Nor do they show that the keeper never crashes.
+The proofs stop at what the keeper is told. They don't cover a wrong table, reading or report, an answer that can't be read, a surge that grows during a passage, the water under a barge that's late, or a barge that sets off without advice, or after its time, and doesn't report it. Nor do they show that the keeper never crashes.
 
 ## What's only tested
 - That advice is given at all, and is good: the choice of load and time.
 - That the plan is a fair forecast: which loadings it has, that the dredger can keep up with them, and that its crossings don't overlap.
 - Reading the site file and the table, and which source each URL's answer is put down to. A reading between two minutes is proved to be compared with a height between theirs, but which height is only tested.
-- The wording of each line, that lines reach the output, and the reminders and warnings.
+- That a typed `ack` acknowledges only the notice that it names.
+- The wording of each line, that lines reach the output and in order, and the reminders and warnings.
+- The board, with its windows, and that it's taken down when the keeper stops or is held up.
 - Polling, passing every event on, revising on the minute, signals, and the file that carries the record over a kill or a power cut.
 
 Among the tests are two-day trials in a simulated harbour, whose skippers do what's printed, some with a barge that's late, slow or silent. Generated tests play events in any order on a moving tide, and check by their own sums the limit and times in the advice that's printed, and all that's left standing. The built program is run with 100 barges and a ten-year table.
