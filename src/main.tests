@@ -1,6 +1,7 @@
 // These tests run the real main against fake gauges and barges, on a simulated network and clock.
 // Each begins on 2027-03-01 at 09:00 UTC.
 import json
+import sim
 import server/scenarios {
   FakeResponse, HostProcess, PeerRequest, Peers, becomes_true, peer_address, power_loss, read_file,
   run_command, set_disk_fault, set_peer, start_command, wait, write_file,
@@ -103,6 +104,9 @@ test "a report and the operator can acknowledge the same notice at the same time
     process = start_command(arguments)
     expect soon_says(process, "Birch #2 WAIT")
     Peers.answers["birch"] += `,"acknowledged":2`
+
+    // Otherwise the simulator can hold the keeper up for longer than this test waits.
+    sim.set_max_delay(50ms)
     simulate(only: [], () => {
       wait(30s)
       process.type_text("ack Birch 2\nack Alder 1\n")
