@@ -3,16 +3,8 @@
 ## Open questions about the spec
 - **Is a gauge stale if its level is stuck, but its time moves on?** No, only the time counts. On the ebb it looks like a surge, so if every gauge is stuck, or the only one, up to `max_surge_m` of water that isn't there is believed, and a barge can be sent aground. A second gauge that works prevents that, and so does a `max_surge_m` below the margin. Should an unchanging level count as stale, or the correction never add water?
 - **Where is a barge that has never answered, or whose answers can't be read?** Where it was last reported, or else clear of the channel. One bad field, such as a null draft, loses the whole answer, even if it says `inbound`. Should such a barge close the channel instead?
-- **Does one stale gauge stop new advice, or only all of them?** One does, since the silent gauge may be the one that would have read low. To work on without a broken gauge, take it out of the site file.
-- **What becomes of standing advice while a gauge is stale?** It stands, is still checked against the last readings, and can still be withdrawn. But "leave now" is new advice, so a barge that was waiting isn't sent across.
-- **What follows if a skipper doesn't acknowledge?** The change takes effect anyway, and is repeated. That barge isn't told to leave until its skipper has acknowledged. Setting off when told to leave counts as acknowledging that.
 - **What if a barge is told to leave, and then stops answering?** It may be aground in the channel, so nobody else is sent until it reports, however long that takes, and a warning names it. If its radio has failed, take it out of the site file and restart. Should the operator be able to declare it clear instead?
-- **What if a barge reports that it stayed, and then sets off late and unheard?** The next is sent once its booking ends. Should the channel stay closed until its skipper acknowledges the withdrawal?
-- **How much water is kept for a barge that's late or slow?** None beyond its booking, so it has only the margin, and `passage_min` should be the slowest passage. Should there be an allowance as well?
 - **Has a barge that last reported `loading` stopped at its limit?** It isn't taken to have. So on the ebb, two minutes without a report can withdraw its "leave now" and cost it the tide. Should the skipper be trusted to stop?
-- **Should a second barge that reports `loading` be booked for after its turn at the dredger?** It's booked as if it had the dredger to itself, and put off when that falls due.
-- **How does advice reach a skipper?** The spec names no way, so it's printed, for someone or something to pass on.
-- **How is the table corrected?** By adding the lowest of the gauges' latest differences from it, unchanged for the next 24 hours. A surge that grows during a passage has only the margin to cover it. Should its trend be carried forward?
 
 ## What must always hold
 1. No barge is advised to cross unless the predicted depth exceeds its draft plus the margin for the whole passage. Advice that stops meeting that, or whose time to set off has passed, is withdrawn.
@@ -23,6 +15,12 @@
 6. The plan loads one barge at a time, and shows every stretch in which it has no barge loading at the dredger.
 
 ## Other rules
+- Advice is printed, for someone or something to pass on to the skipper.
+- The table is corrected by adding the lowest of the gauges' latest differences from it, unchanged for the next 24 hours. A surge that grows during a passage has only the margin to cover it.
+- One stale gauge stops new advice, since it may be the one that would have read low. To work on without a broken gauge, take it out of the site file.
+- While a gauge is stale, standing advice is still checked against the last readings, and can still be withdrawn. But "leave now" is new advice, so a barge that was waiting isn't sent across.
+- A change takes effect whether or not it's acknowledged, and is repeated until it is. Setting off when told to leave counts as acknowledging that.
+- No water is kept for a barge beyond its booking. One that's late or slow has only the margin, so `passage_min` should be the slowest passage.
 - A barge is loaded, and sent, so as to carry the most tonnes for each minute of its round. On the ebb that can mean leaving part-loaded.
 - The channel goes to whoever books it first, in either direction, and among barges that ask together, in the site file's order. A booking lasts the leeway plus the passage, and all of it counts as time on the bar.
 - A booking that still holds is changed only for a gain of over 3%. Slow loading counts against it only once it's due.
@@ -30,7 +28,7 @@
 - A barge that reports `loading` is taken to have gone on loading at the full rate since that report.
 - A barge that has gone over its limit, or even its capacity, is sent with what it has aboard, if there's water for that.
 - Advice lapses when the leeway runs out. That skipper gets no more until the withdrawal is acknowledged.
-- A barge that was told to leave keeps its time in the channel, even if the advice is withdrawn or was never acknowledged. It gets as long again each time that runs out, until a report accounts for it: one that shows it has set off, or is dated at least a minute after its time to set off ran out.
+- A barge that was told to leave keeps its time in the channel, even if the advice is withdrawn or was never acknowledged. It gets as long again each time that runs out, until a report accounts for it: one that shows it has set off, or is dated at least a minute after its time to set off ran out. If it reports that it stayed, the next is sent once its booking ends, even if its skipper hasn't acknowledged the withdrawal.
 - If the keeper's clock is set back to before a booking's start, its "leave now" is withdrawn. A barge that holds the channel keeps it until the clock reaches the end of its booking again.
 - A barge that's reported in the channel keeps others out until it's reported clear, one passage at a time, whether or not it was advised. One that has never reported is taken to be clear of it.
 - A barge that's under way has no advice to withdraw. If it's reported in the channel and its water falls short, by the readings since the keeper started, there's a warning.
@@ -40,5 +38,5 @@
 - Nothing is predicted beyond the tide table, and its end is warned of a day ahead. A new table or site file takes a restart.
 - A stop or a restart withdraws all advice. The keeper won't start on a record that it can't read, or beside another that uses the same state folder. The record has no checksum, so a changed number or a lost field may go unnoticed.
 - The plan supposes that one barge follows another at the dredger with no delay, and that advice will be given and taken on time, even while a gauge is stale. It also supposes that an overdue or silent barge will have left the channel by the end of the time that it now holds, and that one that's overdue at sea is about to reach the bar. A phase is timed from the first report of it, even across a silence or a restart.
-- If several barges report `loading`, each is advised as if it had the dredger to itself, which errs on the deep side. The plan fills them one at a time, in the order of their bookings, and shows a later crossing for one that can't be filled in time.
+- If several barges report `loading`, each is advised as if it had the dredger to itself, which errs on the deep side, and is put off if it isn't ready when that falls due. The plan fills them one at a time, in the order of their bookings, and shows a later crossing for one that can't be filled in time.
 - The next gap of 15 minutes or more is announced, and again when it moves by that much. The board shows every gap.
