@@ -315,3 +315,65 @@ test "a report that's dated in the future acknowledges nothing, and keeps no lat
   expect keeper.notes.is_awaiting_skipper("Birch")
   expect keeper.hear(8, [report("Birch", 8, :outbound, 900, 5)]).has("Birch acknowledged #5.")
 }
+
+// ## A gauge that sticks
+
+// Only the gauge at the bar, and Alder and Birch.
+fn small_harbour() -> Site {
+  whole = samples.harbour()
+  Site { ..whole, gauges: copy whole.gauges[..1], barges: copy whole.barges[..2] }
+}
+
+fn small_keeper(tides: Table) -> Keeper {
+  Keeper.start(small_harbour(), tides, Record.new(), Moment.epoch())
+}
+
+fn bar_at(minute: Minute, level: Metres) -> Event { tide_at(minute, level)[0] }
+
+fn Keeper.restart(edit self, minute: Minute) {
+  saved = json.decode<Record>(json.encode(@record()))
+  self = Keeper.start(@harbour, @tides, saved, units.moment_of(minute))
+}
+
+const stuck = "gauge bar is stuck, so nobody gets new advice."
+
+// The gauge has read 3 m on each minute, while the table fell from there by a centimetre a minute.
+fn with_bar_stuck() -> Keeper {
+  var keeper = small_keeper(samples.sloping_tide(3, -0.01))
+  for minute in 0..=16 {
+    expect keeper.hear(minute, [bar_at(minute, 3)]).has("WARNING: {stuck}") == (minute == 16)
+    expect keeper.gauges.correction() == 0
+  }
+
+  keeper
+}
+
+test "a gauge that sticks on the ebb adds no water, and stops advice until it moves" {
+  var keeper = with_bar_stuck()
+  for minute in 17..90 {
+    _ = keeper.hear(minute, [bar_at(minute, 3), report("Alder", minute, :queued, 0)])
+  }
+
+  news = [bar_at(90, 3), report("Alder", 90, :loaded, 1000)]
+  expect keeper.hear(90, news).is_empty()
+  keeper.restart(90)
+  expect keeper.hear(90, news).has("WARNING: {stuck}") and keeper.notes.notices.is_empty()
+
+  expect keeper.hear(91, [bar_at(91, 2.09)]).has("CLEARED: {stuck}")
+  expect keeper.gauges.correction() == 0 and keeper.notes.notices["Alder"].content == :no_window
+}
+
+test "a gauge that sticks on the flood still takes water away" {
+  var keeper = small_keeper(samples.sloping_tide(2, 0.01))
+  for minute in 0..=20 {
+    expect keeper.hear(minute, [bar_at(minute, 2)]).has("WARNING: {stuck}") == (minute == 16)
+    expect keeper.gauges.correction() == Metres.units(-10 * minute)
+  }
+}
+
+test "on a flat table, a gauge that reads the same all day is never stuck" {
+  var keeper = small_keeper(samples.flat_tide(3))
+  for minute in 0..24 * 60 {
+    expect not keeper.hear(minute, [bar_at(minute, 3)]).any(line => line.contains("gauge"))
+  }
+}

@@ -37,6 +37,11 @@ pub fn flat_tide(height: Metres) -> Table {
   Table { first: 0, heights: List.filled(four_days, height) }
 }
 
+// Moves by `step` each minute, for three hours.
+pub fn sloping_tide(from: Metres, step: Metres) -> Table {
+  Table { first: 0, heights: List.filled_by(181, minute => from + step * minute) }
+}
+
 // Swings between 4 m at minute 0 and 0 m six hours later.
 pub fn daily_tide() -> Table {
   heights = List.filled_by(four_days, minute => {
