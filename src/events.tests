@@ -27,13 +27,14 @@ type Gauge = bar | quay
 
 type Step =
   | measure(Gauge, level_cm: u8)
+  | jam(Gauge)  // it repeats its level, until it's next measured
   | sight(Name, Phase, load_tens: u8, draft: u8)
   | acknowledge(Name, notices_ago: u8)
   | poll(silent: Name?)  // every other source answers as it did before
   | pass(minutes: u8, seconds: u8)
   | restart
 
-type Run { subject: Keeper, listener: Listener }
+type Run { subject: Keeper, listener: Listener, jammed: Set<Gauge> = Set() }
 
 fn Run.new(minute: Int) -> Run {
   var run = Run {
@@ -50,8 +51,13 @@ fn Run.now(self) -> Moment { Moment.from_seconds(@listener.seconds) }
 
 fn Run.measure(edit self, gauge: Gauge, surge_mm: Int) {
   minute = @listener.minute()
-  level_m = tides.heights[minute] + Metres.units(surge_mm)
-  @listener.measure(gauge.name, surge_mm)
+  level_m = if @jammed.has(gauge) {
+    Metres.units(@listener.last_level(gauge.name))
+  } else {
+    tides.heights[minute] + Metres.units(surge_mm)
+  }
+
+  @listener.measure(gauge.name, level_m.units)
   @subject.handle(:reading(gauge.name, Reading { time: units.moment_of(minute), level_m }), @now())
 }
 
@@ -63,7 +69,11 @@ fn Run.sight(edit self, name: Name, report: Report) {
 fn Run.play(edit self, step: Step) {
   time = @now()
   match step {
-    :measure(gauge, level_cm) => @measure(gauge, 10 * Int(level_cm) - 1600)
+    :measure(gauge, level_cm) => {
+      @jammed.swap_remove(gauge)
+      @measure(gauge, 10 * Int(level_cm) - 1600)
+    }
+    :jam(gauge) => @jammed.add(gauge)
     :sight(name, state, load_tens, draft) => {
       draft_m = Metres.units(1000 + 10 * Int(draft))
       @sight(name, Report { time, state, load_t: Int(load_tens) % 110 * 10, draft_m })
@@ -99,7 +109,7 @@ test "whatever happens, what's printed keeps the rules" (start: u16, steps: List
 fn likely_step(edit rng: random.Rng) -> Step {
   name = Name.all[rng.below(3)]
   (a, b) = (u8(rng.below(256)), u8(rng.below(256)))
-  match rng.below(100) {
+  match rng.below(101) {
     0 => :restart
     1..=6 => :measure(Gauge.all[rng.below(2)], 127 + a / 2)
     7..=11 => :sight(name, :loading, a, b / 2)
@@ -110,6 +120,7 @@ fn likely_step(edit rng: random.Rng) -> Step {
     28..=54 => :acknowledge(name, 0)
     55..=66 => :poll(:birch)
     67..=78 => :poll(none)
+    100 => :jam(Gauge.all[rng.below(2)])
     else => :pass(a % 8, b)
   }
 }

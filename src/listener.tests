@@ -34,11 +34,14 @@ fn Skipper.has_begun(self, booking: Booking) -> Bool {
 
 fn Skipper.last_report(self) -> Report { @report else panic("{@barge.name} hasn't reported") }
 
+// A gauge's last level, and each minute in which it has given that since it gave another.
+data Streak { level: Int, minutes: List<Minute> = [] }
+
 pub type Listener {
   harbour: Site,
   tides: Table,
   skippers: Map<Text, Skipper>,
-  surges: Map<Text, (Int, Minute)> = Map(),  // each gauge's height above the table, and its time
+  streaks: Map<Text, Streak> = Map(),
   unread_gauges: Set<Text> = Set(),          // since the keeper's last restart
   pub seconds: Int,
   pub readonly last_number: Int = 0,
@@ -56,14 +59,27 @@ pub fn Listener.latest_number(self, name: Str) -> Int { @skippers[name].number }
 
 pub fn Listener.latest_report(self, name: Str) -> Report? { @skippers[name].report }
 
-pub fn Listener.surge(self, gauge: Str) -> Int { @surges.get(gauge)?.0 else 0 }
+pub fn Listener.last_level(self, gauge: Str) -> Int { @streaks[gauge].level }
 
-pub fn Listener.measure(edit self, gauge: Str, surge: Int) {
-  @surges[gauge] = (surge, @minute())
-  @unread_gauges.swap_remove(gauge)
+// An unchanging level vouches only for the least that it has ever stood above the table.
+pub fn Listener.surge(self, gauge: Str) -> Int {
+  streak = @streaks.get(gauge) else return 0
+  surges = streak.minutes.map(minute => streak.level - @tides.heights[minute].units)
+  surges.min() else panic("a streak begins with a reading")
 }
 
-pub fn Listener.note_restart(edit self) { @unread_gauges = Set.of(@surges.keys()) }
+pub fn Listener.measure(edit self, gauge: Str, level: Int) {
+  if @streaks.get(gauge)?.level != level { @streaks[gauge] = Streak { level } }
+  minute = @minute()
+  @streaks[gauge].minutes.push(minute)
+  if @is_believable(level, minute) { @unread_gauges.swap_remove(gauge) }
+}
+
+fn Listener.is_believable(self, level: Int, minute: Minute) -> Bool {
+  level - @tides.heights[minute].units <= @harbour.max_surge_m.units
+}
+
+pub fn Listener.note_restart(edit self) { @unread_gauges = Set.of(@streaks.keys()) }
 
 pub fn Listener.see(edit self, name: Str, report: Report) { @skippers[name].report = report }
 
@@ -170,7 +186,7 @@ fn Listener.check_standing(self, skipper: Skipper, booking: Booking) {
 }
 
 fn Listener.check_under_way(self, skipper: Skipper) {
-  // Readings aren't kept over a restart.
+  // After a restart, a gauge doesn't correct the table until it has been read again.
   if not @unread_gauges.is_empty() { return }
 
   spare = @spare_water(skipper, skipper.last_report().load_t, @minute(), @minute() + 1)
@@ -179,8 +195,13 @@ fn Listener.check_under_way(self, skipper: Skipper) {
 
 fn Listener.check_new_advice(self, skipper: Skipper, booking: Booking?) {
   oldest = @seconds - @harbour.stale_after_s.seconds()
-  expect @surges.size == @harbour.gauges.size
-  expect @surges.all((_, (_, measured)) => 60 * measured >= oldest)
+  expect @streaks.size == @harbour.gauges.size and @unread_gauges.is_empty()
+  for _, streak in @streaks {
+    expect streak.minutes.any(at => 60 * at >= oldest and @is_believable(streak.level, at))
+    heights = streak.minutes.map(minute => @tides.heights[minute].units)
+    expect heights.all(height => (height - heights[0]).abs() <= 150)
+  }
+
   expect skipper.last_report().time.seconds() >= oldest
   if booking?.is_go == true { expect skipper.has_answered }
 
@@ -236,7 +257,7 @@ fn Listener.spare_water(self, skipper: Skipper, load: Int, start: Minute, end: M
     report.draft_m.units + (range * (load - report.load_t)).ceil_div(barge.capacity_t),
   )
   tide = @tides.heights[start..end + 1].min() else panic("a passage takes time")
-  surge = @surges.map((_, (height, _)) => height).min() else panic("no gauge has been read")
+  surge = @streaks.map((gauge, _) => @surge(gauge)).min() else panic("no gauge has been read")
   @harbour.bar_depth_m.units + tide.units + surge - draft - @harbour.margin_m.units
 }
 
