@@ -1,7 +1,6 @@
 # Notes
 
 ## Open questions about the spec
-- **Is a gauge stale if its level is stuck, but its time moves on?** No, only the time counts. On the ebb it looks like a surge, so if every gauge is stuck, or the only one, up to `max_surge_m` of water that isn't there is believed, and a barge can be sent aground. A second gauge that works prevents that, and so does a `max_surge_m` below the margin. Should an unchanging level count as stale, or the correction never add water?
 - **Where is a barge that has never answered, or whose answers can't be read?** Where it was last reported, or else clear of the channel. One bad field, such as a null draft, loses the whole answer, even if it says `inbound`. Should such a barge close the channel instead?
 - **What if a barge is told to leave, and then stops answering?** It may be aground in the channel, so nobody else is sent until it reports, however long that takes, and a warning names it. If its radio has failed, take it out of the site file and restart. Should the operator be able to declare it clear instead?
 - **Has a barge that last reported `loading` stopped at its limit?** It isn't taken to have. So on the ebb, two minutes without a report can withdraw its "leave now" and cost it the tide. Should the skipper be trusted to stop?
@@ -9,7 +8,7 @@
 ## What must always hold
 1. No barge is advised to cross unless the predicted depth exceeds its draft plus the margin for the whole passage. Advice that stops meeting that, or whose time to set off has passed, is withdrawn.
 2. No two barges are advised to be in the channel at once. None is told to leave while another is reported there, or was told to leave and isn't accounted for.
-3. While a gauge is stale, nobody gets new advice.
+3. While a gauge is stale or stuck, nobody gets new advice. An unchanging level never raises the correction.
 4. Withdrawn advice never comes back, whatever is acknowledged, and even after a restart.
 5. No barge is told to leave while its skipper has a change to acknowledge.
 6. The plan loads one barge at a time, and shows every stretch in which it has no barge loading at the dredger.
@@ -17,6 +16,8 @@
 ## Other rules
 - Advice is printed, for someone or something to pass on to the skipper.
 - The table is corrected by adding the lowest of the gauges' latest differences from it, unchanged for the next 24 hours. A surge that grows during a passage has only the margin to cover it.
+- A reading that's refused or ignored doesn't end a gauge's run of one level. But a repeat that's refused as too high can still show that the gauge is stuck.
+- A run goes on across a silence or a restart, and is measured from the height that the table gave when it began, even if there's a new table. After a restart, every gauge has to be read again before there's any advice.
 - One stale gauge stops new advice, since it may be the one that would have read low. To work on without a broken gauge, take it out of the site file.
 - While a gauge is stale, standing advice is still checked against the last readings, and can still be withdrawn. But "leave now" is new advice, so a barge that was waiting isn't sent across.
 - A change takes effect whether or not it's acknowledged, and is repeated until it is. Setting off when told to leave counts as acknowledging that.

@@ -37,6 +37,7 @@ Lengths are in metres, with up to three decimals, and loads in whole tonnes. Hei
 | `margin_m` | | The water that has to be left under a barge |
 | `reserve_m` | 0.05 | What plans leave on top of that, so that a ripple doesn't undo them |
 | `max_surge_m` | 1 | A reading that's further above the table than this is refused |
+| `stuck_after_m` | 0.15 | How far the table can move while a gauge keeps one level, before that gauge is stuck |
 | `loading_t_per_hour` | | How fast the dredger loads |
 | `leeway_min` | 5 | How long a skipper has to set off |
 | `poll_s` | 30 | The pause between polls of each source |
@@ -52,6 +53,13 @@ Lengths are in metres, with up to three decimals, and loads in whole tonnes. Hei
 
 A barge's `state` goes round `queued`, `loading`, `loaded`, `outbound`, `at_sea`, `outside` and `inbound`. `acknowledged` is optional, and is the last notice that its skipper has confirmed.
 
+## When a source goes wrong
+**A gauge that repeats its level** may lower its difference from the table, but never raises it. It's stuck once the table has moved by more than `stuck_after_m` since the first of those readings. It then counts as stale, even after a restart, until a reading with another level is accepted. That has two limits:
+- A gauge that flickers, even by a millimetre, is never found to be stuck. On the ebb, up to `max_surge_m` of water that isn't there is believed.
+- One that was already stuck when it was first read is believed at that first difference, which may be as much as `max_surge_m`, until the table has moved by more than `stuck_after_m`. Advice that was given by then isn't withdrawn for it.
+
+Either can send a barge aground. A second gauge that works prevents that, and a smaller `max_surge_m` limits it.
+
 ## What's proved
 The keeper revises its advice after each batch of news, and on the minute. Whatever it has heard, this holds after each revision (src/rules.stet, and the claims in src/keeper.stet):
 - Every advised crossing has more water than the barge's draft plus the margin, at every minute from its earliest start to its latest finish. For a barge that's told to leave, that includes the present minute. The water is the site's bar depth plus the table, as corrected by each gauge in turn. The draft is no less than the barge's build or its measured draft gives at the loading limit, or at what the dredger can have put aboard by now, if that's more.
@@ -59,7 +67,7 @@ The keeper revises its advice after each batch of news, and on the minute. Whate
 - Advice only stands while there's still time to set off, and the barge was last reported waiting for that crossing.
 - A barge is only told to leave once its booking has begun. No booking that has begun stands while another of the site's barges was last reported in the channel, or another that was told to leave still holds it.
 - A barge that's told to leave holds the channel until its time is over, and it's accounted for. That takes a report that it has set off, a report from at least a minute after its time to set off ran out, or its removal from the site file.
-- If any gauge is stale, the revision issued nothing but withdrawals. Nor did a barge whose report is stale get anything else.
+- If any gauge is stale or stuck, the revision issued nothing but withdrawals. Nor did a barge whose report is stale get anything else.
 - No barge was told to leave while its latest notice was unacknowledged. Setting off when told to counts as acknowledging.
 - Every new notice that stands has its line among those to be printed. A notice only ends without one when its barge sets off as it was told to.
 
@@ -67,7 +75,8 @@ This holds at all times:
 - No two barges are booked in the channel at once. Nor is one booked in a time for which another was told to leave, even if that was withdrawn.
 - A notice that has been withdrawn or replaced never stands again. No acknowledgement, report, reading or command changes anyone's advice, other than through the next revision.
 - The latest reading or report is kept under its own source's name, unless it's dated in the future, or is a reading that's too high or outside the table. A barge's latest word that it's in the channel is kept even if it's dated in the future. A report can only acknowledge its own barge's notice, by number.
-- A start withdraws all the advice in the record, and keeps who holds the channel and who owes an acknowledgement. The record is saved after each revision, before its lines are printed.
+- A reading that repeats its gauge's level never raises the correction. A gauge becomes stuck, and stops being so, just as described above.
+- A start withdraws all the advice in the record. It keeps who holds the channel, who owes an acknowledgement, and each gauge's run of one level. The record is saved after each revision, before its lines are printed.
 - The plan covers 24 hours, and never has two barges loading at once. Its gaps are exactly the minutes in which it has none.
 
 The proofs stop at what the keeper is told. They don't cover a wrong table, reading or report, an answer that can't be read, a surge that grows during a passage, the water under a barge that's late, or a barge that sets off without advice, or after its time, and doesn't report it. Nor do they show that the keeper never crashes.

@@ -5,7 +5,7 @@ import ./adviser
 import ./board { Shortage }
 import ./book { Book, Notice }
 import ./fleet { Fleet, Report }
-import ./gauges { Gauges, Reading }
+import ./gauges { Gauges, Reading, Run }
 import ./outlook
 import ./rules
 import ./site { Site }
@@ -29,8 +29,9 @@ pub type Event =
   | no_answer(Source, reason: Text)
   | command(Text)  // a line that the operator typed
 
-// What has to outlast a restart: the numbers that have been used, and who may be in the channel.
-pub data Record { notes: Book, fleet: Fleet }
+// What has to outlast a restart: the numbers that have been used, who may be in the channel, and
+// how long each gauge has kept its level.
+pub data Record { notes: Book, fleet: Fleet, gauge_runs: Map<Text, Run> = Map() }
 
 pub Record is Json { is_saved = true }
 
@@ -39,7 +40,7 @@ pub fn Record.new() -> Record { Record { notes: Book.new(), fleet: Fleet.new() }
 pub type Keeper {
   harbour: Site,
   tides: Table,
-  gauges: Gauges = Gauges.new(),
+  gauges: Gauges,
   fleet: Fleet,
   notes: Book,
   // When each barge's notice was last printed.
@@ -69,9 +70,10 @@ pub fn Keeper.start(take harbour: Site, take tides: Table, record: Record, now: 
     notice.number < record.notes.next_number or result.lines.has(wording.notice_line(name, notice))
   }
 
-  // It still knows who may be in the channel, and has yet to read any gauge.
+  // It still knows who may be in the channel and which gauges may be stuck, but has yet to read
+  // any.
   claim result.notes.clearances == record.notes.clearances and identical(result.fleet, record.fleet)
-  claim result.gauges.latest.is_empty()
+  claim identical(result.gauges.runs, record.gauge_runs) and result.gauges.latest.is_empty()
   claim identical(result.harbour, old harbour) and identical(result.tides, old tides)
 
   // A restart lets no skipper off an acknowledgement.
@@ -83,23 +85,35 @@ pub fn Keeper.start(take harbour: Site, take tides: Table, record: Record, now: 
   notes.withdraw_all(:restarted)
   withdrawals = notes.notices_from(record.notes.next_number)
 
-  var keeper = Keeper { harbour, tides, fleet: record.fleet, notes }
+  var keeper = Keeper {
+    harbour,
+    tides,
+    gauges: Gauges(record.gauge_runs),
+    fleet: record.fleet,
+    notes,
+  }
+
   keeper.tell(withdrawals, now)
   keeper
 }
 
 pub fn Keeper.record(self) -> Record {
   claim identical(result.notes, @notes) and identical(result.fleet, @fleet)
+  claim identical(result.gauge_runs, @gauges.runs)
 
-  Record { notes: @notes, fleet: @fleet }
+  Record { notes: @notes, fleet: @fleet, gauge_runs: @gauges.runs }
 }
 
 // Takes in one event. What follows from it is left to `think`, which can do so for many at once.
 pub fn Keeper.handle(edit self, event: Event, now: Moment) {
   // What's known of a source only changes to what that source has just said.
   claim every name: Text {
-    @gauges.latest.get(name) == (old @gauges).latest.get(name)
-      or (event is :reading(gauge, reading) and gauge == name and @knows_reading(name, reading))
+    if event is :reading(gauge, reading) and gauge == name {
+      @gauges.has_taken_in(old @gauges, name, reading, @harbour, @tides, now)
+    } else {
+      @gauges.latest.get(name) == (old @gauges).latest.get(name)
+        and @gauges.runs.get(name) == (old @gauges).runs.get(name)
+    }
   }
 
   claim every name: Text {
@@ -109,14 +123,14 @@ pub fn Keeper.handle(edit self, event: Event, now: Moment) {
         and (@knows_report(name, report) or @has_redated(name, report, now)))
   }
 
-  // The latest news is taken in, unless it's dated in the future or is too high to believe.
+  // An unchanging level never raises the correction.
   claim if event is :reading(name, reading)
-      and is_news(reading.time, (old @gauges).latest.get(name)?.time, now)
-      and @tides.height_at(reading.time) is some(expected)
-      and reading.level_m - expected <= @harbour.max_surge_m {
-    @knows_reading(name, reading)
+      and (old @gauges).runs.get(name)?.level == reading.level_m
+      and (old @gauges).correction() is some(earlier) {
+    @gauges.correction() is some(correction) and correction <= earlier
   }
 
+  // The latest report is taken in, unless it's dated in the future.
   claim if event is :report(name, report)
       and is_news(report.time, (old @fleet).sightings.get(name)?.report.time, now) {
     @knows_report(name, report)
@@ -148,13 +162,6 @@ pub fn Keeper.handle(edit self, event: Event, now: Moment) {
 
 spec fn is_news(made: Moment, known: Moment?, now: Moment) -> Bool {
   made - now <= 1m and made >= (known else made)
-}
-
-spec fn Keeper.knows_reading(self, name: Str, reading: Reading) -> Bool {
-  @gauges.latest.get(name) is some(residual)
-    and residual.time == reading.time
-    and @tides.height_at(reading.time) is some(expected)
-    and expected.units + residual.height.units == reading.level_m.units
 }
 
 spec fn Keeper.knows_report(self, name: Str, report: Report) -> Bool {

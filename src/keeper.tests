@@ -377,3 +377,45 @@ test "on a flat table, a gauge that reads the same all day is never stuck" {
     expect not keeper.hear(minute, [bar_at(minute, 3)]).any(line => line.contains("gauge"))
   }
 }
+
+test "a restart forgets neither where a gauge's run began, nor its difference from the table" {
+  var keeper = small_keeper(samples.sloping_tide(3, -0.01))
+  for minute in [0, 8, 15, 16] {
+    keeper.restart(minute)
+    expect keeper.hear(minute, [bar_at(minute, 3)]).has("WARNING: {stuck}") == (minute == 16)
+    expect keeper.gauges.correction() == 0
+  }
+}
+
+test "another level that's refused or out of order doesn't free a stuck gauge" {
+  var keeper = with_bar_stuck()
+  if each(false, true) { keeper.restart(17) }
+  _ = keeper.hear(17, [each(bar_at(17, 9), bar_at(19, 2.81), bar_at(15, 2.85))])
+  expect keeper.gauges.is_stuck("bar")
+}
+
+test "a gauge stays stuck when the table comes back to where it was" {
+  tides = samples.daily_tide()
+  var keeper = small_keeper(tides)
+  for minute in [660, 720, 780] {
+    _ = keeper.hear(minute, [bar_at(minute, tides.heights[660])])
+  }
+
+  _ = keeper.hear(780, [report("Alder", 780, :outside, 0)])
+  expect keeper.gauges.is_stuck("bar") and keeper.notes.notices.is_empty()
+}
+
+test "a repeat that's too high to believe still shows that its gauge is stuck" {
+  var keeper = small_keeper(samples.sloping_tide(3, -0.01))
+  for minute in 0..=16 {
+    expect keeper.hear(minute, [bar_at(minute, 3.9)]).has("WARNING: {stuck}") == (minute == 16)
+  }
+}
+
+test "a stuck gauge counts for nothing once it's out of the site file" {
+  keeper = with_bar_stuck()
+  harbour = Site { ..keeper.harbour, gauges: [samples.harbour().gauges[1]] }
+  var restarted = Keeper.start(harbour, keeper.tides, keeper.record(), units.moment_of(17))
+  lines = restarted.hear(17, [tide_at(17, 2.93)[1], report("Alder", 17, :outside, 0)])
+  expect lines[0].starts_with("Alder #1 LEAVE NOW") and restarted.gauges.correction() == 0.1
+}

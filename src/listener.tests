@@ -42,7 +42,7 @@ pub type Listener {
   tides: Table,
   skippers: Map<Text, Skipper>,
   streaks: Map<Text, Streak> = Map(),
-  unread_gauges: Set<Text> = Set(),          // since the keeper's last restart
+  unread_gauges: Set<Text> = Set(),  // since the keeper's last restart
   pub seconds: Int,
   pub readonly last_number: Int = 0,
   pub readonly departures: Int = 0,
@@ -199,7 +199,7 @@ fn Listener.check_new_advice(self, skipper: Skipper, booking: Booking?) {
   for _, streak in @streaks {
     expect streak.minutes.any(at => 60 * at >= oldest and @is_believable(streak.level, at))
     heights = streak.minutes.map(minute => @tides.heights[minute].units)
-    expect heights.all(height => (height - heights[0]).abs() <= 150)
+    expect heights.all(height => (height - heights[0]).abs() <= @harbour.stuck_after_m.units)
   }
 
   expect skipper.last_report().time.seconds() >= oldest

@@ -169,6 +169,7 @@ test "a site file with a mistake in it is refused" {
   (right, wrong, complaint) = each(
     (`"margin_m":0.5`, `"margin_m":-1`, "margin_m"),
     (`"margin_m"`, `"margin"`, "margin"),
+    (`"margin_m"`, `"stuck_after_m":-0.1,"margin_m"`, "stuck_after_m must be 0 to 100"),
     (`"Birch"`, `"Alder"`, "two barges have the same name"),
     (`"Birch"`, `"Old Birch"`, "must be a word"),
     (`"full_draft_m":3`, `"full_draft_m":1`, "full_draft_m must be above"),
@@ -177,7 +178,7 @@ test "a site file with a mistake in it is refused" {
   in_harbour(() => {
     write_file("site.json", site_json().replace(right, wrong))
     run = run_command(arguments)
-    expect run.exit_code == 2 and run.stderr.contains(complaint)
+    expect run.exit_code == 2 and run.stderr.contains(complaint) and run.stdout == ""
   })
 }
 
@@ -225,6 +226,34 @@ test "a barge that acknowledges and stops answering keeps the channel, even over
     Peers.answers["alder"] = `"state":"at_sea","load_t":0,"draft_m":1`
     set_peer("alder", :ok)
     expect soon_says(second, "Birch #6 LEAVE NOW inbound")
+  })
+}
+
+test "a gauge that has stuck on the ebb is still stuck after a kill" {
+  in_harbour(() => {
+    write_file("tides.csv", tides_csv().replace("01T10:00:00.000Z,3", "01T10:00:00.000Z,2.4"))
+    first = start_command(arguments)
+    expect soon_says(first, "WARNING: gauge bar is stuck, so nobody gets new advice.", 16m)
+    first.signal(:kill)
+
+    second = start_command(arguments)
+    expect soon_says(second, "WARNING: gauge bar is stuck") and not soon_says(second, "WAIT")
+    Peers.answers["bar"] = `"level_m":2.83`
+    expect soon_says(second, "CLEARED: gauge bar is stuck") and has_said(second, "WAIT")
+  })
+}
+
+test "a record that an earlier release saved still opens" {
+  saved = `{"notes":{"notices":{},"clearances":[],"next_number":7},"fleet":{"sightings":{"Birch":`
+    + `{"report":{"time":"2027-03-01T08:55:00Z","state":"inbound","load_t":0,"draft_m":1.000},`
+    + `"since":"2027-03-01T08:55:00Z"}}}}`
+  in_harbour(() => {
+    write_file("state/record.json", saved)
+    set_peer("birch", :down)
+    expect soon_says(
+      start_command(arguments),
+      "Alder #7 WAIT, and expect to cross outbound at 09:15",
+    )
   })
 }
 

@@ -37,6 +37,8 @@ pub data Site {
   reserve_m: Length = 0.05,
   // A gauge that reads further above the table than this is taken to be faulty.
   max_surge_m: Length = 1,
+  // A gauge whose level stays the same while the table moves by more than this is stuck.
+  stuck_after_m: Length = 0.15,
   loading_t_per_hour: Tonnes,
   // How long a skipper has to set off.
   leeway_min: Minutes = 5,

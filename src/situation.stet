@@ -33,6 +33,7 @@ pub fn Situation.has_fresh_gauges(self) -> Bool {
   claim result == every gauge in @harbour.gauges {
     @gauges.latest.get(gauge.name) is some(residual)
       and -1m <= @now - residual.time <= @harbour.stale_after_s
+      and @gauges.runs.get(gauge.name)?.is_stuck == false
   }
 
   @gauges.are_all_fresh(@harbour, @now)

@@ -9,7 +9,9 @@ import ./units { Span }
 pub fn current(facts: Situation, notes: Book) -> List<Text> {
   var warnings = List<Text>()
   for gauge in facts.harbour.gauges {
-    if facts.gauges.is_stale(gauge.name, facts.harbour, facts.now) {
+    if facts.gauges.is_stuck(gauge.name) {
+      warnings.push("gauge {gauge.name} is stuck, so nobody gets new advice")
+    } else if facts.gauges.is_stale(gauge.name, facts.harbour, facts.now) {
       warnings.push("gauge {gauge.name} is stale, so nobody gets new advice")
     }
   }
