@@ -9,7 +9,8 @@ import server/scenarios {
 
 with scenarios
 
-// What each source answers, apart from the time. The table says that the tide stands at 3 m.
+// What each source answers. It's given the present time, unless it's a whole object. The table says
+// that the tide stands at 3 m.
 shared type Sources {
   answers: Map<Text, Text> = Map.of_pairs([
     ("bar", `"level_m":3`),
@@ -21,7 +22,9 @@ shared type Sources {
 Sources is Peers {
   fn respond(edit self, request: PeerRequest) -> FakeResponse {
     if request.route != ["GET", "latest"] { return FakeResponse { status: 404 } }
-    FakeResponse { body: "\{\"time\":\"{request.at}\",{@answers[request.peer]}}" }
+    answer = @answers[request.peer]
+    if answer.starts_with("\{") { return FakeResponse { body: answer } }
+    FakeResponse { body: "\{\"time\":\"{request.at}\",{answer}}" }
   }
 }
 
@@ -342,5 +345,37 @@ test "the plan is kept in a file, printed on request, and taken down at a stop" 
     expect read_file("state/board.txt") is some(text)
       and text.lines().size == 1
       and text.contains("STOPPED")
+  })
+}
+
+// ## Answers that can't be read in full
+
+// Returns whether the barge is told to leave within `limit`, if its skipper acknowledges
+// everything.
+fn is_sent(process: HostProcess, name: Str, limit: Duration) -> Bool {
+  for _ in 0..limit / 30s {
+    for number in notice_numbers(process).last_items(1) {
+      process.type_text("ack {name} {number}\n")
+    }
+
+    wait(30s)
+    if process.stdout().lines().any(line => line.contains(name) and line.contains("LEAVE NOW")) {
+      return true
+    }
+  }
+
+  false
+}
+
+test "a barge that's inbound with a null draft keeps others out until it sends a sound report" {
+  in_harbour(() => {
+    Peers.answers["birch"] = `"state":"inbound","load_t":0,"draft_m":null`
+    process = start_command(arguments)
+    expect soon_says(process, "Alder #1 WAIT") and has_said(process, "WARNING: barge Birch: ")
+    expect not is_sent(process, "Alder", 15m)
+    Peers.answers["birch"] = `"state":"queued","load_t":0,"draft_m":null`
+    expect not is_sent(process, "Alder", 10m)
+    Peers.answers["birch"] = `"state":"queued","load_t":0,"draft_m":1`
+    expect is_sent(process, "Alder", 1m)
   })
 }
