@@ -379,3 +379,44 @@ test "a barge that's inbound with a null draft keeps others out until it sends a
     expect is_sent(process, "Alder", 1m)
   })
 }
+
+table Damage | value: Str {
+  missing    | ""
+  null       | "null"
+  word       | `"soon"`
+  list       | "[1]"
+  negative   | "-1.5"
+  huge       | "1e30"
+  future     | `"2027-03-01T12:00:00Z"`
+}
+
+// Returns a member of a JSON object, with a comma after it.
+fn member(name: Str, sound: Str, damage: Damage?) -> Text {
+  if damage == :missing { return "" }
+  "\"{name}\":{damage?.value else sound},"
+}
+
+test "whatever is wrong with an answer from the channel, nobody is sent to meet its barge" (
+  is_inbound: Bool,
+  damages: [Damage?; 4],
+  repeated: Bool,
+) {
+  state = if is_inbound { `"state":"inbound"` } else { `"state":"outbound"` }
+  members = member("time", `"2027-03-01T09:00:20Z"`, damages[0])
+    + member("load_t", "0", damages[1])
+    + member("draft_m", "1", damages[2])
+    + member("acknowledged", "2", damages[3])
+    + state
+  is_sound = not repeated
+    and damages[..3].all(damage => damage is none)
+    and damages[3] is none | some(:missing | :null)
+
+  in_harbour(() => {
+    process = start_command(arguments)
+    expect soon_says(process, "Alder #1 LEAVE NOW")
+    Peers.answers["birch"] = if repeated { "\{{members},{members}}" } else { "\{{members}}" }
+    expect soon_says(process, "WITHDRAWN: #1, as another barge is in the channel")
+    expect has_said(process, "WARNING: barge Birch: ") == not is_sound
+    expect has_said(process, "Birch acknowledged") == (is_sound and damages[3] is none)
+  })
+}
