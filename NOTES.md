@@ -1,7 +1,7 @@
 # Notes
 
 ## Open questions about the spec
-- **Where is a barge that has never answered, or whose answers can't be read?** Where it was last reported, or else clear of the channel. One bad field, such as a null draft, loses the whole answer, even if it says `inbound`. Should such a barge close the channel instead?
+- **Should an answer that's nearly JSON put its barge in the channel too?** It doesn't. One that has a bare `NaN` for its draft, as Python writes, or is cut short, or comes with an HTTP error status, leaves the barge where it was, even if it says `inbound`.
 - **What if a barge is told to leave, and then stops answering?** It may be aground in the channel, so nobody else is sent until it reports, however long that takes, and a warning names it. If its radio has failed, take it out of the site file and restart. Should the operator be able to declare it clear instead?
 - **Has a barge that last reported `loading` stopped at its limit?** It isn't taken to have. So on the ebb, two minutes without a report can withdraw its "leave now" and cost it the tide. Should the skipper be trusted to stop?
 
@@ -34,7 +34,8 @@
 - A barge that's reported in the channel keeps others out until it's reported clear, one passage at a time, whether or not it was advised. One that has never reported is taken to be clear of it.
 - A barge that's under way has no advice to withdraw. If it's reported in the channel and its water falls short, by the readings since the keeper started, there's a warning.
 - A barge whose report is stale gets no new advice, and is left out of the plan.
-- A gauge that has never been read is stale. A reading or a report is refused if it's dated over a minute ahead, and ignored if a later one is known. But a refused report that puts its barge in the channel is believed, as of the present, and only one that isn't refused can clear it.
+- A gauge that has never been read is stale. A reading or a report is refused if it's dated over a minute ahead, and ignored if a later one is known. A faulty answer that puts its barge in the channel is ignored only if its own time is sound, and a later report is known.
+- If such an answer's load or draft can't be read, the board and the warning of shallow water go by the last that the barge gave, or else take it to be empty. The answer's `acknowledged` is ignored, but it can show that the barge has set off as told, which ends that notice as usual.
 - `acknowledged` in a report counts only when it changes, so a notice can't be acknowledged before it's issued.
 - Nothing is predicted beyond the tide table, and its end is warned of a day ahead. A new table or site file takes a restart.
 - A stop or a restart withdraws all advice. The keeper won't start on a record that it can't read, or beside another that uses the same state folder. The record has no checksum, so a changed number or a lost field may go unnoticed.

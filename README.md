@@ -60,6 +60,8 @@ A barge's `state` goes round `queued`, `loading`, `loaded`, `outbound`, `at_sea`
 
 Either can send a barge aground. A second gauge that works prevents that, and a smaller `max_surge_m` limits it.
 
+**A barge whose answer is faulty** is warned of. If the answer is JSON, and its `state` is `outbound` or `inbound`, the barge is in the channel, whatever else is wrong or missing. That counts as of the answer's own time if that's sound, and else as of the present, and acknowledges nothing. Only a sound report takes the barge out again. Any other faulty answer, or silence, leaves a barge where it was.
+
 ## What's proved
 The keeper revises its advice after each batch of news, and on the minute. Whatever it has heard, this holds after each revision (src/rules.stet, and the claims in src/keeper.stet):
 - Every advised crossing has more water than the barge's draft plus the margin, at every minute from its earliest start to its latest finish. For a barge that's told to leave, that includes the present minute. The water is the site's bar depth plus the table, as corrected by each gauge in turn. The draft is no less than the barge's build or its measured draft gives at the loading limit, or at what the dredger can have put aboard by now, if that's more.
@@ -74,17 +76,17 @@ The keeper revises its advice after each batch of news, and on the minute. Whate
 This holds at all times:
 - No two barges are booked in the channel at once. Nor is one booked in a time for which another was told to leave, even if that was withdrawn.
 - A notice that has been withdrawn or replaced never stands again. No acknowledgement, report, reading or command changes anyone's advice, other than through the next revision.
-- The latest reading or report is kept under its own source's name, unless it's dated in the future, or is a reading that's too high or outside the table. A barge's latest word that it's in the channel is kept even if it's dated in the future. A report can only acknowledge its own barge's notice, by number.
+- The latest reading or report is kept under its own source's name, unless it's dated in the future, or is a reading that's too high or outside the table. A barge's latest word that it's in the channel is kept even if it's dated in the future, or is all that was read of its answer. A report can only acknowledge its own barge's notice, by number.
 - A reading that repeats its gauge's level never raises the correction. A gauge becomes stuck, and stops being so, just as described above.
 - A start withdraws all the advice in the record. It keeps who holds the channel, who owes an acknowledgement, and each gauge's run of one level. The record is saved after each revision, before its lines are printed.
 - The plan covers 24 hours, and never has two barges loading at once. Its gaps are exactly the minutes in which it has none.
 
-The proofs stop at what the keeper is told. They don't cover a wrong table, reading or report, an answer that can't be read, a surge that grows during a passage, the water under a barge that's late, or a barge that sets off without advice, or after its time, and doesn't report it. Nor do they show that the keeper never crashes.
+The proofs stop at what the keeper is told. They don't cover a wrong table, reading or report, an answer that's lost, a surge that grows during a passage, the water under a barge that's late, or a barge that sets off without advice, or after its time, and doesn't report it. Nor do they show that the keeper never crashes.
 
 ## What's only tested
 - That advice is given at all, and is good: the choice of load and time.
 - That the plan is a fair forecast: which loadings it has, that the dredger can keep up with them, and that its crossings don't overlap.
-- Reading the site file and the table, and which source each URL's answer is put down to. A reading between two minutes is proved to be compared with a height between theirs, but which height is only tested.
+- Reading the site file, the table and the answers, including what's salvaged from a faulty one, and which source each URL's answer is put down to. A reading between two minutes is proved to be compared with a height between theirs, but which height is only tested.
 - That a typed `ack` acknowledges only the notice that it names.
 - The wording of each line, that lines reach the output and in order, and the reminders and warnings.
 - The board, with its windows, and that it's taken down when the keeper stops or is held up.

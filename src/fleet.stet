@@ -26,6 +26,14 @@ pub data Report is Json {
   acknowledged: Int? = none,
 }
 
+// What can be believed of a faulty answer that puts its barge in the channel.
+pub data Fragment {
+  state: Phase,
+  time: Moment? = none,
+  load_t: Tonnes? = none,
+  draft_m: Length? = none,
+} where state is :outbound | :inbound
+
 // A barge's latest report, and when it was first reported in that phase.
 pub data Sighting { report: Report, since: Moment }
 
@@ -67,10 +75,24 @@ pub fn Fleet.record(edit self, name: Str, report: Report, now: Moment) -> Int? {
   acknowledged
 }
 
-// Keeps a report whose date can't be believed as if it were made now, and acknowledged nothing new.
-pub fn Fleet.record_undated(edit self, name: Str, report: Report, now: Moment) {
-  acknowledged = @sightings.get(name)?.report.acknowledged
-  @keep(name, Report { ..report, time: now, acknowledged })
+// Keeps a fragment as a report that acknowledges nothing new, unless a later one is known. It's
+// dated now if its own time can't be believed, and the last report supplies any missing figures.
+pub fn Fleet.record_fragment(edit self, name: Str, fragment: Fragment, now: Moment) {
+  last = @sightings.get(name)?.report
+  var time = now
+  if fragment.time is some(own) and not site.is_in_future(own, now) {
+    if last is some(known) and site.supersedes(known.time, own, now) { return }
+    time = own
+  }
+
+  @keep(name, Report {
+    time,
+    state: fragment.state,
+    // With nothing to go by, the barge is taken to be empty, and to draw what its build gives.
+    load_t: fragment.load_t else last?.load_t else 0,
+    draft_m: fragment.draft_m else last?.draft_m else 0,
+    acknowledged: last?.acknowledged,
+  })
 }
 
 fn Fleet.keep(edit self, name: Str, report: Report) {

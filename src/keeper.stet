@@ -4,7 +4,7 @@ import json { Json }
 import ./adviser
 import ./board { Shortage }
 import ./book { Book, Notice }
-import ./fleet { Fleet, Report }
+import ./fleet { Fleet, Fragment, Report }
 import ./gauges { Gauges, Reading, Run }
 import ./outlook
 import ./rules
@@ -26,6 +26,7 @@ pub fn Source.label(self) -> Text {
 pub type Event =
   | reading(gauge: Text, Reading)
   | report(barge: Text, Report)
+  | fragment(barge: Text, Fragment, fault: Text)
   | no_answer(Source, reason: Text)
   | command(Text)  // a line that the operator typed
 
@@ -121,6 +122,9 @@ pub fn Keeper.handle(edit self, event: Event, now: Moment) {
       or (event is :report(barge, report)
         and barge == name
         and (@knows_report(name, report) or @has_redated(name, report, now)))
+      or (event is :fragment(barge, fragment, _)
+        and barge == name
+        and @knows_fragment(name, fragment, now))
   }
 
   // An unchanging level never raises the correction.
@@ -143,6 +147,15 @@ pub fn Keeper.handle(edit self, event: Event, now: Moment) {
     @fleet.sightings.get(name)?.report.state == report.state
   }
 
+  // So is one whose answer is faulty, unless it has a sound time and a later report is known.
+  claim if event is :fragment(name, fragment, _) {
+    @knows_fragment(name, fragment, now)
+      or (fragment.time is some(own)
+        and (old @fleet).sightings.get(name) is some(known)
+        and own < known.report.time
+        and known.report.time - now <= 1m)
+  }
+
   // Only the operator, or the barge's own report with that number, can acknowledge a notice.
   claim every name, notice in (old @notes).notices {
     @notes.notices.get(name) == notice
@@ -155,6 +168,10 @@ pub fn Keeper.handle(edit self, event: Event, now: Moment) {
   match event {
     :reading(name, reading) => @record_reading(name, reading, now)
     :report(name, report) => @record_report(name, report, now)
+    :fragment(name, fragment, fault) => {
+      @troubles[:barge(name)] = fault
+      @fleet.record_fragment(name, fragment, now)
+    }
     :no_answer(source, reason) => @troubles[source] = reason
     :command(line) => @obey(line)
   }
@@ -176,6 +193,12 @@ spec fn Keeper.has_redated(self, name: Str, report: Report, now: Moment) -> Bool
     and kept == Report { ..report, time: now, acknowledged: kept.acknowledged }
 }
 
+spec fn Keeper.knows_fragment(self, name: Str, fragment: Fragment, now: Moment) -> Bool {
+  @fleet.sightings.get(name)?.report is some(kept)
+    and kept.state == fragment.state
+    and kept.time == if fragment.time is some(own) and own - now <= 1m { own } else { now }
+}
+
 fn Keeper.record_reading(edit self, name: Str, reading: Reading, now: Moment) {
   @gauges.record(name, reading, @harbour, @tides, now) catch fault {
     @troubles[:gauge(name)] = fault.message
@@ -190,7 +213,11 @@ fn Keeper.record_report(edit self, name: Str, report: Report, now: Moment) {
     @troubles[:barge(name)] = "its report is dated in the future"
 
     // To believe that a barge is in the channel errs on the safe side.
-    if report.state.makes is not none { @fleet.record_undated(name, report, now) }
+    Report { state, load_t, draft_m, .. } = report
+    if state.makes is not none {
+      @fleet.record_fragment(name, Fragment { state, load_t, draft_m }, now)
+    }
+
     return
   }
 

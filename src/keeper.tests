@@ -316,6 +316,35 @@ test "a report that's dated in the future acknowledges nothing, and keeps no lat
   expect keeper.hear(8, [report("Birch", 8, :outbound, 900, 5)]).has("Birch acknowledged #5.")
 }
 
+// ## A barge whose answer is faulty
+
+fn birch_outbound(minute: Minute?) -> Event {
+  time = minute.map(at => units.moment_of(at))
+  :fragment("Birch", Fragment { state: :outbound, time }, "its draft is null")
+}
+
+test "a faulty answer from the channel counts as of its own time, or else the present" {
+  var keeper = started()
+  (dated, counted): (Minute?, Minute) = each((some(3), 3), (some(6), 6), (some(7), 5), (none, 5))
+  expect keeper.hear(5, [birch_outbound(dated)]).has("WARNING: barge Birch: its draft is null.")
+  for (minute, state) in [(counted - 1, Phase.outbound), (counted, Phase.at_sea)] {
+    _ = keeper.hear(6, [report("Birch", minute, :at_sea, 0)])
+    expect keeper.fleet.sightings["Birch"].report.state == state
+  }
+}
+
+test "a faulty answer that's older than the latest report is only warned of" {
+  var keeper = started()
+  expect keeper.warnings_after(5, [report("Birch", 5, :at_sea, 0), birch_outbound(4)])
+    == ["WARNING: barge Birch: its draft is null."]
+}
+
+test "a barge whose answer has no load or draft is watched by those that it last reported" {
+  var keeper = with_birch_sent()
+  expect keeper.warnings_after(2, tide_at(2, 2.3) + [birch_outbound(2)])
+    .has("WARNING: barge Birch is in the channel, and may have less than its margin.")
+}
+
 // ## A gauge that sticks
 
 // Only the gauge at the bar, and Alder and Birch.

@@ -5,6 +5,7 @@ import settings
 import system
 import tasks
 import web
+import ./answers
 import ./fleet { Report }
 import ./gauges { Reading }
 import ./keeper { Event, Source }
@@ -30,8 +31,19 @@ pub fn Feed.poll(self) -> Event {
 fn Feed.fetch(self) -> Event {
   match @source {
     :gauge(name) => :reading(name, @api.get_json<Reading>("/"))
-    :barge(name) => :report(name, @api.get_json<Report>("/"))
+    :barge(name) => @fetch_report(name)
   }
+}
+
+fn Feed.fetch_report(self, name: Str) -> Event {
+  request = web.Request { headers: [("accept", "application/json")], decompress: true }
+  response = @api.request("/", request)
+  report = response.parse_json<Report>() catch e {
+    fragment = answers.salvage(response.body) else fail e
+    return :fragment(name, fragment, e.operator_message())
+  }
+
+  :report(name, report)
 }
 
 // Passes on each line of standard input. The keeper carries on without it once it has ended.
