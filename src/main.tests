@@ -420,3 +420,23 @@ test "whatever is wrong with an answer from the channel, nobody is sent to meet 
     expect has_said(process, "Birch acknowledged") == (is_sound and damages[3] is none)
   })
 }
+
+// ## Extra decimals
+
+// Returns the words on the board, once the gauge and Alder have answered with these figures.
+fn board_after(level: Str, load: Str, draft: Str) -> Text {
+  Peers.answers["bar"] = "\"level_m\":{level}"
+  Peers.answers["alder"] = "\"state\":\"loaded\",\"load_t\":{load},\"draft_m\":{draft}"
+  _ = start_command(arguments)
+  wait(5s)
+  (read_file("state/board.txt") else panic("there's no board")).words().list().join(" ")
+}
+
+test "extra decimals don't spoil an answer" {
+  (level, tide) = each(("3.0009", "0.000 m above"), ("-0.0001", "3.001 m below"))
+  in_harbour(() => {
+    board = board_after(level, "999.2", "3.0000001")
+    expect board.contains(tide) and board.contains("Alder loaded 1000 t 3.001 m")
+    expect not board.contains("WARNING")
+  })
+}
