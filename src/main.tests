@@ -6,6 +6,7 @@ import server/scenarios {
   FakeResponse, HostProcess, PeerRequest, Peers, becomes_true, peer_address, power_loss, read_file,
   run_command, set_disk_fault, set_peer, start_command, wait, write_file,
 }
+import ./units { Metres }
 
 with scenarios
 
@@ -438,5 +439,39 @@ test "extra decimals don't spoil an answer" {
     board = board_after(level, "999.2", "3.0000001")
     expect board.contains(tide) and board.contains("Alder loaded 1000 t 3.001 m")
     expect not board.contains("WARNING")
+  })
+}
+
+// The digits that follow a figure's last place, and how the whole is written.
+data Tail { zeros: u8, digits: u16, has_exponent: Bool }
+
+fn Tail.after(self, count: u16, places: Int) -> Text {
+  extra = "{"0".repeat(@zeros)}{@digits}"
+  if @has_exponent { return "{count}.{extra}e-{places}" }
+  if places == 0 { "{count}.{extra}" } else { "{Metres.units(count)}{extra}" }
+}
+
+fn Tail.carry(self) -> Int {
+  if @digits > 0 { 1 } else { 0 }
+}
+
+test "however a figure is written, it's rounded to the safe side, and no further" (
+  is_below_datum: Bool,
+  counts: [u16; 3],
+  tails: [Tail; 3],
+) {
+  // The level is low enough to believe, and the draft is deeper than the load explains.
+  (level, load, draft) = (counts[0] % 3000, counts[1] % 1000, counts[2] % 9000 + 3000)
+  level_mm = if is_below_datum { -Int(level) - tails[0].carry() } else { Int(level) }
+  in_harbour(() => {
+    board = board_after(
+      "{if is_below_datum { "-" } else { "" }}{tails[0].after(level, 3)}",
+      tails[1].after(load, 0),
+      tails[2].after(draft, 3),
+    )
+    expect board.contains("running {Metres.units(3000 - level_mm)} m below")
+    expect board.contains(
+      "loaded {Int(load) + tails[1].carry()} t {Metres.units(Int(draft) + tails[2].carry())} m"
+    )
   })
 }
