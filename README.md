@@ -51,7 +51,7 @@ Lengths are in metres, with up to three decimals, and loads in whole tonnes. Hei
     {"time": "2027-03-01T09:00:00Z", "level_m": 3.12}
     {"time": "2027-03-01T09:00:00Z", "state": "loading", "load_t": 600, "draft_m": 2.2, "acknowledged": 4}
 
-A barge's `state` goes round `queued`, `loading`, `loaded`, `outbound`, `at_sea`, `outside` and `inbound`. `acknowledged` is optional, and is the last notice that its skipper has confirmed.
+A barge's `state` goes round `queued`, `loading`, `loaded`, `outbound`, `at_sea`, `outside` and `inbound`. `acknowledged` is optional, and is the last notice that its skipper has confirmed. An answer may have extra decimals. Its level is rounded down and its draft up to the millimetre, and its load up to the tonne, before their ranges are checked.
 
 ## When a source goes wrong
 **A gauge that repeats its level** may lower its difference from the table, but never raises it. It's stuck once the table has moved by more than `stuck_after_m` since the first of those readings. It then counts as stale, even after a restart, until a reading with another level is accepted. That has two limits:

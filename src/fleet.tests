@@ -6,11 +6,6 @@ fn report_at(minute: Minute, state: Phase, acknowledged: Int? = none) -> Report 
 
 fn Fleet.hear(edit self, report: Report) -> Int? { @record("Alder", report, units.moment_of(100)) }
 
-test "a barge's answer is read as the README gives it" {
-  answer = `{"time": "1970-01-01T09:00:00Z", "state": "loading", "load_t": 400, "draft_m": 1.8, "acknowledged": 4}`
-  expect json.decode<Report>(answer) == report_at(540, :loading, 4)
-}
-
 test "a barge's phase is timed from the first report of it" {
   var fleet = Fleet.new()
   for report in [report_at(80, :loaded), report_at(90, :outbound), report_at(95, :outbound)] {

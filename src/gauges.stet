@@ -1,11 +1,10 @@
 // What the tide gauges have measured, and the correction to the table that follows from it.
-import json { Json }
 import ./site { Site }
 import ./tide { Table }
 import ./units { Level, Metres }
 
 // What a gauge answers: the level above the table's datum, and when it was measured.
-pub data Reading is Json { time: Moment, level_m: Level }
+pub data Reading { time: Moment, level_m: Level }
 
 // How far above the table a gauge found the tide.
 pub data Residual { time: Moment, height: Metres }

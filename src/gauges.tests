@@ -7,11 +7,6 @@ fn Gauges.hear(edit self, name: Str, level: Level, measured: Moment = noon, now:
   @record(name, reading, samples.harbour(), samples.flat_tide(3), now)
 }
 
-test "a gauge's answer is read as the README gives it" {
-  answer = `{"time": "1970-01-01T13:00:00+01:00", "level_m": 3.12}`
-  expect json.decode<Reading>(answer) == Reading { time: noon, level_m: 3.12 }
-}
-
 test "the gauge that's furthest below the table sets the correction" {
   var gauges = Gauges.new()
   expect gauges.correction() is none

@@ -6,8 +6,6 @@ import system
 import tasks
 import web
 import ./answers
-import ./fleet { Report }
-import ./gauges { Reading }
 import ./keeper { Event, Source }
 import ./site { Site }
 
@@ -30,7 +28,7 @@ pub fn Feed.poll(self) -> Event {
 
 fn Feed.fetch(self) -> Event {
   match @source {
-    :gauge(name) => :reading(name, @api.get_json<Reading>("/"))
+    :gauge(name) => :reading(name, @api.get_json<answers.FromGauge>("/").reading())
     :barge(name) => @fetch_report(name)
   }
 }
@@ -38,7 +36,7 @@ fn Feed.fetch(self) -> Event {
 fn Feed.fetch_report(self, name: Str) -> Event {
   request = web.Request { headers: [("accept", "application/json")], decompress: true }
   response = @api.request("/", request)
-  report = response.parse_json<Report>() catch e {
+  report = response.parse_json<answers.FromBarge>().report() catch e {
     fragment = answers.salvage(response.body) else fail e
     return :fragment(name, fragment, e.operator_message())
   }
