@@ -448,3 +448,40 @@ test "a stuck gauge counts for nothing once it's out of the site file" {
   lines = restarted.hear(17, [tide_at(17, 2.93)[1], report("Alder", 17, :outside, 0)])
   expect lines[0].starts_with("Alder #1 LEAVE NOW") and restarted.gauges.correction() == 0.1
 }
+
+// ## A barge that's told to leave while it's loading
+
+// There's water for 824 t, which the dredger would pass in 91 seconds.
+fn with_alder_at_its_limit() -> Keeper {
+  var keeper = small_keeper(samples.flat_tide(2.15))
+  news = [bar_at(0, 2.15), report("Alder", 0, :loading, 799), report("Birch", 0, :at_sea, 0)]
+  expect keeper.hear(0, news) == [
+    "Alder #1 LEAVE NOW outbound with at most 799 t: set off before 00:05, and be across by 00:25.",
+  ]
+  keeper
+}
+
+test "a skipper who acknowledges LEAVE NOW is taken to have stopped loading at its limit" {
+  var keeper = with_alder_at_its_limit()
+  _ = keeper.hear(0, [:command("ack Alder 1")])
+  for minute in 1..5 { expect keeper.hear(minute, []).is_empty() }
+  expect keeper.hear(5, [])[0].contains("WITHDRAWN: #1, as the time to set off has passed")
+}
+
+test "loading is taken to go on while LEAVE NOW is unacknowledged" {
+  var keeper = with_alder_at_its_limit()
+  expect keeper.hear(2, [])[0].contains("WITHDRAWN: #1, as its window has closed")
+}
+
+test "a load over the limit, or a deep draft, counts whatever was acknowledged" {
+  var keeper = with_alder_at_its_limit()
+  _ = keeper.hear(0, [:command("ack Alder 1")])
+  (load_t, draft_mm, withdrawn_at) = each((830, 2660, 2), (800, 2600, 4), (799, 2650, 2))
+  draft_m = Metres.units(draft_mm)
+  latest = Report { time: units.moment_of(2), state: :loading, load_t, draft_m }
+  for minute in 2..=withdrawn_at {
+    lines = keeper.hear(minute, [:report("Alder", latest)])
+    expect lines.any(line => line.contains("#1, as its window has closed"))
+      == (minute == withdrawn_at)
+  }
+}
