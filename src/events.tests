@@ -36,12 +36,15 @@ type Step =
 
 type Run { subject: Keeper, listener: Listener, jammed: Set<Gauge> = Set() }
 
-fn Run.new(minute: Int) -> Run {
-  var run = Run {
+fn Run.before_any_report(minute: Int) -> Run {
+  Run {
     subject: Keeper.start(harbour(), tides, Record.new(), units.moment_of(minute)),
     listener: Listener(harbour(), tides, 60 * minute),
   }
+}
 
+fn Run.new(minute: Int) -> Run {
+  var run = Run.before_any_report(minute)
   run.play(:poll(none))
   run.play(:sight(:alder, :loaded, 90, 0))
   run
@@ -136,4 +139,29 @@ test "such a run gives the listener plenty to check" {
   var rng = random.new(1), run = Run(0)
   for _ in 0..1000 { run.play(likely_step(edit rng)) }
   expect run.listener.last_number > 100 and run.listener.departures > 10
+}
+
+type Seconds = Int where 0 <= it < 60
+
+// These barges are sent with next to no water to spare, which the runs above seldom manage.
+test "a barge that's sent while loading keeps its advice for just as long as it has the water" (
+  start: u8,
+  load_tens: u8,
+  turns: [(Seconds, Bool, Step?); 8],
+) {
+  minute = 100 + Int(start) % 70
+  var run = Run.before_any_report(minute)
+  load_t = 500 + Int(load_tens) % 45 * 10
+
+  // The ebb will leave 4 cm beyond the margin, when a booking from now ends.
+  run.measure(:bar, 740 + 2 * load_t - tides.heights[minute + 25].units)
+  run.measure(:quay, run.listener.surge("bar"))
+  run.play(:sight(:alder, :loading, u8(load_t / 10), 0))
+  expect run.listener.departures == 1
+
+  for (seconds, acknowledges, other) in turns {
+    run.play(:pass(0, u8(seconds)))
+    if acknowledges { run.play(:acknowledge(:alder, 0)) }
+    if other is some(step) { run.play(step) }
+  }
 }

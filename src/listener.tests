@@ -131,6 +131,10 @@ fn Listener.read(edit self, line: Str) {
   skipper = @skippers[name]
   booking = @booking_in(line, skipper.barge)
   if words[2] != "WITHDRAWN:" { @check_new_advice(skipper, booking) }
+  if line.contains("as its window has closed") {
+    expect skipper.booking is some(lost) and not @has_water(skipper, lost)
+  }
+
   @skippers[name] = Skipper { ..skipper, number, line, has_answered: false, booking }
   if booking is some(trip) and trip.is_go {
     @skippers[name].sent.push(trip)
@@ -179,10 +183,16 @@ fn Listener.check_standing(self, skipper: Skipper, booking: Booking) {
   state = skipper.last_report().state
   expect if booking.is_outbound { state is :loading | :loaded } else { state == :outside }
 
-  load = max(booking.limit, @load_by(skipper, @seconds))
-  expect @spare_water(skipper, load, booking.start, booking.end) > 0
+  expect @has_water(skipper, booking)
   expect not @is_booked(skipper, booking.start, booking.end)
   if booking.start <= @minute() { expect not @may_meet_another(skipper) }
+}
+
+// A skipper who has agreed to leave keeps to the limit, unless a report says otherwise.
+fn Listener.has_water(self, skipper: Skipper, booking: Booking) -> Bool {
+  has_stopped = booking.is_go and skipper.has_answered and skipper.last_report().load_t <= booking.limit
+  load = if has_stopped { booking.limit } else { max(booking.limit, @load_by(skipper, @seconds)) }
+  @spare_water(skipper, load, booking.start, booking.end) > 0
 }
 
 fn Listener.check_under_way(self, skipper: Skipper) {
