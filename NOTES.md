@@ -3,7 +3,6 @@
 ## Open questions about the spec
 - **Should an answer that's nearly JSON put its barge in the channel too?** It doesn't. One that has a bare `NaN` for its draft, as Python writes, or is cut short, or comes with an HTTP error status, leaves the barge where it was, even if it says `inbound`.
 - **What if a barge is told to leave, and then stops answering?** It may be aground in the channel, so nobody else is sent until it reports, however long that takes, and a warning names it. If its radio has failed, take it out of the site file and restart. Should the operator be able to declare it clear instead?
-- **Has a barge that last reported `loading` stopped at its limit?** It isn't taken to have. So on the ebb, two minutes without a report can withdraw its "leave now" and cost it the tide. Should the skipper be trusted to stop?
 
 ## What must always hold
 1. No barge is advised to cross unless the predicted depth exceeds its draft plus the margin for the whole passage. Advice that stops meeting that, or whose time to set off has passed, is withdrawn.
@@ -26,7 +25,7 @@
 - The channel goes to whoever books it first, in either direction, and among barges that ask together, in the site file's order. A booking lasts the leeway plus the passage, and all of it counts as time on the bar.
 - A booking that still holds is changed only for a gain of over 3%. Slow loading counts against it only once it's due.
 - The reserve is given up if there's no crossing with it, or for a gain of 25%, such as catching a tide. That's only to carry what's aboard, and never to load more.
-- A barge that reports `loading` is taken to have gone on loading at the full rate since that report.
+- A barge that reports `loading` is taken to have gone on loading at the full rate since that report. But while its "leave now" stands and is acknowledged, it's taken to have stopped at that limit, unless its latest report shows more. Once that notice ends, loading is supposed from the report again. A measured draft always counts.
 - A barge that has gone over its limit, or even its capacity, is sent with what it has aboard, if there's water for that.
 - Advice lapses when the leeway runs out. That skipper gets no more until the withdrawal is acknowledged.
 - A barge that was told to leave keeps its time in the channel, even if the advice is withdrawn or was never acknowledged. It gets as long again each time that runs out, until a report accounts for it: one that shows it has set off, or is dated at least a minute after its time to set off ran out. If it reports that it stayed, the next is sent once its booking ends, even if its skipper hasn't acknowledged the withdrawal.

@@ -64,7 +64,7 @@ Either can send a barge aground. A second gauge that works prevents that, and a 
 
 ## What's proved
 The keeper revises its advice after each batch of news, and on the minute. Whatever it has heard, this holds after each revision (src/rules.stet, and the claims in src/keeper.stet):
-- Every advised crossing has more water than the barge's draft plus the margin, at every minute from its earliest start to its latest finish. For a barge that's told to leave, that includes the present minute. The water is the site's bar depth plus the table, as corrected by each gauge in turn. The draft is no less than the barge's build or its measured draft gives at the loading limit, or at what the dredger can have put aboard by now, if that's more.
+- Every advised crossing has more water than the barge's draft plus the margin, at every minute from its earliest start to its latest finish. For a barge that's told to leave, that includes the present minute. The water is the site's bar depth plus the table, as corrected by each gauge in turn. The draft is no less than the barge's build or its measured draft gives at the loading limit, or at what the dredger can have put aboard by now, if that's more. But a skipper who has acknowledged a standing LEAVE NOW is taken to have stopped at its limit, unless the barge's latest report shows more.
 - No barge was told to load beyond its capacity, or to leave with a limit below the load that it had reported.
 - Advice only stands while there's still time to set off, and the barge was last reported waiting for that crossing.
 - A barge is only told to leave once its booking has begun. No booking that has begun stands while another of the site's barges was last reported in the channel, or another that was told to leave still holds it.
@@ -81,7 +81,7 @@ This holds at all times:
 - A start withdraws all the advice in the record. It keeps who holds the channel, who owes an acknowledgement, and each gauge's run of one level. The record is saved after each revision, before its lines are printed.
 - The plan covers 24 hours, and never has two barges loading at once. Its gaps are exactly the minutes in which it has none.
 
-The proofs stop at what the keeper is told. They don't cover a wrong table, reading or report, an answer that's lost, a surge that grows during a passage, the water under a barge that's late, or a barge that sets off without advice, or after its time, and doesn't report it. Nor do they show that the keeper never crashes.
+The proofs stop at what the keeper is told. They don't cover a wrong table, reading or report, an answer that's lost, a surge that grows during a passage, a barge that loads past an acknowledged limit unheard, the water under a barge that's late, or a barge that sets off without advice, or after its time, and doesn't report it. Nor do they show that the keeper never crashes.
 
 ## What's only tested
 - That advice is given at all, and is good: the choice of load and time.

@@ -190,7 +190,8 @@ fn Listener.check_standing(self, skipper: Skipper, booking: Booking) {
 
 // A skipper who has agreed to leave keeps to the limit, unless a report says otherwise.
 fn Listener.has_water(self, skipper: Skipper, booking: Booking) -> Bool {
-  has_stopped = booking.is_go and skipper.has_answered and skipper.last_report().load_t <= booking.limit
+  has_stopped =
+    booking.is_go and skipper.has_answered and skipper.last_report().load_t <= booking.limit
   load = if has_stopped { booking.limit } else { max(booking.limit, @load_by(skipper, @seconds)) }
   @spare_water(skipper, load, booking.start, booking.end) > 0
 }

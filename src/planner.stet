@@ -16,15 +16,24 @@ pub data Departure {
   report: Report,
   direction: Direction,
   now: Moment,
+  // Loading is taken to stop here, unless the report shows that it has gone further.
+  agreed_limit: Tonnes? = none,
 }
 
 pub fn Departure.aboard(self) -> Tonnes {
-  claim result == @report.load_at(@now, @barge, @harbour)
+  claim if @agreed_limit is some(limit) and @report.load_t <= limit {
+    result == min(@report.load_at(@now, @barge, @harbour), limit)
+  } else {
+    result == @report.load_at(@now, @barge, @harbour)
+  }
 
   @load_at(@now)
 }
 
-fn Departure.load_at(self, moment: Moment) -> Tonnes { @report.load_at(moment, @barge, @harbour) }
+fn Departure.load_at(self, moment: Moment) -> Tonnes {
+  load = @report.load_at(moment, @barge, @harbour)
+  if @agreed_limit is some(limit) and @report.load_t <= limit { min(load, limit) } else { load }
+}
 
 pub fn Departure.can_take_more(self) -> Bool {
   @report.state == :loading and @report.load_t < @barge.capacity_t

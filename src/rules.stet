@@ -13,18 +13,22 @@ import ./situation { Situation }
 pub spec fn keeps_afloat(notes: Book, facts: Situation) -> Bool {
   every name, notice in notes.notices {
     if notice.content is :advice(advice) {
-      can_cross(name, advice.crossing, facts)
+      can_cross(name, advice.crossing, has_agreed_to_leave(notice), facts)
         and (advice.action != :leave_now or advice.crossing.start <= facts.minute())
     }
   }
 }
 
-pub spec fn can_cross(name: Str, crossing: Crossing, facts: Situation) -> Bool {
+pub spec fn has_agreed_to_leave(notice: Notice) -> Bool {
+  notice.is_acknowledged and departure_in(notice) is not none
+}
+
+pub spec fn can_cross(name: Str, crossing: Crossing, has_agreed: Bool, facts: Situation) -> Bool {
   facts.now.seconds() < 60 * crossing.leave_by
     and facts.fleet.sightings.get(name) is some(sighting)
     and is_waiting_to_go(sighting.report, crossing.direction)
     and any barge in facts.harbour.barges {
-      barge.name == name and clears_the_bar(barge, sighting.report, crossing, facts)
+      barge.name == name and clears_the_bar(barge, sighting.report, crossing, has_agreed, facts)
     }
 }
 
@@ -33,14 +37,21 @@ spec fn is_waiting_to_go(report: Report, direction: Direction) -> Bool {
 }
 
 // By every gauge, at every minute from the earliest start to the latest finish, there's more water
-// than the barge draws plus the margin.
+// than the barge draws plus the margin. A skipper who has agreed to leave is trusted to keep to the
+// limit, unless the report is over it.
 pub spec fn clears_the_bar(
   barge: Barge,
   report: Report,
   crossing: Crossing,
+  has_agreed: Bool,
   facts: Situation,
 ) -> Bool {
-  load = max(crossing.load_t, report.load_at(facts.now, barge, facts.harbour))
+  load = if has_agreed and report.load_t <= crossing.load_t {
+    crossing.load_t
+  } else {
+    max(crossing.load_t, report.load_at(facts.now, barge, facts.harbour))
+  }
+
   (first, last) = (crossing.start - facts.tides.first, crossing.end - facts.tides.first)
   spare = facts.harbour.bar_depth_m.units - facts.harbour.margin_m.units
   crossing.leave_by + barge.passage_min <= crossing.end

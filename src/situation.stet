@@ -3,7 +3,7 @@ import ./book { Clearance }
 import ./fleet { Fleet }
 import ./gauges { Gauges }
 import ./planner { Departure }
-import ./site { Barge, Site }
+import ./site { Barge, Site, Tonnes }
 import ./tide { Table, Water }
 import ./units { Minute, Span }
 
@@ -48,7 +48,7 @@ pub fn Situation.has_fresh_report(self, name: Str) -> Bool {
 }
 
 // Returns none unless the barge is one of the site's, and was last reported needing a crossing.
-pub fn Situation.departure_of(self, name: Str) -> Departure? {
+pub fn Situation.departure_of(self, name: Str, agreed_limit: Tonnes? = none) -> Departure? {
   claim (result is not none)
     == (@harbour.barges.any(each => each.name == name)
       and @fleet.sightings.get(name)?.report.state is some(:loading | :loaded | :outside))
@@ -62,12 +62,21 @@ pub fn Situation.departure_of(self, name: Str) -> Departure? {
       and identical(found.harbour, @harbour)
       and identical(found.water, @water())
       and found.now == @now
+      and found.agreed_limit == agreed_limit
   }
 
   barge = try @harbour.barges.first_where(each => each.name == name)
   report = (try @fleet.sightings.get(name)).report
   direction = try report.state.awaits
-  Departure { harbour: @harbour, water: @water(), barge, report, direction, now: @now }
+  Departure {
+    harbour: @harbour,
+    water: @water(),
+    barge,
+    report,
+    direction,
+    now: @now,
+    agreed_limit,
+  }
 }
 
 // Returns whether another barge is in the channel, with or without advice, and may be during
