@@ -485,3 +485,92 @@ test "a load over the limit, or a deep draft, counts whatever was acknowledged" 
       == (minute == withdrawn_at)
   }
 }
+
+// ## Declaring a barge clear
+
+// Returns what's printed for these events. Birch is outside, and acknowledges everything.
+fn Keeper.beside_birch(edit self, minute: Minute, events: [Event]) -> List<Text> {
+  var lines = @hear(minute, events + [bar_at(minute, 3), report("Birch", minute, :outside, 0)])
+  while @notes.is_awaiting_skipper("Birch") {
+    lines.append(@hear(minute, [:command("ack Birch {@notes.notices["Birch"].number}")]))
+  }
+
+  lines
+}
+
+fn Keeper.is_birch_sent(self) -> Bool { @notes.advice_for("Birch")?.action == :leave_now }
+
+const declared = "Alder is declared clear of the channel."
+
+// Alder was told at minute 0 to be across by 25, and hasn't been heard since.
+fn with_alder_silent(until: Minute) -> Keeper {
+  var keeper = small_keeper(samples.flat_tide(3))
+  expect keeper.beside_birch(0, [report("Alder", 0, :loaded, 1000)])[0].ends_with("by 00:25.")
+  for minute in 1..=until { _ = keeper.beside_birch(minute, []) }
+  keeper
+}
+
+test "a silent barge that's declared clear keeps nobody out, even after a restart" {
+  var keeper = with_alder_silent(30)
+  lines = keeper.beside_birch(30, [:command("clear Alder")])
+  expect lines[0] == declared and keeper.is_birch_sent()
+  expect lines.any(line => line.starts_with("CLEARED: barge Alder was told to leave"))
+  expect keeper.notes.is_awaiting_skipper("Alder")
+
+  keeper.restart(31)
+  _ = keeper.beside_birch(31, [:command("ack Alder {keeper.notes.notices["Alder"].number}")])
+  expect keeper.is_birch_sent() and keeper.notes.advice_for("Alder") is none
+  expect keeper.warned_of == ["barge Alder has no recent report, so it gets no new advice"]
+}
+
+test "a declaration that's refused says why, and changes nothing" {
+  (minute, name, reply) = each(
+    (10, "Alder", "Alder can't be declared clear: its latest report is fresh."),
+    (20, "Alder", "Alder can't be declared clear: its time to be across hasn't come."),
+    (24, "Alder", "Alder can't be declared clear: its time to be across hasn't come."),
+    (20, "Birch", "Birch can't be declared clear: it isn't keeping anyone out of the channel."),
+    (30, "Elm", "There's no barge named Elm."),
+    (30, "", `That isn't a command. Type "ack BARGE NUMBER", "clear BARGE" or "plan".`),
+  )
+  var keeper = with_alder_silent(minute)
+  before = keeper.record()
+  expect keeper.hear(minute, [:command("clear {name}")]) == [reply] and keeper.record() == before
+}
+
+test "a barge can be declared clear as soon as its time has come, and only once" {
+  var keeper = with_alder_silent(24)
+  lines = keeper.hear(25, [:command("clear Alder"), :command("clear Alder")])
+  expect lines[0] == declared and lines[1].ends_with("it isn't keeping anyone out of the channel.")
+}
+
+test "a barge that's declared clear stays so through repeats of its report, until there's news" {
+  var keeper = small_keeper(samples.flat_tide(3))
+  faulty = Fragment { state: :outbound, time: Moment.epoch() }
+  repeat = each(report("Alder", 0, :outbound, 1000), Event.fragment("Alder", faulty, "no draft"))
+  for minute in 0..30 {
+    _ = keeper.beside_birch(minute, [repeat])
+    if minute == 5 {
+      expect keeper.hear(5, [:command("clear Alder")])[0].ends_with("is fresh.")
+    }
+  }
+
+  expect keeper.beside_birch(30, [:command("clear Alder")])[0] == declared
+  expect keeper.is_birch_sent() and not keeper.warned_of.any(line => line.contains("channel"))
+  if each(false, true) { keeper.restart(30) }
+  _ = keeper.beside_birch(31, [repeat])
+  expect keeper.is_birch_sent()
+
+  (dated, state) = each((31, Phase.outbound), (1, Phase.outbound), (0, Phase.inbound))
+  lines = keeper.beside_birch(31, [report("Alder", dated, state, 1000)])
+  expect lines[0].contains("as another barge is in the channel") and not keeper.is_birch_sent()
+}
+
+test "declaring one barge clear frees nothing that another holds" {
+  var keeper = with_birch_sent()
+  _ = keeper.hear(2, [report("Alder", 2, :inbound, 0)])
+  (first, second) = each(("Alder", "Birch"), ("Birch", "Alder"))
+  expect keeper.hear(30, [:command("clear {first}")])[0].contains("is declared clear")
+  expect keeper.sends_cedar(30, 65) is none
+  _ = keeper.hear(65, [:command("clear {second}")])
+  expect keeper.notes.advice_for("Cedar")?.action == :leave_now
+}
