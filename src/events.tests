@@ -29,12 +29,20 @@ type Step =
   | measure(Gauge, level_cm: u8)
   | jam(Gauge)  // it repeats its level, until it's next measured
   | sight(Name, Phase, load_tens: u8, draft: u8)
+  | kill_radio(Name)  // its source repeats its last report, until it's next sighted
+  | clear(Name)
   | acknowledge(Name, notices_ago: u8)
   | poll(silent: Name?)  // every other source answers as it did before
   | pass(minutes: u8, seconds: u8)
   | restart
 
-type Run { subject: Keeper, listener: Listener, jammed: Set<Gauge> = Set() }
+type Run {
+  subject: Keeper,
+  listener: Listener,
+  jammed: Set<Gauge> = Set(),
+  dead_radios: Set<Name> = Set(),
+  declarations: Int = 0,
+}
 
 fn Run.before_any_report(minute: Int) -> Run {
   Run {
@@ -78,8 +86,16 @@ fn Run.play(edit self, step: Step) {
     }
     :jam(gauge) => @jammed.add(gauge)
     :sight(name, state, load_tens, draft) => {
+      @dead_radios.swap_remove(name)
       draft_m = Metres.units(1000 + 10 * Int(draft))
       @sight(name, Report { time, state, load_t: Int(load_tens) % 110 * 10, draft_m })
+    }
+    :kill_radio(name) => @dead_radios.add(name)
+    :clear(name) => {
+      @subject.handle(:command("clear {name.text}"), time)
+      is_accepted = @subject.take_lines() == ["{name.text} is declared clear of the channel."]
+      expect is_accepted == @listener.declare_clear(name.text)
+      if is_accepted { @declarations += 1 }
     }
     :acknowledge(name, notices_ago) => {
       number = @listener.latest_number(name.text) - Int(notices_ago) % 3
@@ -89,7 +105,8 @@ fn Run.play(edit self, step: Step) {
       for gauge in Gauge.all { @measure(gauge, @listener.surge(gauge.name)) }
       for name in Name.all {
         report = @listener.latest_report(name.text) else continue
-        if name != silent { @sight(name, Report { ..report, time }) }
+        if name == silent { continue }
+        @sight(name, if @dead_radios.has(name) { report } else { Report { ..report, time } })
       }
     }
     :pass(minutes, seconds) => @listener.seconds += Int(minutes) % 16 * 60 + Int(seconds) % 60
@@ -112,7 +129,7 @@ test "whatever happens, what's printed keeps the rules" (start: u16, steps: List
 fn likely_step(edit rng: random.Rng) -> Step {
   name = Name.all[rng.below(3)]
   (a, b) = (u8(rng.below(256)), u8(rng.below(256)))
-  match rng.below(101) {
+  match rng.below(116) {
     0 => :restart
     1..=6 => :measure(Gauge.all[rng.below(2)], 127 + a / 2)
     7..=11 => :sight(name, :loading, a, b / 2)
@@ -124,6 +141,8 @@ fn likely_step(edit rng: random.Rng) -> Step {
     55..=66 => :poll(:birch)
     67..=78 => :poll(none)
     100 => :jam(Gauge.all[rng.below(2)])
+    101..=103 => :kill_radio(name)
+    104..=115 => :clear(name)
     else => :pass(a % 8, b)
   }
 }
@@ -132,13 +151,14 @@ test "what's printed keeps the rules through a whole tide of events" (seed: u64)
   set_time_limit(120s)
   var rng = random.new(seed)
   var run = Run(rng.below(1440))
-  for _ in 0..500 { run.play(likely_step(edit rng)) }
+  for _ in 0..600 { run.play(likely_step(edit rng)) }
 }
 
 test "such a run gives the listener plenty to check" {
   var rng = random.new(1), run = Run(0)
-  for _ in 0..1000 { run.play(likely_step(edit rng)) }
+  for _ in 0..1200 { run.play(likely_step(edit rng)) }
   expect run.listener.last_number > 100 and run.listener.departures > 10
+  expect run.declarations > 3
 }
 
 type Seconds = Int where 0 <= it < 60

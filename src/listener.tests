@@ -22,11 +22,14 @@ data Skipper {
   line: Text = "",
   has_answered: Bool = true,
   is_warned_of_shallows: Bool = false,
+  cleared_report: Report? = none,  // its latest when the operator last declared it clear
   booking: Booking? = none,
   sent: List<Booking> = [],  // each time it was told to leave, until that's over and accounted for
 }
 
-fn Skipper.is_in_channel(self) -> Bool { @report?.state is some(:outbound | :inbound) }
+fn Skipper.is_in_channel(self) -> Bool {
+  @report?.state is some(:outbound | :inbound) and @report != @cleared_report
+}
 
 fn Skipper.has_begun(self, booking: Booking) -> Bool {
   booking.is_outbound == (@report?.state is some(:outbound | :at_sea | :outside))
@@ -79,9 +82,24 @@ fn Listener.is_believable(self, level: Int, minute: Minute) -> Bool {
   level - @tides.heights[minute].units <= @harbour.max_surge_m.units
 }
 
-pub fn Listener.note_restart(edit self) { @unread_gauges = Set.of(@streaks.keys()) }
+pub fn Listener.note_restart(edit self) {
+  @unread_gauges = Set.of(@streaks.keys())
+
+  // A new keeper gives its warnings afresh.
+  for _, edit skipper in @skippers { skipper.is_warned_of_shallows = false }
+}
 
 pub fn Listener.see(edit self, name: Str, report: Report) { @skippers[name].report = report }
+
+// Returns whether the keeper has to accept the operator's word that this barge is clear.
+pub fn Listener.declare_clear(edit self, name: Str) -> Bool {
+  skipper = @skippers[name]
+  is_due = (skipper.is_in_channel() or not skipper.sent.is_empty())
+    and @seconds - skipper.last_report().time.seconds() > @harbour.stale_after_s.seconds()
+    and skipper.sent.all(trip => trip.end <= @minute())
+  if is_due { @skippers[name] = Skipper { ..skipper, cleared_report: skipper.report, sent: [] } }
+  is_due
+}
 
 // Checks the lines of one revision, all the advice that's left standing, and the barges under way.
 pub fn Listener.check(edit self, lines: [Text]) {
@@ -89,7 +107,11 @@ pub fn Listener.check(edit self, lines: [Text]) {
   for line in lines { @read(line) }
   for _, skipper in @skippers {
     if skipper.booking is some(booking) { @check_standing(skipper, booking) }
-    if skipper.is_in_channel() { @check_under_way(skipper) }
+    if skipper.is_in_channel() {
+      @check_under_way(skipper)
+    } else {
+      expect not skipper.is_warned_of_shallows
+    }
   }
 }
 
