@@ -2,15 +2,16 @@
 
 ## Open questions about the spec
 - **Should an answer that's nearly JSON put its barge in the channel too?** It doesn't. One that has a bare `NaN` for its draft, as Python writes, or is cut short, or comes with an HTTP error status, leaves the barge where it was, even if it says `inbound`.
-- **What if a barge is told to leave, and then stops answering?** It may be aground in the channel, so nobody else is sent until it reports, however long that takes, and a warning names it. If its radio has failed, take it out of the site file and restart. Should the operator be able to declare it clear instead?
+- **Should `clear` work on a barge whose source keeps repeating `outbound` or `inbound` with no sound time?** It doesn't. Each repeat counts as of the present, so the report is never stale, and one that comes after a `clear` undoes it. The source has to be mended or stopped, or the barge taken out of the site file.
 
 ## What must always hold
 1. No barge is advised to cross unless the predicted depth exceeds its draft plus the margin for the whole passage. Advice that stops meeting that, or whose time to set off has passed, is withdrawn.
-2. No two barges are advised to be in the channel at once. None is told to leave while another is reported there, or was told to leave and isn't accounted for.
+2. No two barges are advised to be in the channel at once. None is told to leave while another is reported there, or was told to leave and isn't accounted for, unless the operator has since declared that barge clear.
 3. While a gauge is stale or stuck, nobody gets new advice. An unchanging level never raises the correction.
 4. Withdrawn advice never comes back, whatever is acknowledged, and even after a restart.
 5. No barge is told to leave while its skipper has a change to acknowledge.
 6. The plan loads one barge at a time, and shows every stretch in which it has no barge loading at the dredger.
+7. Declaring a barge clear frees nothing that another holds, and revives no advice.
 
 ## Other rules
 - Advice is printed, for someone or something to pass on to the skipper.
@@ -28,9 +29,11 @@
 - A barge that reports `loading` is taken to have gone on loading at the full rate since that report. But while its "leave now" stands and is acknowledged, it's taken to have stopped at that limit, unless its latest report shows more. Once that notice ends, loading is supposed from the report again. A measured draft always counts.
 - A barge that has gone over its limit, or even its capacity, is sent with what it has aboard, if there's water for that.
 - Advice lapses when the leeway runs out. That skipper gets no more until the withdrawal is acknowledged.
-- A barge that was told to leave keeps its time in the channel, even if the advice is withdrawn or was never acknowledged. It gets as long again each time that runs out, until a report accounts for it: one that shows it has set off, or is dated at least a minute after its time to set off ran out. If it reports that it stayed, the next is sent once its booking ends, even if its skipper hasn't acknowledged the withdrawal.
+- A barge that was told to leave keeps its time in the channel, even if the advice is withdrawn or was never acknowledged. It gets as long again each time that runs out, until it's declared clear, or a report accounts for it: one that shows it has set off, or is dated at least a minute after its time to set off ran out. If it reports that it stayed, the next is sent once its booking ends, even if its skipper hasn't acknowledged the withdrawal.
 - If the keeper's clock is set back to before a booking's start, its "leave now" is withdrawn. A barge that holds the channel keeps it until the clock reaches the end of its booking again.
-- A barge that's reported in the channel keeps others out until it's reported clear, one passage at a time, whether or not it was advised. One that has never reported is taken to be clear of it.
+- A barge that's reported in the channel keeps others out until it's reported or declared clear, one passage at a time, whether or not it was advised. One that has never reported is taken to be clear of it.
+- A declaration ends with any later-dated report, even one from before it was typed, and also with a report of the same date that gives another state.
+- Declaring a barge clear leaves its notice as it is, so a booking that it's waiting for stays its own until that lapses or is withdrawn. The board goes on showing the state that it last reported.
 - A barge that's under way has no advice to withdraw. If it's reported in the channel and its water falls short, by the readings since the keeper started, there's a warning.
 - A barge whose report is stale gets no new advice, and is left out of the plan.
 - A gauge that has never been read is stale. A reading or a report is refused if it's dated over a minute ahead, and ignored if a later one is known. A faulty answer that puts its barge in the channel is ignored only if its own time is sound, and a later report is known.

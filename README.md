@@ -18,7 +18,7 @@ It prints lines like these, each after the time. All times are in UTC.
     Alder #3 WITHDRAWN: #1, as its window has closed. Don't load or set off.
     Alder #4 KEEP LOADING up to 829 t, and expect to cross outbound at 05:41.
 
-A barge's latest notice replaces all its earlier ones, and only LEAVE NOW lets it cross. Type `ack Alder 4` to acknowledge a notice for a skipper. Type `plan` to see each barge's windows and the plan, which are also kept in board.txt in the state folder. Ctrl-C withdraws all advice and stops the keeper.
+A barge's latest notice replaces all its earlier ones, and only LEAVE NOW lets it cross. Type `ack Alder 4` to acknowledge a notice for a skipper. Type `clear Alder` to declare a silent barge clear of the channel. Type `plan` to see each barge's windows and the plan, which are also kept in board.txt in the state folder. Ctrl-C withdraws all advice and stops the keeper.
 
 If its output isn't read for five seconds, the board says HELD UP in place of any advice, until the keeper can go on. A board that can't be updated is removed. A kill, or a disk that refuses even that, leaves the last board up, so check the time at its top.
 
@@ -60,15 +60,17 @@ A barge's `state` goes round `queued`, `loading`, `loaded`, `outbound`, `at_sea`
 
 Either can send a barge aground. A second gauge that works prevents that, and a smaller `max_surge_m` limits it.
 
-**A barge whose answer is faulty** is warned of. If the answer is JSON, and its `state` is `outbound` or `inbound`, the barge is in the channel, whatever else is wrong or missing. That counts as of the answer's own time if that's sound, and else as of the present, and acknowledges nothing. Only a sound report takes the barge out again. Any other faulty answer, or silence, leaves a barge where it was.
+**A barge whose answer is faulty** is warned of. If the answer is JSON, and its `state` is `outbound` or `inbound`, the barge is in the channel, whatever else is wrong or missing. That counts as of the answer's own time if that's sound, and else as of the present, and acknowledges nothing. Only a sound report, or `clear`, takes the barge out again. Any other faulty answer, or silence, leaves a barge where it was.
+
+**A barge whose radio is dead** keeps others out for as long as it may be in the channel. An operator who can see that it isn't types `clear BARGE`. That's accepted only if the barge is keeping others out, its latest report is stale, and any time that it was told to be across by has come. The barge then keeps nobody out, even after a restart. Its old report changes nothing if it's polled again, and a later-dated one counts as usual. It still gets no advice while its report is stale, and still owes any acknowledgement.
 
 ## What's proved
 The keeper revises its advice after each batch of news, and on the minute. Whatever it has heard, this holds after each revision (src/rules.stet, and the claims in src/keeper.stet):
 - Every advised crossing has more water than the barge's draft plus the margin, at every minute from its earliest start to its latest finish. For a barge that's told to leave, that includes the present minute. The water is the site's bar depth plus the table, as corrected by each gauge in turn. The draft is no less than the barge's build or its measured draft gives at the loading limit, or at what the dredger can have put aboard by now, if that's more. But a skipper who has acknowledged a standing LEAVE NOW is taken to have stopped at its limit, unless the barge's latest report shows more.
 - No barge was told to load beyond its capacity, or to leave with a limit below the load that it had reported.
 - Advice only stands while there's still time to set off, and the barge was last reported waiting for that crossing.
-- A barge is only told to leave once its booking has begun. No booking that has begun stands while another of the site's barges was last reported in the channel, or another that was told to leave still holds it.
-- A barge that's told to leave holds the channel until its time is over, and it's accounted for. That takes a report that it has set off, a report from at least a minute after its time to set off ran out, or its removal from the site file.
+- A barge is only told to leave once its booking has begun. No booking that has begun stands while another of the site's barges was last reported in the channel and hasn't been declared clear since, or another that was told to leave still holds it.
+- A barge that's told to leave holds the channel until its time is over, and it's accounted for. That takes a report that it has set off, a report from at least a minute after its time to set off ran out, the operator's `clear`, or its removal from the site file.
 - If any gauge is stale or stuck, the revision issued nothing but withdrawals. Nor did a barge whose report is stale get anything else.
 - No barge was told to leave while its latest notice was unacknowledged. Setting off when told to counts as acknowledging.
 - Every new notice that stands has its line among those to be printed. A notice only ends without one when its barge sets off as it was told to.
@@ -78,6 +80,7 @@ This holds at all times:
 - A notice that has been withdrawn or replaced never stands again. No acknowledgement, report, reading or command changes anyone's advice, other than through the next revision.
 - The latest reading or report is kept under its own source's name, unless it's dated in the future, or is a reading that's too high or outside the table. A barge's latest word that it's in the channel is kept even if it's dated in the future, or is all that was read of its answer. A report can only acknowledge its own barge's notice, by number.
 - A reading that repeats its gauge's level never raises the correction. A gauge becomes stuck, and stops being so, just as described above.
+- A `clear` takes effect on just the three conditions above, and only for the barge that it names. It changes no notice or report, and lasts until a report with another time or state is kept.
 - A start withdraws all the advice in the record. It keeps who holds the channel, who owes an acknowledgement, and each gauge's run of one level. The record is saved after each revision, before its lines are printed.
 - The plan covers 24 hours, and never has two barges loading at once. Its gaps are exactly the minutes in which it has none.
 

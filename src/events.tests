@@ -29,7 +29,7 @@ type Step =
   | measure(Gauge, level_cm: u8)
   | jam(Gauge)  // it repeats its level, until it's next measured
   | sight(Name, Phase, load_tens: u8, draft: u8)
-  | kill_radio(Name)  // its source repeats its last report, until it's next sighted
+  | kill_radio(Name, last: Phase?, minutes: u8)  // its source then repeats its last report
   | clear(Name)
   | acknowledge(Name, notices_ago: u8)
   | poll(silent: Name?)  // every other source answers as it did before
@@ -40,7 +40,7 @@ type Run {
   subject: Keeper,
   listener: Listener,
   jammed: Set<Gauge> = Set(),
-  dead_radios: Set<Name> = Set(),
+  radio_dead_until: Map<Name, Moment> = Map(),
   declarations: Int = 0,
 }
 
@@ -72,7 +72,9 @@ fn Run.measure(edit self, gauge: Gauge, surge_mm: Int) {
   @subject.handle(:reading(gauge.name, Reading { time: units.moment_of(minute), level_m }), @now())
 }
 
-fn Run.sight(edit self, name: Name, report: Report) {
+fn Run.sight(edit self, name: Name, sent: Report) {
+  is_dead = @radio_dead_until.get(name) is some(end) and @now() < end
+  report = if is_dead { @listener.latest_report(name.text) else return } else { sent }
   @listener.see(name.text, report)
   @subject.handle(:report(name.text, report), @now())
 }
@@ -86,11 +88,13 @@ fn Run.play(edit self, step: Step) {
     }
     :jam(gauge) => @jammed.add(gauge)
     :sight(name, state, load_tens, draft) => {
-      @dead_radios.swap_remove(name)
       draft_m = Metres.units(1000 + 10 * Int(draft))
       @sight(name, Report { time, state, load_t: Int(load_tens) % 110 * 10, draft_m })
     }
-    :kill_radio(name) => @dead_radios.add(name)
+    :kill_radio(name, last, minutes) => {
+      if last is some(state) { @sight(name, Report { time, state, load_t: 0, draft_m: 1 }) }
+      @radio_dead_until[name] = time + 1m * Int(minutes)
+    }
     :clear(name) => {
       @subject.handle(:command("clear {name.text}"), time)
       is_accepted = @subject.take_lines() == ["{name.text} is declared clear of the channel."]
@@ -105,8 +109,7 @@ fn Run.play(edit self, step: Step) {
       for gauge in Gauge.all { @measure(gauge, @listener.surge(gauge.name)) }
       for name in Name.all {
         report = @listener.latest_report(name.text) else continue
-        if name == silent { continue }
-        @sight(name, if @dead_radios.has(name) { report } else { Report { ..report, time } })
+        if name != silent { @sight(name, Report { ..report, time }) }
       }
     }
     :pass(minutes, seconds) => @listener.seconds += Int(minutes) % 16 * 60 + Int(seconds) % 60
@@ -141,8 +144,8 @@ fn likely_step(edit rng: random.Rng) -> Step {
     55..=66 => :poll(:birch)
     67..=78 => :poll(none)
     100 => :jam(Gauge.all[rng.below(2)])
-    101..=103 => :kill_radio(name)
-    104..=115 => :clear(name)
+    101..=102 => :kill_radio(name, if b < 128 { :inbound } else { none }, a / 3)
+    103..=115 => :clear(name)
     else => :pass(a % 8, b)
   }
 }

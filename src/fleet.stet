@@ -35,7 +35,16 @@ pub data Fragment {
 } where state is :outbound | :inbound
 
 // A barge's latest report, and when it was first reported in that phase.
-pub data Sighting { report: Report, since: Moment }
+pub data Sighting {
+  report: Report,
+  since: Moment,
+  // The operator has said that it's clear of the channel, whatever this report says.
+  is_declared_clear: Bool = false,
+}
+
+pub fn Sighting.is_in_channel(self) -> Bool {
+  @report.state.makes is not none and not @is_declared_clear
+}
 
 pub data DatedInFuture {}
 
@@ -96,12 +105,17 @@ pub fn Fleet.record_fragment(edit self, name: Str, fragment: Fragment, now: Mome
 }
 
 fn Fleet.keep(edit self, name: Str, report: Report) {
-  var since = report.time
+  var since = report.time, is_declared_clear = false
   if @sightings.get(name) is some(known) and known.report.state == report.state {
     since = min(since, known.since)
+    is_declared_clear = known.is_declared_clear and known.report.time == report.time
   }
 
-  @sightings[name] = Sighting { report, since }
+  @sightings[name] = Sighting { report, since, is_declared_clear }
+}
+
+pub fn Fleet.declare_clear(edit self, name: Str) {
+  if edit @sightings.get(name) is some(sighting) { sighting.is_declared_clear = true }
 }
 
 // Returns the barge's sighting if it's recent enough to plan by.
@@ -152,13 +166,13 @@ pub fn Report.tonnes_below(self, draft: Metres, barge: Barge) -> Int {
 // Returns the time for which a barge that's in the channel keeps others out. Until it's reported
 // clear, however late that is, it's given one more passage each time that one runs out.
 pub fn Sighting.time_in_channel(self, barge: Barge, now: Moment) -> Span? {
-  claim (result is none) == (@report.state is not :outbound | :inbound)
+  claim (result is none) == (@is_declared_clear or @report.state is not :outbound | :inbound)
   claim if result is some(span) { span.start <= units.minute_of(now) < span.end }
   claim if result is some(span) {
     span.start == min(units.minute_of(@since), units.minute_of(now))
       and span.start + barge.passage_min <= span.end <= units.minute_of(now) + barge.passage_min
   }
 
-  if @report.state.makes is none { return none }
+  if not @is_in_channel() { return none }
   units.renewed_span(units.minute_of(@since), barge.passage_min, units.minute_of(now))
 }

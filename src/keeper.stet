@@ -4,13 +4,14 @@ import json { Json }
 import ./adviser
 import ./board { Shortage }
 import ./book { Book, Notice }
-import ./fleet { Fleet, Fragment, Report }
+import ./fleet { Fleet, Fragment, Report, Sighting }
 import ./gauges { Gauges, Reading, Run }
 import ./outlook
 import ./rules
 import ./site { Site }
 import ./situation { Situation }
 import ./tide { Table }
+import ./units
 import ./warnings
 import ./wording
 
@@ -60,8 +61,11 @@ pub type Keeper {
     identical(@harbour, old @harbour) and identical(@tides, old @tides)
   }
   claim every method { book.revives_nothing(old @notes, @notes) }
-  // What a revision has left stays as it is until the next, whatever is heard or typed.
+  // The notices that a revision has left stay until the next, whatever is heard or typed.
   claim every method except [think] { rules.says_the_same(old @notes, @notes) }
+  claim every method except [think, handle, obey, declare_clear] {
+    @notes.clearances == old @notes.clearances
+  }
 
 // Nobody was watching the tide since the record was saved, so any advice in it is withdrawn.
 pub fn Keeper.start(take harbour: Site, take tides: Table, record: Record, now: Moment) -> Keeper {
@@ -107,7 +111,7 @@ pub fn Keeper.record(self) -> Record {
 
 // Takes in one event. What follows from it is left to `think`, which can do so for many at once.
 pub fn Keeper.handle(edit self, event: Event, now: Moment) {
-  // What's known of a source only changes to what that source has just said.
+  // What's known of a source only changes to what that source has just said, or by `clear`.
   claim every name: Text {
     if event is :reading(gauge, reading) and gauge == name {
       @gauges.has_taken_in(old @gauges, name, reading, @harbour, @tides, now)
@@ -125,6 +129,28 @@ pub fn Keeper.handle(edit self, event: Event, now: Moment) {
       or (event is :fragment(barge, fragment, _)
         and barge == name
         and @knows_fragment(name, fragment, now))
+      or (old self).accepts_clear(event, name, now)
+  }
+
+  // Only an accepted `clear` ends a clearance, and then only those of the barge that it names.
+  claim every held in old @notes.clearances {
+    @notes.clearances.has(held) == not (old self).accepts_clear(event, held.barge, now)
+  }
+
+  claim every held in @notes.clearances { (old @notes).clearances.has(held) }
+
+  // A declaration leaves the barge's report as it was, and lasts until one with another time or
+  // state is kept.
+  claim every name, sighting in @fleet.sightings {
+    earlier = (old @fleet).sightings.get(name)
+    if (old self).accepts_clear(event, name, now) {
+      earlier is some(was) and sighting == Sighting { ..was, is_declared_clear: true }
+    } else {
+      sighting.is_declared_clear
+        == (earlier is some(was)
+          and was.is_declared_clear
+          and (was.report.time, was.report.state) == (sighting.report.time, sighting.report.state))
+    }
   }
 
   // An unchanging level never raises the correction.
@@ -173,7 +199,7 @@ pub fn Keeper.handle(edit self, event: Event, now: Moment) {
       @fleet.record_fragment(name, fragment, now)
     }
     :no_answer(source, reason) => @troubles[source] = reason
-    :command(line) => @obey(line)
+    :command(line) => @obey(line, now)
   }
 }
 
@@ -197,6 +223,14 @@ spec fn Keeper.knows_fragment(self, name: Str, fragment: Fragment, now: Moment) 
   @fleet.sightings.get(name)?.report is some(kept)
     and kept.state == fragment.state
     and kept.time == if fragment.time is some(own) and own - now <= 1m { own } else { now }
+}
+
+spec fn Keeper.accepts_clear(self, event: Event, name: Str, now: Moment) -> Bool {
+  event is :command(line)
+    and line.words().list() is ["clear", named]
+    and named == name
+    and @is_barge(name)
+    and rules.may_be_declared_clear(name, @notes, @situation(now))
 }
 
 fn Keeper.record_reading(edit self, name: Str, reading: Reading, now: Moment) {
@@ -225,20 +259,51 @@ fn Keeper.record_report(edit self, name: Str, report: Report, now: Moment) {
   if acknowledged is some(number) { @acknowledge(name, number) }
 }
 
-fn Keeper.obey(edit self, line: Str) {
+fn Keeper.obey(edit self, line: Str, now: Moment) {
   match line.words().list() {
     [] => {}
     ["plan"] => @is_plan_wanted = true
     ["ack", name, digits] if digits.trim_prefix("#").to_int() is some(number) =>
       @acknowledge(name, number)
-    else => @lines.push("That isn't a command. Type \"ack BARGE NUMBER\" or \"plan\".")
+    ["clear", name] => @declare_clear(name, now)
+    else => @lines.push(`That isn't a command. Type "ack BARGE NUMBER", "clear BARGE" or "plan".`)
   }
 }
 
 fn Keeper.acknowledge(edit self, name: Str, number: Int) {
-  if not @is_barge(name) { return @lines.push("There's no barge named {name}.") }
+  if not @is_barge(name) { return @lines.push(wording.no_such_barge(name)) }
   receipt = @notes.acknowledge(name, number)
   @lines.push(wording.receipt_line(name, number, receipt, @notes.notices.get(name)))
+}
+
+fn Keeper.declare_clear(edit self, name: Str, now: Moment) {
+  if not @is_barge(name) { return @lines.push(wording.no_such_barge(name)) }
+  if @refusal_to_clear(name, now) is some(refusal) {
+    return @lines.push("{name} can't be declared clear: {refusal.reason}.")
+  }
+
+  @fleet.declare_clear(name)
+  @notes.drop_past_clearances(units.minute_of(now), held => held.barge == name)
+  @lines.push("{name} is declared clear of the channel.")
+}
+
+table Refusal    | reason: Str {
+  not_in_the_way | "it isn't keeping anyone out of the channel"
+  fresh_report   | "its latest report is fresh"
+  too_soon       | "its time to be across hasn't come"
+}
+
+fn Keeper.refusal_to_clear(self, name: Str, now: Moment) -> Refusal? {
+  claim (result is none) == rules.may_be_declared_clear(name, @notes, @situation(now))
+
+  facts = @situation(now)
+  has_time_left =
+    @notes.clearances.any(held => held.barge == name and held.span.end > facts.minute())
+  is_missing = @notes.clearances.any(held => held.barge == name and not facts.accounts_for(held))
+  is_in_channel = @fleet.sightings.get(name)?.is_in_channel() == true
+  if not (has_time_left or is_missing or is_in_channel) { return :not_in_the_way }
+  if facts.has_fresh_report(name) { return :fresh_report }
+  if has_time_left { :too_soon } else { none }
 }
 
 fn Keeper.is_barge(self, name: Str) -> Bool { @harbour.barges.any(barge => barge.name == name) }

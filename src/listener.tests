@@ -24,6 +24,7 @@ data Skipper {
   is_warned_of_shallows: Bool = false,
   cleared_report: Report? = none,  // its latest when the operator last declared it clear
   booking: Booking? = none,
+  booked_load: Int = 0,
   sent: List<Booking> = [],  // each time it was told to leave, until that's over and accounted for
 }
 
@@ -33,6 +34,13 @@ fn Skipper.is_in_channel(self) -> Bool {
 
 fn Skipper.has_begun(self, booking: Booking) -> Bool {
   booking.is_outbound == (@report?.state is some(:outbound | :at_sea | :outside))
+}
+
+// Inbound advice prints no limit. It's for what's aboard, or for the load of a booking that it
+// keeps.
+fn Skipper.load_for(self, next: Booking?) -> Int {
+  booking = next else return 0
+  if booking.is_outbound { booking.limit } else { max(@booked_load, @last_report().load_t) }
 }
 
 fn Skipper.last_report(self) -> Report { @report else panic("{@barge.name} hasn't reported") }
@@ -97,7 +105,10 @@ pub fn Listener.declare_clear(edit self, name: Str) -> Bool {
   is_due = (skipper.is_in_channel() or not skipper.sent.is_empty())
     and @seconds - skipper.last_report().time.seconds() > @harbour.stale_after_s.seconds()
     and skipper.sent.all(trip => trip.end <= @minute())
-  if is_due { @skippers[name] = Skipper { ..skipper, cleared_report: skipper.report, sent: [] } }
+  if is_due {
+    @skippers[name] = Skipper { ..skipper, cleared_report: skipper.report, sent: [] }
+  }
+
   is_due
 }
 
@@ -154,10 +165,12 @@ fn Listener.read(edit self, line: Str) {
   booking = @booking_in(line, skipper.barge)
   if words[2] != "WITHDRAWN:" { @check_new_advice(skipper, booking) }
   if line.contains("as its window has closed") {
-    expect skipper.booking is some(lost) and not @has_water(skipper, lost)
+    expect skipper.booking is some(lost)
+      and not @has_water(skipper, Booking { ..lost, limit: skipper.booked_load })
   }
 
-  @skippers[name] = Skipper { ..skipper, number, line, has_answered: false, booking }
+  booked_load = skipper.load_for(booking)
+  @skippers[name] = Skipper { ..skipper, number, line, has_answered: false, booking, booked_load }
   if booking is some(trip) and trip.is_go {
     @skippers[name].sent.push(trip)
     @departures += 1

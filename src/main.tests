@@ -422,6 +422,49 @@ test "whatever is wrong with an answer from the channel, nobody is sent to meet 
   })
 }
 
+// ## A dead radio
+
+test "a barge that's declared clear frees the channel at once, and a kill doesn't undo that" {
+  in_harbour(() => {
+    state = each("loaded", "outbound")
+    Peers.answers["alder"] =
+      `{"time":"2027-03-01T09:00:00Z","state":"` + state + `","load_t":1000,"draft_m":3}`
+    first = start_command(arguments)
+    expect not is_sent(first, "Birch", 30m)
+    first.type_text("clear Alder\n")
+    expect soon_says(first, "Z Alder is declared clear of the channel.\n", 1s)
+    expect has_said(first, "LEAVE NOW inbound: set off before 09:35")
+    first.signal(:kill)
+
+    expect is_sent(start_command(arguments), "Birch", 1m)
+  })
+}
+
+test "a barge whose radio comes back just as it's declared clear ends up holding the channel" {
+  in_harbour(() => {
+    Peers.answers["alder"] = `"state":"outbound","load_t":1000,"draft_m":3`
+    process = start_command(arguments)
+    expect soon_says(process, "Birch #1 WAIT")
+    set_peer("alder", :down)
+    expect not is_sent(process, "Birch", 3m)
+    wait(10s)
+
+    set_peer("alder", :ok)
+    sim.set_max_delay(50ms)
+    pause = each(19s, 20s, 21s)
+    simulate(only: [], () => {
+      wait(pause)
+      process.type_text("clear Alder\n")
+      wait(5s)
+    })
+
+    expect has_said(process, "Alder is declared clear") != has_said(process, "report is fresh")
+    expect read_file("state/board.txt") is some(board)
+      and board.contains("barge Alder is in the channel")
+      and not board.contains("LEAVE NOW")
+  })
+}
+
 // ## Extra decimals
 
 // Returns the words on the board, once the gauge and Alder have answered with these figures.

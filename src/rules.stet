@@ -95,7 +95,8 @@ spec fn can_be_obeyed(name: Str, advice: Advice, facts: Situation) -> Bool {
 
 // ## The channel
 
-// Once a barge's booking has begun, no other is reported in the channel, or holds a clearance.
+// Once a barge's booking has begun, no other holds a clearance, or is reported in the channel
+// without having been declared clear since.
 pub spec fn keeps_apart(notes: Book, facts: Situation) -> Bool {
   every name, notice in notes.notices {
     if notice.content is :advice(advice) and advice.crossing.start <= facts.minute() {
@@ -103,6 +104,7 @@ pub spec fn keeps_apart(notes: Book, facts: Situation) -> Bool {
         and every other in facts.harbour.barges {
           other.name == name
             or facts.fleet.sightings.get(other.name)?.report.state is not some(:outbound | :inbound)
+            or facts.fleet.sightings.get(other.name)?.is_declared_clear == true
         }
     }
   }
@@ -126,6 +128,21 @@ spec fn is_accounted_for(held: Clearance, facts: Situation) -> Bool {
 spec fn has_set_off(name: Str, direction: Direction, facts: Situation) -> Bool {
   facts.fleet.sightings.get(name) is some(sighting)
     and (direction == :outbound) == (sighting.report.state is :outbound | :at_sea | :outside)
+}
+
+// The barge is keeping others out, its report is stale, and each time to be across by has come.
+pub spec fn may_be_declared_clear(name: Str, notes: Book, facts: Situation) -> Bool {
+  latest = facts.fleet.sightings.get(name)
+  is_in_channel =
+    latest?.report.state is some(:outbound | :inbound) and latest?.is_declared_clear == false
+  is_missing = any held in notes.clearances {
+    held.barge == name and not is_accounted_for(held, facts)
+  }
+
+  (is_in_channel or is_missing)
+    and not (latest is some(sighting)
+      and -1m <= facts.now - sighting.report.time <= facts.harbour.stale_after_s)
+    and every held in notes.clearances { held.barge != name or held.span.end <= facts.minute() }
 }
 
 // A barge is only told to leave once its booking has begun, and then it holds a clearance.
@@ -168,9 +185,9 @@ pub spec fn advises_no_silent_barge(before: Book, after: Book, facts: Situation)
   }
 }
 
-// Nothing has changed but what's acknowledged.
+// No notice has changed, but for being acknowledged.
 pub spec fn says_the_same(before: Book, after: Book) -> Bool {
-  after.clearances == before.clearances and every name: Text {
+  every name: Text {
     after.notices.get(name)?.content == before.notices.get(name)?.content
       and after.notices.get(name)?.number == before.notices.get(name)?.number
   }

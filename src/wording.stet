@@ -44,3 +44,5 @@ pub fn receipt_line(barge: Str, number: Int, receipt: Receipt, latest: Notice?) 
     }
   }
 }
+
+pub fn no_such_barge(name: Str) -> Text { "There's no barge named {name}." }
