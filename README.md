@@ -87,17 +87,17 @@ This holds at all times:
 The proofs stop at what the keeper is told. They don't cover a wrong table, reading or report, an answer that's lost, a surge that grows during a passage, a barge that loads past an acknowledged limit unheard, the water under a barge that's late, or a barge that sets off without advice, or after its time, and doesn't report it. Nor do they show that the keeper never crashes.
 
 ## What's only tested
-- That advice is given at all, and is good: the choice of load and time.
+- That advice is given at all, and is good: the choice of load and time, and that a window is only said to have closed when the water is short.
 - That the plan is a fair forecast: which loadings it has, that the dredger can keep up with them, and that its crossings don't overlap.
-- Reading the site file, the table and the answers, including what's salvaged from a faulty one, and which source each URL's answer is put down to. A reading between two minutes is proved to be compared with a height between theirs, but which height is only tested.
+- Reading the site file, the table and the answers, including their rounding and what's salvaged from a faulty one, and which source each URL's answer is put down to. A reading between two minutes is proved to be compared with a height between theirs, but which height is only tested.
 - That a typed `ack` acknowledges only the notice that it names.
 - The wording of each line, that lines reach the output and in order, and the reminders and warnings.
 - The board, with its windows, and that it's taken down when the keeper stops or is held up.
 - Polling, passing every event on, revising on the minute, signals, and the file that carries the record over a kill or a power cut.
 
-Among the tests are two-day trials in a simulated harbour, whose skippers do what's printed, some with a barge that's late, slow or silent. Generated tests play events in any order on a moving tide, and check by their own sums the limit and times in the advice that's printed, and all that's left standing. The built program is run with 100 barges and a ten-year table.
+Among the tests are two-day trials in a simulated harbour, whose skippers do what's printed, some with a barge that's late, slow or silent. Generated tests play events in any order on a moving tide, with stuck gauges and dead radios, and check by their own sums the limit and times in the advice that's printed, and all that's left standing. The built program is run with 100 barges and a ten-year table.
 
 ## What's checked as it runs
-The site file, the table and each source's answer are refused if they're malformed or out of range. The record is refused if its bookings overlap, or it would use a standing notice's number again.
+The site file, the table and each source's answer are refused if they're malformed or out of range, apart from a barge's word that it's in the channel. The record is refused if its bookings overlap, or it would use a standing notice's number again.
 
 NOTES.md has the decisions that were made where the spec is silent.

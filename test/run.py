@@ -128,6 +128,10 @@ def test_a_large_site(harbour):
         keeper.wait_for(r"B99 #100 ")
         keeper.type("ack B99 100")
         keeper.wait_for("B99 acknowledged #100")
+        for name in harbour.barges:
+            keeper.type(f"clear {name}")
+        keeper.wait_for("B0 can't be declared clear: its latest report is fresh")
+        keeper.wait_for("B99 can't be declared clear: it isn't keeping anyone out")
 
 
 test_a_falling_tide(Harbour(int(os.environ["PORT"])))
