@@ -129,7 +129,7 @@ pub fn Keeper.handle(edit self, event: Event, now: Moment) {
       or (event is :fragment(barge, fragment, _)
         and barge == name
         and @knows_fragment(name, fragment, now))
-      or (old self).accepts_clear(event, name, now)
+      or ((old self).accepts_clear(event, name, now) and @fleet.sightings.has(name))
   }
 
   // Only an accepted `clear` ends a clearance, and then only those of the barge that it names.
