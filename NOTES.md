@@ -1,8 +1,7 @@
 # Notes
 
 ## Open questions about the spec
-- **Should an answer that's nearly JSON put its barge in the channel too?** It doesn't. One that has a bare `NaN` for its draft, as Python writes, or is cut short, or comes with an HTTP error status, leaves the barge where it was, even if it says `inbound`.
-- **Should `clear` work on a barge whose source keeps repeating `outbound` or `inbound` with no sound time?** It doesn't. Each repeat counts as of the present, so the report is never stale, and one that comes after a `clear` undoes it. The source has to be mended or stopped, or the barge taken out of the site file.
+None.
 
 ## What must always hold
 1. No barge is advised to cross unless the predicted depth exceeds its draft plus the margin for the whole passage. Advice that stops meeting that, or whose time to set off has passed, is withdrawn.
@@ -12,6 +11,9 @@
 5. No barge is told to leave while its skipper has a change to acknowledge.
 6. The plan loads one barge at a time, and shows every stretch in which it has no barge loading at the dredger.
 7. Declaring a barge clear frees nothing that another holds, and revives no advice.
+8. No advised crossing overlaps a closure, and no "leave now" stands while one is in force. One that's until further notice counts for as long as it's planned to last.
+9. A closure ends only at its UNTIL, or by `open` with its own number, even across a restart. No closure's number is used twice.
+10. Ending a closure revives no advice, and frees nothing that a barge or another closure holds.
 
 ## Other rules
 - Advice is printed, for someone or something to pass on to the skipper.
@@ -23,7 +25,8 @@
 - A change takes effect whether or not it's acknowledged, and is repeated until it is. Setting off when told to leave counts as acknowledging that.
 - No water is kept for a barge beyond its booking. One that's late or slow has only the margin, so `passage_min` should be the slowest passage.
 - A barge is loaded, and sent, so as to carry the most tonnes for each minute of its round. On the ebb that can mean leaving part-loaded.
-- The channel goes to whoever books it first, in either direction, and among barges that ask together, in the site file's order. A booking lasts the leeway plus the passage, and all of it counts as time on the bar.
+- The channel goes to whoever books it first, in either direction, and no barge takes another's standing booking. Barges that ask together choose in the order in which their first windows end, by water alone and what they've reported aboard. Those with no window, or one that outlasts the plan, come last, and ties go by the site file.
+- A booking lasts the leeway plus the passage, and all of it counts as time on the bar.
 - A booking that still holds is changed only for a gain of over 3%. Slow loading counts against it only once it's due.
 - The reserve is given up if there's no crossing with it, or for a gain of 25%, such as catching a tide. That's only to carry what's aboard, and never to load more.
 - A barge that reports `loading` is taken to have gone on loading at the full rate since that report. But while its "leave now" stands and is acknowledged, it's taken to have stopped at that limit, unless its latest report shows more. Once that notice ends, loading is supposed from the report again. A measured draft always counts.
@@ -38,7 +41,12 @@
 - A barge whose report is stale gets no new advice, and is left out of the plan.
 - A gauge that has never been read is stale. A reading or a report is refused if it's dated over a minute ahead, and ignored if a later one is known. A faulty answer that puts its barge in the channel is ignored only if its own time is sound, and a later report is known.
 - If such an answer's load or draft can't be read, the board and the warning of shallow water go by the last that the barge gave, or else take it to be empty. The answer's `acknowledged` is ignored, but it can show that the barge has set off as told, which ends that notice as usual.
+- An answer that's only nearly JSON, as with a bare `NaN` or one that's cut short, or that comes with an HTTP error status, leaves its barge where it was, even if it says `inbound`.
+- A source that keeps repeating `outbound` or `inbound` with no sound time is never stale, so `clear` is refused, or undone by the next poll.
 - `acknowledged` in a report counts only when it changes, so a notice can't be acknowledged before it's issued.
+- A booking may end as a closure begins, or begin as one ends. Advice that a closure overlaps is withdrawn at once, even while a gauge is stale.
+- A closure that's until further notice is planned as lasting an hour from its start, and gets another hour each time that runs out.
+- A barge that's under way doesn't prevent a closure. It's warned of while the time for which it keeps others out overlaps one.
 - Nothing is predicted beyond the tide table, and its end is warned of a day ahead. A new table or site file takes a restart.
 - A stop or a restart withdraws all advice. The keeper won't start on a record that it can't read, or beside another that uses the same state folder. The record has no checksum, so a changed number or a lost field may go unnoticed.
 - The plan supposes that one barge follows another at the dredger with no delay, and that advice will be given and taken on time, even while a gauge is stale. It also supposes that an overdue or silent barge will have left the channel by the end of the time that it now holds, and that one that's overdue at sea is about to reach the bar. A phase is timed from the first report of it, even across a silence or a restart.
