@@ -60,9 +60,11 @@ A barge's `state` goes round `queued`, `loading`, `loaded`, `outbound`, `at_sea`
 
 Either can send a barge aground. A second gauge that works prevents that, and a smaller `max_surge_m` limits it.
 
-**A barge whose answer is faulty** is warned of. If the answer is JSON, and its `state` is `outbound` or `inbound`, the barge is in the channel, whatever else is wrong or missing. That counts as of the answer's own time if that's sound, and else as of the present, and acknowledges nothing. Only a sound report, or `clear`, takes the barge out again. Any other faulty answer, or silence, leaves a barge where it was.
+**A barge whose answer is faulty** is warned of. If the answer is JSON, and its `state` is `outbound` or `inbound`, the barge is in the channel, whatever else is wrong or missing. That counts as of the answer's own time if that's sound, and else as of the present, and acknowledges nothing. Only a sound report, or `clear`, takes the barge out again. Any other faulty answer, or silence, leaves a barge where it was. That includes an answer that has a bare `NaN`, as Python writes, or is cut short, or comes with an HTTP error status, even if it says `inbound`. Another barge could then be sent to meet it.
 
 **A barge whose radio is dead** keeps others out for as long as it may be in the channel. An operator who can see that it isn't types `clear BARGE`. That's accepted only if the barge is keeping others out, its latest report is stale, and any time that it was told to be across by has come. The barge then keeps nobody out, even after a restart. Its old report changes nothing if it's polled again, and a later-dated one counts as usual. It still gets no advice while its report is stale, and still owes any acknowledgement.
+
+`clear` is no help if the source keeps repeating `outbound` or `inbound` with no sound time. Each repeat counts as of the present, so the report is never stale, and one that comes after a `clear` undoes it. Mend or stop the source, or take the barge out of the site file.
 
 ## What's proved
 The keeper revises its advice after each batch of news, and on the minute. Whatever it has heard, this holds after each revision (src/rules.stet, and the claims in src/keeper.stet):
