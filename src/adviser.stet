@@ -175,6 +175,7 @@ fn objection(name: Str, crossing: Crossing, agreed: Tonnes?, facts: Situation) -
 
   departure = facts.departure_of(name, agreed) else return :barge_moved
   if departure.direction != crossing.direction { return :barge_moved }
+  if facts.is_closed(crossing.span()) { return :channel_closed }
   if not departure.has_water_for(crossing) { return :window_closed }
   if facts.is_blocked(name, crossing.span()) { return :channel_blocked }
   if facts.minute() >= crossing.leave_by { return :missed }
@@ -224,11 +225,13 @@ fn has_missed_in_silence(notes: Book, name: Str) -> Bool {
     and not notice.is_acknowledged
 }
 
-// Returns whether no other barge is booked in the channel during `span`, or may be there anyway.
+// Returns whether the channel is open during `span`, and no other barge is booked in it or may be
+// there anyway.
 pub fn is_free(span: Span, notes: Book, name: Str, facts: Situation) -> Bool {
   notes.is_free(name, span)
     and not notes.is_held(name, span, facts.minute())
     and not facts.is_blocked(name, span)
+    and not facts.is_closed(span)
 }
 
 // The crossing could be booked afresh, given that `departure` is that barge's.

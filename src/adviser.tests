@@ -1,4 +1,5 @@
 import ./book { Content }
+import ./closures { Closures }
 import ./fleet { Fleet, Phase, Report }
 import ./gauges { Gauges, Reading }
 import ./samples
@@ -12,6 +13,7 @@ type Desk {
   tides: Table = samples.flat_tide(3),
   gauges: Gauges = Gauges.new(),
   fleet: Fleet = Fleet.new(),
+  closures: Closures = Closures.new(),
   notes: Book = Book.new(),
   minute: Minute = 0,
 }
@@ -24,6 +26,7 @@ fn Desk.think(edit self) {
     tides: @tides,
     gauges: @gauges,
     fleet: @fleet,
+    closures: @closures,
     now: @now(),
   }
 

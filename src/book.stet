@@ -32,6 +32,7 @@ pub table Reason  | text: Str {
   missed          | "the time to set off has passed"
   barge_moved     | "the barge is no longer waiting for that crossing"
   restarted       | "the keeper was restarted"
+  channel_closed  | "the channel is closed"
 }
 
 pub data Withdrawal { number: Int, reason: Reason }

@@ -4,6 +4,7 @@ import json { Json }
 import ./adviser
 import ./board { Shortage }
 import ./book { Book, Notice }
+import ./closures { Closure, Closures }
 import ./fleet { Fleet, Fragment, Report, Sighting }
 import ./gauges { Gauges, Reading, Run }
 import ./outlook
@@ -31,9 +32,14 @@ pub type Event =
   | no_answer(Source, reason: Text)
   | command(Text)  // a line that the operator typed
 
-// What has to outlast a restart: the numbers that have been used, who may be in the channel, and
-// how long each gauge has kept its level.
-pub data Record { notes: Book, fleet: Fleet, gauge_runs: Map<Text, Run> = Map() }
+// What has to outlast a restart: the numbers that have been used, who may be in the channel, how
+// long each gauge has kept its level, and when the channel is closed.
+pub data Record {
+  notes: Book,
+  fleet: Fleet,
+  gauge_runs: Map<Text, Run> = Map(),
+  closures: Closures = Closures.new(),
+}
 
 pub Record is Json { is_saved = true }
 
@@ -44,6 +50,7 @@ pub type Keeper {
   tides: Table,
   gauges: Gauges,
   fleet: Fleet,
+  closures: Closures,
   notes: Book,
   // When each barge's notice was last printed.
   told_at: Map<Text, Moment> = Map(),
@@ -95,6 +102,7 @@ pub fn Keeper.start(take harbour: Site, take tides: Table, record: Record, now: 
     tides,
     gauges: Gauges(record.gauge_runs),
     fleet: record.fleet,
+    closures: record.closures,
     notes,
   }
 
@@ -106,7 +114,7 @@ pub fn Keeper.record(self) -> Record {
   claim identical(result.notes, @notes) and identical(result.fleet, @fleet)
   claim identical(result.gauge_runs, @gauges.runs)
 
-  Record { notes: @notes, fleet: @fleet, gauge_runs: @gauges.runs }
+  Record { notes: @notes, fleet: @fleet, gauge_runs: @gauges.runs, closures: @closures }
 }
 
 // Takes in one event. What follows from it is left to `think`, which can do so for many at once.
@@ -260,14 +268,31 @@ fn Keeper.record_report(edit self, name: Str, report: Report, now: Moment) {
 }
 
 fn Keeper.obey(edit self, line: Str, now: Moment) {
-  match line.words().list() {
+  words = line.words().list()
+  match words {
     [] => {}
     ["plan"] => @is_plan_wanted = true
     ["ack", name, digits] if digits.trim_prefix("#").to_int() is some(number) =>
       @acknowledge(name, number)
     ["clear", name] => @declare_clear(name, now)
-    else => @lines.push(`That isn't a command. Type "ack BARGE NUMBER", "clear BARGE" or "plan".`)
+    ["close", ..] => @close_channel(words[1..], now)
+    ["open", digits] if digits.to_int() is some(number) => @end_closure(number)
+    else => @lines.push(wording.help)
   }
+}
+
+fn Keeper.close_channel(edit self, words: [Str], now: Moment) {
+  closure = Closure.parse(words, units.minute_of(now)) catch fault {
+    return @lines.push("The channel can't be closed: {fault.message}.")
+  }
+
+  number = @closures.add(closure)
+  @lines.push(wording.closure_line(number, closure))
+}
+
+fn Keeper.end_closure(edit self, number: Int) {
+  if not @closures.end(number) { return @lines.push("There's no closure {number}.") }
+  @lines.push(wording.closure_ended(number))
 }
 
 fn Keeper.acknowledge(edit self, name: Str, number: Int) {
@@ -326,7 +351,19 @@ pub fn Keeper.think(edit self, now: Moment) {
     notice.number < old @notes.next_number or @lines.has(wording.notice_line(name, notice))
   }
 
-  facts = Situation { harbour: @harbour, tides: @tides, gauges: @gauges, fleet: @fleet, now }
+  for number in @closures.end_past(units.minute_of(now)) {
+    @lines.push(wording.closure_ended(number))
+  }
+
+  facts = Situation {
+    harbour: @harbour,
+    tides: @tides,
+    gauges: @gauges,
+    fleet: @fleet,
+    closures: @closures,
+    now,
+  }
+
   notices = adviser.revise(edit @notes, facts)
   @tell(notices, now)
   @remind(now)
@@ -334,7 +371,14 @@ pub fn Keeper.think(edit self, now: Moment) {
 }
 
 fn Keeper.situation(self, now: Moment) -> Situation {
-  Situation { harbour: @harbour, tides: @tides, gauges: @gauges, fleet: @fleet, now }
+  Situation {
+    harbour: @harbour,
+    tides: @tides,
+    gauges: @gauges,
+    fleet: @fleet,
+    closures: @closures,
+    now,
+  }
 }
 
 fn Keeper.tell(edit self, notices: [(Text, Notice)], now: Moment) {

@@ -530,7 +530,11 @@ test "a declaration that's refused says why, and changes nothing" {
     (24, "Alder", "Alder can't be declared clear: its time to be across hasn't come."),
     (20, "Birch", "Birch can't be declared clear: it isn't keeping anyone out of the channel."),
     (30, "Elm", "There's no barge named Elm."),
-    (30, "", `That isn't a command. Type "ack BARGE NUMBER", "clear BARGE" or "plan".`),
+    (
+      30,
+      "",
+      `That isn't a command. Type "ack BARGE NUMBER", "clear BARGE", "close FROM UNTIL REASON", "open NUMBER" or "plan".`,
+    ),
   )
   var keeper = with_alder_silent(minute)
   before = keeper.record()

@@ -465,6 +465,89 @@ test "a barge whose radio comes back just as it's declared clear ends up holding
   })
 }
 
+// ## Closures
+
+test "a record from before closures opens with its notices, and the first closure is number 1" {
+  reason = each("window_closed", "channel_blocked", "missed", "barge_moved", "restarted")
+  saved = `{"notes":{"notices":{"Alder":{"number":3,"content":{"withdrawal":{"number":1,"reason":"`
+    + reason
+    + `"}},"is_acknowledged":false},"Birch":{"number":2,"content":{"advice":{"action":"leave_now",`
+    + `"crossing":{"direction":"inbound","start":30064860,"leave_by":30064865,"end":30064885,`
+    + `"load_t":0}}},"is_acknowledged":false}},"clearances":[{"barge":"Birch","span":`
+    + `{"start":30064860,"end":30064885},"direction":"inbound","leave_by":30064865}],`
+    + `"next_number":4},"fleet":{"sightings":{}},"gauge_runs":{}}`
+  in_harbour(() => {
+    write_file("state/record.json", saved)
+    process = start_command(arguments)
+    process.type_text("close 12:00 13:00 tanker\n")
+    expect soon_says(process, "Z Closure 1: ")
+    expect has_said(process, "Birch #4 WITHDRAWN: #2, as the keeper was restarted.")
+  })
+}
+
+test "a closure and its number outlast a stop, a kill and a power cut" {
+  in_harbour(() => {
+    first = start_command(arguments)
+    first.type_text("close now on thick fog\n")
+    expect soon_says(first, "Alder #3 WITHDRAWN: #1, as the channel is closed.", 1s)
+    if each(true, false) {
+      first.signal(each(:term, :kill))
+      wait(1s)
+    } else {
+      power_loss()
+    }
+
+    second = start_command(arguments)
+    Peers.answers["birch"] = `"state":"at_sea","load_t":0,"draft_m":1`
+    expect not is_sent(second, "Alder", 70m)
+    second.type_text("open 1\n")
+    expect is_sent(second, "Alder", 30s) and has_said(second, "Z Closure 1 has ended.\n")
+    second.signal(:kill)
+
+    third = start_command(arguments)
+    third.type_text("open 1\nclose 12:00 13:00 tanker\n")
+    expect soon_says(third, "Z Closure 2: ") and has_said(third, "There's no closure 1.")
+  })
+}
+
+test "whatever fails, a closure that was announced still stands after a restart" {
+  in_harbour(() => {
+    first = simulate(() => {
+      process = start_command(arguments)
+      process.type_text("close now on fog\n")
+      wait(5s)
+      process.signal(:kill)
+      process
+    })
+
+    second = start_command(arguments)
+    second.type_text("open 1\n")
+    expect soon_says(second, "Closure 1 has ended.", 5s) or not has_said(first, "Closure 1: ")
+  })
+}
+
+test "a barge that's ready just as the channel is closed is left with no LEAVE NOW" {
+  in_harbour(() => {
+    Peers.answers["alder"] = `"state":"queued","load_t":0,"draft_m":1`
+    Peers.answers["birch"] = `"state":"at_sea","load_t":0,"draft_m":1`
+    process = start_command(arguments)
+    wait(10s)
+
+    Peers.answers["birch"] = `"state":"outside","load_t":0,"draft_m":1`
+    sim.set_max_delay(50ms)
+    pause = each(19s, 20s, 21s)
+    simulate(only: [], () => {
+      wait(pause)
+      process.type_text("close 09:20 10:00 tanker\n")
+      wait(5s)
+    })
+
+    (before, some(after)) = process.stdout().cut_text("Closure 1: ") else panic("there's no reply")
+    expect not after.contains("LEAVE NOW") and after.contains("cross inbound at 10:00.")
+    expect before.contains("LEAVE NOW") == after.contains("#1, as the channel is closed")
+  })
+}
+
 // ## Extra decimals
 
 // Returns the words on the board, once the gauge and Alder have answered with these figures.

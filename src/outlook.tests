@@ -1,4 +1,5 @@
 import ./adviser
+import ./closures { Closures }
 import ./fleet { Fleet }
 import ./gauges { Gauges, Reading }
 import ./samples
@@ -12,6 +13,7 @@ fn plan(
   barges: [(Str, Phase, Int)],
   surge: Metres = 0,
   minute: Minute = 0,
+  closures: Closures = Closures.new(),
 ) -> Outlook {
   (harbour, now) = (samples.harbour(), units.moment_of(minute))
   var gauges = Gauges.new(), fleet = Fleet.new(), notes = Book.new()
@@ -26,7 +28,7 @@ fn plan(
     }
   }
 
-  facts = Situation { harbour, tides, gauges, fleet, now }
+  facts = Situation { harbour, tides, gauges, fleet, closures, now }
   _ = adviser.revise(edit notes, facts)
   forecast(facts, notes)
 }

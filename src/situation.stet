@@ -1,5 +1,6 @@
 // Everything that the keeper knows at one moment, apart from what it has advised.
 import ./book { Clearance }
+import ./closures { Closures }
 import ./fleet { Fleet }
 import ./gauges { Gauges }
 import ./planner { Departure }
@@ -12,6 +13,7 @@ pub data Situation {
   tides: read Table,
   gauges: read Gauges,
   fleet: read Fleet,
+  closures: read Closures,
   now: Moment,
 }
 
@@ -78,6 +80,8 @@ pub fn Situation.departure_of(self, name: Str, agreed_limit: Tonnes? = none) -> 
     agreed_limit,
   }
 }
+
+pub fn Situation.is_closed(self, span: Span) -> Bool { @closures.overlap(span, @minute()) }
 
 // Returns whether another barge is in the channel, with or without advice, and may be during
 // `span`.

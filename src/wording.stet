@@ -1,11 +1,15 @@
 // The words in which skippers are told things.
 import ./book { Advice, Notice, Receipt }
+import ./closures { Closure }
 import ./units { clock_time }
 
 pub const stopped = "STOPPED: all advice is withdrawn, as nobody is watching the tide."
 
 pub const held_up =
   "HELD UP: rely on no advice, as the keeper is waiting for its output to be read."
+
+pub const help = `That isn't a command. Type "ack BARGE NUMBER", "clear BARGE", `
+  + `"close FROM UNTIL REASON", "open NUMBER" or "plan".`
 
 pub fn notice_line(barge: Str, notice: Notice) -> Text {
   "{barge} #{notice.number} {content(notice)}"
@@ -46,3 +50,11 @@ pub fn receipt_line(barge: Str, number: Int, receipt: Receipt, latest: Notice?) 
 }
 
 pub fn no_such_barge(name: Str) -> Text { "There's no barge named {name}." }
+
+pub fn closure_line(number: Int, closure: Closure) -> Text {
+  from = units.timestamp(units.moment_of(closure.from))
+  until = closure.until.map(end => units.timestamp(units.moment_of(end))) else "further notice"
+  "Closure {number}: the channel is closed from {from} until {until} ({closure.reason})."
+}
+
+pub fn closure_ended(number: Int) -> Text { "Closure {number} has ended." }

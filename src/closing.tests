@@ -1,0 +1,220 @@
+// Closes and opens the channel, from 09:00 on 2027-03-01, and reads what the keeper prints.
+import json
+import ./fleet { Phase, Report }
+import ./gauges { Reading }
+import ./keeper { Keeper, Record }
+import ./samples
+import ./site { Site }
+import ./tide { Table }
+import ./units { Minute }
+
+const nine = units.minute_of(Moment.from_seconds(1_803_891_600))
+
+fn harbour() -> Site {
+  whole = samples.harbour()
+  Site { ..whole, gauges: copy whole.gauges[..1], barges: [samples.barge("A"), samples.barge("B")] }
+}
+
+// The gauge agrees with the table, both barges keep reporting, and skippers acknowledge at once.
+type Morning {
+  tides: Table,
+  subject: Keeper,
+  minute: Minute = nine,
+  states: Map<Text, Phase> = Map.of_pairs([("A", :queued), ("B", :queued)]),
+  is_gauge_silent: Bool = false,
+}
+
+fn Morning.new(heights: Table = samples.flat_tide(3)) -> Morning {
+  tides = Table { ..heights, first: nine }
+  subject = Keeper.start(harbour(), tides, Record.new(), units.moment_of(nine))
+  var morning = Morning { tides, subject }
+  _ = morning.poll()
+  morning
+}
+
+fn Morning.now(self) -> Moment { units.moment_of(@minute) }
+
+// Returns what's printed, apart from the receipts for the skippers' acknowledgements.
+fn Morning.poll(edit self) -> List<Text> {
+  time = @now()
+  level_m = @tides.heights[@minute - nine]
+  if not @is_gauge_silent {
+    @subject.handle(:reading("bar", Reading { time, level_m }), time)
+  }
+
+  var printed = List<Text>()
+  loop {
+    for name, state in @states {
+      load_t = if state is :loaded | :outbound { 1000 } else { 0 }
+      draft_m = 1 + samples.barge(name).sinkage(load_t)
+      acknowledged = @subject.record().notes.notices.get(name)?.number
+      @subject.handle(:report(name, Report { time, state, load_t, draft_m, acknowledged }), time)
+    }
+
+    @subject.think(time)
+    lines = @subject.take_lines()
+    if lines.is_empty() { return printed }
+    printed.append(lines.filter(line => not line.contains(" acknowledged #")))
+  }
+}
+
+fn Morning.enter(edit self, command: Str) -> List<Text> {
+  @subject.handle(:command(command), @now())
+  @poll()
+}
+
+fn Morning.report(edit self, name: Str, state: Phase) -> List<Text> {
+  @states[name] = state
+  @poll()
+}
+
+fn Morning.wait_until(edit self, clock: Str) -> List<Text> {
+  var printed = List<Text>()
+  while units.clock_time(@minute) != clock {
+    @minute += 1
+    printed.append(@poll())
+  }
+
+  printed
+}
+
+fn Morning.restart(edit self) -> List<Text> {
+  saved = json.decode<Record>(json.encode(@subject.record()))
+  @subject = Keeper.start(harbour(), @tides, saved, @now())
+  @poll()
+}
+
+fn withdrawal(notice: Str, number: Int) -> Text {
+  "{notice} WITHDRAWN: #{number}, as the channel is closed. Don't load or set off."
+}
+
+fn outbound_at(notice: Str, clock: Str) -> Text {
+  "{notice} WAIT, and expect to cross outbound at {clock} with at most 1000 t."
+}
+
+fn inbound_at(notice: Str, clock: Str) -> Text {
+  "{notice} WAIT, and expect to cross inbound at {clock}."
+}
+
+fn departure(notice: Str, leave_by: Str, end: Str) -> Text {
+  "{notice} LEAVE NOW outbound with at most 1000 t: set off before {leave_by}, and be across by {end}."
+}
+
+// ## Advice
+
+test "a booking may end as a closure begins" {
+  var morning = Morning()
+  expect morning.enter("close 09:25 10:00 tanker") == [
+    "Closure 1: the channel is closed from 2027-03-01T09:25:00Z until 2027-03-01T10:00:00Z (tanker).",
+  ]
+  expect morning.report("A", :loaded) == [departure("A #1", "09:05", "09:25")]
+}
+
+test "a barge that can't be across in time is sent as the closure ends" {
+  var morning = Morning()
+  _ = morning.enter("close 09:24 10:00 tanker")
+  expect morning.report("A", :loaded) == [outbound_at("A #1", "10:00")]
+  expect morning.wait_until("09:59").is_empty()
+  expect morning.wait_until("10:00")
+    == ["Closure 1 has ended.", departure("A #2", "10:05", "10:25")]
+}
+
+test "a barge leaves part-loaded ahead of a long closure, and fills up through a short one" {
+  (command, advice) = each(
+    ("close 10:10 11:30 tanker", "750 t, and expect to cross outbound at 09:45"),
+    ("close 10:10 10:20 ferry", "1000 t, and expect to cross outbound at 10:20"),
+  )
+  var morning = Morning()
+  expect morning.report("A", :loading)
+    == ["A #1 KEEP LOADING up to 1000 t, and expect to cross outbound at 10:00."]
+  expect morning.enter(command)[1..] == [withdrawal("A #2", 1), "A #3 KEEP LOADING up to {advice}."]
+}
+
+test "a closure until further notice puts bookings off by the hour, until it's opened" {
+  var morning = Morning()
+  expect morning.enter("close now on thick fog") == [
+    "Closure 1: the channel is closed from 2027-03-01T09:00:00Z until further notice (thick fog).",
+  ]
+  expect morning.report("A", :loaded) == [outbound_at("A #1", "10:00")]
+  expect morning.wait_until("10:00") == [withdrawal("A #2", 1), outbound_at("A #3", "11:00")]
+  expect morning.wait_until("10:10").is_empty()
+  expect morning.restart()[1..] == [outbound_at("A #5", "11:00")]
+  expect morning.wait_until("10:20").is_empty()
+  expect morning.enter("open 1") == ["Closure 1 has ended.", departure("A #6", "10:25", "10:45")]
+  _ = morning.restart()
+  expect morning.enter("close 12:00 13:00 x")[0].starts_with("Closure 2: ")
+}
+
+test "closures that overlap each stand by themselves" {
+  var morning = Morning()
+  _ = morning.enter("close now 10:00 tanker")
+  _ = morning.enter("close 09:30 10:30 divers")
+  expect morning.report("A", :loaded) == [outbound_at("A #1", "10:30")]
+  _ = morning.wait_until("09:10")
+  if each(true, false) {
+    expect morning.enter("open 1") == ["Closure 1 has ended."]
+    expect morning.enter("open 1") == ["There's no closure 1."]
+  } else {
+    expect morning.enter("open 2") == ["Closure 2 has ended.", outbound_at("A #2", "10:00")]
+  }
+}
+
+test "a closure withdraws advice while the gauge is stale, and its end doesn't bring that back" {
+  var morning = Morning()
+  _ = morning.report("A", :loading)
+  morning.is_gauge_silent = true
+  _ = morning.wait_until("09:15")
+  expect morning.enter("close 10:00 11:00 tanker")[1..] == [withdrawal("A #2", 1)]
+  expect morning.enter("open 1") == ["Closure 1 has ended."]
+  expect morning.enter("ack A 1")[0].starts_with("A can't acknowledge #1")
+}
+
+test "a barge whose LEAVE NOW a closure withdrew still has its time when that ends" {
+  var morning = Morning()
+  _ = morning.report("A", :loaded)
+  expect morning.enter("close now on fog")[1] == withdrawal("A #2", 1)
+  _ = morning.report("A", :queued)
+  _ = morning.enter("open 1")
+  expect morning.report("B", :outside) == [inbound_at("B #5", "09:25")]
+}
+
+test "a closure that outlasts the plan stops the loading" {
+  var morning = Morning()
+  _ = morning.enter("close now 9999-12-31T23:59:00Z wreck")
+  expect morning.report("A", :loading)[0].starts_with("A #1 WAIT, and load no more")
+  expect morning.enter("open 1")[1].starts_with("A #2 KEEP LOADING up to 1000 t")
+}
+
+// ## Commands
+
+test "a command that's refused changes nothing, and uses no number" {
+  (command, reply) = each(
+    ("close", "The channel can't be closed: it takes FROM, UNTIL and REASON."),
+    ("close 10:00 11:00", "The channel can't be closed: it takes FROM, UNTIL and REASON."),
+    ("close 21:01 23:00 x", "The channel can't be closed: UNTIL isn't later than the present."),
+    ("close 08:00 09:00 x", "The channel can't be closed: UNTIL isn't later than the present."),
+    ("close 24:00 01:00 x", "The channel can't be closed: FROM must be"),
+    (
+      "close 11:00 2027-03-01T10:00:00Z x",
+      "The channel can't be closed: UNTIL isn't later than FROM.",
+    ),
+    ("close now 2027-03-01T10:00:30Z x", "The channel can't be closed: UNTIL must be"),
+    ("open 2", "There's no closure 2."),
+    ("open", "That isn't a command."),
+    ("open 1 2", "That isn't a command."),
+  )
+  var morning = Morning()
+  _ = morning.enter("close 08:30 09:30 x")
+  expect morning.report("A", :loaded) == [outbound_at("A #1", "09:30")]
+  before = morning.subject.record()
+  expect morning.enter(command) is [line] and line.starts_with(reply)
+  expect morning.subject.record() == before
+}
+
+test "a closure that ran out while the keeper was stopped is said to have ended, once" {
+  var morning = Morning()
+  _ = morning.enter("close 09:10 09:20 ferry")
+  morning.minute += 30
+  expect morning.restart() == ["Closure 1 has ended."]
+  expect morning.restart().is_empty()
+}
