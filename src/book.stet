@@ -75,7 +75,7 @@ pub fn Clearance.is_settled_by(self, report: Report) -> Bool {
     or units.minute_of(report.time) > (@leave_by else @span.end)
 }
 
-fn Clearance.time_in_channel(self, now: Minute) -> Span {
+pub fn Clearance.time_in_channel(self, now: Minute) -> Span {
   units.renewed_span(@span.start, max(@span.end - @span.start, 1), now)
 }
 

@@ -185,6 +185,44 @@ test "a closure that outlasts the plan stops the loading" {
   expect morning.enter("open 1")[1].starts_with("A #2 KEEP LOADING up to 1000 t")
 }
 
+// ## A barge that can't be called back
+
+const a_in_closure = "barge A may be in the channel during closure 1."
+
+test "a barge that's under way is warned of, and still has the channel when the closure ends" {
+  var morning = Morning()
+  expect morning.report("A", :loaded) == [departure("A #1", "09:05", "09:25")]
+  _ = morning.wait_until("09:02")
+  _ = morning.report("A", :outbound)
+  expect morning.report("B", :outside) == [inbound_at("B #2", "09:25")]
+  _ = morning.wait_until("09:05")
+  expect morning.enter("close 09:10 09:40 ferry")[1..]
+    == [withdrawal("B #3", 2), inbound_at("B #4", "09:40"), "WARNING: {a_in_closure}"]
+  _ = morning.wait_until("09:06")
+  expect morning.enter("open 1")
+    == ["Closure 1 has ended.", inbound_at("B #5", "09:25"), "CLEARED: {a_in_closure}"]
+  expect not morning.wait_until("09:24").any(line => line.contains("LEAVE NOW"))
+}
+
+test "a barge that's overdue in the channel is warned of once its time runs into a closure" {
+  var morning = Morning()
+  _ = morning.report("A", :inbound)
+  expect morning.enter("close 09:20 10:00 tanker").size == 1
+  expect morning.wait_until("09:19").is_empty()
+  expect morning.wait_until("09:20") == ["WARNING: {a_in_closure}"]
+  expect morning.report("A", :queued).has("CLEARED: {a_in_closure}")
+}
+
+test "so is one that was told to leave and went silent, until it's declared clear" {
+  var morning = Morning()
+  _ = morning.report("A", :loaded)
+  morning.states.swap_remove("A")
+  expect morning.enter("close 09:40 10:00 tanker").size == 1
+  expect not morning.wait_until("09:24").has("WARNING: {a_in_closure}")
+  expect morning.wait_until("09:25").has("WARNING: {a_in_closure}")
+  expect morning.enter("clear A").has("CLEARED: {a_in_closure}")
+}
+
 // ## Commands
 
 test "a command that's refused changes nothing, and uses no number" {

@@ -99,7 +99,7 @@ pub fn Situation.is_blocked(self, name: Str, span: Span) -> Bool {
   })
 }
 
-fn Situation.time_in_channel(self, barge: Barge) -> Span? {
+pub fn Situation.time_in_channel(self, barge: Barge) -> Span? {
   (try @fleet.sightings.get(barge.name)).time_in_channel(barge, @now)
 }
 

@@ -17,6 +17,7 @@ pub fn current(facts: Situation, notes: Book) -> List<Text> {
   }
 
   for barge in facts.harbour.barges { warnings.append(about_barge(barge, facts, notes)) }
+  warnings.append(about_closures(facts, notes))
 
   if facts.tides.last() < facts.minute() + planner.horizon {
     warnings.push("the tide table ends at {units.timestamp(units.moment_of(facts.tides.last()))}")
@@ -50,4 +51,24 @@ fn about_barge(barge: Barge, facts: Situation, notes: Book) -> List<Text> {
   }
 
   warnings
+}
+
+fn about_closures(facts: Situation, notes: Book) -> List<Text> {
+  var holders =
+    notes.clearances.map(held => (copy held.barge, held.time_in_channel(facts.minute())))
+  for barge in facts.harbour.barges {
+    if facts.time_in_channel(barge) is some(span) { holders.push((barge.name, span)) }
+  }
+
+  // A barge may be reported in the channel and have been told to leave, even more than once.
+  var warnings = Set<Text>()
+  for number, closure in facts.closures.standing {
+    for (name, span) in holders {
+      if span.overlaps(closure.as_planned(facts.minute())) {
+        warnings.add("barge {name} may be in the channel during closure {number}")
+      }
+    }
+  }
+
+  warnings.keys()
 }
