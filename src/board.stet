@@ -11,6 +11,7 @@ pub fn render(facts: Situation, notes: Book, plan: Outlook, warnings: [Text]) ->
   header = "Plan at {units.timestamp(units.moment_of(facts.minute()))}, with times in UTC\n{tide_line(facts)}\n"
   sections = [
     header + warnings.map(warning => "WARNING: {warning}.\n").join(""),
+    closure_list(facts),
     barge_table(facts, plan.period),
     notice_list(facts, notes),
     schedule(plan),
@@ -25,7 +26,14 @@ fn tide_line(facts: Situation) -> Text {
   "The tide is running {correction.abs()} m {side} the table."
 }
 
+fn closure_list(facts: Situation) -> Text {
+  facts.closures.standing
+    .map((number, closure) => "{wording.closure_line(number, closure)}\n")
+    .join("")
+}
+
 fn barge_table(facts: Situation, period: Span) -> Text {
+  open = period.stretches_where(start => not facts.is_closed(Span { start, end: start + 1 }))
   var rows: List<List<Text>> = [
     ["Barge", "State", "Load", "Draft", "Windows as it is", "Windows when full"],
   ]
@@ -43,17 +51,16 @@ fn barge_table(facts: Situation, period: Span) -> Text {
       report.state.name,
       "{report.load_t} t",
       "{draft} m",
-      windows(facts, barge, draft, period),
-      windows(facts, barge, full_draft, period),
+      windows(facts, barge, draft, open, period),
+      windows(facts, barge, full_draft, open, period),
     ])
   }
 
   unicode.format_table(rows, [:left, :left, :right, :right])
 }
 
-fn windows(facts: Situation, barge: Barge, draft: Metres, period: Span) -> Text {
-  booking_min = facts.harbour.leeway_min + barge.passage_min
-  spans = facts.water().windows(draft + facts.harbour.margin_m, period, booking_min)
+fn windows(facts: Situation, barge: Barge, draft: Metres, open: [Span], period: Span) -> Text {
+  spans = open.flat_map(stretch => facts.windows(barge, draft, stretch))
   if spans.is_empty() { "none" } else { spans.map(span => span_text(span, period)).join(" ") }
 }
 

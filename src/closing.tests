@@ -223,6 +223,46 @@ test "so is one that was told to leave and went silent, until it's declared clea
   expect morning.enter("clear A").has("CLEARED: {a_in_closure}")
 }
 
+// ## The board
+
+fn Morning.board(edit self) -> Text { @subject.replan(@now()) }
+
+fn Morning.listed_closures(edit self) -> List<Text> {
+  @board().lines().filter(line => line.starts_with("Closure")).map(line => copy line)
+}
+
+test "the windows leave out closed time, and what's then too short to book" {
+  (command, windows) = each(
+    ("close 09:25 10:00 tanker", "09:00-09:25 10:00-..."),
+    ("close 09:24 10:00 tanker", "10:00-..."),
+    ("close 07:30 on fog", "09:30-..."),
+    ("close 21:00 on fog", "09:00-21:00 22:00-..."),
+    ("close now 09:00 wreck", "none"),
+  )
+  var morning = Morning()
+  _ = morning.enter(command)
+  _ = morning.report("A", :loaded)
+  expect morning.board()
+    .words()
+    .list()
+    .join(" ")
+    .contains("A loaded 1000 t 3.000 m {windows} {windows} B")
+}
+
+test "the board lists each closure until it ends, however far off, and after a restart" {
+  var morning = Morning()
+  replies = [
+    "now 09:01 ferry",
+    "now on thick fog",
+    "21:00 01:00 x",
+    "2027-03-03T06:00:00Z 07:00 x",
+  ].map(words => morning.enter("close {words}")[0])
+  expect morning.listed_closures() == replies
+  _ = morning.wait_until("10:10")
+  _ = morning.restart()
+  expect morning.listed_closures() == replies[1..]
+}
+
 // ## Commands
 
 test "a command that's refused changes nothing, and uses no number" {

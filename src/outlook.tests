@@ -1,5 +1,5 @@
 import ./adviser
-import ./closures { Closures }
+import ./closures { Closure, Closures }
 import ./fleet { Fleet }
 import ./gauges { Gauges, Reading }
 import ./samples
@@ -163,5 +163,33 @@ test "the plan never loads a barge before it could be back, however late it is" 
 
     expect outlook.loadings.first_where(each => each.barge == name) is some(first)
       and first.span.start >= soonest
+  }
+}
+
+fn closed(spans: [(Minute, Minute?)]) -> Closures {
+  var closures = Closures.new()
+  for (from, until) in spans { _ = closures.add(Closure { from, until, reason: "tanker" }) }
+  closures
+}
+
+test "the gaps show what a closure costs the dredger" {
+  outlook = plan(samples.flat_tide(3), whole_fleet[..2], closures: closed([(70, 150)]))
+  expect outlook.passages.first_items(3).map(each => each.crossing.span().text())
+    == ["00:45-01:10", "02:30-02:55", "02:55-03:20"]
+  expect outlook.gaps[0].text() == "01:45-03:20"
+  expect plan(samples.flat_tide(3), whole_fleet[..2]).gaps[0].text() == "02:00-02:50"
+}
+
+test "the plan has no crossing in a closure" (states: [Phase; 3], times: [(u16, u8?); 3]) {
+  barges = List.filled_by(3, i => (whole_fleet[i].0, states[i], 500))
+  spans = times.map(((start, minutes)) => {
+    from = Int(start) % 1500
+    (from, minutes.map(length => from + 1 + length))
+  })
+
+  for passage in plan(samples.daily_tide(), barges, closures: closed(spans)).passages {
+    for (from, until) in spans {
+      expect passage.crossing.end <= from or passage.crossing.start >= (until else (from + 60))
+    }
   }
 }

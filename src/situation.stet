@@ -6,7 +6,7 @@ import ./gauges { Gauges }
 import ./planner { Departure }
 import ./site { Barge, Site, Tonnes }
 import ./tide { Table, Water }
-import ./units { Minute, Span }
+import ./units { Metres, Minute, Span }
 
 pub data Situation {
   harbour: read Site,
@@ -29,6 +29,11 @@ pub fn Situation.water(self) -> Water {
   claim result.bar_depth == @harbour.bar_depth_m and identical(result.table, @tides)
 
   Water { table: @tides, bar_depth: @harbour.bar_depth_m, correction: @gauges.correction() else 0 }
+}
+
+// Returns the stretches of `period` that have water for that draft, and are long enough to book.
+pub fn Situation.windows(self, barge: Barge, draft: Metres, period: Span) -> List<Span> {
+  @water().windows(draft + @harbour.margin_m, period, @harbour.leeway_min + barge.passage_min)
 }
 
 pub fn Situation.has_fresh_gauges(self) -> Bool {
