@@ -3,9 +3,9 @@
 import ./book { Action, Advice, Book, Crossing, Notice, Reason }
 import ./planner { Departure }
 import ./rules { adds_no_advice }
-import ./site { Tonnes }
+import ./site { Barge, Tonnes }
 import ./situation { Situation }
-import ./units { Span }
+import ./units { Minute, Span }
 
 // Returns the notices that it issued, with their barges. A withdrawal is among them even if new
 // advice follows it at once.
@@ -44,7 +44,7 @@ pub fn revise(edit notes: Book, facts: Situation) -> List<(Text, Notice)> {
   if not facts.has_fresh_gauges() { return withdrawals }
 
   first_advice = notes.next_number
-  for barge in facts.harbour.barges {
+  for barge in queue(facts) {
     invariant notes.next_number >= first_advice
     invariant every name, notice in notes.notices {
       if first_withdrawal <= notice.number < first_advice { withdrawals.has((name, notice)) }
@@ -183,6 +183,23 @@ fn objection(name: Str, crossing: Crossing, agreed: Tonnes?, facts: Situation) -
 }
 
 // ## Advising
+
+// Returns the barges in the order in which they choose their crossings.
+pub fn queue(facts: Situation) -> List<Barge> {
+  barges = facts.harbour.barges
+  ends = barges.map(barge => first_window_end(barge, facts) else Int.max_value())
+  List.filled_by(barges.size, at => at).sorted_by(at => ends[at]).map(at => barges[at])
+}
+
+// This goes by water alone, and by what the barge has reported aboard. Returns none if it needs no
+// crossing, has no window, or has one that outlasts the plan.
+fn first_window_end(barge: Barge, facts: Situation) -> Minute? {
+  report = (try facts.departure_of(barge.name)).report
+  period = Span { start: facts.minute(), end: facts.minute() + planner.horizon }
+  windows = facts.windows(barge, report.draft_with(report.load_t, barge), period)
+  end = (try windows.first()).end
+  if end < period.end { end } else { none }
+}
 
 // A booking that still holds is only changed for this much gain, since each change has to be
 // acknowledged.

@@ -6,7 +6,7 @@ import ./keeper { Keeper, Record }
 import ./samples
 import ./site { Site }
 import ./tide { Table }
-import ./units { Minute }
+import ./units { Metres, Minute }
 
 const nine = units.minute_of(Moment.from_seconds(1_803_891_600))
 
@@ -221,6 +221,44 @@ test "so is one that was told to leave and went silent, until it's declared clea
   expect not morning.wait_until("09:24").has("WARNING: {a_in_closure}")
   expect morning.wait_until("09:25").has("WARNING: {a_in_closure}")
   expect morning.enter("clear A").has("CLEARED: {a_in_closure}")
+}
+
+// ## The queue
+
+// It's 3 m until 10:00, and falls to 2 m by 11:40.
+fn ebb() -> Table {
+  heights = List.filled_by(3000, minute => 3 - Metres.units(10 * (minute - 60).clamp(0, 100)))
+  Table { first: 0, heights }
+}
+
+test "the barge whose window ends first chooses first, but takes nobody's booking" {
+  is_ebbing = each(true, false)
+  var morning = if is_ebbing { Morning(ebb()) } else { Morning() }
+  _ = morning.enter("close now 09:30 tanker")
+  expect morning.report("A", :outside) == [inbound_at("A #1", "09:30")]
+  _ = morning.wait_until("09:01")
+  expect morning.report("B", :loaded) == [outbound_at("B #2", "09:55")]
+  expect morning.wait_until("09:02").is_empty()
+
+  lines = morning.enter("close 09:30 10:10 divers")
+  expect lines[1..3] == [withdrawal("A #3", 1), withdrawal("B #4", 2)]
+  expect lines[3..]
+    == if is_ebbing {
+      [outbound_at("B #5", "10:10"), inbound_at("A #6", "10:35")]
+    } else {
+      [inbound_at("A #5", "10:10"), outbound_at("B #6", "10:35")]
+    }
+}
+
+test "while the gauge is stale, the plan has the barges in the order in which they'd choose" {
+  var morning = Morning(ebb())
+  morning.is_gauge_silent = true
+  _ = morning.wait_until("09:15")
+  _ = morning.enter("close now 10:10 tanker")
+  _ = morning.report("A", :outside)
+  _ = morning.report("B", :loaded)
+  expect morning.board()
+    .contains("10:10-10:35  B crosses outbound\n10:35-11:00  A crosses inbound\n")
 }
 
 // ## The board

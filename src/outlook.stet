@@ -32,7 +32,7 @@ pub fn forecast(facts: Situation, notes: Book) -> Outlook {
 
   period = Span { start: facts.minute(), end: facts.minute() + planner.horizon }
   var play = Play { facts, notes, berth_free_at: period.start }
-  for barge in in_booked_order(facts.harbour.barges, notes) { play.begin(barge) }
+  for barge in in_booked_order(adviser.queue(facts), notes) { play.begin(barge) }
   play.run_until(period.end)
 
   loadings = play.loadings.filter(loading => loading.span.start < period.end)
