@@ -31,6 +31,8 @@ type Step =
   | sight(Name, Phase, load_tens: u8, draft: u8)
   | kill_radio(Name, last: Phase?, minutes: u8)  // its source then repeats its last report
   | clear(Name)
+  | close(minutes_ahead: i8, minutes: u8?)
+  | open(closures_ago: u8)
   | acknowledge(Name, notices_ago: u8)
   | poll(silent: Name?)  // every other source answers as it did before
   | pass(minutes: u8, seconds: u8)
@@ -101,6 +103,26 @@ fn Run.play(edit self, step: Step) {
       expect is_accepted == @listener.declare_clear(name.text)
       if is_accepted { @declarations += 1 }
     }
+    :close(minutes_ahead, minutes) => {
+      from = @listener.minute() + minutes_ahead
+      until = minutes.map(length => from + length)
+      end = until.map(minute => units.timestamp(units.moment_of(minute))) else "on"
+      @subject.handle(:command("close {units.clock_time(from)} {end} tanker"), time)
+      is_accepted = @listener.close(from, until)
+      reply = if is_accepted { "Closure {@listener.last_closure}: " } else { "The channel can't" }
+      expect @subject.take_lines() is [line] and line.starts_with(reply)
+    }
+    :open(closures_ago) => {
+      number = @listener.last_closure - Int(closures_ago) % 4
+      @subject.handle(:command("open {number}"), time)
+      reply = if @listener.open(number) {
+        "Closure {number} has ended."
+      } else {
+        "There's no closure {number}."
+      }
+
+      expect @subject.take_lines() == [reply]
+    }
     :acknowledge(name, notices_ago) => {
       number = @listener.latest_number(name.text) - Int(notices_ago) % 3
       @subject.handle(:command("ack {name.text} {number}"), time)
@@ -162,6 +184,34 @@ test "such a run gives the listener plenty to check" {
   for _ in 0..1200 { run.play(likely_step(edit rng)) }
   expect run.listener.last_number > 100 and run.listener.departures > 10
   expect run.declarations > 3
+}
+
+fn likely_step_with_closures(edit rng: random.Rng) -> Step {
+  match rng.below(100) {
+    0..=1 => :close(i8(rng.below(80) - 20), u8(rng.below(50)))
+    2 => :close(i8(rng.below(120) - 70), none)
+    3..=9 => :open(u8(rng.below(4)))
+    else => likely_step(edit rng)
+  }
+}
+
+test "what's printed keeps the rules while the channel is closed and opened" (seed: u64) {
+  set_time_limit(120s)
+  var rng = random.new(seed)
+  var run = Run(rng.below(1440))
+  for _ in 0..600 { run.play(likely_step_with_closures(edit rng)) }
+}
+
+test "such runs close bookings out and reorder the queue, and still send barges" {
+  listeners = List.filled_by(5, seed => {
+    var rng = random.new(u64(seed)), run = Run(0)
+    for _ in 0..1200 { run.play(likely_step_with_closures(edit rng)) }
+    run.listener
+  })
+
+  expect listeners.sum(each => each.bookings_closed_out) > 25
+  expect listeners.sum(each => each.turns_out_of_site_order) > 25
+  expect listeners.sum(each => each.departures) > 10
 }
 
 type Seconds = Int where 0 <= it < 60

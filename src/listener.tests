@@ -18,7 +18,8 @@ data Booking {
 data Skipper {
   barge: Barge,
   report: Report? = none,
-  number: Int = 0,  // of the latest notice
+  since: Minute = 0,  // when it first reported that state
+  number: Int = 0,    // of the latest notice
   line: Text = "",
   has_answered: Bool = true,
   is_warned_of_shallows: Bool = false,
@@ -48,15 +49,22 @@ fn Skipper.last_report(self) -> Report { @report else panic("{@barge.name} hasn'
 // A gauge's last level, and each minute in which it has given that since it gave another.
 data Streak { level: Int, minutes: List<Minute> = [] }
 
+data Closure { number: Int, from: Minute, until: Minute? }
+
 pub type Listener {
   harbour: Site,
   tides: Table,
   skippers: Map<Text, Skipper>,
   streaks: Map<Text, Streak> = Map(),
   unread_gauges: Set<Text> = Set(),  // since the keeper's last restart
+  closures: List<Closure> = [],
+  closure_warnings: Set<(Text, Int)> = Set(),
   pub seconds: Int,
+  pub readonly last_closure: Int = 0,
   pub readonly last_number: Int = 0,
   pub readonly departures: Int = 0,
+  pub readonly bookings_closed_out: Int = 0,
+  pub readonly turns_out_of_site_order: Int = 0,
 }
 
 pub fn Listener.new(harbour: Site, tides: Table, seconds: Int) -> Listener {
@@ -95,9 +103,29 @@ pub fn Listener.note_restart(edit self) {
 
   // A new keeper gives its warnings afresh.
   for _, edit skipper in @skippers { skipper.is_warned_of_shallows = false }
+  @closure_warnings = Set()
 }
 
-pub fn Listener.see(edit self, name: Str, report: Report) { @skippers[name].report = report }
+pub fn Listener.see(edit self, name: Str, report: Report) {
+  edit skipper = @skippers[name]
+  if skipper.report?.state != report.state { skipper.since = report.time.seconds() / 60 }
+  skipper.report = report
+}
+
+// Returns whether the keeper has to accept this closure.
+pub fn Listener.close(edit self, from: Minute, until: Minute?) -> Bool {
+  if until is some(end) and (end <= from or 60 * end <= @seconds) { return false }
+  @last_closure += 1
+  @closures.push(Closure { number: @last_closure, from, until })
+  true
+}
+
+// Returns whether that closure stood.
+pub fn Listener.open(edit self, number: Int) -> Bool {
+  at = @closures.find_where(closure => closure.number == number) else return false
+  _ = @closures.remove(at)
+  true
+}
 
 // Returns whether the keeper has to accept the operator's word that this barge is clear.
 pub fn Listener.declare_clear(edit self, name: Str) -> Bool {
@@ -115,7 +143,10 @@ pub fn Listener.declare_clear(edit self, name: Str) -> Bool {
 // Checks the lines of one revision, all the advice that's left standing, and the barges under way.
 pub fn Listener.check(edit self, lines: [Text]) {
   @follow_departures()
+  @check_closures_ended(lines)
   for line in lines { @read(line) }
+  @check_queue(lines)
+  @check_closure_warnings()
   for _, skipper in @skippers {
     if skipper.booking is some(booking) { @check_standing(skipper, booking) }
     if skipper.is_in_channel() {
@@ -157,6 +188,16 @@ fn Listener.read(edit self, line: Str) {
     @skippers[words[2]].is_warned_of_shallows = name == "WARNING:"
   }
 
+  if word_after(line, "during closure ")?.trim_suffix(".").to_int() is some(closure) {
+    warning = (copy words[2], closure)
+    expect @closure_warnings.has(warning) == (name == "CLEARED:")
+    if name == "CLEARED:" {
+      @closure_warnings.swap_remove(warning)
+    } else {
+      @closure_warnings.add(warning)
+    }
+  }
+
   number = words[1].strip_prefix("#")?.to_int() else return
   expect number == @last_number + 1
   @last_number = number
@@ -167,6 +208,11 @@ fn Listener.read(edit self, line: Str) {
   if line.contains("as its window has closed") {
     expect skipper.booking is some(lost)
       and not @has_water(skipper, Booking { ..lost, limit: skipper.booked_load })
+  }
+
+  if line.contains("as the channel is closed") {
+    expect skipper.booking is some(lost) and @is_closed(lost.start, lost.end)
+    @bookings_closed_out += 1
   }
 
   booked_load = skipper.load_for(booking)
@@ -220,6 +266,8 @@ fn Listener.check_standing(self, skipper: Skipper, booking: Booking) {
 
   expect @has_water(skipper, booking)
   expect not @is_booked(skipper, booking.start, booking.end)
+  expect not @is_closed(booking.start, booking.end)
+  if booking.is_go { expect @closures.all(closure => booking.end <= closure.from) }
   if booking.start <= @minute() { expect not @may_meet_another(skipper) }
 }
 
@@ -284,6 +332,7 @@ fn Listener.check_wait(self, skipper: Skipper, booking: Booking?) {
     end = start + @harbour.leeway_min + skipper.barge.passage_min
     expect @spare_water(skipper, load, start, end) <= @harbour.reserve_m.units
       or @is_booked(skipper, start, end)
+      or @is_closed(start, end)
   }
 }
 
@@ -319,4 +368,68 @@ fn Listener.may_meet_another(self, skipper: Skipper) -> Bool {
   @skippers.any((name, other) => {
     name != skipper.barge.name and (other.is_in_channel() or not other.sent.is_empty())
   })
+}
+
+// ## Closures
+
+fn Listener.is_closed(self, start: Minute, end: Minute) -> Bool {
+  @closures.any(closure => {
+    closure.from < end and start < (closure.until else @renewed_end(closure.from + 60, 60))
+  })
+}
+
+fn Listener.renewed_end(self, first_end: Minute, minutes: Int) -> Minute {
+  var end = first_end
+  while end <= @minute() { end += minutes }
+  end
+}
+
+fn Listener.check_closures_ended(edit self, lines: [Text]) {
+  past = @closures.filter(closure => closure.until is some(end) and 60 * end <= @seconds)
+  expect lines.filter(line => line.starts_with("Closure "))
+    == past.map(closure => "Closure {closure.number} has ended.")
+  @closures.retain(closure => not past.has(closure))
+}
+
+fn Listener.check_closure_warnings(self) {
+  var due = Set<(Text, Int)>()
+  for name, skipper in @skippers {
+    passage = skipper.barge.passage_min
+    var ends = skipper.sent.map(trip => @renewed_end(trip.end, @harbour.leeway_min + passage))
+    if skipper.is_in_channel() { ends.push(@renewed_end(skipper.since + passage, passage)) }
+    for closure in @closures {
+      if ends.any(end => closure.from < end) { due.add((name, closure.number)) }
+    }
+  }
+
+  expect @closure_warnings == due
+}
+
+// ## The queue
+
+// Barges are told in the order in which they chose.
+fn Listener.check_queue(edit self, lines: [Text]) {
+  places = lines.filter_map(line => {
+    if line.contains("WITHDRAWN") { return none }
+    @harbour.barges.find_where(barge => line.starts_with("{barge.name} #"))
+  })
+
+  for i in 1..places.size {
+    (first, second) = (places[i - 1], places[i])
+    expect (@first_window_end(first), first) < (@first_window_end(second), second)
+    if first > second { @turns_out_of_site_order += 1 }
+  }
+}
+
+fn Listener.first_window_end(self, place: Int) -> Minute {
+  skipper = @skippers[@harbour.barges[place].name]
+  plan_end = @minute() + 24 * 60
+  var opened = @minute()
+  for minute in @minute()..plan_end {
+    if @spare_water(skipper, skipper.last_report().load_t, minute, minute + 1) > 0 { continue }
+    if minute - opened >= @harbour.leeway_min + skipper.barge.passage_min { return minute }
+    opened = minute + 1
+  }
+
+  plan_end
 }
