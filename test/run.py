@@ -12,7 +12,7 @@ import time
 
 sys.dont_write_bytecode = True
 sys.path.insert(0, str(pathlib.Path(__file__).resolve().parent.parent / "demo"))
-from harbour import Harbour
+from harbour import Harbour, timestamp
 
 
 class Keeper:
@@ -125,13 +125,27 @@ def test_a_large_site(harbour):
     harbour.barges = {f"B{n}": ("loaded", 1000) if n % 2 else ("outside", 0) for n in range(100)}
     harbour.write_files(folder, table_days=3650)
     with Keeper(folder) as keeper:
-        keeper.wait_for(r"B99 #100 ")
-        keeper.type("ack B99 100")
-        keeper.wait_for("B99 acknowledged #100")
+        # The loaded barges' windows end sooner, so they choose first.
+        keeper.wait_for(r"B99 #50 ")
+        keeper.wait_for(r"B98 #100 ")
+        keeper.type("ack B98 100")
+        keeper.wait_for("B98 acknowledged #100")
         for name in harbour.barges:
             keeper.type(f"clear {name}")
-        keeper.wait_for("B0 can't be declared clear: its latest report is fresh")
+        keeper.wait_for("B1 can't be declared clear: its latest report is fresh")
         keeper.wait_for("B99 can't be declared clear: it isn't keeping anyone out")
+
+        # The first is in force, and the rest are ferries, one every two hours.
+        keeper.type("close now on thick fog")
+        keeper.wait_for("WITHDRAWN: #1, as the channel is closed")
+        minute = int(time.time()) // 60 * 60
+        for start in range(minute + 7200, minute + 1000 * 7200, 7200):
+            keeper.type(f"close {timestamp(start)} {timestamp(start + 600)} ferry")
+        keeper.wait_for_board(lambda board: board.count("the channel is closed from") == 1000)
+        for number in range(1, 1001):
+            keeper.type(f"open {number}")
+        keeper.wait_for("Closure 1000 has ended")
+        keeper.wait_for_board(lambda board: "Plan at" in board and "Closure" not in board)
 
 
 test_a_falling_tide(Harbour(int(os.environ["PORT"])))
