@@ -16,6 +16,7 @@ pub fn revise(edit notes: Book, facts: Situation) -> List<(Text, Notice)> {
     safe_advice_does_no_harm(notes, facts)
   }
 
+  claim rules.avoids_closures(notes, facts)
   claim rules.sets_workable_limits(old notes, notes, facts)
   claim rules.forgets_no_barge(old notes, notes, facts)
   claim rules.clears_each_departure(old notes, notes, facts)
@@ -76,14 +77,15 @@ spec fn may_stand(
     and (facts.minute() < crossing.start or every held in notes.clearances { held.barge == name })
 }
 
-// The barge still has time to set off, has water for the crossing, and won't meet one that's in the
-// channel already.
+// The barge still has time to set off, has water for the crossing, and won't meet a closure, or a
+// barge that's in the channel already.
 spec fn is_safe(name: Str, crossing: Crossing, agreed: Tonnes?, facts: Situation) -> Bool {
   facts.departure_of(name, agreed) is some(departure)
     and departure.direction == crossing.direction
     and facts.minute() < crossing.leave_by < crossing.end
     and departure.keeps_margin(crossing)
     and not facts.is_blocked(name, crossing.span())
+    and rules.is_outside_closures(crossing, facts)
 }
 
 proof fn safe_advice_does_no_harm(notes: Book, facts: Situation) {

@@ -2,6 +2,7 @@
 import json { Json }
 import printf
 import time
+import ./rules
 import ./units { Minute, Span }
 
 // With no `until`, it lasts until further notice.
@@ -51,6 +52,8 @@ pub fn Closures.end_past(edit self, now: Minute) -> List<Int> {
 }
 
 pub fn Closures.overlap(self, span: Span, now: Minute) -> Bool {
+  claim result == any _, closure in @standing { rules.is_closed_by(closure, span, now) }
+
   @standing.any((_, closure) => closure.as_planned(now).overlaps(span))
 }
 

@@ -73,6 +73,9 @@ pub type Keeper {
   claim every method except [think, handle, obey, declare_clear] {
     @notes.clearances == old @notes.clearances
   }
+  claim every method except [think, handle, obey, close_channel, end_closure] {
+    identical(@closures, old @closures)
+  }
 
 // Nobody was watching the tide since the record was saved, so any advice in it is withdrawn.
 pub fn Keeper.start(take harbour: Site, take tides: Table, record: Record, now: Moment) -> Keeper {
@@ -87,6 +90,8 @@ pub fn Keeper.start(take harbour: Site, take tides: Table, record: Record, now: 
   claim result.notes.clearances == record.notes.clearances and identical(result.fleet, record.fleet)
   claim identical(result.gauges.runs, record.gauge_runs) and result.gauges.latest.is_empty()
   claim identical(result.harbour, old harbour) and identical(result.tides, old tides)
+
+  claim identical(result.closures, record.closures)
 
   // A restart lets no skipper off an acknowledgement.
   claim every name: Text {
@@ -112,7 +117,7 @@ pub fn Keeper.start(take harbour: Site, take tides: Table, record: Record, now: 
 
 pub fn Keeper.record(self) -> Record {
   claim identical(result.notes, @notes) and identical(result.fleet, @fleet)
-  claim identical(result.gauge_runs, @gauges.runs)
+  claim identical(result.gauge_runs, @gauges.runs) and identical(result.closures, @closures)
 
   Record { notes: @notes, fleet: @fleet, gauge_runs: @gauges.runs, closures: @closures }
 }
@@ -159,6 +164,22 @@ pub fn Keeper.handle(edit self, event: Event, now: Moment) {
           and was.is_declared_clear
           and (was.report.time, was.report.state) == (sighting.report.time, sighting.report.state))
     }
+  }
+
+  // Only `open` with its own number ends a closure, and nothing alters one.
+  claim every number, closure in (old @closures).standing {
+    if is_order_to_open(event, number) {
+      not @closures.standing.has(number)
+    } else {
+      @closures.standing.get(number) == closure
+    }
+  }
+
+  // A new closure has a number that has never been used.
+  claim @closures.next_number >= old @closures.next_number
+  claim every number, _ in @closures.standing {
+    (old @closures).standing.has(number)
+      or (event is :command(_) and number == old @closures.next_number)
   }
 
   // An unchanging level never raises the correction.
@@ -241,6 +262,10 @@ spec fn Keeper.accepts_clear(self, event: Event, name: Str, now: Moment) -> Bool
     and rules.may_be_declared_clear(name, @notes, @situation(now))
 }
 
+spec fn is_order_to_open(event: Event, number: Int) -> Bool {
+  event is :command(line) and line.words().list() is ["open", digits] and digits.to_int() == number
+}
+
 fn Keeper.record_reading(edit self, name: Str, reading: Reading, now: Moment) {
   @gauges.record(name, reading, @harbour, @tides, now) catch fault {
     @troubles[:gauge(name)] = fault.message
@@ -282,6 +307,12 @@ fn Keeper.obey(edit self, line: Str, now: Moment) {
 }
 
 fn Keeper.close_channel(edit self, words: [Str], now: Moment) {
+  claim if last Closure.parse returned typed {
+    @closures.standing.get(old @closures.next_number) == typed
+  } else {
+    identical(@closures, old @closures)
+  }
+
   closure = Closure.parse(words, units.minute_of(now)) catch fault {
     return @lines.push("The channel can't be closed: {fault.message}.")
   }
@@ -337,6 +368,8 @@ fn Keeper.is_barge(self, name: Str) -> Bool { @harbour.barges.any(barge => barge
 pub fn Keeper.think(edit self, now: Moment) {
   claim rules.keeps_afloat(@notes, @situation(now))
   claim rules.keeps_apart(@notes, @situation(now))
+  claim rules.avoids_closures(@notes, @situation(now))
+  claim rules.sends_nobody_into_a_closure(@notes, @situation(now))
   claim rules.sets_workable_limits(old @notes, @notes, @situation(now))
   claim rules.clears_each_departure(old @notes, @notes, @situation(now))
   claim rules.forgets_no_barge(old @notes, @notes, @situation(now))
@@ -344,6 +377,17 @@ pub fn Keeper.think(edit self, now: Moment) {
   claim if not @situation(now).has_fresh_gauges() { rules.adds_no_advice(old @notes, @notes) }
   claim rules.advises_no_silent_barge(old @notes, @notes, @situation(now))
   claim identical(@gauges, old @gauges) and identical(@fleet, old @fleet)
+
+  // The only change to the closures is that those whose UNTIL has come are gone.
+  claim @closures.next_number == old @closures.next_number
+  claim every number: Int {
+    was = (old @closures).standing.get(number)
+    if was?.until is some(end) and 60 * end <= now.seconds() {
+      not @closures.standing.has(number)
+    } else {
+      @closures.standing.get(number) == was
+    }
+  }
 
   // There's a line to print for each change to what a skipper is told.
   claim rules.drops_nothing_in_silence(old @notes, @notes, @situation(now))

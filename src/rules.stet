@@ -2,9 +2,11 @@
 // the table, the readings and the reports themselves, so that a slip in the code that applies a
 // rule can't change the rule too.
 import ./book { Advice, Book, Clearance, Crossing, Notice }
+import ./closures { Closure }
 import ./fleet { Direction, Report }
 import ./site { Barge }
 import ./situation { Situation }
+import ./units { Minute, Span }
 
 // ## Water
 
@@ -164,6 +166,36 @@ spec fn departure_in(notice: Notice) -> Crossing? {
     advice.crossing
   } else {
     none
+  }
+}
+
+// ## Closures
+
+pub spec fn avoids_closures(notes: Book, facts: Situation) -> Bool {
+  every _, notice in notes.notices {
+    if notice.content is :advice(advice) { is_outside_closures(advice.crossing, facts) }
+  }
+}
+
+pub spec fn is_outside_closures(crossing: Crossing, facts: Situation) -> Bool {
+  every _, closure in facts.closures.standing {
+    not is_closed_by(closure, crossing.span(), facts.minute())
+  }
+}
+
+// One that's until further notice has its first hour, and each later one that has begun.
+pub spec fn is_closed_by(closure: Closure, span: Span, now: Minute) -> Bool {
+  hours = 1 + max(now - closure.from, 0) / 60
+  closure.from < span.end and span.start < (closure.until else (closure.from + 60 * hours))
+}
+
+// However long a closure turns out to last, a barge that's told to leave is across before it
+// begins.
+pub spec fn sends_nobody_into_a_closure(notes: Book, facts: Situation) -> Bool {
+  every _, notice in notes.notices {
+    if departure_in(notice) is some(crossing) {
+      every _, closure in facts.closures.standing { facts.minute() < crossing.end <= closure.from }
+    }
   }
 }
 
