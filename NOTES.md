@@ -1,7 +1,7 @@
 # Notes
 
 ## Open questions about the spec
-None.
+- **When a closure that's until further notice gets another hour, should a booking just beyond that hour stand?** It does, as no barge takes another's. So with four or more barges waiting in fog, the last in the queue can end up first: bookings for 10:00, 10:25 and 10:50 are withdrawn at 10:00, and go in behind the one for 11:15. That could cost a full barge its tide.
 
 ## What must always hold
 1. No barge is advised to cross unless the predicted depth exceeds its draft plus the margin for the whole passage. Advice that stops meeting that, or whose time to set off has passed, is withdrawn.
@@ -25,7 +25,7 @@ None.
 - A change takes effect whether or not it's acknowledged, and is repeated until it is. Setting off when told to leave counts as acknowledging that.
 - No water is kept for a barge beyond its booking. One that's late or slow has only the margin, so `passage_min` should be the slowest passage.
 - A barge is loaded, and sent, so as to carry the most tonnes for each minute of its round. On the ebb that can mean leaving part-loaded.
-- The channel goes to whoever books it first, in either direction, and no barge takes another's standing booking. Barges that ask together choose in the order in which their first windows end, by water alone and what they've reported aboard. Those with no window, or one that outlasts the plan, come last, and ties go by the site file.
+- The channel goes to whoever books it first, in either direction, and no barge takes another's standing booking. Barges that ask together choose in the order in which their first windows end, by water alone and what they've reported aboard. Those with no window, or one that outlasts the plan, come last, and ties go by the site file. A window that's too short for a booking doesn't count. The plan uses the same order for waiting barges that have no booking.
 - A booking lasts the leeway plus the passage, and all of it counts as time on the bar.
 - A booking that still holds is changed only for a gain of over 3%. Slow loading counts against it only once it's due.
 - The reserve is given up if there's no crossing with it, or for a gain of 25%, such as catching a tide. That's only to carry what's aboard, and never to load more.
@@ -46,7 +46,10 @@ None.
 - `acknowledged` in a report counts only when it changes, so a notice can't be acknowledged before it's issued.
 - A booking may end as a closure begins, or begin as one ends. Advice that a closure overlaps is withdrawn at once, even while a gauge is stale.
 - A closure that's until further notice is planned as lasting an hour from its start, and gets another hour each time that runs out.
-- A barge that's under way doesn't prevent a closure. It's warned of while the time for which it keeps others out overlaps one.
+- A barge that's under way doesn't prevent a closure. It's warned of while the time for which it keeps others out overlaps one. That includes a barge whose "leave now" the closure withdrew, or that's across early but still holds its time.
+- If a closure overlaps advice that has also lost its water, been blocked or lapsed, the closure is the reason that's given. A `close` and its `open` that arrive together, before any revision, withdraw nothing.
+- HH:MM has two digits on each side. An RFC 3339 time may have an offset, and is answered in UTC. An UNTIL past the year 9999 is refused, as it can't be written. `open` without one number gets the help line.
+- Closures go by the keeper's clock. One that ran out while the keeper was stopped is said to have ended when it starts, and one that has ended doesn't come back if the clock is set back.
 - Nothing is predicted beyond the tide table, and its end is warned of a day ahead. A new table or site file takes a restart.
 - A stop or a restart withdraws all advice. The keeper won't start on a record that it can't read, or beside another that uses the same state folder. The record has no checksum, so a changed number or a lost field may go unnoticed.
 - The plan supposes that one barge follows another at the dredger with no delay, and that advice will be given and taken on time, even while a gauge is stale. It also supposes that an overdue or silent barge will have left the channel by the end of the time that it now holds, and that one that's overdue at sea is about to reach the bar. A phase is timed from the first report of it, even across a silence or a restart.

@@ -18,11 +18,27 @@ It prints lines like these, each after the time. All times are in UTC.
     Alder #3 WITHDRAWN: #1, as its window has closed. Don't load or set off.
     Alder #4 KEEP LOADING up to 829 t, and expect to cross outbound at 05:41.
 
-A barge's latest notice replaces all its earlier ones, and only LEAVE NOW lets it cross. Type `ack Alder 4` to acknowledge a notice for a skipper. Type `clear Alder` to declare a silent barge clear of the channel. Type `plan` to see each barge's windows and the plan, which are also kept in board.txt in the state folder. Ctrl-C withdraws all advice and stops the keeper.
+A barge's latest notice replaces all its earlier ones, and only LEAVE NOW lets it cross. Type `ack Alder 4` to acknowledge a notice for a skipper. Type `clear Alder` to declare a silent barge clear of the channel. Type `close 09:25 10:00 tanker` to close the channel, and `open 1` to end that closure early. Type `plan` to see each barge's windows and the plan, which are also kept in board.txt in the state folder. Ctrl-C withdraws all advice and stops the keeper.
 
 If its output isn't read for five seconds, the board says HELD UP in place of any advice, until the keeper can go on. A board that can't be updated is removed. A kill, or a disk that refuses even that, leaves the last board up, so check the time at its top.
 
 It exits with 0 after a signal, 1 if it can't write its state or its output, and 2 if it can't start.
+
+## Closing the channel
+`close FROM UNTIL REASON` keeps every booking, leeway included, out of that time. Advice that overlaps it is withdrawn at once, even while a gauge is stale.
+
+    close 09:25 10:00 tanker
+    Closure 1: the channel is closed from 2027-03-01T09:25:00Z until 2027-03-01T10:00:00Z (tanker).
+
+- FROM is `now`, HH:MM, or an RFC 3339 time on a whole minute. HH:MM is the nearest such minute, past or future, or the later on a tie, so give the date for anything over 12 hours ahead.
+- UNTIL is HH:MM, meaning the first such minute after FROM, or such an RFC 3339 time, or `on` for until further notice. It has to be later than both FROM and the present.
+- REASON is one or more words.
+
+A closure ends at its UNTIL, or by `open NUMBER`, even before it has begun. Only `open` ends an `on` closure. So that loading goes on, that's planned as lasting an hour, and gets another each time one runs out, which puts off the bookings in that hour. Closures may overlap, and outlast a stop or a kill. The board lists them, and its windows and plan leave them out.
+
+A barge that's under way can't be called back. There's a warning while one that's reported in the channel, or was told to leave, may be there during a closure. A keeper that's starting gives its first advice before it reads any command, so a LEAVE NOW may come out before you can type `close`.
+
+When several barges need a crossing, closure or not, the one whose first window ends soonest chooses first, going by water alone and what it has reported aboard. None takes another's standing booking.
 
 ## What it reads
 Lengths are in metres, with up to three decimals, and loads in whole tonnes. Heights are above chart datum.
@@ -73,6 +89,7 @@ The keeper revises its advice after each batch of news, and on the minute. Whate
 - Advice only stands while there's still time to set off, and the barge was last reported waiting for that crossing.
 - A barge is only told to leave once its booking has begun. No booking that has begun stands while another of the site's barges was last reported in the channel and hasn't been declared clear since, or another that was told to leave still holds it.
 - A barge that's told to leave holds the channel until its time is over, and it's accounted for. That takes a report that it has set off, a report from at least a minute after its time to set off ran out, the operator's `clear`, or its removal from the site file.
+- No advised crossing overlaps a closure, taking an `on` closure to last until the end of its present hour, or of its first if it hasn't begun. A barge that's told to leave is due across before any standing closure begins, so no LEAVE NOW stands while one is in force.
 - If any gauge is stale or stuck, the revision issued nothing but withdrawals. Nor did a barge whose report is stale get anything else.
 - No barge was told to leave while its latest notice was unacknowledged. Setting off when told to counts as acknowledging.
 - Every new notice that stands has its line among those to be printed. A notice only ends without one when its barge sets off as it was told to.
@@ -83,23 +100,25 @@ This holds at all times:
 - The latest reading or report is kept under its own source's name, unless it's dated in the future, or is a reading that's too high or outside the table. A barge's latest word that it's in the channel is kept even if it's dated in the future, or is all that was read of its answer. A report can only acknowledge its own barge's notice, by number.
 - A reading that repeats its gauge's level never raises the correction. A gauge becomes stuck, and stops being so, just as described above.
 - A `clear` takes effect on just the three conditions above, and only for the barge that it names. It changes no notice or report, and lasts until a report with another time or state is kept.
-- A start withdraws all the advice in the record. It keeps who holds the channel, who owes an acknowledgement, and each gauge's run of one level. The record is saved after each revision, before its lines are printed.
+- A closure is kept as it was read, under a number that has never been used. It ends at the first revision from its UNTIL on, or by `open` with its own number, and in no other way. Its end changes no other closure, and takes the channel from no barge that holds it.
+- A start withdraws all the advice in the record. It keeps the closures and their numbers, who holds the channel, who owes an acknowledgement, and each gauge's run of one level. The record is saved after each revision, before its lines are printed.
 - The plan covers 24 hours, and never has two barges loading at once. Its gaps are exactly the minutes in which it has none.
 
 The proofs stop at what the keeper is told. They don't cover a wrong table, reading or report, an answer that's lost, a surge that grows during a passage, a barge that loads past an acknowledged limit unheard, the water under a barge that's late, or a barge that sets off without advice, or after its time, and doesn't report it. Nor do they show that the keeper never crashes.
 
 ## What's only tested
-- That advice is given at all, and is good: the choice of load and time, and that a window is only said to have closed when the water is short.
-- That the plan is a fair forecast: which loadings it has, that the dredger can keep up with them, and that its crossings don't overlap.
+- That advice is given at all, and is good: the choice of load and time, the order in which barges choose, that a window is only said to have closed when the water is short, and that the channel is only said to be closed when it is.
+- That the plan is a fair forecast: which loadings it has, that the dredger can keep up with them, and that its crossings overlap neither each other nor a closure.
 - Reading the site file, the table and the answers, including their rounding and what's salvaged from a faulty one, and which source each URL's answer is put down to. A reading between two minutes is proved to be compared with a height between theirs, but which height is only tested.
+- Reading a typed `close`: which times it means, and that a sound one is accepted.
 - That a typed `ack` acknowledges only the notice that it names.
 - The wording of each line, that lines reach the output and in order, and the reminders and warnings.
 - The board, with its windows, and that it's taken down when the keeper stops or is held up.
 - Polling, passing every event on, revising on the minute, signals, and the file that carries the record over a kill or a power cut.
 
-Among the tests are two-day trials in a simulated harbour, whose skippers do what's printed, some with a barge that's late, slow or silent. Generated tests play events in any order on a moving tide, with stuck gauges and dead radios, and check by their own sums the limit and times in the advice that's printed, and all that's left standing. The built program is run with 100 barges and a ten-year table.
+Among the tests are two-day trials in a simulated harbour, whose skippers do what's printed, some with a barge that's late, slow or silent. Generated tests play events in any order on a moving tide, with stuck gauges, dead radios and closures, and check by their own sums the limit and times in the advice that's printed, and all that's left standing. The built program is run with 100 barges, 1,000 closures and a ten-year table.
 
 ## What's checked as it runs
-The site file, the table and each source's answer are refused if they're malformed or out of range, apart from a barge's word that it's in the channel. The record is refused if its bookings overlap, or it would use a standing notice's number again.
+The site file, the table and each source's answer are refused if they're malformed or out of range, apart from a barge's word that it's in the channel. The record is refused if its bookings overlap, or it would use the number of a standing notice or closure again.
 
 NOTES.md has the decisions that were made where the spec is silent.
