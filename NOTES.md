@@ -1,7 +1,7 @@
 # Notes
 
 ## Open questions about the spec
-- **When a closure that's until further notice gets another hour, should a booking just beyond that hour stand?** It does, as no barge takes another's. So with four or more barges waiting in fog, the last in the queue can end up first: bookings for 10:00, 10:25 and 10:50 are withdrawn at 10:00, and go in behind the one for 11:15. That could cost a full barge its tide.
+- **Should an extension put back a barge that's booked right behind?** It doesn't, as no barge takes another's booking. Waiting barges are booked end to end, so `extend` is refused whenever one is next in line, and the advice has to lapse as before.
 
 ## What must always hold
 1. No barge is advised to cross unless the predicted depth exceeds its draft plus the margin for the whole passage. Advice that stops meeting that, or whose time to set off has passed, is withdrawn.
@@ -14,6 +14,9 @@
 8. No advised crossing overlaps a closure, and no "leave now" stands while one is in force. One that's until further notice counts for as long as it's planned to last.
 9. A closure ends only at its UNTIL, or by `open` with its own number, even across a restart. No closure's number is used twice.
 10. Ending a closure revives no advice, and frees nothing that a barge or another closure holds.
+11. An extension never changes a barge's direction or its load limit. It's new advice to leave, so the rules above hold of it too.
+12. A refused extension changes nothing, and uses no notice number.
+13. No booking that was made before an `on` closure got another hour stands after it.
 
 ## Other rules
 - Advice is printed, for someone or something to pass on to the skipper.
@@ -26,12 +29,15 @@
 - No water is kept for a barge beyond its booking. One that's late or slow has only the margin, so `passage_min` should be the slowest passage.
 - A barge is loaded, and sent, so as to carry the most tonnes for each minute of its round. On the ebb that can mean leaving part-loaded.
 - The channel goes to whoever books it first, in either direction, and no barge takes another's standing booking. Barges that ask together choose in the order in which their first windows end, by water alone and what they've reported aboard. Those with no window, or one that outlasts the plan, come last, and ties go by the site file. A window that's too short for a booking doesn't count. The plan uses the same order for waiting barges that have no booking.
-- A booking lasts the leeway plus the passage, and all of it counts as time on the bar.
+- A booking lasts the leeway plus the passage, plus any extensions, which leave its start where it was. All of it counts as time on the bar.
 - A booking that still holds is changed only for a gain of over 3%. Slow loading counts against it only once it's due.
 - The reserve is given up if there's no crossing with it, or for a gain of 25%, such as catching a tide. That's only to carry what's aboard, and never to load more.
 - A barge that reports `loading` is taken to have gone on loading at the full rate since that report. But while its "leave now" stands and is acknowledged, it's taken to have stopped at that limit, unless its latest report shows more. Once that notice ends, loading is supposed from the report again. A measured draft always counts.
 - A barge that has gone over its limit, or even its capacity, is sent with what it has aboard, if there's water for that.
-- Advice lapses when the leeway runs out. That skipper gets no more until the withdrawal is acknowledged.
+- Advice lapses when its time to set off runs out, and can't be extended from that moment on. That skipper gets no more until the withdrawal is acknowledged.
+- An `extend` is judged by what was heard before it. News that arrives just behind it can withdraw the new notice at once, and the barge then keeps the longer time in the channel.
+- An extension ends the notice that it replaces. So a barge that still reports `loading` needs water for what it could have loaded since that report, until the new notice is acknowledged.
+- MINUTES may be written as `05` or `+5`. An unknown barge is answered as such, whatever MINUTES is.
 - A barge that was told to leave keeps its time in the channel, even if the advice is withdrawn or was never acknowledged. It gets as long again each time that runs out, until it's declared clear, or a report accounts for it: one that shows it has set off, or is dated at least a minute after its time to set off ran out. If it reports that it stayed, the next is sent once its booking ends, even if its skipper hasn't acknowledged the withdrawal.
 - If the keeper's clock is set back to before a booking's start, its "leave now" is withdrawn. A barge that holds the channel keeps it until the clock reaches the end of its booking again.
 - A barge that's reported in the channel keeps others out until it's reported or declared clear, one passage at a time, whether or not it was advised. One that has never reported is taken to be clear of it.
@@ -45,7 +51,8 @@
 - A source that keeps repeating `outbound` or `inbound` with no sound time is never stale, so `clear` is refused, or undone by the next poll.
 - `acknowledged` in a report counts only when it changes, so a notice can't be acknowledged before it's issued.
 - A booking may end as a closure begins, or begin as one ends. Advice that a closure overlaps is withdrawn at once, even while a gauge is stale.
-- A closure that's until further notice is planned as lasting an hour from its start, and gets another hour each time that runs out.
+- A closure that's until further notice is planned as lasting an hour from its start, and gets another hour each time that runs out. Hours that ran out before it was entered withdraw nothing.
+- Another hour withdraws "keep loading" too, and does so even while a gauge is stale. A notice that there's no crossing to be had is no booking, and stands. The hour is given by the clock, so an `open` that's read once it has begun doesn't save the bookings.
 - A barge that's under way doesn't prevent a closure. It's warned of while the time for which it keeps others out overlaps one. That includes a barge whose "leave now" the closure withdrew, or that's across early but still holds its time.
 - If a closure overlaps advice that has also lost its water, been blocked or lapsed, the closure is the reason that's given. A `close` and its `open` that arrive together, before any revision, withdraw nothing.
 - HH:MM has two digits on each side. An RFC 3339 time may have an offset, and is answered in UTC. An UNTIL past the year 9999 is refused, as it can't be written. `open` without one number gets the help line.
