@@ -1,104 +1,7 @@
 // Closes and opens the channel, from 09:00 on 2027-03-01, and reads what the keeper prints.
-import json
-import ./fleet { Phase, Report }
-import ./gauges { Reading }
-import ./keeper { Keeper, Record }
-import ./samples
-import ./site { Site }
+import ./mornings { Morning, departure, inbound_at, outbound_at, withdrawal }
 import ./tide { Table }
-import ./units { Metres, Minute }
-
-const nine = units.minute_of(Moment.from_seconds(1_803_891_600))
-
-fn harbour() -> Site {
-  whole = samples.harbour()
-  Site { ..whole, gauges: copy whole.gauges[..1], barges: [samples.barge("A"), samples.barge("B")] }
-}
-
-// The gauge agrees with the table, both barges keep reporting, and skippers acknowledge at once.
-type Morning {
-  tides: Table,
-  subject: Keeper,
-  minute: Minute = nine,
-  states: Map<Text, Phase> = Map.of_pairs([("A", :queued), ("B", :queued)]),
-  is_gauge_silent: Bool = false,
-}
-
-fn Morning.new(heights: Table = samples.flat_tide(3)) -> Morning {
-  tides = Table { ..heights, first: nine }
-  subject = Keeper.start(harbour(), tides, Record.new(), units.moment_of(nine))
-  var morning = Morning { tides, subject }
-  _ = morning.poll()
-  morning
-}
-
-fn Morning.now(self) -> Moment { units.moment_of(@minute) }
-
-// Returns what's printed, apart from the receipts for the skippers' acknowledgements.
-fn Morning.poll(edit self) -> List<Text> {
-  time = @now()
-  level_m = @tides.heights[@minute - nine]
-  if not @is_gauge_silent {
-    @subject.handle(:reading("bar", Reading { time, level_m }), time)
-  }
-
-  var printed = List<Text>()
-  loop {
-    for name, state in @states {
-      load_t = if state is :loaded | :outbound { 1000 } else { 0 }
-      draft_m = 1 + samples.barge(name).sinkage(load_t)
-      acknowledged = @subject.record().notes.notices.get(name)?.number
-      @subject.handle(:report(name, Report { time, state, load_t, draft_m, acknowledged }), time)
-    }
-
-    @subject.think(time)
-    lines = @subject.take_lines()
-    if lines.is_empty() { return printed }
-    printed.append(lines.filter(line => not line.contains(" acknowledged #")))
-  }
-}
-
-fn Morning.enter(edit self, command: Str) -> List<Text> {
-  @subject.handle(:command(command), @now())
-  @poll()
-}
-
-fn Morning.report(edit self, name: Str, state: Phase) -> List<Text> {
-  @states[name] = state
-  @poll()
-}
-
-fn Morning.wait_until(edit self, clock: Str) -> List<Text> {
-  var printed = List<Text>()
-  while units.clock_time(@minute) != clock {
-    @minute += 1
-    printed.append(@poll())
-  }
-
-  printed
-}
-
-fn Morning.restart(edit self) -> List<Text> {
-  saved = json.decode<Record>(json.encode(@subject.record()))
-  @subject = Keeper.start(harbour(), @tides, saved, @now())
-  @poll()
-}
-
-fn withdrawal(notice: Str, number: Int) -> Text {
-  "{notice} WITHDRAWN: #{number}, as the channel is closed. Don't load or set off."
-}
-
-fn outbound_at(notice: Str, clock: Str) -> Text {
-  "{notice} WAIT, and expect to cross outbound at {clock} with at most 1000 t."
-}
-
-fn inbound_at(notice: Str, clock: Str) -> Text {
-  "{notice} WAIT, and expect to cross inbound at {clock}."
-}
-
-fn departure(notice: Str, leave_by: Str, end: Str) -> Text {
-  "{notice} LEAVE NOW outbound with at most 1000 t: set off before {leave_by}, and be across by {end}."
-}
+import ./units { Metres }
 
 // ## Advice
 
@@ -262,8 +165,6 @@ test "while the gauge is stale, the plan has the barges in the order in which th
 }
 
 // ## The board
-
-fn Morning.board(edit self) -> Text { @subject.replan(@now()) }
 
 fn Morning.listed_closures(edit self) -> List<Text> {
   @board().lines().filter(line => line.starts_with("Closure")).map(line => copy line)

@@ -1,0 +1,106 @@
+// A morning at the keeper, from 09:00 on 2027-03-01, for the tests of the operator's commands.
+import json
+import ./fleet { Phase, Report }
+import ./gauges { Reading }
+import ./keeper { Keeper, Record }
+import ./samples
+import ./site { Site }
+import ./tide { Table }
+import ./units { Metres, Minute }
+
+const nine = units.minute_of(Moment.from_seconds(1_803_891_600))
+
+fn harbour_of(names: [Str]) -> Site {
+  whole = samples.harbour()
+  Site { ..whole, gauges: copy whole.gauges[..1], barges: names.map(name => samples.barge(name)) }
+}
+
+// The gauge agrees with the table, the barges keep reporting, and skippers acknowledge at once.
+pub type Morning {
+  harbour: Site,
+  tides: Table,
+  pub subject: Keeper,
+  pub minute: Minute = nine,
+  pub states: Map<Text, Phase>,
+  pub is_gauge_silent: Bool = false,
+}
+
+pub fn Morning.new(heights: Table = samples.flat_tide(3), names: [Str] = ["A", "B"]) -> Morning {
+  tides = Table { ..heights, first: nine }
+  harbour = harbour_of(names)
+  subject = Keeper.start(harbour, tides, Record.new(), units.moment_of(nine))
+  states = Map.of(names, name => (copy name, Phase.queued))
+  var morning = Morning { harbour, tides, subject, states }
+  _ = morning.poll()
+  morning
+}
+
+pub fn Morning.now(self) -> Moment { units.moment_of(@minute) }
+
+// Returns what's printed, apart from the receipts for the skippers' acknowledgements.
+pub fn Morning.poll(edit self) -> List<Text> {
+  time = @now()
+  level_m = @tides.heights[@minute - nine]
+  if not @is_gauge_silent {
+    @subject.handle(:reading("bar", Reading { time, level_m }), time)
+  }
+
+  var printed = List<Text>()
+  loop {
+    for name, state in @states {
+      load_t = if state is :loaded | :outbound { 1000 } else { 0 }
+      draft_m = 1 + samples.barge(name).sinkage(load_t)
+      acknowledged = @subject.record().notes.notices.get(name)?.number
+      @subject.handle(:report(name, Report { time, state, load_t, draft_m, acknowledged }), time)
+    }
+
+    @subject.think(time)
+    lines = @subject.take_lines()
+    if lines.is_empty() { return printed }
+    printed.append(lines.filter(line => not line.contains(" acknowledged #")))
+  }
+}
+
+pub fn Morning.enter(edit self, command: Str) -> List<Text> {
+  @subject.handle(:command(command), @now())
+  @poll()
+}
+
+pub fn Morning.report(edit self, name: Str, state: Phase) -> List<Text> {
+  @states[name] = state
+  @poll()
+}
+
+pub fn Morning.wait_until(edit self, clock: Str) -> List<Text> {
+  var printed = List<Text>()
+  while units.clock_time(@minute) != clock {
+    @minute += 1
+    printed.append(@poll())
+  }
+
+  printed
+}
+
+pub fn Morning.restart(edit self) -> List<Text> {
+  saved = json.decode<Record>(json.encode(@subject.record()))
+  @subject = Keeper.start(@harbour, @tides, saved, @now())
+  @poll()
+}
+
+pub fn Morning.board(edit self) -> Text { @subject.replan(@now()) }
+
+pub fn withdrawal(notice: Str, number: Int) -> Text {
+  "{notice} WITHDRAWN: #{number}, as the channel is closed. Don't load or set off."
+}
+
+pub fn outbound_at(notice: Str, clock: Str) -> Text {
+  "{notice} WAIT, and expect to cross outbound at {clock} with at most 1000 t."
+}
+
+pub fn inbound_at(notice: Str, clock: Str) -> Text {
+  "{notice} WAIT, and expect to cross inbound at {clock}."
+}
+
+pub fn departure(notice: Str, leave_by: Str, end: Str) -> Text {
+  "{notice} LEAVE NOW outbound with at most 1000 t: set off before {leave_by}, and be across by {end}."
+}
