@@ -34,7 +34,7 @@ It exits with 0 after a signal, 1 if it can't write its state or its output, and
 - UNTIL is HH:MM, meaning the first such minute after FROM, or such an RFC 3339 time, or `on` for until further notice. It has to be later than both FROM and the present.
 - REASON is one or more words.
 
-A closure ends at its UNTIL, or by `open NUMBER`, even before it has begun. Only `open` ends an `on` closure. So that loading goes on, that's planned as lasting an hour, and gets another each time one runs out, which puts off the bookings in that hour. Closures may overlap, and outlast a stop or a kill. The board lists them, and its windows and plan leave them out.
+A closure ends at its UNTIL, or by `open NUMBER`, even before it has begun. Only `open` ends an `on` closure. So that loading goes on, that's planned as lasting an hour, and gets another each time one runs out. Every standing booking is then withdrawn, even one beyond that hour, and the barges choose again in the order given below. Closures may overlap, and outlast a stop or a kill. The board lists them, and its windows and plan leave them out.
 
 A barge that's under way can't be called back. There's a warning while one that's reported in the channel, or was told to leave, may be there during a closure. A keeper that's starting gives its first advice before it reads any command, so a LEAVE NOW may come out before you can type `close`.
 

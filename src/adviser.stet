@@ -8,8 +8,13 @@ import ./situation { Situation }
 import ./units { Minute, Span }
 
 // Returns the notices that it issued, with their barges. A withdrawal is among them even if new
-// advice follows it at once.
-pub fn revise(edit notes: Book, facts: Situation) -> List<(Text, Notice)> {
+// advice follows it at once. If a closure has just got another hour, every booking is withdrawn,
+// so that all the barges choose again in the queue's order.
+pub fn revise(
+  edit notes: Book,
+  facts: Situation,
+  is_closure_renewed: Bool,
+) -> List<(Text, Notice)> {
   // Every crossing that's advised, whether just now or earlier, is safe by the latest news.
   claim holds_only_safe_advice(notes, facts)
   claim rules.keeps_afloat(notes, facts) and rules.keeps_apart(notes, facts) by {
@@ -40,7 +45,7 @@ pub fn revise(edit notes: Book, facts: Situation) -> List<(Text, Notice)> {
 
   notes.drop_past_clearances(facts.minute(), held => facts.accounts_for(held))
   first_withdrawal = notes.next_number
-  withdraw_outdated(edit notes, facts)
+  withdraw_outdated(edit notes, facts, is_closure_renewed)
   withdrawals = notes.notices_from(first_withdrawal)
   if not facts.has_fresh_gauges() { return withdrawals }
 
@@ -119,7 +124,7 @@ proof fn safe_crossing_floats(name: Str, crossing: Crossing, has_agreed: Bool, f
 
 // ## Withdrawing
 
-fn withdraw_outdated(edit notes: Book, facts: Situation) {
+fn withdraw_outdated(edit notes: Book, facts: Situation, is_closure_renewed: Bool) {
   claim holds_only_safe_advice(notes, facts) and adds_no_advice(old notes, notes)
   claim rules.waits_for_skippers(old notes, notes, facts)
   claim rules.drops_nothing_in_silence(old notes, notes, facts)
@@ -136,11 +141,11 @@ fn withdraw_outdated(edit notes: Book, facts: Situation) {
       }
     }
 
-    review(edit notes, name, facts)
+    review(edit notes, name, facts, is_closure_renewed)
   }
 }
 
-fn review(edit notes: Book, name: Str, facts: Situation) {
+fn review(edit notes: Book, name: Str, facts: Situation, is_closure_renewed: Bool) {
   advice = notes.advice_for(name) else {
     if facts.departure_of(name) is none { notes.withdraw(name, :barge_moved) }
     return
@@ -149,6 +154,8 @@ fn review(edit notes: Book, name: Str, facts: Situation) {
   agreed = notes.notices[name].agreed_limit()
   if has_set_off(name, advice, facts) {
     notes.close(name)
+  } else if is_closure_renewed {
+    notes.withdraw(name, :channel_closed)
   } else if is_early(advice, facts) {
     notes.withdraw(name, :window_closed)
   } else if objection(name, advice.crossing, agreed, facts) is some(reason) {

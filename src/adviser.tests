@@ -30,7 +30,7 @@ fn Desk.think(edit self) {
     now: @now(),
   }
 
-  _ = revise(edit @notes, facts)
+  _ = revise(edit @notes, facts, is_closure_renewed: false)
 }
 
 fn Desk.measure(edit self, level: Metres) {

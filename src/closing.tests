@@ -1,5 +1,6 @@
 // Closes and opens the channel, from 09:00 on 2027-03-01, and reads what the keeper prints.
 import ./mornings { Morning, departure, inbound_at, outbound_at, withdrawal }
+import ./samples
 import ./tide { Table }
 import ./units { Metres }
 
@@ -162,6 +163,89 @@ test "while the gauge is stale, the plan has the barges in the order in which th
   _ = morning.report("B", :loaded)
   expect morning.board()
     .contains("10:10-10:35  B crosses outbound\n10:35-11:00  A crosses inbound\n")
+}
+
+// ## Another hour
+
+test "when fog gets another hour, all the barges choose again in the queue's order" {
+  heights = List.filled_by(3000, minute => 3 - Metres.units(10 * (minute - 120).clamp(0, 100)))
+  var morning = Morning(Table { first: 0, heights }, ["A", "B", "C", "D"])
+  _ = morning.enter("close now on fog")
+  expect morning.report("D", :loaded) == [outbound_at("D #1", "10:00")]
+  expect morning.report("A", :outside) == [inbound_at("A #2", "10:25")]
+  expect morning.report("B", :outside) == [inbound_at("B #3", "10:50")]
+  expect morning.report("C", :outside) == [inbound_at("C #4", "11:15")]
+  expect morning.wait_until("09:59").is_empty()
+  expect morning.wait_until("10:00") == [
+    withdrawal("D #5", 1),
+    withdrawal("A #6", 2),
+    withdrawal("B #7", 3),
+    withdrawal("C #8", 4),
+    outbound_at("D #9", "11:00"),
+    inbound_at("A #10", "11:25"),
+    inbound_at("B #11", "11:50"),
+    inbound_at("C #12", "12:15"),
+  ]
+}
+
+// A is booked for 11:30 by #1.
+fn with_divers_down() -> Morning {
+  var morning = Morning()
+  _ = morning.enter("close now 11:30 divers")
+  expect morning.report("A", :loaded) == [outbound_at("A #1", "11:30")]
+  morning
+}
+
+test "a booking beyond the fog stands when that's entered, and is withdrawn on each hour" {
+  var morning = with_divers_down()
+  _ = morning.wait_until("09:10")
+  expect morning.enter("close now on fog").size == 1
+  expect morning.wait_until("10:09").is_empty()
+  expect morning.wait_until("10:10") == [withdrawal("A #2", 1), outbound_at("A #3", "11:30")]
+  expect morning.wait_until("11:09").is_empty()
+  expect morning.wait_until("11:10") == [withdrawal("A #4", 3), outbound_at("A #5", "12:10")]
+}
+
+test "neither a closure's start, nor an hour that's over as it's entered, is another hour" {
+  (from, last_quiet, due) = each(("08:01", "10:00", "10:01"), ("09:20", "10:19", "10:20"))
+  var morning = with_divers_down()
+  morning.minute += 1
+  expect morning.enter("close {from} on fog").size == 1
+  expect morning.wait_until(last_quiet).is_empty()
+  expect morning.wait_until(due)[0] == withdrawal("A #2", 1)
+}
+
+test "an hour that's given while the keeper is held up still withdraws the bookings" {
+  var morning = with_divers_down()
+  _ = morning.enter("close now on fog")
+  morning.minute += 67
+  expect morning.poll() == [withdrawal("A #2", 1), outbound_at("A #3", "11:30")]
+}
+
+test "opening the channel saves the bookings only if it's before the hour" {
+  var morning = with_divers_down()
+  _ = morning.enter("close now on fog")
+  is_in_time = each(true, false)
+  morning.minute += if is_in_time { 59 } else { 60 }
+  lines = morning.enter("open 2")[1..] + morning.wait_until("11:29")
+  expect lines
+    == if is_in_time { [] } else { [withdrawal("A #2", 1), outbound_at("A #3", "11:30")] }
+}
+
+test "another hour withdraws KEEP LOADING too, and while the gauge is stale" {
+  var morning = with_divers_down()
+  expect morning.report("B", :loading)[0].starts_with("B #2 KEEP LOADING")
+  _ = morning.enter("close now on fog")
+  morning.is_gauge_silent = true
+  _ = morning.wait_until("09:59")
+  expect morning.wait_until("10:00") == [withdrawal("A #3", 1), withdrawal("B #4", 2)]
+}
+
+test "another hour says nothing to a barge that has no crossing to be had" {
+  var morning = Morning(samples.flat_tide(2))
+  _ = morning.enter("close now on fog")
+  expect morning.report("A", :loaded)[0].starts_with("A #1 WAIT, and load no more")
+  expect morning.wait_until("10:01").is_empty()
 }
 
 // ## The board

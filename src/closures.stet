@@ -57,6 +57,12 @@ pub fn Closures.overlap(self, span: Span, now: Minute) -> Bool {
   @standing.any((_, closure) => closure.as_planned(now).overlaps(span))
 }
 
+// Returns when a closure that's until further notice will next get another hour.
+pub fn Closures.next_renewal(self, now: Minute) -> Minute? {
+  endless = @standing.values().filter(closure => closure.until is none)
+  endless.map(closure => closure.as_planned(now).end).min()
+}
+
 // ## Reading what the operator types
 
 pub table Fault | message: Str {

@@ -214,6 +214,28 @@ test "such runs close bookings out and reorder the queue, and still send barges"
   expect listeners.sum(each => each.departures) > 10
 }
 
+// The runs above seldom leave a closure standing for an hour.
+fn after_long_fog(seed: u64) -> Listener {
+  var rng = random.new(seed)
+  var run = Run(rng.below(1440))
+  for _ in 0..2 {
+    run.play(:close(i8(rng.below(200) - 120), none))
+    for _ in 0..150 { run.play(likely_step(edit rng)) }
+  }
+
+  run.listener
+}
+
+test "what's printed keeps the rules through hours of fog" (seed: u64) {
+  set_time_limit(120s)
+  _ = after_long_fog(seed)
+}
+
+test "such fog withdraws bookings that lie beyond its hour" {
+  listeners = List.filled_by(10, seed => after_long_fog(u64(seed)))
+  expect listeners.sum(each => each.bookings_beyond_the_hour) > 10
+}
+
 type Seconds = Int where 0 <= it < 60
 
 // These barges are sent with next to no water to spare, which the runs above seldom manage.

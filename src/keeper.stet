@@ -12,7 +12,7 @@ import ./rules
 import ./site { Site }
 import ./situation { Situation }
 import ./tide { Table }
-import ./units
+import ./units { Minute }
 import ./warnings
 import ./wording
 
@@ -52,6 +52,9 @@ pub type Keeper {
   fleet: Fleet,
   closures: Closures,
   notes: Book,
+  // When a closure will next get another hour, as of the last revision. No booking outlasts a
+  // restart, so this isn't saved.
+  next_renewal: Minute? = none,
   // When each barge's notice was last printed.
   told_at: Map<Text, Moment> = Map(),
   // Why each source's last answer was of no use, if it wasn't.
@@ -395,9 +398,11 @@ pub fn Keeper.think(edit self, now: Moment) {
     notice.number < old @notes.next_number or @lines.has(wording.notice_line(name, notice))
   }
 
-  for number in @closures.end_past(units.minute_of(now)) {
-    @lines.push(wording.closure_ended(number))
-  }
+  minute = units.minute_of(now)
+  for number in @closures.end_past(minute) { @lines.push(wording.closure_ended(number)) }
+
+  is_closure_renewed = @next_renewal is some(due) and due <= minute
+  @next_renewal = @closures.next_renewal(minute)
 
   facts = Situation {
     harbour: @harbour,
@@ -408,7 +413,7 @@ pub fn Keeper.think(edit self, now: Moment) {
     now,
   }
 
-  notices = adviser.revise(edit @notes, facts)
+  notices = adviser.revise(edit @notes, facts, is_closure_renewed)
   @tell(notices, now)
   @remind(now)
   @warn(now)

@@ -26,6 +26,7 @@ data Skipper {
   cleared_report: Report? = none,  // its latest when the operator last declared it clear
   booking: Booking? = none,
   booked_load: Int = 0,
+  told_at: Minute = 0,
   sent: List<Booking> = [],  // each time it was told to leave, until that's over and accounted for
 }
 
@@ -49,7 +50,7 @@ fn Skipper.last_report(self) -> Report { @report else panic("{@barge.name} hasn'
 // A gauge's last level, and each minute in which it has given that since it gave another.
 data Streak { level: Int, minutes: List<Minute> = [] }
 
-data Closure { number: Int, from: Minute, until: Minute? }
+data Closure { number: Int, from: Minute, until: Minute?, entered: Minute }
 
 pub type Listener {
   harbour: Site,
@@ -64,6 +65,7 @@ pub type Listener {
   pub readonly last_number: Int = 0,
   pub readonly departures: Int = 0,
   pub readonly bookings_closed_out: Int = 0,
+  pub readonly bookings_beyond_the_hour: Int = 0,
   pub readonly turns_out_of_site_order: Int = 0,
 }
 
@@ -116,7 +118,7 @@ pub fn Listener.see(edit self, name: Str, report: Report) {
 pub fn Listener.close(edit self, from: Minute, until: Minute?) -> Bool {
   if until is some(end) and (end <= from or 60 * end <= @seconds) { return false }
   @last_closure += 1
-  @closures.push(Closure { number: @last_closure, from, until })
+  @closures.push(Closure { number: @last_closure, from, until, entered: @minute() })
   true
 }
 
@@ -211,12 +213,18 @@ fn Listener.read(edit self, line: Str) {
   }
 
   if line.contains("as the channel is closed") {
-    expect skipper.booking is some(lost) and @is_closed(lost.start, lost.end)
-    @bookings_closed_out += 1
+    lost = skipper.booking else panic("{name} had no booking")
+    if @is_closed(lost.start, lost.end) {
+      @bookings_closed_out += 1
+    } else {
+      expect @has_another_hour_since(skipper.told_at)
+      @bookings_beyond_the_hour += 1
+    }
   }
 
   booked_load = skipper.load_for(booking)
   @skippers[name] = Skipper { ..skipper, number, line, has_answered: false, booking, booked_load }
+  @skippers[name].told_at = @minute()
   if booking is some(trip) and trip.is_go {
     @skippers[name].sent.push(trip)
     @departures += 1
@@ -267,6 +275,7 @@ fn Listener.check_standing(self, skipper: Skipper, booking: Booking) {
   expect @has_water(skipper, booking)
   expect not @is_booked(skipper, booking.start, booking.end)
   expect not @is_closed(booking.start, booking.end)
+  expect not @has_another_hour_since(skipper.told_at)
   if booking.is_go { expect @closures.all(closure => booking.end <= closure.from) }
   if booking.start <= @minute() { expect not @may_meet_another(skipper) }
 }
@@ -375,6 +384,13 @@ fn Listener.may_meet_another(self, skipper: Skipper) -> Bool {
 fn Listener.is_closed(self, start: Minute, end: Minute) -> Bool {
   @closures.any(closure => {
     closure.from < end and start < (closure.until else @renewed_end(closure.from + 60, 60))
+  })
+}
+
+fn Listener.has_another_hour_since(self, then: Minute) -> Bool {
+  @closures.any(closure => {
+    hour_began = @renewed_end(closure.from + 60, 60) - 60
+    closure.until is none and [closure.from, closure.entered, then].all(at => at < hour_began)
   })
 }
 

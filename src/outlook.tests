@@ -29,7 +29,7 @@ fn plan(
   }
 
   facts = Situation { harbour, tides, gauges, fleet, closures, now }
-  _ = adviser.revise(edit notes, facts)
+  _ = adviser.revise(edit notes, facts, is_closure_renewed: false)
   forecast(facts, notes)
 }
 
