@@ -18,11 +18,23 @@ It prints lines like these, each after the time. All times are in UTC.
     Alder #3 WITHDRAWN: #1, as its window has closed. Don't load or set off.
     Alder #4 KEEP LOADING up to 829 t, and expect to cross outbound at 05:41.
 
-A barge's latest notice replaces all its earlier ones, and only LEAVE NOW lets it cross. Type `ack Alder 4` to acknowledge a notice for a skipper. Type `clear Alder` to declare a silent barge clear of the channel. Type `close 09:25 10:00 tanker` to close the channel, and `open 1` to end that closure early. Type `plan` to see each barge's windows and the plan, which are also kept in board.txt in the state folder. Ctrl-C withdraws all advice and stops the keeper.
+A barge's latest notice replaces all its earlier ones, and only LEAVE NOW lets it cross. Type `ack Alder 4` to acknowledge a notice for a skipper. Type `extend Birch 10` to give one ten more minutes to set off. Type `clear Alder` to declare a silent barge clear of the channel. Type `close 09:25 10:00 tanker` to close the channel, and `open 1` to end that closure early. Type `plan` to see each barge's windows and the plan, which are also kept in board.txt in the state folder. Ctrl-C withdraws all advice and stops the keeper.
 
 If its output isn't read for five seconds, the board says HELD UP in place of any advice, until the keeper can go on. A board that can't be updated is removed. A kill, or a disk that refuses even that, leaves the last board up, so check the time at its top.
 
 It exits with 0 after a signal, 1 if it can't write its state or its output, and 2 if it can't start.
+
+## Giving a skipper more time
+`extend BARGE MINUTES` replaces the barge's standing LEAVE NOW with one whose two times are each 1 to 30 minutes later. Its direction and load limit stay the same. The new notice is acknowledged, repeated and lapses like any other, and can be extended again.
+
+    extend Alder 10
+    Alder #2 LEAVE NOW outbound with at most 1000 t: set off before 09:15, and be across by 09:35.
+
+That's new advice, so it has to meet the same rules. It's refused with the reason, and nothing changes, if:
+- No LEAVE NOW stands for the barge, or its skipper hasn't acknowledged it yet. Type `ack` first.
+- A gauge is stale or stuck, or the barge's report is stale.
+- The barge has reported more than its load limit.
+- The longer crossing would be short of water, or run into a closure or another barge's time. Fewer minutes may still fit. But no barge is put back to make room, so there's no more time if another is booked right behind.
 
 ## Closing the channel
 `close FROM UNTIL REASON` keeps every booking, leeway included, out of that time. Advice that overlaps it is withdrawn at once, even while a gauge is stale.

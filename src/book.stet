@@ -21,6 +21,10 @@ pub fn Crossing.span(self) -> Span {
   Span { start: @start, end: @end }
 }
 
+pub fn Crossing.extended_by(self, minutes: Int) -> Crossing {
+  Crossing { ..self, leave_by: @leave_by + minutes, end: @end + minutes }
+}
+
 // Each of these books the channel, but only `leave_now` lets a barge enter it.
 pub type Action = keep_loading | wait | leave_now
 
@@ -105,8 +109,8 @@ pub type Book {
   }
   claim every _, notice in @notices { notice.number < @next_number }
   claim every method { revives_nothing(old self, self) }
-  // No notice and no acknowledgement ends a clearance.
-  claim every method except [drop_past_clearances] {
+  // No acknowledgement ends a clearance, and no notice but one that puts a longer in its place.
+  claim every method except [drop_past_clearances, extend] {
     every held in old @clearances { @clearances.has(held) }
   }
 
@@ -185,6 +189,17 @@ pub fn Book.advise(edit self, barge: Str, advice: Advice) {
 
   @notices[barge] = Notice { number: @next_number, content: :advice(advice) }
   @next_number += 1
+}
+
+// Replaces the advice to leave on `crossing`. Its clearance is replaced too, or the barge would be
+// overdue at the earlier time.
+pub fn Book.extend(edit self, barge: Str, crossing: Crossing, minutes: Int) {
+  proved require @is_free(barge, crossing.extended_by(minutes).span())
+  proved require not @is_awaiting_skipper(barge)
+
+  replaced = Clearance(barge, crossing)
+  @clearances.retain(held => held != replaced)
+  @advise(barge, Advice { action: :leave_now, crossing: crossing.extended_by(minutes) })
 }
 
 pub fn Book.advise_no_window(edit self, barge: Str) {

@@ -5,6 +5,7 @@ import ./adviser
 import ./board { Shortage }
 import ./book { Book, Notice }
 import ./closures { Closure, Closures }
+import ./extension
 import ./fleet { Fleet, Fragment, Report, Sighting }
 import ./gauges { Gauges, Reading, Run }
 import ./outlook
@@ -302,6 +303,7 @@ fn Keeper.obey(edit self, line: Str, now: Moment) {
     ["plan"] => @is_plan_wanted = true
     ["ack", name, digits] if digits.trim_prefix("#").to_int() is some(number) =>
       @acknowledge(name, number)
+    ["extend", name, digits] => @extend(name, digits, now)
     ["clear", name] => @declare_clear(name, now)
     ["close", ..] => @close_channel(words[1..], now)
     ["open", digits] if digits.to_int() is some(number) => @end_closure(number)
@@ -333,6 +335,25 @@ fn Keeper.acknowledge(edit self, name: Str, number: Int) {
   if not @is_barge(name) { return @lines.push(wording.no_such_barge(name)) }
   receipt = @notes.acknowledge(name, number)
   @lines.push(wording.receipt_line(name, number, receipt, @notes.notices.get(name)))
+}
+
+fn Keeper.extend(edit self, name: Str, digits: Str, now: Moment) {
+  if not @is_barge(name) { return @lines.push(wording.no_such_barge(name)) }
+
+  facts = Situation {
+    harbour: @harbour,
+    tides: @tides,
+    gauges: @gauges,
+    fleet: @fleet,
+    closures: @closures,
+    now,
+  }
+
+  notice = extension.grant(edit @notes, name, digits, facts) catch refusal {
+    return @lines.push("{name} can't be given more time: {refusal.reason}.")
+  }
+
+  @tell([(copy name, notice)], now)
 }
 
 fn Keeper.declare_clear(edit self, name: Str, now: Moment) {

@@ -533,7 +533,7 @@ test "a declaration that's refused says why, and changes nothing" {
     (
       30,
       "",
-      `That isn't a command. Type "ack BARGE NUMBER", "clear BARGE", "close FROM UNTIL REASON", "open NUMBER" or "plan".`,
+      `That isn't a command. Type "ack BARGE NUMBER", "clear BARGE", "close FROM UNTIL REASON", "open NUMBER", "extend BARGE MINUTES" or "plan".`,
     ),
   )
   var keeper = with_alder_silent(minute)

@@ -15,8 +15,8 @@ import ./tide { Table }
 import ./watch
 
 // Advises barges when to load and when to cross the bar. While it runs, it takes the commands
-// "ack BARGE NUMBER", "clear BARGE", "close FROM UNTIL REASON", "open NUMBER" and "plan" on
-// standard input.
+// "ack BARGE NUMBER", "clear BARGE", "close FROM UNTIL REASON", "open NUMBER",
+// "extend BARGE MINUTES" and "plan" on standard input.
 data Options {
   site: cli.File,   // the bar, the dredger, the gauges and the barges, as JSON
   tides: cli.File,  // the tide table, as CSV

@@ -9,7 +9,7 @@ pub const held_up =
   "HELD UP: rely on no advice, as the keeper is waiting for its output to be read."
 
 pub const help = `That isn't a command. Type "ack BARGE NUMBER", "clear BARGE", `
-  + `"close FROM UNTIL REASON", "open NUMBER" or "plan".`
+  + `"close FROM UNTIL REASON", "open NUMBER", "extend BARGE MINUTES" or "plan".`
 
 pub fn notice_line(barge: Str, notice: Notice) -> Text {
   "{barge} #{notice.number} {content(notice)}"
