@@ -31,6 +31,7 @@ type Step =
   | sight(Name, Phase, load_tens: u8, draft: u8)
   | kill_radio(Name, last: Phase?, minutes: u8)  // its source then repeats its last report
   | clear(Name)
+  | extend(Name, minutes: u8)
   | close(minutes_ahead: i8, minutes: u8?)
   | open(closures_ago: u8)
   | acknowledge(Name, notices_ago: u8)
@@ -102,6 +103,12 @@ fn Run.play(edit self, step: Step) {
       is_accepted = @subject.take_lines() == ["{name.text} is declared clear of the channel."]
       expect is_accepted == @listener.declare_clear(name.text)
       if is_accepted { @declarations += 1 }
+    }
+    :extend(name, minutes) => {
+      @subject.handle(:command("extend {name.text} {minutes}"), time)
+      lines = @subject.take_lines()
+      expect lines.size == 1
+      @listener.check_extension(name.text, minutes, lines[0])
     }
     :close(minutes_ahead, minutes) => {
       from = @listener.minute() + minutes_ahead
@@ -234,6 +241,44 @@ test "what's printed keeps the rules through hours of fog" (seed: u64) {
 test "such fog withdraws bookings that lie beyond its hour" {
   listeners = List.filled_by(10, seed => after_long_fog(u64(seed)))
   expect listeners.sum(each => each.bookings_beyond_the_hour) > 10
+}
+
+// One barge at a time needs the channel, as there's no more time if another is booked right behind.
+fn after_extensions(seed: u64) -> Listener {
+  var rng = random.new(seed)
+  var run = Run(rng.below(1440))
+  for _ in 0..15 {
+    for closures_ago in 0..4 { run.play(:open(u8(closures_ago))) }
+    for _ in 0..4 { run.play(:pass(15, 0)) }
+    for gauge in Gauge.all { run.play(:measure(gauge, u8(150 + rng.below(20)))) }
+    for other in Name.all { run.play(:sight(other, :at_sea, 0, 0)) }
+    name = Name.all[rng.below(3)]
+    state = [Phase.loading, Phase.loaded, Phase.outside][rng.below(3)]
+    run.play(:sight(name, state, u8(rng.below(110)), 0))
+    for _ in 0..12 {
+      run.play(likely_step_with_closures(edit rng))
+      if rng.below(2) == 0 { run.play(:acknowledge(name, 0)) }
+      if rng.below(3) == 0 { run.play(:extend(name, u8(rng.below(33)))) }
+    }
+  }
+
+  run.listener
+}
+
+test "what's printed keeps the rules while skippers keep asking for more time" (seed: u64) {
+  set_time_limit(120s)
+  _ = after_extensions(seed)
+}
+
+// These have a hold of over an hour, inbound bookings that follow heavier ones, and a LEAVE NOW
+// that's given after its booking began.
+test "the listener follows the runs that once misled it" {
+  seeds: [u64; 4] = [235996576, 117611391742662, 12063392631855833991, 16955030006963090892]
+  for seed in seeds { _ = after_extensions(seed) }
+}
+
+test "many such skippers are given it" {
+  expect List.filled_by(10, seed => after_extensions(u64(seed)).extensions).sum() > 20
 }
 
 type Seconds = Int where 0 <= it < 60

@@ -13,6 +13,7 @@ data Booking {
   start: Minute,
   leave_by: Minute,
   end: Minute,
+  added_minutes: Int = 0,
 }
 
 data Skipper {
@@ -42,7 +43,9 @@ fn Skipper.has_begun(self, booking: Booking) -> Bool {
 // keeps.
 fn Skipper.load_for(self, next: Booking?) -> Int {
   booking = next else return 0
-  if booking.is_outbound { booking.limit } else { max(@booked_load, @last_report().load_t) }
+  if booking.is_outbound { return booking.limit }
+  is_kept = booking.is_go and @booking is some(earlier) and earlier.start <= booking.start
+  if is_kept { max(@booked_load, @last_report().load_t) } else { @last_report().load_t }
 }
 
 fn Skipper.last_report(self) -> Report { @report else panic("{@barge.name} hasn't reported") }
@@ -64,6 +67,7 @@ pub type Listener {
   pub readonly last_closure: Int = 0,
   pub readonly last_number: Int = 0,
   pub readonly departures: Int = 0,
+  pub readonly extensions: Int = 0,
   pub readonly bookings_closed_out: Int = 0,
   pub readonly bookings_beyond_the_hour: Int = 0,
   pub readonly turns_out_of_site_order: Int = 0,
@@ -249,7 +253,7 @@ fn Listener.booking_in(self, line: Str, barge: Barge) -> Booking? {
 
   (some(leave_by), some(end)) = (@time_after(line, "before "), @time_after(line, "across by "))
     else panic("LEAVE NOW gives two times")
-  Booking { is_go: true, is_outbound, limit, start: @minute(), leave_by, end }
+  Booking { is_go: true, is_outbound, limit, start: leave_by - @harbour.leeway_min, leave_by, end }
 }
 
 fn word_after(line: Str, phrase: Str) -> Text? {
@@ -276,7 +280,10 @@ fn Listener.check_standing(self, skipper: Skipper, booking: Booking) {
   expect not @is_booked(skipper, booking.start, booking.end)
   expect not @is_closed(booking.start, booking.end)
   expect not @has_another_hour_since(skipper.told_at)
-  if booking.is_go { expect @closures.all(closure => booking.end <= closure.from) }
+  if booking.is_go {
+    expect booking.start <= @minute() and @closures.all(closure => booking.end <= closure.from)
+  }
+
   if booking.start <= @minute() { expect not @may_meet_another(skipper) }
 }
 
@@ -296,16 +303,22 @@ fn Listener.check_under_way(self, skipper: Skipper) {
   expect spare > 0 or skipper.is_warned_of_shallows
 }
 
-fn Listener.check_new_advice(self, skipper: Skipper, booking: Booking?) {
+fn Listener.has_fresh_news(self, skipper: Skipper) -> Bool {
   oldest = @seconds - @harbour.stale_after_s.seconds()
-  expect @streaks.size == @harbour.gauges.size and @unread_gauges.is_empty()
-  for _, streak in @streaks {
-    expect streak.minutes.any(at => 60 * at >= oldest and @is_believable(streak.level, at))
+  are_gauges_sound = @streaks.all((_, streak) => {
     heights = streak.minutes.map(minute => @tides.heights[minute].units)
-    expect heights.all(height => (height - heights[0]).abs() <= @harbour.stuck_after_m.units)
-  }
+    streak.minutes.any(at => 60 * at >= oldest and @is_believable(streak.level, at))
+      and heights.all(height => (height - heights[0]).abs() <= @harbour.stuck_after_m.units)
+  })
 
-  expect skipper.last_report().time.seconds() >= oldest
+  @streaks.size == @harbour.gauges.size
+    and @unread_gauges.is_empty()
+    and are_gauges_sound
+    and skipper.last_report().time.seconds() >= oldest
+}
+
+fn Listener.check_new_advice(self, skipper: Skipper, booking: Booking?) {
+  expect @has_fresh_news(skipper)
   if booking?.is_go == true { expect skipper.has_answered }
 
   // A booking that's kept needn't be the best any longer.
@@ -335,8 +348,8 @@ fn Listener.check_wait(self, skipper: Skipper, booking: Booking?) {
   load = skipper.last_report().load_t
   if booking?.is_outbound == true { expect booking?.limit == load }
 
-  // Nobody keeps the channel for more than an hour at a time here.
-  first = @minute() + if @may_meet_another(skipper) { 60 } else { 0 }
+  others = @skippers.values().filter(other => other.barge.name != skipper.barge.name)
+  first = others.filter_map(other => @held_until(other)).max() else @minute()
   for start in first..(booking?.start else (@minute() + 24 * 60)) {
     end = start + @harbour.leeway_min + skipper.barge.passage_min
     expect @spare_water(skipper, load, start, end) <= @harbour.reserve_m.units
@@ -379,6 +392,64 @@ fn Listener.may_meet_another(self, skipper: Skipper) -> Bool {
   })
 }
 
+// Returns the end of the time for which this barge now keeps others out, if it does.
+fn Listener.held_until(self, skipper: Skipper) -> Minute? {
+  passage = skipper.barge.passage_min
+  usual = @harbour.leeway_min + passage
+  var ends = skipper.sent.map(trip => @renewed_end(trip.end, usual + trip.added_minutes))
+  if skipper.is_in_channel() { ends.push(@renewed_end(skipper.since + passage, passage)) }
+  ends.max()
+}
+
+// ## Extensions
+
+// Checks that the keeper gives more time just when it may, and changes only the two times.
+pub fn Listener.check_extension(edit self, name: Str, minutes: Int, reply: Str) {
+  skipper = @skippers[name]
+  longer = @extension_for(skipper, minutes) else {
+    expect reply.starts_with("{name} can't be given more time: ")
+    return
+  }
+
+  @last_number += 1
+  @extensions += 1
+  expect reply.starts_with("{name} #{@last_number} LEAVE NOW ")
+  expect @booking_in(reply, skipper.barge) is some(told)
+    and (told.is_outbound, told.limit) == (longer.is_outbound, longer.limit)
+    and (told.leave_by, told.end) == (longer.leave_by, longer.end)
+  @skippers[name] = Skipper {
+    ..skipper,
+    number: @last_number,
+    line: reply,
+    has_answered: false,
+    booking: longer,
+    sent: skipper.sent.map(trip => if skipper.booking == trip { longer } else { trip }),
+  }
+}
+
+fn Listener.extension_for(self, skipper: Skipper, minutes: Int) -> Booking? {
+  trip = try skipper.booking
+  longer = Booking {
+    ..trip,
+    leave_by: trip.leave_by + minutes,
+    end: trip.end + minutes,
+    added_minutes: trip.added_minutes + minutes,
+  }
+
+  is_allowed = 1 <= minutes <= 30
+    and trip.is_go
+    and skipper.has_answered
+    and @has_fresh_news(skipper)
+    and skipper.last_report().load_t <= skipper.booked_load
+    and @has_water(
+      Skipper { ..skipper, has_answered: false },
+      Booking { ..longer, limit: skipper.booked_load },
+    )
+    and not @is_booked(skipper, longer.start, longer.end)
+    and not @is_closed(longer.start, longer.end)
+  if is_allowed { longer } else { none }
+}
+
 // ## Closures
 
 fn Listener.is_closed(self, start: Minute, end: Minute) -> Bool {
@@ -410,11 +481,9 @@ fn Listener.check_closures_ended(edit self, lines: [Text]) {
 fn Listener.check_closure_warnings(self) {
   var due = Set<(Text, Int)>()
   for name, skipper in @skippers {
-    passage = skipper.barge.passage_min
-    var ends = skipper.sent.map(trip => @renewed_end(trip.end, @harbour.leeway_min + passage))
-    if skipper.is_in_channel() { ends.push(@renewed_end(skipper.since + passage, passage)) }
+    end = @held_until(skipper) else continue
     for closure in @closures {
-      if ends.any(end => closure.from < end) { due.add((name, closure.number)) }
+      if closure.from < end { due.add((name, closure.number)) }
     }
   }
 

@@ -548,6 +548,49 @@ test "a barge that's ready just as the channel is closed is left with no LEAVE N
   })
 }
 
+// ## More time
+
+test "whatever fails, a barge that was told of an extension keeps that time after a restart" {
+  in_harbour(() => {
+    Peers.answers["birch"] = `"state":"at_sea","load_t":0,"draft_m":1`
+    first = start_command(arguments)
+    expect soon_says(first, "Alder #1 LEAVE NOW")
+    simulate(() => {
+      first.type_text("ack Alder 1\nextend Alder 10\n")
+      wait(5s)
+      first.signal(:kill)
+    })
+
+    Peers.answers["alder"] = `"state":"queued","load_t":0,"draft_m":1`
+    Peers.answers["birch"] = `"state":"outside","load_t":0,"draft_m":1`
+    second = start_command(arguments)
+    expect soon_says(second, "cross inbound at 09:35.", 5s) or not has_said(first, "by 09:35.")
+  })
+}
+
+test "of an extension and a barge that ask for the same time at once, just one gets it" {
+  in_harbour(() => {
+    Peers.answers["birch"] = `"state":"at_sea","load_t":0,"draft_m":1`
+    process = start_command(arguments)
+    wait(10s)
+
+    Peers.answers["birch"] = `"state":"outside","load_t":0,"draft_m":1`
+    sim.set_max_delay(50ms)
+    pause = each(19s, 20s, 21s)
+    simulate(only: [], () => {
+      wait(pause)
+      process.type_text("ack Alder 1\nextend Alder 10\n")
+      wait(5s)
+    })
+
+    is_extended = has_said(process, "set off before 09:15, and be across by 09:35.")
+    expect pause == 20s or is_extended == (pause == 19s)
+    expect has_said(process, "Birch #3 WAIT, and expect to cross inbound at 09:35.") == is_extended
+    expect has_said(process, "Birch #2 WAIT, and expect to cross inbound at 09:25.") != is_extended
+    expect has_said(process, "Alder can't be given more time: another barge") != is_extended
+  })
+}
+
 // ## Extra decimals
 
 // Returns the words on the board, once the gauge and Alder have answered with these figures.

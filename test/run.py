@@ -134,6 +134,11 @@ def test_a_large_site(harbour):
             keeper.type(f"clear {name}")
         keeper.wait_for("B1 can't be declared clear: its latest report is fresh")
         keeper.wait_for("B99 can't be declared clear: it isn't keeping anyone out")
+        keeper.type("ack B1 1")
+        for name in harbour.barges:
+            keeper.type(f"extend {name} 1")
+        keeper.wait_for("B1 can't be given more time: another barge has the channel")
+        keeper.wait_for("B99 can't be given more time: no LEAVE NOW stands for it")
 
         # The first is in force, and the rest are ferries, one every two hours.
         keeper.type("close now on thick fog")
@@ -148,7 +153,23 @@ def test_a_large_site(harbour):
         keeper.wait_for_board(lambda board: "Plan at" in board and "Closure" not in board)
 
 
+def test_extending_until_the_ebb(harbour):
+    folder = pathlib.Path("extended")
+    harbour.barges = {f"B{n}": ("queued", 0) if n else ("outside", 0) for n in range(100)}
+    harbour.write_files(folder, table_days=3650)
+    with Keeper(folder) as keeper:
+        keeper.wait_for("B0 #1 LEAVE NOW inbound")
+        for number in range(1, 1001):
+            keeper.type(f"ack B0 {number}")
+            keeper.type("extend B0 1")
+        keeper.wait_for("B0 #100 LEAVE NOW inbound")
+        keeper.wait_for("B0 can't be given more time: it wouldn't have enough water")
+        last = keeper.wait_for(r"can't acknowledge #1000, .* notice is (#\d+ LEAVE NOW .*)")[1]
+        keeper.wait_for_board(lambda board: last in board)
+
+
 test_a_falling_tide(Harbour(int(os.environ["PORT"])))
 test_a_large_site(Harbour(int(os.environ["PORT"]) + 1))
 test_output_that_nobody_reads(Harbour(int(os.environ["PORT"]) + 2))
 test_a_stop_while_nobody_reads(Harbour(int(os.environ["PORT"]) + 3))
+test_extending_until_the_ebb(Harbour(int(os.environ["PORT"]) + 4))
