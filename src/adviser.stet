@@ -22,6 +22,7 @@ pub fn revise(
   }
 
   claim rules.avoids_closures(notes, facts)
+  claim if is_closure_renewed { rules.keeps_no_booking(old notes, notes) }
   claim rules.sets_workable_limits(old notes, notes, facts)
   claim rules.forgets_no_barge(old notes, notes, facts)
   claim rules.clears_each_departure(old notes, notes, facts)
@@ -84,7 +85,7 @@ spec fn may_stand(
 
 // The barge still has time to set off, has water for the crossing, and won't meet a closure, or a
 // barge that's in the channel already.
-spec fn is_safe(name: Str, crossing: Crossing, agreed: Tonnes?, facts: Situation) -> Bool {
+pub spec fn is_safe(name: Str, crossing: Crossing, agreed: Tonnes?, facts: Situation) -> Bool {
   facts.departure_of(name, agreed) is some(departure)
     and departure.direction == crossing.direction
     and facts.minute() < crossing.leave_by < crossing.end
@@ -109,7 +110,12 @@ proof fn safe_advice_does_no_harm(notes: Book, facts: Situation) {
   }
 }
 
-proof fn safe_crossing_floats(name: Str, crossing: Crossing, has_agreed: Bool, facts: Situation) {
+pub proof fn safe_crossing_floats(
+  name: Str,
+  crossing: Crossing,
+  has_agreed: Bool,
+  facts: Situation,
+) {
   require is_safe(name, crossing, if has_agreed { crossing.load_t } else { none }, facts)
   claim rules.can_cross(name, crossing, has_agreed, facts)
 
@@ -129,6 +135,9 @@ fn withdraw_outdated(edit notes: Book, facts: Situation, is_closure_renewed: Boo
   claim rules.waits_for_skippers(old notes, notes, facts)
   claim rules.drops_nothing_in_silence(old notes, notes, facts)
   claim notes.clearances == old notes.clearances and book.revives_nothing(old notes, notes)
+  claim if is_closure_renewed {
+    every _, notice in notes.notices { notice.content is not :advice(_) }
+  }
 
   names = notes.notices.keys()
   for at, name in names {
@@ -137,7 +146,8 @@ fn withdraw_outdated(edit notes: Book, facts: Situation, is_closure_renewed: Boo
       if notice.content is :advice(advice) {
         names[at..].has(other)
           or (may_stand(other, advice.crossing, notice.agreed_limit(), notes, facts)
-            and not is_early(advice, facts))
+            and not is_early(advice, facts)
+            and not is_closure_renewed)
       }
     }
 

@@ -59,6 +59,8 @@ pub fn Closures.overlap(self, span: Span, now: Minute) -> Bool {
 
 // Returns when a closure that's until further notice will next get another hour.
 pub fn Closures.next_renewal(self, now: Minute) -> Minute? {
+  claim rules.is_next_renewal(result, self, now)
+
   endless = @standing.values().filter(closure => closure.until is none)
   endless.map(closure => closure.as_planned(now).end).min()
 }

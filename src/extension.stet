@@ -1,6 +1,7 @@
 // Gives a skipper who has been told to leave more time to set off.
 import ./adviser
 import ./book { Book, Crossing, Notice }
+import ./rules
 import ./situation { Situation }
 
 pub table Refusal | reason: Str {
@@ -18,6 +19,13 @@ pub table Refusal | reason: Str {
 
 // Returns the new notice. It's advice to leave like any other, and has to meet the same rules.
 pub fn grant(edit notes: Book, name: Str, digits: Str, facts: Situation) -> Notice {
+  claim if fails { identical(notes, old notes) }
+  claim if succeeds {
+    digits.to_int() is some(added)
+      and rules.is_extension(old notes, notes, name, added, facts)
+      and notes.notices.get(name) == result
+  }
+
   minutes = digits.to_int() else fail Refusal.wrong_minutes
   if not (1 <= minutes <= 30) { fail Refusal.wrong_minutes }
   crossing = standing_departure(notes, name, facts) else fail Refusal.not_leaving
@@ -34,7 +42,12 @@ pub fn grant(edit notes: Book, name: Str, digits: Str, facts: Situation) -> Noti
   if facts.is_closed(longer.span()) { fail Refusal.channel_closed }
   if not departure.has_water_for(longer) { fail Refusal.too_shallow }
   if not adviser.is_free(longer.span(), notes, name, facts) { fail Refusal.channel_taken }
+
+  proof adviser.safe_crossing_floats(name, longer, false, facts)
+  prove rules.may_be_sent(name, longer, notes, facts)
   notes.extend(name, crossing, minutes)
+  prove rules.replaces_clearance(old notes, notes, name, crossing, longer)
+  prove rules.may_be_sent(name, longer, notes, facts)
   notes.notices[name]
 }
 

@@ -72,9 +72,11 @@ pub type Keeper {
     identical(@harbour, old @harbour) and identical(@tides, old @tides)
   }
   claim every method { book.revives_nothing(old @notes, @notes) }
-  // The notices that a revision has left stay until the next, whatever is heard or typed.
-  claim every method except [think] { rules.says_the_same(old @notes, @notes) }
-  claim every method except [think, handle, obey, declare_clear] {
+  claim every method except [think] { @next_renewal == old @next_renewal }
+  claim every method except [think, handle, obey, extend] {
+    rules.says_the_same(old @notes, @notes)
+  }
+  claim every method except [think, handle, obey, extend, declare_clear] {
     @notes.clearances == old @notes.clearances
   }
   claim every method except [think, handle, obey, close_channel, end_closure] {
@@ -149,12 +151,22 @@ pub fn Keeper.handle(edit self, event: Event, now: Moment) {
       or ((old self).accepts_clear(event, name, now) and @fleet.sightings.has(name))
   }
 
-  // Only an accepted `clear` ends a clearance, and then only those of the barge that it names.
-  claim every held in old @notes.clearances {
+  // The notices that a revision has left stay until the next, unless one is extended.
+  claim @has_extended(old @notes, event, now) or rules.says_the_same(old @notes, @notes)
+
+  // An extension that's refused changes nothing.
+  claim if event is :command(line) and line.words().list() is ["extend", ..] {
+    @has_extended(old @notes, event, now) or identical(self, Keeper { ..old self, lines: @lines })
+  }
+
+  // Otherwise only an accepted `clear` ends a clearance, and then only those of the barge that it
+  // names.
+  claim @has_extended(old @notes, event, now) or every held in old @notes.clearances {
     @notes.clearances.has(held) == not (old self).accepts_clear(event, held.barge, now)
   }
 
-  claim every held in @notes.clearances { (old @notes).clearances.has(held) }
+  claim @has_extended(old @notes, event, now)
+    or every held in @notes.clearances { (old @notes).clearances.has(held) }
 
   // A declaration leaves the barge's report as it was, and lasts until one with another time or
   // state is kept.
@@ -264,6 +276,16 @@ spec fn Keeper.accepts_clear(self, event: Event, name: Str, now: Moment) -> Bool
     and named == name
     and @is_barge(name)
     and rules.may_be_declared_clear(name, @notes, @situation(now))
+}
+
+// The event is an `extend` that has been carried out, and its notice is among the lines to print.
+spec fn Keeper.has_extended(self, before: Book, event: Event, now: Moment) -> Bool {
+  event is :command(line)
+    and line.words().list() is ["extend", name, digits]
+    and digits.to_int() is some(minutes)
+    and rules.is_extension(before, @notes, name, minutes, @situation(now))
+    and @notes.notices.get(name) is some(notice)
+    and @lines.has(wording.notice_line(name, notice))
 }
 
 spec fn is_order_to_open(event: Event, number: Int) -> Bool {
@@ -401,6 +423,12 @@ pub fn Keeper.think(edit self, now: Moment) {
   claim if not @situation(now).has_fresh_gauges() { rules.adds_no_advice(old @notes, @notes) }
   claim rules.advises_no_silent_barge(old @notes, @notes, @situation(now))
   claim identical(@gauges, old @gauges) and identical(@fleet, old @fleet)
+
+  // No booking outlasts the hour that any closure had at the last revision.
+  claim rules.is_next_renewal(@next_renewal, @closures, units.minute_of(now))
+  claim if old @next_renewal is some(due) and 60 * due <= now.seconds() {
+    rules.keeps_no_booking(old @notes, @notes)
+  }
 
   // The only change to the closures is that those whose UNTIL has come are gone.
   claim @closures.next_number == old @closures.next_number

@@ -2,7 +2,7 @@
 // the table, the readings and the reports themselves, so that a slip in the code that applies a
 // rule can't change the rule too.
 import ./book { Advice, Book, Clearance, Crossing, Notice }
-import ./closures { Closure }
+import ./closures { Closure, Closures }
 import ./fleet { Direction, Report }
 import ./site { Barge }
 import ./situation { Situation }
@@ -102,13 +102,16 @@ spec fn can_be_obeyed(name: Str, advice: Advice, facts: Situation) -> Bool {
 pub spec fn keeps_apart(notes: Book, facts: Situation) -> Bool {
   every name, notice in notes.notices {
     if notice.content is :advice(advice) and advice.crossing.start <= facts.minute() {
-      (every held in notes.clearances { held.barge == name })
-        and every other in facts.harbour.barges {
-          other.name == name
-            or facts.fleet.sightings.get(other.name)?.report.state is not some(:outbound | :inbound)
-            or facts.fleet.sightings.get(other.name)?.is_declared_clear == true
-        }
+      has_channel_alone(name, notes, facts)
     }
+  }
+}
+
+spec fn has_channel_alone(name: Str, notes: Book, facts: Situation) -> Bool {
+  (every held in notes.clearances { held.barge == name }) and every other in facts.harbour.barges {
+    other.name == name
+      or facts.fleet.sightings.get(other.name)?.report.state is not some(:outbound | :inbound)
+      or facts.fleet.sightings.get(other.name)?.is_declared_clear == true
   }
 }
 
@@ -151,14 +154,17 @@ pub spec fn may_be_declared_clear(name: Str, notes: Book, facts: Situation) -> B
 pub spec fn clears_each_departure(before: Book, after: Book, facts: Situation) -> Bool {
   every name, notice in after.notices {
     if before.notices.get(name) != notice and departure_in(notice) is some(crossing) {
-      crossing.start <= facts.minute() and any held in after.clearances {
-        held.barge == name
-          and held.span == crossing.span()
-          and held.direction == crossing.direction
-          and held.leave_by == crossing.leave_by
-      }
+      crossing.start <= facts.minute()
+        and any held in after.clearances { is_held_for(held, name, crossing) }
     }
   }
+}
+
+spec fn is_held_for(held: Clearance, name: Str, crossing: Crossing) -> Bool {
+  held.barge == name
+    and held.span == crossing.span()
+    and held.direction == crossing.direction
+    and held.leave_by == crossing.leave_by
 }
 
 spec fn departure_in(notice: Notice) -> Crossing? {
@@ -167,6 +173,63 @@ spec fn departure_in(notice: Notice) -> Crossing? {
   } else {
     none
   }
+}
+
+// ## Extensions
+
+// The only change is that this barge's advice to leave, which was acknowledged and hadn't lapsed,
+// has been replaced by safe advice whose two times are that much later.
+pub spec fn is_extension(
+  before: Book,
+  after: Book,
+  name: Str,
+  minutes: Int,
+  facts: Situation,
+) -> Bool {
+  earlier = before.notices.get(name) else return false
+  latest = after.notices.get(name) else return false
+  was = departure_in(earlier) else return false
+  longer = departure_in(latest) else return false
+  1 <= minutes <= 30
+    and earlier.is_acknowledged
+    and facts.now.seconds() < 60 * was.leave_by
+    and latest.number == before.next_number
+    and not latest.is_acknowledged
+    and (longer.direction, longer.load_t, longer.start) == (was.direction, was.load_t, was.start)
+    and longer.leave_by == was.leave_by + minutes
+    and longer.end == was.end + minutes
+    and may_be_sent(name, longer, after, facts)
+    and replaces_clearance(before, after, name, was, longer)
+    and every other: Text {
+      other == name or after.notices.get(other) == before.notices.get(other)
+    }
+}
+
+// All that the rules ask of new advice to leave, apart from what every Book claims.
+pub spec fn may_be_sent(name: Str, crossing: Crossing, notes: Book, facts: Situation) -> Bool {
+  facts.has_fresh_gauges()
+    and facts.has_fresh_report(name)
+    and crossing.start <= facts.minute()
+    and can_cross(name, crossing, false, facts)
+    and can_be_obeyed(name, Advice { action: :leave_now, crossing }, facts)
+    and has_channel_alone(name, notes, facts)
+    and is_outside_closures(crossing, facts)
+}
+
+pub spec fn replaces_clearance(
+  before: Book,
+  after: Book,
+  name: Str,
+  was: Crossing,
+  longer: Crossing,
+) -> Bool {
+  (any held in after.clearances { is_held_for(held, name, longer) })
+    and (every held in before.clearances {
+      after.clearances.has(held) or is_held_for(held, name, was)
+    })
+    and every held in after.clearances {
+      before.clearances.has(held) or is_held_for(held, name, longer)
+    }
 }
 
 // ## Closures
@@ -183,10 +246,31 @@ pub spec fn is_outside_closures(crossing: Crossing, facts: Situation) -> Bool {
   }
 }
 
-// One that's until further notice has its first hour, and each later one that has begun.
 pub spec fn is_closed_by(closure: Closure, span: Span, now: Minute) -> Bool {
-  hours = 1 + max(now - closure.from, 0) / 60
-  closure.from < span.end and span.start < (closure.until else (closure.from + 60 * hours))
+  closure.from < span.end and span.start < (closure.until else end_of_hour(closure, now))
+}
+
+// One that's until further notice has its first hour, and each later one that has begun.
+spec fn end_of_hour(closure: Closure, now: Minute) -> Int {
+  closure.from + 60 * (1 + max(now - closure.from, 0) / 60)
+}
+
+// `due` is the first minute after `now` in which a closure gets another hour, if any will.
+pub spec fn is_next_renewal(due: Minute?, closures: Closures, now: Minute) -> Bool {
+  (every _, closure in closures.standing {
+    if closure.until is none { due is some(first) and first <= end_of_hour(closure, now) }
+  })
+    and if due is some(first) {
+      any _, closure in closures.standing {
+        closure.until is none and first == end_of_hour(closure, now)
+      }
+    }
+}
+
+pub spec fn keeps_no_booking(before: Book, after: Book) -> Bool {
+  every _, notice in after.notices {
+    if notice.content is :advice(_) { notice.number >= before.next_number }
+  }
 }
 
 // However long a closure turns out to last, a barge that's told to leave is across before it
