@@ -29,7 +29,7 @@
 - No water is kept for a barge beyond its booking. One that's late or slow has only the margin, so `passage_min` should be the slowest passage.
 - A barge is loaded, and sent, so as to carry the most tonnes for each minute of its round. On the ebb that can mean leaving part-loaded.
 - The channel goes to whoever books it first, in either direction, and no barge takes another's standing booking. Barges that ask together choose in the order in which their first windows end, by water alone and what they've reported aboard. Those with no window, or one that outlasts the plan, come last, and ties go by the site file. A window that's too short for a booking doesn't count. The plan uses the same order for waiting barges that have no booking.
-- A booking lasts the leeway plus the passage, plus any extensions, which leave its start where it was. All of it counts as time on the bar.
+- A booking lasts the leeway plus the passage, plus any extensions, which leave its start where it was. All of it counts as time on the bar, even the minutes that are past.
 - A booking that still holds is changed only for a gain of over 3%. Slow loading counts against it only once it's due.
 - The reserve is given up if there's no crossing with it, or for a gain of 25%, such as catching a tide. That's only to carry what's aboard, and never to load more.
 - A barge that reports `loading` is taken to have gone on loading at the full rate since that report. But while its "leave now" stands and is acknowledged, it's taken to have stopped at that limit, unless its latest report shows more. Once that notice ends, loading is supposed from the report again. A measured draft always counts.
@@ -38,7 +38,7 @@
 - An `extend` is judged by what was heard before it. News that arrives just behind it can withdraw the new notice at once, and the barge then keeps the longer time in the channel.
 - An extension ends the notice that it replaces. So a barge that still reports `loading` needs water for what it could have loaded since that report, until the new notice is acknowledged.
 - MINUTES may be written as `05` or `+5`. An unknown barge is answered as such, whatever MINUTES is.
-- A barge that was told to leave keeps its time in the channel, even if the advice is withdrawn or was never acknowledged. It gets as long again each time that runs out, until it's declared clear, or a report accounts for it: one that shows it has set off, or is dated at least a minute after its time to set off ran out. If it reports that it stayed, the next is sent once its booking ends, even if its skipper hasn't acknowledged the withdrawal.
+- A barge that was told to leave keeps its time in the channel, even if the advice is withdrawn or was never acknowledged. It gets as long again, extensions included, each time that runs out, until it's declared clear, or a report accounts for it: one that shows it has set off, or is dated at least a minute after its time to set off ran out. If it reports that it stayed, the next is sent once its booking ends, even if its skipper hasn't acknowledged the withdrawal.
 - If the keeper's clock is set back to before a booking's start, its "leave now" is withdrawn. A barge that holds the channel keeps it until the clock reaches the end of its booking again.
 - A barge that's reported in the channel keeps others out until it's reported or declared clear, one passage at a time, whether or not it was advised. One that has never reported is taken to be clear of it.
 - A declaration ends with any later-dated report, even one from before it was typed, and also with a report of the same date that gives another state.

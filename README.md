@@ -102,13 +102,15 @@ The keeper revises its advice after each batch of news, and on the minute. Whate
 - A barge is only told to leave once its booking has begun. No booking that has begun stands while another of the site's barges was last reported in the channel and hasn't been declared clear since, or another that was told to leave still holds it.
 - A barge that's told to leave holds the channel until its time is over, and it's accounted for. That takes a report that it has set off, a report from at least a minute after its time to set off ran out, the operator's `clear`, or its removal from the site file.
 - No advised crossing overlaps a closure, taking an `on` closure to last until the end of its present hour, or of its first if it hasn't begun. A barge that's told to leave is due across before any standing closure begins, so no LEAVE NOW stands while one is in force.
+- If an `on` closure's hour has run out since the last revision, no earlier booking stands.
 - If any gauge is stale or stuck, the revision issued nothing but withdrawals. Nor did a barge whose report is stale get anything else.
 - No barge was told to leave while its latest notice was unacknowledged. Setting off when told to counts as acknowledging.
 - Every new notice that stands has its line among those to be printed. A notice only ends without one when its barge sets off as it was told to.
 
 This holds at all times:
 - No two barges are booked in the channel at once. Nor is one booked in a time for which another was told to leave, even if that was withdrawn.
-- A notice that has been withdrawn or replaced never stands again. No acknowledgement, report, reading or command changes anyone's advice, other than through the next revision.
+- A notice that has been withdrawn or replaced never stands again. Apart from `extend`, no acknowledgement, report, reading or command changes anyone's advice, other than through the next revision.
+- An `extend` either changes nothing and uses no number, or replaces that barge's LEAVE NOW, which was acknowledged and hadn't lapsed. The new notice has the next number, the same direction and limit, both times later by the 1 to 30 minutes that were typed, and its line among those to be printed. It meets the rules above for water, load, the channel, closures and staleness, by what had been heard when it was typed. The barge then holds the channel for the longer time, and no other barge's notice or time changes.
 - The latest reading or report is kept under its own source's name, unless it's dated in the future, or is a reading that's too high or outside the table. A barge's latest word that it's in the channel is kept even if it's dated in the future, or is all that was read of its answer. A report can only acknowledge its own barge's notice, by number.
 - A reading that repeats its gauge's level never raises the correction. A gauge becomes stuck, and stops being so, just as described above.
 - A `clear` takes effect on just the three conditions above, and only for the barge that it names. It changes no notice or report, and lasts until a report with another time or state is kept.
@@ -119,16 +121,17 @@ This holds at all times:
 The proofs stop at what the keeper is told. They don't cover a wrong table, reading or report, an answer that's lost, a surge that grows during a passage, a barge that loads past an acknowledged limit unheard, the water under a barge that's late, or a barge that sets off without advice, or after its time, and doesn't report it. Nor do they show that the keeper never crashes.
 
 ## What's only tested
-- That advice is given at all, and is good: the choice of load and time, the order in which barges choose, that a window is only said to have closed when the water is short, and that the channel is only said to be closed when it is.
+- That advice is given at all, and is good: the choice of load and time, the order in which barges choose, that a window is only said to have closed when the water is short, and that the channel is only said to be closed for a booking that a closure overlaps, or when one gets another hour.
 - That the plan is a fair forecast: which loadings it has, that the dredger can keep up with them, and that its crossings overlap neither each other nor a closure.
 - Reading the site file, the table and the answers, including their rounding and what's salvaged from a faulty one, and which source each URL's answer is put down to. A reading between two minutes is proved to be compared with a height between theirs, but which height is only tested.
 - Reading a typed `close`: which times it means, and that a sound one is accepted.
+- That an `extend` is granted whenever the rules allow it, and that a refusal gives the right reason.
 - That a typed `ack` acknowledges only the notice that it names.
 - The wording of each line, that lines reach the output and in order, and the reminders and warnings.
 - The board, with its windows, and that it's taken down when the keeper stops or is held up.
 - Polling, passing every event on, revising on the minute, signals, and the file that carries the record over a kill or a power cut.
 
-Among the tests are two-day trials in a simulated harbour, whose skippers do what's printed, some with a barge that's late, slow or silent. Generated tests play events in any order on a moving tide, with stuck gauges, dead radios and closures, and check by their own sums the limit and times in the advice that's printed, and all that's left standing. The built program is run with 100 barges, 1,000 closures and a ten-year table.
+Among the tests are two-day trials in a simulated harbour, whose skippers do what's printed, some with a barge that's late, slow or silent. Generated tests play events in any order on a moving tide, with stuck gauges, dead radios, closures and extensions, and check by their own sums the limit and times in the advice that's printed, and all that's left standing. The built program is run with 100 barges, 1,000 closures, 1,000 `extend`s and a ten-year table.
 
 ## What's checked as it runs
 The site file, the table and each source's answer are refused if they're malformed or out of range, apart from a barge's word that it's in the channel. The record is refused if its bookings overlap, or it would use the number of a standing notice or closure again.
