@@ -95,30 +95,50 @@ Either can send a barge aground. A second gauge that works prevents that, and a 
 `clear` is no help if the source keeps repeating `outbound` or `inbound` with no sound time. Each repeat counts as of the present, so the report is never stale, and one that comes after a `clear` undoes it. Mend or stop the source, or take the barge out of the site file.
 
 ## What's proved
-The keeper revises its advice after each batch of news, and on the minute. Whatever it has heard, this holds after each revision (src/rules.stet, and the claims in src/keeper.stet):
-- Every advised crossing has more water than the barge's draft plus the margin, at every minute from its earliest start to its latest finish. For a barge that's told to leave, that includes the present minute. The water is the site's bar depth plus the table, as corrected by each gauge in turn. The draft is no less than the barge's build or its measured draft gives at the loading limit, or at what the dredger can have put aboard by now, if that's more. But a skipper who has acknowledged a standing LEAVE NOW is taken to have stopped at its limit, unless the barge's latest report shows more.
-- No barge was told to load beyond its capacity, or to leave with a limit below the load that it had reported.
-- Advice only stands while there's still time to set off, and the barge was last reported waiting for that crossing.
-- A barge is only told to leave once its booking has begun. No booking that has begun stands while another of the site's barges was last reported in the channel and hasn't been declared clear since, or another that was told to leave still holds it.
-- A barge that's told to leave holds the channel until its time is over, and it's accounted for. That takes a report that it has set off, a report from at least a minute after its time to set off ran out, the operator's `clear`, or its removal from the site file.
-- No advised crossing overlaps a closure, taking an `on` closure to last until the end of its present hour, or of its first if it hasn't begun. A barge that's told to leave is due across before any standing closure begins, so no LEAVE NOW stands while one is in force.
-- If an `on` closure's hour has run out since the last revision, no earlier booking stands.
-- If any gauge is stale or stuck, the revision issued nothing but withdrawals. Nor did a barge whose report is stale get anything else.
-- No barge was told to leave while its latest notice was unacknowledged. Setting off when told to counts as acknowledging.
-- Every new notice that stands has its line among those to be printed. A notice only ends without one when its barge sets off as it was told to.
+The keeper revises its advice after each batch of news, and on the minute. The rules on advice hold after each revision, whatever it has heard. A *booking* is the time in the channel that a KEEP LOADING, WAIT or LEAVE NOW sets aside for a barge, from its earliest start to its latest finish. Most of the claims are in src/rules.stet and src/keeper.stet.
 
-This holds at all times:
-- No two barges are booked in the channel at once. Nor is one booked in a time for which another was told to leave, even if that was withdrawn.
-- A notice that has been withdrawn or replaced never stands again. Apart from `extend`, no acknowledgement, report, reading or command changes anyone's advice, other than through the next revision.
-- An `extend` either changes nothing and uses no number, or replaces that barge's LEAVE NOW, which was acknowledged and hadn't lapsed. The new notice has the next number, the same direction and limit, both times later by the 1 to 30 minutes that were typed, and its line among those to be printed. It meets the rules above for water, load, the channel, closures and staleness, by what had been heard when it was typed. The barge then holds the channel for the longer time, and no other barge's notice or time changes.
-- The latest reading or report is kept under its own source's name, unless it's dated in the future, or is a reading that's too high or outside the table. A barge's latest word that it's in the channel is kept even if it's dated in the future, or is all that was read of its answer. A report can only acknowledge its own barge's notice, by number.
-- A reading that repeats its gauge's level never raises the correction. A gauge becomes stuck, and stops being so, just as described above.
+**Water and load**
+- At every minute of a booking, there's more water than the barge's draft plus the margin. The water is the bar's depth plus the table, corrected by the gauge that's lowest against it.
+- That draft is the deeper of what the site file and the measured draft give at the load limit, or at what the dredger can have put aboard by now, if that's more. A skipper who has acknowledged a standing LEAVE NOW is taken to have stopped at its limit, unless the latest report shows more.
+- No barge is told to load beyond its capacity, or to leave with a limit below the load that it has reported by then.
+
+**The channel**
+- No two barges are booked at once. Nor is one booked in a time for which another was told to leave, even if that was withdrawn.
+- A barge is only told to leave once its booking has begun.
+- Once a booking has begun, it doesn't stand while another barge holds the channel, or was last reported in it and hasn't been declared clear.
+- A barge that's told to leave holds the channel until its booking is over and it's accounted for. That takes a report that it has set off, a report from at least a minute after its time to set off ran out, a `clear`, or its removal from the site file.
 - A `clear` takes effect on just the three conditions above, and only for the barge that it names. It changes no notice or report, and lasts until a report with another time or state is kept.
-- A closure is kept as it was read, under a number that has never been used. It ends at the first revision from its UNTIL on, or by `open` with its own number, and in no other way. Its end changes no other closure, and takes the channel from no barge that holds it.
-- A start withdraws all the advice in the record. It keeps the closures and their numbers, who holds the channel, who owes an acknowledgement, and each gauge's run of one level. The record is saved after each revision, before its lines are printed.
+
+**Notices**
+- A booking only stands while there's still time to set off, and the barge was last reported waiting for that crossing.
+- While any gauge is stale or stuck, every new notice is a withdrawal. So is every new notice to a barge whose report is stale.
+- No barge is told to leave while its latest notice is unacknowledged. Setting off when told to counts as acknowledging. A report can only acknowledge its own barge's notice, by number.
+- A notice that has been withdrawn or replaced never stands again. Only a revision, an `extend` or a restart changes anyone's advice.
+- Every new notice that stands is queued for printing. A notice only ends in silence when its barge sets off as it was told to.
+
+**Extensions**
+- An `extend` either changes nothing and uses no number, or replaces that barge's LEAVE NOW, which was acknowledged and hadn't lapsed.
+- The new notice has the next number, the same direction and limit, and both times later by the 1 to 30 minutes that were typed. It meets the rules for water, load, the channel, closures and staleness, by what had been heard when it was typed.
+- The barge then holds the channel for the longer time. No other barge's notice or time changes.
+
+**Closures**
+- No booking overlaps a closure, and no LEAVE NOW stands while one is in force. An `on` closure counts until the end of its present hour, or of its first if it hasn't begun.
+- When an `on` closure gets another hour, no earlier booking stands.
+- A closure is kept as it was read, under a number that has never been used. It ends only at its UNTIL, or by `open` with its own number. Its end changes no other closure, and takes the channel from no barge that holds it.
+
+**Readings and reports**
+- Each source's latest reading or report is kept under its own name. "Latest" goes by the time in the answer, and not by when it arrived. One that's dated over a minute ahead is left out, and so is a reading that's too high or outside the table.
+- A barge's word that it's in the channel is kept even if it's dated ahead, or is all that was read of its answer. But it's ignored if it's dated before the report that's known. **So a barge whose clock is set back can enter the channel unseen,** with no warning until the known report goes stale.
+- A reading that repeats its gauge's level never raises the correction. A gauge becomes stuck, and stops being so, just as described above.
+
+**Restarts and the plan**
+- The record is saved after each revision, before its lines are printed.
+- A start withdraws all the advice in the record. It keeps the closures and their numbers, who holds the channel, who owes an acknowledgement, and how long each gauge has kept one level.
 - The plan covers 24 hours, and never has two barges loading at once. Its gaps are exactly the minutes in which it has none.
 
-The proofs stop at what the keeper is told. They don't cover a wrong table, reading or report, an answer that's lost, a surge that grows during a passage, a barge that loads past an acknowledged limit unheard, the water under a barge that's late, or a barge that sets off without advice, or after its time, and doesn't report it. Nor do they show that the keeper never crashes.
+The proofs stop at what the keeper is told. They don't cover a wrong table, reading or report, a lost answer, or a surge that grows during a passage. Nor do they cover the water under a barge that's late, or what a barge does without reporting it, such as loading past an acknowledged limit, or setting off late or unadvised. They don't show that the keeper never crashes.
+
+They also don't show that safe advice is left standing. REVIEWS.md has a case in which a barge that's on time costs the next one its booking.
 
 ## What's only tested
 - That advice is given at all, and is good: the choice of load and time, the order in which barges choose, that a window is only said to have closed when the water is short, and that the channel is only said to be closed for a booking that a closure overlaps, or when one gets another hour.
@@ -126,8 +146,8 @@ The proofs stop at what the keeper is told. They don't cover a wrong table, read
 - Reading the site file, the table and the answers, including their rounding and what's salvaged from a faulty one, and which source each URL's answer is put down to. A reading between two minutes is proved to be compared with a height between theirs, but which height is only tested.
 - Reading a typed `close`: which times it means, and that a sound one is accepted.
 - That an `extend` is granted whenever the rules allow it, and that a refusal gives the right reason.
-- That a typed `ack` acknowledges only the notice that it names.
-- The wording of each line, that lines reach the output and in order, and the reminders and warnings.
+- That every new notice has to be acknowledged, and that a typed `ack` acknowledges only the notice that it names.
+- The wording of each line, with its times and limit, that lines reach the output and in order, and the reminders and warnings.
 - The board, with its windows, and that it's taken down when the keeper stops or is held up.
 - Polling, passing every event on, revising on the minute, signals, and the file that carries the record over a kill or a power cut.
 
