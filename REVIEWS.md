@@ -52,3 +52,65 @@ These cost time, or a tide:
 - **Size:** 100 barges. The slowest case was a two-day closure, which took 1.2 s to reach the board.
 
 I didn't try setting the keeper's own clock back, a power cut or HTTPS.
+
+## 2027-01-08, of b4a3260
+I looked where the review above didn't: at loading on a shallow tide, the plan against what then happens, the clock, the terminal and HTTPS. I found three more bugs. I saw no panic or lost data, and no advice that broke the margin. The code hasn't changed since that review, so its bug is still open.
+
+The site is the same as above, with a dredger that loads 1000 t an hour, and the default `poll_s` and `reserve_m`. Each case was seen in the built program, except where it says *played*. That means the keeper's own modules, unchanged, run on a simulated clock with skippers who do what's printed.
+
+### Bug 1: a barge that has stopped at its limit is told to load more, until it has no crossing
+**Input.** The table is 1 m until 14:22, rises a centimetre a minute to 1.6 m at 15:22, holds until 16:22, and falls again. So 524 t can cross with the reserve, and 549 t without. A reports `loading` with 510 t, and makes a new report each minute. It loads only under KEEP LOADING, stops at the limit, and goes on reporting `loading`. Its notices are acknowledged at once.
+
+    13:22:16 A #1 KEEP LOADING up to 524 t, and expect to cross outbound at 15:22.
+    13:23:16 A #2 WAIT, and expect to cross outbound at 15:22 with at most 524 t.
+
+**The right answer.** A is never told to load beyond 524 t, and crosses at 15:22. The water hasn't changed, and NOTES.md says that the reserve is given up "only to carry what's aboard, and never to load more". Supposing that loading went on may be a reason to withdraw advice, but not to order more mud.
+
+**What it did.** It raised the limit seven times, and A obeyed:
+
+    13:24:00 A #3 KEEP LOADING up to 537 t, and expect to cross outbound at 15:20.
+    13:24:16 A #4 WITHDRAWN: #3, as its window has closed. Don't load or set off.
+    13:24:16 A #5 KEEP LOADING up to 541 t, and expect to cross outbound at 15:21.
+    ...
+    13:29:17 A #19 KEEP LOADING up to 549 t, and expect to cross outbound at 15:22.
+    13:29:47 A #20 WITHDRAWN: #19, as its window has closed. Don't load or set off.
+    13:29:47 A #21 WAIT, and load no more: there's no crossing to be had in the next 24 hours.
+
+A then had 549 t aboard, which leaves 2 mm of the 50 mm reserve, and #21 still stood when I stopped at 13:41. In another run, with high water seven minutes off and acknowledgements that took 45 s, the whole window passed with no LEAVE NOW.
+
+**How far it goes.**
+- It doesn't need old reports. With every answer dated at its poll, it happened at 4000 t an hour. Played at 1000 t an hour, with acknowledgements that took 20 s, A got 522 notices and missed the tide.
+- Played for two days, with three barges, a tide of 0.6 to 2.2 m and reports every two minutes, it brought 3,926 notices and moved 2,288 t. Barges that reported `loaded` on reaching their limits got 121 notices and moved 15,782 t.
+- Reporting `loaded` doesn't always prevent it. Played with reports every two minutes, such a barge was still taken from 524 t to 545 t, though it then crossed.
+
+### Bug 2: when the dredger falls behind, the plan has it load faster than it can
+**Input.** The table is flat at 3 m. At 13:22 A reports `loading` with 700 t, and is booked for 13:40 with 996 t. The dredger then stops, and A's fresh reports stay at 700 t.
+
+**The right answer.** The plan's loading ends later as the minutes pass, and so does the gap after it. At 13:39 there are 296 t to go, which takes 18 minutes. README.md says of the plan's loadings "that the dredger can keep up with them", and the spec has the plan show when the dredger will be without a barge. NOTES.md lets the *booking* stand until it's due, but where two barges are loading, the plan already "shows a later crossing for one that can't be filled in time".
+
+**What it did.** At 13:39 the board still said this, with no warning:
+
+    13:39-13:40  A loads up to 996 t
+    13:40-15:30  NO BARGE AT THE DREDGER
+
+A minute later, with nothing new reported, the gap became 13:58 to 15:48. The error is as long as the stoppage. Played with a stop of 40 minutes, the plan loaded 690 t in one minute, and had both ends of the gap 40 minutes early.
+
+### Bug 3: with barges queued, the plan announces a shortage that never comes
+**Input.** The table is flat at 3 m, and the dredger loads 1500 t an hour. At 13:22 A reports `loading` with 0 t, and B to F report `queued`.
+
+**The right answer.** There's no gap in the first eight hours. A is back at the bar at 15:28, before E or F has begun loading or can book, and NOTES.md gives the channel to "whoever books it first". Played with every barge on time, A came in between C's crossing and D's, and the dredger was never without a barge in those hours.
+
+**What it did.** It printed "PLAN: the dredger will be without a barge from 17:22 until 18:12." The board kept A outside until 17:47, behind the crossings of D, E and F, none of which was booked. Played, that gap stayed in the plan for over two hours. This is the mildest of the three, as the plan is only a forecast, but nothing had happened that it couldn't foresee.
+
+### More gaps for the owner to decide on
+1. **Ctrl-D ends the commands without a word.** The keeper went on advising, but `close now on fog` then got no reply, and a LEAVE NOW stood. Neither README.md nor NOTES.md mentions it. Should the end of a terminal's input be warned of?
+2. **Setting the clock back lifts a closure that's in force.** Played, `close now on fog` at 10:00 and a clock set back to 09:01 brought LEAVE NOW at once, with no warning. NOTES.md has closures go by the keeper's clock. Should one that has begun stay in force?
+3. **A keeper that's suspended, as by Ctrl-Z, leaves LEAVE NOW on the board.** It withdrew that as soon as it was resumed on a lower tide. README.md warns of this only for a kill or a failing disk. Should the board say when it expires?
+4. **An acknowledged WAIT doesn't count as having stopped loading,** though an acknowledged LEAVE NOW does. On a tide of 0.6 to 2.2 m, a barge that was waiting at its limit of 790 t lost its booking once its report was 90 s old. That's as NOTES.md says, and it's one way into bug 1. Should any limit that's acknowledged count?
+
+### What else I tried
+- **Sources:** HTTPS with a trusted and an untrusted certificate, gzip, redirects, errors that carry forged notices or terminal codes, and a key in a URL, which wasn't printed. With 99 barges hanging on the gauge's own host, a withdrawal still came within a second.
+- **The process:** closed or full standard streams, a signal during the first poll, and a `clear` across a kill, with reports dated to the nanosecond.
+- **Played:** two-day runs with noisy gauges, slow dredgers, slow skippers and one to six barges. Also 250 random runs on extreme sites, with the clock jumping both ways, restarts and commands, looking for a panic or a slow plan.
+
+I didn't try a power cut. As the issue asked, I didn't check what README.md calls proved.
