@@ -1,7 +1,6 @@
 // Types `extend`, from 09:00 on 2027-03-01, and reads what the keeper prints.
-import ./fleet { Phase, Report }
+import ./fleet { Phase }
 import ./gauges { Reading }
-import ./keeper { Event }
 import ./mornings { Morning, departure, inbound_at, outbound_at, withdrawal }
 import ./samples
 import ./tide { Table }
@@ -18,22 +17,6 @@ fn with_a_extended() -> Morning {
   var morning = with_a_sent()
   expect morning.enter("extend A 10") == [departure("A #2", "09:15", "09:35")]
   morning
-}
-
-// Returns the reply to an event that no revision or acknowledgement has followed yet.
-fn Morning.hear(edit self, event: Event) -> List<Text> {
-  @subject.handle(event, @now())
-  @subject.take_lines()
-}
-
-fn Morning.hear_report(edit self, name: Str, state: Phase, load_t: Int) {
-  draft_m = 1 + samples.barge(name).sinkage(load_t)
-  _ = @hear(:report(name, Report { time: @now(), state, load_t, draft_m }))
-}
-
-fn Morning.revise(edit self) -> List<Text> {
-  @subject.think(@now())
-  @subject.take_lines()
 }
 
 // ## More time

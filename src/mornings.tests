@@ -1,8 +1,8 @@
-// A morning at the keeper, from 09:00 on 2027-03-01, for the tests of the operator's commands.
+// A morning at the keeper, from 09:00 on 2027-03-01, for the tests that read what it prints.
 import json
 import ./fleet { Phase, Report }
 import ./gauges { Reading }
-import ./keeper { Keeper, Record }
+import ./keeper { Event, Keeper, Record }
 import ./samples
 import ./site { Site }
 import ./tide { Table }
@@ -21,6 +21,7 @@ pub type Morning {
   tides: Table,
   pub subject: Keeper,
   pub minute: Minute = nine,
+  pub second: Int = 0,
   pub states: Map<Text, Phase>,
   pub is_gauge_silent: Bool = false,
 }
@@ -35,14 +36,19 @@ pub fn Morning.new(heights: Table = samples.flat_tide(3), names: [Str] = ["A", "
   morning
 }
 
-pub fn Morning.now(self) -> Moment { units.moment_of(@minute) }
+pub fn Morning.now(self) -> Moment { units.moment_of(@minute) + 1s * @second }
+
+pub fn Morning.pass(edit self, seconds: Int) {
+  @minute += (@second + seconds) / 60
+  @second = (@second + seconds) % 60
+}
 
 // Returns what's printed, apart from the receipts for the skippers' acknowledgements.
 pub fn Morning.poll(edit self) -> List<Text> {
   time = @now()
   level_m = @tides.heights[@minute - nine]
   if not @is_gauge_silent {
-    @subject.handle(:reading("bar", Reading { time, level_m }), time)
+    @subject.handle(:reading("bar", Reading { time: units.moment_of(@minute), level_m }), time)
   }
 
   var printed = List<Text>()
@@ -71,10 +77,26 @@ pub fn Morning.report(edit self, name: Str, state: Phase) -> List<Text> {
   @poll()
 }
 
+// Returns the reply to an event that no revision or acknowledgement has followed yet.
+pub fn Morning.hear(edit self, event: Event) -> List<Text> {
+  @subject.handle(event, @now())
+  @subject.take_lines()
+}
+
+pub fn Morning.hear_report(edit self, name: Str, state: Phase, load_t: Int) {
+  draft_m = 1 + samples.barge(name).sinkage(load_t)
+  _ = @hear(:report(name, Report { time: @now(), state, load_t, draft_m }))
+}
+
+pub fn Morning.revise(edit self) -> List<Text> {
+  @subject.think(@now())
+  @subject.take_lines()
+}
+
 pub fn Morning.wait_until(edit self, clock: Str) -> List<Text> {
   var printed = List<Text>()
   while units.clock_time(@minute) != clock {
-    @minute += 1
+    @pass(60 - @second)
     printed.append(@poll())
   }
 
