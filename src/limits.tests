@@ -1,0 +1,91 @@
+// A barge that's loading in shallow water, from 09:00 on 2027-03-01.
+import ./mornings { Morning }
+import ./samples
+import ./tide { Table }
+import ./units { Metres }
+
+// It's 1 m until 10:00, 1.6 m from 11:00 until 12:00, and 1 m again from 13:00. So 524 t can cross
+// with the reserve, and 549 t without.
+fn shallow_tide() -> Table {
+  heights = List.filled_by(3000, minute => {
+    1 + Metres.units(10 * min(minute - 60, 240 - minute).clamp(0, 60))
+  })
+
+  Table { first: 0, heights }
+}
+
+// A only reports and acknowledges when the test says so.
+fn alone(tides: Table) -> Morning {
+  var morning = Morning(tides, ["A"])
+  morning.states.swap_remove("A")
+  morning
+}
+
+fn notices_in(lines: [Text]) -> List<Text> { lines.filter(line => line.starts_with("A #")) }
+
+// Returns A's notices up to 11:00, each after its time. It loads only under KEEP LOADING, stops at
+// its limit, and goes on reporting `loading`.
+fn obedient_notices(first_load_t: Int, report_s: Int, answer_s: Int) -> List<Text> {
+  var morning = alone(shallow_tide())
+  var notices = List<Text>(), load_kg = 1000 * first_load_t, limit_t = 0, told_at = 0
+  for seconds in 0..=7200 by 15 {
+    if seconds % report_s == 0 { morning.hear_report("A", :loading, load_kg / 1000) }
+    loop {
+      if seconds == told_at + answer_s { _ = morning.hear(:command("ack A {notices.size}")) }
+      told = notices_in(morning.poll())
+      words = (told.last() else break).words().list()
+      limit_t = if words[2] == "KEEP" { words[6].to_int() else panic("it has a limit") } else { 0 }
+      told_at = seconds
+      notices.append(told.map(line => "{units.clock_time(morning.minute)} {line}"))
+    }
+
+    load_kg = max(load_kg, min(load_kg + 4167, 1000 * limit_t))
+    morning.pass(15)
+  }
+
+  notices
+}
+
+test "a barge that stops at its limit, and still reports loading, crosses with that" {
+  (report_s, answer_s) = each((60, 0), (120, 0), (60, 45))
+  expect obedient_notices(510, report_s, answer_s) == [
+    "09:00 A #1 KEEP LOADING up to 524 t, and expect to cross outbound at 11:00.",
+    "09:0{report_s / 60} A #2 WAIT, and expect to cross outbound at 11:00 with at most 524 t.",
+    "11:00 A #3 LEAVE NOW outbound with at most 524 t: set off before 11:05, and be across by 11:25.",
+  ]
+}
+
+test "what a silent barge may have loaded ends its crossing, and never raises its KEEP LOADING" {
+  var morning = alone(shallow_tide())
+  morning.hear_report("A", :loading, 510)
+  notices = notices_in(morning.poll() + morning.wait_until("09:03"))
+  expect notices.filter(line => line.contains("KEEP LOADING"))
+    == ["A #1 KEEP LOADING up to 524 t, and expect to cross outbound at 11:00."]
+  expect notices.last() is some(last) and last.contains("there's no crossing to be had")
+}
+
+// There's water for 824 t. A has reported 799 t, and acknowledged that it's to leave with that.
+fn with_a_sent() -> Morning {
+  var morning = alone(samples.flat_tide(2.15))
+  morning.hear_report("A", :loading, 799)
+  expect morning.poll()[0].starts_with("A #1 LEAVE NOW outbound with at most 799 t")
+  expect morning.enter("ack A 1").is_empty()
+  morning
+}
+
+test "an acknowledged limit outlasts an extension, but not a report of more" {
+  var morning = with_a_sent()
+  expect morning.wait_until("09:03").is_empty()
+  expect morning.enter("extend A 5")
+    == ["A #2 LEAVE NOW outbound with at most 799 t: set off before 09:10, and be across by 09:30."]
+
+  (until, reason) =
+    each(("09:04", "its window has closed"), ("09:10", "the time to set off has passed"))
+  var lines = morning.wait_until(until)
+  if until == "09:04" {
+    morning.hear_report("A", :loading, 830)
+    lines.append(morning.poll())
+  }
+
+  expect notices_in(lines)[0] == "A #3 WITHDRAWN: #2, as {reason}. Don't load or set off."
+}
