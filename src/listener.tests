@@ -211,6 +211,11 @@ fn Listener.read(edit self, line: Str) {
   skipper = @skippers[name]
   booking = @booking_in(line, skipper.barge)
   if words[2] != "WITHDRAWN:" { @check_new_advice(skipper, booking) }
+  if words[2] == "KEEP" {
+    expect booking is some(trip)
+      and @spare_water(skipper, trip.limit, trip.start, trip.end) > @harbour.reserve_m.units
+  }
+
   if line.contains("as its window has closed") {
     expect skipper.booking is some(lost)
       and not @has_water(skipper, Booking { ..lost, limit: skipper.booked_load })

@@ -54,8 +54,19 @@ pub spec fn clears_the_bar(
     max(crossing.load_t, report.load_at(facts.now, barge, facts.harbour))
   }
 
+  floats_throughout(barge, report, load, crossing, 0, facts)
+}
+
+spec fn floats_throughout(
+  barge: Barge,
+  report: Report,
+  load: Int,
+  crossing: Crossing,
+  reserve_mm: Int,
+  facts: Situation,
+) -> Bool {
   (first, last) = (crossing.start - facts.tides.first, crossing.end - facts.tides.first)
-  spare = facts.harbour.bar_depth_m.units - facts.harbour.margin_m.units
+  spare = facts.harbour.bar_depth_m.units - facts.harbour.margin_m.units - reserve_mm
   crossing.leave_by + barge.passage_min <= crossing.end
     and 0 <= first <= last < facts.tides.heights.size
     and every _, residual in facts.gauges.latest {
@@ -74,7 +85,8 @@ pub spec fn floats(barge: Barge, report: Report, load: Int, depth_mm: Int) -> Bo
 
 // ## Loads
 
-// No barge is told to load beyond its capacity, or to leave with less than it has reported aboard.
+// No barge is told to load beyond its capacity or into the reserve, or to leave with less than it
+// has reported aboard.
 pub spec fn sets_workable_limits(before: Book, after: Book, facts: Situation) -> Bool {
   every name, notice in after.notices {
     if before.notices.get(name) != notice and notice.content is :advice(advice) {
@@ -86,12 +98,19 @@ pub spec fn sets_workable_limits(before: Book, after: Book, facts: Situation) ->
 spec fn can_be_obeyed(name: Str, advice: Advice, facts: Situation) -> Bool {
   limit = advice.crossing.load_t
   match advice.action {
-    :keep_loading => any barge in facts.harbour.barges {
-      barge.name == name and limit <= barge.capacity_t
-    }
+    :keep_loading => may_load_for(name, advice.crossing, facts)
     :leave_now =>
       facts.fleet.sightings.get(name) is some(sighting) and sighting.report.load_t <= limit
     :wait => true
+  }
+}
+
+pub spec fn may_load_for(name: Str, crossing: Crossing, facts: Situation) -> Bool {
+  (limit, reserve_mm) = (crossing.load_t, facts.harbour.reserve_m.units)
+  facts.fleet.sightings.get(name) is some(sighting) and any barge in facts.harbour.barges {
+    barge.name == name
+      and limit <= barge.capacity_t
+      and floats_throughout(barge, sighting.report, limit, crossing, reserve_mm, facts)
   }
 }
 
