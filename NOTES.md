@@ -17,6 +17,7 @@
 11. An extension never changes a barge's direction or its load limit. It's new advice to leave, so the rules above hold of it too.
 12. A refused extension changes nothing, and uses no notice number.
 13. No booking that was made before an `on` closure got another hour stands after it.
+14. No barge is told to load into the reserve.
 
 ## Other rules
 - Advice is printed, for someone or something to pass on to the skipper.
@@ -31,7 +32,7 @@
 - The channel goes to whoever books it first, in either direction, and no barge takes another's standing booking. Barges that ask together choose in the order in which their first windows end, by water alone and what they've reported aboard. Those with no window, or one that outlasts the plan, come last, and ties go by the site file. A window that's too short for a booking doesn't count. The plan uses the same order for waiting barges that have no booking.
 - A booking lasts the leeway plus the passage, plus any extensions, which leave its start where it was. All of it counts as time on the bar, even the minutes that are past.
 - A booking that still holds is changed only for a gain of over 3%. Slow loading counts against it only once it's due.
-- The reserve is given up if there's no crossing with it, or for a gain of 25%, such as catching a tide. That's only to carry what's aboard, and never to load more.
+- The reserve is given up if there's no crossing with it, or for a gain of 25%, such as catching a tide. That's only to carry what's aboard, or is supposed to be, so such a barge is told to wait. A "keep loading" that already stands isn't withdrawn when the water drops by less than the reserve.
 - A barge that reports `loading` is taken to have gone on loading at the full rate since that report. But while its "leave now" stands and is acknowledged, it's taken to have stopped at that limit, unless its latest report shows more. Once that notice ends, loading is supposed from the report again. A measured draft always counts.
 - A barge that has gone over its limit, or even its capacity, is sent with what it has aboard, if there's water for that.
 - Advice lapses when its time to set off runs out, and can't be extended from that moment on. That skipper gets no more until the withdrawal is acknowledged.

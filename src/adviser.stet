@@ -247,7 +247,7 @@ fn advise(edit notes: Book, name: Str, facts: Situation) {
     laden = departure.with_all_aboard(crossing)
     Advice { action: :leave_now, crossing: with_full_leeway(laden, notes, name, departure, facts) }
   } else {
-    Advice { action: action_until(crossing, departure), crossing }
+    Advice { action: action_until(crossing, standing, departure), crossing }
   }
 
   if standing != advice { notes.advise(name, advice) }
@@ -295,15 +295,13 @@ fn choose_crossing(notes: Book, name: Str, departure: Departure, facts: Situatio
   }
 
   best = departure.best_crossing(span => is_free(span, notes, name, facts))
-  booked = notes.advice_for(name)?.crossing else return best
+  standing = notes.advice_for(name) else return best
+  booked = standing.crossing
 
   // A booking that was made for an overfull barge is no limit to load up to.
   if departure.can_take_more() and booked.load_t > departure.barge.capacity_t { return best }
 
-  // Slow loading is only held against a booking once it's due, or a stopped dredger would bring a
-  // change every few minutes.
-  is_due = booked.start <= facts.minute()
-  expected = if is_due { Crossing { ..booked, load_t: departure.aboard() } } else { booked }
+  expected = Crossing { ..booked, load_t: expected_load(standing, departure) }
   if best is some(other)
       and departure.worth(other) > departure.worth(expected) * gain_worth_a_change {
     other
@@ -312,9 +310,24 @@ fn choose_crossing(notes: Book, name: Str, departure: Departure, facts: Situatio
   }
 }
 
-fn action_until(crossing: Crossing, departure: Departure) -> Action {
+// Slow loading is only held against a booking once it's due, or a stopped dredger would bring a
+// change every few minutes. But a barge that has to wait gets no nearer to its limit.
+fn expected_load(standing: Advice, departure: Departure) -> Tonnes {
+  booked = standing.crossing
+  if booked.start <= units.minute_of(departure.now) { return departure.aboard() }
+  is_waiting = action_until(booked, standing, departure) == :wait
+  if is_waiting { min(booked.load_t, departure.aboard()) } else { booked.load_t }
+}
+
+// A ripple doesn't end a KEEP LOADING that stands, but a new one has to leave the whole reserve.
+fn action_until(crossing: Crossing, standing: Advice?, departure: Departure) -> Action {
   has_room = departure.can_take_more() and departure.report.load_t < crossing.load_t
-  if has_room { :keep_loading } else { :wait }
+  is_told_already = standing == Advice { action: :keep_loading, crossing }
+  if has_room and (is_told_already or departure.leaves_reserve(crossing)) {
+    :keep_loading
+  } else {
+    :wait
+  }
 }
 
 // Moves a booking that has already begun up to now, if water and traffic allow, so that the skipper

@@ -64,6 +64,17 @@ test "what a silent barge may have loaded ends its crossing, and never raises it
   expect notices.last() is some(last) and last.contains("there's no crossing to be had")
 }
 
+test "a barge that has less aboard than was supposed goes on loading, short of the reserve" {
+  var morning = alone(shallow_tide())
+  morning.hear_report("A", :loading, 510)
+  expect notices_in(morning.poll() + morning.wait_until("09:02")).last()
+    == "A #2 WAIT, and expect to cross outbound at 10:59 with at most 544 t."
+  morning.hear_report("A", :loading, 510)
+  expect morning.poll().is_empty()
+  morning.hear_report("A", :loading, 400)
+  expect morning.poll() == ["A #3 KEEP LOADING up to 524 t, and expect to cross outbound at 11:00."]
+}
+
 // There's water for 824 t. A has reported 799 t, and acknowledged that it's to leave with that.
 fn with_a_sent() -> Morning {
   var morning = alone(samples.flat_tide(2.15))

@@ -90,6 +90,10 @@ pub fn Departure.has_water_for(self, crossing: Crossing) -> Bool {
     and @water.exceeds(@depth_needed(crossing.load_t), crossing.span())
 }
 
+pub fn Departure.leaves_reserve(self, crossing: Crossing) -> Bool {
+  @water.exceeds(@depth_needed(crossing.load_t) + @harbour.reserve_m, crossing.span())
+}
+
 // Returns how well a crossing uses the barge, as loads or tonnes for each minute of its round. This
 // is what weighs leaving part-loaded on the ebb against filling up and waiting for the next tide.
 pub fn Departure.worth(self, crossing: Crossing) -> F64 {
