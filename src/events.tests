@@ -305,3 +305,26 @@ test "a barge that's sent while loading keeps its advice for just as long as it 
     if other is some(step) { run.play(step) }
   }
 }
+
+// Alder loads while the tide is too low to fill it, and is seldom heard from. Its reports stay near
+// its limit, so that what it's supposed to have aboard decides the advice.
+test "a barge is taken to stop at the limit that it acknowledged, for just as long as it may be" (
+  seed: u64,
+) {
+  set_time_limit(120s)
+  var rng = random.new(seed)
+  var run = Run.before_any_report(rng.below(1440))
+  upsets: [Step; 3] = [:restart, :sight(:alder, :loaded, 40, 0), :extend(:alder, 2)]
+  for _ in 0..200 {
+    match rng.below(20) {
+      0..=3 => for gauge in Gauge.all { run.play(:measure(gauge, u8(rng.below(20)))) }
+      4..=6 => {
+        load_tens = max(run.listener.latest_limit("Alder") / 10 + 1 - rng.below(6), 0)
+        run.play(:sight(:alder, :loading, u8(load_tens), 0))
+      }
+      7..=11 => run.play(:acknowledge(:alder, 0))
+      12 => run.play(upsets[rng.below(upsets.size)])
+      else => run.play(:pass(u8(rng.below(3)), u8(rng.below(60))))
+    }
+  }
+}

@@ -55,6 +55,17 @@ test "a barge that stops at its limit, and still reports loading, crosses with t
   ]
 }
 
+type PartLoad = Int where 0 <= it <= 524
+
+test "on unchanged water, a barge that does as it's told is given one limit, and crosses" (
+  load_t: PartLoad,
+  report_pace: u8,
+) {
+  notices = obedient_notices(load_t, 15 * (1 + Int(report_pace) % 36), 0)
+  expect notices.size <= 3 and notices.all(line => line.contains(" 524 t"))
+  expect notices.last() is some(last) and last.starts_with("11:00") and last.contains("LEAVE NOW")
+}
+
 test "what a silent barge may have loaded ends its crossing, and never raises its KEEP LOADING" {
   var morning = alone(shallow_tide())
   morning.hear_report("A", :loading, 510)

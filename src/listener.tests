@@ -27,6 +27,7 @@ data Skipper {
   cleared_report: Report? = none,  // its latest when the operator last declared it clear
   booking: Booking? = none,
   booked_load: Int = 0,
+  stops_at: Int? = none,  // the limit that its skipper is trusted to keep to
   told_at: Minute = 0,
   sent: List<Booking> = [],  // each time it was told to leave, until that's over and accounted for
 }
@@ -49,6 +50,19 @@ fn Skipper.load_for(self, next: Booking?) -> Int {
 }
 
 fn Skipper.last_report(self) -> Report { @report else panic("{@barge.name} hasn't reported") }
+
+fn Skipper.acknowledge(edit self) {
+  @has_answered = true
+  if @booking is some(trip) and trip.is_outbound { @stops_at = trip.limit }
+  @check_limit_is_kept()
+}
+
+fn Skipper.check_limit_is_kept(edit self) {
+  report = @last_report()
+  if report.state != :loading or (@stops_at is some(limit) and report.load_t > limit) {
+    @stops_at = none
+  }
+}
 
 // A gauge's last level, and each minute in which it has given that since it gave another.
 data Streak { level: Int, minutes: List<Minute> = [] }
@@ -82,6 +96,8 @@ pub fn Listener.minute(self) -> Minute { @seconds / 60 }
 
 pub fn Listener.latest_number(self, name: Str) -> Int { @skippers[name].number }
 
+pub fn Listener.latest_limit(self, name: Str) -> Int { @skippers[name].booked_load }
+
 pub fn Listener.latest_report(self, name: Str) -> Report? { @skippers[name].report }
 
 pub fn Listener.last_level(self, gauge: Str) -> Int { @streaks[gauge].level }
@@ -106,6 +122,7 @@ fn Listener.is_believable(self, level: Int, minute: Minute) -> Bool {
 
 pub fn Listener.note_restart(edit self) {
   @unread_gauges = Set.of(@streaks.keys())
+  for _, edit skipper in @skippers { skipper.stops_at = none }
 
   // A new keeper gives its warnings afresh.
   for _, edit skipper in @skippers { skipper.is_warned_of_shallows = false }
@@ -116,6 +133,7 @@ pub fn Listener.see(edit self, name: Str, report: Report) {
   edit skipper = @skippers[name]
   if skipper.report?.state != report.state { skipper.since = report.time.seconds() / 60 }
   skipper.report = report
+  skipper.check_limit_is_kept()
 }
 
 // Returns whether the keeper has to accept this closure.
@@ -187,7 +205,7 @@ fn Listener.read(edit self, line: Str) {
   if name == "UNACKNOWLEDGED:" { expect line == "UNACKNOWLEDGED: {@skippers[words[1]].line}" }
   if words[1] == "acknowledged" {
     expect words[2] == "#{@skippers[name].number}."
-    @skippers[name].has_answered = true
+    @skippers[name].acknowledge()
   }
 
   if line.ends_with("may have less than its margin.") {
@@ -234,6 +252,7 @@ fn Listener.read(edit self, line: Str) {
   booked_load = skipper.load_for(booking)
   @skippers[name] = Skipper { ..skipper, number, line, has_answered: false, booking, booked_load }
   @skippers[name].told_at = @minute()
+  @skippers[name].stops_at = skipper.stops_at.map(limit => max(limit, booked_load))
   if booking is some(trip) and trip.is_go {
     @skippers[name].sent.push(trip)
     @departures += 1
@@ -292,12 +311,8 @@ fn Listener.check_standing(self, skipper: Skipper, booking: Booking) {
   if booking.start <= @minute() { expect not @may_meet_another(skipper) }
 }
 
-// A skipper who has agreed to leave keeps to the limit, unless a report says otherwise.
 fn Listener.has_water(self, skipper: Skipper, booking: Booking) -> Bool {
-  has_stopped =
-    booking.is_go and skipper.has_answered and skipper.last_report().load_t <= booking.limit
-  load = if has_stopped { booking.limit } else { max(booking.limit, @load_by(skipper, @seconds)) }
-  @spare_water(skipper, load, booking.start, booking.end) > 0
+  @spare_water(skipper, max(booking.limit, @aboard(skipper)), booking.start, booking.end) > 0
 }
 
 fn Listener.check_under_way(self, skipper: Skipper) {
@@ -338,8 +353,11 @@ fn Listener.check_new_advice(self, skipper: Skipper, booking: Booking?) {
 // The limit is all that can be loaded by the booked time and still leave the reserve.
 fn Listener.check_limit(self, skipper: Skipper, booking: Booking) {
   Booking { limit, start, end, .. } = booking
-  aboard = @load_by(skipper, @seconds)
-  loadable = @load_by(skipper, max(@seconds, 60 * start))
+  aboard = @aboard(skipper)
+
+  // A barge that has stopped can only go on from now.
+  added = (max(60 * start - @seconds, 0) * @harbour.loading_t_per_hour).ceil_div(3600)
+  loadable = min(@load_by(skipper, max(@seconds, 60 * start)), aboard + added)
   expect aboard <= limit <= loadable and limit > 0
   if limit == aboard { return }
 
@@ -361,6 +379,11 @@ fn Listener.check_wait(self, skipper: Skipper, booking: Booking?) {
       or @is_booked(skipper, start, end)
       or @is_closed(start, end)
   }
+}
+
+fn Listener.aboard(self, skipper: Skipper) -> Int {
+  load = @load_by(skipper, @seconds)
+  min(load, skipper.stops_at else load)
 }
 
 fn Listener.load_by(self, skipper: Skipper, seconds: Int) -> Int {
@@ -446,10 +469,7 @@ fn Listener.extension_for(self, skipper: Skipper, minutes: Int) -> Booking? {
     and skipper.has_answered
     and @has_fresh_news(skipper)
     and skipper.last_report().load_t <= skipper.booked_load
-    and @has_water(
-      Skipper { ..skipper, has_answered: false },
-      Booking { ..longer, limit: skipper.booked_load },
-    )
+    and @has_water(skipper, Booking { ..longer, limit: skipper.booked_load })
     and not @is_booked(skipper, longer.start, longer.end)
     and not @is_closed(longer.start, longer.end)
   if is_allowed { longer } else { none }
