@@ -66,27 +66,20 @@ pub fn revise(
 pub spec fn holds_only_safe_advice(notes: Book, facts: Situation) -> Bool {
   every name, notice in notes.notices {
     if notice.content is :advice(advice) {
-      may_stand(name, advice.crossing, notice.agreed_limit(), notes, facts)
-        and not is_early(advice, facts)
+      may_stand(name, advice.crossing, notes, facts) and not is_early(advice, facts)
     }
   }
 }
 
-spec fn may_stand(
-  name: Str,
-  crossing: Crossing,
-  agreed: Tonnes?,
-  notes: Book,
-  facts: Situation,
-) -> Bool {
-  is_safe(name, crossing, agreed, facts)
+spec fn may_stand(name: Str, crossing: Crossing, notes: Book, facts: Situation) -> Bool {
+  is_safe(name, crossing, facts)
     and (facts.minute() < crossing.start or every held in notes.clearances { held.barge == name })
 }
 
 // The barge still has time to set off, has water for the crossing, and won't meet a closure, or a
 // barge that's in the channel already.
-pub spec fn is_safe(name: Str, crossing: Crossing, agreed: Tonnes?, facts: Situation) -> Bool {
-  facts.departure_of(name, agreed) is some(departure)
+pub spec fn is_safe(name: Str, crossing: Crossing, facts: Situation) -> Bool {
+  facts.departure_of(name) is some(departure)
     and departure.direction == crossing.direction
     and facts.minute() < crossing.leave_by < crossing.end
     and departure.keeps_margin(crossing)
@@ -100,27 +93,17 @@ proof fn safe_advice_does_no_harm(notes: Book, facts: Situation) {
   claim rules.keeps_apart(notes, facts)
 
   prove every name, notice in notes.notices {
-    if notice.content is :advice(advice) {
-      rules.can_cross(name, advice.crossing, rules.has_agreed_to_leave(notice), facts)
-    }
+    if notice.content is :advice(advice) { rules.can_cross(name, advice.crossing, facts) }
   } by {
-    if notice.content is :advice(advice) {
-      safe_crossing_floats(name, advice.crossing, rules.has_agreed_to_leave(notice), facts)
-    }
+    if notice.content is :advice(advice) { safe_crossing_floats(name, advice.crossing, facts) }
   }
 }
 
-pub proof fn safe_crossing_floats(
-  name: Str,
-  crossing: Crossing,
-  has_agreed: Bool,
-  facts: Situation,
-) {
-  require is_safe(name, crossing, if has_agreed { crossing.load_t } else { none }, facts)
-  claim rules.can_cross(name, crossing, has_agreed, facts)
+pub proof fn safe_crossing_floats(name: Str, crossing: Crossing, facts: Situation) {
+  require is_safe(name, crossing, facts)
+  claim rules.can_cross(name, crossing, facts)
 
-  agreed: Tonnes? = if has_agreed { crossing.load_t } else { none }
-  departure = facts.departure_of(name, agreed) else return
+  departure = facts.departure_of(name) else return
   load = max(crossing.load_t, departure.aboard())
   needed = departure.depth_needed(crossing.load_t).units - facts.harbour.margin_m.units
   prove every depth: Int {
@@ -145,7 +128,7 @@ fn withdraw_outdated(edit notes: Book, facts: Situation, is_closure_renewed: Boo
     invariant every other, notice in notes.notices {
       if notice.content is :advice(advice) {
         names[at..].has(other)
-          or (may_stand(other, advice.crossing, notice.agreed_limit(), notes, facts)
+          or (may_stand(other, advice.crossing, notes, facts)
             and not is_early(advice, facts)
             and not is_closure_renewed)
       }
@@ -161,14 +144,13 @@ fn review(edit notes: Book, name: Str, facts: Situation, is_closure_renewed: Boo
     return
   }
 
-  agreed = notes.notices[name].agreed_limit()
   if has_set_off(name, advice, facts) {
     notes.close(name)
   } else if is_closure_renewed {
     notes.withdraw(name, :channel_closed)
   } else if is_early(advice, facts) {
     notes.withdraw(name, :window_closed)
-  } else if objection(name, advice.crossing, agreed, facts) is some(reason) {
+  } else if objection(name, advice.crossing, facts) is some(reason) {
     notes.withdraw(name, reason)
   } else if notes.is_held(name, advice.crossing.span(), facts.minute()) {
     notes.withdraw(name, :channel_blocked)
@@ -189,10 +171,10 @@ fn is_early(advice: Advice, facts: Situation) -> Bool {
 }
 
 // Returns why a crossing can no longer be advised, if it can't.
-fn objection(name: Str, crossing: Crossing, agreed: Tonnes?, facts: Situation) -> Reason? {
-  claim if result is none { is_safe(name, crossing, agreed, facts) }
+fn objection(name: Str, crossing: Crossing, facts: Situation) -> Reason? {
+  claim if result is none { is_safe(name, crossing, facts) }
 
-  departure = facts.departure_of(name, agreed) else return :barge_moved
+  departure = facts.departure_of(name) else return :barge_moved
   if departure.direction != crossing.direction { return :barge_moved }
   if facts.is_closed(crossing.span()) { return :channel_closed }
   if not departure.has_water_for(crossing) { return :window_closed }
@@ -280,7 +262,7 @@ spec fn is_open(
 ) -> Bool {
   notes.is_free(name, crossing.span())
     and if identical(facts.departure_of(name), some(departure)) {
-      may_stand(name, crossing, none, notes, facts)
+      may_stand(name, crossing, notes, facts)
     }
 }
 

@@ -27,6 +27,7 @@ fn Desk.think(edit self) {
     gauges: @gauges,
     fleet: @fleet,
     closures: @closures,
+    agreed_limits: Map(),
     now: @now(),
   }
 

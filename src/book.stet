@@ -47,12 +47,6 @@ pub fn Notice.advice(self) -> Advice? {
   if @content is :advice(advice) { advice } else { none }
 }
 
-// Returns the limit of advice to leave, once the skipper has acknowledged it.
-pub fn Notice.agreed_limit(self) -> Tonnes? {
-  advice = try @advice()
-  if advice.action == :leave_now and @is_acknowledged { advice.crossing.load_t } else { none }
-}
-
 // A barge was told to leave. It may be under way before it hears of a withdrawal, so this time
 // stays its own whatever becomes of the advice, and so does more until a report accounts for it.
 pub data Clearance {
@@ -136,6 +130,11 @@ pub fn Book.advice_for(self, barge: Str) -> Advice? {
   }
 
   (try @notices.get(barge)).advice()
+}
+
+pub fn Book.outbound_limit(self, barge: Str) -> Tonnes? {
+  crossing = (try @advice_for(barge)).crossing
+  if crossing.direction == :outbound { crossing.load_t } else { none }
 }
 
 // Returns the standing notices from that number on, with their barges, in the order of issue.

@@ -29,8 +29,6 @@ pub fn grant(edit notes: Book, name: Str, digits: Str, facts: Situation) -> Noti
   minutes = digits.to_int() else fail Refusal.wrong_minutes
   if not (1 <= minutes <= 30) { fail Refusal.wrong_minutes }
   crossing = standing_departure(notes, name, facts) else fail Refusal.not_leaving
-
-  // The new notice starts out unacknowledged, so no limit counts as agreed.
   departure = facts.departure_of(name) else fail Refusal.barge_moved
   if departure.direction != crossing.direction { fail Refusal.barge_moved }
   if notes.is_awaiting_skipper(name) { fail Refusal.unacknowledged }
@@ -43,7 +41,7 @@ pub fn grant(edit notes: Book, name: Str, digits: Str, facts: Situation) -> Noti
   if not departure.has_water_for(longer) { fail Refusal.too_shallow }
   if not adviser.is_free(longer.span(), notes, name, facts) { fail Refusal.channel_taken }
 
-  proof adviser.safe_crossing_floats(name, longer, false, facts)
+  proof adviser.safe_crossing_floats(name, longer, facts)
   prove rules.may_be_sent(name, longer, notes, facts)
   notes.extend(name, crossing, minutes)
   prove rules.replaces_clearance(old notes, notes, name, crossing, longer)

@@ -175,14 +175,16 @@ test "a reading that has only just come in counts against an extension" {
   morning.check_refused("1", shallow)
 }
 
-test "a barge that's loading keeps its advice, and isn't given one that would be withdrawn at once" {
+test "a barge that's loading isn't given an extension that would be withdrawn at once" {
   var morning = Morning(samples.flat_tide(2.15))
   morning.hear_report("A", :loading, 799)
   expect morning.revise()[0].starts_with("A #1 LEAVE NOW outbound with at most 799 t")
   _ = morning.hear(:command("ack A 1"))
+
+  // It's no longer taken to have stopped at its limit.
+  for state in [Phase.loaded, Phase.loading] { morning.hear_report("A", state, 799) }
   morning.minute += 3
   morning.check_refused("10", shallow)
-  expect morning.revise().is_empty()
 
   morning.hear_report("A", each(Phase.loading, Phase.loaded), 790)
   expect morning.hear(:command("extend A 10")) + morning.revise()

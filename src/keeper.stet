@@ -10,7 +10,7 @@ import ./fleet { Fleet, Fragment, Report, Sighting }
 import ./gauges { Gauges, Reading, Run }
 import ./outlook
 import ./rules
-import ./site { Site }
+import ./site { Site, Tonnes }
 import ./situation { Situation }
 import ./tide { Table }
 import ./units { Minute }
@@ -56,6 +56,9 @@ pub type Keeper {
   // When a closure will next get another hour, as of the last revision. No booking outlasts a
   // restart, so this isn't saved.
   next_renewal: Minute? = none,
+  // The load at which each barge's loading is taken to stop, since its skipper acknowledged a
+  // limit. A restart ends that trust, so this isn't saved.
+  agreed_limits: Map<Text, Tonnes> = Map(),
   // When each barge's notice was last printed.
   told_at: Map<Text, Moment> = Map(),
   // Why each source's last answer was of no use, if it wasn't.
@@ -73,6 +76,9 @@ pub type Keeper {
   }
   claim every method { book.revives_nothing(old @notes, @notes) }
   claim every method except [think] { @next_renewal == old @next_renewal }
+  claim every method except [think, handle, obey, record_report, acknowledge] {
+    identical(@agreed_limits, old @agreed_limits)
+  }
   claim every method except [think, handle, obey, extend] {
     rules.says_the_same(old @notes, @notes)
   }
@@ -97,7 +103,7 @@ pub fn Keeper.start(take harbour: Site, take tides: Table, record: Record, now: 
   claim identical(result.gauges.runs, record.gauge_runs) and result.gauges.latest.is_empty()
   claim identical(result.harbour, old harbour) and identical(result.tides, old tides)
 
-  claim identical(result.closures, record.closures)
+  claim identical(result.closures, record.closures) and result.agreed_limits.is_empty()
 
   // A restart lets no skipper off an acknowledgement.
   claim every name: Text {
@@ -236,6 +242,16 @@ pub fn Keeper.handle(edit self, event: Event, now: Moment) {
         and report.acknowledged == notice.number)
   }
 
+  claim every name: Text {
+    rules.follows_agreement(
+      name,
+      (old @agreed_limits).get(name),
+      old @notes,
+      @notes,
+      @situation(now),
+    )
+  }
+
   match event {
     :reading(name, reading) => @record_reading(name, reading, now)
     :report(name, report) => @record_report(name, report, now)
@@ -246,6 +262,8 @@ pub fn Keeper.handle(edit self, event: Event, now: Moment) {
     :no_answer(source, reason) => @troubles[source] = reason
     :command(line) => @obey(line, now)
   }
+
+  @agreed_limits.retain((name, limit) => @fleet.is_loading_within(name, limit))
 }
 
 spec fn is_news(made: Moment, known: Moment?, now: Moment) -> Bool {
@@ -356,6 +374,10 @@ fn Keeper.end_closure(edit self, number: Int) {
 fn Keeper.acknowledge(edit self, name: Str, number: Int) {
   if not @is_barge(name) { return @lines.push(wording.no_such_barge(name)) }
   receipt = @notes.acknowledge(name, number)
+  if receipt == :accepted and @notes.outbound_limit(name) is some(limit) {
+    @agreed_limits[name] = limit
+  }
+
   @lines.push(wording.receipt_line(name, number, receipt, @notes.notices.get(name)))
 }
 
@@ -368,6 +390,7 @@ fn Keeper.extend(edit self, name: Str, digits: Str, now: Moment) {
     gauges: @gauges,
     fleet: @fleet,
     closures: @closures,
+    agreed_limits: @agreed_limits,
     now,
   }
 
@@ -424,6 +447,10 @@ pub fn Keeper.think(edit self, now: Moment) {
   claim rules.advises_no_silent_barge(old @notes, @notes, @situation(now))
   claim identical(@gauges, old @gauges) and identical(@fleet, old @fleet)
 
+  claim every name: Text {
+    rules.follows_higher_limit(name, (old @agreed_limits).get(name), @notes, @situation(now))
+  }
+
   // No booking outlasts the hour that any closure had at the last revision.
   claim rules.is_next_renewal(@next_renewal, @closures, units.minute_of(now))
   claim if old @next_renewal is some(due) and 60 * due <= now.seconds() {
@@ -459,10 +486,17 @@ pub fn Keeper.think(edit self, now: Moment) {
     gauges: @gauges,
     fleet: @fleet,
     closures: @closures,
+    agreed_limits: @agreed_limits,
     now,
   }
 
   notices = adviser.revise(edit @notes, facts, is_closure_renewed)
+
+  // A skipper may load up to a higher limit before acknowledging it.
+  for name, edit agreed in @agreed_limits {
+    if @notes.outbound_limit(name) is some(limit) { agreed = max(agreed, limit) }
+  }
+
   @tell(notices, now)
   @remind(now)
   @warn(now)
@@ -475,6 +509,7 @@ fn Keeper.situation(self, now: Moment) -> Situation {
     gauges: @gauges,
     fleet: @fleet,
     closures: @closures,
+    agreed_limits: @agreed_limits,
     now,
   }
 }

@@ -1,4 +1,5 @@
 // A barge that's loading in shallow water, from 09:00 on 2027-03-01.
+import ./gauges { Reading }
 import ./mornings { Morning }
 import ./samples
 import ./tide { Table }
@@ -110,4 +111,72 @@ test "an acknowledged limit outlasts an extension, but not a report of more" {
   }
 
   expect notices_in(lines)[0] == "A #3 WITHDRAWN: #2, as {reason}. Don't load or set off."
+}
+
+// ## Which limit counts
+
+// Returns whether A is left with no crossing, when nothing more is heard of it until `clock`.
+fn Morning.has_no_crossing_by(edit self, clock: Str) -> Bool {
+  (@poll() + @wait_until(clock)).any(line => line.contains("there's no crossing to be had"))
+}
+
+// A has reported 690 t, and has acknowledged that it's to load up to 724 t.
+fn with_a_loading() -> Morning {
+  var morning = alone(samples.flat_tide(2))
+  morning.hear_report("A", :loading, 690)
+  expect morning.poll()[0].starts_with("A #1 KEEP LOADING up to 724 t")
+  expect morning.enter("ack A 1").is_empty()
+  morning
+}
+
+fn Morning.measure(edit self, level_m: Metres) -> List<Text> {
+  @is_gauge_silent = true
+  _ = @hear(:reading("bar", Reading { time: @now(), level_m }))
+  notices_in(@poll())
+}
+
+table Upset     | ends_the_limit: Bool {
+  withdrawal    | false
+  greater_load  | true
+  another_state | true
+  restart       | true
+}
+
+test "a limit outlasts its notice, but not a greater load, another state or a restart" {
+  var morning = with_a_loading()
+  upset = each(Upset.all)
+  match upset {
+    :withdrawal => expect morning.enter("close now 09:30 tanker")[1].contains("WITHDRAWN: #1")
+    :greater_load => morning.hear_report("A", :loading, 725)
+    :another_state => morning.hear_report("A", :loaded, 690)
+    :restart => _ = morning.restart()
+  }
+
+  morning.hear_report("A", :loading, 690)
+  expect morning.has_no_crossing_by("09:06") == upset.ends_the_limit
+}
+
+test "a higher limit counts before it's acknowledged" {
+  var morning = with_a_loading()
+  expect morning.measure(2.3)[0].starts_with("A #2 KEEP LOADING up to 874 t")
+  _ = morning.measure(2)
+  expect morning.has_no_crossing_by("09:06")
+}
+
+test "a lower limit only counts once it's acknowledged" {
+  var morning = with_a_loading()
+  expect morning.measure(1.94)[1].ends_with("with at most 690 t.")
+  is_acknowledged = each(false, true)
+  if is_acknowledged { _ = morning.enter("ack A 3") }
+  expect morning.has_no_crossing_by("09:04") == not is_acknowledged
+}
+
+test "a barge that has stopped is given the time to load up to a higher limit" {
+  var morning = with_a_loading()
+  _ = morning.enter("close now 09:08 tanker")
+  _ = morning.wait_until("09:06")
+  morning.hear_report("A", :loading, 724)
+  _ = morning.wait_until("09:07")
+  expect morning.measure(2.3)
+    == ["A #5 KEEP LOADING up to 874 t, and expect to cross outbound at 09:16."]
 }

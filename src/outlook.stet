@@ -126,6 +126,7 @@ fn Play.depart(edit self, barge: Barge, report: Report, now: Moment, booked: Cro
     report,
     direction: report.state.next,
     now,
+    agreed_limit: @facts.agreed_limits.get(barge.name),
   }
 
   crossing = booked else departure.best_crossing(span => @is_free(barge.name, span)) else return

@@ -28,7 +28,7 @@ fn plan(
     }
   }
 
-  facts = Situation { harbour, tides, gauges, fleet, closures, now }
+  facts = Situation { harbour, tides, gauges, fleet, closures, agreed_limits: Map(), now }
   _ = adviser.revise(edit notes, facts, is_closure_renewed: false)
   forecast(facts, notes)
 }

@@ -27,11 +27,7 @@ pub fn Departure.aboard(self) -> Tonnes {
     result == @report.load_at(@now, @barge, @harbour)
   }
 
-  @load_at(@now)
-}
-
-fn Departure.load_at(self, moment: Moment) -> Tonnes {
-  load = @report.load_at(moment, @barge, @harbour)
+  load = @report.load_at(@now, @barge, @harbour)
   if @agreed_limit is some(limit) and @report.load_t <= limit { min(load, limit) } else { load }
 }
 
@@ -39,9 +35,12 @@ pub fn Departure.can_take_more(self) -> Bool {
   @report.state == :loading and @report.load_t < @barge.capacity_t
 }
 
-// Returns the most that the barge can have aboard by `start`.
+// Returns the most that the barge can have aboard by `start`. If it has stopped at its limit, it
+// can only go on from now.
 fn Departure.loadable_by(self, start: Minute) -> Tonnes {
-  @load_at(max(@now, units.moment_of(start)))
+  then = max(@now, units.moment_of(start))
+  resumed = Report { ..@report, time: @now, load_t: @aboard() }
+  min(@report.load_at(then, @barge, @harbour), resumed.load_at(then, @barge, @harbour))
 }
 
 pub fn Departure.crossing_at(self, start: Minute, load_t: Tonnes) -> Crossing {

@@ -4,7 +4,7 @@
 import ./book { Advice, Book, Clearance, Crossing, Notice }
 import ./closures { Closure, Closures }
 import ./fleet { Direction, Report }
-import ./site { Barge }
+import ./site { Barge, Tonnes }
 import ./situation { Situation }
 import ./units { Minute, Span }
 
@@ -15,22 +15,18 @@ import ./units { Minute, Span }
 pub spec fn keeps_afloat(notes: Book, facts: Situation) -> Bool {
   every name, notice in notes.notices {
     if notice.content is :advice(advice) {
-      can_cross(name, advice.crossing, has_agreed_to_leave(notice), facts)
+      can_cross(name, advice.crossing, facts)
         and (advice.action != :leave_now or advice.crossing.start <= facts.minute())
     }
   }
 }
 
-pub spec fn has_agreed_to_leave(notice: Notice) -> Bool {
-  notice.is_acknowledged and departure_in(notice) is not none
-}
-
-pub spec fn can_cross(name: Str, crossing: Crossing, has_agreed: Bool, facts: Situation) -> Bool {
+pub spec fn can_cross(name: Str, crossing: Crossing, facts: Situation) -> Bool {
   facts.now.seconds() < 60 * crossing.leave_by
     and facts.fleet.sightings.get(name) is some(sighting)
     and is_waiting_to_go(sighting.report, crossing.direction)
     and any barge in facts.harbour.barges {
-      barge.name == name and clears_the_bar(barge, sighting.report, crossing, has_agreed, facts)
+      barge.name == name and clears_the_bar(barge, sighting.report, crossing, facts)
     }
 }
 
@@ -39,22 +35,22 @@ spec fn is_waiting_to_go(report: Report, direction: Direction) -> Bool {
 }
 
 // By every gauge, at every minute from the earliest start to the latest finish, there's more water
-// than the barge draws plus the margin. A skipper who has agreed to leave is trusted to keep to the
-// limit, unless the report is over it.
+// than the barge draws plus the margin. A skipper who has agreed to a limit is trusted to keep to
+// it, unless the report is over it.
 pub spec fn clears_the_bar(
   barge: Barge,
   report: Report,
   crossing: Crossing,
-  has_agreed: Bool,
   facts: Situation,
 ) -> Bool {
-  load = if has_agreed and report.load_t <= crossing.load_t {
-    crossing.load_t
+  unchecked = report.load_at(facts.now, barge, facts.harbour)
+  aboard = if facts.agreed_limits.get(barge.name) is some(limit) and report.load_t <= limit {
+    min(unchecked, limit)
   } else {
-    max(crossing.load_t, report.load_at(facts.now, barge, facts.harbour))
+    unchecked
   }
 
-  floats_throughout(barge, report, load, crossing, 0, facts)
+  floats_throughout(barge, report, max(crossing.load_t, aboard), crossing, 0, facts)
 }
 
 spec fn floats_throughout(
@@ -111,6 +107,40 @@ pub spec fn may_load_for(name: Str, crossing: Crossing, facts: Situation) -> Boo
     barge.name == name
       and limit <= barge.capacity_t
       and floats_throughout(barge, sighting.report, limit, crossing, reserve_mm, facts)
+  }
+}
+
+// Loading is taken to stop at a limit that has just been acknowledged, or else where it `was`, but
+// only while the barge is reported loading with no more than that.
+pub spec fn follows_agreement(
+  name: Str,
+  was: Tonnes?,
+  before: Book,
+  after: Book,
+  facts: Situation,
+) -> Bool {
+  is_just_acknowledged = before.notices.get(name)?.is_acknowledged == false
+    and after.notices.get(name)?.is_acknowledged == true
+  agreed = if is_just_acknowledged { limit_in(before, name) else was } else { was }
+  is_kept = agreed is some(limit)
+    and facts.fleet.sightings.get(name) is some(sighting)
+    and sighting.report.state == :loading
+    and sighting.report.load_t <= limit
+  facts.agreed_limits.get(name) == if is_kept { agreed } else { none }
+}
+
+// Where loading `was` taken to stop, a higher limit counts at once, and a lower one doesn't.
+pub spec fn follows_higher_limit(name: Str, was: Tonnes?, notes: Book, facts: Situation) -> Bool {
+  is_raised = was is some(agreed) and limit_in(notes, name) is some(limit) and limit > agreed
+  facts.agreed_limits.get(name) == if is_raised { limit_in(notes, name) } else { was }
+}
+
+spec fn limit_in(notes: Book, name: Str) -> Tonnes? {
+  if notes.notices.get(name)?.content is some(:advice(advice))
+      and advice.crossing.direction == :outbound {
+    advice.crossing.load_t
+  } else {
+    none
   }
 }
 
@@ -229,7 +259,7 @@ pub spec fn may_be_sent(name: Str, crossing: Crossing, notes: Book, facts: Situa
   facts.has_fresh_gauges()
     and facts.has_fresh_report(name)
     and crossing.start <= facts.minute()
-    and can_cross(name, crossing, false, facts)
+    and can_cross(name, crossing, facts)
     and can_be_obeyed(name, Advice { action: :leave_now, crossing }, facts)
     and has_channel_alone(name, notes, facts)
     and is_outside_closures(crossing, facts)

@@ -14,6 +14,8 @@ pub data Situation {
   gauges: read Gauges,
   fleet: read Fleet,
   closures: read Closures,
+  // The load at which each barge's loading is taken to stop, if there is one.
+  agreed_limits: read Map<Text, Tonnes>,
   now: Moment,
 }
 
@@ -55,7 +57,7 @@ pub fn Situation.has_fresh_report(self, name: Str) -> Bool {
 }
 
 // Returns none unless the barge is one of the site's, and was last reported needing a crossing.
-pub fn Situation.departure_of(self, name: Str, agreed_limit: Tonnes? = none) -> Departure? {
+pub fn Situation.departure_of(self, name: Str) -> Departure? {
   claim (result is not none)
     == (@harbour.barges.any(each => each.name == name)
       and @fleet.sightings.get(name)?.report.state is some(:loading | :loaded | :outside))
@@ -69,7 +71,7 @@ pub fn Situation.departure_of(self, name: Str, agreed_limit: Tonnes? = none) -> 
       and identical(found.harbour, @harbour)
       and identical(found.water, @water())
       and found.now == @now
-      and found.agreed_limit == agreed_limit
+      and found.agreed_limit == @agreed_limits.get(name)
   }
 
   barge = try @harbour.barges.first_where(each => each.name == name)
@@ -82,7 +84,7 @@ pub fn Situation.departure_of(self, name: Str, agreed_limit: Tonnes? = none) -> 
     report,
     direction,
     now: @now,
-    agreed_limit,
+    agreed_limit: @agreed_limits.get(name),
   }
 }
 
