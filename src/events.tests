@@ -1,8 +1,8 @@
 // Gives the keeper any events, in any order, while a listener checks what it prints.
 import random
-import ./fleet { Phase, Report }
+import ./fleet { Fragment, Phase, Report }
 import ./gauges { Reading }
-import ./keeper { Keeper, Record }
+import ./keeper { Event, Keeper, Record }
 import ./listener { Listener }
 import ./samples
 import ./site { Barge, Site }
@@ -29,6 +29,7 @@ type Step =
   | measure(Gauge, level_cm: u8)
   | jam(Gauge)  // it repeats its level, until it's next measured
   | sight(Name, Phase, load_tens: u8, draft: u8)
+  | backdate(Name, Phase, seconds: u8, is_faulty: Bool)
   | kill_radio(Name, last: Phase?, minutes: u8)  // its source then repeats its last report
   | clear(Name)
   | extend(Name, minutes: u8)
@@ -82,6 +83,25 @@ fn Run.sight(edit self, name: Name, sent: Report) {
   @subject.handle(:report(name.text, report), @now())
 }
 
+// The answer is dated before the barge's known report, so its acknowledgement mustn't count.
+fn Run.backdate(edit self, name: Str, state: Phase, seconds: Int, is_faulty: Bool) {
+  known = @listener.latest_report(name) else return
+  report = Report { ..known, time: known.time - 1s * (1 + seconds), state }
+  is_in_channel = state is :outbound | :inbound
+  if is_in_channel and state != known.state {
+    @listener.see(name, Report { ..report, time: @now() })
+  }
+
+  answer: Event = if is_faulty and is_in_channel {
+    :fragment(name, Fragment { state, time: report.time }, "it has no load")
+  } else {
+    :report(name, Report { ..report, acknowledged: @listener.latest_number(name) })
+  }
+
+  @subject.handle(answer, @now())
+  expect @subject.take_lines().is_empty()
+}
+
 fn Run.play(edit self, step: Step) {
   time = @now()
   match step {
@@ -94,6 +114,7 @@ fn Run.play(edit self, step: Step) {
       draft_m = Metres.units(1000 + 10 * Int(draft))
       @sight(name, Report { time, state, load_t: Int(load_tens) % 110 * 10, draft_m })
     }
+    :backdate(name, state, seconds, is_faulty) => @backdate(name.text, state, seconds, is_faulty)
     :kill_radio(name, last, minutes) => {
       if last is some(state) { @sight(name, Report { time, state, load_t: 0, draft_m: 1 }) }
       @radio_dead_until[name] = time + 1m * Int(minutes)
@@ -191,6 +212,17 @@ test "such a run gives the listener plenty to check" {
   for _ in 0..1200 { run.play(likely_step(edit rng)) }
   expect run.listener.last_number > 100 and run.listener.departures > 10
   expect run.declarations > 3
+}
+
+test "what's printed keeps the rules while barges' clocks go back" (seed: u64) {
+  set_time_limit(120s)
+  var rng = random.new(seed)
+  var run = Run(rng.below(1440))
+  for _ in 0..40 {
+    for _ in 0..8 { run.play(likely_step(edit rng)) }
+    (name, state) = (Name.all[rng.below(3)], Phase.all[rng.below(7)])
+    run.play(:backdate(name, state, u8(rng.below(256)), rng.below(2) == 0))
+  }
 }
 
 fn likely_step_with_closures(edit rng: random.Rng) -> Step {

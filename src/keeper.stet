@@ -217,14 +217,17 @@ pub fn Keeper.handle(edit self, event: Event, now: Moment) {
     @knows_report(name, report)
   }
 
-  // A barge that says it's in the channel is taken to be there, however fast its clock is.
-  claim if event is :report(name, report)
-      and report.state is :outbound | :inbound
-      and report.time >= ((old @fleet).sightings.get(name)?.report.time else report.time) {
+  // A barge that says it's in the channel is taken to be there, whatever its clock says, and
+  // whatever else is wrong with its answer.
+  claim if event is :report(name, report) and report.state is :outbound | :inbound {
     @fleet.sightings.get(name)?.report.state == report.state
   }
 
-  // So is one whose answer is faulty, unless it has a sound time and a later report is known.
+  claim if event is :fragment(name, fragment, _) {
+    @fleet.sightings.get(name)?.report.state == fragment.state
+  }
+
+  // A faulty answer is kept unless it has a sound time and a later report is known.
   claim if event is :fragment(name, fragment, _) {
     @knows_fragment(name, fragment, now)
       or (fragment.time is some(own)
