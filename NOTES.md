@@ -18,6 +18,7 @@
 12. A refused extension changes nothing, and uses no notice number.
 13. No booking that was made before an `on` closure got another hour stands after it.
 14. No barge is told to load into the reserve.
+15. Nobody is told to leave while another barge's last JSON answer, whatever its date, puts it in the channel, unless that barge has been declared clear.
 
 ## Other rules
 - Advice is printed, for someone or something to pass on to the skipper.
@@ -47,8 +48,9 @@
 - Declaring a barge clear leaves its notice as it is, so a booking that it's waiting for stays its own until that lapses or is withdrawn. The board goes on showing the state that it last reported.
 - A barge that's under way has no advice to withdraw. If it's reported in the channel and its water falls short, by the readings since the keeper started, there's a warning.
 - A barge whose report is stale gets no new advice, and is left out of the plan.
-- A gauge that has never been read is stale. A reading or a report is refused if it's dated over a minute ahead, and ignored if a later one is known. A faulty answer that puts its barge in the channel is ignored only if its own time is sound, and a later report is known.
-- If such an answer's load or draft can't be read, the board and the warning of shallow water go by the last that the barge gave, or else take it to be empty. The answer's `acknowledged` is ignored, but it can show that the barge has set off as told, which ends that notice as usual.
+- A gauge that has never been read is stale. A reading or a report is refused if it's dated over a minute ahead, and ignored if a later one is known. But an answer that puts its barge in the channel, sound or faulty, is ignored only if a later report has that same state.
+- The warning that a barge's clock has gone back lasts until one of its answers is dated no earlier than the report that's kept, or until a restart. Till then its other earlier-dated answers are ignored, even one that says it's across.
+- If a faulty answer's load or draft can't be read, the board and the warning of shallow water go by the last that the barge gave, or else take it to be empty. The answer's `acknowledged` is ignored, but it can show that the barge has set off as told, which ends that notice as usual.
 - An answer that's only nearly JSON, as with a bare `NaN` or one that's cut short, or that comes with an HTTP error status, leaves its barge where it was, even if it says `inbound`.
 - A source that keeps repeating `outbound` or `inbound` with no sound time is never stale, so `clear` is refused, or undone by the next poll.
 - `acknowledged` in a report counts only when it changes, so a notice can't be acknowledged before it's issued.

@@ -48,3 +48,24 @@ test "a barge that enters the channel with its clock set back is warned of, and 
   morning.pass(30)
   expect morning.hear_backdated(:queued).has(departure("A #2", "09:20", "09:40"))
 }
+
+test "any other earlier-dated answer is ignored" {
+  (known, answered) = each(
+    (Phase.inbound, Phase.inbound),
+    (Phase.inbound, Phase.queued),
+    (Phase.at_sea, Phase.outside),
+  )
+  var morning = with_b_last(known)
+  before = morning.subject.record().fleet.sightings["B"]
+  expect morning.hear_backdated(answered).is_empty()
+  expect morning.subject.record().fleet.sightings["B"] == before
+}
+
+test "a barge that was declared clear is only put back by an earlier answer of the other direction" {
+  var morning = with_b_last(:outbound)
+  _ = morning.wait_until("09:11")
+  expect morning.enter("clear B")[0] == "B is declared clear of the channel."
+  state = each(Phase.outbound, Phase.inbound)
+  _ = morning.hear(:report("B", Report { time: morning.now() - 1h, state, load_t: 0, draft_m: 1 }))
+  expect morning.report("A", :loaded)[0].contains("LEAVE NOW") == (state == :outbound)
+}

@@ -84,13 +84,29 @@ pub fn Fleet.record(edit self, name: Str, report: Report, now: Moment) -> Int? {
   acknowledged
 }
 
-// Keeps a fragment as a report that acknowledges nothing new, unless a later one is known. It's
-// dated now if its own time can't be believed, and the last report supplies any missing figures.
+// Returns whether the barge's known report is later than an answer that's dated `time`.
+pub fn Fleet.knows_later(self, name: Str, time: Moment, now: Moment) -> Bool {
+  @sightings.get(name) is some(known) and site.supersedes(known.report.time, time, now)
+}
+
+// Returns whether an answer puts its barge in the channel, though it's dated before a report that
+// has it elsewhere. Its date can't be believed, since to ignore it could send another to meet it.
+pub fn Fleet.is_backdated_entry(self, name: Str, state: Phase, time: Moment, now: Moment) -> Bool {
+  state.makes is not none
+    and @knows_later(name, time, now)
+    and @sightings.get(name)?.report.state != state
+}
+
+// Keeps a fragment as a report that acknowledges nothing new, unless a later one has that state.
+// It's dated now if its own time can't be believed, and the last report supplies any missing
+// figures.
 pub fn Fleet.record_fragment(edit self, name: Str, fragment: Fragment, now: Moment) {
   last = @sightings.get(name)?.report
   var time = now
-  if fragment.time is some(own) and not site.is_in_future(own, now) {
-    if last is some(known) and site.supersedes(known.time, own, now) { return }
+  if fragment.time is some(own)
+      and not site.is_in_future(own, now)
+      and not @is_backdated_entry(name, fragment.state, own, now) {
+    if @knows_later(name, own, now) { return }
     time = own
   }
 

@@ -6,7 +6,7 @@ import ./board { Shortage }
 import ./book { Book, Notice }
 import ./closures { Closure, Closures }
 import ./extension
-import ./fleet { Fleet, Fragment, Report, Sighting }
+import ./fleet { Fleet, Fragment, Phase, Report, Sighting }
 import ./gauges { Gauges, Reading, Run }
 import ./outlook
 import ./rules
@@ -63,6 +63,8 @@ pub type Keeper {
   told_at: Map<Text, Moment> = Map(),
   // Why each source's last answer was of no use, if it wasn't.
   troubles: Map<Source, Text> = Map(),
+  // The barges that entered the channel by a backdated answer, until their dates have caught up.
+  set_back_clocks: Set<Text> = Set(),
   warned_of: List<Text> = [],
   announced_shortage: Shortage? = none,
   is_plan_wanted: Bool = false,
@@ -150,10 +152,10 @@ pub fn Keeper.handle(edit self, event: Event, now: Moment) {
     @fleet.sightings.get(name) == (old @fleet).sightings.get(name)
       or (event is :report(barge, report)
         and barge == name
-        and (@knows_report(name, report) or @has_redated(name, report, now)))
+        and (@knows_report(name, report) or @has_redated(old @fleet, name, report, now)))
       or (event is :fragment(barge, fragment, _)
         and barge == name
-        and @knows_fragment(name, fragment, now))
+        and @knows_fragment(old @fleet, name, fragment, now))
       or ((old self).accepts_clear(event, name, now) and @fleet.sightings.has(name))
   }
 
@@ -227,13 +229,16 @@ pub fn Keeper.handle(edit self, event: Event, now: Moment) {
     @fleet.sightings.get(name)?.report.state == fragment.state
   }
 
-  // A faulty answer is kept unless it has a sound time and a later report is known.
+  // Such an answer is only ignored if a later report has that same state.
+  claim if event is :report(name, report) and report.state is :outbound | :inbound {
+    @knows_report(name, report)
+      or @has_redated(old @fleet, name, report, now)
+      or later_state(old @fleet, name, report.time, now) == report.state
+  }
+
   claim if event is :fragment(name, fragment, _) {
-    @knows_fragment(name, fragment, now)
-      or (fragment.time is some(own)
-        and (old @fleet).sightings.get(name) is some(known)
-        and own < known.report.time
-        and known.report.time - now <= 1m)
+    @knows_fragment(old @fleet, name, fragment, now)
+      or (fragment.time is some(own) and later_state(old @fleet, name, own, now) == fragment.state)
   }
 
   // Only the operator, or the barge's own report with that number, can acknowledge a notice.
@@ -260,6 +265,7 @@ pub fn Keeper.handle(edit self, event: Event, now: Moment) {
     :report(name, report) => @record_report(name, report, now)
     :fragment(name, fragment, fault) => {
       @troubles[:barge(name)] = fault
+      if fragment.time is some(time) { @check_clock(name, fragment.state, time, now) }
       @fleet.record_fragment(name, fragment, now)
     }
     :no_answer(source, reason) => @troubles[source] = reason
@@ -277,18 +283,36 @@ spec fn Keeper.knows_report(self, name: Str, report: Report) -> Bool {
   @fleet.sightings.get(name)?.report == report
 }
 
-// The report is from the channel and the future, and has been kept with the present time.
-spec fn Keeper.has_redated(self, name: Str, report: Report, now: Moment) -> Bool {
+// The state in the barge's known report, if that's dated after `time`, and isn't from the future.
+spec fn later_state(known: Fleet, name: Str, time: Moment, now: Moment) -> Phase? {
+  report = (try known.sightings.get(name)).report
+  if time < report.time and report.time - now <= 1m { report.state } else { none }
+}
+
+// An answer from the channel is dated in the future, or before a report of another state.
+spec fn is_misdated(known: Fleet, name: Str, state: Phase, time: Moment, now: Moment) -> Bool {
+  time - now > 1m or (later_state(known, name, time, now) is some(other) and other != state)
+}
+
+// The report is from the channel and misdated, and has been kept with the present time.
+spec fn Keeper.has_redated(self, before: Fleet, name: Str, report: Report, now: Moment) -> Bool {
   report.state is :outbound | :inbound
-    and report.time - now > 1m
+    and is_misdated(before, name, report.state, report.time, now)
     and @fleet.sightings.get(name)?.report is some(kept)
     and kept == Report { ..report, time: now, acknowledged: kept.acknowledged }
 }
 
-spec fn Keeper.knows_fragment(self, name: Str, fragment: Fragment, now: Moment) -> Bool {
+spec fn Keeper.knows_fragment(
+  self,
+  before: Fleet,
+  name: Str,
+  fragment: Fragment,
+  now: Moment,
+) -> Bool {
+  own = fragment.time else now
   @fleet.sightings.get(name)?.report is some(kept)
     and kept.state == fragment.state
-    and kept.time == if fragment.time is some(own) and own - now <= 1m { own } else { now }
+    and kept.time == if is_misdated(before, name, fragment.state, own, now) { now } else { own }
 }
 
 spec fn Keeper.accepts_clear(self, event: Event, name: Str, now: Moment) -> Bool {
@@ -323,11 +347,17 @@ fn Keeper.record_reading(edit self, name: Str, reading: Reading, now: Moment) {
 }
 
 fn Keeper.record_report(edit self, name: Str, report: Report, now: Moment) {
+  Report { time, state, load_t, draft_m, .. } = report
+  @check_clock(name, state, time, now)
+
+  // To believe that a barge is in the channel errs on the safe side, whatever its clock says.
+  if @fleet.is_backdated_entry(name, state, time, now) {
+    @troubles.swap_remove(:barge(name))
+    return @fleet.record_fragment(name, Fragment { state, load_t, draft_m }, now)
+  }
+
   acknowledged = @fleet.record(name, report, now) catch _ {
     @troubles[:barge(name)] = "its report is dated in the future"
-
-    // To believe that a barge is in the channel errs on the safe side.
-    Report { state, load_t, draft_m, .. } = report
     if state.makes is not none {
       @fleet.record_fragment(name, Fragment { state, load_t, draft_m }, now)
     }
@@ -337,6 +367,14 @@ fn Keeper.record_report(edit self, name: Str, report: Report, now: Moment) {
 
   @troubles.swap_remove(:barge(name))
   if acknowledged is some(number) { @acknowledge(name, number) }
+}
+
+fn Keeper.check_clock(edit self, name: Str, state: Phase, time: Moment, now: Moment) {
+  if @fleet.is_backdated_entry(name, state, time, now) {
+    @set_back_clocks.add(name)
+  } else if not @fleet.knows_later(name, time, now) {
+    @set_back_clocks.swap_remove(name)
+  }
 }
 
 fn Keeper.obey(edit self, line: Str, now: Moment) {
@@ -544,6 +582,9 @@ fn Keeper.warn(edit self, now: Moment) {
   claim every line in old @lines { @lines.has(line) }
 
   current = @troubles.map((source, reason) => "{source.label()}: {reason}")
+    + @set_back_clocks.map(
+      name => "barge {name}: its clock has gone back, as its answer is dated before its last report"
+    )
     + warnings.current(@situation(now), @notes)
   for warning in @warned_of {
     if not current.has(warning) { @lines.push("CLEARED: {warning}.") }

@@ -333,10 +333,13 @@ test "a faulty answer from the channel counts as of its own time, or else the pr
   }
 }
 
-test "a faulty answer that's older than the latest report is only warned of" {
+test "a faulty answer that's older than a report of the same state is only warned of" {
   var keeper = started()
-  expect keeper.warnings_after(5, [report("Birch", 5, :at_sea, 0), birch_outbound(4)])
+  _ = keeper.hear(5, [report("Birch", 5, :outbound, 0)])
+  before = keeper.record()
+  expect keeper.warnings_after(6, [birch_outbound(4)])
     == ["WARNING: barge Birch: its draft is null."]
+  expect keeper.record() == before
 }
 
 test "a barge whose answer has no load or draft is watched by those that it last reported" {
