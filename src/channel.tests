@@ -1,7 +1,9 @@
 // Who the keeper takes to be in the channel, and for how long, from 09:00 on 2027-03-01.
 import ./fleet { Fragment, Phase, Report }
 import ./keeper { Event }
-import ./mornings { Morning, departure, outbound_at }
+import ./mornings { Morning, departure, inbound_at, outbound_at }
+import ./tide { Table }
+import ./units { Metres }
 
 // ## A barge whose clock goes back
 
@@ -68,4 +70,46 @@ test "a barge that was declared clear is only put back by an earlier answer of t
   state = each(Phase.outbound, Phase.inbound)
   _ = morning.hear(:report("B", Report { time: morning.now() - 1h, state, load_t: 0, draft_m: 1 }))
   expect morning.report("A", :loaded)[0].contains("LEAVE NOW") == (state == :outbound)
+}
+
+// ## A barge that's on time
+
+// It's 3 m until 09:10, and then falls a centimetre a minute to 2 m. So a full barge has to be
+// across before 10:00.
+fn ebb() -> Table {
+  Table {
+    first: 0,
+    heights: List.filled_by(3000, minute => 3 - Metres.units(10 * (minute - 10).clamp(0, 100))),
+  }
+}
+
+// A was told to be across by 09:25, and has reported `outbound` since 09:00:50.
+fn with_a_under_way() -> Morning {
+  var morning = Morning(ebb(), ["A", "B", "C"])
+  for name in ["A", "B"] { morning.states[name] = :loaded }
+  expect morning.report("C", :outside) == [
+    departure("A #1", "09:05", "09:25"),
+    outbound_at("B #2", "09:25"),
+    inbound_at("C #3", "09:50"),
+  ]
+  morning.pass(50)
+  expect morning.report("A", :outbound).is_empty()
+  morning
+}
+
+test "a barge that's across in time costs the next one nothing" {
+  var morning = with_a_under_way()
+  expect morning.wait_until("09:20").is_empty()
+  morning.pass(20)
+  expect morning.report("A", :at_sea).is_empty() and morning.wait_until("09:24").is_empty()
+  expect morning.wait_until("09:25") == [departure("B #4", "09:30", "09:50")]
+}
+
+test "a barge that's still in the channel keeps others out from its time to be across" {
+  var morning = with_a_under_way()
+  expect morning.wait_until("09:24").is_empty()
+  lines = morning.wait_until("09:25")
+  expect lines[0]
+    == "B #4 WITHDRAWN: #2, as another barge is in the channel. Don't load or set off."
+  expect not (lines + morning.wait_until("09:30")).any(line => line.contains("LEAVE NOW"))
 }
