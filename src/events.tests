@@ -225,6 +225,38 @@ test "what's printed keeps the rules while barges' clocks go back" (seed: u64) {
   }
 }
 
+// Barges set off when they're told to, some late, and stay in the channel for about their passage.
+test "a barge under way keeps others out, and is warned of, for just as long as it should" (
+  seed: u64,
+) {
+  set_time_limit(120s)
+  var rng = random.new(seed)
+  var run = Run(rng.below(1440))
+  for _ in 0..8 {
+    run.play(:poll(none))
+    for name in Name.all {
+      run.play(
+        :sight(name, if rng.below(2) == 0 { :loaded } else { :outside }, u8(rng.below(100)), 0)
+      )
+      run.play(:acknowledge(name, 0))
+    }
+
+    sent = Name.all.first_where(name => run.listener.may_leave(name.text)) else {
+      run.play(:pass(15, 0))
+      continue
+    }
+
+    last = run.listener.latest_report(sent.text) else panic("it has just reported")
+    run.play(:pass(u8(rng.below(7)), u8(rng.below(60))))
+    state: Phase = if last.state == :loaded { :outbound } else { :inbound }
+    run.play(:sight(sent, state, u8(last.load_t / 10), 0))
+    for _ in 0..rng.below(25) {
+      run.play(:pass(u8(rng.below(4)), u8(rng.below(60))))
+      run.play(if rng.below(4) == 0 { likely_step_with_closures(edit rng) } else { :poll(none) })
+    }
+  }
+}
+
 fn likely_step_with_closures(edit rng: random.Rng) -> Step {
   match rng.below(100) {
     0..=1 => :close(i8(rng.below(80) - 20), u8(rng.below(50)))

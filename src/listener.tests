@@ -98,6 +98,8 @@ pub fn Listener.latest_number(self, name: Str) -> Int { @skippers[name].number }
 
 pub fn Listener.latest_limit(self, name: Str) -> Int { @skippers[name].booked_load }
 
+pub fn Listener.may_leave(self, name: Str) -> Bool { @skippers[name].booking?.is_go == true }
+
 pub fn Listener.latest_report(self, name: Str) -> Report? { @skippers[name].report }
 
 pub fn Listener.last_level(self, gauge: Str) -> Int { @streaks[gauge].level }
@@ -239,6 +241,12 @@ fn Listener.read(edit self, line: Str) {
       and not @has_water(skipper, Booking { ..lost, limit: skipper.booked_load })
   }
 
+  if line.contains("as another barge is in the channel") {
+    expect skipper.booking is some(lost) and @skippers.any((other_name, other) => {
+      other_name != name and @held_until(other) is some(end) and lost.start < end
+    })
+  }
+
   if line.contains("as the channel is closed") {
     lost = skipper.booking else panic("{name} had no booking")
     if @is_closed(lost.start, lost.end) {
@@ -319,8 +327,8 @@ fn Listener.check_under_way(self, skipper: Skipper) {
   // After a restart, a gauge doesn't correct the table until it has been read again.
   if not @unread_gauges.is_empty() { return }
 
-  spare = @spare_water(skipper, skipper.last_report().load_t, @minute(), @minute() + 1)
-  expect spare > 0 or skipper.is_warned_of_shallows
+  spare = @spare_water(skipper, skipper.last_report().load_t, @minute(), @passage_end(skipper))
+  expect skipper.is_warned_of_shallows == (spare <= 0)
 }
 
 fn Listener.has_fresh_news(self, skipper: Skipper) -> Bool {
@@ -422,11 +430,20 @@ fn Listener.may_meet_another(self, skipper: Skipper) -> Bool {
 
 // Returns the end of the time for which this barge now keeps others out, if it does.
 fn Listener.held_until(self, skipper: Skipper) -> Minute? {
-  passage = skipper.barge.passage_min
-  usual = @harbour.leeway_min + passage
+  usual = @harbour.leeway_min + skipper.barge.passage_min
   var ends = skipper.sent.map(trip => @renewed_end(trip.end, usual + trip.added_minutes))
-  if skipper.is_in_channel() { ends.push(@renewed_end(skipper.since + passage, passage)) }
+  if skipper.is_in_channel() { ends.push(@passage_end(skipper)) }
   ends.max()
+}
+
+// A barge in the channel gets one passage after another. But if it set off as it was told to, and in
+// time, they don't run past its time to be across until that has come.
+fn Listener.passage_end(self, skipper: Skipper) -> Minute {
+  passage = skipper.barge.passage_min
+  end = @renewed_end(skipper.since + passage, passage)
+  trip = skipper.sent.last() else return end
+  is_on_time = trip.is_outbound == (skipper.last_report().state == :outbound) and skipper.since < trip.leave_by
+  if is_on_time and @minute() < trip.end { min(end, trip.end) } else { end }
 }
 
 // ## Extensions
