@@ -43,7 +43,7 @@
 - MINUTES may be written as `05` or `+5`. An unknown barge is answered as such, whatever MINUTES is.
 - A barge that was told to leave keeps its time in the channel, even if the advice is withdrawn or was never acknowledged. It gets as long again, extensions included, each time that runs out, until it's declared clear, or a report accounts for it: one that shows it has set off, or is dated at least a minute after its time to set off ran out. If it reports that it stayed, the next is sent once its booking ends, even if its skipper hasn't acknowledged the withdrawal.
 - If the keeper's clock is set back to before a booking's start, its "leave now" is withdrawn. A barge that holds the channel keeps it until the clock reaches the end of its booking again.
-- A barge that's reported in the channel keeps others out until it's reported or declared clear, one passage at a time, whether or not it was advised. One that has never reported is taken to be clear of it.
+- A barge that's reported in the channel keeps others out until it's reported or declared clear, one passage at a time, whether or not it was advised. But if it was first reported there before its time to set off, going the way that its last "leave now" said, its time doesn't run past its time to be across until that has come. That holds even if the advice was withdrawn. One that has never reported is taken to be clear of it.
 - A declaration ends with any later-dated report, even one from before it was typed, and also with a report of the same date that gives another state.
 - Declaring a barge clear leaves its notice as it is, so a booking that it's waiting for stays its own until that lapses or is withdrawn. The board goes on showing the state that it last reported.
 - A barge that's under way has no advice to withdraw. If it's reported in the channel and its water falls short, by the readings since the keeper started, there's a warning.

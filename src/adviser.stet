@@ -73,17 +73,16 @@ pub spec fn holds_only_safe_advice(notes: Book, facts: Situation) -> Bool {
 
 spec fn may_stand(name: Str, crossing: Crossing, notes: Book, facts: Situation) -> Bool {
   is_safe(name, crossing, facts)
+    and not facts.is_blocked(name, crossing.span(), notes.clearances)
     and (facts.minute() < crossing.start or every held in notes.clearances { held.barge == name })
 }
 
-// The barge still has time to set off, has water for the crossing, and won't meet a closure, or a
-// barge that's in the channel already.
+// The barge still has time to set off, has water for the crossing, and won't meet a closure.
 pub spec fn is_safe(name: Str, crossing: Crossing, facts: Situation) -> Bool {
   facts.departure_of(name) is some(departure)
     and departure.direction == crossing.direction
     and facts.minute() < crossing.leave_by < crossing.end
     and departure.keeps_margin(crossing)
-    and not facts.is_blocked(name, crossing.span())
     and rules.is_outside_closures(crossing, facts)
 }
 
@@ -150,7 +149,7 @@ fn review(edit notes: Book, name: Str, facts: Situation, is_closure_renewed: Boo
     notes.withdraw(name, :channel_closed)
   } else if is_early(advice, facts) {
     notes.withdraw(name, :window_closed)
-  } else if objection(name, advice.crossing, facts) is some(reason) {
+  } else if objection(name, advice.crossing, notes, facts) is some(reason) {
     notes.withdraw(name, reason)
   } else if notes.is_held(name, advice.crossing.span(), facts.minute()) {
     notes.withdraw(name, :channel_blocked)
@@ -171,14 +170,16 @@ fn is_early(advice: Advice, facts: Situation) -> Bool {
 }
 
 // Returns why a crossing can no longer be advised, if it can't.
-fn objection(name: Str, crossing: Crossing, facts: Situation) -> Reason? {
-  claim if result is none { is_safe(name, crossing, facts) }
+fn objection(name: Str, crossing: Crossing, notes: Book, facts: Situation) -> Reason? {
+  claim if result is none {
+    is_safe(name, crossing, facts) and not facts.is_blocked(name, crossing.span(), notes.clearances)
+  }
 
   departure = facts.departure_of(name) else return :barge_moved
   if departure.direction != crossing.direction { return :barge_moved }
   if facts.is_closed(crossing.span()) { return :channel_closed }
   if not departure.has_water_for(crossing) { return :window_closed }
-  if facts.is_blocked(name, crossing.span()) { return :channel_blocked }
+  if facts.is_blocked(name, crossing.span(), notes.clearances) { return :channel_blocked }
   if facts.minute() >= crossing.leave_by { return :missed }
   none
 }
@@ -248,7 +249,7 @@ fn has_missed_in_silence(notes: Book, name: Str) -> Bool {
 pub fn is_free(span: Span, notes: Book, name: Str, facts: Situation) -> Bool {
   notes.is_free(name, span)
     and not notes.is_held(name, span, facts.minute())
-    and not facts.is_blocked(name, span)
+    and not facts.is_blocked(name, span, notes.clearances)
     and not facts.is_closed(span)
 }
 

@@ -1,7 +1,7 @@
 // The book of notices: what each skipper was last told, and who has the channel when. Its fields
 // can only be changed here, so its claims hold whatever the planner asks for.
 import json { Json }
-import ./fleet { Direction, Report }
+import ./fleet { Direction, Report, Sighting }
 import ./site { Tonnes }
 import ./units { Minute, Span }
 
@@ -71,6 +71,13 @@ pub fn Clearance.new(barge: Str, crossing: Crossing) -> Clearance {
 pub fn Clearance.is_settled_by(self, report: Report) -> Bool {
   (@direction is some(direction) and report.state.next != direction)
     or units.minute_of(report.time) > (@leave_by else @span.end)
+}
+
+// Returns whether the barge is making this crossing, and was first reported on it in time.
+pub fn Clearance.was_kept_to(self, sighting: Sighting) -> Bool {
+  @direction == sighting.report.state.makes
+    and @leave_by is some(last)
+    and units.minute_of(sighting.since) < last
 }
 
 pub fn Clearance.time_in_channel(self, now: Minute) -> Span {

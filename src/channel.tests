@@ -113,3 +113,21 @@ test "a barge that's still in the channel keeps others out from its time to be a
     == "B #4 WITHDRAWN: #2, as another barge is in the channel. Don't load or set off."
   expect not (lines + morning.wait_until("09:30")).any(line => line.contains("LEAVE NOW"))
 }
+
+test "a barge that's on time is only warned of for what lies within its time" {
+  var morning = with_a_under_way()
+  _ = morning.enter("close 09:25 12:00 tanker")
+  expect not morning.wait_until("09:24").any(line => line.contains("barge A"))
+  expect morning.wait_until("09:25").has("WARNING: barge A may be in the channel during closure 1.")
+}
+
+test "a barge that sets off late, or the other way, gets one passage after another" {
+  var morning = Morning()
+  _ = morning.report("A", :loaded)
+  expect morning.report("B", :loaded) == [outbound_at("B #2", "09:25")]
+  (seen_at, state, withdrawn_at) =
+    each(("09:06", Phase.outbound, "09:06"), ("09:01", Phase.inbound, "09:21"))
+  _ = morning.wait_until(seen_at)
+  lines = morning.report("A", state) + morning.wait_until(withdrawn_at)
+  expect lines.any(line => line.contains("#2, as another barge is in the channel"))
+}

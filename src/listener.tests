@@ -436,13 +436,14 @@ fn Listener.held_until(self, skipper: Skipper) -> Minute? {
   ends.max()
 }
 
-// A barge in the channel gets one passage after another. But if it set off as it was told to, and in
-// time, they don't run past its time to be across until that has come.
+// A barge in the channel gets one passage after another. But if it set off as it was told to, and
+// in time, they don't run past its time to be across until that has come.
 fn Listener.passage_end(self, skipper: Skipper) -> Minute {
   passage = skipper.barge.passage_min
   end = @renewed_end(skipper.since + passage, passage)
   trip = skipper.sent.last() else return end
-  is_on_time = trip.is_outbound == (skipper.last_report().state == :outbound) and skipper.since < trip.leave_by
+  is_on_time =
+    trip.is_outbound == (skipper.last_report().state == :outbound) and skipper.since < trip.leave_by
   if is_on_time and @minute() < trip.end { min(end, trip.end) } else { end }
 }
 

@@ -74,7 +74,7 @@ fn Play.begin(edit self, barge: Barge) {
   sighting = @facts.fleet.fresh_sighting(barge.name, @facts.harbour, @facts.now) else return
   now = @facts.minute()
   since = units.minute_of(sighting.since)
-  across = sighting.time_in_channel(barge, @facts.now)?.end else now
+  across = @facts.time_in_channel(barge, @notes.clearances)?.end else now
   booked = @notes.advice_for(barge.name)?.crossing
   match sighting.report.state {
     :queued => @arrivals.push(Arrival { barge, place: :dredger, minute: now })

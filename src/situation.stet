@@ -92,22 +92,35 @@ pub fn Situation.is_closed(self, span: Span) -> Bool { @closures.overlap(span, @
 
 // Returns whether another barge is in the channel, with or without advice, and may be during
 // `span`.
-pub fn Situation.is_blocked(self, name: Str, span: Span) -> Bool {
+pub fn Situation.is_blocked(self, name: Str, span: Span, clearances: [Clearance]) -> Bool {
   claim result == any other in @harbour.barges {
     other.name != name
-      and @fleet.sightings.get(other.name) is some(sighting)
-      and sighting.time_in_channel(other, @now) is some(taken)
+      and @time_in_channel(other, clearances) is some(taken)
       and taken.start < span.end
       and span.start < taken.end
   }
 
   @harbour.barges.any(other => {
-    other.name != name and @time_in_channel(other) is some(taken) and taken.overlaps(span)
+    other.name != name
+      and @time_in_channel(other, clearances) is some(taken)
+      and taken.overlaps(span)
   })
 }
 
-pub fn Situation.time_in_channel(self, barge: Barge) -> Span? {
-  (try @fleet.sightings.get(barge.name)).time_in_channel(barge, @now)
+// Returns the time for which a barge that's in the channel keeps others out. One that set off as it
+// was last told to isn't overdue, and gets no further passage, before its time to be across.
+pub fn Situation.time_in_channel(self, barge: Barge, clearances: [Clearance]) -> Span? {
+  claim (result is not none) == (@fleet.sightings.get(barge.name)?.is_in_channel() == true)
+  claim if result is some(span) { span.start <= @minute() < span.end }
+
+  sighting = try @fleet.sightings.get(barge.name)
+  renewed = try sighting.time_in_channel(barge, @now)
+  held = clearances.last_where(each => each.barge == barge.name) else return renewed
+  if held.was_kept_to(sighting) and @minute() < held.span.end {
+    Span { ..renewed, end: min(renewed.end, held.span.end) }
+  } else {
+    renewed
+  }
 }
 
 // Returns whether a barge that was told to leave can be located by its reports alone. One that has

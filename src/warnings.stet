@@ -39,7 +39,7 @@ fn about_barge(barge: Barge, facts: Situation, notes: Book) -> List<Text> {
   }
 
   sighting = facts.fleet.sightings.get(barge.name) else return warnings
-  passage = sighting.time_in_channel(barge, facts.now) else return warnings
+  passage = facts.time_in_channel(barge, notes.clearances) else return warnings
   if not notes.clearances.any(held => held.barge == barge.name) {
     warnings.push("barge {barge.name} is in the channel, and is overdue or wasn't told to leave")
   }
@@ -57,7 +57,9 @@ fn about_closures(facts: Situation, notes: Book) -> List<Text> {
   var holders =
     notes.clearances.map(held => (copy held.barge, held.time_in_channel(facts.minute())))
   for barge in facts.harbour.barges {
-    if facts.time_in_channel(barge) is some(span) { holders.push((barge.name, span)) }
+    if facts.time_in_channel(barge, notes.clearances) is some(span) {
+      holders.push((barge.name, span))
+    }
   }
 
   // A barge may be reported in the channel and have been told to leave, even more than once.
