@@ -1,0 +1,27 @@
+// The plan on the board, from 09:00 on 2027-03-01.
+import ./mornings { Morning }
+import ./samples
+
+// Returns the board's loadings, crossings and gaps, in order.
+fn Morning.plan(edit self) -> List<Text> {
+  @board().lines().filter(line => line.get(2) == ':').map(line => copy line)
+}
+
+test "while the dredger is stopped, the plan's loading, crossing and gap move on" {
+  var morning = Morning(samples.flat_tide(3), ["A"])
+  morning.states.swap_remove("A")
+  var lines = List<Text>()
+  for minute in 0..=5 {
+    if minute > 0 { morning.pass(60) }
+    morning.hear_report("A", :loading, 900)
+    lines.append(morning.poll())
+    if minute == 0 { _ = morning.enter("ack A 1") }
+  }
+
+  expect lines == ["A #1 KEEP LOADING up to 1000 t, and expect to cross outbound at 09:06."]
+  expect morning.plan().first_items(3) == [
+    "09:05-09:11  A loads up to 1000 t",
+    "09:11-11:01  NO BARGE AT THE DREDGER",
+    "09:11-09:36  A crosses outbound",
+  ]
+}
