@@ -7,30 +7,46 @@ import ./tide { Table }
 import ./units { Metres }
 
 // Returns the plan at `minute`, for barges that have reported these phases and loads since
-// minute 0.
+// minute 0. If the dredger is then stopped, it's the plan at the end of that stoppage.
 fn plan(
   tides: Table,
   barges: [(Str, Phase, Int)],
   surge: Metres = 0,
   minute: Minute = 0,
   closures: Closures = Closures.new(),
+  stoppage: Duration = 0s,
 ) -> Outlook {
-  (harbour, now) = (samples.harbour(), units.moment_of(minute))
+  (harbour, first) = (samples.harbour(), units.moment_of(minute))
   var gauges = Gauges.new(), fleet = Fleet.new(), notes = Book.new()
-  for gauge in harbour.gauges {
-    reading = Reading { time: now, level_m: tides.heights[minute] + surge }
-    gauges.record(gauge.name, reading, harbour, tides, now)
-  }
-
-  for (name, state, load_t) in barges {
-    for time in [Moment.epoch(), now] {
-      _ = fleet.record(name, Report { time, state, load_t, draft_m: 1 }, now)
+  for now in [first, first + stoppage] {
+    at = units.minute_of(now)
+    for gauge in harbour.gauges {
+      reading = Reading { time: units.moment_of(at), level_m: tides.heights[at] + surge }
+      gauges.record(gauge.name, reading, harbour, tides, now)
     }
+
+    for (name, state, load_t) in barges {
+      for time in [Moment.epoch(), now] {
+        _ = fleet.record(name, Report { time, state, load_t, draft_m: 1 }, now)
+      }
+    }
+
+    facts = Situation { harbour, tides, gauges, fleet, closures, agreed_limits: Map(), now }
+    _ = adviser.revise(edit notes, facts, is_closure_renewed: false)
   }
 
-  facts = Situation { harbour, tides, gauges, fleet, closures, agreed_limits: Map(), now }
-  _ = adviser.revise(edit notes, facts, is_closure_renewed: false)
-  forecast(facts, notes)
+  forecast(
+    Situation {
+      harbour,
+      tides,
+      gauges,
+      fleet,
+      closures,
+      agreed_limits: Map(),
+      now: first + stoppage,
+    },
+    notes,
+  )
 }
 
 fn Outlook.first_gaps(self) -> Text { @gaps.first_items(2).map(gap => gap.text()).join(" ") }
@@ -134,6 +150,33 @@ test "the plan never has two barges in the channel or at the dredger, or outruns
     turns = outlook.loadings.filter(each => each.barge == name and each.span.end <= crossing.start)
     minutes = turns.sum(turn => turn.span.end - turn.span.start)
     expect crossing.load_t <= load_t + (minutes * 1000).ceil_div(60)
+  }
+}
+
+test "however long the dredger has been stopped, no loading in the plan outruns it" (
+  others: [Phase?; 2],
+  loads: [Load; 3],
+  minute: u8,
+  stoppage_s: u16,
+) {
+  barges = List.filled_by(3, i => {
+    (
+      whole_fleet[i].0,
+      if i == 0 { Phase.loading } else { others[i - 1] else :loading },
+      Int(loads[i]),
+    )
+  })
+
+  stoppage = 1s * (Int(stoppage_s) % 4000)
+  now = units.moment_of(minute) + stoppage
+  outlook = plan(samples.daily_tide(), barges, minute: Int(minute), stoppage: stoppage)
+  for (name, state, load_t) in barges {
+    first = outlook.passages.first_where(each => each.barge == name) else continue
+    for Loading { span, up_to_t, .. } in outlook.loadings.filter(each => each.barge == name) {
+      had = if state == :loading and span.start < first.crossing.start { load_t } else { 0 }
+      spent = units.moment_of(span.end) - max(units.moment_of(span.start), now)
+      expect up_to_t <= had + (spent.seconds() * 1000).ceil_div(3600)
+    }
   }
 }
 
