@@ -1,7 +1,7 @@
 // The rolling plan. It plays the next 24 hours forward from the standing advice, with the adviser's
 // own planner, to see when the dredger will have a barge. Nothing in it is advice.
 import ./adviser
-import ./book { Book, Crossing }
+import ./book { Advice, Book, Crossing }
 import ./fleet { Direction, Phase, Report }
 import ./planner { Departure }
 import ./site { Barge }
@@ -75,30 +75,30 @@ fn Play.begin(edit self, barge: Barge) {
   now = @facts.minute()
   since = units.minute_of(sighting.since)
   across = @facts.time_in_channel(barge, @notes.clearances)?.end else now
-  booked = @notes.advice_for(barge.name)?.crossing
+  advice = @notes.advice_for(barge.name)
   match sighting.report.state {
     :queued => @arrivals.push(Arrival { barge, place: :dredger, minute: now })
     :outbound => @cross(barge, :outbound, across)
     :inbound => @cross(barge, :inbound, across)
     :at_sea =>
       @arrivals.push(Arrival { barge, place: :bar, minute: max(since + barge.at_sea_min, now) })
-    :loading => @finish_loading(barge, sighting.report, booked)
-    :loaded | :outside => @depart(barge, sighting.report, @facts.now, booked)
+    :loading => @finish_loading(barge, sighting.report, advice)
+    :loaded | :outside => @depart(barge, sighting.report, @facts.now, advice?.crossing)
   }
 }
 
-// A barge with room left gets no mud while another has the dredger. If it then can't be filled in
-// time for its booking, the adviser will think again when that's due, and so the plan does now.
-fn Play.finish_loading(edit self, barge: Barge, report: Report, booked: Crossing?) {
-  limit = booked?.load_t else barge.capacity_t
-  if @berth_free_at <= @facts.minute() or report.load_t >= limit {
-    return @depart(barge, report, @facts.now, booked)
+// A barge gets no more mud once it's told to wait or leave, and none while another has the dredger.
+fn Play.finish_loading(edit self, barge: Barge, report: Report, advice: Advice?) {
+  booked = advice?.crossing
+  if advice?.action is some(:wait | :leave_now) {
+    @depart(barge, Report { ..report, state: :loaded }, @facts.now, booked)
+  } else if @berth_free_at <= @facts.minute()
+      or report.load_t >= (booked?.load_t else barge.capacity_t) {
+    @depart(barge, report, @facts.now, booked)
+  } else {
+    time = units.moment_of(@berth_free_at)
+    @depart(barge, Report { ..report, time }, time, booked)
   }
-
-  resumed = Report { ..report, time: units.moment_of(@berth_free_at) }
-  is_in_time = booked is some(crossing)
-    and resumed.load_at(units.moment_of(crossing.start), barge, @facts.harbour) >= limit
-  @depart(barge, resumed, resumed.time, if is_in_time { booked } else { none })
 }
 
 fn Play.run_until(edit self, end: Minute) {
@@ -129,19 +129,34 @@ fn Play.depart(edit self, barge: Barge, report: Report, now: Moment, booked: Cro
     agreed_limit: @facts.agreed_limits.get(barge.name),
   }
 
-  crossing = booked else departure.best_crossing(span => @is_free(barge.name, span)) else return
+  // If it can't be filled in time for its booking, the adviser will think again when that's due,
+  // and so the plan does now.
+  is_loading = report.state == :loading
+  is_booked =
+    booked is some(kept) and not (is_loading and departure.loadable_by(kept.start) < kept.load_t)
+  chosen = if is_booked {
+    booked
+  } else {
+    departure.best_crossing(span => @is_free(barge.name, span))
+  }
 
-  if report.state == :loading {
-    start = max(units.minute_of(now), @berth_free_at)
-    minutes = ((crossing.load_t - departure.aboard()) * 60).ceil_div(harbour.loading_t_per_hour)
-    span = Span { start, end: min(start + minutes, crossing.start) }
+  crossing = chosen else return
+
+  if is_loading and departure.aboard() < crossing.load_t {
+    seconds = ((crossing.load_t - departure.aboard()) * 3600).ceil_div(harbour.loading_t_per_hour)
+    filled = (now.seconds() + seconds).ceil_div(60)
+    span = Span {
+      start: max(units.minute_of(now), @berth_free_at),
+      end: min(filled, crossing.start),
+    }
+
     if span.start < span.end {
       @loadings.push(Loading { barge: barge.name, span, up_to_t: crossing.load_t })
       @berth_free_at = span.end
     }
   }
 
-  @passages.push(Passage { barge: barge.name, crossing, is_booked: booked is not none })
+  @passages.push(Passage { barge: barge.name, crossing, is_booked })
   @cross(barge, crossing.direction, crossing.end)
 }
 

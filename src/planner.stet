@@ -37,7 +37,7 @@ pub fn Departure.can_take_more(self) -> Bool {
 
 // Returns the most that the barge can have aboard by `start`. If it has stopped at its limit, it
 // can only go on from now.
-fn Departure.loadable_by(self, start: Minute) -> Tonnes {
+pub fn Departure.loadable_by(self, start: Minute) -> Tonnes {
   then = max(@now, units.moment_of(start))
   resumed = Report { ..@report, time: @now, load_t: @aboard() }
   min(@report.load_at(then, @barge, @harbour), resumed.load_at(then, @barge, @harbour))

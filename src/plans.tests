@@ -25,3 +25,15 @@ test "while the dredger is stopped, the plan's loading, crossing and gap move on
     "09:11-09:36  A crosses outbound",
   ]
 }
+
+test "the plan doesn't load a barge that has been told to wait" {
+  var morning = Morning(samples.flat_tide(2), ["A"])
+  morning.states.swap_remove("A")
+  _ = morning.enter("close now 10:00 tanker")
+  morning.hear_report("A", :loading, 740)
+  expect morning.poll() == ["A #1 WAIT, and expect to cross outbound at 10:00 with at most 740 t."]
+  morning.hear_report("A", :loading, 730)
+  expect morning.poll().is_empty()
+  expect morning.plan().first_items(2)
+    == ["09:00-11:50  NO BARGE AT THE DREDGER", "10:00-10:25  A crosses outbound (booked)"]
+}
