@@ -4,7 +4,7 @@ import ./fleet { Phase, Report }
 import ./gauges { Reading }
 import ./keeper { Event, Keeper, Record }
 import ./samples
-import ./site { Site }
+import ./site { Site, Tonnes }
 import ./tide { Table }
 import ./units { Metres, Minute }
 
@@ -26,9 +26,9 @@ pub type Morning {
   pub is_gauge_silent: Bool = false,
 }
 
-pub fn Morning.new(heights: Table = samples.flat_tide(3), names: [Str] = ["A", "B"]) -> Morning {
+pub fn Morning.new(heights: Table = samples.flat_tide(3), names: [Str] = ["A", "B"], loading_t_per_hour: Tonnes = 1000) -> Morning {
   tides = Table { ..heights, first: nine }
-  harbour = harbour_of(names)
+  harbour = Site { ..harbour_of(names), loading_t_per_hour }
   subject = Keeper.start(harbour, tides, Record.new(), units.moment_of(nine))
   states = Map.of(names, name => (copy name, Phase.queued))
   var morning = Morning { harbour, tides, subject, states }

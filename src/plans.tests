@@ -37,3 +37,23 @@ test "the plan doesn't load a barge that has been told to wait" {
   expect morning.plan().first_items(2)
     == ["09:00-11:50  NO BARGE AT THE DREDGER", "10:00-10:25  A crosses outbound (booked)"]
 }
+
+test "a barge that's back at the bar isn't kept behind those that have yet to load" {
+  var morning = Morning(samples.flat_tide(3), ["A", "B", "C", "D", "E", "F"], 1500)
+  _ = morning.report("A", :loading)
+  plan = morning.plan()
+  expect plan.filter(line => line.contains("crosses")).first_items(8) == [
+    "09:40-10:05  A crosses outbound (booked)",
+    "10:20-10:45  B crosses outbound",
+    "11:00-11:25  C crosses outbound",
+    "11:40-12:05  D crosses outbound",
+    "12:05-12:30  A crosses inbound",
+    "12:30-12:55  E crosses outbound",
+    "12:55-13:20  B crosses inbound",
+    "13:20-13:45  F crosses outbound",
+  ]
+
+  expect plan.any(line => line.starts_with("13:00-13:40  A loads"))
+  three = plan.find_where(line => line >= "15:00") else panic("the plan covers a day")
+  expect not plan[..three].any(line => line.contains("NO BARGE"))
+}
