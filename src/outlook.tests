@@ -3,6 +3,7 @@ import ./closures { Closure, Closures }
 import ./fleet { Fleet }
 import ./gauges { Gauges, Reading }
 import ./samples
+import ./site { Site }
 import ./tide { Table }
 import ./units { Metres }
 
@@ -15,8 +16,9 @@ fn plan(
   minute: Minute = 0,
   closures: Closures = Closures.new(),
   stoppage: Duration = 0s,
+  harbour: Site = samples.harbour(),
 ) -> Outlook {
-  (harbour, first) = (samples.harbour(), units.moment_of(minute))
+  first = units.moment_of(minute)
   var gauges = Gauges.new(), fleet = Fleet.new(), notes = Book.new()
   for now in [first, first + stoppage] {
     at = units.minute_of(now)
@@ -206,6 +208,50 @@ test "the plan never loads a barge before it could be back, however late it is" 
 
     expect outlook.loadings.first_where(each => each.barge == name) is some(first)
       and first.span.start >= soonest
+  }
+}
+
+// Returns when the barge could have asked for a crossing, and when it could have
+// set off. It began the plan either queued or outside.
+fn Outlook.asked_and_ready(self, passage: Passage) -> (Minute, Minute) {
+  start = passage.crossing.start
+  if passage.crossing.direction == :outbound {
+    loading = @loadings.last_where(each => each.barge == passage.barge and each.span.start < start)
+    return loading.map(each => (each.span.start, each.span.end)) else (0, 0)
+  }
+
+  last = @passages.last_where(each => each.barge == passage.barge and each.crossing.start < start)
+  at_bar = last.map(each => each.crossing.end + 60) else 0
+  (at_bar, at_bar)
+}
+
+type Rate = Int where 500 <= it <= 4000
+
+test "in the plan, no crossing waits for one that could only be booked later" (
+  rate: Rate,
+  are_outside: [Bool; 7],
+  count: u8,
+) {
+  names = ["A", "B", "C", "D", "E", "F", "G"][..2 + Int(count) % 6]
+  harbour = Site {
+    ..samples.harbour(),
+    loading_t_per_hour: rate,
+    barges: names.map(name => samples.barge(name)),
+  }
+
+  barges: List<(Str, Phase, Int)> = List.filled_by(names.size, i => {
+    (names[i], if are_outside[i] { Phase.outside } else { Phase.queued }, 0)
+  })
+
+  outlook = plan(samples.flat_tide(4), barges, harbour: harbour)
+  for passage in outlook.passages {
+    (asked, ready) = outlook.asked_and_ready(passage)
+    rivals = outlook.passages.filter(
+      other => other != passage and outlook.asked_and_ready(other).0 <= asked
+    )
+    for start in ready..passage.crossing.start {
+      expect rivals.any(other => other.crossing.start < start + 25 and start < other.crossing.end)
+    }
   }
 }
 
