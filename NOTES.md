@@ -65,6 +65,7 @@
 - Nothing is predicted beyond the tide table, and its end is warned of a day ahead. A new table or site file takes a restart.
 - A stop or a restart withdraws all advice. The keeper won't start on a record that it can't read, or beside another that uses the same state folder. The record has no checksum, so a changed number or a lost field may go unnoticed.
 - The plan supposes that one barge follows another at the dredger with no delay, and that advice will be given and taken on time, even while a gauge is stale. It also supposes that an overdue or silent barge will have left the channel by the end of the time that it now holds, and that one that's overdue at sea is about to reach the bar. A phase is timed from the first report of it, even across a silence or a restart.
+- In the plan, other crossings that aren't booked take the channel in the order in which they would be: an outbound one when its barge begins loading, and an inbound one when its barge reaches the bar. In the same minute, a barge that had to queue for the dredger goes first.
 - If several barges report `loading`, each is advised as if it had the dredger to itself, which errs on the deep side, and is put off if it isn't ready when that falls due. The plan fills them one at a time, in the order of their bookings.
 - If a barge can't be filled in time for its booking, the plan shows the loading and the crossing that it can make, as not booked. Its notice still stands until it's due. One that has been told to wait or leave keeps its booking in the plan, and gets no more mud.
 - The next gap of 15 minutes or more is announced, and again when it moves by that much. The board shows every gap.

@@ -26,7 +26,11 @@ pub type Morning {
   pub is_gauge_silent: Bool = false,
 }
 
-pub fn Morning.new(heights: Table = samples.flat_tide(3), names: [Str] = ["A", "B"], loading_t_per_hour: Tonnes = 1000) -> Morning {
+pub fn Morning.new(
+  heights: Table = samples.flat_tide(3),
+  names: [Str] = ["A", "B"],
+  loading_t_per_hour: Tonnes = 1000,
+) -> Morning {
   tides = Table { ..heights, first: nine }
   harbour = Site { ..harbour_of(names), loading_t_per_hour }
   subject = Keeper.start(harbour, tides, Record.new(), units.moment_of(nine))

@@ -101,19 +101,23 @@ fn Play.finish_loading(edit self, barge: Barge, report: Report, advice: Advice?)
   }
 }
 
+// Barges take the channel in the order in which they could book it. On a tie, the one that has
+// waited longer goes first, which also keeps the queue for the dredger in order.
 fn Play.run_until(edit self, end: Minute) {
-  while @arrivals.find_min_by(arrival => arrival.minute) is some(first) {
-    Arrival { barge, place, minute } = @arrivals.remove(first)
-    (state, ready): (Phase, Minute) = match place {
-      :bar => (:outside, minute)
-      :dredger => (:loading, max(minute, @berth_free_at))
-    }
-
+  while @arrivals.find_min_by(arrival => (@books_at(arrival), arrival.minute)) is some(first) {
+    ready = @books_at(@arrivals[first])
+    Arrival { barge, place, .. } = @arrivals.remove(first)
     if ready >= end { continue }
 
+    state: Phase = if place == :bar { :outside } else { :loading }
     time = units.moment_of(ready)
     @depart(barge, Report { time, state, load_t: 0, draft_m: barge.empty_draft_m }, time, none)
   }
+}
+
+// A barge books its crossing on reaching the bar, or as it begins loading.
+fn Play.books_at(self, arrival: Arrival) -> Minute {
+  if arrival.place == :bar { arrival.minute } else { max(arrival.minute, @berth_free_at) }
 }
 
 // Adds a barge's loading, if any, and its crossing. A barge with no window drops out of the plan.
