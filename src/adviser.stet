@@ -1,6 +1,6 @@
 // Brings the book into line with the situation. It withdraws the advice that no longer holds, and
 // then gives or revises advice for each barge that needs a crossing.
-import ./book { Action, Advice, Book, Crossing, Notice, Reason }
+import ./book { Action, Advice, Book, Clearance, Crossing, Notice, Reason }
 import ./planner { Departure }
 import ./rules { adds_no_advice }
 import ./site { Barge, Tonnes }
@@ -215,6 +215,10 @@ fn advise(edit notes: Book, name: Str, facts: Situation) {
   claim every other, _ in old notes.notices { notes.notices.has(other) }
   claim every held in old notes.clearances { notes.clearances.has(held) }
   claim book.revives_nothing(old notes, notes)
+  claim every other, notice in notes.notices {
+    (old notes).notices.get(other) == notice
+      or (other == name and notice.number >= old notes.next_number)
+  }
 
   departure = facts.departure_of(name) else return
   standing = notes.advice_for(name)
@@ -225,15 +229,80 @@ fn advise(edit notes: Book, name: Str, facts: Situation) {
     return
   }
 
-  may_leave = crossing.start <= facts.minute() and not notes.is_awaiting_skipper(name)
-  advice = if may_leave {
-    laden = departure.with_all_aboard(crossing)
-    Advice { action: :leave_now, crossing: with_full_leeway(laden, notes, name, departure, facts) }
-  } else {
-    Advice { action: action_until(crossing, standing, departure), crossing }
+  advice = advice_on(crossing, notes, name, departure, facts)
+  if standing == advice { return }
+
+  notes.advise(name, advice)
+  proof sending_blocks_nobody(old notes, notes, name, advice.crossing, facts)
+}
+
+// Returns what to tell a barge whose booking is to be `crossing`.
+fn advice_on(
+  crossing: Crossing,
+  notes: Book,
+  name: Str,
+  departure: Departure,
+  facts: Situation,
+) -> Advice {
+  proved require identical(facts.departure_of(name), some(departure))
+  proved require notes.advice_for(name)?.crossing == crossing
+    or is_open(crossing, notes, name, departure, facts)
+  proved require if departure.can_take_more() { crossing.load_t <= departure.barge.capacity_t }
+  claim notes.is_free(name, result.crossing.span())
+  claim if holds_only_safe_advice(notes, facts) { may_stand(name, result.crossing, notes, facts) }
+  claim notes.advice_for(name) == result or rules.can_be_obeyed(name, result, facts)
+  claim if result.action == :leave_now {
+    result.crossing.start <= facts.minute() and not notes.is_awaiting_skipper(name)
   }
 
-  if standing != advice { notes.advise(name, advice) }
+  if crossing.start <= facts.minute() and not notes.is_awaiting_skipper(name) {
+    laden = departure.with_all_aboard(crossing)
+    return Advice {
+      action: :leave_now,
+      crossing: with_full_leeway(laden, notes, name, departure, facts),
+    }
+  }
+
+  prove if departure.can_take_more() and departure.leaves_reserve(crossing) {
+    rules.may_load_for(name, crossing, facts)
+  } by {
+    limit_leaves_reserve(name, crossing, facts)
+  }
+
+  Advice { action: action_until(crossing, notes.advice_for(name), departure), crossing }
+}
+
+// A barge that's told to leave isn't in the channel yet, so its clearance changes nobody's time
+// there.
+proof fn sending_blocks_nobody(
+  before: Book,
+  after: Book,
+  name: Str,
+  crossing: Crossing,
+  facts: Situation,
+) {
+  require facts.departure_of(name) is not none
+  require after.clearances == before.clearances
+    or after.clearances == before.clearances + [Clearance(name, crossing)]
+  claim every barge in facts.harbour.barges {
+    facts.time_in_channel(barge, after.clearances)
+      == facts.time_in_channel(barge, before.clearances)
+  }
+}
+
+proof fn limit_leaves_reserve(name: Str, crossing: Crossing, facts: Situation) {
+  require facts.departure_of(name) is some(found)
+    and crossing.load_t <= found.barge.capacity_t
+    and found.leaves_reserve(crossing)
+  claim rules.may_load_for(name, crossing, facts)
+
+  departure = facts.departure_of(name) else return
+  needed = departure.depth_needed(crossing.load_t).units - facts.harbour.margin_m.units
+  prove every depth: Int {
+    if depth > needed {
+      rules.floats(departure.barge, departure.report, crossing.load_t, depth)
+    }
+  }
 }
 
 // A skipper who missed a departure and hasn't answered since would only tie up the channel again.

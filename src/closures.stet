@@ -46,6 +46,11 @@ pub fn Closures.end(edit self, number: Int) -> Bool {
 
 // Ends the closures whose time has run out, and returns their numbers.
 pub fn Closures.end_past(edit self, now: Minute) -> List<Int> {
+  claim every number: Int {
+    was = (old @standing).get(number)
+    @standing.get(number) == if was?.until is some(end) and end <= now { none } else { was }
+  }
+
   past = @standing.keys().filter(number => @standing[number].has_run_out(now))
   @standing.retain((_, closure) => not closure.has_run_out(now))
   past

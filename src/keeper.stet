@@ -73,12 +73,13 @@ pub type Keeper {
   // No advice stands until every gauge has been read, so a rule about the readings covers them all.
   claim (every gauge in @harbour.gauges { @gauges.latest.has(gauge.name) })
     or every _, notice in @notes.notices { notice.content is :withdrawal(_) }
+  claim every name, limit in @agreed_limits { @fleet.is_loading_within(name, limit) }
   claim every method {
     identical(@harbour, old @harbour) and identical(@tides, old @tides)
   }
   claim every method { book.revives_nothing(old @notes, @notes) }
   claim every method except [think] { @next_renewal == old @next_renewal }
-  claim every method except [think, handle, obey, record_report, acknowledge] {
+  claim every method except [think, handle, obey, record_report, record_fragment, acknowledge] {
     identical(@agreed_limits, old @agreed_limits)
   }
   claim every method except [think, handle, obey, extend] {
@@ -266,13 +267,11 @@ pub fn Keeper.handle(edit self, event: Event, now: Moment) {
     :fragment(name, fragment, fault) => {
       @troubles[:barge(name)] = fault
       if fragment.time is some(time) { @check_clock(name, fragment.state, time, now) }
-      @fleet.record_fragment(name, fragment, now)
+      @record_fragment(name, fragment, now)
     }
     :no_answer(source, reason) => @troubles[source] = reason
     :command(line) => @obey(line, now)
   }
-
-  @agreed_limits.retain((name, limit) => @fleet.is_loading_within(name, limit))
 }
 
 spec fn is_news(made: Moment, known: Moment?, now: Moment) -> Bool {
@@ -353,20 +352,29 @@ fn Keeper.record_report(edit self, name: Str, report: Report, now: Moment) {
   // To believe that a barge is in the channel errs on the safe side, whatever its clock says.
   if @fleet.is_backdated_entry(name, state, time, now) {
     @troubles.swap_remove(:barge(name))
-    return @fleet.record_fragment(name, Fragment { state, load_t, draft_m }, now)
+    return @record_fragment(name, Fragment { state, load_t, draft_m }, now)
   }
 
   acknowledged = @fleet.record(name, report, now) catch _ {
     @troubles[:barge(name)] = "its report is dated in the future"
     if state.makes is not none {
-      @fleet.record_fragment(name, Fragment { state, load_t, draft_m }, now)
+      @record_fragment(name, Fragment { state, load_t, draft_m }, now)
     }
 
     return
   }
 
+  if @agreed_limits.get(name) is some(limit) and not @fleet.is_loading_within(name, limit) {
+    @agreed_limits.swap_remove(name)
+  }
+
   @troubles.swap_remove(:barge(name))
   if acknowledged is some(number) { @acknowledge(name, number) }
+}
+
+fn Keeper.record_fragment(edit self, name: Str, fragment: Fragment, now: Moment) {
+  @fleet.record_fragment(name, fragment, now)
+  @agreed_limits.swap_remove(name)
 }
 
 fn Keeper.check_clock(edit self, name: Str, state: Phase, time: Moment, now: Moment) {
@@ -416,7 +424,11 @@ fn Keeper.acknowledge(edit self, name: Str, number: Int) {
   if not @is_barge(name) { return @lines.push(wording.no_such_barge(name)) }
   receipt = @notes.acknowledge(name, number)
   if receipt == :accepted and @notes.outbound_limit(name) is some(limit) {
-    @agreed_limits[name] = limit
+    if @fleet.is_loading_within(name, limit) {
+      @agreed_limits[name] = limit
+    } else {
+      @agreed_limits.swap_remove(name)
+    }
   }
 
   @lines.push(wording.receipt_line(name, number, receipt, @notes.notices.get(name)))

@@ -50,7 +50,8 @@ pub spec fn clears_the_bar(
     unchecked
   }
 
-  floats_throughout(barge, report, max(crossing.load_t, aboard), crossing, 0, facts)
+  crossing.leave_by + barge.passage_min <= crossing.end
+    and floats_throughout(barge, report, max(crossing.load_t, aboard), crossing, 0, facts)
 }
 
 spec fn floats_throughout(
@@ -63,13 +64,11 @@ spec fn floats_throughout(
 ) -> Bool {
   (first, last) = (crossing.start - facts.tides.first, crossing.end - facts.tides.first)
   spare = facts.harbour.bar_depth_m.units - facts.harbour.margin_m.units - reserve_mm
-  crossing.leave_by + barge.passage_min <= crossing.end
-    and 0 <= first <= last < facts.tides.heights.size
-    and every _, residual in facts.gauges.latest {
-      every i in first..=last {
-        floats(barge, report, load, spare + facts.tides.heights[i].units + residual.height.units)
-      }
+  0 <= first <= last < facts.tides.heights.size and every _, residual in facts.gauges.latest {
+    every i in first..=last {
+      floats(barge, report, load, spare + facts.tides.heights[i].units + residual.height.units)
     }
+  }
 }
 
 // With that load the barge draws less than `depth_mm`, both by its build and by its measured draft.
@@ -91,7 +90,7 @@ pub spec fn sets_workable_limits(before: Book, after: Book, facts: Situation) ->
   }
 }
 
-spec fn can_be_obeyed(name: Str, advice: Advice, facts: Situation) -> Bool {
+pub spec fn can_be_obeyed(name: Str, advice: Advice, facts: Situation) -> Bool {
   limit = advice.crossing.load_t
   match advice.action {
     :keep_loading => may_load_for(name, advice.crossing, facts)
