@@ -112,6 +112,21 @@ pub fn Situation.is_blocked(self, name: Str, span: Span, clearances: [Clearance]
 pub fn Situation.time_in_channel(self, barge: Barge, clearances: [Clearance]) -> Span? {
   claim (result is not none) == (@fleet.sightings.get(barge.name)?.is_in_channel() == true)
   claim if result is some(span) { span.start <= @minute() < span.end }
+  claim if result is some(span)
+      and @fleet.sightings.get(barge.name) is some(seen)
+      and seen.time_in_channel(barge, @now) is some(passages) {
+    span.start == passages.start
+      and span.end
+        == if clearances.last_where(each => each.barge == barge.name) is some(told)
+            and told.direction == seen.report.state.makes
+            and told.leave_by is some(leave_by)
+            and seen.since.seconds() < 60 * leave_by
+            and @now.seconds() < 60 * told.span.end {
+              min(passages.end, told.span.end)
+            } else {
+              passages.end
+            }
+  }
 
   sighting = try @fleet.sightings.get(barge.name)
   renewed = try sighting.time_in_channel(barge, @now)
