@@ -168,8 +168,35 @@ def test_extending_until_the_ebb(harbour):
         keeper.wait_for_board(lambda board: last in board)
 
 
+class HarbourWithSlowClocks(Harbour):
+    def answer(self, kind, name):
+        answer = super().answer(kind, name)
+        if answer.get("state") == "inbound":
+            answer["time"] = timestamp(time.time() - 300)
+        return answer
+
+
+def test_many_barges_loading_and_clocks_set_back(harbour):
+    folder = pathlib.Path("clocks")
+    kinds = [("loading", 600), ("queued", 0), ("at_sea", 0), ("at_sea", 0)]
+    harbour.barges = {f"B{n}": kinds[n % 4] for n in range(100)}
+    harbour.write_files(folder, table_days=3650)
+    with Keeper(folder) as keeper:
+        for _ in range(25):
+            name, number = keeper.wait_for(r"Z (B\d+) #(\d+) ").groups()
+            keeper.type(f"ack {name} {number}")
+        keeper.wait_for(f"{name} .*acknowledged? #{number}")
+
+        for name, (state, _) in harbour.barges.items():
+            if state == "at_sea":
+                harbour.barges[name] = ("inbound", 0)
+        keeper.wait_for_board(lambda board: board.count("its clock has gone back") == 50)
+        assert "LEAVE NOW" not in keeper.board.read_text()
+
+
 test_a_falling_tide(Harbour(int(os.environ["PORT"])))
 test_a_large_site(Harbour(int(os.environ["PORT"]) + 1))
 test_output_that_nobody_reads(Harbour(int(os.environ["PORT"]) + 2))
 test_a_stop_while_nobody_reads(Harbour(int(os.environ["PORT"]) + 3))
 test_extending_until_the_ebb(Harbour(int(os.environ["PORT"]) + 4))
+test_many_barges_loading_and_clocks_set_back(HarbourWithSlowClocks(int(os.environ["PORT"]) + 5))
