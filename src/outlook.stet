@@ -110,7 +110,7 @@ fn Play.run_until(edit self, end: Minute) {
     if ready >= end { continue }
 
     state: Phase = if place == :bar { :outside } else { :loading }
-    time = units.moment_of(ready)
+    time = max(units.moment_of(ready), @facts.now)
     @depart(barge, Report { time, state, load_t: 0, draft_m: barge.empty_draft_m }, time, none)
   }
 }

@@ -182,6 +182,17 @@ test "however long the dredger has been stopped, no loading in the plan outruns 
   }
 }
 
+test "a queued barge isn't loaded in the part of this minute that has gone" {
+  barges: [(Str, Phase, Int); 3] = [
+    ("Alder", :loading, 994),
+    ("Birch", :loading, 1000),
+    ("Cedar", :queued, 0),
+  ]
+  outlook = plan(samples.daily_tide(), barges, stoppage: 4s)
+  expect outlook.loadings[0]
+    == Loading { barge: "Cedar", span: Span { start: 0, end: 60 }, up_to_t: 999 }
+}
+
 test "the plan never loads a barge before it could be back, however late it is" (
   states: [Phase; 3],
   minutes_in_state: u8,
