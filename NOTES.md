@@ -1,7 +1,7 @@
 # Notes
 
 ## Open questions about the spec
-- **Should an extension put back a barge that's booked right behind?** It doesn't, as no barge takes another's booking. Waiting barges are booked end to end, so `extend` is refused whenever one is next in line, and the advice has to lapse as before.
+- **Does "another state" end an acknowledged limit even while its LEAVE NOW stands?** It does, and any state but `loading` counts as another. So a barge that acknowledges while `loaded`, and then reports `loading`, is supposed to be loading at the full rate. That errs on the deep side, and may cost it the notice.
 
 ## What must always hold
 1. No barge is advised to cross unless the predicted depth exceeds its draft plus the margin for the whole passage. Advice that stops meeting that, or whose time to set off has passed, is withdrawn.
@@ -36,10 +36,11 @@
 - A booking that still holds is changed only for a gain of over 3%. Slow loading counts against it only once it's due.
 - The reserve is given up if there's no crossing with it, or for a gain of 25%, such as catching a tide. That's only to carry what's aboard, or is supposed to be, so such a barge is told to wait. A "keep loading" that already stands isn't withdrawn when the water drops by less than the reserve.
 - A barge that reports `loading` is taken to have gone on loading at the full rate since that report. But once its skipper acknowledges a limit, in any outbound advice, loading is taken to stop there, even after that notice is replaced or withdrawn. A later notice with a higher limit raises that figure at once, and a lower one counts when it's acknowledged. A measured draft always counts.
-- That figure ends with a restart, or a report of a greater load or of any state but `loading`, even while an acknowledged "leave now" stands. A limit that's acknowledged while the latest report is such a one sets no figure, and nor does acknowledging a notice for a second time.
+- That figure ends with a restart, or a report of a greater load or of any state but `loading`. A limit that's acknowledged while the latest report is such a one sets no figure, and nor does acknowledging a notice for a second time.
 - A barge that has stopped at its limit, and is then given a higher one, is booked with the time to load the rest. If its report is several minutes old, the higher figure can then bring that booking forward.
 - A barge that has gone over its limit, or even its capacity, is sent with what it has aboard, if there's water for that.
 - Advice lapses when its time to set off runs out, and can't be extended from that moment on. That skipper gets no more until the withdrawal is acknowledged.
+- An extension puts nobody back. Waiting barges are booked end to end, so `extend` is refused whenever one is next in line.
 - An `extend` is judged by what was heard before it. News that arrives just behind it can withdraw the new notice at once, and the barge then keeps the longer time in the channel.
 - MINUTES may be written as `05` or `+5`. An unknown barge is answered as such, whatever MINUTES is.
 - A barge that was told to leave keeps its time in the channel, even if the advice is withdrawn or was never acknowledged. It gets as long again, extensions included, each time that runs out, until it's declared clear, or a report accounts for it: one that shows it has set off, or is dated at least a minute after its time to set off ran out. If it reports that it stayed, the next is sent once its booking ends, even if its skipper hasn't acknowledged the withdrawal.

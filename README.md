@@ -24,6 +24,11 @@ If its output isn't read for five seconds, the board says HELD UP in place of an
 
 It exits with 0 after a signal, 1 if it can't write its state or its output, and 2 if it can't start.
 
+## Loading limits
+Every new KEEP LOADING leaves the whole reserve. A barge that has more aboard than that allows, or may have, is told to wait, and crosses if it still has its margin.
+
+Between reports, a barge that's `loading` is supposed to fill at the dredger's full rate. Once its skipper acknowledges a limit, in any outbound advice, it's taken to stop there, even after that notice is replaced or withdrawn. A higher limit counts at once, and a lower one when it's acknowledged. A report of a greater load or another state ends this, and so does a restart. A measured draft always counts.
+
 ## Giving a skipper more time
 `extend BARGE MINUTES` replaces the barge's standing LEAVE NOW with one whose two times are each 1 to 30 minutes later. Its direction and load limit stay the same. The new notice is acknowledged, repeated and lapses like any other, and can be extended again.
 
@@ -90,16 +95,29 @@ Either can send a barge aground. A second gauge that works prevents that, and a 
 
 **A barge whose answer is faulty** is warned of. If the answer is JSON, and its `state` is `outbound` or `inbound`, the barge is in the channel, whatever else is wrong or missing. That counts as of the answer's own time if that's sound, and else as of the present, and acknowledges nothing. Only a sound report, or `clear`, takes the barge out again. Any other faulty answer, or silence, leaves a barge where it was. That includes an answer that has a bare `NaN`, as Python writes, or is cut short, or comes with an HTTP error status, even if it says `inbound`. Another barge could then be sent to meet it.
 
+**A barge whose clock goes back** is still seen to enter the channel. An answer of `outbound` or `inbound`, sound or faulty, that's dated before its known report counts as of the present, acknowledges nothing, and brings a warning about its clock. It's ignored if the known report has that same state, and so is every other earlier-dated answer. So the barge may keep others out until its clock has caught up.
+
+**A barge that's overdue** keeps others out for one passage after another. One that was told to leave, and reported setting off in time, isn't overdue before its time to be across. Until then it costs nobody a later booking, and warnings about it look no further.
+
 **A barge whose radio is dead** keeps others out for as long as it may be in the channel. An operator who can see that it isn't types `clear BARGE`. That's accepted only if the barge is keeping others out, its latest report is stale, and any time that it was told to be across by has come. The barge then keeps nobody out, even after a restart. Its old report changes nothing if it's polled again, and a later-dated one counts as usual. It still gets no advice while its report is stale, and still owes any acknowledgement.
 
 `clear` is no help if the source keeps repeating `outbound` or `inbound` with no sound time. Each repeat counts as of the present, so the report is never stale, and one that comes after a `clear` undoes it. Mend or stop the source, or take the barge out of the site file.
+
+## Other limits
+- An answer that isn't UTF-8, even in a field that the keeper doesn't use, isn't JSON. It's warned of, but leaves its barge where it was, even if it says `inbound`.
+- The record has no checksum. One that has lost a field may be accepted, so a closure can vanish without a word.
+- An extension that isn't used still holds the channel. A barge that's reported across early keeps the rest of its time, and `clear` is refused.
+- Ctrl-D, or any other end of standard input, ends the commands without a word. The keeper goes on advising, but takes no `close` or `ack` until it's restarted.
+- Closures go by the keeper's clock. Setting that back to before a closure began lifts it, with no warning, and a LEAVE NOW may follow.
+- A keeper that's suspended, as by Ctrl-Z, leaves its last board up, LEAVE NOW included, until it's resumed.
 
 ## What's proved
 The keeper revises its advice after each batch of news, and on the minute. The rules on advice hold after each revision, whatever it has heard. A *booking* is the time in the channel that a KEEP LOADING, WAIT or LEAVE NOW sets aside for a barge, from its earliest start to its latest finish. Most of the claims are in src/rules.stet and src/keeper.stet.
 
 **Water and load**
 - At every minute of a booking, there's more water than the barge's draft plus the margin. The water is the bar's depth plus the table, corrected by the gauge that's lowest against it.
-- That draft is the deeper of what the site file and the measured draft give at the load limit, or at what the dredger can have put aboard by now, if that's more. A skipper who has acknowledged a standing LEAVE NOW is taken to have stopped at its limit, unless the latest report shows more.
+- That draft is the deeper of what the site file and the measured draft give at the load limit, or at what the dredger can have put aboard by now, if that's more. Loading is taken to stop at an acknowledged limit, which is set, raised and ended just as "Loading limits" says.
+- Every new KEEP LOADING leaves the whole reserve at its limit, throughout its booking. One that already stands is only proved to keep the margin.
 - No barge is told to load beyond its capacity, or to leave with a limit below the load that it has reported by then.
 
 **The channel**
@@ -128,7 +146,7 @@ The keeper revises its advice after each batch of news, and on the minute. The r
 
 **Readings and reports**
 - Each source's latest reading or report is kept under its own name. "Latest" goes by the time in the answer, and not by when it arrived. One that's dated over a minute ahead is left out, and so is a reading that's too high or outside the table.
-- A barge's word that it's in the channel is kept even if it's dated ahead, or is all that was read of its answer. But it's ignored if it's dated before the report that's known. **So a barge whose clock is set back can enter the channel unseen,** with no warning until the known report goes stale.
+- A barge whose answer puts it in the channel is taken to be there, whatever that answer's date, and even if nothing else was read of it. Such an answer is only ignored if a later report has the same state, in which case a `clear` still stands.
 - A reading that repeats its gauge's level never raises the correction. A gauge becomes stuck, and stops being so, just as described above.
 
 **Restarts and the plan**
@@ -138,11 +156,11 @@ The keeper revises its advice after each batch of news, and on the minute. The r
 
 The proofs stop at what the keeper is told. They don't cover a wrong table, reading or report, a lost answer, or a surge that grows during a passage. Nor do they cover the water under a barge that's late, or what a barge does without reporting it, such as loading past an acknowledged limit, or setting off late or unadvised. They don't show that the keeper never crashes.
 
-They also don't show that safe advice is left standing. REVIEWS.md has a case in which a barge that's on time costs the next one its booking.
+They also don't show that safe advice is left standing.
 
 ## What's only tested
-- That advice is given at all, and is good: the choice of load and time, the order in which barges choose, that a window is only said to have closed when the water is short, and that the channel is only said to be closed for a booking that a closure overlaps, or when one gets another hour.
-- That the plan is a fair forecast: which loadings it has, that the dredger can keep up with them, and that its crossings overlap neither each other nor a closure.
+- That advice is given at all, and is good: the choice of load and time, the order in which barges choose, that a window is only said to have closed when the water is short, that a barge that's on time costs nobody a later booking, and that the channel is only said to be closed for a booking that a closure overlaps, or when one gets another hour.
+- That the plan is a fair forecast: which loadings it has, that the dredger can keep up with them, even after a stoppage, the order in which its crossings take the channel, and that its crossings overlap neither each other nor a closure.
 - Reading the site file, the table and the answers, including their rounding and what's salvaged from a faulty one, and which source each URL's answer is put down to. A reading between two minutes is proved to be compared with a height between theirs, but which height is only tested.
 - Reading a typed `close`: which times it means, and that a sound one is accepted.
 - That an `extend` is granted whenever the rules allow it, and that a refusal gives the right reason.
@@ -151,7 +169,7 @@ They also don't show that safe advice is left standing. REVIEWS.md has a case in
 - The board, with its windows, and that it's taken down when the keeper stops or is held up.
 - Polling, passing every event on, revising on the minute, signals, and the file that carries the record over a kill or a power cut.
 
-Among the tests are two-day trials in a simulated harbour, whose skippers do what's printed, some with a barge that's late, slow or silent. Generated tests play events in any order on a moving tide, with stuck gauges, dead radios, closures and extensions, and check by their own sums the limit and times in the advice that's printed, and all that's left standing. The built program is run with 100 barges, 1,000 closures, 1,000 `extend`s and a ten-year table.
+Among the tests are two-day trials in a simulated harbour, whose skippers do what's printed, some with a barge that's late, slow or silent. Generated tests play events in any order on a moving tide, with stuck gauges, dead radios, clocks that go back, closures and extensions, and check by their own sums the limit and times in the advice that's printed, and all that's left standing. The built program is run with 100 barges, 1,000 closures, 1,000 `extend`s and a ten-year table.
 
 ## What's checked as it runs
 The site file, the table and each source's answer are refused if they're malformed or out of range, apart from a barge's word that it's in the channel. The record is refused if its bookings overlap, or it would use the number of a standing notice or closure again.
