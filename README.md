@@ -146,7 +146,7 @@ The keeper revises its advice after each batch of news, and on the minute. The r
 
 **Readings and reports**
 - Each source's latest reading or report is kept under its own name. "Latest" goes by the time in the answer, and not by when it arrived. One that's dated over a minute ahead is left out, and so is a reading that's too high or outside the table.
-- A barge whose answer puts it in the channel is taken to be there, whatever that answer's date, and even if nothing else was read of it. Such an answer is only ignored if a later report has the same state, in which case a `clear` still stands.
+- A barge whose answer puts it in the channel is taken to be there, whatever that answer's date, and even if nothing else was read of it. Such an answer is only ignored if a later report has the same state.
 - A reading that repeats its gauge's level never raises the correction. A gauge becomes stuck, and stops being so, just as described above.
 
 **Restarts and the plan**
@@ -162,6 +162,7 @@ They also don't show that safe advice is left standing.
 - That advice is given at all, and is good: the choice of load and time, the order in which barges choose, that a window is only said to have closed when the water is short, that a barge that's on time costs nobody a later booking, and that the channel is only said to be closed for a booking that a closure overlaps, or when one gets another hour.
 - That the plan is a fair forecast: which loadings it has, that the dredger can keep up with them, even after a stoppage, the order in which its crossings take the channel, and that its crossings overlap neither each other nor a closure.
 - Reading the site file, the table and the answers, including their rounding and what's salvaged from a faulty one, and which source each URL's answer is put down to. A reading between two minutes is proved to be compared with a height between theirs, but which height is only tested.
+- That an earlier-dated faulty answer with the known state is ignored.
 - Reading a typed `close`: which times it means, and that a sound one is accepted.
 - That an `extend` is granted whenever the rules allow it, and that a refusal gives the right reason.
 - That every new notice has to be acknowledged, and that a typed `ack` acknowledges only the notice that it names.
