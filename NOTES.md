@@ -1,8 +1,5 @@
 # Notes
 
-## Open questions about the spec
-- **Does "another state" end an acknowledged limit even while its LEAVE NOW stands?** It does, and any state but `loading` counts as another. So a barge that acknowledges while `loaded`, and then reports `loading`, is supposed to be loading at the full rate. That errs on the deep side, and may cost it the notice.
-
 ## What must always hold
 1. No barge is advised to cross unless the predicted depth exceeds its draft plus the margin for the whole passage. Advice that stops meeting that, or whose time to set off has passed, is withdrawn.
 2. No two barges are advised to be in the channel at once. None is told to leave while another is reported there, or was told to leave and isn't accounted for, unless the operator has since declared that barge clear.
@@ -36,7 +33,7 @@
 - A booking that still holds is changed only for a gain of over 3%. Slow loading counts against it only once it's due.
 - The reserve is given up if there's no crossing with it, or for a gain of 25%, such as catching a tide. That's only to carry what's aboard, or is supposed to be, so such a barge is told to wait. A "keep loading" that already stands isn't withdrawn when the water drops by less than the reserve.
 - A barge that reports `loading` is taken to have gone on loading at the full rate since that report. But once its skipper acknowledges a limit, in any outbound advice, loading is taken to stop there, even after that notice is replaced or withdrawn. A later notice with a higher limit raises that figure at once, and a lower one counts when it's acknowledged. A measured draft always counts.
-- That figure ends with a restart, or a report of a greater load or of any state but `loading`. A limit that's acknowledged while the latest report is such a one sets no figure, and nor does acknowledging a notice for a second time.
+- That figure ends with a restart, or a report of a greater load or of any state but `loading`, even while its "leave now" stands. A limit that's acknowledged while the latest report is such a one sets no figure, and nor does acknowledging a notice for a second time.
 - A barge that has stopped at its limit, and is then given a higher one, is booked with the time to load the rest. If its report is several minutes old, the higher figure can then bring that booking forward.
 - A barge that has gone over its limit, or even its capacity, is sent with what it has aboard, if there's water for that.
 - Advice lapses when its time to set off runs out, and can't be extended from that moment on. That skipper gets no more until the withdrawal is acknowledged.
