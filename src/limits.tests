@@ -156,6 +156,19 @@ test "a limit outlasts its notice, but not a greater load, another state or a re
   expect morning.has_no_crossing_by("09:06") == upset.ends_the_limit
 }
 
+test "a limit that's acknowledged while the barge is loaded doesn't count once it's loading again" {
+  var morning = alone(samples.flat_tide(2.15))
+  morning.hear_report("A", :loaded, 799)
+  expect morning.poll()[0].starts_with("A #1 LEAVE NOW outbound with at most 799 t")
+  expect morning.enter("ack A 1").is_empty()
+  morning.hear_report("A", :loading, 799)
+  expect morning.poll().is_empty() and morning.wait_until("09:01").is_empty()
+  expect morning.wait_until("09:02") == [
+    "A #2 WITHDRAWN: #1, as its window has closed. Don't load or set off.",
+    "A #3 WAIT, and load no more: there's no crossing to be had in the next 24 hours.",
+  ]
+}
+
 test "a higher limit counts before it's acknowledged" {
   var morning = with_a_loading()
   expect morning.measure(2.3)[0].starts_with("A #2 KEEP LOADING up to 874 t")

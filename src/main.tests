@@ -156,6 +156,18 @@ test "while the gauge is down or talks nonsense there's no advice, and then ther
   })
 }
 
+test "before any gauge has answered, the board says so, and commands are answered" {
+  in_harbour(() => {
+    set_peer("bar", :down)
+    process = start_command(arguments)
+    process.type_text("ack Alder 1\nextend Z ten\n")
+    expect soon_says(process, "Z Alder has no standing notice, so #1 is ignored.\n")
+    expect soon_says(process, "Z There's no barge named Z.\n", 1s)
+    expect read_file("state/board.txt") is some(board)
+      and board.lines()[1] == "No gauge has been read, so the table is uncorrected."
+  })
+}
+
 test "advice lapses on time when every source is silent" {
   in_harbour(() => {
     process = start_command(arguments)
@@ -181,6 +193,29 @@ test "a site file with a mistake in it is refused" {
   )
   in_harbour(() => {
     write_file("site.json", site_json().replace(right, wrong))
+    run = run_command(arguments)
+    expect run.exit_code == 2 and run.stderr.contains(complaint) and run.stdout == ""
+  })
+}
+
+test "a site that the keeper couldn't work is refused" {
+  barge = `{"name": "A", "url": "http://barge.example/A", "capacity_t": 1000, "empty_draft_m": 1, `
+    + `"full_draft_m": 3, "passage_min": 20, "at_sea_min": 60}`
+  bar = `{"name": "bar", "url": "http://gauge.example/bar"}`
+  namesake = `{"name": "bar", "url": "http://gauge.example/quay"}`
+  (rate, gauges, more, complaint): (Int, Text, Str, Str) = each(
+    (1000, copy bar, `, "poll_s": 600`, "poll_s must be above 0 and below stale_after_s"),
+    (1000, copy "", "", "needs a gauge and a barge"),
+    (1000, "{bar}, {namesake}", "", "two gauges have the same name"),
+    (0, copy bar, "", "loading_t_per_hour must be above 0"),
+  )
+  in_harbour(() => {
+    write_file(
+      "site.json",
+      `{"bar_depth_m": 1, "margin_m": 0.5, "loading_t_per_hour": `
+        + "{rate}, \"gauges\": [{gauges}], \"barges\": [{barge}]{more}}",
+    )
+    write_file("tides.csv", "time,height_m\n2027-03-01T09:00:00Z,3\n2027-03-01T10:00:00Z,3\n")
     run = run_command(arguments)
     expect run.exit_code == 2 and run.stderr.contains(complaint) and run.stdout == ""
   })
@@ -378,6 +413,19 @@ test "a barge that's inbound with a null draft keeps others out until it sends a
     expect not is_sent(process, "Alder", 10m)
     Peers.answers["birch"] = `"state":"queued","load_t":0,"draft_m":1`
     expect is_sent(process, "Alder", 1m)
+  })
+}
+
+test "a barge that has only ever said that it's inbound is taken to be there, and empty" {
+  in_harbour(() => {
+    Peers.answers["birch"] = `{"state": "inbound"}`
+    expect soon_says(
+      start_command(arguments),
+      "Z Alder #1 WAIT, and expect to cross outbound at 09:20 with at most 1000 t.\n",
+    )
+    wait(1s)
+    expect read_file("state/board.txt") is some(board)
+      and board.words().list().join(" ").contains("Birch inbound 0 t 1.000 m")
   })
 }
 

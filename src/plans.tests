@@ -1,6 +1,8 @@
 // The plan on the board, from 09:00 on 2027-03-01.
+import ./gauges { Reading }
 import ./mornings { Morning }
 import ./samples
+import ./units { Metres }
 
 // Returns the board's loadings, crossings and gaps, in order.
 fn Morning.plan(edit self) -> List<Text> {
@@ -56,4 +58,23 @@ test "a barge that's back at the bar isn't kept behind those that have yet to lo
   expect plan.any(line => line.starts_with("13:00-13:40  A loads"))
   three = plan.find_where(line => line >= "15:00") else panic("the plan covers a day")
   expect not plan[..three].any(line => line.contains("NO BARGE"))
+}
+
+test "a shortage with no end is announced, and so is its passing" {
+  var morning = Morning(samples.flat_tide(3), ["A", "B", "C"])
+  _ = morning.report("A", :loading)
+  for (level_mm, announced) in [
+    (3000, ""),
+    (400, "PLAN: the dredger will be without a barge from 09:00 on."),
+    (3000, "PLAN: no long wait for a barge lies ahead."),
+  ] {
+    _ = morning.hear(:reading("bar", Reading {
+      time: morning.now(),
+      level_m: Metres.units(level_mm),
+    }))
+
+    _ = morning.revise()
+    _ = morning.board()
+    expect morning.subject.take_lines().join("\n") == announced
+  }
 }
