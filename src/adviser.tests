@@ -1,50 +1,18 @@
-import ./book { Content }
-import ./closures { Closures }
-import ./fleet { Fleet, Phase, Report }
-import ./gauges { Gauges, Reading }
+import ./desks { Desk }
+import ./fleet { Phase, Report }
 import ./samples
-import ./site { Site }
-import ./tide { Table }
-import ./units { Metres, Minute }
+import ./units { Metres }
 
-// A harbour whose table says that the tide stands at 3 m, enough for a full barge by 0.5 m.
-type Desk {
-  harbour: Site = samples.harbour(),
-  tides: Table = samples.flat_tide(3),
-  gauges: Gauges = Gauges.new(),
-  fleet: Fleet = Fleet.new(),
-  closures: Closures = Closures.new(),
-  notes: Book = Book.new(),
-  minute: Minute = 0,
-}
-
-fn Desk.now(self) -> Moment { units.moment_of(@minute) }
-
-fn Desk.think(edit self) {
-  facts = Situation {
-    harbour: @harbour,
-    tides: @tides,
-    gauges: @gauges,
-    fleet: @fleet,
-    closures: @closures,
-    agreed_limits: Map(),
-    now: @now(),
-  }
-
-  _ = revise(edit @notes, facts, is_closure_renewed: false)
-}
+fn Desk.skip_to(edit self, minute: Minute) { @now = units.moment_of(minute) }
 
 fn Desk.measure(edit self, level: Metres) {
-  for name in ["bar", "quay"] {
-    @gauges.record(name, Reading { time: @now(), level_m: level }, @harbour, @tides, @now())
-  }
-
+  @note_level(level)
   @think()
 }
 
 fn Desk.sight(edit self, name: Str, state: Phase, load_t: Int) {
-  report = Report { time: @now(), state, load_t, draft_m: 1 + samples.barge(name).sinkage(load_t) }
-  _ = @fleet.record(name, report, @now())
+  draft_m = 1 + samples.barge(name).sinkage(load_t)
+  @note_report(name, Report { time: @now, state, load_t, draft_m })
   @think()
 }
 
@@ -73,7 +41,7 @@ fn loading() -> Desk {
 
 test "a barge is told to load, and then to leave, and its advice ends once it's under way" {
   var desk = loading()
-  desk.minute = 60
+  desk.skip_to(60)
   desk.sight("Alder", :loading, 1000)
   desk.measure(3)
   expect desk.says("Alder") == "leave_now 1000 t at 60"
@@ -102,7 +70,7 @@ test "a barge that has reached its limit is told to wait for its turn" {
 test "a stopped dredger puts a departure off when it's due, and no sooner" {
   var desk = loading()
   for (minute, advice) in [(59, "keep_loading 1000 t at 60"), (60, "keep_loading 1000 t at 90")] {
-    desk.minute = minute
+    desk.skip_to(minute)
     desk.sight("Alder", :loading, 500)
     desk.measure(3)
     expect desk.says("Alder") == advice
@@ -124,20 +92,20 @@ test "advice to leave is withdrawn when the window closes" {
 
 test "stale gauges stop new advice, but not withdrawals" {
   var desk = loading()
-  desk.minute = 11
+  desk.skip_to(11)
   desk.sight("Birch", :outside, 0)
   expect desk.says("Birch") == "nothing" and desk.says("Alder") == "keep_loading 1000 t at 60"
-  desk.minute = 60
+  desk.skip_to(60)
   desk.sight("Alder", :loaded, 1000)
   expect desk.says("Alder") == "keep_loading 1000 t at 60"
-  desk.minute = 65
+  desk.skip_to(65)
   desk.think()
   expect desk.says("Alder") == "withdrawn: missed"
 }
 
 test "a barge whose report is stale gets no new advice" {
   var desk = loading()
-  desk.minute = 60
+  desk.skip_to(60)
   desk.measure(3)
   expect desk.says("Alder") == "keep_loading 1000 t at 60"
 }
@@ -145,7 +113,7 @@ test "a barge whose report is stale gets no new advice" {
 test "a barge isn't told to leave until its skipper has acknowledged" {
   var desk = loading()
   desk.measure(2)
-  desk.minute = 46
+  desk.skip_to(46)
   desk.sight("Alder", :loaded, 724)
   desk.measure(2)
   expect desk.says("Alder") == "wait 724 t at 44"
@@ -157,7 +125,7 @@ test "a skipper who misses a departure has to answer before getting another" {
   var desk = Desk {}
   desk.measure(3)
   desk.sight("Alder", :loaded, 1000)
-  desk.minute = 5
+  desk.skip_to(5)
   desk.think()
   expect desk.says("Alder") == "withdrawn: missed"
   desk.confirm("Alder")
@@ -199,7 +167,7 @@ test "a barge that overshot its limit, and has the water, is told to leave with 
   var desk = loading()
   desk.measure(2)
   expect desk.says("Alder") == "keep_loading 724 t at 44"
-  desk.minute = 45
+  desk.skip_to(45)
   desk.sight("Alder", :loaded, 740)
   desk.sight("Birch", :outside, 0)
   desk.measure(2)

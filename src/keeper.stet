@@ -8,9 +8,10 @@ import ./closures { Closure, Closures }
 import ./extension
 import ./fleet { Fleet, Fragment, Phase, Report, Sighting }
 import ./gauges { Gauges, Reading, Run }
+import ./knowledge { Knowledge }
 import ./outlook
 import ./rules
-import ./site { Site, Tonnes }
+import ./site { Site }
 import ./situation { Situation }
 import ./tide { Table }
 import ./units { Minute }
@@ -47,18 +48,11 @@ pub Record is Json { is_saved = true }
 pub fn Record.new() -> Record { Record { notes: Book.new(), fleet: Fleet.new() } }
 
 pub type Keeper {
-  harbour: Site,
-  tides: Table,
-  gauges: Gauges,
-  fleet: Fleet,
-  closures: Closures,
-  notes: Book,
+  pub readonly known: Knowledge,
+  pub readonly notes: Book,
   // When a closure will next get another hour, as of the last revision. No booking outlasts a
   // restart, so this isn't saved.
   next_renewal: Minute? = none,
-  // The load at which each barge's loading is taken to stop, since its skipper acknowledged a
-  // limit. A restart ends that trust, so this isn't saved.
-  agreed_limits: Map<Text, Tonnes> = Map(),
   // When each barge's notice was last printed.
   told_at: Map<Text, Moment> = Map(),
   // Why each source's last answer was of no use, if it wasn't.
@@ -71,16 +65,16 @@ pub type Keeper {
   lines: List<Text> = [],
 }
   // No advice stands until every gauge has been read, so a rule about the readings covers them all.
-  claim (every gauge in @harbour.gauges { @gauges.latest.has(gauge.name) })
+  claim (every gauge in @known.harbour.gauges { @known.gauges.latest.has(gauge.name) })
     or every _, notice in @notes.notices { notice.content is :withdrawal(_) }
-  claim every name, limit in @agreed_limits { @fleet.is_loading_within(name, limit) }
+  claim every name, limit in @known.agreed_limits { @known.fleet.is_loading_within(name, limit) }
   claim every method {
-    identical(@harbour, old @harbour) and identical(@tides, old @tides)
+    identical(@known.harbour, old @known.harbour) and identical(@known.tides, old @known.tides)
   }
   claim every method { book.revives_nothing(old @notes, @notes) }
   claim every method except [think] { @next_renewal == old @next_renewal }
   claim every method except [think, handle, obey, record_report, record_fragment, acknowledge] {
-    identical(@agreed_limits, old @agreed_limits)
+    identical(@known.agreed_limits, old @known.agreed_limits)
   }
   claim every method except [think, handle, obey, extend] {
     rules.says_the_same(old @notes, @notes)
@@ -89,7 +83,7 @@ pub type Keeper {
     @notes.clearances == old @notes.clearances
   }
   claim every method except [think, handle, obey, close_channel, end_closure] {
-    identical(@closures, old @closures)
+    identical(@known.closures, old @known.closures)
   }
 
 // Nobody was watching the tide since the record was saved, so any advice in it is withdrawn.
@@ -102,11 +96,13 @@ pub fn Keeper.start(take harbour: Site, take tides: Table, record: Record, now: 
 
   // It still knows who may be in the channel and which gauges may be stuck, but has yet to read
   // any.
-  claim result.notes.clearances == record.notes.clearances and identical(result.fleet, record.fleet)
-  claim identical(result.gauges.runs, record.gauge_runs) and result.gauges.latest.is_empty()
-  claim identical(result.harbour, old harbour) and identical(result.tides, old tides)
+  claim result.notes.clearances == record.notes.clearances
+    and identical(result.known.fleet, record.fleet)
+  claim identical(result.known.gauges.runs, record.gauge_runs)
+    and result.known.gauges.latest.is_empty()
+  claim identical(result.known.harbour, old harbour) and identical(result.known.tides, old tides)
 
-  claim identical(result.closures, record.closures) and result.agreed_limits.is_empty()
+  claim identical(result.known.closures, record.closures) and result.known.agreed_limits.is_empty()
 
   // A restart lets no skipper off an acknowledgement.
   claim every name: Text {
@@ -117,24 +113,23 @@ pub fn Keeper.start(take harbour: Site, take tides: Table, record: Record, now: 
   notes.withdraw_all(:restarted)
   withdrawals = notes.notices_from(record.notes.next_number)
 
-  var keeper = Keeper {
-    harbour,
-    tides,
-    gauges: Gauges(record.gauge_runs),
-    fleet: record.fleet,
-    closures: record.closures,
-    notes,
-  }
-
+  known = Knowledge(harbour, tides, Gauges(record.gauge_runs), record.fleet, record.closures)
+  var keeper = Keeper { known, notes }
   keeper.tell(withdrawals, now)
   keeper
 }
 
 pub fn Keeper.record(self) -> Record {
-  claim identical(result.notes, @notes) and identical(result.fleet, @fleet)
-  claim identical(result.gauge_runs, @gauges.runs) and identical(result.closures, @closures)
+  claim identical(result.notes, @notes) and identical(result.fleet, @known.fleet)
+  claim identical(result.gauge_runs, @known.gauges.runs)
+    and identical(result.closures, @known.closures)
 
-  Record { notes: @notes, fleet: @fleet, gauge_runs: @gauges.runs, closures: @closures }
+  Record {
+    notes: @notes,
+    fleet: @known.fleet,
+    gauge_runs: @known.gauges.runs,
+    closures: @known.closures,
+  }
 }
 
 // Takes in one event. What follows from it is left to `think`, which can do so for many at once.
@@ -142,22 +137,29 @@ pub fn Keeper.handle(edit self, event: Event, now: Moment) {
   // What's known of a source only changes to what that source has just said, or by `clear`.
   claim every name: Text {
     if event is :reading(gauge, reading) and gauge == name {
-      @gauges.has_taken_in(old @gauges, name, reading, @harbour, @tides, now)
+      @known.gauges.has_taken_in(
+        old @known.gauges,
+        name,
+        reading,
+        @known.harbour,
+        @known.tides,
+        now,
+      )
     } else {
-      @gauges.latest.get(name) == (old @gauges).latest.get(name)
-        and @gauges.runs.get(name) == (old @gauges).runs.get(name)
+      @known.gauges.latest.get(name) == (old @known.gauges).latest.get(name)
+        and @known.gauges.runs.get(name) == (old @known.gauges).runs.get(name)
     }
   }
 
   claim every name: Text {
-    @fleet.sightings.get(name) == (old @fleet).sightings.get(name)
+    @known.fleet.sightings.get(name) == (old @known.fleet).sightings.get(name)
       or (event is :report(barge, report)
         and barge == name
-        and (@knows_report(name, report) or @has_redated(old @fleet, name, report, now)))
+        and (@knows_report(name, report) or @has_redated(old @known.fleet, name, report, now)))
       or (event is :fragment(barge, fragment, _)
         and barge == name
-        and @knows_fragment(old @fleet, name, fragment, now))
-      or ((old self).accepts_clear(event, name, now) and @fleet.sightings.has(name))
+        and @knows_fragment(old @known.fleet, name, fragment, now))
+      or ((old self).accepts_clear(event, name, now) and @known.fleet.sightings.has(name))
   }
 
   // The notices that a revision has left stay until the next, unless one is extended.
@@ -179,8 +181,8 @@ pub fn Keeper.handle(edit self, event: Event, now: Moment) {
 
   // A declaration leaves the barge's report as it was, and lasts until one with another time or
   // state is kept.
-  claim every name, sighting in @fleet.sightings {
-    earlier = (old @fleet).sightings.get(name)
+  claim every name, sighting in @known.fleet.sightings {
+    earlier = (old @known.fleet).sightings.get(name)
     if (old self).accepts_clear(event, name, now) {
       earlier is some(was) and sighting == Sighting { ..was, is_declared_clear: true }
     } else {
@@ -192,54 +194,55 @@ pub fn Keeper.handle(edit self, event: Event, now: Moment) {
   }
 
   // Only `open` with its own number ends a closure, and nothing alters one.
-  claim every number, closure in (old @closures).standing {
+  claim every number, closure in (old @known.closures).standing {
     if is_order_to_open(event, number) {
-      not @closures.standing.has(number)
+      not @known.closures.standing.has(number)
     } else {
-      @closures.standing.get(number) == closure
+      @known.closures.standing.get(number) == closure
     }
   }
 
   // A new closure has a number that has never been used.
-  claim @closures.next_number >= old @closures.next_number
-  claim every number, _ in @closures.standing {
-    (old @closures).standing.has(number)
-      or (event is :command(_) and number == old @closures.next_number)
+  claim @known.closures.next_number >= old @known.closures.next_number
+  claim every number, _ in @known.closures.standing {
+    (old @known.closures).standing.has(number)
+      or (event is :command(_) and number == old @known.closures.next_number)
   }
 
   // An unchanging level never raises the correction.
   claim if event is :reading(name, reading)
-      and (old @gauges).runs.get(name)?.level == reading.level_m
-      and (old @gauges).correction() is some(earlier) {
-    @gauges.correction() is some(correction) and correction <= earlier
+      and (old @known.gauges).runs.get(name)?.level == reading.level_m
+      and (old @known.gauges).correction() is some(earlier) {
+    @known.gauges.correction() is some(correction) and correction <= earlier
   }
 
   // The latest report is taken in, unless it's dated in the future.
   claim if event is :report(name, report)
-      and is_news(report.time, (old @fleet).sightings.get(name)?.report.time, now) {
+      and is_news(report.time, (old @known.fleet).sightings.get(name)?.report.time, now) {
     @knows_report(name, report)
   }
 
   // A barge that says it's in the channel is taken to be there, whatever its clock says, and
   // whatever else is wrong with its answer.
   claim if event is :report(name, report) and report.state is :outbound | :inbound {
-    @fleet.sightings.get(name)?.report.state == report.state
+    @known.fleet.sightings.get(name)?.report.state == report.state
   }
 
   claim if event is :fragment(name, fragment, _) {
-    @fleet.sightings.get(name)?.report.state == fragment.state
+    @known.fleet.sightings.get(name)?.report.state == fragment.state
   }
 
   // Such an answer is only ignored if a later report has that same state.
   claim if event is :report(name, report) and report.state is :outbound | :inbound {
     @knows_report(name, report)
-      or @has_redated(old @fleet, name, report, now)
-      or later_state(old @fleet, name, report.time, now) == report.state
+      or @has_redated(old @known.fleet, name, report, now)
+      or later_state(old @known.fleet, name, report.time, now) == report.state
   }
 
   claim if event is :fragment(name, fragment, _) {
-    @knows_fragment(old @fleet, name, fragment, now)
-      or (fragment.time is some(own) and later_state(old @fleet, name, own, now) == fragment.state)
+    @knows_fragment(old @known.fleet, name, fragment, now)
+      or (fragment.time is some(own)
+        and later_state(old @known.fleet, name, own, now) == fragment.state)
   }
 
   // Only the operator, or the barge's own report with that number, can acknowledge a notice.
@@ -254,10 +257,10 @@ pub fn Keeper.handle(edit self, event: Event, now: Moment) {
   claim every name: Text {
     rules.follows_agreement(
       name,
-      (old @agreed_limits).get(name),
+      (old @known.agreed_limits).get(name),
       old @notes,
       @notes,
-      @situation(now),
+      Situation(@known, now),
     )
   }
 
@@ -279,7 +282,7 @@ spec fn is_news(made: Moment, known: Moment?, now: Moment) -> Bool {
 }
 
 spec fn Keeper.knows_report(self, name: Str, report: Report) -> Bool {
-  @fleet.sightings.get(name)?.report == report
+  @known.fleet.sightings.get(name)?.report == report
 }
 
 // The state in the barge's known report, if that's dated after `time`, and isn't from the future.
@@ -297,7 +300,7 @@ spec fn is_misdated(known: Fleet, name: Str, state: Phase, time: Moment, now: Mo
 spec fn Keeper.has_redated(self, before: Fleet, name: Str, report: Report, now: Moment) -> Bool {
   report.state is :outbound | :inbound
     and is_misdated(before, name, report.state, report.time, now)
-    and @fleet.sightings.get(name)?.report is some(kept)
+    and @known.fleet.sightings.get(name)?.report is some(kept)
     and kept == Report { ..report, time: now, acknowledged: kept.acknowledged }
 }
 
@@ -309,7 +312,7 @@ spec fn Keeper.knows_fragment(
   now: Moment,
 ) -> Bool {
   own = fragment.time else now
-  @fleet.sightings.get(name)?.report is some(kept)
+  @known.fleet.sightings.get(name)?.report is some(kept)
     and kept.state == fragment.state
     and kept.time == if is_misdated(before, name, fragment.state, own, now) { now } else { own }
 }
@@ -318,8 +321,8 @@ spec fn Keeper.accepts_clear(self, event: Event, name: Str, now: Moment) -> Bool
   event is :command(line)
     and line.words().list() is ["clear", named]
     and named == name
-    and @is_barge(name)
-    and rules.may_be_declared_clear(name, @notes, @situation(now))
+    and @known.is_barge(name)
+    and rules.may_be_declared_clear(name, @notes, Situation(@known, now))
 }
 
 // The event is an `extend` that has been carried out, and its notice is among the lines to print.
@@ -327,7 +330,7 @@ spec fn Keeper.has_extended(self, before: Book, event: Event, now: Moment) -> Bo
   event is :command(line)
     and line.words().list() is ["extend", name, digits]
     and digits.to_int() is some(minutes)
-    and rules.is_extension(before, @notes, name, minutes, @situation(now))
+    and rules.is_extension(before, @notes, name, minutes, Situation(@known, now))
     and @notes.notices.get(name) is some(notice)
     and @lines.has(wording.notice_line(name, notice))
 }
@@ -337,7 +340,7 @@ spec fn is_order_to_open(event: Event, number: Int) -> Bool {
 }
 
 fn Keeper.record_reading(edit self, name: Str, reading: Reading, now: Moment) {
-  @gauges.record(name, reading, @harbour, @tides, now) catch fault {
+  @known.gauges.record(name, reading, @known.harbour, @known.tides, now) catch fault {
     @troubles[:gauge(name)] = fault.message
     return
   }
@@ -350,12 +353,12 @@ fn Keeper.record_report(edit self, name: Str, report: Report, now: Moment) {
   @check_clock(name, state, time, now)
 
   // To believe that a barge is in the channel errs on the safe side, whatever its clock says.
-  if @fleet.is_backdated_entry(name, state, time, now) {
+  if @known.fleet.is_backdated_entry(name, state, time, now) {
     @troubles.swap_remove(:barge(name))
     return @record_fragment(name, Fragment { state, load_t, draft_m }, now)
   }
 
-  acknowledged = @fleet.record(name, report, now) catch _ {
+  acknowledged = @known.fleet.record(name, report, now) catch _ {
     @troubles[:barge(name)] = "its report is dated in the future"
     if state.makes is not none {
       @record_fragment(name, Fragment { state, load_t, draft_m }, now)
@@ -364,8 +367,9 @@ fn Keeper.record_report(edit self, name: Str, report: Report, now: Moment) {
     return
   }
 
-  if @agreed_limits.get(name) is some(limit) and not @fleet.is_loading_within(name, limit) {
-    @agreed_limits.swap_remove(name)
+  if @known.agreed_limits.get(name) is some(limit)
+      and not @known.fleet.is_loading_within(name, limit) {
+    @known.agreed_limits.swap_remove(name)
   }
 
   @troubles.swap_remove(:barge(name))
@@ -373,14 +377,14 @@ fn Keeper.record_report(edit self, name: Str, report: Report, now: Moment) {
 }
 
 fn Keeper.record_fragment(edit self, name: Str, fragment: Fragment, now: Moment) {
-  @fleet.record_fragment(name, fragment, now)
-  @agreed_limits.swap_remove(name)
+  @known.fleet.record_fragment(name, fragment, now)
+  @known.agreed_limits.swap_remove(name)
 }
 
 fn Keeper.check_clock(edit self, name: Str, state: Phase, time: Moment, now: Moment) {
-  if @fleet.is_backdated_entry(name, state, time, now) {
+  if @known.fleet.is_backdated_entry(name, state, time, now) {
     @set_back_clocks.add(name)
-  } else if not @fleet.knows_later(name, time, now) {
+  } else if not @known.fleet.knows_later(name, time, now) {
     @set_back_clocks.swap_remove(name)
   }
 }
@@ -402,32 +406,32 @@ fn Keeper.obey(edit self, line: Str, now: Moment) {
 
 fn Keeper.close_channel(edit self, words: [Str], now: Moment) {
   claim if last Closure.parse returned typed {
-    @closures.standing.get(old @closures.next_number) == typed
+    @known.closures.standing.get(old @known.closures.next_number) == typed
   } else {
-    identical(@closures, old @closures)
+    identical(@known.closures, old @known.closures)
   }
 
   closure = Closure.parse(words, units.minute_of(now)) catch fault {
     return @lines.push("The channel can't be closed: {fault.message}.")
   }
 
-  number = @closures.add(closure)
+  number = @known.closures.add(closure)
   @lines.push(wording.closure_line(number, closure))
 }
 
 fn Keeper.end_closure(edit self, number: Int) {
-  if not @closures.end(number) { return @lines.push("There's no closure {number}.") }
+  if not @known.closures.end(number) { return @lines.push("There's no closure {number}.") }
   @lines.push(wording.closure_ended(number))
 }
 
 fn Keeper.acknowledge(edit self, name: Str, number: Int) {
-  if not @is_barge(name) { return @lines.push(wording.no_such_barge(name)) }
+  if not @known.is_barge(name) { return @lines.push(wording.no_such_barge(name)) }
   receipt = @notes.acknowledge(name, number)
   if receipt == :accepted and @notes.outbound_limit(name) is some(limit) {
-    if @fleet.is_loading_within(name, limit) {
-      @agreed_limits[name] = limit
+    if @known.fleet.is_loading_within(name, limit) {
+      @known.agreed_limits[name] = limit
     } else {
-      @agreed_limits.swap_remove(name)
+      @known.agreed_limits.swap_remove(name)
     }
   }
 
@@ -435,18 +439,9 @@ fn Keeper.acknowledge(edit self, name: Str, number: Int) {
 }
 
 fn Keeper.extend(edit self, name: Str, digits: Str, now: Moment) {
-  if not @is_barge(name) { return @lines.push(wording.no_such_barge(name)) }
+  if not @known.is_barge(name) { return @lines.push(wording.no_such_barge(name)) }
 
-  facts = Situation {
-    harbour: @harbour,
-    tides: @tides,
-    gauges: @gauges,
-    fleet: @fleet,
-    closures: @closures,
-    agreed_limits: @agreed_limits,
-    now,
-  }
-
+  facts = Situation(@known, now)
   notice = extension.grant(edit @notes, name, digits, facts) catch refusal {
     return @lines.push("{name} can't be given more time: {refusal.reason}.")
   }
@@ -455,12 +450,12 @@ fn Keeper.extend(edit self, name: Str, digits: Str, now: Moment) {
 }
 
 fn Keeper.declare_clear(edit self, name: Str, now: Moment) {
-  if not @is_barge(name) { return @lines.push(wording.no_such_barge(name)) }
+  if not @known.is_barge(name) { return @lines.push(wording.no_such_barge(name)) }
   if @refusal_to_clear(name, now) is some(refusal) {
     return @lines.push("{name} can't be declared clear: {refusal.reason}.")
   }
 
-  @fleet.declare_clear(name)
+  @known.fleet.declare_clear(name)
   @notes.drop_past_clearances(units.minute_of(now), held => held.barge == name)
   @lines.push("{name} is declared clear of the channel.")
 }
@@ -472,99 +467,84 @@ table Refusal    | reason: Str {
 }
 
 fn Keeper.refusal_to_clear(self, name: Str, now: Moment) -> Refusal? {
-  claim (result is none) == rules.may_be_declared_clear(name, @notes, @situation(now))
+  claim (result is none) == rules.may_be_declared_clear(name, @notes, Situation(@known, now))
 
-  facts = @situation(now)
+  facts = Situation(@known, now)
   has_time_left =
     @notes.clearances.any(held => held.barge == name and held.span.end > facts.minute())
   is_missing = @notes.clearances.any(held => held.barge == name and not facts.accounts_for(held))
-  is_in_channel = @fleet.sightings.get(name)?.is_in_channel() == true
+  is_in_channel = @known.fleet.sightings.get(name)?.is_in_channel() == true
   if not (has_time_left or is_missing or is_in_channel) { return :not_in_the_way }
   if facts.has_fresh_report(name) { return :fresh_report }
   if has_time_left { :too_soon } else { none }
 }
 
-fn Keeper.is_barge(self, name: Str) -> Bool { @harbour.barges.any(barge => barge.name == name) }
-
 // Revises the advice for all that has happened, and for the time that has passed.
 pub fn Keeper.think(edit self, now: Moment) {
-  claim rules.keeps_afloat(@notes, @situation(now))
-  claim rules.keeps_apart(@notes, @situation(now))
-  claim rules.avoids_closures(@notes, @situation(now))
-  claim rules.sends_nobody_into_a_closure(@notes, @situation(now))
-  claim rules.sets_workable_limits(old @notes, @notes, @situation(now))
-  claim rules.clears_each_departure(old @notes, @notes, @situation(now))
-  claim rules.forgets_no_barge(old @notes, @notes, @situation(now))
-  claim rules.waits_for_skippers(old @notes, @notes, @situation(now))
-  claim if not @situation(now).has_fresh_gauges() { rules.adds_no_advice(old @notes, @notes) }
-  claim rules.advises_no_silent_barge(old @notes, @notes, @situation(now))
-  claim identical(@gauges, old @gauges) and identical(@fleet, old @fleet)
+  claim rules.keeps_afloat(@notes, Situation(@known, now))
+  claim rules.keeps_apart(@notes, Situation(@known, now))
+  claim rules.avoids_closures(@notes, Situation(@known, now))
+  claim rules.sends_nobody_into_a_closure(@notes, Situation(@known, now))
+  claim rules.sets_workable_limits(old @notes, @notes, Situation(@known, now))
+  claim rules.clears_each_departure(old @notes, @notes, Situation(@known, now))
+  claim rules.forgets_no_barge(old @notes, @notes, Situation(@known, now))
+  claim rules.waits_for_skippers(old @notes, @notes, Situation(@known, now))
+  claim if not Situation(@known, now).has_fresh_gauges() {
+    rules.adds_no_advice(old @notes, @notes)
+  }
+
+  claim rules.advises_no_silent_barge(old @notes, @notes, Situation(@known, now))
+  claim identical(@known.gauges, old @known.gauges) and identical(@known.fleet, old @known.fleet)
 
   claim every name: Text {
-    rules.follows_higher_limit(name, (old @agreed_limits).get(name), @notes, @situation(now))
+    rules.follows_higher_limit(
+      name,
+      (old @known.agreed_limits).get(name),
+      @notes,
+      Situation(@known, now),
+    )
   }
 
   // No booking outlasts the hour that any closure had at the last revision.
-  claim rules.is_next_renewal(@next_renewal, @closures, units.minute_of(now))
+  claim rules.is_next_renewal(@next_renewal, @known.closures, units.minute_of(now))
   claim if old @next_renewal is some(due) and 60 * due <= now.seconds() {
     rules.keeps_no_booking(old @notes, @notes)
   }
 
   // The only change to the closures is that those whose UNTIL has come are gone.
-  claim @closures.next_number == old @closures.next_number
+  claim @known.closures.next_number == old @known.closures.next_number
   claim every number: Int {
-    was = (old @closures).standing.get(number)
+    was = (old @known.closures).standing.get(number)
     if was?.until is some(end) and 60 * end <= now.seconds() {
-      not @closures.standing.has(number)
+      not @known.closures.standing.has(number)
     } else {
-      @closures.standing.get(number) == was
+      @known.closures.standing.get(number) == was
     }
   }
 
   // There's a line to print for each change to what a skipper is told.
-  claim rules.drops_nothing_in_silence(old @notes, @notes, @situation(now))
+  claim rules.drops_nothing_in_silence(old @notes, @notes, Situation(@known, now))
   claim every name, notice in @notes.notices {
     notice.number < old @notes.next_number or @lines.has(wording.notice_line(name, notice))
   }
 
   minute = units.minute_of(now)
-  for number in @closures.end_past(minute) { @lines.push(wording.closure_ended(number)) }
+  for number in @known.closures.end_past(minute) { @lines.push(wording.closure_ended(number)) }
 
   is_closure_renewed = @next_renewal is some(due) and due <= minute
-  @next_renewal = @closures.next_renewal(minute)
+  @next_renewal = @known.closures.next_renewal(minute)
 
-  facts = Situation {
-    harbour: @harbour,
-    tides: @tides,
-    gauges: @gauges,
-    fleet: @fleet,
-    closures: @closures,
-    agreed_limits: @agreed_limits,
-    now,
-  }
-
+  facts = Situation(@known, now)
   notices = adviser.revise(edit @notes, facts, is_closure_renewed)
 
   // A skipper may load up to a higher limit before acknowledging it.
-  for name, edit agreed in @agreed_limits {
+  for name, edit agreed in @known.agreed_limits {
     if @notes.outbound_limit(name) is some(limit) { agreed = max(agreed, limit) }
   }
 
   @tell(notices, now)
   @remind(now)
   @warn(now)
-}
-
-fn Keeper.situation(self, now: Moment) -> Situation {
-  Situation {
-    harbour: @harbour,
-    tides: @tides,
-    gauges: @gauges,
-    fleet: @fleet,
-    closures: @closures,
-    agreed_limits: @agreed_limits,
-    now,
-  }
 }
 
 fn Keeper.tell(edit self, notices: [(Text, Notice)], now: Moment) {
@@ -579,10 +559,10 @@ fn Keeper.tell(edit self, notices: [(Text, Notice)], now: Moment) {
 fn Keeper.remind(edit self, now: Moment) {
   claim every line in old @lines { @lines.has(line) }
 
-  for barge in @harbour.barges {
+  for barge in @known.harbour.barges {
     notice = @notes.notices.get(barge.name) else continue
     was_just_told =
-      @told_at.get(barge.name) is some(then) and 0s <= now - then < @harbour.remind_after_s
+      @told_at.get(barge.name) is some(then) and 0s <= now - then < @known.harbour.remind_after_s
     if notice.is_acknowledged or was_just_told { continue }
     @lines.push("UNACKNOWLEDGED: {wording.notice_line(barge.name, notice)}")
     @told_at[barge.name] = now
@@ -597,7 +577,7 @@ fn Keeper.warn(edit self, now: Moment) {
     + @set_back_clocks.map(
       name => "barge {name}: its clock has gone back, as its answer is dated before its last report"
     )
-    + warnings.current(@situation(now), @notes)
+    + warnings.current(Situation(@known, now), @notes)
   for warning in @warned_of {
     if not current.has(warning) { @lines.push("CLEARED: {warning}.") }
   }
@@ -611,14 +591,14 @@ fn Keeper.warn(edit self, now: Moment) {
 
 // Rolls the plan forward, and returns the board that shows it.
 pub fn Keeper.replan(edit self, now: Moment) -> Text {
-  plan = outlook.forecast(@situation(now), @notes)
+  plan = outlook.forecast(Situation(@known, now), @notes)
   shortage = board.next_shortage(plan)
   if not board.is_old_news(@announced_shortage, shortage, plan.period.start) {
     @lines.push(board.shortage_line(shortage))
     @announced_shortage = shortage
   }
 
-  text = board.render(@situation(now), @notes, plan, @warned_of)
+  text = board.render(Situation(@known, now), @notes, plan, @warned_of)
   if replace(edit @is_plan_wanted, false) {
     for line in text.lines() { @lines.push(line) }
   }

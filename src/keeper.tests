@@ -257,7 +257,8 @@ test "a barge that's told to leave and goes silent keeps the channel until it's 
   last_heard = each(1, 5, 6)
   _ = keeper.hear(last_heard, [report("Birch", last_heard, :loaded, 900)])
   if each(false, true) {
-    keeper = Keeper.start(keeper.harbour, keeper.tides, keeper.record(), units.moment_of(7))
+    keeper =
+      Keeper.start(keeper.known.harbour, keeper.known.tides, keeper.record(), units.moment_of(7))
   }
 
   expect keeper.sends_cedar(7, 80) is none
@@ -281,7 +282,7 @@ test "an old report that's served again doesn't account for a barge" {
 test "a silent barge gives up the channel once it's out of the site file and its time is over" {
   keeper = with_birch_sent()
   harbour = Site { ..samples.harbour(), barges: [samples.barge("Cedar")] }
-  var restarted = Keeper.start(harbour, keeper.tides, keeper.record(), units.moment_of(7))
+  var restarted = Keeper.start(harbour, keeper.known.tides, keeper.record(), units.moment_of(7))
   expect restarted.sends_cedar(7, 80) == 26
 }
 
@@ -329,7 +330,7 @@ test "a faulty answer from the channel counts as of its own time, or else the pr
   expect keeper.hear(5, [birch_outbound(dated)]).has("WARNING: barge Birch: its draft is null.")
   for (minute, state) in [(counted - 1, Phase.outbound), (counted, Phase.at_sea)] {
     _ = keeper.hear(6, [report("Birch", minute, :at_sea, 0)])
-    expect keeper.fleet.sightings["Birch"].report.state == state
+    expect keeper.known.fleet.sightings["Birch"].report.state == state
   }
 }
 
@@ -364,7 +365,7 @@ fn bar_at(minute: Minute, level: Metres) -> Event { tide_at(minute, level)[0] }
 
 fn Keeper.restart(edit self, minute: Minute) {
   saved = json.decode<Record>(json.encode(@record()))
-  self = Keeper.start(@harbour, @tides, saved, units.moment_of(minute))
+  self = Keeper.start(@known.harbour, @known.tides, saved, units.moment_of(minute))
 }
 
 const stuck = "gauge bar is stuck, so nobody gets new advice."
@@ -374,7 +375,7 @@ fn with_bar_stuck() -> Keeper {
   var keeper = small_keeper(samples.sloping_tide(3, -0.01))
   for minute in 0..=16 {
     expect keeper.hear(minute, [bar_at(minute, 3)]).has("WARNING: {stuck}") == (minute == 16)
-    expect keeper.gauges.correction() == 0
+    expect keeper.known.gauges.correction() == 0
   }
 
   keeper
@@ -392,14 +393,15 @@ test "a gauge that sticks on the ebb adds no water, and stops advice until it mo
   expect keeper.hear(90, news).has("WARNING: {stuck}") and keeper.notes.notices.is_empty()
 
   expect keeper.hear(91, [bar_at(91, 2.09)]).has("CLEARED: {stuck}")
-  expect keeper.gauges.correction() == 0 and keeper.notes.notices["Alder"].content == :no_window
+  expect keeper.known.gauges.correction() == 0
+    and keeper.notes.notices["Alder"].content == :no_window
 }
 
 test "a gauge that sticks on the flood still takes water away" {
   var keeper = small_keeper(samples.sloping_tide(2, 0.01))
   for minute in 0..=20 {
     expect keeper.hear(minute, [bar_at(minute, 2)]).has("WARNING: {stuck}") == (minute == 16)
-    expect keeper.gauges.correction() == Metres.units(-10 * minute)
+    expect keeper.known.gauges.correction() == Metres.units(-10 * minute)
   }
 }
 
@@ -415,7 +417,7 @@ test "a restart forgets neither where a gauge's run began, nor its difference fr
   for minute in [0, 8, 15, 16] {
     keeper.restart(minute)
     expect keeper.hear(minute, [bar_at(minute, 3)]).has("WARNING: {stuck}") == (minute == 16)
-    expect keeper.gauges.correction() == 0
+    expect keeper.known.gauges.correction() == 0
   }
 }
 
@@ -423,7 +425,7 @@ test "another level that's refused or out of order doesn't free a stuck gauge" {
   var keeper = with_bar_stuck()
   if each(false, true) { keeper.restart(17) }
   _ = keeper.hear(17, [each(bar_at(17, 9), bar_at(19, 2.81), bar_at(15, 2.85))])
-  expect keeper.gauges.is_stuck("bar")
+  expect keeper.known.gauges.is_stuck("bar")
 }
 
 test "a gauge stays stuck when the table comes back to where it was" {
@@ -434,7 +436,7 @@ test "a gauge stays stuck when the table comes back to where it was" {
   }
 
   _ = keeper.hear(780, [report("Alder", 780, :outside, 0)])
-  expect keeper.gauges.is_stuck("bar") and keeper.notes.notices.is_empty()
+  expect keeper.known.gauges.is_stuck("bar") and keeper.notes.notices.is_empty()
 }
 
 test "a repeat that's too high to believe still shows that its gauge is stuck" {
@@ -446,10 +448,10 @@ test "a repeat that's too high to believe still shows that its gauge is stuck" {
 
 test "a stuck gauge counts for nothing once it's out of the site file" {
   keeper = with_bar_stuck()
-  harbour = Site { ..keeper.harbour, gauges: [samples.harbour().gauges[1]] }
-  var restarted = Keeper.start(harbour, keeper.tides, keeper.record(), units.moment_of(17))
+  harbour = Site { ..keeper.known.harbour, gauges: [samples.harbour().gauges[1]] }
+  var restarted = Keeper.start(harbour, keeper.known.tides, keeper.record(), units.moment_of(17))
   lines = restarted.hear(17, [tide_at(17, 2.93)[1], report("Alder", 17, :outside, 0)])
-  expect lines[0].starts_with("Alder #1 LEAVE NOW") and restarted.gauges.correction() == 0.1
+  expect lines[0].starts_with("Alder #1 LEAVE NOW") and restarted.known.gauges.correction() == 0.1
 }
 
 // ## A barge that's told to leave while it's loading

@@ -1,7 +1,6 @@
-import ./adviser
 import ./closures { Closure, Closures }
-import ./fleet { Fleet }
-import ./gauges { Gauges, Reading }
+import ./desks { Desk }
+import ./knowledge { Knowledge }
 import ./samples
 import ./site { Site }
 import ./tide { Table }
@@ -19,36 +18,20 @@ fn plan(
   harbour: Site = samples.harbour(),
 ) -> Outlook {
   first = units.moment_of(minute)
-  var gauges = Gauges.new(), fleet = Fleet.new(), notes = Book.new()
+  var desk = Desk { known: Knowledge(harbour, tides, closures: closures) }
   for now in [first, first + stoppage] {
-    at = units.minute_of(now)
-    for gauge in harbour.gauges {
-      reading = Reading { time: units.moment_of(at), level_m: tides.heights[at] + surge }
-      gauges.record(gauge.name, reading, harbour, tides, now)
-    }
-
+    desk.now = now
+    desk.note_level(tides.heights[units.minute_of(now)] + surge)
     for (name, state, load_t) in barges {
       for time in [Moment.epoch(), now] {
-        _ = fleet.record(name, Report { time, state, load_t, draft_m: 1 }, now)
+        desk.note_report(name, Report { time, state, load_t, draft_m: 1 })
       }
     }
 
-    facts = Situation { harbour, tides, gauges, fleet, closures, agreed_limits: Map(), now }
-    _ = adviser.revise(edit notes, facts, is_closure_renewed: false)
+    desk.think()
   }
 
-  forecast(
-    Situation {
-      harbour,
-      tides,
-      gauges,
-      fleet,
-      closures,
-      agreed_limits: Map(),
-      now: first + stoppage,
-    },
-    notes,
-  )
+  forecast(desk.facts(), desk.notes)
 }
 
 fn Outlook.first_gaps(self) -> Text { @gaps.first_items(2).map(gap => gap.text()).join(" ") }

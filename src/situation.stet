@@ -3,6 +3,7 @@ import ./book { Clearance }
 import ./closures { Closures }
 import ./fleet { Fleet }
 import ./gauges { Gauges }
+import ./knowledge { Knowledge }
 import ./planner { Departure }
 import ./site { Barge, Site, Tonnes }
 import ./tide { Table, Water }
@@ -17,6 +18,18 @@ pub data Situation {
   // The load at which each barge's loading is taken to stop, if there is one.
   agreed_limits: read Map<Text, Tonnes>,
   now: Moment,
+}
+
+pub fn Situation.new(known: Knowledge, now: Moment) -> Situation {
+  Situation {
+    harbour: known.harbour,
+    tides: known.tides,
+    gauges: known.gauges,
+    fleet: known.fleet,
+    closures: known.closures,
+    agreed_limits: known.agreed_limits,
+    now,
+  }
 }
 
 pub fn Situation.minute(self) -> Minute {
