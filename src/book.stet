@@ -139,11 +139,6 @@ pub fn Book.advice_for(self, barge: Str) -> Advice? {
   (try @notices.get(barge)).advice()
 }
 
-pub fn Book.outbound_limit(self, barge: Str) -> Tonnes? {
-  crossing = (try @advice_for(barge)).crossing
-  if crossing.direction == :outbound { crossing.load_t } else { none }
-}
-
 // Returns the standing notices from that number on, with their barges, in the order of issue.
 pub fn Book.notices_from(self, number: Int) -> List<(Text, Notice)> {
   claim every barge, notice in @notices { notice.number < number or result.has((barge, notice)) }

@@ -140,12 +140,6 @@ pub fn Fleet.fresh_sighting(self, name: Str, harbour: Site, now: Moment) -> Sigh
   if harbour.is_fresh(sighting.report.time, now) { sighting } else { none }
 }
 
-pub fn Fleet.is_loading_within(self, name: Str, limit: Tonnes) -> Bool {
-  @sightings.get(name)?.report is some(report)
-    and report.state == :loading
-    and report.load_t <= limit
-}
-
 // Returns the load at `moment`, supposing that a barge that was loading has gone on at the
 // dredger's full rate.
 pub fn Report.load_at(self, moment: Moment, barge: Barge, harbour: Site) -> Tonnes {

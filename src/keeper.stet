@@ -67,14 +67,13 @@ pub type Keeper {
   // No advice stands until every gauge has been read, so a rule about the readings covers them all.
   claim (every gauge in @known.harbour.gauges { @known.gauges.latest.has(gauge.name) })
     or every _, notice in @notes.notices { notice.content is :withdrawal(_) }
-  claim every name, limit in @known.agreed_limits { @known.fleet.is_loading_within(name, limit) }
   claim every method {
     identical(@known.harbour, old @known.harbour) and identical(@known.tides, old @known.tides)
   }
   claim every method { book.revives_nothing(old @notes, @notes) }
   claim every method except [think] { @next_renewal == old @next_renewal }
-  claim every method except [think, handle, obey, record_report, record_fragment, acknowledge] {
-    identical(@known.agreed_limits, old @known.agreed_limits)
+  claim every method except [think, handle, obey, record_report, acknowledge] {
+    identical(@known.limits, old @known.limits)
   }
   claim every method except [think, handle, obey, extend] {
     rules.says_the_same(old @notes, @notes)
@@ -102,7 +101,8 @@ pub fn Keeper.start(take harbour: Site, take tides: Table, record: Record, now: 
     and result.known.gauges.latest.is_empty()
   claim identical(result.known.harbour, old harbour) and identical(result.known.tides, old tides)
 
-  claim identical(result.known.closures, record.closures) and result.known.agreed_limits.is_empty()
+  claim identical(result.known.closures, record.closures)
+    and result.known.limits.by_barge.is_empty()
 
   // A restart lets no skipper off an acknowledgement.
   claim every name: Text {
@@ -257,7 +257,7 @@ pub fn Keeper.handle(edit self, event: Event, now: Moment) {
   claim every name: Text {
     rules.follows_agreement(
       name,
-      (old @known.agreed_limits).get(name),
+      (old @known.limits).by_barge.get(name),
       old @notes,
       @notes,
       Situation(@known, now),
@@ -270,7 +270,7 @@ pub fn Keeper.handle(edit self, event: Event, now: Moment) {
     :fragment(name, fragment, fault) => {
       @troubles[:barge(name)] = fault
       if fragment.time is some(time) { @check_clock(name, fragment.state, time, now) }
-      @record_fragment(name, fragment, now)
+      @known.record_fragment(name, fragment, now)
     }
     :no_answer(source, reason) => @troubles[source] = reason
     :command(line) => @obey(line, now)
@@ -355,30 +355,20 @@ fn Keeper.record_report(edit self, name: Str, report: Report, now: Moment) {
   // To believe that a barge is in the channel errs on the safe side, whatever its clock says.
   if @known.fleet.is_backdated_entry(name, state, time, now) {
     @troubles.swap_remove(:barge(name))
-    return @record_fragment(name, Fragment { state, load_t, draft_m }, now)
+    return @known.record_fragment(name, Fragment { state, load_t, draft_m }, now)
   }
 
-  acknowledged = @known.fleet.record(name, report, now) catch _ {
+  acknowledged = @known.record_report(name, report, now) catch _ {
     @troubles[:barge(name)] = "its report is dated in the future"
     if state.makes is not none {
-      @record_fragment(name, Fragment { state, load_t, draft_m }, now)
+      @known.record_fragment(name, Fragment { state, load_t, draft_m }, now)
     }
 
     return
   }
 
-  if @known.agreed_limits.get(name) is some(limit)
-      and not @known.fleet.is_loading_within(name, limit) {
-    @known.agreed_limits.swap_remove(name)
-  }
-
   @troubles.swap_remove(:barge(name))
   if acknowledged is some(number) { @acknowledge(name, number) }
-}
-
-fn Keeper.record_fragment(edit self, name: Str, fragment: Fragment, now: Moment) {
-  @known.fleet.record_fragment(name, fragment, now)
-  @known.agreed_limits.swap_remove(name)
 }
 
 fn Keeper.check_clock(edit self, name: Str, state: Phase, time: Moment, now: Moment) {
@@ -427,14 +417,7 @@ fn Keeper.end_closure(edit self, number: Int) {
 fn Keeper.acknowledge(edit self, name: Str, number: Int) {
   if not @known.is_barge(name) { return @lines.push(wording.no_such_barge(name)) }
   receipt = @notes.acknowledge(name, number)
-  if receipt == :accepted and @notes.outbound_limit(name) is some(limit) {
-    if @known.fleet.is_loading_within(name, limit) {
-      @known.agreed_limits[name] = limit
-    } else {
-      @known.agreed_limits.swap_remove(name)
-    }
-  }
-
+  if receipt == :accepted { @known.agree_to_limit(name, @notes) }
   @lines.push(wording.receipt_line(name, number, receipt, @notes.notices.get(name)))
 }
 
@@ -455,7 +438,7 @@ fn Keeper.declare_clear(edit self, name: Str, now: Moment) {
     return @lines.push("{name} can't be declared clear: {refusal.reason}.")
   }
 
-  @known.fleet.declare_clear(name)
+  @known.declare_clear(name)
   @notes.drop_past_clearances(units.minute_of(now), held => held.barge == name)
   @lines.push("{name} is declared clear of the channel.")
 }
@@ -499,7 +482,7 @@ pub fn Keeper.think(edit self, now: Moment) {
   claim every name: Text {
     rules.follows_higher_limit(
       name,
-      (old @known.agreed_limits).get(name),
+      (old @known.limits).by_barge.get(name),
       @notes,
       Situation(@known, now),
     )
@@ -536,12 +519,7 @@ pub fn Keeper.think(edit self, now: Moment) {
 
   facts = Situation(@known, now)
   notices = adviser.revise(edit @notes, facts, is_closure_renewed)
-
-  // A skipper may load up to a higher limit before acknowledging it.
-  for name, edit agreed in @known.agreed_limits {
-    if @notes.outbound_limit(name) is some(limit) { agreed = max(agreed, limit) }
-  }
-
+  @known.raise_limits(@notes)
   @tell(notices, now)
   @remind(now)
   @warn(now)

@@ -1,21 +1,23 @@
 // All that the keeper has been told, by its files, its sources and its operator. What it has
 // advised is kept apart, in the book, so that the book can be changed while this is being read.
+import ./book { Book }
 import ./closures { Closures }
-import ./fleet { Fleet }
+import ./fleet { Fleet, Fragment, Report }
 import ./gauges { Gauges }
-import ./site { Site, Tonnes }
+import ./limits { Limits }
+import ./site { Site }
 import ./tide { Table }
 
-pub data Knowledge {
-  harbour: Site,
-  tides: Table,
-  gauges: Gauges,
-  fleet: Fleet,
-  closures: Closures,
-  // The load at which each barge's loading is taken to stop, since its skipper acknowledged a
-  // limit. A restart ends that trust, so this isn't saved.
-  agreed_limits: Map<Text, Tonnes> = Map(),
+// The fleet and the limits are only changed here, so that no limit outlasts a report that ends it.
+pub type Knowledge {
+  pub readonly harbour: Site,
+  pub readonly tides: Table,
+  pub gauges: Gauges,
+  pub readonly fleet: Fleet,
+  pub closures: Closures,
+  pub readonly limits: Limits = Limits.new(),
 }
+  claim @limits.are_kept_by(@fleet)
 
 pub fn Knowledge.new(
   take harbour: Site,
@@ -30,3 +32,23 @@ pub fn Knowledge.new(
 pub fn Knowledge.is_barge(self, name: Str) -> Bool {
   @harbour.barges.any(barge => barge.name == name)
 }
+
+// Returns the acknowledgement in the report, if that's new.
+pub fn Knowledge.record_report(edit self, name: Str, report: Report, now: Moment) -> Int? {
+  acknowledged = @fleet.record(name, report, now)
+  @limits.end_unless_kept(name, @fleet)
+  acknowledged
+}
+
+pub fn Knowledge.record_fragment(edit self, name: Str, fragment: Fragment, now: Moment) {
+  @fleet.record_fragment(name, fragment, now)
+  @limits.end_unless_kept(name, @fleet)
+}
+
+pub fn Knowledge.declare_clear(edit self, name: Str) { @fleet.declare_clear(name) }
+
+pub fn Knowledge.agree_to_limit(edit self, name: Str, notes: Book) {
+  @limits.agree(name, notes, @fleet)
+}
+
+pub fn Knowledge.raise_limits(edit self, notes: Book) { @limits.raise(notes) }

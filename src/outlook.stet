@@ -130,7 +130,7 @@ fn Play.depart(edit self, barge: Barge, report: Report, now: Moment, booked: Cro
     report,
     direction: report.state.next,
     now,
-    agreed_limit: @facts.agreed_limits.get(barge.name),
+    agreed_limit: @facts.limits.by_barge.get(barge.name),
   }
 
   // If it can't be filled in time for its booking, the adviser will think again when that's due,

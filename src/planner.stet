@@ -16,19 +16,18 @@ pub data Departure {
   report: Report,
   direction: Direction,
   now: Moment,
-  // Loading is taken to stop here, unless the report shows that it has gone further.
-  agreed_limit: Tonnes? = none,
-}
+  agreed_limit: Tonnes? = none,  // where its loading is taken to stop
+} where report.load_t <= (agreed_limit else report.load_t)
 
 pub fn Departure.aboard(self) -> Tonnes {
-  claim if @agreed_limit is some(limit) and @report.load_t <= limit {
+  claim if @agreed_limit is some(limit) {
     result == min(@report.load_at(@now, @barge, @harbour), limit)
   } else {
     result == @report.load_at(@now, @barge, @harbour)
   }
 
   load = @report.load_at(@now, @barge, @harbour)
-  if @agreed_limit is some(limit) and @report.load_t <= limit { min(load, limit) } else { load }
+  if @agreed_limit is some(limit) { min(load, limit) } else { load }
 }
 
 pub fn Departure.can_take_more(self) -> Bool {

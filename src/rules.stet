@@ -44,7 +44,7 @@ pub spec fn clears_the_bar(
   facts: Situation,
 ) -> Bool {
   unchecked = report.load_at(facts.now, barge, facts.harbour)
-  aboard = if facts.agreed_limits.get(barge.name) is some(limit) and report.load_t <= limit {
+  aboard = if facts.limits.by_barge.get(barge.name) is some(limit) and report.load_t <= limit {
     min(unchecked, limit)
   } else {
     unchecked
@@ -125,13 +125,13 @@ pub spec fn follows_agreement(
     and facts.fleet.sightings.get(name) is some(sighting)
     and sighting.report.state == :loading
     and sighting.report.load_t <= limit
-  facts.agreed_limits.get(name) == if is_kept { agreed } else { none }
+  facts.limits.by_barge.get(name) == if is_kept { agreed } else { none }
 }
 
 // Where loading `was` taken to stop, a higher limit counts at once, and a lower one doesn't.
 pub spec fn follows_higher_limit(name: Str, was: Tonnes?, notes: Book, facts: Situation) -> Bool {
   is_raised = was is some(agreed) and limit_in(notes, name) is some(limit) and limit > agreed
-  facts.agreed_limits.get(name) == if is_raised { limit_in(notes, name) } else { was }
+  facts.limits.by_barge.get(name) == if is_raised { limit_in(notes, name) } else { was }
 }
 
 spec fn limit_in(notes: Book, name: Str) -> Tonnes? {

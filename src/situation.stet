@@ -4,21 +4,22 @@ import ./closures { Closures }
 import ./fleet { Fleet }
 import ./gauges { Gauges }
 import ./knowledge { Knowledge }
+import ./limits { Limits }
 import ./planner { Departure }
-import ./site { Barge, Site, Tonnes }
+import ./site { Barge, Site }
 import ./tide { Table, Water }
 import ./units { Metres, Minute, Span }
 
-pub data Situation {
-  harbour: read Site,
-  tides: read Table,
-  gauges: read Gauges,
-  fleet: read Fleet,
-  closures: read Closures,
-  // The load at which each barge's loading is taken to stop, if there is one.
-  agreed_limits: read Map<Text, Tonnes>,
-  now: Moment,
+pub type Situation {
+  pub readonly harbour: read Site,
+  pub readonly tides: read Table,
+  pub readonly gauges: read Gauges,
+  pub readonly fleet: read Fleet,
+  pub readonly closures: read Closures,
+  pub readonly limits: read Limits,
+  pub readonly now: Moment,
 }
+  claim @limits.are_kept_by(@fleet)
 
 pub fn Situation.new(known: Knowledge, now: Moment) -> Situation {
   Situation {
@@ -27,7 +28,7 @@ pub fn Situation.new(known: Knowledge, now: Moment) -> Situation {
     gauges: known.gauges,
     fleet: known.fleet,
     closures: known.closures,
-    agreed_limits: known.agreed_limits,
+    limits: known.limits,
     now,
   }
 }
@@ -84,7 +85,7 @@ pub fn Situation.departure_of(self, name: Str) -> Departure? {
       and identical(found.harbour, @harbour)
       and identical(found.water, @water())
       and found.now == @now
-      and found.agreed_limit == @agreed_limits.get(name)
+      and found.agreed_limit == @limits.by_barge.get(name)
   }
 
   barge = try @harbour.barges.first_where(each => each.name == name)
@@ -97,7 +98,7 @@ pub fn Situation.departure_of(self, name: Str) -> Departure? {
     report,
     direction,
     now: @now,
-    agreed_limit: @agreed_limits.get(name),
+    agreed_limit: @limits.by_barge.get(name),
   }
 }
 
