@@ -1,7 +1,7 @@
 // The rolling plan. It plays the next 24 hours forward from the standing advice, with the adviser's
 // own planner, to see when the dredger will have a barge. Nothing in it is advice.
 import ./adviser
-import ./book { Advice, Book, Crossing }
+import ./book { Book, Crossing }
 import ./fleet { Direction, Phase, Report }
 import ./planner { Departure }
 import ./site { Barge }
@@ -75,30 +75,35 @@ fn Play.begin(edit self, barge: Barge) {
   now = @facts.minute()
   since = units.minute_of(sighting.since)
   across = @facts.time_in_channel(barge, @notes.clearances)?.end else now
-  advice = @notes.advice_for(barge.name)
   match sighting.report.state {
     :queued => @arrivals.push(Arrival { barge, place: :dredger, minute: now })
-    :outbound => @cross(barge, :outbound, across)
-    :inbound => @cross(barge, :inbound, across)
+    :outbound => @arrive_after(barge, :outbound, across)
+    :inbound => @arrive_after(barge, :inbound, across)
     :at_sea =>
       @arrivals.push(Arrival { barge, place: :bar, minute: max(since + barge.at_sea_min, now) })
-    :loading => @finish_loading(barge, sighting.report, advice)
-    :loaded | :outside => @depart(barge, sighting.report, @facts.now, advice?.crossing)
+    :loading | :loaded | :outside => @follow_advice(barge)
   }
 }
 
-// A barge gets no more mud once it's told to wait or leave, and none while another has the dredger.
-fn Play.finish_loading(edit self, barge: Barge, report: Report, advice: Advice?) {
+// Plans the crossing that a barge needs now. It gets no more mud once it's told to wait or leave,
+// and none while another has the dredger.
+fn Play.follow_advice(edit self, barge: Barge) {
+  facts = @facts
+  present = facts.departure_of(barge.name) else panic("it was reported needing a crossing")
+  report = present.report
+  advice = @notes.advice_for(barge.name)
   booked = advice?.crossing
-  if advice?.action is some(:wait | :leave_now) {
-    @depart(barge, Report { ..report, state: :loaded }, @facts.now, booked)
-  } else if @berth_free_at <= @facts.minute()
-      or report.load_t >= (booked?.load_t else barge.capacity_t) {
-    @depart(barge, report, @facts.now, booked)
+  wants_more = report.state == :loading and report.load_t < (booked?.load_t else barge.capacity_t)
+
+  departure = if report.state == :loading and advice?.action is some(:wait | :leave_now) {
+    facts.departure_upon(barge, Report { ..report, time: facts.now, state: :loaded })
+  } else if wants_more and @berth_free_at > facts.minute() {
+    facts.departure_upon(barge, Report { ..report, time: units.moment_of(@berth_free_at) })
   } else {
-    time = units.moment_of(@berth_free_at)
-    @depart(barge, Report { ..report, time }, time, booked)
+    present
   }
+
+  @depart(departure, booked)
 }
 
 // Barges take the channel in the order in which they could book it. On a tie, the one that has
@@ -111,7 +116,8 @@ fn Play.run_until(edit self, end: Minute) {
 
     state: Phase = if place == :bar { :outside } else { :loading }
     time = max(units.moment_of(ready), @facts.now)
-    @depart(barge, Report { time, state, load_t: 0, draft_m: barge.empty_draft_m }, time, none)
+    empty = Report { time, state, load_t: 0, draft_m: barge.empty_draft_m }
+    @depart(@facts.departure_upon(barge, empty), none)
   }
 }
 
@@ -120,52 +126,48 @@ fn Play.books_at(self, arrival: Arrival) -> Minute {
   if arrival.place == :bar { arrival.minute } else { max(arrival.minute, @berth_free_at) }
 }
 
-// Adds a barge's loading, if any, and its crossing. A barge with no window drops out of the plan.
-fn Play.depart(edit self, barge: Barge, report: Report, now: Moment, booked: Crossing?) {
-  harbour = @facts.harbour
-  departure = Departure {
-    harbour,
-    water: @facts.water(),
-    barge,
-    report,
-    direction: report.state.next,
-    now,
-    agreed_limit: @facts.limits.by_barge.get(barge.name),
+// Takes a barge to its next arrival. One with no window drops out of the plan.
+fn Play.depart(edit self, departure: Departure, booked: Crossing?) {
+  passage = @choose_passage(departure, booked) else return
+  crossing = passage.crossing
+  @load_for(departure, crossing)
+  @passages.push(passage)
+  @arrive_after(departure.barge, crossing.direction, crossing.end)
+}
+
+// If a barge can't be filled in time for its booking, the adviser will think again when that's due,
+// and so the plan does now.
+fn Play.choose_passage(self, departure: Departure, booked: Crossing?) -> Passage? {
+  name = departure.barge.name
+  if booked is some(kept)
+      and (departure.report.state != :loading or departure.loadable_by(kept.start) >= kept.load_t) {
+    return Passage { barge: name, crossing: kept, is_booked: true }
   }
 
-  // If it can't be filled in time for its booking, the adviser will think again when that's due,
-  // and so the plan does now.
-  is_loading = report.state == :loading
-  is_booked =
-    booked is some(kept) and not (is_loading and departure.loadable_by(kept.start) < kept.load_t)
-  chosen = if is_booked {
-    booked
-  } else {
-    departure.best_crossing(span => @is_free(barge.name, span))
+  crossing = try departure.best_crossing(span => @is_free(name, span))
+  Passage { barge: name, crossing, is_booked: false }
+}
+
+// Gives a barge the dredger until it has the load for its crossing, if it's short of that.
+fn Play.load_for(edit self, departure: Departure, crossing: Crossing) {
+  if departure.report.state != :loading or departure.aboard() >= crossing.load_t { return }
+
+  tonnes = crossing.load_t - departure.aboard()
+  seconds = (tonnes * 3600).ceil_div(departure.harbour.loading_t_per_hour)
+  filled = (departure.now.seconds() + seconds).ceil_div(60)
+  span = Span {
+    start: max(units.minute_of(departure.now), @berth_free_at),
+    end: min(filled, crossing.start),
   }
 
-  crossing = chosen else return
-
-  if is_loading and departure.aboard() < crossing.load_t {
-    seconds = ((crossing.load_t - departure.aboard()) * 3600).ceil_div(harbour.loading_t_per_hour)
-    filled = (now.seconds() + seconds).ceil_div(60)
-    span = Span {
-      start: max(units.minute_of(now), @berth_free_at),
-      end: min(filled, crossing.start),
-    }
-
-    if span.start < span.end {
-      @loadings.push(Loading { barge: barge.name, span, up_to_t: crossing.load_t })
-      @berth_free_at = span.end
-    }
+  if span.start < span.end {
+    @loadings.push(Loading { barge: departure.barge.name, span, up_to_t: crossing.load_t })
+    @berth_free_at = span.end
   }
-
-  @passages.push(Passage { barge: barge.name, crossing, is_booked })
-  @cross(barge, crossing.direction, crossing.end)
 }
 
 // Adds the arrival that follows a crossing which ends at `across`.
-fn Play.cross(edit self, barge: Barge, direction: Direction, across: Minute) {
+fn Play.arrive_after(edit self, barge: Barge, direction: Direction, across: Minute) {
   @arrivals.push(match direction {
     :outbound => Arrival { barge, place: :bar, minute: across + barge.at_sea_min }
     :inbound => Arrival { barge, place: :dredger, minute: across }

@@ -1,7 +1,7 @@
 // Everything that the keeper knows at one moment, apart from what it has advised.
 import ./book { Clearance }
 import ./closures { Closures }
-import ./fleet { Fleet }
+import ./fleet { Fleet, Report }
 import ./gauges { Gauges }
 import ./knowledge { Knowledge }
 import ./limits { Limits }
@@ -91,15 +91,15 @@ pub fn Situation.departure_of(self, name: Str) -> Departure? {
   barge = try @harbour.barges.first_where(each => each.name == name)
   report = (try @fleet.sightings.get(name)).report
   direction = try report.state.awaits
-  Departure {
-    harbour: @harbour,
-    water: @water(),
-    barge,
-    report,
-    direction,
-    now: @now,
-    agreed_limit: @limits.by_barge.get(name),
-  }
+  agreed_limit = @limits.by_barge.get(name)
+  Departure { ..@departure_upon(barge, report), direction, now: @now, agreed_limit }
+}
+
+// Returns the departure of a barge that has only just made this report. An agreed limit bounds
+// what's supposed to have been loaded since a report, so it has no bearing on this one.
+pub fn Situation.departure_upon(self, barge: Barge, report: Report) -> Departure {
+  direction = report.state.next
+  Departure { harbour: @harbour, water: @water(), barge, report, direction, now: report.time }
 }
 
 pub fn Situation.is_closed(self, span: Span) -> Bool { @closures.overlap(span, @minute()) }
