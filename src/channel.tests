@@ -11,9 +11,9 @@ import ./units { Metres }
 fn Morning.hear_backdated(edit self, state: Phase, is_faulty: Bool = false) -> List<Text> {
   time = @now() - 5m
   answer: Event = if is_faulty {
-    :fragment("B", Fragment { state, time }, "its draft is null")
+    :answer("B", :faulty(Fragment { state, time }, "its draft is null"))
   } else {
-    :report("B", Report { time, state, load_t: 0, draft_m: 1 })
+    :answer("B", :sound(Report { time, state, load_t: 0, draft_m: 1 }))
   }
 
   @hear(answer) + @poll()
@@ -68,7 +68,13 @@ test "a barge that was declared clear is only put back by an earlier answer of t
   _ = morning.wait_until("09:11")
   expect morning.enter("clear B")[0] == "B is declared clear of the channel."
   state = each(Phase.outbound, Phase.inbound)
-  _ = morning.hear(:report("B", Report { time: morning.now() - 1h, state, load_t: 0, draft_m: 1 }))
+  _ = morning.hear(:answer("B", :sound(Report {
+    time: morning.now() - 1h,
+    state,
+    load_t: 0,
+    draft_m: 1,
+  })))
+
   expect morning.report("A", :loaded)[0].contains("LEAVE NOW") == (state == :outbound)
 }
 

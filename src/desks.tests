@@ -31,5 +31,5 @@ pub fn Desk.note_level(edit self, level_m: Metres) {
 }
 
 pub fn Desk.note_report(edit self, name: Str, report: Report) {
-  _ = @known.record_report(name, report, @now)
+  _ = @known.record_answer(name, :sound(report), @now)
 }

@@ -80,7 +80,7 @@ fn Run.sight(edit self, name: Name, sent: Report) {
   is_dead = @radio_dead_until.get(name) is some(end) and @now() < end
   report = if is_dead { @listener.latest_report(name.text) else return } else { sent }
   @listener.see(name.text, report)
-  @subject.handle(:report(name.text, report), @now())
+  @subject.handle(:answer(name.text, :sound(report)), @now())
 }
 
 // The answer is dated before the barge's known report, so its acknowledgement mustn't count.
@@ -93,9 +93,9 @@ fn Run.backdate(edit self, name: Str, state: Phase, seconds: Int, is_faulty: Boo
   }
 
   answer: Event = if is_faulty and is_in_channel {
-    :fragment(name, Fragment { state, time: report.time }, "it has no load")
+    :answer(name, :faulty(Fragment { state, time: report.time }, "it has no load"))
   } else {
-    :report(name, Report { ..report, acknowledged: @listener.latest_number(name) })
+    :answer(name, :sound(Report { ..report, acknowledged: @listener.latest_number(name) }))
   }
 
   @subject.handle(answer, @now())

@@ -1,5 +1,6 @@
 // What the barges have reported, and what follows for their loads, their drafts and the channel.
 import json { Json }
+import ./rules
 import ./site { Barge, Length, Site, Tonnes }
 import ./units { Metres, Minute, Span }
 
@@ -17,7 +18,7 @@ pub table Phase | next: Direction | awaits: Direction? | makes: Direction? {
   inbound       | :outbound       | none               | :inbound
 }
 
-// What a barge answers. `acknowledged` is the last notice that its skipper has confirmed.
+// A sound answer from a barge. `acknowledged` is the last notice that its skipper has confirmed.
 pub data Report is Json {
   time: Moment,
   state: Phase,
@@ -34,6 +35,38 @@ pub data Fragment {
   draft_m: Length? = none,
 } where state is :outbound | :inbound
 
+pub type Answer = sound(Report) | faulty(Fragment, fault: Text)
+
+fn Answer.state(self) -> Phase {
+  match self {
+    :sound(report) => report.state
+    :faulty(fragment, _) => fragment.state
+  }
+}
+
+fn Answer.time(self) -> Moment? {
+  match self {
+    :sound(report) => report.time
+    :faulty(fragment, _) => fragment.time
+  }
+}
+
+// What becomes of an answer, sound or faulty, goes by its date. An entry is one that puts its barge
+// in the channel. If its date can't be believed it's kept all the same, as of the present, since to
+// ignore it could send another barge to meet this one. Only a sound answer that's current
+// acknowledges anything. Where `is_clock_back` is none, the answer doesn't show either way.
+pub table Fate    | is_kept: Bool | is_redated: Bool | is_clock_back: Bool? {
+  current         | true          | false            | false
+  older           | false         | false            | none   // dated before the known report
+  backdated_entry | true          | true             | true   // likewise, but with another state
+  ahead           | false         | false            | false  // dated over a minute ahead
+  entry_ahead     | true          | true             | false
+  undated_entry   | true          | true             | none
+}
+
+// What became of an answer, and the acknowledgement in it, if that's new.
+pub data Intake { fate: Fate, acknowledged: Int? = none }
+
 // A barge's latest report, and when it was first reported in that phase.
 pub data Sighting {
   report: Report,
@@ -46,78 +79,61 @@ pub fn Sighting.is_in_channel(self) -> Bool {
   @report.state.makes is not none and not @is_declared_clear
 }
 
-pub data DatedInFuture {}
-
 pub type Fleet { pub readonly sightings: Map<Text, Sighting> = Map() }
 
 pub Fleet is Json
 
 pub fn Fleet.new() -> Fleet { Fleet {} }
 
-// Keeps a report, unless a later one is known. Returns the acknowledgement in it, if that's new.
-pub fn Fleet.record(edit self, name: Str, report: Report, now: Moment) -> Int? {
-  claim succeeds == (report.time - now <= 1m)
-  claim if succeeds
-      and not ((old @sightings).get(name) is some(was)
-        and report.time < was.report.time
-        and was.report.time - now <= 1m) {
-    @sightings.get(name)?.report == report
-  } else {
-    identical(self, old self)
-  }
-
+pub fn Fleet.record(edit self, name: Str, answer: Answer, now: Moment) -> Intake {
+  claim rules.has_taken_in(answer, (old @sightings).get(name), @sightings.get(name), now)
   claim every other: Text {
     other == name or @sightings.get(other) == (old @sightings).get(other)
   }
 
-  claim if succeeds { result is none or result == report.acknowledged }
+  // It says when an answer is refused for being dated ahead, and makes up no acknowledgement.
+  claim (result.fate is :ahead | :entry_ahead)
+    == (rules.time_of(answer) is some(own) and own - now > 1m)
+  claim result.acknowledged is none
+    or (answer is :sound(report) and result.acknowledged == report.acknowledged)
 
-  if site.is_in_future(report.time, now) { fail DatedInFuture {} }
-
-  var acknowledged = report.acknowledged
-  if @sightings.get(name) is some(known) {
-    if site.supersedes(known.report.time, report.time, now) { return none }
-    if known.report.acknowledged == acknowledged { acknowledged = none }
-  }
-
-  @keep(name, report)
-  acknowledged
-}
-
-// Returns whether the barge's known report is later than an answer that's dated `time`.
-pub fn Fleet.knows_later(self, name: Str, time: Moment, now: Moment) -> Bool {
-  @sightings.get(name) is some(known) and site.supersedes(known.report.time, time, now)
-}
-
-// Returns whether an answer puts its barge in the channel, though it's dated before a report that
-// has it elsewhere. Its date can't be believed, since to ignore it could send another to meet it.
-pub fn Fleet.is_backdated_entry(self, name: Str, state: Phase, time: Moment, now: Moment) -> Bool {
-  state.makes is not none
-    and @knows_later(name, time, now)
-    and @sightings.get(name)?.report.state != state
-}
-
-// Keeps a fragment as a report that acknowledges nothing new, unless a later one has that state.
-// It's dated now if its own time can't be believed, and the last report supplies any missing
-// figures.
-pub fn Fleet.record_fragment(edit self, name: Str, fragment: Fragment, now: Moment) {
   last = @sightings.get(name)?.report
-  var time = now
-  if fragment.time is some(own)
-      and not site.is_in_future(own, now)
-      and not @is_backdated_entry(name, fragment.state, own, now) {
-    if @knows_later(name, own, now) { return }
-    time = own
-  }
+  fate = fate_of(answer, last, now)
+  if not fate.is_kept { return Intake { fate } }
 
-  @keep(name, Report {
-    time,
-    state: fragment.state,
-    // With nothing to go by, the barge is taken to be empty, and to draw what its build gives.
-    load_t: fragment.load_t else last?.load_t else 0,
-    draft_m: fragment.draft_m else last?.draft_m else 0,
-    acknowledged: last?.acknowledged,
-  })
+  kept = answer.as_report(fate, last, now)
+  is_news = kept.acknowledged != last?.acknowledged
+  @keep(name, kept)
+  Intake { fate, acknowledged: if is_news { kept.acknowledged } else { none } }
+}
+
+fn fate_of(answer: Answer, last: Report?, now: Moment) -> Fate {
+  is_entry = answer.state().makes is not none
+  time = answer.time() else return :undated_entry
+  if site.is_in_future(time, now) {
+    if is_entry { :entry_ahead } else { :ahead }
+  } else if last is some(known) and site.supersedes(known.time, time, now) {
+    if is_entry and known.state != answer.state() { :backdated_entry } else { :older }
+  } else {
+    :current
+  }
+}
+
+// Returns the report that's kept for this answer. The last report supplies what can't be believed.
+fn Answer.as_report(self, fate: Fate, last: Report?, now: Moment) -> Report {
+  time = if not fate.is_redated and @time() is some(own) { own } else { now }
+  acknowledged = last?.acknowledged
+  match self {
+    :sound(report) => if fate.is_redated { Report { ..report, time, acknowledged } } else { report }
+    :faulty(fragment, _) => Report {
+      time,
+      state: fragment.state,
+      // With nothing to go by, the barge is taken to be empty, and to draw what its build gives.
+      load_t: fragment.load_t else last?.load_t else 0,
+      draft_m: fragment.draft_m else last?.draft_m else 0,
+      acknowledged,
+    }
+  }
 }
 
 fn Fleet.keep(edit self, name: Str, report: Report) {

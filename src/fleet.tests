@@ -4,7 +4,9 @@ fn report_at(minute: Minute, state: Phase, acknowledged: Int? = none) -> Report 
   Report { time: units.moment_of(minute), state, load_t: 400, draft_m: 1.8, acknowledged }
 }
 
-fn Fleet.hear(edit self, report: Report) -> Int? { @record("Alder", report, units.moment_of(100)) }
+fn Fleet.hear(edit self, report: Report) -> Intake {
+  @record("Alder", :sound(report), units.moment_of(100))
+}
 
 test "a barge's phase is timed from the first report of it" {
   var fleet = Fleet.new()
@@ -19,16 +21,16 @@ test "a barge's phase is timed from the first report of it" {
 test "a report that's out of order or from the future changes nothing" {
   var fleet = Fleet.new()
   _ = fleet.hear(report_at(90, :outbound))
-  expect fleet.hear(report_at(89, :loaded, 7)) is none
-  expect fleet.hear(report_at(102, :at_sea)) fails DatedInFuture {}
+  expect fleet.hear(report_at(89, :loaded, 7)) == Intake { fate: :older }
+  expect fleet.hear(report_at(102, :at_sea)) == Intake { fate: :ahead }
   expect fleet.sightings["Alder"].report.state == :outbound
 }
 
 test "an acknowledgement that each report repeats is passed on once" {
   var fleet = Fleet.new()
-  expect fleet.hear(report_at(90, :loaded, 7)) == 7
-  expect fleet.hear(report_at(91, :loaded, 7)) is none
-  expect fleet.hear(report_at(92, :loaded, 9)) == 9
+  expect fleet.hear(report_at(90, :loaded, 7)).acknowledged == 7
+  expect fleet.hear(report_at(91, :loaded, 7)).acknowledged is none
+  expect fleet.hear(report_at(92, :loaded, 9)).acknowledged == 9
 }
 
 test "loading is taken to go on after a report, until the barge is full" {

@@ -6,7 +6,7 @@ import ./board { Shortage }
 import ./book { Book, Notice }
 import ./closures { Closure, Closures }
 import ./extension
-import ./fleet { Fleet, Fragment, Phase, Report, Sighting }
+import ./fleet { Answer, Fleet, Sighting }
 import ./gauges { Gauges, Reading, Run }
 import ./knowledge { Knowledge }
 import ./outlook
@@ -29,8 +29,7 @@ pub fn Source.label(self) -> Text {
 
 pub type Event =
   | reading(gauge: Text, Reading)
-  | report(barge: Text, Report)
-  | fragment(barge: Text, Fragment, fault: Text)
+  | answer(barge: Text, Answer)
   | no_answer(Source, reason: Text)
   | command(Text)  // a line that the operator typed
 
@@ -72,7 +71,7 @@ pub type Keeper {
   }
   claim every method { book.revives_nothing(old @notes, @notes) }
   claim every method except [think] { @next_renewal == old @next_renewal }
-  claim every method except [think, handle, obey, record_report, acknowledge] {
+  claim every method except [think, handle, obey, record_answer, acknowledge] {
     identical(@known.limits, old @known.limits)
   }
   claim every method except [think, handle, obey, extend] {
@@ -152,14 +151,12 @@ pub fn Keeper.handle(edit self, event: Event, now: Moment) {
   }
 
   claim every name: Text {
-    @known.fleet.sightings.get(name) == (old @known.fleet).sightings.get(name)
-      or (event is :report(barge, report)
-        and barge == name
-        and (@knows_report(name, report) or @has_redated(old @known.fleet, name, report, now)))
-      or (event is :fragment(barge, fragment, _)
-        and barge == name
-        and @knows_fragment(old @known.fleet, name, fragment, now))
-      or ((old self).accepts_clear(event, name, now) and @known.fleet.sightings.has(name))
+    (was, latest) = ((old @known.fleet).sightings.get(name), @known.fleet.sightings.get(name))
+    if event is :answer(barge, answer) and barge == name {
+      rules.has_taken_in(answer, was, latest, now)
+    } else {
+      latest == was or ((old self).accepts_clear(event, name, now) and latest is not none)
+    }
   }
 
   // The notices that a revision has left stay until the next, unless one is extended.
@@ -216,40 +213,17 @@ pub fn Keeper.handle(edit self, event: Event, now: Moment) {
     @known.gauges.correction() is some(correction) and correction <= earlier
   }
 
-  // The latest report is taken in, unless it's dated in the future.
-  claim if event is :report(name, report)
-      and is_news(report.time, (old @known.fleet).sightings.get(name)?.report.time, now) {
-    @knows_report(name, report)
-  }
-
   // A barge that says it's in the channel is taken to be there, whatever its clock says, and
   // whatever else is wrong with its answer.
-  claim if event is :report(name, report) and report.state is :outbound | :inbound {
-    @known.fleet.sightings.get(name)?.report.state == report.state
-  }
-
-  claim if event is :fragment(name, fragment, _) {
-    @known.fleet.sightings.get(name)?.report.state == fragment.state
-  }
-
-  // Such an answer is only ignored if a later report has that same state.
-  claim if event is :report(name, report) and report.state is :outbound | :inbound {
-    @knows_report(name, report)
-      or @has_redated(old @known.fleet, name, report, now)
-      or later_state(old @known.fleet, name, report.time, now) == report.state
-  }
-
-  claim if event is :fragment(name, fragment, _) {
-    @knows_fragment(old @known.fleet, name, fragment, now)
-      or (fragment.time is some(own)
-        and later_state(old @known.fleet, name, own, now) == fragment.state)
+  claim if event is :answer(name, answer) and rules.state_of(answer) is :outbound | :inbound {
+    @known.fleet.sightings.get(name)?.report.state == rules.state_of(answer)
   }
 
   // Only the operator, or the barge's own report with that number, can acknowledge a notice.
   claim every name, notice in (old @notes).notices {
     @notes.notices.get(name) == notice
       or event is :command(_)
-      or (event is :report(barge, report)
+      or (event is :answer(barge, :sound(report))
         and barge == name
         and report.acknowledged == notice.number)
   }
@@ -266,55 +240,10 @@ pub fn Keeper.handle(edit self, event: Event, now: Moment) {
 
   match event {
     :reading(name, reading) => @record_reading(name, reading, now)
-    :report(name, report) => @record_report(name, report, now)
-    :fragment(name, fragment, fault) => {
-      @troubles[:barge(name)] = fault
-      if fragment.time is some(time) { @check_clock(name, fragment.state, time, now) }
-      @known.record_fragment(name, fragment, now)
-    }
+    :answer(name, answer) => @record_answer(name, answer, now)
     :no_answer(source, reason) => @troubles[source] = reason
     :command(line) => @obey(line, now)
   }
-}
-
-spec fn is_news(made: Moment, known: Moment?, now: Moment) -> Bool {
-  made - now <= 1m and made >= (known else made)
-}
-
-spec fn Keeper.knows_report(self, name: Str, report: Report) -> Bool {
-  @known.fleet.sightings.get(name)?.report == report
-}
-
-// The state in the barge's known report, if that's dated after `time`, and isn't from the future.
-spec fn later_state(known: Fleet, name: Str, time: Moment, now: Moment) -> Phase? {
-  report = (try known.sightings.get(name)).report
-  if time < report.time and report.time - now <= 1m { report.state } else { none }
-}
-
-// An answer from the channel is dated in the future, or before a report of another state.
-spec fn is_misdated(known: Fleet, name: Str, state: Phase, time: Moment, now: Moment) -> Bool {
-  time - now > 1m or (later_state(known, name, time, now) is some(other) and other != state)
-}
-
-// The report is from the channel and misdated, and has been kept with the present time.
-spec fn Keeper.has_redated(self, before: Fleet, name: Str, report: Report, now: Moment) -> Bool {
-  report.state is :outbound | :inbound
-    and is_misdated(before, name, report.state, report.time, now)
-    and @known.fleet.sightings.get(name)?.report is some(kept)
-    and kept == Report { ..report, time: now, acknowledged: kept.acknowledged }
-}
-
-spec fn Keeper.knows_fragment(
-  self,
-  before: Fleet,
-  name: Str,
-  fragment: Fragment,
-  now: Moment,
-) -> Bool {
-  own = fragment.time else now
-  @known.fleet.sightings.get(name)?.report is some(kept)
-    and kept.state == fragment.state
-    and kept.time == if is_misdated(before, name, fragment.state, own, now) { now } else { own }
 }
 
 spec fn Keeper.accepts_clear(self, event: Event, name: Str, now: Moment) -> Bool {
@@ -348,35 +277,20 @@ fn Keeper.record_reading(edit self, name: Str, reading: Reading, now: Moment) {
   @troubles.swap_remove(:gauge(name))
 }
 
-fn Keeper.record_report(edit self, name: Str, report: Report, now: Moment) {
-  Report { time, state, load_t, draft_m, .. } = report
-  @check_clock(name, state, time, now)
+fn Keeper.record_answer(edit self, name: Str, answer: Answer, now: Moment) {
+  intake = @known.record_answer(name, answer, now)
+  if intake.fate.is_clock_back == true { @set_back_clocks.add(name) }
+  if intake.fate.is_clock_back == false { @set_back_clocks.swap_remove(name) }
 
-  // To believe that a barge is in the channel errs on the safe side, whatever its clock says.
-  if @known.fleet.is_backdated_entry(name, state, time, now) {
-    @troubles.swap_remove(:barge(name))
-    return @known.record_fragment(name, Fragment { state, load_t, draft_m }, now)
-  }
-
-  acknowledged = @known.record_report(name, report, now) catch _ {
+  if answer is :faulty(_, fault) {
+    @troubles[:barge(name)] = fault
+  } else if intake.fate is :ahead | :entry_ahead {
     @troubles[:barge(name)] = "its report is dated in the future"
-    if state.makes is not none {
-      @known.record_fragment(name, Fragment { state, load_t, draft_m }, now)
-    }
-
-    return
+  } else {
+    @troubles.swap_remove(:barge(name))
   }
 
-  @troubles.swap_remove(:barge(name))
-  if acknowledged is some(number) { @acknowledge(name, number) }
-}
-
-fn Keeper.check_clock(edit self, name: Str, state: Phase, time: Moment, now: Moment) {
-  if @known.fleet.is_backdated_entry(name, state, time, now) {
-    @set_back_clocks.add(name)
-  } else if not @known.fleet.knows_later(name, time, now) {
-    @set_back_clocks.swap_remove(name)
-  }
+  if intake.acknowledged is some(number) { @acknowledge(name, number) }
 }
 
 fn Keeper.obey(edit self, line: Str, now: Moment) {

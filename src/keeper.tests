@@ -1,4 +1,4 @@
-import ./fleet { Phase }
+import ./fleet { Fragment, Phase, Report }
 import ./samples
 import ./units { Metres, Minute }
 
@@ -22,7 +22,13 @@ fn report(
   acknowledged: Int? = none,
 ) -> Event {
   draft_m = 1 + samples.barge(name).sinkage(load_t)
-  :report(name, Report { time: units.moment_of(minute), state, load_t, draft_m, acknowledged })
+  :answer(name, :sound(Report {
+    time: units.moment_of(minute),
+    state,
+    load_t,
+    draft_m,
+    acknowledged,
+  }))
 }
 
 // Alder is loading on advice #1, which is to fill up. The others are queued.
@@ -214,7 +220,7 @@ test "a barge in the channel is watched, though its advice has ended" {
 test "a barge that's short of water is warned of, even if its draft sensor reads low" {
   var keeper = started()
   full = Report { time: units.moment_of(1), state: :outbound, load_t: 1000, draft_m: 1 }
-  expect keeper.warnings_after(1, tide_at(1, 2) + [Event.report("Birch", full)])
+  expect keeper.warnings_after(1, tide_at(1, 2) + [Event.answer("Birch", :sound(full))])
     .has("WARNING: barge Birch is in the channel, and may have less than its margin.")
 }
 
@@ -321,7 +327,7 @@ test "a report that's dated in the future acknowledges nothing, and keeps no lat
 
 fn birch_outbound(minute: Minute?) -> Event {
   time = minute.map(at => units.moment_of(at))
-  :fragment("Birch", Fragment { state: :outbound, time }, "its draft is null")
+  :answer("Birch", :faulty(Fragment { state: :outbound, time }, "its draft is null"))
 }
 
 test "a faulty answer from the channel counts as of its own time, or else the present" {
@@ -485,7 +491,7 @@ test "a load over the limit, or a deep draft, counts whatever was acknowledged" 
   draft_m = Metres.units(draft_mm)
   latest = Report { time: units.moment_of(2), state: :loading, load_t, draft_m }
   for minute in 2..=withdrawn_at {
-    lines = keeper.hear(minute, [:report("Alder", latest)])
+    lines = keeper.hear(minute, [:answer("Alder", :sound(latest))])
     expect lines.any(line => line.contains("#1, as its window has closed"))
       == (minute == withdrawn_at)
   }
@@ -555,7 +561,8 @@ test "a barge can be declared clear as soon as its time has come, and only once"
 test "a barge that's declared clear stays so through repeats of its report, until there's news" {
   var keeper = small_keeper(samples.flat_tide(3))
   faulty = Fragment { state: :outbound, time: Moment.epoch() }
-  repeat = each(report("Alder", 0, :outbound, 1000), Event.fragment("Alder", faulty, "no draft"))
+  repeat =
+    each(report("Alder", 0, :outbound, 1000), Event.answer("Alder", :faulty(faulty, "no draft")))
   for minute in 0..30 {
     _ = keeper.beside_birch(minute, [repeat])
     if minute == 5 {

@@ -2,7 +2,7 @@
 // advised is kept apart, in the book, so that the book can be changed while this is being read.
 import ./book { Book }
 import ./closures { Closures }
-import ./fleet { Fleet, Fragment, Report }
+import ./fleet { Answer, Fleet, Intake }
 import ./gauges { Gauges }
 import ./limits { Limits }
 import ./site { Site }
@@ -33,16 +33,10 @@ pub fn Knowledge.is_barge(self, name: Str) -> Bool {
   @harbour.barges.any(barge => barge.name == name)
 }
 
-// Returns the acknowledgement in the report, if that's new.
-pub fn Knowledge.record_report(edit self, name: Str, report: Report, now: Moment) -> Int? {
-  acknowledged = @fleet.record(name, report, now)
+pub fn Knowledge.record_answer(edit self, name: Str, answer: Answer, now: Moment) -> Intake {
+  intake = @fleet.record(name, answer, now)
   @limits.end_unless_kept(name, @fleet)
-  acknowledged
-}
-
-pub fn Knowledge.record_fragment(edit self, name: Str, fragment: Fragment, now: Moment) {
-  @fleet.record_fragment(name, fragment, now)
-  @limits.end_unless_kept(name, @fleet)
+  intake
 }
 
 pub fn Knowledge.declare_clear(edit self, name: Str) { @fleet.declare_clear(name) }

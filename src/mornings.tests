@@ -61,7 +61,10 @@ pub fn Morning.poll(edit self) -> List<Text> {
       load_t = if state is :loaded | :outbound { 1000 } else { 0 }
       draft_m = 1 + samples.barge(name).sinkage(load_t)
       acknowledged = @subject.record().notes.notices.get(name)?.number
-      @subject.handle(:report(name, Report { time, state, load_t, draft_m, acknowledged }), time)
+      @subject.handle(
+        :answer(name, :sound(Report { time, state, load_t, draft_m, acknowledged })),
+        time,
+      )
     }
 
     @subject.think(time)
@@ -89,7 +92,7 @@ pub fn Morning.hear(edit self, event: Event) -> List<Text> {
 
 pub fn Morning.hear_report(edit self, name: Str, state: Phase, load_t: Int) {
   draft_m = 1 + samples.barge(name).sinkage(load_t)
-  _ = @hear(:report(name, Report { time: @now(), state, load_t, draft_m }))
+  _ = @hear(:answer(name, :sound(Report { time: @now(), state, load_t, draft_m })))
 }
 
 pub fn Morning.revise(edit self) -> List<Text> {

@@ -6,6 +6,7 @@ import system
 import tasks
 import web
 import ./answers
+import ./fleet { Answer }
 import ./keeper { Event, Source }
 import ./site { Site }
 
@@ -29,19 +30,19 @@ pub fn Feed.poll(self) -> Event {
 fn Feed.fetch(self) -> Event {
   match @source {
     :gauge(name) => :reading(name, @api.get_json<answers.FromGauge>("/").reading())
-    :barge(name) => @fetch_report(name)
+    :barge(name) => :answer(name, @fetch_answer())
   }
 }
 
-fn Feed.fetch_report(self, name: Str) -> Event {
+fn Feed.fetch_answer(self) -> Answer {
   request = web.Request { headers: [("accept", "application/json")], decompress: true }
   response = @api.request("/", request)
   report = response.parse_json<answers.FromBarge>().report() catch e {
     fragment = answers.salvage(response.body) else fail e
-    return :fragment(name, fragment, e.operator_message())
+    return :faulty(fragment, e.operator_message())
   }
 
-  :report(name, report)
+  :sound(report)
 }
 
 // Passes on each line of standard input. The keeper carries on without it once it has ended.

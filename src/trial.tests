@@ -101,7 +101,7 @@ fn Trial.report(edit self, minute: Minute) {
       acknowledged: boat.acknowledged,
     }
 
-    @subject.handle(:report(boat.name, report), now)
+    @subject.handle(:answer(boat.name, :sound(report)), now)
   }
 
   @subject.think(now)
