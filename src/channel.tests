@@ -1,6 +1,6 @@
 // Who the keeper takes to be in the channel, and for how long, from 09:00 on 2027-03-01.
+import ./events { Event }
 import ./fleet { Fragment, Phase, Report }
-import ./keeper { Event }
 import ./mornings { Morning, departure, inbound_at, outbound_at }
 import ./tide { Table }
 import ./units { Metres }

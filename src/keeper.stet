@@ -5,8 +5,9 @@ import ./adviser
 import ./board { Shortage }
 import ./book { Book, Notice }
 import ./closures { Closure, Closures }
+import ./events { Event, Source }
 import ./extension
-import ./fleet { Answer, Fleet, Sighting }
+import ./fleet { Answer, Fleet }
 import ./gauges { Gauges, Reading, Run }
 import ./knowledge { Knowledge }
 import ./outlook
@@ -17,21 +18,6 @@ import ./tide { Table }
 import ./units { Minute }
 import ./warnings
 import ./wording
-
-pub type Source = gauge(Text) | barge(Text)
-
-pub fn Source.label(self) -> Text {
-  match self {
-    :gauge(name) => "gauge {name}"
-    :barge(name) => "barge {name}"
-  }
-}
-
-pub type Event =
-  | reading(gauge: Text, Reading)
-  | answer(barge: Text, Answer)
-  | no_answer(Source, reason: Text)
-  | command(Text)  // a line that the operator typed
 
 // What has to outlast a restart: the numbers that have been used, who may be in the channel, how
 // long each gauge has kept its level, and when the channel is closed.
@@ -133,110 +119,26 @@ pub fn Keeper.record(self) -> Record {
 
 // Takes in one event. What follows from it is left to `think`, which can do so for many at once.
 pub fn Keeper.handle(edit self, event: Event, now: Moment) {
-  // What's known of a source only changes to what that source has just said, or by `clear`.
+  spec before = Situation(old @known, now)
+  claim rules.takes_in_readings(event, before, @known.gauges)
+  claim rules.gains_no_water_by_a_repeat(event, before.gauges, @known.gauges)
+  claim rules.takes_in_answers(event, old @notes, before, @known.fleet)
+  claim rules.hides_no_barge(event, @known.fleet)
+  claim rules.follows_declarations(event, old @notes, before, @known.fleet)
+  claim rules.follows_closure_orders(event, before.closures, @known.closures)
+  claim rules.invents_no_acknowledgement(event, old @notes, @notes)
   claim every name: Text {
-    if event is :reading(gauge, reading) and gauge == name {
-      @known.gauges.has_taken_in(
-        old @known.gauges,
-        name,
-        reading,
-        @known.harbour,
-        @known.tides,
-        now,
-      )
-    } else {
-      @known.gauges.latest.get(name) == (old @known.gauges).latest.get(name)
-        and @known.gauges.runs.get(name) == (old @known.gauges).runs.get(name)
-    }
+    was = before.limits.by_barge.get(name)
+    rules.follows_agreement(name, was, old @notes, @notes, Situation(@known, now))
   }
 
-  claim every name: Text {
-    (was, latest) = ((old @known.fleet).sightings.get(name), @known.fleet.sightings.get(name))
-    if event is :answer(barge, answer) and barge == name {
-      rules.has_taken_in(answer, was, latest, now)
-    } else {
-      latest == was or ((old self).accepts_clear(event, name, now) and latest is not none)
-    }
-  }
-
-  // The notices that a revision has left stay until the next, unless one is extended.
-  claim @has_extended(old @notes, event, now) or rules.says_the_same(old @notes, @notes)
-
-  // An extension that's refused changes nothing.
-  claim if event is :command(line) and line.words().list() is ["extend", ..] {
-    @has_extended(old @notes, event, now) or identical(self, Keeper { ..old self, lines: @lines })
-  }
-
-  // Otherwise only an accepted `clear` ends a clearance, and then only those of the barge that it
-  // names.
-  claim @has_extended(old @notes, event, now) or every held in old @notes.clearances {
-    @notes.clearances.has(held) == not (old self).accepts_clear(event, held.barge, now)
-  }
-
-  claim @has_extended(old @notes, event, now)
-    or every held in @notes.clearances { (old @notes).clearances.has(held) }
-
-  // A declaration leaves the barge's report as it was, and lasts until one with another time or
-  // state is kept.
-  claim every name, sighting in @known.fleet.sightings {
-    earlier = (old @known.fleet).sightings.get(name)
-    if (old self).accepts_clear(event, name, now) {
-      earlier is some(was) and sighting == Sighting { ..was, is_declared_clear: true }
-    } else {
-      sighting.is_declared_clear
-        == (earlier is some(was)
-          and was.is_declared_clear
-          and (was.report.time, was.report.state) == (sighting.report.time, sighting.report.state))
-    }
-  }
-
-  // Only `open` with its own number ends a closure, and nothing alters one.
-  claim every number, closure in (old @known.closures).standing {
-    if is_order_to_open(event, number) {
-      not @known.closures.standing.has(number)
-    } else {
-      @known.closures.standing.get(number) == closure
-    }
-  }
-
-  // A new closure has a number that has never been used.
-  claim @known.closures.next_number >= old @known.closures.next_number
-  claim every number, _ in @known.closures.standing {
-    (old @known.closures).standing.has(number)
-      or (event is :command(_) and number == old @known.closures.next_number)
-  }
-
-  // An unchanging level never raises the correction.
-  claim if event is :reading(name, reading)
-      and (old @known.gauges).runs.get(name)?.level == reading.level_m
-      and (old @known.gauges).correction() is some(earlier) {
-    @known.gauges.correction() is some(correction) and correction <= earlier
-  }
-
-  // A barge that says it's in the channel is taken to be there, whatever its clock says, and
-  // whatever else is wrong with its answer.
-  claim if event is :answer(name, answer) and rules.state_of(answer) is :outbound | :inbound {
-    @known.fleet.sightings.get(name)?.report.state == rules.state_of(answer)
-  }
-
-  // Only the operator, or the barge's own report with that number, can acknowledge a notice.
-  claim every name, notice in (old @notes).notices {
-    @notes.notices.get(name) == notice
-      or event is :command(_)
-      or (event is :answer(barge, :sound(report))
-        and barge == name
-        and report.acknowledged == notice.number)
-  }
-
-  claim every name: Text {
-    rules.follows_agreement(
-      name,
-      (old @known.limits).by_barge.get(name),
-      old @notes,
-      @notes,
-      Situation(@known, now),
-    )
-  }
+  // Only an extension changes anyone's advice, and one that's refused changes nothing.
+  claim rules.has_extended(event, old @notes, @notes, Situation(@known, now), @lines)
+    or (rules.says_the_same(old @notes, @notes)
+      and rules.frees_only_the_declared(event, old @notes, @notes, before)
+      and if rules.is_order_to_extend(event) {
+        identical(self, Keeper { ..old self, lines: @lines })
+      })
 
   match event {
     :reading(name, reading) => @record_reading(name, reading, now)
@@ -244,28 +146,6 @@ pub fn Keeper.handle(edit self, event: Event, now: Moment) {
     :no_answer(source, reason) => @troubles[source] = reason
     :command(line) => @obey(line, now)
   }
-}
-
-spec fn Keeper.accepts_clear(self, event: Event, name: Str, now: Moment) -> Bool {
-  event is :command(line)
-    and line.words().list() is ["clear", named]
-    and named == name
-    and @known.is_barge(name)
-    and rules.may_be_declared_clear(name, @notes, Situation(@known, now))
-}
-
-// The event is an `extend` that has been carried out, and its notice is among the lines to print.
-spec fn Keeper.has_extended(self, before: Book, event: Event, now: Moment) -> Bool {
-  event is :command(line)
-    and line.words().list() is ["extend", name, digits]
-    and digits.to_int() is some(minutes)
-    and rules.is_extension(before, @notes, name, minutes, Situation(@known, now))
-    and @notes.notices.get(name) is some(notice)
-    and @lines.has(wording.notice_line(name, notice))
-}
-
-spec fn is_order_to_open(event: Event, number: Int) -> Bool {
-  event is :command(line) and line.words().list() is ["open", digits] and digits.to_int() == number
 }
 
 fn Keeper.record_reading(edit self, name: Str, reading: Reading, now: Moment) {

@@ -1,8 +1,9 @@
 // A morning at the keeper, from 09:00 on 2027-03-01, for the tests that read what it prints.
 import json
+import ./events { Event }
 import ./fleet { Phase, Report }
 import ./gauges { Reading }
-import ./keeper { Event, Keeper, Record }
+import ./keeper { Keeper, Record }
 import ./samples
 import ./site { Site, Tonnes }
 import ./tide { Table }

@@ -1,12 +1,17 @@
 // The rules in NOTES.md, for the claims of the adviser and the keeper. They're stated on the site,
 // the table, the readings and the reports themselves, so that a slip in the code that applies a
-// rule can't change the rule too.
+// rule can't change the rule too. The part event_rules has those on what a single event may do.
+part event_rules
+
 import ./book { Advice, Book, Clearance, Crossing, Notice }
 import ./closures { Closure, Closures }
-import ./fleet { Answer, Direction, Phase, Report, Sighting }
+import ./events { Event }
+import ./fleet { Answer, Direction, Fleet, Phase, Report, Sighting }
+import ./gauges { Gauges }
 import ./site { Barge, Tonnes }
 import ./situation { Situation }
 import ./units { Minute, Span }
+import ./wording
 
 // ## Water
 
@@ -377,50 +382,5 @@ pub spec fn waits_for_skippers(before: Book, after: Book, facts: Situation) -> B
       or (after.notices.get(name) is some(latest)
         and not latest.is_acknowledged
         and (latest == owed or departure_in(latest) is none))
-  }
-}
-
-// ## Answers
-
-// All that an answer does to its barge's report. One from the channel whose date can't be believed
-// counts as of the present. Any other is kept with its own date, unless that's ahead or outdated.
-pub spec fn has_taken_in(answer: Answer, was: Sighting?, latest: Sighting?, now: Moment) -> Bool {
-  own = time_of(answer)
-  is_ahead = own is some(time) and time - now > 1m
-  is_outdated = own is some(time)
-    and was is some(known)
-    and time < known.report.time
-    and known.report.time - now <= 1m
-  is_misdated = own is none or is_ahead or (is_outdated and was?.report.state != state_of(answer))
-
-  if state_of(answer) is :outbound | :inbound and is_misdated {
-    is_kept_as_of(answer, now, latest) and latest?.report.acknowledged == was?.report.acknowledged
-  } else if is_ahead or is_outdated {
-    latest == was
-  } else {
-    is_kept_as_of(answer, own else now, latest)
-      and if answer is :sound(report) { latest?.report == report }
-  }
-}
-
-spec fn is_kept_as_of(answer: Answer, time: Moment, latest: Sighting?) -> Bool {
-  latest?.report is some(kept)
-    and (kept.time, kept.state) == (time, state_of(answer))
-    and if answer is :sound(report) {
-      (kept.load_t, kept.draft_m) == (report.load_t, report.draft_m)
-    }
-}
-
-pub spec fn state_of(answer: Answer) -> Phase {
-  match answer {
-    :sound(report) => report.state
-    :faulty(fragment, _) => fragment.state
-  }
-}
-
-pub spec fn time_of(answer: Answer) -> Moment? {
-  match answer {
-    :sound(report) => report.time
-    :faulty(fragment, _) => fragment.time
   }
 }

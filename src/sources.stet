@@ -6,8 +6,8 @@ import system
 import tasks
 import web
 import ./answers
+import ./events { Event, Source }
 import ./fleet { Answer }
-import ./keeper { Event, Source }
 import ./site { Site }
 
 pub type Feed { source: Source, api: web.Client }

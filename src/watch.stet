@@ -4,8 +4,9 @@ import io
 import printf
 import queue
 import tasks
+import ./events { Event }
 import ./folder { Folder }
-import ./keeper { Event, Keeper }
+import ./keeper { Keeper }
 import ./site { Site }
 import ./sources { Feed }
 import ./tide { Table }

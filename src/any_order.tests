@@ -1,8 +1,9 @@
 // Gives the keeper any events, in any order, while a listener checks what it prints.
 import random
+import ./events { Event }
 import ./fleet { Fragment, Phase, Report }
 import ./gauges { Reading }
-import ./keeper { Event, Keeper, Record }
+import ./keeper { Keeper, Record }
 import ./listener { Listener }
 import ./samples
 import ./site { Barge, Site }
