@@ -5,6 +5,7 @@ import ./adviser
 import ./board { Shortage }
 import ./book { Book, Notice }
 import ./closures { Closure, Closures }
+import ./declaration
 import ./events { Event, Source }
 import ./extension
 import ./fleet { Answer, Fleet }
@@ -228,32 +229,11 @@ fn Keeper.extend(edit self, name: Str, digits: Str, now: Moment) {
 
 fn Keeper.declare_clear(edit self, name: Str, now: Moment) {
   if not @known.is_barge(name) { return @lines.push(wording.no_such_barge(name)) }
-  if @refusal_to_clear(name, now) is some(refusal) {
+  declaration.accept(edit @known, edit @notes, name, now) catch refusal {
     return @lines.push("{name} can't be declared clear: {refusal.reason}.")
   }
 
-  @known.declare_clear(name)
-  @notes.drop_past_clearances(units.minute_of(now), held => held.barge == name)
   @lines.push("{name} is declared clear of the channel.")
-}
-
-table Refusal    | reason: Str {
-  not_in_the_way | "it isn't keeping anyone out of the channel"
-  fresh_report   | "its latest report is fresh"
-  too_soon       | "its time to be across hasn't come"
-}
-
-fn Keeper.refusal_to_clear(self, name: Str, now: Moment) -> Refusal? {
-  claim (result is none) == rules.may_be_declared_clear(name, @notes, Situation(@known, now))
-
-  facts = Situation(@known, now)
-  has_time_left =
-    @notes.clearances.any(held => held.barge == name and held.span.end > facts.minute())
-  is_missing = @notes.clearances.any(held => held.barge == name and not facts.accounts_for(held))
-  is_in_channel = @known.fleet.sightings.get(name)?.is_in_channel() == true
-  if not (has_time_left or is_missing or is_in_channel) { return :not_in_the_way }
-  if facts.has_fresh_report(name) { return :fresh_report }
-  if has_time_left { :too_soon } else { none }
 }
 
 // Revises the advice for all that has happened, and for the time that has passed.
