@@ -2,11 +2,12 @@
 // to print. It uses no ports.
 import json { Json }
 import ./adviser
-import ./board { Shortage }
-import ./book { Book, Notice }
+import ./board
+import ./book { Book }
+import ./bulletin { Bulletin }
 import ./closures { Closure, Closures }
 import ./declaration
-import ./events { Event, Source }
+import ./events { Event }
 import ./extension
 import ./fleet { Answer, Fleet }
 import ./gauges { Gauges, Reading, Run }
@@ -16,6 +17,7 @@ import ./rules
 import ./site { Site }
 import ./situation { Situation }
 import ./tide { Table }
+import ./troubles { Troubles }
 import ./units { Minute }
 import ./warnings
 import ./wording
@@ -39,16 +41,9 @@ pub type Keeper {
   // When a closure will next get another hour, as of the last revision. No booking outlasts a
   // restart, so this isn't saved.
   next_renewal: Minute? = none,
-  // When each barge's notice was last printed.
-  told_at: Map<Text, Moment> = Map(),
-  // Why each source's last answer was of no use, if it wasn't.
-  troubles: Map<Source, Text> = Map(),
-  // The barges that entered the channel by a backdated answer, until their dates have caught up.
-  set_back_clocks: Set<Text> = Set(),
-  warned_of: List<Text> = [],
-  announced_shortage: Shortage? = none,
+  troubles: Troubles = Troubles.new(),
+  bulletin: Bulletin = Bulletin.new(),
   is_plan_wanted: Bool = false,
-  lines: List<Text> = [],
 }
   // No advice stands until every gauge has been read, so a rule about the readings covers them all.
   claim (every gauge in @known.harbour.gauges { @known.gauges.latest.has(gauge.name) })
@@ -76,7 +71,8 @@ pub fn Keeper.start(take harbour: Site, take tides: Table, record: Record, now: 
   claim every _, notice in result.notes.notices { notice.content is :withdrawal(_) }
   claim book.revives_nothing(record.notes, result.notes)
   claim every name, notice in result.notes.notices {
-    notice.number < record.notes.next_number or result.lines.has(wording.notice_line(name, notice))
+    notice.number < record.notes.next_number
+      or result.bulletin.lines.has(wording.notice_line(name, notice))
   }
 
   // It still knows who may be in the channel and which gauges may be stuck, but has yet to read
@@ -101,7 +97,7 @@ pub fn Keeper.start(take harbour: Site, take tides: Table, record: Record, now: 
 
   known = Knowledge(harbour, tides, Gauges(record.gauge_runs), record.fleet, record.closures)
   var keeper = Keeper { known, notes }
-  keeper.tell(withdrawals, now)
+  keeper.bulletin.tell(withdrawals, now)
   keeper
 }
 
@@ -134,43 +130,33 @@ pub fn Keeper.handle(edit self, event: Event, now: Moment) {
   }
 
   // Only an extension changes anyone's advice, and one that's refused changes nothing.
-  claim rules.has_extended(event, old @notes, @notes, Situation(@known, now), @lines)
+  claim rules.has_extended(event, old @notes, @notes, Situation(@known, now), @bulletin.lines)
     or (rules.says_the_same(old @notes, @notes)
       and rules.frees_only_the_declared(event, old @notes, @notes, before)
       and if rules.is_order_to_extend(event) {
-        identical(self, Keeper { ..old self, lines: @lines })
+        identical(self, Keeper { ..old self, bulletin: @bulletin })
+          and @bulletin.differs_only_in_lines(old @bulletin)
       })
 
   match event {
     :reading(name, reading) => @record_reading(name, reading, now)
     :answer(name, answer) => @record_answer(name, answer, now)
-    :no_answer(source, reason) => @troubles[source] = reason
+    :no_answer(source, reason) => @troubles.note_fault(source, reason)
     :command(line) => @obey(line, now)
   }
 }
 
 fn Keeper.record_reading(edit self, name: Str, reading: Reading, now: Moment) {
   @known.gauges.record(name, reading, @known.harbour, @known.tides, now) catch fault {
-    @troubles[:gauge(name)] = fault.message
-    return
+    return @troubles.note_fault(:gauge(name), fault.message)
   }
 
-  @troubles.swap_remove(:gauge(name))
+  @troubles.note_no_fault(:gauge(name))
 }
 
 fn Keeper.record_answer(edit self, name: Str, answer: Answer, now: Moment) {
   intake = @known.record_answer(name, answer, now)
-  if intake.fate.is_clock_back == true { @set_back_clocks.add(name) }
-  if intake.fate.is_clock_back == false { @set_back_clocks.swap_remove(name) }
-
-  if answer is :faulty(_, fault) {
-    @troubles[:barge(name)] = fault
-  } else if intake.fate is :ahead | :entry_ahead {
-    @troubles[:barge(name)] = "its report is dated in the future"
-  } else {
-    @troubles.swap_remove(:barge(name))
-  }
-
+  @troubles.note_answer(name, answer, intake.fate)
   if intake.acknowledged is some(number) { @acknowledge(name, number) }
 }
 
@@ -185,7 +171,7 @@ fn Keeper.obey(edit self, line: Str, now: Moment) {
     ["clear", name] => @declare_clear(name, now)
     ["close", ..] => @close_channel(words[1..], now)
     ["open", digits] if digits.to_int() is some(number) => @end_closure(number)
-    else => @lines.push(wording.help)
+    else => @bulletin.say(wording.help)
   }
 }
 
@@ -197,43 +183,43 @@ fn Keeper.close_channel(edit self, words: [Str], now: Moment) {
   }
 
   closure = Closure.parse(words, units.minute_of(now)) catch fault {
-    return @lines.push("The channel can't be closed: {fault.message}.")
+    return @bulletin.say("The channel can't be closed: {fault.message}.")
   }
 
   number = @known.closures.add(closure)
-  @lines.push(wording.closure_line(number, closure))
+  @bulletin.say(wording.closure_line(number, closure))
 }
 
 fn Keeper.end_closure(edit self, number: Int) {
-  if not @known.closures.end(number) { return @lines.push("There's no closure {number}.") }
-  @lines.push(wording.closure_ended(number))
+  if not @known.closures.end(number) { return @bulletin.say("There's no closure {number}.") }
+  @bulletin.say(wording.closure_ended(number))
 }
 
 fn Keeper.acknowledge(edit self, name: Str, number: Int) {
-  if not @known.is_barge(name) { return @lines.push(wording.no_such_barge(name)) }
+  if not @known.is_barge(name) { return @bulletin.say(wording.no_such_barge(name)) }
   receipt = @notes.acknowledge(name, number)
   if receipt == :accepted { @known.agree_to_limit(name, @notes) }
-  @lines.push(wording.receipt_line(name, number, receipt, @notes.notices.get(name)))
+  @bulletin.say(wording.receipt_line(name, number, receipt, @notes.notices.get(name)))
 }
 
 fn Keeper.extend(edit self, name: Str, digits: Str, now: Moment) {
-  if not @known.is_barge(name) { return @lines.push(wording.no_such_barge(name)) }
+  if not @known.is_barge(name) { return @bulletin.say(wording.no_such_barge(name)) }
 
   facts = Situation(@known, now)
   notice = extension.grant(edit @notes, name, digits, facts) catch refusal {
-    return @lines.push("{name} can't be given more time: {refusal.reason}.")
+    return @bulletin.say("{name} can't be given more time: {refusal.reason}.")
   }
 
-  @tell([(copy name, notice)], now)
+  @bulletin.tell([(copy name, notice)], now)
 }
 
 fn Keeper.declare_clear(edit self, name: Str, now: Moment) {
-  if not @known.is_barge(name) { return @lines.push(wording.no_such_barge(name)) }
+  if not @known.is_barge(name) { return @bulletin.say(wording.no_such_barge(name)) }
   declaration.accept(edit @known, edit @notes, name, now) catch refusal {
-    return @lines.push("{name} can't be declared clear: {refusal.reason}.")
+    return @bulletin.say("{name} can't be declared clear: {refusal.reason}.")
   }
 
-  @lines.push("{name} is declared clear of the channel.")
+  @bulletin.say("{name} is declared clear of the channel.")
 }
 
 // Revises the advice for all that has happened, and for the time that has passed.
@@ -282,11 +268,11 @@ pub fn Keeper.think(edit self, now: Moment) {
   // There's a line to print for each change to what a skipper is told.
   claim rules.drops_nothing_in_silence(old @notes, @notes, Situation(@known, now))
   claim every name, notice in @notes.notices {
-    notice.number < old @notes.next_number or @lines.has(wording.notice_line(name, notice))
+    notice.number < old @notes.next_number or @bulletin.lines.has(wording.notice_line(name, notice))
   }
 
   minute = units.minute_of(now)
-  for number in @known.closures.end_past(minute) { @lines.push(wording.closure_ended(number)) }
+  for number in @known.closures.end_past(minute) { @bulletin.say(wording.closure_ended(number)) }
 
   is_closure_renewed = @next_renewal is some(due) and due <= minute
   @next_renewal = @known.closures.next_renewal(minute)
@@ -294,69 +280,24 @@ pub fn Keeper.think(edit self, now: Moment) {
   facts = Situation(@known, now)
   notices = adviser.revise(edit @notes, facts, is_closure_renewed)
   @known.raise_limits(@notes)
-  @tell(notices, now)
-  @remind(now)
-  @warn(now)
-}
-
-fn Keeper.tell(edit self, notices: [(Text, Notice)], now: Moment) {
-  claim every (name, notice) in notices { @lines.has(wording.notice_line(name, notice)) }
-
-  for (name, notice) in notices {
-    @lines.push(wording.notice_line(name, notice))
-    @told_at[name] = now
-  }
-}
-
-fn Keeper.remind(edit self, now: Moment) {
-  claim every line in old @lines { @lines.has(line) }
-
-  for barge in @known.harbour.barges {
-    notice = @notes.notices.get(barge.name) else continue
-    was_just_told =
-      @told_at.get(barge.name) is some(then) and 0s <= now - then < @known.harbour.remind_after_s
-    if notice.is_acknowledged or was_just_told { continue }
-    @lines.push("UNACKNOWLEDGED: {wording.notice_line(barge.name, notice)}")
-    @told_at[barge.name] = now
-  }
-}
-
-// Prints each warning when it begins, and when it ends.
-fn Keeper.warn(edit self, now: Moment) {
-  claim every line in old @lines { @lines.has(line) }
-
-  current = @troubles.map((source, reason) => "{source.label()}: {reason}")
-    + @set_back_clocks.map(
-      name => "barge {name}: its clock has gone back, as its answer is dated before its last report"
-    )
-    + warnings.current(Situation(@known, now), @notes)
-  for warning in @warned_of {
-    if not current.has(warning) { @lines.push("CLEARED: {warning}.") }
-  }
-
-  for warning in current {
-    if not @warned_of.has(warning) { @lines.push("WARNING: {warning}.") }
-  }
-
-  @warned_of = current
+  @bulletin.tell(notices, now)
+  @bulletin.remind(@notes, @known.harbour, now)
+  @bulletin.warn(@troubles.warnings() + warnings.current(Situation(@known, now), @notes))
 }
 
 // Rolls the plan forward, and returns the board that shows it.
 pub fn Keeper.replan(edit self, now: Moment) -> Text {
-  plan = outlook.forecast(Situation(@known, now), @notes)
-  shortage = board.next_shortage(plan)
-  if not board.is_old_news(@announced_shortage, shortage, plan.period.start) {
-    @lines.push(board.shortage_line(shortage))
-    @announced_shortage = shortage
-  }
+  facts = Situation(@known, now)
+  plan = outlook.forecast(facts, @notes)
+  @bulletin.announce_shortage(plan)
 
-  text = board.render(Situation(@known, now), @notes, plan, @warned_of)
+  text = board.render(facts, @notes, plan, @bulletin.warned_of)
   if replace(edit @is_plan_wanted, false) {
-    for line in text.lines() { @lines.push(line) }
+    for line in text.lines() { @bulletin.say(line) }
   }
 
   text
 }
 
 // Returns what there is to print since the last call.
-pub fn Keeper.take_lines(edit self) -> List<Text> { replace(edit @lines, []) }
+pub fn Keeper.take_lines(edit self) -> List<Text> { @bulletin.take_lines() }

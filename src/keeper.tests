@@ -531,7 +531,7 @@ test "a silent barge that's declared clear keeps nobody out, even after a restar
   keeper.restart(31)
   _ = keeper.beside_birch(31, [:command("ack Alder {keeper.notes.notices["Alder"].number}")])
   expect keeper.is_birch_sent() and keeper.notes.advice_for("Alder") is none
-  expect keeper.warned_of == ["barge Alder has no recent report, so it gets no new advice"]
+  expect keeper.bulletin.warned_of == ["barge Alder has no recent report, so it gets no new advice"]
 }
 
 test "a declaration that's refused says why, and changes nothing" {
@@ -571,7 +571,8 @@ test "a barge that's declared clear stays so through repeats of its report, unti
   }
 
   expect keeper.beside_birch(30, [:command("clear Alder")])[0] == declared
-  expect keeper.is_birch_sent() and not keeper.warned_of.any(line => line.contains("channel"))
+  expect keeper.is_birch_sent()
+    and not keeper.bulletin.warned_of.any(line => line.contains("channel"))
   if each(false, true) { keeper.restart(30) }
   _ = keeper.beside_birch(31, [repeat])
   expect keeper.is_birch_sent()
