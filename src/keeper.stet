@@ -1,5 +1,7 @@
 // The keeper's whole state. It's told what has happened and what time it is, and gathers the lines
 // to print. It uses no ports.
+part commands
+
 import json { Json }
 import ./adviser
 import ./board
@@ -158,68 +160,6 @@ fn Keeper.record_answer(edit self, name: Str, answer: Answer, now: Moment) {
   intake = @known.record_answer(name, answer, now)
   @troubles.note_answer(name, answer, intake.fate)
   if intake.acknowledged is some(number) { @acknowledge(name, number) }
-}
-
-fn Keeper.obey(edit self, line: Str, now: Moment) {
-  words = line.words().list()
-  match words {
-    [] => {}
-    ["plan"] => @is_plan_wanted = true
-    ["ack", name, digits] if digits.trim_prefix("#").to_int() is some(number) =>
-      @acknowledge(name, number)
-    ["extend", name, digits] => @extend(name, digits, now)
-    ["clear", name] => @declare_clear(name, now)
-    ["close", ..] => @close_channel(words[1..], now)
-    ["open", digits] if digits.to_int() is some(number) => @end_closure(number)
-    else => @bulletin.say(wording.help)
-  }
-}
-
-fn Keeper.close_channel(edit self, words: [Str], now: Moment) {
-  claim if last Closure.parse returned typed {
-    @known.closures.standing.get(old @known.closures.next_number) == typed
-  } else {
-    identical(@known.closures, old @known.closures)
-  }
-
-  closure = Closure.parse(words, units.minute_of(now)) catch fault {
-    return @bulletin.say("The channel can't be closed: {fault.message}.")
-  }
-
-  number = @known.closures.add(closure)
-  @bulletin.say(wording.closure_line(number, closure))
-}
-
-fn Keeper.end_closure(edit self, number: Int) {
-  if not @known.closures.end(number) { return @bulletin.say("There's no closure {number}.") }
-  @bulletin.say(wording.closure_ended(number))
-}
-
-fn Keeper.acknowledge(edit self, name: Str, number: Int) {
-  if not @known.is_barge(name) { return @bulletin.say(wording.no_such_barge(name)) }
-  receipt = @notes.acknowledge(name, number)
-  if receipt == :accepted { @known.agree_to_limit(name, @notes) }
-  @bulletin.say(wording.receipt_line(name, number, receipt, @notes.notices.get(name)))
-}
-
-fn Keeper.extend(edit self, name: Str, digits: Str, now: Moment) {
-  if not @known.is_barge(name) { return @bulletin.say(wording.no_such_barge(name)) }
-
-  facts = Situation(@known, now)
-  notice = extension.grant(edit @notes, name, digits, facts) catch refusal {
-    return @bulletin.say("{name} can't be given more time: {refusal.reason}.")
-  }
-
-  @bulletin.tell([(copy name, notice)], now)
-}
-
-fn Keeper.declare_clear(edit self, name: Str, now: Moment) {
-  if not @known.is_barge(name) { return @bulletin.say(wording.no_such_barge(name)) }
-  declaration.accept(edit @known, edit @notes, name, now) catch refusal {
-    return @bulletin.say("{name} can't be declared clear: {refusal.reason}.")
-  }
-
-  @bulletin.say("{name} is declared clear of the channel.")
 }
 
 // Revises the advice for all that has happened, and for the time that has passed.

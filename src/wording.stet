@@ -1,15 +1,17 @@
-// The words in which skippers are told things.
+// The words of the notices to skippers, and of the replies to the operator. The reason for a
+// withdrawal or a refusal is in the table that lists its cases.
 import ./book { Advice, Notice, Receipt }
 import ./closures { Closure }
+import ./declaration
+import ./extension
 import ./units { clock_time }
+
+// ## Notices
 
 pub const stopped = "STOPPED: all advice is withdrawn, as nobody is watching the tide."
 
 pub const held_up =
   "HELD UP: rely on no advice, as the keeper is waiting for its output to be read."
-
-pub const help = `That isn't a command. Type "ack BARGE NUMBER", "clear BARGE", `
-  + `"close FROM UNTIL REASON", "open NUMBER", "extend BARGE MINUTES" or "plan".`
 
 pub fn notice_line(barge: Str, notice: Notice) -> Text {
   "{barge} #{notice.number} {content(notice)}"
@@ -36,6 +38,11 @@ fn instruction(advice: Advice) -> Text {
   }
 }
 
+// ## Replies
+
+pub const help = `That isn't a command. Type "ack BARGE NUMBER", "clear BARGE", `
+  + `"close FROM UNTIL REASON", "open NUMBER", "extend BARGE MINUTES" or "plan".`
+
 // `latest` is the barge's standing notice, if it has one.
 pub fn receipt_line(barge: Str, number: Int, receipt: Receipt, latest: Notice?) -> Text {
   match receipt {
@@ -51,6 +58,16 @@ pub fn receipt_line(barge: Str, number: Int, receipt: Receipt, latest: Notice?) 
 
 pub fn no_such_barge(name: Str) -> Text { "There's no barge named {name}." }
 
+pub fn extension_refused(name: Str, refusal: extension.Refusal) -> Text {
+  "{name} can't be given more time: {refusal.reason}."
+}
+
+pub fn declared_clear(name: Str) -> Text { "{name} is declared clear of the channel." }
+
+pub fn declaration_refused(name: Str, refusal: declaration.Refusal) -> Text {
+  "{name} can't be declared clear: {refusal.reason}."
+}
+
 pub fn closure_line(number: Int, closure: Closure) -> Text {
   from = units.timestamp(units.moment_of(closure.from))
   until = closure.until.map(end => units.timestamp(units.moment_of(end))) else "further notice"
@@ -58,3 +75,9 @@ pub fn closure_line(number: Int, closure: Closure) -> Text {
 }
 
 pub fn closure_ended(number: Int) -> Text { "Closure {number} has ended." }
+
+pub fn closure_refused(fault: closures.Fault) -> Text {
+  "The channel can't be closed: {fault.message}."
+}
+
+pub fn no_such_closure(number: Int) -> Text { "There's no closure {number}." }
