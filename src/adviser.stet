@@ -1,6 +1,7 @@
 // Brings the book into line with the situation. It withdraws the advice that no longer holds, and
 // then gives or revises advice for each barge that needs a crossing.
 import ./book { Action, Advice, Book, Clearance, Crossing, Notice, Reason }
+import ./channel
 import ./planner { Departure }
 import ./rules { adds_no_advice }
 import ./site { Barge, Tonnes }
@@ -44,7 +45,7 @@ pub fn revise(
     notice.content is :withdrawal(_) or notes.notices.get(name) == notice
   }
 
-  notes.drop_past_clearances(facts.minute(), held => facts.accounts_for(held))
+  notes.drop_past_clearances(facts.minute(), held => channel.is_accounted_for(held, facts))
   first_withdrawal = notes.next_number
   withdraw_outdated(edit notes, facts, is_closure_renewed)
   withdrawals = notes.notices_from(first_withdrawal)
@@ -73,7 +74,7 @@ pub spec fn holds_only_safe_advice(notes: Book, facts: Situation) -> Bool {
 
 spec fn may_stand(name: Str, crossing: Crossing, notes: Book, facts: Situation) -> Bool {
   is_safe(name, crossing, facts)
-    and not facts.is_blocked(name, crossing.span(), notes.clearances)
+    and not channel.meets_barge_under_way(name, crossing.span(), notes.clearances, facts)
     and (facts.minute() < crossing.start or every held in notes.clearances { held.barge == name })
 }
 
@@ -144,15 +145,11 @@ fn review(edit notes: Book, name: Str, facts: Situation, is_closure_renewed: Boo
   }
 
   if has_set_off(name, advice, facts) {
-    notes.close(name)
+    notes.forget_notice(name)
   } else if is_closure_renewed {
     notes.withdraw(name, :channel_closed)
-  } else if is_early(advice, facts) {
-    notes.withdraw(name, :window_closed)
-  } else if objection(name, advice.crossing, notes, facts) is some(reason) {
+  } else if objection(name, advice, notes, facts) is some(reason) {
     notes.withdraw(name, reason)
-  } else if notes.is_held(name, advice.crossing.span(), facts.minute()) {
-    notes.withdraw(name, :channel_blocked)
   }
 }
 
@@ -169,18 +166,27 @@ fn is_early(advice: Advice, facts: Situation) -> Bool {
   advice.action == :leave_now and facts.minute() < advice.crossing.start
 }
 
-// Returns why a crossing can no longer be advised, if it can't.
-fn objection(name: Str, crossing: Crossing, notes: Book, facts: Situation) -> Reason? {
+// Returns why advice can no longer stand, if it can't. The skipper is given the first reason that
+// applies, so a lapse is told before another barge that's only unaccounted for.
+fn objection(name: Str, advice: Advice, notes: Book, facts: Situation) -> Reason? {
   claim if result is none {
-    is_safe(name, crossing, facts) and not facts.is_blocked(name, crossing.span(), notes.clearances)
+    may_stand(name, advice.crossing, notes, facts) and not is_early(advice, facts)
   }
 
+  if is_early(advice, facts) { return :window_closed }
+
+  crossing = advice.crossing
+  (span, now) = (crossing.span(), facts.minute())
   departure = facts.departure_of(name) else return :barge_moved
   if departure.direction != crossing.direction { return :barge_moved }
-  if facts.is_closed(crossing.span()) { return :channel_closed }
+  if facts.is_closed(span) { return :channel_closed }
   if not departure.has_water_for(crossing) { return :window_closed }
-  if facts.is_blocked(name, crossing.span(), notes.clearances) { return :channel_blocked }
-  if facts.minute() >= crossing.leave_by { return :missed }
+  if channel.meets_barge_under_way(name, span, notes.clearances, facts) { return :channel_blocked }
+  if now >= crossing.leave_by { return :missed }
+  if channel.meets_barge_told_to_leave(name, span, notes.clearances, now) {
+    return :channel_blocked
+  }
+
   none
 }
 
@@ -248,7 +254,7 @@ fn advice_on(
   proved require notes.advice_for(name)?.crossing == crossing
     or is_open(crossing, notes, name, departure, facts)
   proved require if departure.can_take_more() { crossing.load_t <= departure.barge.capacity_t }
-  claim notes.is_free(name, result.crossing.span())
+  claim notes.has_room_for(name, result.crossing.span())
   claim if holds_only_safe_advice(notes, facts) { may_stand(name, result.crossing, notes, facts) }
   claim notes.advice_for(name) == result or rules.can_be_obeyed(name, result, facts)
   claim if result.action == :leave_now {
@@ -285,8 +291,8 @@ proof fn sending_blocks_nobody(
   require after.clearances == before.clearances
     or after.clearances == before.clearances + [Clearance(name, crossing)]
   claim every barge in facts.harbour.barges {
-    facts.time_in_channel(barge, after.clearances)
-      == facts.time_in_channel(barge, before.clearances)
+    channel.time_under_way(barge, after.clearances, facts)
+      == channel.time_under_way(barge, before.clearances, facts)
   }
 }
 
@@ -313,15 +319,6 @@ fn has_missed_in_silence(notes: Book, name: Str) -> Bool {
     and not notice.is_acknowledged
 }
 
-// Returns whether the channel is open during `span`, and no other barge is booked in it or may be
-// there anyway.
-pub fn is_free(span: Span, notes: Book, name: Str, facts: Situation) -> Bool {
-  notes.is_free(name, span)
-    and not notes.is_held(name, span, facts.minute())
-    and not facts.is_blocked(name, span, notes.clearances)
-    and not facts.is_closed(span)
-}
-
 // The crossing could be booked afresh, given that `departure` is that barge's.
 spec fn is_open(
   crossing: Crossing,
@@ -330,7 +327,7 @@ spec fn is_open(
   departure: Departure,
   facts: Situation,
 ) -> Bool {
-  notes.is_free(name, crossing.span())
+  notes.has_room_for(name, crossing.span())
     and if identical(facts.departure_of(name), some(departure)) {
       may_stand(name, crossing, notes, facts)
     }
@@ -346,7 +343,7 @@ fn choose_crossing(notes: Book, name: Str, departure: Departure, facts: Situatio
     chosen.load_t <= departure.barge.capacity_t
   }
 
-  best = departure.best_crossing(span => is_free(span, notes, name, facts))
+  best = departure.best_crossing(span => channel.can_book(name, span, notes, facts))
   standing = notes.advice_for(name) else return best
   booked = standing.crossing
 
@@ -396,7 +393,7 @@ fn with_full_leeway(
   claim result.load_t == crossing.load_t
 
   moved = departure.crossing_at(facts.minute(), crossing.load_t)
-  if departure.has_water_for(moved) and is_free(moved.span(), notes, name, facts) {
+  if departure.has_water_for(moved) and channel.can_book(name, moved.span(), notes, facts) {
     moved
   } else {
     crossing

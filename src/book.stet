@@ -80,10 +80,6 @@ pub fn Clearance.was_kept_to(self, sighting: Sighting) -> Bool {
     and units.minute_of(sighting.since) < last
 }
 
-pub fn Clearance.time_in_channel(self, now: Minute) -> Span {
-  units.renewed_span(@span.start, max(@span.end - @span.start, 1), now)
-}
-
 pub type Book {
   // The latest notice to each barge, which replaces all earlier ones.
   pub readonly notices: Map<Text, Notice> = Map(),
@@ -161,8 +157,8 @@ pub fn Book.is_awaiting_skipper(self, barge: Str) -> Bool {
   @notices.get(barge) is some(notice) and not notice.is_acknowledged
 }
 
-// Returns whether no other barge has any of this time.
-pub fn Book.is_free(self, barge: Str, span: Span) -> Bool {
+// Returns whether no other barge is booked for any of this time, or was told to leave in it.
+pub fn Book.has_room_for(self, barge: Str, span: Span) -> Bool {
   @clearances.all(held => held.barge == barge or not held.span.overlaps(span))
     and @notices.all((other, notice) => {
       other == barge
@@ -170,17 +166,8 @@ pub fn Book.is_free(self, barge: Str, span: Span) -> Bool {
     })
 }
 
-// Returns whether another barge that was told to leave may be in the channel during `span`, even if
-// it should have been across by now.
-pub fn Book.is_held(self, barge: Str, span: Span, now: Minute) -> Bool {
-  // While another barge has a clearance, nobody has the present minute.
-  claim if span.start <= now < span.end { result == @clearances.any(held => held.barge != barge) }
-
-  @clearances.any(held => held.barge != barge and held.time_in_channel(now).overlaps(span))
-}
-
 pub fn Book.advise(edit self, barge: Str, advice: Advice) {
-  proved require @is_free(barge, advice.crossing.span())
+  proved require @has_room_for(barge, advice.crossing.span())
 
   // No barge is told to leave while its skipper has a notice to acknowledge.
   proved require advice.action != :leave_now or not @is_awaiting_skipper(barge)
@@ -195,7 +182,7 @@ pub fn Book.advise(edit self, barge: Str, advice: Advice) {
 // Replaces the advice to leave on `crossing`. Its clearance is replaced too, or the barge would be
 // overdue at the earlier time.
 pub fn Book.extend(edit self, barge: Str, crossing: Crossing, minutes: Int) {
-  proved require @is_free(barge, crossing.extended_by(minutes).span())
+  proved require @has_room_for(barge, crossing.extended_by(minutes).span())
   proved require not @is_awaiting_skipper(barge)
 
   replaced = Clearance(barge, crossing)
@@ -236,7 +223,7 @@ pub fn Book.withdraw_all(edit self, reason: Reason) {
 }
 
 // Forgets a notice that the barge has acted on.
-pub fn Book.close(edit self, barge: Str) { @notices.swap_remove(barge) }
+pub fn Book.forget_notice(edit self, barge: Str) { @notices.swap_remove(barge) }
 
 pub fn Book.drop_past_clearances(
   edit self,

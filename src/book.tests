@@ -1,3 +1,5 @@
+import ./channel
+
 fn advice_at(action: Action, start: Minute) -> Advice {
   crossing = Crossing {
     direction: :outbound,
@@ -13,11 +15,11 @@ fn advice_at(action: Action, start: Minute) -> Advice {
 test "a booking keeps other barges out, up to the minute that it ends" {
   var book = Book.new()
   book.advise("Alder", advice_at(:wait, 100))
-  expect not book.is_free("Birch", Span { start: 124, end: 150 })
-  expect not book.is_free("Birch", Span { start: 105, end: 110 })
-  expect book.is_free("Birch", Span { start: 125, end: 150 })
-  expect book.is_free("Birch", Span { start: 75, end: 100 })
-  expect book.is_free("Alder", Span { start: 105, end: 130 })
+  expect not book.has_room_for("Birch", Span { start: 124, end: 150 })
+  expect not book.has_room_for("Birch", Span { start: 105, end: 110 })
+  expect book.has_room_for("Birch", Span { start: 125, end: 150 })
+  expect book.has_room_for("Birch", Span { start: 75, end: 100 })
+  expect book.has_room_for("Alder", Span { start: 105, end: 130 })
 }
 
 test "a withdrawal frees the channel, unless the barge had been told to leave" {
@@ -25,10 +27,10 @@ test "a withdrawal frees the channel, unless the barge had been told to leave" {
   book.advise("Alder", advice_at(:leave_now, 100))
   book.advise("Birch", advice_at(:wait, 125))
   for barge in ["Alder", "Birch"] { book.withdraw(barge, :window_closed) }
-  expect book.is_free("Cedar", Span { start: 125, end: 150 })
+  expect book.has_room_for("Cedar", Span { start: 125, end: 150 })
 
   book.drop_past_clearances(124, _ => true)
-  expect not book.is_free("Cedar", Span { start: 124, end: 150 })
+  expect not book.has_room_for("Cedar", Span { start: 124, end: 150 })
   book.drop_past_clearances(125, _ => true)
   expect book.clearances.is_empty()
 }
@@ -40,9 +42,24 @@ test "a barge that isn't accounted for holds the channel, for one booking's time
   // The last is a clock set back.
   (now, free_at) = each((125, 150), (149, 150), (150, 175), (0, 25))
   book.drop_past_clearances(now, _ => false)
-  expect book.is_held("Birch", Span { start: free_at - 1, end: 999 }, now)
-  expect not book.is_held("Birch", Span { start: free_at, end: 999 }, now)
-  expect not book.is_held("Alder", Span { start: now, end: 999 }, now)
+  expect channel.meets_barge_told_to_leave(
+    "Birch",
+    Span { start: free_at - 1, end: 999 },
+    book.clearances,
+    now,
+  )
+  expect not channel.meets_barge_told_to_leave(
+    "Birch",
+    Span { start: free_at, end: 999 },
+    book.clearances,
+    now,
+  )
+  expect not channel.meets_barge_told_to_leave(
+    "Alder",
+    Span { start: now, end: 999 },
+    book.clearances,
+    now,
+  )
 }
 
 test "a clearance that an earlier release saved is settled by a report from after its end" {

@@ -2,6 +2,7 @@
 import ./events { Event }
 import ./fleet { Fragment, Phase, Report }
 import ./mornings { Morning, departure, inbound_at, outbound_at }
+import ./samples
 import ./tide { Table }
 import ./units { Metres }
 
@@ -136,4 +137,26 @@ test "a barge that sets off late, or the other way, gets one passage after anoth
   _ = morning.wait_until(seen_at)
   lines = morning.report("A", state) + morning.wait_until(withdrawn_at)
   expect lines.any(line => line.contains("#2, as another barge is in the channel"))
+}
+
+// ## A barge that's overdue
+
+test "an overdue barge keeps the channel for another passage" {
+  barge = samples.barge("Alder")
+  report = Report { time: units.moment_of(90), state: :outbound, load_t: 400, draft_m: 1.8 }
+  crossing = Sighting { report, since: report.time }
+  expect passages_so_far(crossing, barge, units.moment_of(109)) == Span { start: 90, end: 110 }
+  expect passages_so_far(crossing, barge, units.moment_of(110)) == Span { start: 90, end: 130 }
+}
+
+test "lapsed advice is put down to a barge that's under way, but not to one that's only silent" {
+  var morning = Morning()
+  _ = morning.report("A", :loaded)
+  expect morning.report("B", :loaded) == [outbound_at("B #2", "09:25")]
+  morning.states.swap_remove("A")
+  morning.minute += 30
+  is_under_way = each(false, true)
+  if is_under_way { morning.hear_report("A", :outbound, 1000) }
+  reason = if is_under_way { "another barge is in the channel" } else { "the time to set off" }
+  expect morning.revise().any(line => line.contains("#2, as {reason}"))
 }

@@ -1,5 +1,6 @@
 // Takes the operator's word that a silent barge is clear of the channel.
 import ./book { Book }
+import ./channel
 import ./knowledge { Knowledge }
 import ./rules
 import ./situation { Situation }
@@ -24,7 +25,8 @@ fn refusal(name: Str, notes: Book, facts: Situation) -> Refusal? {
 
   has_time_left =
     notes.clearances.any(held => held.barge == name and held.span.end > facts.minute())
-  is_missing = notes.clearances.any(held => held.barge == name and not facts.accounts_for(held))
+  is_missing =
+    notes.clearances.any(held => held.barge == name and not channel.is_accounted_for(held, facts))
   is_in_channel = facts.fleet.sightings.get(name)?.is_in_channel() == true
   if not (has_time_left or is_missing or is_in_channel) { return :not_in_the_way }
   if facts.has_fresh_report(name) { return :fresh_report }

@@ -1,6 +1,7 @@
 // Gives a skipper who has been told to leave more time to set off.
 import ./adviser
 import ./book { Book, Crossing, Notice }
+import ./channel
 import ./rules
 import ./situation { Situation }
 
@@ -39,7 +40,7 @@ pub fn grant(edit notes: Book, name: Str, digits: Str, facts: Situation) -> Noti
   longer = crossing.extended_by(minutes)
   if facts.is_closed(longer.span()) { fail Refusal.channel_closed }
   if not departure.has_water_for(longer) { fail Refusal.too_shallow }
-  if not adviser.is_free(longer.span(), notes, name, facts) { fail Refusal.channel_taken }
+  if not channel.can_book(name, longer.span(), notes, facts) { fail Refusal.channel_taken }
 
   proof adviser.safe_crossing_floats(name, longer, facts)
   prove rules.may_be_sent(name, longer, notes, facts)

@@ -1,8 +1,8 @@
-// What the barges have reported, and what follows for their loads, their drafts and the channel.
+// What the barges have reported, and what follows for their loads and their drafts.
 import json { Json }
 import ./rules
 import ./site { Barge, Length, Site, Tonnes }
-import ./units { Metres, Minute, Span }
+import ./units { Metres }
 
 pub type Direction = outbound | inbound
 
@@ -193,18 +193,4 @@ pub fn Report.tonnes_below(self, draft: Metres, barge: Barge) -> Int {
     barge.tonnes_within(draft - barge.empty_draft_m),
     @load_t + barge.tonnes_within(draft - @draft_m),
   )
-}
-
-// Returns the time for which a barge that's in the channel keeps others out. Until it's reported
-// clear, however late that is, it's given one more passage each time that one runs out.
-pub fn Sighting.time_in_channel(self, barge: Barge, now: Moment) -> Span? {
-  claim (result is none) == (@is_declared_clear or @report.state is not :outbound | :inbound)
-  claim if result is some(span) { span.start <= units.minute_of(now) < span.end }
-  claim if result is some(span) {
-    span.start == min(units.minute_of(@since), units.minute_of(now))
-      and span.start + barge.passage_min <= span.end <= units.minute_of(now) + barge.passage_min
-  }
-
-  if not @is_in_channel() { return none }
-  units.renewed_span(units.minute_of(@since), barge.passage_min, units.minute_of(now))
 }

@@ -1,4 +1,5 @@
 import ./samples
+import ./units { Minute }
 
 fn report_at(minute: Minute, state: Phase, acknowledged: Int? = none) -> Report {
   Report { time: units.moment_of(minute), state, load_t: 400, draft_m: 1.8, acknowledged }
@@ -46,11 +47,4 @@ test "the draft is the deeper of what's measured and what the load explains" {
   expect deep.draft_with(500, barge) == 2.2 and deep.tonnes_below(2.2, barge) == 499
   shallow = Report { ..report_at(0, :loading), draft_m: 0 }
   expect shallow.draft_with(500, barge) == 2 and shallow.tonnes_below(2, barge) == 499
-}
-
-test "an overdue barge keeps the channel for another passage" {
-  barge = samples.barge("Alder")
-  crossing = Sighting { report: report_at(90, :outbound), since: units.moment_of(90) }
-  expect crossing.time_in_channel(barge, units.moment_of(109)) == Span { start: 90, end: 110 }
-  expect crossing.time_in_channel(barge, units.moment_of(110)) == Span { start: 90, end: 130 }
 }

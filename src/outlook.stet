@@ -2,6 +2,7 @@
 // own planner, to see when the dredger will have a barge. Nothing in it is advice.
 import ./adviser
 import ./book { Book, Crossing }
+import ./channel
 import ./fleet { Direction, Phase, Report }
 import ./planner { Departure }
 import ./site { Barge }
@@ -74,7 +75,7 @@ fn Play.begin(edit self, barge: Barge) {
   sighting = @facts.fleet.fresh_sighting(barge.name, @facts.harbour, @facts.now) else return
   now = @facts.minute()
   since = units.minute_of(sighting.since)
-  across = @facts.time_in_channel(barge, @notes.clearances)?.end else now
+  across = channel.time_under_way(barge, @notes.clearances, @facts)?.end else now
   match sighting.report.state {
     :queued => @arrivals.push(Arrival { barge, place: :dredger, minute: now })
     :outbound => @arrive_after(barge, :outbound, across)
@@ -144,7 +145,7 @@ fn Play.choose_passage(self, departure: Departure, booked: Crossing?) -> Passage
     return Passage { barge: name, crossing: kept, is_booked: true }
   }
 
-  crossing = try departure.best_crossing(span => @is_free(name, span))
+  crossing = try departure.best_crossing(span => @can_plan(name, span))
   Passage { barge: name, crossing, is_booked: false }
 }
 
@@ -174,7 +175,7 @@ fn Play.arrive_after(edit self, barge: Barge, direction: Direction, across: Minu
   })
 }
 
-fn Play.is_free(self, name: Str, span: Span) -> Bool {
+fn Play.can_plan(self, name: Str, span: Span) -> Bool {
   not @passages.any(passage => passage.crossing.span().overlaps(span))
-    and adviser.is_free(span, @notes, name, @facts)
+    and channel.can_book(name, span, @notes, @facts)
 }

@@ -107,13 +107,13 @@ pub fn Departure.worth(self, crossing: Crossing) -> F64 {
 const gain_worth_the_reserve = 1.25
 
 // Returns the crossing that uses the barge best, or none if there's none within the horizon.
-pub fn Departure.best_crossing(self, is_free: pure fn(Span) -> Bool) -> Crossing? {
-  claim if result is some(crossing) { @keeps_margin(crossing) and is_free(crossing.span()) }
+pub fn Departure.best_crossing(self, can_book: pure fn(Span) -> Bool) -> Crossing? {
+  claim if result is some(crossing) { @keeps_margin(crossing) and can_book(crossing.span()) }
   claim if result is some(crossing) { @lies_ahead(crossing) }
   claim if result is some(crossing) { crossing.load_t <= max(@barge.capacity_t, @report.load_t) }
 
-  roomy = @search(@harbour.reserve_m, max(@barge.capacity_t, @aboard()), is_free)
-  tight = @search(0, @aboard(), is_free) else return roomy
+  roomy = @search(@harbour.reserve_m, max(@barge.capacity_t, @aboard()), can_book)
+  tight = @search(0, @aboard(), can_book) else return roomy
   if roomy is some(usual) and @worth(tight) < @worth(usual) * gain_worth_the_reserve {
     usual
   } else {
@@ -126,9 +126,9 @@ fn Departure.search(
   self,
   reserve: Metres,
   max_load: Tonnes,
-  is_free: pure fn(Span) -> Bool,
+  can_book: pure fn(Span) -> Bool,
 ) -> Crossing? {
-  claim if result is some(crossing) { @keeps_margin(crossing) and is_free(crossing.span()) }
+  claim if result is some(crossing) { @keeps_margin(crossing) and can_book(crossing.span()) }
   claim if result is some(crossing) { @lies_ahead(crossing) and crossing.load_t <= max_load }
 
   is_loading = @report.state == :loading
@@ -144,7 +144,7 @@ fn Departure.search(
     if load < @aboard() or (is_loading and load == 0) { continue }
 
     crossing = @crossing_at(start, load)
-    if not (@has_water_for(crossing) and is_free(span)) { continue }
+    if not (@has_water_for(crossing) and can_book(span)) { continue }
     if not (best is some(earlier) and @worth(earlier) >= @worth(crossing)) { best = crossing }
 
     // A later start could carry no more.

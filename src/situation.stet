@@ -1,5 +1,4 @@
 // Everything that the keeper knows at one moment, apart from what it has advised.
-import ./book { Clearance }
 import ./closures { Closures }
 import ./fleet { Fleet, Report }
 import ./gauges { Gauges }
@@ -103,58 +102,3 @@ pub fn Situation.departure_upon(self, barge: Barge, report: Report) -> Departure
 }
 
 pub fn Situation.is_closed(self, span: Span) -> Bool { @closures.overlap(span, @minute()) }
-
-// Returns whether another barge is in the channel, with or without advice, and may be during
-// `span`.
-pub fn Situation.is_blocked(self, name: Str, span: Span, clearances: [Clearance]) -> Bool {
-  claim result == any other in @harbour.barges {
-    other.name != name
-      and @time_in_channel(other, clearances) is some(taken)
-      and taken.start < span.end
-      and span.start < taken.end
-  }
-
-  @harbour.barges.any(other => {
-    other.name != name
-      and @time_in_channel(other, clearances) is some(taken)
-      and taken.overlaps(span)
-  })
-}
-
-// Returns the time for which a barge that's in the channel keeps others out. One that set off as it
-// was last told to isn't overdue, and gets no further passage, before its time to be across.
-pub fn Situation.time_in_channel(self, barge: Barge, clearances: [Clearance]) -> Span? {
-  claim (result is not none) == (@fleet.sightings.get(barge.name)?.is_in_channel() == true)
-  claim if result is some(span) { span.start <= @minute() < span.end }
-  claim if result is some(span)
-      and @fleet.sightings.get(barge.name) is some(seen)
-      and seen.time_in_channel(barge, @now) is some(passages) {
-    span.start == passages.start
-      and span.end
-        == if clearances.last_where(each => each.barge == barge.name) is some(told)
-            and told.direction == seen.report.state.makes
-            and told.leave_by is some(leave_by)
-            and seen.since.seconds() < 60 * leave_by
-            and @now.seconds() < 60 * told.span.end {
-              min(passages.end, told.span.end)
-            } else {
-              passages.end
-            }
-  }
-
-  sighting = try @fleet.sightings.get(barge.name)
-  renewed = try sighting.time_in_channel(barge, @now)
-  held = clearances.last_where(each => each.barge == barge.name) else return renewed
-  if held.was_kept_to(sighting) and @minute() < held.span.end {
-    Span { ..renewed, end: min(renewed.end, held.span.end) }
-  } else {
-    renewed
-  }
-}
-
-// Returns whether a barge that was told to leave can be located by its reports alone. One that has
-// been taken out of the site file will send no more, and isn't waited for.
-pub fn Situation.accounts_for(self, held: Clearance) -> Bool {
-  (@fleet.sightings.get(held.barge) is some(sighting) and held.is_settled_by(sighting.report))
-    or not @harbour.barges.any(barge => barge.name == held.barge)
-}

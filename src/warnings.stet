@@ -1,6 +1,7 @@
 // What the operator should know about, apart from the advice. A warning's words stay the same for
 // as long as it lasts, which is how the keeper tells a new one from one that it has printed.
 import ./book { Book }
+import ./channel
 import ./planner
 import ./site { Barge }
 import ./situation { Situation }
@@ -39,7 +40,7 @@ fn about_barge(barge: Barge, facts: Situation, notes: Book) -> List<Text> {
   }
 
   sighting = facts.fleet.sightings.get(barge.name) else return warnings
-  passage = facts.time_in_channel(barge, notes.clearances) else return warnings
+  passage = channel.time_under_way(barge, notes.clearances, facts) else return warnings
   if not notes.clearances.any(held => held.barge == barge.name) {
     warnings.push("barge {barge.name} is in the channel, and is overdue or wasn't told to leave")
   }
@@ -54,15 +55,7 @@ fn about_barge(barge: Barge, facts: Situation, notes: Book) -> List<Text> {
 }
 
 fn about_closures(facts: Situation, notes: Book) -> List<Text> {
-  var holders =
-    notes.clearances.map(held => (copy held.barge, held.time_in_channel(facts.minute())))
-  for barge in facts.harbour.barges {
-    if facts.time_in_channel(barge, notes.clearances) is some(span) {
-      holders.push((barge.name, span))
-    }
-  }
-
-  // A barge may be reported in the channel and have been told to leave, even more than once.
+  holders = channel.holders(notes.clearances, facts)
   var warnings = Set<Text>()
   for number, closure in facts.closures.standing {
     for (name, span) in holders {
