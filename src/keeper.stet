@@ -55,6 +55,9 @@ pub type Keeper {
   }
   claim every method { book.revives_nothing(old @notes, @notes) }
   claim every method except [think] { @next_renewal == old @next_renewal }
+  claim every method except [think] {
+    rules.follows_agreements(old @known.limits, old @notes, @notes, @known)
+  }
   claim every method except [think, handle, obey, record_answer, acknowledge] {
     identical(@known.limits, old @known.limits)
   }
@@ -126,10 +129,6 @@ pub fn Keeper.handle(edit self, event: Event, now: Moment) {
   claim rules.follows_declarations(event, old @notes, before, @known.fleet)
   claim rules.follows_closure_orders(event, before.closures, @known.closures)
   claim rules.invents_no_acknowledgement(event, old @notes, @notes)
-  claim every name: Text {
-    was = before.limits.by_barge.get(name)
-    rules.follows_agreement(name, was, old @notes, @notes, Situation(@known, now))
-  }
 
   // Only an extension changes anyone's advice, and one that's refused changes nothing.
   claim rules.has_extended(event, old @notes, @notes, Situation(@known, now), @bulletin.lines)
@@ -178,15 +177,7 @@ pub fn Keeper.think(edit self, now: Moment) {
 
   claim rules.advises_no_silent_barge(old @notes, @notes, Situation(@known, now))
   claim identical(@known.gauges, old @known.gauges) and identical(@known.fleet, old @known.fleet)
-
-  claim every name: Text {
-    rules.follows_higher_limit(
-      name,
-      (old @known.limits).by_barge.get(name),
-      @notes,
-      Situation(@known, now),
-    )
-  }
+  claim rules.follows_higher_limits(old @known.limits, @known.limits, @notes)
 
   // No booking outlasts the hour that any closure had at the last revision.
   claim rules.is_next_renewal(@next_renewal, @known.closures, units.minute_of(now))

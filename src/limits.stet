@@ -3,6 +3,7 @@
 // aren't saved.
 import ./book { Book }
 import ./fleet { Fleet }
+import ./rules
 import ./site { Tonnes }
 
 pub type Limits { pub readonly by_barge: Map<Text, Tonnes> = Map() }
@@ -23,6 +24,8 @@ pub fn Limits.agree(edit self, name: Str, notes: Book, fleet: Fleet) {
 
 // A skipper may load up to a higher limit before acknowledging it.
 pub fn Limits.raise(edit self, notes: Book) {
+  claim rules.follows_higher_limits(old self, self, notes)
+
   for name, edit agreed in @by_barge {
     if advised_limit(notes, name) is some(limit) { agreed = max(agreed, limit) }
   }

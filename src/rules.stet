@@ -8,6 +8,8 @@ import ./closures { Closure, Closures }
 import ./events { Event }
 import ./fleet { Answer, Direction, Fleet, Phase, Report, Sighting }
 import ./gauges { Gauges }
+import ./knowledge { Knowledge }
+import ./limits { Limits }
 import ./site { Barge, Tonnes }
 import ./situation { Situation }
 import ./units { Minute, Span }
@@ -114,29 +116,29 @@ pub spec fn may_load_for(name: Str, crossing: Crossing, facts: Situation) -> Boo
   }
 }
 
-// Loading is taken to stop at a limit that has just been acknowledged, or else where it `was`, but
+// Loading is taken to stop at a limit that has just been acknowledged, or else where it was, but
 // only while the barge is reported loading with no more than that.
-pub spec fn follows_agreement(
-  name: Str,
-  was: Tonnes?,
-  before: Book,
-  after: Book,
-  facts: Situation,
-) -> Bool {
-  is_just_acknowledged = before.notices.get(name)?.is_acknowledged == false
-    and after.notices.get(name)?.is_acknowledged == true
-  agreed = if is_just_acknowledged { limit_in(before, name) else was } else { was }
-  is_kept = agreed is some(limit)
-    and facts.fleet.sightings.get(name) is some(sighting)
-    and sighting.report.state == :loading
-    and sighting.report.load_t <= limit
-  facts.limits.by_barge.get(name) == if is_kept { agreed } else { none }
+pub spec fn follows_agreements(was: Limits, before: Book, after: Book, known: Knowledge) -> Bool {
+  every name: Text {
+    is_just_acknowledged = before.notices.get(name)?.is_acknowledged == false
+      and after.notices.get(name)?.is_acknowledged == true
+    earlier = was.by_barge.get(name)
+    agreed = if is_just_acknowledged { limit_in(before, name) else earlier } else { earlier }
+    is_kept = agreed is some(limit)
+      and known.fleet.sightings.get(name) is some(sighting)
+      and sighting.report.state == :loading
+      and sighting.report.load_t <= limit
+    known.limits.by_barge.get(name) == if is_kept { agreed } else { none }
+  }
 }
 
-// Where loading `was` taken to stop, a higher limit counts at once, and a lower one doesn't.
-pub spec fn follows_higher_limit(name: Str, was: Tonnes?, notes: Book, facts: Situation) -> Bool {
-  is_raised = was is some(agreed) and limit_in(notes, name) is some(limit) and limit > agreed
-  facts.limits.by_barge.get(name) == if is_raised { limit_in(notes, name) } else { was }
+// Where loading was taken to stop, a higher limit counts at once, and a lower one doesn't.
+pub spec fn follows_higher_limits(before: Limits, after: Limits, notes: Book) -> Bool {
+  every name: Text {
+    was = before.by_barge.get(name)
+    is_raised = was is some(agreed) and limit_in(notes, name) is some(limit) and limit > agreed
+    after.by_barge.get(name) == if is_raised { limit_in(notes, name) } else { was }
+  }
 }
 
 spec fn limit_in(notes: Book, name: Str) -> Tonnes? {
