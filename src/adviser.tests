@@ -1,5 +1,5 @@
 import ./desks { Desk }
-import ./fleet { Phase, Report }
+import ./fleet { Phase }
 import ./samples
 import ./units { Metres }
 
@@ -11,8 +11,7 @@ fn Desk.measure(edit self, level: Metres) {
 }
 
 fn Desk.sight(edit self, name: Str, state: Phase, load_t: Int) {
-  draft_m = 1 + samples.barge(name).sinkage(load_t)
-  @note_report(name, Report { time: @now, state, load_t, draft_m })
+  @note_report(name, samples.report(@now, state, load_t))
   @think()
 }
 

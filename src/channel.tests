@@ -3,8 +3,6 @@ import ./events { Event }
 import ./fleet { Fragment, Phase, Report }
 import ./mornings { Morning, departure, inbound_at, outbound_at }
 import ./samples
-import ./tide { Table }
-import ./units { Metres }
 
 // ## A barge whose clock goes back
 
@@ -24,7 +22,7 @@ fn Morning.hear_backdated(edit self, state: Phase, is_faulty: Bool = false) -> L
 fn with_b_last(state: Phase) -> Morning {
   var morning = Morning()
   _ = morning.report("B", state)
-  morning.states.swap_remove("B")
+  morning.silence("B")
   morning.pass(30)
   morning
 }
@@ -81,18 +79,10 @@ test "a barge that was declared clear is only put back by an earlier answer of t
 
 // ## A barge that's on time
 
-// It's 3 m until 09:10, and then falls a centimetre a minute to 2 m. So a full barge has to be
-// across before 10:00.
-fn ebb() -> Table {
-  Table {
-    first: 0,
-    heights: List.filled_by(3000, minute => 3 - Metres.units(10 * (minute - 10).clamp(0, 100))),
-  }
-}
-
-// A was told to be across by 09:25, and has reported `outbound` since 09:00:50.
+// A was told to be across by 09:25, and has reported `outbound` since 09:00:50. The ebb
+// means that a full barge has to be across before 10:00.
 fn with_a_under_way() -> Morning {
-  var morning = Morning(ebb(), ["A", "B", "C"])
+  var morning = Morning(samples.ebb_from(10), ["A", "B", "C"])
   for name in ["A", "B"] { morning.states[name] = :loaded }
   expect morning.report("C", :outside) == [
     departure("A #1", "09:05", "09:25"),
@@ -143,7 +133,7 @@ test "a barge that sets off late, or the other way, gets one passage after anoth
 
 test "an overdue barge keeps the channel for another passage" {
   barge = samples.barge("Alder")
-  report = Report { time: units.moment_of(90), state: :outbound, load_t: 400, draft_m: 1.8 }
+  report = samples.report(units.moment_of(90), :outbound, 400)
   crossing = Sighting { report, since: report.time }
   expect passages_so_far(crossing, barge, units.moment_of(109)) == Span { start: 90, end: 110 }
   expect passages_so_far(crossing, barge, units.moment_of(110)) == Span { start: 90, end: 130 }
@@ -153,7 +143,7 @@ test "lapsed advice is put down to a barge that's under way, but not to one that
   var morning = Morning()
   _ = morning.report("A", :loaded)
   expect morning.report("B", :loaded) == [outbound_at("B #2", "09:25")]
-  morning.states.swap_remove("A")
+  morning.silence("A")
   morning.minute += 30
   is_under_way = each(false, true)
   if is_under_way { morning.hear_report("A", :outbound, 1000) }

@@ -1,8 +1,6 @@
 // Closes and opens the channel, from 09:00 on 2027-03-01, and reads what the keeper prints.
 import ./mornings { Morning, departure, inbound_at, outbound_at, withdrawal }
 import ./samples
-import ./tide { Table }
-import ./units { Metres }
 
 // ## Advice
 
@@ -120,7 +118,7 @@ test "a barge that's overdue in the channel is warned of once its time runs into
 test "so is one that was told to leave and went silent, until it's declared clear" {
   var morning = Morning()
   _ = morning.report("A", :loaded)
-  morning.states.swap_remove("A")
+  morning.silence("A")
   expect morning.enter("close 09:40 10:00 tanker").size == 1
   expect not morning.wait_until("09:24").has("WARNING: {a_in_closure}")
   expect morning.wait_until("09:25").has("WARNING: {a_in_closure}")
@@ -129,15 +127,9 @@ test "so is one that was told to leave and went silent, until it's declared clea
 
 // ## The queue
 
-// It's 3 m until 10:00, and falls to 2 m by 11:40.
-fn ebb() -> Table {
-  heights = List.filled_by(3000, minute => 3 - Metres.units(10 * (minute - 60).clamp(0, 100)))
-  Table { first: 0, heights }
-}
-
 test "the barge whose window ends first chooses first, but takes nobody's booking" {
   is_ebbing = each(true, false)
-  var morning = if is_ebbing { Morning(ebb()) } else { Morning() }
+  var morning = if is_ebbing { Morning(samples.ebb_from(60)) } else { Morning() }
   _ = morning.enter("close now 09:30 tanker")
   expect morning.report("A", :outside) == [inbound_at("A #1", "09:30")]
   _ = morning.wait_until("09:01")
@@ -155,7 +147,7 @@ test "the barge whose window ends first chooses first, but takes nobody's bookin
 }
 
 test "while the gauge is stale, the plan has the barges in the order in which they'd choose" {
-  var morning = Morning(ebb())
+  var morning = Morning(samples.ebb_from(60))
   morning.is_gauge_silent = true
   _ = morning.wait_until("09:15")
   _ = morning.enter("close now 10:10 tanker")
@@ -168,8 +160,7 @@ test "while the gauge is stale, the plan has the barges in the order in which th
 // ## Another hour
 
 test "when fog gets another hour, all the barges choose again in the queue's order" {
-  heights = List.filled_by(3000, minute => 3 - Metres.units(10 * (minute - 120).clamp(0, 100)))
-  var morning = Morning(Table { first: 0, heights }, ["A", "B", "C", "D"])
+  var morning = Morning(samples.ebb_from(120), ["A", "B", "C", "D"])
   _ = morning.enter("close now on fog")
   expect morning.report("D", :loaded) == [outbound_at("D #1", "10:00")]
   expect morning.report("A", :outside) == [inbound_at("A #2", "10:25")]

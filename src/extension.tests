@@ -73,7 +73,7 @@ test "the next barge is booked behind an extension, even after a restart" {
 test "a barge that goes silent on an extension is overdue at the new time, and not before" {
   var morning = with_a_extended()
   _ = morning.report("B", :outside)
-  morning.states.swap_remove("A")
+  morning.silence("A")
   expect morning.wait_until("09:34")
     .all(line => not line.contains("B #") and not line.contains("told"))
   expect morning.enter("clear A")[0].ends_with("its time to be across hasn't come.")
@@ -148,7 +148,7 @@ test "a skipper has to acknowledge one notice before it's extended" {
 test "there's no more time while the gauge, or the barge's report, is stale" {
   var morning = with_a_extended()
   is_gauge = each(true, false)
-  if is_gauge { morning.is_gauge_silent = true } else { morning.states.swap_remove("A") }
+  if is_gauge { morning.is_gauge_silent = true } else { morning.silence("A") }
   _ = morning.wait_until("09:14")
   morning.check_refused(
     "1",
@@ -200,7 +200,7 @@ test "an extension may end as a closure begins" {
 
 test "an extension may end as another barge's booking begins, and takes none of it" {
   var morning = with_a_sent()
-  morning.states.swap_remove("B")
+  morning.silence("B")
   morning.hear_report("B", :loading, 500)
   expect morning.revise()[0].ends_with("expect to cross outbound at 09:33.")
   morning.check_refused("9", taken)

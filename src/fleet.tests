@@ -2,7 +2,7 @@ import ./samples
 import ./units { Minute }
 
 fn report_at(minute: Minute, state: Phase, acknowledged: Int? = none) -> Report {
-  Report { time: units.moment_of(minute), state, load_t: 400, draft_m: 1.8, acknowledged }
+  samples.report(units.moment_of(minute), state, 400, acknowledged)
 }
 
 fn Fleet.hear(edit self, report: Report) -> Intake {

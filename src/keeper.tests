@@ -21,14 +21,7 @@ fn report(
   load_t: Int,
   acknowledged: Int? = none,
 ) -> Event {
-  draft_m = 1 + samples.barge(name).sinkage(load_t)
-  :answer(name, :sound(Report {
-    time: units.moment_of(minute),
-    state,
-    load_t,
-    draft_m,
-    acknowledged,
-  }))
+  :answer(name, :sound(samples.report(units.moment_of(minute), state, load_t, acknowledged)))
 }
 
 // Alder is loading on advice #1, which is to fill up. The others are queued.
@@ -357,14 +350,8 @@ test "a barge whose answer has no load or draft is watched by those that it last
 
 // ## A gauge that sticks
 
-// Only the gauge at the bar, and Alder and Birch.
-fn small_harbour() -> Site {
-  whole = samples.harbour()
-  Site { ..whole, gauges: copy whole.gauges[..1], barges: copy whole.barges[..2] }
-}
-
 fn small_keeper(tides: Table) -> Keeper {
-  Keeper.start(small_harbour(), tides, Record.new(), Moment.epoch())
+  Keeper.start(samples.harbour_of(["Alder", "Birch"]), tides, Record.new(), Moment.epoch())
 }
 
 fn bar_at(minute: Minute, level: Metres) -> Event { tide_at(minute, level)[0] }

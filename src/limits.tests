@@ -18,7 +18,7 @@ fn shallow_tide() -> Table {
 // A only reports and acknowledges when the test says so.
 fn alone(tides: Table) -> Morning {
   var morning = Morning(tides, ["A"])
-  morning.states.swap_remove("A")
+  morning.silence("A")
   morning
 }
 
@@ -88,7 +88,7 @@ test "a barge that has less aboard than was supposed goes on loading, short of t
 }
 
 // There's water for 824 t. A has reported 799 t, and acknowledged that it's to leave with that.
-fn with_a_sent() -> Morning {
+fn with_a_leaving_part_loaded() -> Morning {
   var morning = alone(samples.flat_tide(2.15))
   morning.hear_report("A", :loading, 799)
   expect morning.poll()[0].starts_with("A #1 LEAVE NOW outbound with at most 799 t")
@@ -97,7 +97,7 @@ fn with_a_sent() -> Morning {
 }
 
 test "an acknowledged limit outlasts an extension, but not a report of more" {
-  var morning = with_a_sent()
+  var morning = with_a_leaving_part_loaded()
   expect morning.wait_until("09:03").is_empty()
   expect morning.enter("extend A 5")
     == ["A #2 LEAVE NOW outbound with at most 799 t: set off before 09:10, and be across by 09:30."]

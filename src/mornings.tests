@@ -1,7 +1,7 @@
 // A morning at the keeper, from 09:00 on 2027-03-01, for the tests that read what it prints.
 import json
 import ./events { Event }
-import ./fleet { Phase, Report }
+import ./fleet { Phase }
 import ./gauges { Reading }
 import ./keeper { Keeper, Record }
 import ./samples
@@ -10,11 +10,6 @@ import ./tide { Table }
 import ./units { Metres, Minute }
 
 const nine = units.minute_of(Moment.from_seconds(1_803_891_600))
-
-fn harbour_of(names: [Str]) -> Site {
-  whole = samples.harbour()
-  Site { ..whole, gauges: copy whole.gauges[..1], barges: names.map(name => samples.barge(name)) }
-}
 
 // The gauge agrees with the table, the barges keep reporting, and skippers acknowledge at once.
 pub type Morning {
@@ -33,7 +28,7 @@ pub fn Morning.new(
   loading_t_per_hour: Tonnes = 1000,
 ) -> Morning {
   tides = Table { ..heights, first: nine }
-  harbour = Site { ..harbour_of(names), loading_t_per_hour }
+  harbour = Site { ..samples.harbour_of(names), loading_t_per_hour }
   subject = Keeper.start(harbour, tides, Record.new(), units.moment_of(nine))
   states = Map.of(names, name => (copy name, Phase.queued))
   var morning = Morning { harbour, tides, subject, states }
@@ -60,10 +55,9 @@ pub fn Morning.poll(edit self) -> List<Text> {
   loop {
     for name, state in @states {
       load_t = if state is :loaded | :outbound { 1000 } else { 0 }
-      draft_m = 1 + samples.barge(name).sinkage(load_t)
-      acknowledged = @subject.record().notes.notices.get(name)?.number
+      acknowledged = @subject.notes.notices.get(name)?.number
       @subject.handle(
-        :answer(name, :sound(Report { time, state, load_t, draft_m, acknowledged })),
+        :answer(name, :sound(samples.report(time, state, load_t, acknowledged))),
         time,
       )
     }
@@ -85,6 +79,9 @@ pub fn Morning.report(edit self, name: Str, state: Phase) -> List<Text> {
   @poll()
 }
 
+// From now on the barge only reports and acknowledges when the test says so.
+pub fn Morning.silence(edit self, name: Str) { @states.swap_remove(name) }
+
 // Returns the reply to an event that no revision or acknowledgement has followed yet.
 pub fn Morning.hear(edit self, event: Event) -> List<Text> {
   @subject.handle(event, @now())
@@ -92,8 +89,7 @@ pub fn Morning.hear(edit self, event: Event) -> List<Text> {
 }
 
 pub fn Morning.hear_report(edit self, name: Str, state: Phase, load_t: Int) {
-  draft_m = 1 + samples.barge(name).sinkage(load_t)
-  _ = @hear(:answer(name, :sound(Report { time: @now(), state, load_t, draft_m })))
+  _ = @hear(:answer(name, :sound(samples.report(@now(), state, load_t))))
 }
 
 pub fn Morning.revise(edit self) -> List<Text> {

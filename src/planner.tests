@@ -5,13 +5,7 @@ import ./tide { Table }
 // Returns the start and the load of Alder's best crossing.
 fn plan(tides: Table, now: Minute, state: Phase, load: Int, busy: Span? = none) -> (Minute, Int)? {
   (harbour, barge) = (samples.harbour(), samples.barge("Alder"))
-  report = Report {
-    time: units.moment_of(now),
-    state,
-    load_t: load,
-    draft_m: 1 + barge.sinkage(load),
-  }
-
+  report = samples.report(units.moment_of(now), state, load)
   departure = Departure {
     harbour,
     water: Water { table: tides, bar_depth: 1, correction: 0 },

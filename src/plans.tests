@@ -11,7 +11,7 @@ fn Morning.plan(edit self) -> List<Text> {
 
 test "while the dredger is stopped, the plan's loading, crossing and gap move on" {
   var morning = Morning(samples.flat_tide(3), ["A"])
-  morning.states.swap_remove("A")
+  morning.silence("A")
   var lines = List<Text>()
   for minute in 0..=5 {
     if minute > 0 { morning.pass(60) }
@@ -30,7 +30,7 @@ test "while the dredger is stopped, the plan's loading, crossing and gap move on
 
 test "the plan doesn't load a barge that has been told to wait" {
   var morning = Morning(samples.flat_tide(2), ["A"])
-  morning.states.swap_remove("A")
+  morning.silence("A")
   _ = morning.enter("close now 10:00 tanker")
   morning.hear_report("A", :loading, 740)
   expect morning.poll() == ["A #1 WAIT, and expect to cross outbound at 10:00 with at most 740 t."]

@@ -1,8 +1,9 @@
-// The site and the tides that the tests share. Their clock starts at minute 0.
+// The site, the reports and the tides that the tests share. Their clock starts at minute 0.
 import math
+import ./fleet { Phase, Report }
 import ./site { Barge, Gauge, Site }
 import ./tide { Table }
-import ./units { Metres }
+import ./units { Metres, Minute }
 
 // It draws 1 m empty, and 2 mm more for each tonne.
 pub fn barge(name: Str) -> Barge {
@@ -31,6 +32,17 @@ pub fn harbour() -> Site {
   }
 }
 
+// Just the gauge at the bar, and these barges.
+pub fn harbour_of(names: [Str]) -> Site {
+  whole = harbour()
+  Site { ..whole, gauges: copy whole.gauges[..1], barges: names.map(name => barge(name)) }
+}
+
+// A report whose draft is just what its load explains.
+pub fn report(time: Moment, state: Phase, load_t: Int, acknowledged: Int? = none) -> Report {
+  Report { time, state, load_t, draft_m: 1 + barge("Alder").sinkage(load_t), acknowledged }
+}
+
 const four_days = 4 * 24 * 60
 
 pub fn flat_tide(height: Metres) -> Table {
@@ -40,6 +52,12 @@ pub fn flat_tide(height: Metres) -> Table {
 // Moves by `step` each minute, for three hours.
 pub fn sloping_tide(from: Metres, step: Metres) -> Table {
   Table { first: 0, heights: List.filled_by(181, minute => from + step * minute) }
+}
+
+// Stands at 3 m until that minute, and then falls a centimetre a minute to 2 m.
+pub fn ebb_from(start: Minute) -> Table {
+  heights = List.filled_by(3000, minute => 3 - Metres.units(10 * (minute - start).clamp(0, 100)))
+  Table { first: 0, heights }
 }
 
 // Swings between 4 m at minute 0 and 0 m six hours later.
