@@ -40,10 +40,12 @@ test "a closure until further notice puts bookings off by the hour, until it's o
   expect morning.report("A", :loaded) == [outbound_at("A #1", "10:00")]
   expect morning.wait_until("10:00") == [withdrawal("A #2", 1), outbound_at("A #3", "11:00")]
   expect morning.wait_until("10:10").is_empty()
-  expect morning.restart()[1..] == [outbound_at("A #5", "11:00")]
+  morning.restart()
+  expect morning.poll()[1..] == [outbound_at("A #5", "11:00")]
   expect morning.wait_until("10:20").is_empty()
   expect morning.enter("open 1") == ["Closure 1 has ended.", departure("A #6", "10:25", "10:45")]
-  _ = morning.restart()
+  morning.restart()
+  _ = morning.poll()
   expect morning.enter("close 12:00 13:00 x")[0].starts_with("Closure 2: ")
 }
 
@@ -273,7 +275,8 @@ test "the board lists each closure until it ends, however far off, and after a r
   ].map(words => morning.enter("close {words}")[0])
   expect morning.listed_closures() == replies
   _ = morning.wait_until("10:10")
-  _ = morning.restart()
+  morning.restart()
+  _ = morning.poll()
   expect morning.listed_closures() == replies[1..]
 }
 
@@ -307,6 +310,8 @@ test "a closure that ran out while the keeper was stopped is said to have ended,
   var morning = Morning()
   _ = morning.enter("close 09:10 09:20 ferry")
   morning.minute += 30
-  expect morning.restart() == ["Closure 1 has ended."]
-  expect morning.restart().is_empty()
+  morning.restart()
+  expect morning.poll() == ["Closure 1 has ended."]
+  morning.restart()
+  expect morning.poll().is_empty()
 }

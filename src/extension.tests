@@ -67,7 +67,8 @@ test "the next barge is booked behind an extension, even after a restart" {
   _ = morning.wait_until("09:04")
   expect morning.report("B", :outside) == [inbound_at("B #3", "09:35")]
   morning.states["A"] = :queued
-  expect morning.restart()[2..] == [inbound_at("B #6", "09:35")]
+  morning.restart()
+  expect morning.poll()[2..] == [inbound_at("B #6", "09:35")]
 }
 
 test "a barge that goes silent on an extension is overdue at the new time, and not before" {

@@ -44,7 +44,7 @@ pub type Keeper {
   // restart, so this isn't saved.
   next_renewal: Minute? = none,
   troubles: Troubles = Troubles.new(),
-  bulletin: Bulletin = Bulletin.new(),
+  pub readonly bulletin: Bulletin = Bulletin.new(),
   is_plan_wanted: Bool = false,
 }
   // No advice stands until every gauge has been read, so a rule about the readings covers them all.

@@ -149,7 +149,10 @@ test "a limit outlasts its notice, but not a greater load, another state or a re
     :withdrawal => expect morning.enter("close now 09:30 tanker")[1].contains("WITHDRAWN: #1")
     :greater_load => morning.hear_report("A", :loading, 725)
     :another_state => morning.hear_report("A", :loaded, 690)
-    :restart => _ = morning.restart()
+    :restart => {
+      morning.restart()
+      _ = morning.poll()
+    }
   }
 
   morning.hear_report("A", :loading, 690)

@@ -1,4 +1,5 @@
-// A morning at the keeper, from 09:00 on 2027-03-01, for the tests that read what it prints.
+// A morning at the keeper, from 09:00 on 2027-03-01, for the tests that read what it prints. A test
+// can have the sources polled for it, or give each event itself.
 import json
 import ./events { Event }
 import ./fleet { Phase }
@@ -9,31 +10,46 @@ import ./site { Site, Tonnes }
 import ./tide { Table }
 import ./units { Metres, Minute }
 
-const nine = units.minute_of(Moment.from_seconds(1_803_891_600))
+pub const nine = units.minute_of(Moment.from_seconds(1_803_891_600))
 
-// The gauge agrees with the table, the barges keep reporting, and skippers acknowledge at once.
 pub type Morning {
-  harbour: Site,
+  pub harbour: Site,  // what the site file will say at a restart
   tides: Table,
   pub subject: Keeper,
   pub minute: Minute = nine,
   pub second: Int = 0,
-  pub states: Map<Text, Phase>,
-  pub is_gauge_silent: Bool = false,
+  // What a poll finds.
+  pub states: Map<Text, Phase> = Map(),
+  pub is_gauge_silent: Bool = true,
 }
 
+// The keeper has heard nothing yet, and every source is silent.
+pub fn Morning.silent(heights: Table, harbour: Site = samples.harbour()) -> Morning {
+  tides = Table { ..heights, first: nine }
+  Morning { harbour, tides, subject: Keeper.start(harbour, tides, Record.new(), moment(0)) }
+}
+
+// The gauge agrees with the table, the barges keep reporting, and skippers acknowledge at once.
 pub fn Morning.new(
   heights: Table = samples.flat_tide(3),
   names: [Str] = ["A", "B"],
   loading_t_per_hour: Tonnes = 1000,
 ) -> Morning {
-  tides = Table { ..heights, first: nine }
-  harbour = Site { ..samples.harbour_of(names), loading_t_per_hour }
-  subject = Keeper.start(harbour, tides, Record.new(), units.moment_of(nine))
-  states = Map.of(names, name => (copy name, Phase.queued))
-  var morning = Morning { harbour, tides, subject, states }
+  var morning = Morning.silent(heights, Site { ..samples.harbour_of(names), loading_t_per_hour })
+  morning.states = Map.of(names, name => (copy name, Phase.queued))
+  morning.is_gauge_silent = false
   _ = morning.poll()
   morning
+}
+
+// ## The clock
+
+// Here, and for the events below, a minute is counted from 09:00.
+pub fn moment(minute: Minute) -> Moment { units.moment_of(nine + minute) }
+
+pub fn Morning.skip_to(edit self, minute: Minute) {
+  @minute = nine + minute
+  @second = 0
 }
 
 pub fn Morning.now(self) -> Moment { units.moment_of(@minute) + 1s * @second }
@@ -43,12 +59,14 @@ pub fn Morning.pass(edit self, seconds: Int) {
   @second = (@second + seconds) % 60
 }
 
+// ## Polling
+
 // Returns what's printed, apart from the receipts for the skippers' acknowledgements.
 pub fn Morning.poll(edit self) -> List<Text> {
   time = @now()
-  level_m = @tides.heights[@minute - nine]
+  minute = @minute - nine
   if not @is_gauge_silent {
-    @subject.handle(:reading("bar", Reading { time: units.moment_of(@minute), level_m }), time)
+    @subject.handle(bar_at(minute, @tides.heights[minute]), time)
   }
 
   var printed = List<Text>()
@@ -62,8 +80,7 @@ pub fn Morning.poll(edit self) -> List<Text> {
       )
     }
 
-    @subject.think(time)
-    lines = @subject.take_lines()
+    lines = @revise()
     if lines.is_empty() { return printed }
     printed.append(lines.filter(line => not line.contains(" acknowledged #")))
   }
@@ -82,6 +99,37 @@ pub fn Morning.report(edit self, name: Str, state: Phase) -> List<Text> {
 // From now on the barge only reports and acknowledges when the test says so.
 pub fn Morning.silence(edit self, name: Str) { @states.swap_remove(name) }
 
+pub fn Morning.wait_until(edit self, clock: Str) -> List<Text> {
+  var printed = List<Text>()
+  while units.clock_time(@minute) != clock {
+    @pass(60 - @second)
+    printed.append(@poll())
+  }
+
+  printed
+}
+
+// ## Single events
+
+pub fn bar_at(minute: Minute, level_m: Metres) -> Event {
+  :reading("bar", Reading { time: moment(minute), level_m })
+}
+
+// Both gauges read that level.
+pub fn tide_at(minute: Minute, level_m: Metres) -> List<Event> {
+  [bar_at(minute, level_m), :reading("quay", Reading { time: moment(minute), level_m })]
+}
+
+pub fn report(
+  name: Str,
+  minute: Minute,
+  state: Phase,
+  load_t: Int,
+  acknowledged: Int? = none,
+) -> Event {
+  :answer(name, :sound(samples.report(moment(minute), state, load_t, acknowledged)))
+}
+
 // Returns the reply to an event that no revision or acknowledgement has followed yet.
 pub fn Morning.hear(edit self, event: Event) -> List<Text> {
   @subject.handle(event, @now())
@@ -97,21 +145,25 @@ pub fn Morning.revise(edit self) -> List<Text> {
   @subject.take_lines()
 }
 
-pub fn Morning.wait_until(edit self, clock: Str) -> List<Text> {
-  var printed = List<Text>()
-  while units.clock_time(@minute) != clock {
-    @pass(60 - @second)
-    printed.append(@poll())
-  }
-
-  printed
+// Returns what's printed for these events, which all happen at that minute, and for their revision.
+pub fn Morning.step(edit self, minute: Minute, events: [Event]) -> List<Text> {
+  @skip_to(minute)
+  for event in events { @subject.handle(event, @now()) }
+  @revise()
 }
 
-pub fn Morning.restart(edit self) -> List<Text> {
+// Returns just the warnings that begin or end at these events.
+pub fn Morning.warnings_after(edit self, minute: Minute, events: [Event]) -> List<Text> {
+  @step(minute, events).filter(line => line.starts_with("WARNING") or line.starts_with("CLEARED"))
+}
+
+// What the new keeper has to say comes out with its first revision.
+pub fn Morning.restart(edit self) {
   saved = json.decode<Record>(json.encode(@subject.record()))
   @subject = Keeper.start(@harbour, @tides, saved, @now())
-  @poll()
 }
+
+// ## What's printed
 
 pub fn Morning.board(edit self) -> Text { @subject.replan(@now()) }
 
