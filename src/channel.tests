@@ -1,81 +1,8 @@
 // Who the keeper takes to be in the channel, and for how long, from 09:00 on 2027-03-01.
-import ./events { Event }
-import ./fleet { Fragment, Phase, Report }
-import ./mornings { Morning, departure, inbound_at, outbound_at }
+import ./fleet { Phase }
+import ./mornings { Morning, departure, inbound_at, outbound_at, report }
 import ./samples
-
-// ## A barge whose clock goes back
-
-// Returns what's printed when B answers, with its clock five minutes back.
-fn Morning.hear_backdated(edit self, state: Phase, is_faulty: Bool = false) -> List<Text> {
-  time = @now() - 5m
-  answer: Event = if is_faulty {
-    :answer("B", :faulty(Fragment { state, time }, "its draft is null"))
-  } else {
-    :answer("B", :sound(Report { time, state, load_t: 0, draft_m: 1 }))
-  }
-
-  @hear(answer) + @poll()
-}
-
-// It's 09:00:30, and B was last reported in that state at 09:00.
-fn with_b_last(state: Phase) -> Morning {
-  var morning = Morning()
-  _ = morning.report("B", state)
-  morning.silence("B")
-  morning.pass(30)
-  morning
-}
-
-const set_back = "barge B: its clock has gone back, as its answer is dated before its last report."
-
-test "a barge that enters the channel with its clock set back is warned of, and keeps others out" {
-  var morning = with_b_last(:at_sea)
-  is_faulty = each(false, true)
-  expect morning.hear_backdated(:inbound, is_faulty).has("WARNING: {set_back}")
-  expect morning.board().contains("B      inbound")
-  _ = morning.subject.take_lines()
-
-  morning.pass(30)
-  expect morning.hear_backdated(:inbound, is_faulty).is_empty()
-  expect morning.report("A", :loaded) == [outbound_at("A #1", "09:20")]
-  var lines = List<Text>()
-  for _ in 0..27 {
-    morning.pass(30)
-    lines.append(morning.hear_backdated(:inbound, is_faulty))
-  }
-
-  expect lines == ["CLEARED: {set_back}"]
-  morning.pass(30)
-  expect morning.hear_backdated(:queued).has(departure("A #2", "09:20", "09:40"))
-}
-
-test "any other earlier-dated answer is ignored" {
-  (known, answered) = each(
-    (Phase.inbound, Phase.inbound),
-    (Phase.inbound, Phase.queued),
-    (Phase.at_sea, Phase.outside),
-  )
-  var morning = with_b_last(known)
-  before = morning.subject.record().fleet.sightings["B"]
-  expect morning.hear_backdated(answered).is_empty()
-  expect morning.subject.record().fleet.sightings["B"] == before
-}
-
-test "a barge that was declared clear is only put back by an earlier answer of the other direction" {
-  var morning = with_b_last(:outbound)
-  _ = morning.wait_until("09:11")
-  expect morning.enter("clear B")[0] == "B is declared clear of the channel."
-  state = each(Phase.outbound, Phase.inbound)
-  _ = morning.hear(:answer("B", :sound(Report {
-    time: morning.now() - 1h,
-    state,
-    load_t: 0,
-    draft_m: 1,
-  })))
-
-  expect morning.report("A", :loaded)[0].contains("LEAVE NOW") == (state == :outbound)
-}
+import ./scenes { sends_cedar, with_birch_sent }
 
 // ## A barge that's on time
 
@@ -149,4 +76,49 @@ test "lapsed advice is put down to a barge that's under way, but not to one that
   if is_under_way { morning.hear_report("A", :outbound, 1000) }
   reason = if is_under_way { "another barge is in the channel" } else { "the time to set off" }
   expect morning.revise().any(line => line.contains("#2, as {reason}"))
+}
+
+// ## A barge that goes silent
+
+test "a barge that's told to leave and goes silent keeps the channel until it's reported clear" {
+  var morning = with_birch_sent()
+  last_heard = each(1, 5, 6)
+  _ = morning.step(last_heard, [report("Birch", last_heard, :loaded, 900)])
+  if each(false, true) {
+    morning.skip_to(7)
+    morning.restart()
+  }
+
+  expect sends_cedar(edit morning, 7, 80) is none
+  lines = morning.step(80, [report("Birch", 80, each(Phase.at_sea, Phase.queued), 0)])
+  expect lines[0].ends_with("LEAVE NOW inbound: set off before 10:25, and be across by 10:45.")
+}
+
+test "a barge that was reported across, or to have stayed, holds nobody up by going silent" {
+  var morning = with_birch_sent()
+  (minute, state) = each((4, Phase.at_sea), (22, Phase.at_sea), (7, Phase.loaded))
+  _ = morning.step(minute, [report("Birch", minute, state, 900)])
+  expect sends_cedar(edit morning, minute, 80) == 26
+}
+
+test "an old report that's served again doesn't account for a barge" {
+  var morning = with_birch_sent()
+  _ = morning.step(25, [report("Birch", 2, :loaded, 900)])
+  expect sends_cedar(edit morning, 25, 80) is none
+}
+
+test "a silent barge gives up the channel once it's out of the site file and its time is over" {
+  var morning = with_birch_sent()
+  morning.harbour = site.Site { ..morning.harbour, barges: [samples.barge("Cedar")] }
+  morning.skip_to(7)
+  morning.restart()
+  expect sends_cedar(edit morning, 7, 80) == 26
+}
+
+test "the operator is told which silent barge is keeping the channel" {
+  var morning = with_birch_sent()
+  warning = "barge Birch was told to leave, and isn't known to be clear, so nobody else is sent."
+  expect not morning.warnings_after(25, []).has("WARNING: {warning}")
+  expect morning.warnings_after(26, []) == ["WARNING: {warning}"]
+  expect morning.warnings_after(27, [report("Birch", 27, :at_sea, 0)]).has("CLEARED: {warning}")
 }

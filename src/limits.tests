@@ -1,7 +1,9 @@
 // A barge that's loading in shallow water, from 09:00 on 2027-03-01.
+import ./fleet { Report }
 import ./gauges { Reading }
-import ./mornings { Morning }
+import ./mornings { Morning, bar_at, moment, report }
 import ./samples
+import ./scenes { small_morning }
 import ./tide { Table }
 import ./units { Metres }
 
@@ -195,4 +197,41 @@ test "a barge that has stopped is given the time to load up to a higher limit" {
   _ = morning.wait_until("09:07")
   expect morning.measure(2.3)
     == ["A #5 KEEP LOADING up to 874 t, and expect to cross outbound at 09:16."]
+}
+
+// ## A barge that's told to leave while it's loading
+
+// There's water for 824 t, which the dredger would pass in 91 seconds.
+fn with_alder_at_its_limit() -> Morning {
+  var morning = small_morning(samples.flat_tide(2.15))
+  news = [bar_at(0, 2.15), report("Alder", 0, :loading, 799), report("Birch", 0, :at_sea, 0)]
+  expect morning.step(0, news) == [
+    "Alder #1 LEAVE NOW outbound with at most 799 t: set off before 09:05, and be across by 09:25.",
+  ]
+  morning
+}
+
+test "a skipper who acknowledges LEAVE NOW is taken to have stopped loading at its limit" {
+  var morning = with_alder_at_its_limit()
+  _ = morning.step(0, [:command("ack Alder 1")])
+  for minute in 1..5 { expect morning.step(minute, []).is_empty() }
+  expect morning.step(5, [])[0].contains("WITHDRAWN: #1, as the time to set off has passed")
+}
+
+test "loading is taken to go on while LEAVE NOW is unacknowledged" {
+  var morning = with_alder_at_its_limit()
+  expect morning.step(2, [])[0].contains("WITHDRAWN: #1, as its window has closed")
+}
+
+test "a load over the limit, or a deep draft, counts whatever was acknowledged" {
+  var morning = with_alder_at_its_limit()
+  _ = morning.step(0, [:command("ack Alder 1")])
+  (load_t, draft_mm, withdrawn_at) = each((830, 2660, 2), (800, 2600, 4), (799, 2650, 2))
+  draft_m = Metres.units(draft_mm)
+  latest = Report { time: moment(2), state: :loading, load_t, draft_m }
+  for minute in 2..=withdrawn_at {
+    lines = morning.step(minute, [:answer("Alder", :sound(latest))])
+    expect lines.any(line => line.contains("#1, as its window has closed"))
+      == (minute == withdrawn_at)
+  }
 }
