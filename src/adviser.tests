@@ -1,5 +1,6 @@
 import ./desks { Desk }
 import ./fleet { Phase }
+import ./mornings { Morning, inbound_at, outbound_at, withdrawal }
 import ./samples
 import ./units { Metres }
 
@@ -172,4 +173,36 @@ test "a barge that overshot its limit, and has the water, is told to leave with 
   desk.measure(2)
   desk.confirm("Alder")
   expect desk.says("Alder") == "leave_now 740 t at 44"
+}
+
+// ## The queue
+
+test "the barge whose window ends first chooses first, but takes nobody's booking" {
+  is_ebbing = each(true, false)
+  var morning = if is_ebbing { Morning(samples.ebb_from(60)) } else { Morning() }
+  _ = morning.enter("close now 09:30 tanker")
+  expect morning.report("A", :outside) == [inbound_at("A #1", "09:30")]
+  _ = morning.wait_until("09:01")
+  expect morning.report("B", :loaded) == [outbound_at("B #2", "09:55")]
+  expect morning.wait_until("09:02").is_empty()
+
+  lines = morning.enter("close 09:30 10:10 divers")
+  expect lines[1..3] == [withdrawal("A #3", 1), withdrawal("B #4", 2)]
+  expect lines[3..]
+    == if is_ebbing {
+      [outbound_at("B #5", "10:10"), inbound_at("A #6", "10:35")]
+    } else {
+      [inbound_at("A #5", "10:10"), outbound_at("B #6", "10:35")]
+    }
+}
+
+test "while the gauge is stale, the plan has the barges in the order in which they'd choose" {
+  var morning = Morning(samples.ebb_from(60))
+  morning.is_gauge_silent = true
+  _ = morning.wait_until("09:15")
+  _ = morning.enter("close now 10:10 tanker")
+  _ = morning.report("A", :outside)
+  _ = morning.report("B", :loaded)
+  expect morning.board()
+    .contains("10:10-10:35  B crosses outbound\n10:35-11:00  A crosses inbound\n")
 }
