@@ -3,7 +3,7 @@
     python3 demo/harbour.py FOLDER [PORT]
 
 Writes site.json and tides.csv in FOLDER, and plays two gauges and three barges for ten minutes.
-It starts an hour after high water. After 20 seconds the tide drops 1 m below its table.
+The tide stands at 3 m. It drops 1 m below its table 20 seconds after the keeper's first poll.
 """
 import datetime
 import http.server
@@ -84,9 +84,32 @@ class Harbour:
         (folder / "tides.csv").write_text("time,height_m\n" + "".join(rows))
 
 
+class Demo(Harbour):
+    """A harbour that gets the same advice whenever it's played, so that README.md can show it."""
+
+    def __init__(self, port):
+        self.first_polled = None
+        super().__init__(port)
+
+    # The tide has a flat top, which lasts for the first three hours.
+    def predicted(self, seconds):
+        return min(super().predicted(seconds - 7200), 3)
+
+    def answer(self, kind, name):
+        now = time.time()
+        self.first_polled = self.first_polled or now
+        self.surge = -1.0 if now - self.first_polled >= 20 else 0.0
+        if name != "Alder":
+            return super().answer(kind, name)
+
+        # Crossings are booked by the minute, so the limit would vary with the second of a report.
+        minute = now // 60
+        load = 400 + int((minute - self.first_polled // 60) * TONNES_PER_HOUR / 60)
+        draft = round(1 + load / 500, 3)
+        return {"time": timestamp(60 * minute), "state": "loading", "load_t": load, "draft_m": draft}
+
+
 if __name__ == "__main__":
-    demo = Harbour(int(sys.argv[2]) if len(sys.argv) > 2 else 0)
+    demo = Demo(int(sys.argv[2]) if len(sys.argv) > 2 else 0)
     demo.write_files(pathlib.Path(sys.argv[1]))
-    time.sleep(20)
-    demo.surge = -1.0
-    time.sleep(580)
+    time.sleep(600)
