@@ -58,7 +58,7 @@ fn Answer.time(self) -> Moment? {
 pub table Fate    | is_kept: Bool | is_redated: Bool | is_clock_back: Bool? {
   current         | true          | false            | false
   older           | false         | false            | none   // dated before the known report
-  backdated_entry | true          | true             | true   // likewise, but with another state
+  backdated_entry | true          | true             | true   // older, and in another state
   ahead           | false         | false            | false  // dated over a minute ahead
   entry_ahead     | true          | true             | false
   undated_entry   | true          | true             | none
@@ -87,6 +87,7 @@ pub fn Fleet.new() -> Fleet { Fleet {} }
 
 pub fn Fleet.record(edit self, name: Str, answer: Answer, now: Moment) -> Intake {
   claim rules.has_taken_in(answer, (old @sightings).get(name), @sightings.get(name), now)
+  claim if not result.fate.is_kept { identical(self, old self) }
   claim every other: Text {
     other == name or @sightings.get(other) == (old @sightings).get(other)
   }
